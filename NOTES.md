@@ -1,0 +1,35 @@
+# Notes
+
+## Open questions
+The brief is silent on these. Each has the answer that the app uses today.
+
+- **Who marks fuel as received?** Only a priest, so that no village gives itself credit.
+- **May a priest enter a pledge for a village that has no connection?** No. He can mark its fuel as received when he gets there, with or without a pledge.
+- **Can a round stop at a village twice, going up and coming down?** No. The last stretch is the whole way home.
+- **What is a village's share a share of?** Of all the fuel that was received in that calendar year. There's no yearly target.
+- **Does a pledge affect who is asked next?** Yes, on that round only, or the village that had just agreed would be asked again. It earns no credit.
+
+## Who may see and do what
+- **A visitor** sees only the sign-in form. Nobody joins without an invitation from a priest.
+- **Everyone who is signed in** sees the villages, the rounds, the pledges and the year's giving.
+- **A coordinator** also sets the pledge of their one village. A village may have several coordinators.
+- **An onlooker** is someone with no village, and changes nothing but their own account.
+- **A priest** keeps the list of villages, plans and closes rounds, marks fuel as received, invites people and says what each of them is. He has no village, and can't change what he is himself.
+
+## Rules that always hold
+1. Fuel pledged at a village counts only for the stretches after that stop.
+2. The boat never takes on more than it can hold, in the forecast or in what's marked as received.
+3. The stretch that's marked is the first one on which the boat would run short.
+4. Only a village's own coordinator changes its pledge.
+5. A pledge changes only while the boat is still to come to that village.
+6. Only fuel marked as received earns credit, and only a priest marks it.
+7. Fuel is received only from a village on the route, and never on a canceled round.
+8. A finished or canceled round stays as it is until a priest reopens it.
+9. Only a priest changes villages, rounds, or who coordinates a village.
+10. Every stop and every coordinator belongs to a village that exists.
+11. A village is asked only for fuel that would fit in the boat and reach a stretch that's short.
+12. Only its owner and the priests see a phone number or an email address.
+
+## Other rules
+- Fuel is counted in whole liters.
+- Arriving with an empty tank isn't running short.
