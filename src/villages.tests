@@ -1,0 +1,50 @@
+import test_tabs { css }
+import server/scenarios
+import ./account { joined, signed_in }
+import ./main { play }
+
+with scenarios
+
+test "the priest adds a village, is told of a mistake, and corrects its households" with test_tabs {
+  play(() => {
+    tab = signed_in("admin").open_tab("/")
+    expect tab.is_visible("No villages have been added yet.")
+    tab.click("Add a village")
+    tab.type("Name", "Alto")
+    tab.type("Number of households", "0")
+    tab.click("Add")
+    expect tab.is_visible("Enter from 1 to 9,999 households.")
+    tab.type("Number of households", "12")
+    tab.click("Add")
+
+    tab.click("Edit Alto")
+    tab.type("Number of households", "14")
+    tab.click("Save")
+    expect tab.texts(css("tbody tr")) == ["Alto 14"]
+  })
+}
+
+test "two villages can't share a name, however it's typed" {
+  play(() => {
+    priest = signed_in("admin")
+    _ = priest.send(Server.villages.add(Details { name: "Belén", households: 5 }))
+    expect priest.send(Server.villages.add(Details { name: " BELÉN", households: 9 })) fails e
+      and e.message == "There's already a village with that name."
+  })
+}
+
+test "anyone else sees the villages, and can't change them" with test_tabs {
+  play(() => {
+    (alto, ann) = (Details { name: "Alto", households: 10 }, joined("ann"))
+    id = signed_in("admin").send(Server.villages.add(alto))
+    tab = ann.open_tab("/")
+    expect tab.is_visible("Alto")
+    expect not tab.is_visible("Add a village") and not tab.is_visible("Edit Alto")
+
+    expect ann.send(Server.villages.add(alto)) fails e
+      and e.message == "Only the priest can add a village."
+    smaller = Edit.of(alto, Details { ..alto, households: 1 })
+    expect ann.send(Server.villages.update(id, smaller)) fails e
+      and e.message == "Only the priest can change a village."
+  })
+}
