@@ -8,7 +8,7 @@ import ./village { Village }
 
 // `task` finishes the sentence "Only the priest can…".
 pub fn check_priest(tx: Tx, task: Str) {
-  if tx.role < Role.admin.rank() { fail calls.forbidden("Only the priest can {task}.") }
+  if tx.role < Role.priest.rank() { fail calls.forbidden("Only the priest can {task}.") }
 }
 
 // ## Villages

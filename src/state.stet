@@ -4,12 +4,9 @@ import unicode
 import server/members
 import server/saved_state
 import server/store
+import ./roles
 import ./roles { Role }
-import ./village { Village }
-
-// A form shows the message that follows each `where`.
-pub type UserName = Text
-  where not it.is_blank() and it.char_count() <= 100, "Enter a name of up to 100 characters."
+import ./village { Name, Village }
 
 pub data VillageIndexes { name: store.Index<Text> }
 
@@ -19,7 +16,7 @@ pub VillageIndexes is store.Indexes<Text, Village> {
 
 pub type State {
   // By user id. Show these to others, and not email addresses.
-  pub names: store.Table<Text, UserName> = store.Table(),
+  pub names: store.Table<Text, Name> = store.Table(),
   pub villages: store.Table<Text, Village, store.InMemory, VillageIndexes> = store.Table(),
 }
 
@@ -32,16 +29,15 @@ pub const store_options: saved_state.Options = saved_state.Options {
   members: members.Options {
     token_transport: :cookie,
     names: :confirmed_emails,
-    // So that an admin who leaves can be removed by another. Any admin can then demote or disable
-    // the rest, so say that in your README.
-    top_role: Role.admin.rank(),
+    // This lets a priest disable one who has left.
+    top_role: Role.priest.rank(),
   },
 }
 
 pub State is saved_state.Stored {
   keeps_members = true
   keeps_jobs = true
-  staff_role = Role.staff.rank()  // The lowest rank for an export that takes `Staff`.
+  staff_role = Role.priest.rank()  // The lowest rank for an export that takes `Staff`.
 
   // This runs after every change, whichever mutation, job or sign-up made it. If a rule is broken,
   // nothing is saved. To add a rule, copy one of these, and test it in state.tests.
@@ -49,13 +45,11 @@ pub State is saved_state.Stored {
     // A new table won't compile until it's listed here. Give it a rule, or write `name: _`.
     State { names, villages } = after
 
+    is_priest = roles.is_priest(tx.role)
     only_own_name = names.all_changes(before.names, (member_id, _, _) => member_id == tx.user_id)
-    tx.guard_rule(
-      "only staff can set someone else's name",
-      only_own_name or tx.role >= Role.staff.rank(),
-    )
+    kept_names = tx.keeps_rule("only a priest sets someone else's name", is_priest or only_own_name)
+    proved require kept_names
 
-    is_priest = tx.role >= Role.admin.rank()
     same_villages = villages.all_changes(before.villages, (_, _, _) => false)
     kept_villages = tx.keeps_rule("only a priest changes a village", is_priest or same_villages)
     proved require kept_villages

@@ -1,13 +1,14 @@
 import test_tabs { css }
 import server/scenarios
-import ./account { joined, signed_in }
+import ./account { signed_in }
 import ./main { play }
+import ./people { invited }
 
 with scenarios
 
 test "the priest adds a village, is told of a mistake, and corrects its households" with test_tabs {
   play(() => {
-    tab = signed_in("admin").open_tab("/")
+    tab = signed_in("priest").open_tab("/villages")
     expect tab.is_visible("No villages have been added yet.")
     tab.click("Add a village")
     tab.type("Name", "Alto")
@@ -26,7 +27,7 @@ test "the priest adds a village, is told of a mistake, and corrects its househol
 
 test "two villages can't share a name, however it's typed" {
   play(() => {
-    priest = signed_in("admin")
+    priest = signed_in("priest")
     _ = priest.send(Server.villages.add(Details { name: "Belén", households: 5 }))
     expect priest.send(Server.villages.add(Details { name: " BELÉN", households: 9 })) fails e
       and e.message == "There's already a village with that name."
@@ -35,9 +36,9 @@ test "two villages can't share a name, however it's typed" {
 
 test "anyone else sees the villages, and can't change them" with test_tabs {
   play(() => {
-    (alto, ann) = (Details { name: "Alto", households: 10 }, joined("ann"))
-    id = signed_in("admin").send(Server.villages.add(alto))
-    tab = ann.open_tab("/")
+    (alto, ann) = (Details { name: "Alto", households: 10 }, invited("ann").0)
+    id = signed_in("priest").send(Server.villages.add(alto))
+    tab = ann.open_tab("/villages")
     expect tab.is_visible("Alto")
     expect not tab.is_visible("Add a village") and not tab.is_visible("Edit Alto")
 

@@ -5,10 +5,10 @@ import extra/data_table
 import widgets/dialog
 import ../../src/account
 import ../../src/villages { Details, ListedVillage }
-import ./layout { Field, Layout }
+import ./layout { Field, Shell }
 
-view VillagesScreen() at "/" in Layout {
-  live is_priest = await Server.account.is_admin()
+view VillagesScreen() at "/villages" in Shell {
+  live me = await Server.account.me()
   live listed = await Server.villages.list()
   var is_adding = false
   var edited_id: Text? = none
@@ -19,14 +19,13 @@ view VillagesScreen() at "/" in Layout {
       <h1>"Villages"</h1>
       <p>"Each village's share of the fuel goes by its households."</p>
     </hgroup>
-    if @is_priest {
+    if @me.is_priest {
       <button class="primary" on.click={@is_adding = true}>
         <Icon name={icons.plus}/>"Add a village"
       </button>
     }
-    <button on.click={Server.sign_out("/")}>"Sign out"</button>
   </header>
-  <VillageTable listed={@listed} may_edit={@is_priest} on.choose={@edited_id = value}/>
+  <VillageTable listed={@listed} may_edit={@me.is_priest} on.choose={@edited_id = value}/>
   if @is_adding { <NewVillageDialog on.close={@is_adding = false}/> }
   if @listed.first_where(it => it.id == @edited_id) is some(edited) {
     <EditVillageDialog listed={edited} on.close={@edited_id = none}/>
