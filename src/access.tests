@@ -3,7 +3,7 @@ import server/scenarios { anonymous }
 import server/two_worlds
 import ./account { signed_in }
 import ./main { play }
-import ./people { invited }
+import ./people { Invitation, invited }
 
 // This finds each export by itself, so one that's added later is refused to members until it's
 // listed below.
@@ -23,11 +23,13 @@ test "only a priest can tell what a member's email address is" with scenarios {
     _ = worlds.secretly_either(
       owner: priest,
       outsiders: [bo, anonymous()],
-      () => priest.post_call(Server.people.invite("Ann", "ann@example.com", :member)),
-      () => priest.post_call(Server.people.invite("Ann", "amy@example.com", :member)),
+      () => priest.post_call(Server.people.invite(ann_at("ann@example.com"))),
+      () => priest.post_call(Server.people.invite(ann_at("amy@example.com"))),
     )
   })
 }
+
+fn ann_at(email: Str) -> Invitation { Invitation { name: "Ann", email, duty: :onlooker } }
 
 const closed_to_members = """
   /_calls/* except /_calls/account/* /_calls/reset/* /_calls/session /_calls/sign_out

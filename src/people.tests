@@ -1,15 +1,15 @@
-import test_tabs { open_tab }
+import test_tabs { BrowserTab, css }
 import server/scenarios { TestClient, anonymous, checkpoint }
 import ./account { mailed_code, signed_in }
 import ./main { play }
 import ./people
 import ./reset
-import ./roles { Role }
+import ./villages { Details }
 
 // Returns someone whom the priest has invited, and their account's id.
-pub fn invited(name: Str, role: Role = :member) -> (TestClient, Text) {
+pub fn invited(name: Str, duty: Duty = :onlooker) -> (TestClient, Text) {
   (priest, since) = (signed_in("priest"), checkpoint())
-  priest.send(Server.people.invite(name, "{name}@example.com", role))
+  priest.send(Server.people.invite(Invitation { name, email: "{name}@example.com", duty }))
   anonymous().send(Server.reset.set_password(mailed_code(name, since), "a-password"))
   (signed_in(name), id_of(priest, name))
 }
@@ -19,22 +19,56 @@ fn id_of(priest: TestClient, name: Str) -> Text {
   copy (everyone.first_where(it => it.email == "{name}@example.com") else panic("not listed")).id
 }
 
-test "a priest invites another, demotes them, and disables them" with scenarios, test_tabs {
+test "a priest invites a coordinator, changes what she is, and disables her"
+    with scenarios, test_tabs {
   play(() => {
-    (office, since) = (signed_in("priest").open_tab("/account"), checkpoint())
-    office.click("People")
-    office.type("Their name", "ann")
-    office.type("Their email", "ann@example.com")
-    office.type("Their role", "priest")
-    office.click("Invite")
+    priest = signed_in("priest")
+    _ = priest.send(Server.villages.add(Details { name: "Alto", households: 10 }))
+    (tab, since) = (priest.open_tab("/people"), checkpoint())
+    tab.click("Invite someone")
+    tab.type("Their name", "Ann")
+    tab.type("Their email", "ann@example.com")
+    tab.type("Their role", "A village's coordinator")
+    tab.type("Their village", "Alto")
+    tab.click("Invite")
+    expect tab.texts(css("tbody tr"))
+      == ["Ann ann@example.com Coordinator of Alto Invited", "The priest priest@example.com Priest"]
     anonymous().send(Server.reset.set_password(mailed_code("ann", since), "a-password"))
-
     ann = signed_in("ann")
+    expect ann.send(Server.villages.list())[0].coordinators == ["Ann"]
+
+    change_role(tab, "A priest")
     expect ann.send(Server.people.list()).size == 2
-    office.click("Make ann@example.com member")
+    expect ann.send(Server.villages.list())[0].coordinators.is_empty()
+    change_role(tab, "An onlooker")
     expect ann.send(Server.people.list()) fails e and e.kind is :forbidden
-    office.click("Disable ann@example.com")
+
+    tab.click("Options for Ann")
+    tab.click("Disable their account")
     expect ann.send(Server.people.list()) fails e and e.kind is :signed_out
+  })
+}
+
+fn change_role(tab: BrowserTab, role: Str) {
+  tab.click("Options for Ann")
+  tab.click("Change their role")
+  tab.type("Their role", role)
+  tab.click("Save")
+}
+
+test "nobody gives themselves a village, or gets one that doesn't exist" with scenarios {
+  play(() => {
+    (priest, (ann, ann_id)) = (signed_in("priest"), invited("ann"))
+    alto =
+      Duty.coordinator(priest.send(Server.villages.add(Details { name: "Alto", households: 10 })))
+    expect ann.send(Server.people.set_duty(ann_id, Edit.of(Duty.onlooker, alto))) fails e
+      and e.kind is :forbidden
+    expect priest.send(
+      Server.people.set_duty(id_of(priest, "priest"), Edit.of(Duty.priest, alto))
+    ) fails e and e.kind is :forbidden
+    nowhere = Edit.of(Duty.onlooker, Duty.coordinator("nowhere"))
+    expect priest.send(Server.people.set_duty(ann_id, nowhere)) fails e
+      and e.message == "Choose one of the villages."
   })
 }
 

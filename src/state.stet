@@ -14,10 +14,19 @@ pub VillageIndexes is store.Indexes<Text, Village> {
   fn add_keys(edit self, _id: Text, row: Village) { @name.add_unique(unicode.name_key(row.name)) }
 }
 
+pub data CoordinatorIndexes { village: store.Index<Text> }
+
+pub CoordinatorIndexes is store.Indexes<Text, Text> {
+  fn add_keys(edit self, _user_id: Text, village_id: Text) { @village.add(village_id) }
+}
+
 pub type State {
   // By user id. Show these to others, and not email addresses.
   pub names: store.Table<Text, Name> = store.Table(),
   pub villages: store.Table<Text, Village, store.InMemory, VillageIndexes> = store.Table(),
+
+  // The id of each coordinator's village, by user id.
+  pub coordinators: store.Table<Text, Text, store.InMemory, CoordinatorIndexes> = store.Table(),
 }
 
 pub State is store.Tables
@@ -43,7 +52,7 @@ pub State is saved_state.Stored {
   // nothing is saved. To add a rule, copy one of these, and test it in state.tests.
   fn rules(before: State, after: State, edit tx: saved_state.Tx) {
     // A new table won't compile until it's listed here. Give it a rule, or write `name: _`.
-    State { names, villages } = after
+    State { names, villages, coordinators } = after
 
     is_priest = roles.is_priest(tx.role)
     only_own_name = names.all_changes(before.names, (member_id, _, _) => member_id == tx.user_id)
@@ -53,5 +62,30 @@ pub State is saved_state.Stored {
     same_villages = villages.all_changes(before.villages, (_, _, _) => false)
     kept_villages = tx.keeps_rule("only a priest changes a village", is_priest or same_villages)
     proved require kept_villages
+
+    same_coordinators = coordinators.all_changes(before.coordinators, (_, _, _) => false)
+    kept_coordinators =
+      tx.keeps_rule("only a priest says who coordinates a village", is_priest or same_coordinators)
+    proved require kept_coordinators
   }
+
+  // These are true of all the rows, and a new release tests them on the rows that it starts with.
+  fn invariants(before: State, after: State, edit checks: saved_state.Checks) {
+    State { villages, coordinators, .. } = after
+
+    has_village = coordinators.all_new_values(before.coordinators, id => id, id => villages.has(id))
+    kept_has_village = checks.keeps_rule("a coordinator's village exists", has_village)
+    proved require kept_has_village
+
+    only_unused = villages.all_changes(
+      before.villages,
+      (id, _, _) => villages.has(id) or not after.uses_village(id),
+    )
+    kept_only_unused = checks.keeps_rule("a village that's in use isn't removed", only_unused)
+    proved require kept_only_unused
+  }
+}
+
+pub fn State.uses_village(self, id: Str) -> Bool {
+  @coordinators.count_by(it => it.village, id) > 0
 }

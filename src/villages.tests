@@ -21,7 +21,7 @@ test "the priest adds a village, is told of a mistake, and corrects its househol
     tab.click("Edit Alto")
     tab.type("Number of households", "14")
     tab.click("Save")
-    expect tab.texts(css("tbody tr")) == ["Alto 14"]
+    expect tab.texts(css("tbody tr")) == ["Alto 14 100% Nobody yet"]
   })
 }
 
@@ -47,5 +47,25 @@ test "anyone else sees the villages, and can't change them" with test_tabs {
     smaller = Edit.of(alto, Details { ..alto, households: 1 })
     expect ann.send(Server.villages.update(id, smaller)) fails e
       and e.message == "Only the priest can change a village."
+  })
+}
+
+test "a village can be removed, but not while it has a coordinator" with test_tabs {
+  play(() => {
+    priest = signed_in("priest")
+    ids = ["Alto", "Boca"].map(name => priest.send(Server.villages.add(Details {
+      name,
+      households: 10,
+    })))
+
+    _ = invited("ann", :coordinator(ids[0]))
+    tab = priest.open_tab("/villages")
+    for name in ["Boca", "Alto"] {
+      tab.click("Edit {name}")
+      tab.click("Remove")
+    }
+
+    expect tab.has_text(css("body"), "A village can't be removed while it has a coordinator")
+    expect priest.send(Server.villages.list()).map(it => it.id) == [ids[0]]
   })
 }

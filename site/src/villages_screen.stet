@@ -1,6 +1,8 @@
 // The villages and their households. Only the priest gets the buttons.
+import calls
 import editing { Draft }
 import icons { Icon }
+import locale
 import extra/data_table
 import widgets/dialog
 import ../../src/account
@@ -36,13 +38,19 @@ view VillageTable(listed: List<ListedVillage>, may_edit: Bool, on.choose: Text) 
   live columns = [
     data_table.column("details.name", "Village"),
     data_table.column("details.households", "Households"),
+    data_table.column("share", "Share", numeric: true, has_data: false),
+    data_table.column("coordinators", "Coordinators", sortable: false, cell_class: "wrap"),
     data_table.actions_column("Edit"),
   ]
+  live all_households = listed.sum(it => Int(it.details.households))
   live table = data_table.table(listed, it => it.id, @columns, is_paged: false)
 
   <data_table.Table table={@table} label="Villages" empty="No villages have been added yet.">
     view cell(row, field) {
       match field {
+        "share" => "{locale.percent(F64(row.details.households) / F64(@all_households))}"
+        "coordinators" if row.coordinators.is_empty() => <span class="muted">"Nobody yet"</span>
+        "coordinators" => "{locale.list(row.coordinators)}"
         "actions" => if may_edit {
           <button
             class="ghost icon small"
@@ -82,6 +90,7 @@ view NewVillageDialog(on.close) {
 
 view EditVillageDialog(listed: ListedVillage, on.close) {
   var draft = Draft.of(listed.details)
+  live decision = calls.deciding_on(listed)
 
   <dialog.Dialog aria-label="Edit a village" on.close={on.close()}>
     <form
@@ -95,7 +104,14 @@ view EditVillageDialog(listed: ListedVillage, on.close) {
       <h2>{listed.details.name}</h2>
       <VillageFields draft={edit @draft}/>
       <footer>
-        <button type="button" on.click={on.close()}>"Cancel"</button>
+        <button
+          type="button"
+          class="ghost danger"
+          on.click={await Server.villages.remove(@decision.seen)}
+        >
+          "Remove"
+        </button>
+        <button type="button" class="end" on.click={on.close()}>"Cancel"</button>
         <button class="primary">"Save"</button>
       </footer>
     </form>
