@@ -4,6 +4,9 @@ import server/two_worlds
 import ./account { signed_in }
 import ./main { play }
 import ./people { Invitation, invited }
+import ./parish { lent_plan }
+import ./villages { Details }
+import ./rounds
 
 // This finds each export by itself, so one that's added later is refused to members until it's
 // listed below.
@@ -33,7 +36,7 @@ fn ann_at(email: Str) -> Invitation { Invitation { name: "Ann", email, duty: :on
 
 const closed_to_members = """
   /_calls/* except /_calls/account/* /_calls/reset/* /_calls/session /_calls/sign_out
-  /_calls/villages/list
+  /_calls/villages/list /_calls/reports/*
   """
 
 const closed_to_leavers = """
@@ -42,7 +45,14 @@ const closed_to_leavers = """
 
 // This is called for each of two users, on one server.
 fn set_up_users(name: Str) -> Customer {
-  (priest, (member, _)) = (signed_in("priest"), invited(name))
+  priest = signed_in("priest")
+  ids = ["Alto", "Boca", "Cruz", "Spare"].map(place => {
+    priest.send(Server.villages.add(Details { name: "{place} {name}", households: 10 }))
+  })
+
+  (member, _) = invited(name, :coordinator(ids[0]))
+  _ = priest.send(Server.rounds.add(lent_plan(ids[0], ids[1], ids[2])))
+
   (leaver, leaver_id) = invited("left-{name}", :priest)
   priest.send(Server.people.set_disabled(leaver_id, true))
   Customer {

@@ -4,7 +4,9 @@ import server/http
 import ./account
 import ./account_mail
 import ./people
+import ./reports
 import ./reset
+import ./rounds
 import ./state { database }
 import ./villages
 
@@ -19,7 +21,9 @@ pub fn config() -> http.Config {
 pub fn add(edit router: backend.Router) {
   account.add_routes(edit router)
   people.add_routes(edit router)
+  reports.add_routes(edit router)
   reset.add_routes(edit router)
+  rounds.add_routes(edit router)
   villages.add_routes(edit router)
   backend.add_sign_out(edit router, database)
   router.background(() => account_mail.send_links(database))

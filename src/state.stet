@@ -6,6 +6,8 @@ import server/saved_state
 import server/store
 import ./roles
 import ./roles { Role }
+import ./plan { Plan }
+import ./round { Round }
 import ./village { Name, Village }
 
 pub data VillageIndexes { name: store.Index<Text> }
@@ -27,6 +29,7 @@ pub type State {
 
   // The id of each coordinator's village, by user id.
   pub coordinators: store.Table<Text, Text, store.InMemory, CoordinatorIndexes> = store.Table(),
+  pub rounds: store.Table<Text, Round> = store.Table(),
 }
 
 pub State is store.Tables
@@ -52,7 +55,7 @@ pub State is saved_state.Stored {
   // nothing is saved. To add a rule, copy one of these, and test it in state.tests.
   fn rules(before: State, after: State, edit tx: saved_state.Tx) {
     // A new table won't compile until it's listed here. Give it a rule, or write `name: _`.
-    State { names, villages, coordinators } = after
+    State { names, villages, coordinators, rounds } = after
 
     is_priest = roles.is_priest(tx.role)
     only_own_name = names.all_changes(before.names, (member_id, _, _) => member_id == tx.user_id)
@@ -67,15 +70,27 @@ pub State is saved_state.Stored {
     kept_coordinators =
       tx.keeps_rule("only a priest says who coordinates a village", is_priest or same_coordinators)
     proved require kept_coordinators
+
+    same_rounds = rounds.all_changes(before.rounds, (_, _, _) => false)
+    kept_rounds = tx.keeps_rule("only a priest changes a round", is_priest or same_rounds)
+    proved require kept_rounds
   }
 
   // These are true of all the rows, and a new release tests them on the rows that it starts with.
   fn invariants(before: State, after: State, edit checks: saved_state.Checks) {
-    State { villages, coordinators, .. } = after
+    State { villages, coordinators, rounds, .. } = after
 
     has_village = coordinators.all_new_values(before.coordinators, id => id, id => villages.has(id))
     kept_has_village = checks.keeps_rule("a coordinator's village exists", has_village)
     proved require kept_has_village
+
+    sound_routes = rounds.all_new_values(
+      before.rounds,
+      it => it.plan,
+      it => after.has_villages_of(it) and not it.repeats_a_stop(),
+    )
+    kept_routes = checks.keeps_rule("a route has only villages that exist, each once", sound_routes)
+    proved require kept_routes
 
     only_unused = villages.all_changes(
       before.villages,
@@ -88,4 +103,13 @@ pub State is saved_state.Stored {
 
 pub fn State.uses_village(self, id: Str) -> Bool {
   @coordinators.count_by(it => it.village, id) > 0
+    or @rounds.all().values().any(it => it.plan.stops_at(id))
+}
+
+pub fn State.has_villages_of(self, plan: Plan) -> Bool {
+  plan.stops.all(stop => @villages.has(stop.village_id))
+}
+
+pub fn State.village_name(self, id: Str) -> Text {
+  @villages.get(id)?.name else panic("a village that's in use isn't removed")
 }

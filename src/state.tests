@@ -1,12 +1,17 @@
 // These tests break each rule in `State.rules` on purpose. The mutations never do, so nothing else
-// would notice if a rule were weakened or removed. The same works for a rule that you add.
+// would notice if a rule were weakened or removed.
+import ./parish { lent_plan }
 
-// Ann coordinates Alto, and Bo coordinates Boca. Nothing refers to Cruz.
+// Ann coordinates Alto, and Bo coordinates Boca. The round stops at both, and at Cruz.
 fn sample() -> State {
   var db = State {}
-  for id in ["alto", "boca", "cruz"] { db.villages.put(id, Village { name: id, households: 10 }) }
+  for id in ["alto", "boca", "cruz", "spare"] {
+    db.villages.put(id, Village { name: id, households: 10 })
+  }
+
   db.coordinators.put("ann", "alto")
   db.coordinators.put("bo", "boca")
+  db.rounds.put("lent", Round { plan: lent_plan() })
   db
 }
 
@@ -38,6 +43,17 @@ test "only a priest says who coordinates a village, which has to exist" {
 }
 
 test "a village that's in use isn't removed" {
-  expect is_allowed("priest", db => db.villages.remove("cruz"))
-  expect not is_allowed("priest", db => db.villages.remove("alto"))
+  expect is_allowed("priest", db => db.villages.remove("spare"))
+  expect not is_allowed("priest", db => db.villages.remove(each("alto", "cruz")))
+}
+
+test "only a priest changes a round" {
+  roomier = Round { plan: Plan { ..lent_plan(), capacity: 80 } }
+  expect is_allowed("priest", db => db.rounds.put("lent", roomier))
+  expect not is_allowed("ann", db => db.rounds.put(each("lent", "easter"), roomier))
+}
+
+test "a route has only villages that exist, each once" {
+  unsound = Round { plan: lent_plan(cruz: each("nowhere", "alto")) }
+  expect not is_allowed("priest", db => db.rounds.put("lent", unsound))
 }

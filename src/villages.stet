@@ -47,7 +47,9 @@ export mutation remove(edit db: State, edit tx: Tx, seen: Seen<ListedVillage>) {
   id = seen.value.id
   seen.check_unchanged(listed(db, id, access.village_to_change(db, tx, id)))
   if db.uses_village(id) {
-    fail calls.invalid("A village can't be removed while it has a coordinator.")
+    fail calls.invalid(
+      "A village can't be removed while it has a coordinator or is on a round's route."
+    )
   }
 
   db.villages.remove(id)

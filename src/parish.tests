@@ -1,0 +1,62 @@
+// The small parish that most scenes begin with. Its figures are easy to work out by hand:
+//
+//     Mission ──20 L── Alto ──25 L── Boca ──15 L── Cruz ──40 L── Mission
+//
+// The boat holds 60 L and sets out with 30. Alto has 10 households, Boca 20 and Cruz 30.
+import calls { Edit }
+import time { Date }
+import server/scenarios { TestClient }
+import ./account { signed_in }
+import ./people { invited }
+import ./plan { Plan, Stop }
+import ./reports { Report }
+import ./rounds
+import ./villages { Details }
+
+// Ann coordinates Alto, and Bo coordinates Boca. The texts are ids.
+pub data Parish {
+  priest: TestClient,
+  ann: TestClient,
+  bo: TestClient,
+  alto: Text,
+  boca: Text,
+  cruz: Text,
+  lent: Text,
+}
+
+pub fn Parish.new() -> Parish {
+  priest = signed_in("priest")
+  alto = priest.send(Server.villages.add(Details { name: "Alto", households: 10 }))
+  boca = priest.send(Server.villages.add(Details { name: "Boca", households: 20 }))
+  cruz = priest.send(Server.villages.add(Details { name: "Cruz", households: 30 }))
+  (ann, bo) = (invited("ann", :coordinator(alto)).0, invited("bo", :coordinator(boca)).0)
+  lent = priest.send(Server.rounds.add(lent_plan(alto, boca, cruz)))
+  Parish { priest, ann, bo, alto, boca, cruz, lent }
+}
+
+pub fn lent_plan(alto: Str = "alto", boca: Str = "boca", cruz: Str = "cruz") -> Plan {
+  Plan {
+    name: "Lent round",
+    leaves: day("2027-03-08"),
+    home: "Mission",
+    capacity: 60,
+    starting_fuel: 30,
+    stops: [
+      Stop { village_id: alto, needed: 20, day: day("2027-03-09") },
+      Stop { village_id: boca, needed: 25 },
+      Stop { village_id: cruz, needed: 15 },
+    ],
+    needed_home: 40,
+  }
+}
+
+pub fn day(text: Str) -> Date { Date.parse(text) else panic("that isn't a date") }
+
+pub fn Parish.report(self) -> Report { @priest.send(Server.reports.one(@lent)) }
+
+pub fn Parish.replan(self, make_edit: fn(edit Plan)) {
+  was = @report().plan
+  var now = copy was
+  make_edit(edit now)
+  _ = @priest.send(Server.rounds.replan(@lent, Edit.of(was, now)))
+}

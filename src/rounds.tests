@@ -1,0 +1,73 @@
+import server/scenarios { anonymous }
+import ./main { play }
+import ./parish { Parish, day }
+import ./reports
+import ./villages
+
+with scenarios
+
+test "a planned round is followed from home to home" {
+  play(() => {
+    report = Parish().report()
+    expect report.stretches.map(it => "{it.from} to {it.to}: {it.passage.missing}")
+      == ["Mission to Alto: 0", "Alto to Boca: 15", "Boca to Cruz: 15", "Cruz to Mission: 40"]
+    expect report.first_short == 1 and report.needed == 100 and report.missing == 70
+  })
+}
+
+fn refusal(parish: Parish, make_edit: fn(edit Plan)) -> Text {
+  parish.replan(make_edit) catch e { return e.message }
+  "It was saved."
+}
+
+test "a plan that makes no sense is refused, with the reason" {
+  play(() => {
+    parish = Parish()
+    expect refusal(parish, it => it.starting_fuel = 61) == "The boat holds only 60 L."
+    expect refusal(parish, it => it.capacity = 0) == "The boat has to hold some fuel."
+    expect refusal(parish, it => it.stops.clear()) == "Add at least one village to the route."
+    expect refusal(parish, it => it.stops[2].village_id = parish.alto)
+      == "A round can stop at each village only once."
+    expect refusal(parish, it => it.stops[2].village_id = "nowhere")
+      .starts_with("A village on this route has been removed.")
+
+    too_early = "That's before the boat sets out for here."
+    expect refusal(parish, it => it.stops[2].day = day("2027-03-08")) == too_early
+    expect refusal(parish, it => it.leaves = day("2027-03-10")) == too_early
+    expect refusal(parish, it => it.leaves = day("2027-03-09")) == "It was saved."
+    expect refusal(parish, it => it.starting_fuel = 60) == "It was saved."
+  })
+}
+
+test "only the priest plans a round, and a visitor can't see one" {
+  play(() => {
+    parish = Parish()
+    plan = parish.ann.send(Server.reports.one(parish.lent)).plan
+    expect parish.ann.send(Server.rounds.add(plan)) fails e
+      and e.message == "Only the priest can plan a round."
+    expect parish.ann.send(Server.rounds.replan(parish.lent, Edit.of(plan, plan))) fails e
+      and e.message == "Only the priest can change a round's route."
+    expect anonymous().send(Server.reports.one(parish.lent)) fails e and e.kind is :signed_out
+  })
+}
+
+test "an edit from a screen that's out of date doesn't undo a newer one" {
+  play(() => {
+    parish = Parish()
+    seen = parish.report().plan
+    parish.replan(it => it.capacity = 80)
+    renaming = Edit.of(seen, Plan { ..seen, name: "March round" })
+    expect parish.priest.send(Server.rounds.replan(parish.lent, renaming)) fails e
+      and e.code == "changed_elsewhere"
+    expect parish.report().plan.capacity == 80
+  })
+}
+
+test "a village on a route can't be removed" {
+  play(() => {
+    parish = Parish()
+    cruz = parish.priest.send(Server.villages.list())[2]
+    expect parish.priest.send(Server.villages.remove(calls.Seen.of(cruz))) fails e
+      and e.message.contains("is on a round's route")
+  })
+}
