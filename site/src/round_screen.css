@@ -1,0 +1,16 @@
+.verdict {
+  display: flex;
+  align-items: center;
+  gap: 1rem;
+  padding: 1.1rem 1.25rem;
+  border-radius: calc(var(--radius) * 1.5);
+  background: var(--secondary);
+}
+.verdict h2 { color: inherit; font-size: 1.25rem }
+.verdict p { margin-top: 0.15rem; color: var(--foreground) }
+.verdict.short { background: var(--destructive-soft); color: var(--destructive) }
+.verdict.enough { background: var(--success-soft); color: var(--success) }
+.sign { flex: none; width: 2rem; height: 2rem }
+
+.round { display: grid; grid-template-columns: minmax(0, 1fr); align-items: start; gap: 2rem }
+.journey { --gap: 2rem }

@@ -1,0 +1,50 @@
+// One round: whether the fuel will last, and where it's waiting.
+import icons { Icon }
+import locale
+import ../../src/reports { Report }
+import ./layout { Shell }
+import ./route { Route }
+import ./wording { liters, verdict }
+
+view RoundScreen(id: Text) at "/rounds/{id}" in Shell {
+  live report = await Server.reports.one(id)
+
+  <RoundPage report={@report}/>
+}
+
+pub view RoundPage(report: Report) {
+  <title>{report.plan.name}</title>
+  <header>
+    <hgroup>
+      <h1>{report.plan.name}</h1>
+      <p>"From {report.plan.home} on {locale.date(report.plan.leaves, :full)}"</p>
+    </hgroup>
+  </header>
+  <VerdictBanner report={report}/>
+  <div class="round">
+    <div class="stack journey">
+      <Totals report={report}/>
+      <Route report={report}/>
+    </div>
+  </div>
+}
+
+view VerdictBanner(report: Report) {
+  live words = verdict(report)
+  live is_short = report.first_short is not none
+
+  <div class="verdict" class.short={@is_short} class.enough={not @is_short} role="status">
+    <Icon name={if @is_short { icons.triangle_alert } else { icons.circle_check }} class="sign"/>
+    <div><h2>{@words.headline}</h2><p>{@words.detail}</p></div>
+  </div>
+}
+
+view Totals(report: Report) {
+  <dl class="stats">
+    <div><dt>"The round needs"</dt><dd>{liters(report.needed)}</dd></div>
+    <div><dt>"Aboard at the start"</dt><dd>{liters(report.plan.starting_fuel)}</dd></div>
+    <div>
+      <dt>"Still missing"</dt><dd class.danger={report.missing > 0}>{liters(report.missing)}</dd>
+    </div>
+  </dl>
+}

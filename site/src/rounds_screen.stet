@@ -1,0 +1,46 @@
+// Every round, with the latest first.
+import locale
+import extra/data_table
+import ../../src/reports { Summary }
+import ./layout { Shell }
+import ./wording { liters }
+
+view RoundsScreen() at "/rounds" in Shell {
+  live summaries = await Server.reports.list()
+
+  <title>"All rounds"</title>
+  <header>
+    <h1>"All rounds"</h1>
+  </header>
+  <RoundTable summaries={@summaries}/>
+}
+
+view RoundTable(summaries: List<Summary>) {
+  live columns = [
+    data_table.column("name", "Round"),
+    data_table.column("leaves", "Leaves"),
+    data_table.column("outlook", "Status", has_data: false),
+    data_table.column("needed", "Needs"),
+  ]
+  live table = data_table.table(summaries, it => it.id, @columns)
+
+  <data_table.Table table={@table} label="Rounds" empty="No round has been planned yet.">
+    view cell(summary, field) {
+      match field {
+        "name" => <a class="row-link" href="/rounds/{summary.id}">{summary.name}</a>
+        "leaves" => "{locale.date(summary.leaves)}"
+        "needed" => "{liters(summary.needed)}"
+        else => <Outlook summary={summary}/>
+      }
+    }
+  </data_table.Table>
+  if @table.page_count > 1 { <data_table.Footer table={@table}/> }
+}
+
+view Outlook(summary: Summary) {
+  if summary.missing > 0 {
+    <span class="status danger">"{liters(summary.missing)} short"</span>
+  } else {
+    <span class="status success">"Enough fuel"</span>
+  }
+}

@@ -1,0 +1,62 @@
+// These read back what the screens say about a round. parish.tests has the route.
+import test_tabs { css }
+import server/scenarios { becomes_true }
+import ./main { play }
+import ./parish { Parish, day }
+import ./rounds
+
+with scenarios
+
+test "a round's screen marks the first short stretch, and only that one as the first"
+    with test_tabs {
+  play(() => {
+    parish = Parish()
+    tab = parish.ann.open_tab("/rounds/{parish.lent}")
+    expect tab.is_visible("The boat would run short between Alto and Boca.")
+    expect tab.is_visible("It would leave Alto with 10 L, and that stretch needs 25 L.")
+    expect tab.texts(css(".stats dd")) == ["100 L", "30 L", "70 L"]
+    expect tab.texts(css(".route .name"))
+      == ["Mission Mon, Mar 8", "Alto Tue, Mar 9", "Boca", "Cruz", "Mission Home again"]
+    expect tab.texts(css(".stretch > p")) == [
+      "Needs 20 L, with 30 L aboard. 10 L left",
+      "Needs 25 L, with 10 L aboard. Runs short here first, by 15 L",
+      "Needs 15 L, with 0 L aboard. Another 15 L short",
+      "Needs 40 L, with 0 L aboard. Another 40 L short",
+    ]
+    expect tab.count(css(".stretch.first")) == 1
+      and tab.has_text(css(".stretch.first"), "Needs 25 L")
+  })
+}
+
+test "an open screen follows the priest's changes to the route" with test_tabs {
+  play(() => {
+    parish = Parish()
+    tab = parish.ann.open_tab("/rounds/{parish.lent}")
+    parish.replan(it => it.stops[0].needed = 61)
+    expect becomes_true(
+      5s,
+      () => tab.is_visible("That stretch needs 61 L, and the boat holds only 60 L."),
+    )
+    parish.replan(it => { (it.capacity, it.starting_fuel) = (200, 150) })
+    expect becomes_true(5s, () => tab.is_visible("There's enough fuel for the whole round."))
+    expect tab.has_text(css(".verdict"), "gets home with 9 L to spare")
+  })
+}
+
+test "the rounds are listed by the day that they leave, with the latest first" with test_tabs {
+  play(() => {
+    parish = Parish()
+    lent = parish.report().plan
+    earlier = Plan {
+      ..lent,
+      name: "Epiphany",
+      leaves: day("2027-01-06"),
+      stops: lent.stops[..1],
+      needed_home: 10,
+    }
+
+    _ = parish.priest.send(Server.rounds.add(earlier))
+    expect parish.ann.open_tab("/rounds").texts(css("tbody tr"))
+      == ["Lent round Mar 8, 2027 70 L short 100 L", "Epiphany Jan 6, 2027 Enough fuel 30 L"]
+  })
+}
