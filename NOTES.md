@@ -33,3 +33,5 @@ The brief is silent on these. Each has the answer that the app uses today.
 ## Other rules
 - Fuel is counted in whole liters.
 - Arriving with an empty tank isn't running short.
+- A round may be dated in the past, so that the year's earlier rounds can be entered. Its stops' days are optional, and can't go backward.
+- A new round begins as a copy of the last one's boat and route. Skipping a stop in the form adds its stretch to the next.

@@ -37,6 +37,11 @@ export query list(user: User, db: State) -> List<Summary> {
   summaries.sorted_by(it => it.leaves).reversed()
 }
 
+// The plan that was made most recently, for the next one to begin from.
+export query last_plan(user: User, db: State) -> Plan? {
+  access.all_rounds(db, user).last().map(((_, round)) => copy round.plan)
+}
+
 fn report(db: State, id: Str, round: Round) -> Report {
   stretches = round.stretches()
   passages = supply.follow(round.plan.capacity, stretches)

@@ -5,6 +5,7 @@ import site
 import ./layout { Layout, Shell }
 import ./account_screen
 import ./people_screen
+import ./plan_screens
 import ./reset_screens
 import ./round_screen
 import ./rounds_screen

@@ -1,5 +1,6 @@
 // The frames that go around the screens, and the field that their forms share.
 import avatar { Avatar }
+import drafts
 import icons { Icon }
 import router
 import widgets/dialog
@@ -43,7 +44,10 @@ pub view Shell(children: view()) in Layout {
       </nav>
       <div class="row"><AccountMenu name={@me.name}/></div>
     </header>
-    <main class="flow">children()</main>
+    <main class="flow">
+      children()
+      <drafts.UnsavedDrafts/>
+    </main>
   </div>
 }
 

@@ -1,24 +1,31 @@
 // One round: whether the fuel will last, and where it's waiting.
 import icons { Icon }
 import locale
+import ../../src/account { Me }
 import ../../src/reports { Report }
 import ./layout { Shell }
 import ./route { Route }
 import ./wording { liters, verdict }
 
 view RoundScreen(id: Text) at "/rounds/{id}" in Shell {
+  live me = await Server.account.me()
   live report = await Server.reports.one(id)
 
-  <RoundPage report={@report}/>
+  <RoundPage report={@report} me={@me}/>
 }
 
-pub view RoundPage(report: Report) {
+pub view RoundPage(report: Report, me: Me) {
   <title>{report.plan.name}</title>
   <header>
     <hgroup>
       <h1>{report.plan.name}</h1>
       <p>"From {report.plan.home} on {locale.date(report.plan.leaves, :full)}"</p>
     </hgroup>
+    if me.is_priest {
+      <a class="button" href="/rounds/{report.id}/edit">
+        <Icon name={icons.pencil}/>"Edit the plan"
+      </a>
+    }
   </header>
   <VerdictBanner report={report}/>
   <div class="round">

@@ -1,16 +1,22 @@
 // Every round, with the latest first.
+import icons { Icon }
 import locale
 import extra/data_table
+import ../../src/account
 import ../../src/reports { Summary }
 import ./layout { Shell }
 import ./wording { liters }
 
 view RoundsScreen() at "/rounds" in Shell {
+  live me = await Server.account.me()
   live summaries = await Server.reports.list()
 
   <title>"All rounds"</title>
   <header>
     <h1>"All rounds"</h1>
+    if @me.is_priest {
+      <a class="button primary" href="/plan"><Icon name={icons.plus}/>"Plan a round"</a>
+    }
   </header>
   <RoundTable summaries={@summaries}/>
 }

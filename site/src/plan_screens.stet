@@ -1,0 +1,103 @@
+// The screens on which the priest plans a round, or changes its plan.
+import drafts
+import editing { Draft }
+import router
+import ../../src/account
+import ../../src/plan { Plan, Stop }
+import ../../src/reports
+import ../../src/rounds
+import ../../src/villages { ListedVillage }
+import ./layout { Shell }
+import ./plan_fields { PlanFields }
+
+view NewRoundScreen() at "/plan" in Shell {
+  live me = await Server.account.me()
+  live listed = await Server.villages.list()
+  live last_plan = await Server.reports.last_plan()
+  var draft = Draft<Plan>.blank().preset((edit new) => fill_in(edit new, @last_plan, @listed))
+
+  <title>"Plan a round"</title>
+  <h1>"Plan a round"</h1>
+  if not @me.is_priest {
+    <p class="empty">"Only the priest can plan a round."</p>
+  } else if @listed.is_empty() {
+    <p class="empty">
+      "A round needs somewhere to go. " <a href="/villages">"Add the villages first."</a>
+    </p>
+  } else {
+    <form
+      edits={edit @draft}
+      key={1}
+      on.submit={
+        id = await Server.rounds.add(form)
+        form.reset()
+        router.push("/rounds/{id}")
+      }
+    >
+      <drafts.Autosave name="plan"/>
+      <PlanFields plan={edit @draft} listed={@listed}/>
+      <footer>
+        <button
+          type="button"
+          on.click={
+            form.reset()
+            router.push("/rounds")
+          }
+        >
+          "Cancel"
+        </button>
+        <button class="primary">"Save the round"</button>
+      </footer>
+    </form>
+  }
+}
+
+// The boat and the river seldom change, so a new round begins as the last one, without its dates.
+fn fill_in(edit draft: Draft<Plan>, last_plan: Plan?, listed: [ListedVillage]) {
+  last = last_plan else {
+    for village in listed { draft.stops.add().village_id.set(village.id) }
+    return
+  }
+
+  draft.home.set(last.home)
+  draft.capacity.set(last.capacity)
+  draft.stops.set(last.stops.map(stop => Stop { ..stop, day: none }))
+  draft.needed_home.set(last.needed_home)
+}
+
+view EditRoundScreen(id: Text) at "/rounds/{id}/edit" in Shell {
+  live me = await Server.account.me()
+  live listed = await Server.villages.list()
+  live report = await Server.reports.one(id)
+  var draft = Draft.of(@report.plan)
+
+  <title>"Edit the plan"</title>
+  <h1>"Edit the plan"</h1>
+  if not @me.is_priest {
+    <p class="empty">"Only the priest can change a round's route."</p>
+  } else {
+    <form
+      edits={edit @draft}
+      key={id}
+      on.submit={
+        await Server.rounds.replan(id, form)
+        router.push("/rounds/{id}")
+      }
+    >
+      <drafts.Autosave name="plan"/>
+      <PlanFields plan={edit @draft} listed={@listed}/>
+      <footer>
+        <button
+          type="button"
+          on.click={
+            form.reset()
+            router.push("/rounds/{id}")
+          }
+        >
+          "Cancel"
+        </button>
+        <button class="primary">"Save the round"</button>
+      </footer>
+    </form>
+  }
+}
