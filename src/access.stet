@@ -38,3 +38,29 @@ pub fn round_to_change(db: State, tx: Tx, id: Str, task: Str) -> Round {
 fn find_round(db: State, id: Str) -> Round {
   db.rounds.get(id) else fail calls.not_found("There's no such round.")
 }
+
+// ## Pledges
+
+// Returns why the user may not set this pledge, or none if they may. The reports ask this too, so
+// the page offers only what the server would allow.
+pub fn pledge_refusal(db: State, user_id: Str, round_id: Str, village_id: Str) -> Str? {
+  // The rules would hold if every pledge were refused, so this says exactly when one is accepted.
+  claim (result is none)
+    == (db.coordinators.get(user_id) == village_id
+      and db.rounds.get(round_id) is some(it)
+      and it.plan.stops_at(village_id))
+
+  if db.coordinators.get(user_id) != village_id {
+    return "Only a village's own coordinator can change its pledge."
+  }
+
+  round = db.rounds.get(round_id) else return "There's no such round."
+  if not round.plan.stops_at(village_id) { return "This round doesn't stop at your village." }
+  none
+}
+
+pub fn check_may_pledge(db: State, user_id: Str, round_id: Str, village_id: Str) {
+  if pledge_refusal(db, user_id, round_id, village_id) is some(reason) {
+    fail calls.forbidden(reason)
+  }
+}

@@ -1,3 +1,4 @@
+import calls { Edit }
 import server/access_test { Customer }
 import server/scenarios { anonymous }
 import server/two_worlds
@@ -5,6 +6,7 @@ import ./account { signed_in }
 import ./main { play }
 import ./people { Invitation, invited }
 import ./parish { lent_plan }
+import ./pledges { Offer }
 import ./villages { Details }
 import ./rounds
 
@@ -36,7 +38,7 @@ fn ann_at(email: Str) -> Invitation { Invitation { name: "Ann", email, duty: :on
 
 const closed_to_members = """
   /_calls/* except /_calls/account/* /_calls/reset/* /_calls/session /_calls/sign_out
-  /_calls/villages/list /_calls/reports/*
+  /_calls/villages/list /_calls/reports/* /_calls/pledges/set
   """
 
 const closed_to_leavers = """
@@ -51,7 +53,10 @@ fn set_up_users(name: Str) -> Customer {
   })
 
   (member, _) = invited(name, :coordinator(ids[0]))
-  _ = priest.send(Server.rounds.add(lent_plan(ids[0], ids[1], ids[2])))
+  plan = lent_plan(ids[0], ids[1], ids[2])
+  round_id = priest.send(Server.rounds.add(plan))
+  _ = priest.send(Server.rounds.replan(round_id, Edit.of(plan, plan)))
+  _ = member.send(Server.pledges.set(round_id, ids[0], Edit.of(none, some(Offer { liters: 5 }))))
 
   (leaver, leaver_id) = invited("left-{name}", :priest)
   priest.send(Server.people.set_disabled(leaver_id, true))

@@ -3,12 +3,13 @@
 //     Mission ──20 L── Alto ──25 L── Boca ──15 L── Cruz ──40 L── Mission
 //
 // The boat holds 60 L and sets out with 30. Alto has 10 households, Boca 20 and Cruz 30.
-import calls { Edit }
+import calls { Edit, ExportCall }
 import time { Date }
 import server/scenarios { TestClient }
 import ./account { signed_in }
 import ./people { invited }
 import ./plan { Plan, Stop }
+import ./pledges { Offer }
 import ./reports { Report }
 import ./rounds
 import ./villages { Details }
@@ -59,4 +60,10 @@ pub fn Parish.replan(self, make_edit: fn(edit Plan)) {
   var now = copy was
   make_edit(edit now)
   _ = @priest.send(Server.rounds.replan(@lent, Edit.of(was, now)))
+}
+
+// Returns the call that an up-to-date page would make to pledge.
+pub fn Parish.pledging(self, village_id: Str, liters: Int) -> ExportCall<Offer?> {
+  was = copy @report().stops.first_where(it => it.village_id == village_id)?.pledge?.offer
+  Server.pledges.set(@lent, village_id, Edit.of(was, some(Offer { liters })))
 }

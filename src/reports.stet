@@ -3,7 +3,9 @@ import fields
 import time { Date }
 import server/backend { User }
 import ./access
-import ./plan { Plan }
+import ./account
+import ./plan { Plan, Stop }
+import ./pledges { Offer }
 import ./round { Round }
 import ./state { State }
 import ./supply
@@ -11,12 +13,24 @@ import ./supply { Liters, Passage }
 
 pub data StretchReport { from: Text, to: Text, waiting: Liters, needed: Liters, passage: Passage }
 
+pub data ShownPledge { offer: Offer, author: Text, at: Moment }
+
+pub data StopReport {
+  key village_id: Text,
+  name: Text,
+  day: Date?,
+  pledge: ShownPledge?,
+  may_pledge: Bool,
+}
+
 pub data Report {
   id: Text,
   plan: Plan,
-  stretches: List<StretchReport>,
-  first_short: Int?,  // A position in `stretches`.
+  stops: List<StopReport>,
+  stretches: List<StretchReport>,  // Stretch `i` ends at stop `i`, and the last at home.
+  first_short: Int?,               // A position in `stretches`.
   needed: Int,
+  loaded_on_the_way: Int,
   missing: Int,
 }
 
@@ -24,13 +38,13 @@ pub data Summary { key id: Text, name: Text, leaves: Date, needed: Int, missing:
 pub Summary is fields.Fields
 
 export query one(user: User, db: State, id: Text) -> Report {
-  report(db, id, access.one_round(db, user, id))
+  report(db, user, id, access.one_round(db, user, id))
 }
 
 // The latest to leave comes first.
 export query list(user: User, db: State) -> List<Summary> {
   summaries = access.all_rounds(db, user).map(((id, round)) => {
-    Report { plan, needed, missing, .. } = report(db, id, round)
+    Report { plan, needed, missing, .. } = report(db, user, id, round)
     Summary { id, name: plan.name, leaves: plan.leaves, needed, missing }
   })
 
@@ -42,13 +56,14 @@ export query last_plan(user: User, db: State) -> Plan? {
   access.all_rounds(db, user).last().map(((_, round)) => copy round.plan)
 }
 
-fn report(db: State, id: Str, round: Round) -> Report {
-  stretches = round.stretches()
+fn report(db: State, user: User, id: Str, round: Round) -> Report {
+  stretches = round.stretches(db.pledged(id))
   passages = supply.follow(round.plan.capacity, stretches)
   places = place_names(db, round.plan)
   Report {
     id,
     plan: round.plan,
+    stops: round.plan.stops.map(stop => stop_report(db, user, id, stop)),
     stretches: List.filled_by(stretches.size, at => StretchReport {
       from: places[at],
       to: places[at + 1],
@@ -58,7 +73,23 @@ fn report(db: State, id: Str, round: Round) -> Report {
     }),
     first_short: supply.first_short(passages),
     needed: stretches.sum(it => Int(it.needed)),
+    loaded_on_the_way: passages[1..].sum(it => Int(it.loaded)),
     missing: passages.sum(it => Int(it.missing)),
+  }
+}
+
+fn stop_report(db: State, user: User, round_id: Str, stop: Stop) -> StopReport {
+  village_id = stop.village_id
+  StopReport {
+    village_id,
+    name: db.village_name(village_id),
+    day: stop.day,
+    pledge: db.pledges.get((round_id, village_id)).map(it => ShownPledge {
+      offer: Offer(it),
+      author: account.name_of(db, it.author_id),
+      at: it.at,
+    }),
+    may_pledge: access.pledge_refusal(db, user.id, round_id, village_id) is none,
   }
 }
 

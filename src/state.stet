@@ -8,7 +8,13 @@ import ./roles
 import ./roles { Role }
 import ./plan { Plan }
 import ./round { Round }
+import ./supply { Liters }
 import ./village { Name, Village }
+
+pub type Note = Text where it.char_count() <= 200, "Keep the note to 200 characters."
+
+// `author_id` and `at` say who last changed it, and when.
+pub data Pledge { liters: Liters, note: Note, author_id: Text, at: Moment }
 
 pub data VillageIndexes { name: store.Index<Text> }
 
@@ -30,6 +36,7 @@ pub type State {
   // The id of each coordinator's village, by user id.
   pub coordinators: store.Table<Text, Text, store.InMemory, CoordinatorIndexes> = store.Table(),
   pub rounds: store.Table<Text, Round> = store.Table(),
+  pub pledges: store.Table<(Text, Text), Pledge> = store.Table(),  // by round and village
 }
 
 pub State is store.Tables
@@ -55,7 +62,7 @@ pub State is saved_state.Stored {
   // nothing is saved. To add a rule, copy one of these, and test it in state.tests.
   fn rules(before: State, after: State, edit tx: saved_state.Tx) {
     // A new table won't compile until it's listed here. Give it a rule, or write `name: _`.
-    State { names, villages, coordinators, rounds } = after
+    State { names, villages, coordinators, rounds, pledges } = after
 
     is_priest = roles.is_priest(tx.role)
     only_own_name = names.all_changes(before.names, (member_id, _, _) => member_id == tx.user_id)
@@ -74,6 +81,14 @@ pub State is saved_state.Stored {
     same_rounds = rounds.all_changes(before.rounds, (_, _, _) => false)
     kept_rounds = tx.keeps_rule("only a priest changes a round", is_priest or same_rounds)
     proved require kept_rounds
+
+    own_pledges = pledges.all_changes(
+      before.pledges,
+      (key, _, _) => before.coordinators.get(tx.user_id) == key.1,
+    )
+    kept_own_pledges =
+      tx.keeps_rule("only a village's own coordinator changes its pledge", own_pledges)
+    proved require kept_own_pledges
   }
 
   // These are true of all the rows, and a new release tests them on the rows that it starts with.
@@ -112,4 +127,9 @@ pub fn State.has_villages_of(self, plan: Plan) -> Bool {
 
 pub fn State.village_name(self, id: Str) -> Text {
   @villages.get(id)?.name else panic("a village that's in use isn't removed")
+}
+
+// The liters pledged for a round, by village.
+pub fn State.pledged(self, round_id: Str) -> Map<Text, Liters> {
+  Map.of(@pledges.all().under(round_id).to_list(), ((key, pledge)) => (key.1, pledge.liters))
 }

@@ -12,7 +12,12 @@ fn sample() -> State {
   db.coordinators.put("ann", "alto")
   db.coordinators.put("bo", "boca")
   db.rounds.put("lent", Round { plan: lent_plan() })
+  db.pledges.put(("lent", "alto"), pledge_of(20))
   db
+}
+
+fn pledge_of(liters: Liters) -> Pledge {
+  Pledge { liters, note: "", author_id: "ann", at: Moment.epoch() }
 }
 
 // Returns whether the rules let `user_id` make this edit to the sample.
@@ -56,4 +61,12 @@ test "only a priest changes a round" {
 test "a route has only villages that exist, each once" {
   unsound = Round { plan: lent_plan(cruz: each("nowhere", "alto")) }
   expect not is_allowed("priest", db => db.rounds.put("lent", unsound))
+}
+
+test "only a village's own coordinator changes its pledge" {
+  expect is_allowed("ann", db => db.pledges.put(("lent", "alto"), pledge_of(5)))
+  expect not is_allowed("ann", db => db.pledges.put(("lent", "boca"), pledge_of(5)))
+  other = each("bo", "priest", "onlooker")
+  expect not is_allowed(other, db => db.pledges.put(("lent", "alto"), pledge_of(5)))
+  expect not is_allowed(other, db => db.pledges.remove(("lent", "alto")))
 }

@@ -1,0 +1,34 @@
+// A village's pledge for a round, which only its coordinator sets.
+import calls { Edit }
+import server/backend { Tx }
+import ./access
+import ./state { Note, Pledge, State }
+import ./supply { Liters }
+
+// What a coordinator enters. An offer of 0 liters says that the village can't give this time.
+pub data Offer { liters: Liters, note: Note = "" }
+
+pub fn Offer.new(pledge: Pledge) -> Offer { Offer { liters: pledge.liters, note: pledge.note } }
+
+// A save may arrive late over a poor connection, and the Edit keeps it from undoing a newer one.
+// The offer is none until the village has answered.
+export mutation set(
+  edit db: State,
+  edit tx: Tx,
+  round_id: Text,
+  village_id: Text,
+  change: Edit<Offer?>,
+) -> Offer? {
+  access.check_may_pledge(db, tx.user_id, round_id, village_id)
+  key = (round_id, village_id)
+  offer = change.over(db.pledges.get(key).map(it => Offer(it)))
+    else fail calls.invalid("Enter the liters, or 0 if there are none to give.", field: "liters")
+  db.pledges.put(key, Pledge {
+    liters: offer.liters,
+    note: offer.note,
+    author_id: tx.user_id,
+    at: tx.now,
+  })
+
+  offer
+}

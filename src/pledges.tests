@@ -1,0 +1,107 @@
+import tasks
+import server/scenarios { anonymous, kill, start }
+import ./main { play }
+import ./parish { Parish }
+import ./people { Duty, invited }
+import ./rounds
+import ./reports
+
+with scenarios
+
+test "a pledge counts only for the stretches after its village" {
+  play(() => {
+    parish = Parish()
+    _ = parish.bo.send(parish.pledging(parish.boca, 60))
+    expect parish.report().first_short == 1 and parish.report().missing == 15
+    _ = parish.ann.send(parish.pledging(parish.alto, 15))
+    expect parish.report().first_short is none
+  })
+}
+
+test "a pledge counts only as far as it fits" {
+  play(() => {
+    parish = Parish()
+    _ = parish.ann.send(parish.pledging(parish.alto, 500))
+    report = parish.report()
+    expect report.loaded_on_the_way == 50 and report.first_short == 3 and report.missing == 20
+  })
+}
+
+test "a pledge counts only for its own round" {
+  play(() => {
+    parish = Parish()
+    other = parish.priest.send(Server.rounds.add(parish.report().plan))
+    _ = parish.ann.send(parish.pledging(parish.alto, 15))
+    report = parish.ann.send(Server.reports.one(other))
+    expect report.missing == 70 and report.stops[0].pledge is none
+  })
+}
+
+test "nobody but a village's coordinator can pledge for it, not even the priest" {
+  play(() => {
+    parish = Parish()
+    for other in [copy parish.bo, copy parish.priest, invited("cy").0] {
+      expect other.send(parish.pledging(parish.alto, 5)) fails e
+        and e.message == "Only a village's own coordinator can change its pledge."
+      expect not other.send(Server.reports.one(parish.lent)).stops[0].may_pledge
+    }
+
+    expect anonymous().send(parish.pledging(parish.alto, 5)) fails e and e.kind is :signed_out
+  })
+}
+
+test "a coordinator who is replaced can't change the pledge, and it stands" {
+  play(() => {
+    parish = Parish()
+    (cy, cy_id) = invited("cy", :coordinator(parish.cruz))
+    _ = cy.send(parish.pledging(parish.cruz, 40))
+    _ = parish.priest.send(
+      Server.people.set_duty(cy_id, Edit.of(Duty.coordinator(parish.cruz), Duty.onlooker))
+    )
+    expect cy.send(parish.pledging(parish.cruz, 0)) fails e and e.kind is :forbidden
+    expect parish.report().loaded_on_the_way == 40
+  })
+}
+
+test "a skipped village's pledge is set aside until the stop is put back" {
+  play(() => {
+    parish = Parish()
+    stops = parish.report().plan.stops
+    _ = parish.ann.send(parish.pledging(parish.alto, 15))
+    parish.replan(it => it.stops = stops[1..])
+    expect parish.report().loaded_on_the_way == 0
+    expect parish.ann.send(parish.pledging(parish.alto, 5)) fails e
+      and e.message == "This round doesn't stop at your village."
+    parish.replan(it => it.stops = stops)
+    expect parish.report().loaded_on_the_way == 15
+  })
+}
+
+test "when three coordinators save at once, each village keeps one pledge" {
+  play(() => {
+    parish = Parish()
+    people = [copy parish.ann, invited("amy", :coordinator(parish.alto)).0, copy parish.bo]
+    saves = [
+      parish.pledging(parish.alto, 10),
+      parish.pledging(parish.alto, 20),
+      parish.pledging(parish.boca, 5),
+    ]
+    replies = simulate(only: [], () => tasks.map_index(3, i => people[i].post_call(saves[i])))
+    is_saved = replies.map(reply => reply.status() == 200)
+    expect is_saved[0] != is_saved[1] and is_saved[2]
+    expect parish.report().loaded_on_the_way == (if is_saved[0] { 15 } else { 25 })
+  })
+}
+
+test "a pledge that's sent again after a crash is saved, and lasts through a restart" {
+  play(() => {
+    parish = Parish()
+    (ann, save) =
+      (parish.ann.with_header("idempotency-key", "first"), parish.pledging(parish.alto, 15))
+    _ = simulate(() => ann.post_call(save))
+    _ = ann.send(save)
+    kill()
+    start([])
+    expect parish.report().loaded_on_the_way == 15
+  })
+}
