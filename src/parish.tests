@@ -4,6 +4,7 @@
 //
 // The boat holds 60 L and sets out with 30. Alto has 10 households, Boca 20 and Cruz 30.
 import calls { Edit, ExportCall }
+import test_tabs { BrowserTab }
 import time { Date }
 import server/scenarios { TestClient }
 import ./account { signed_in }
@@ -67,3 +68,5 @@ pub fn Parish.pledging(self, village_id: Str, liters: Int) -> ExportCall<Offer?>
   was = copy @report().stops.first_where(it => it.village_id == village_id)?.pledge?.offer
   Server.pledges.set(@lent, village_id, Edit.of(was, some(Offer { liters })))
 }
+
+pub fn Parish.open(self, person: TestClient) -> BrowserTab { person.open_tab("/rounds/{@lent}") }

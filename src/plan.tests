@@ -51,7 +51,7 @@ test "the next round begins from the last one's boat and route, without its date
 test "skipping a stop joins its two stretches" with test_tabs {
   play(() => {
     parish = Parish()
-    tab = parish.priest.open_tab("/rounds/{parish.lent}")
+    tab = parish.open(parish.priest)
     tab.click("Edit the plan")
     tab.click("Skip Alto")
     tab.click("Skip Cruz")
@@ -78,7 +78,7 @@ test "a stop can be added, and moved with the keys" with test_tabs {
 test "a coordinator isn't offered the form" with test_tabs {
   play(() => {
     parish = Parish()
-    tab = parish.ann.open_tab("/rounds/{parish.lent}")
+    tab = parish.open(parish.ann)
     expect not tab.is_visible("Edit the plan")
     tab.visit("/plan")
     expect tab.is_visible("Only the priest can plan a round.")

@@ -1,5 +1,6 @@
 import tasks
-import server/scenarios { anonymous, kill, start }
+import test_tabs { css }
+import server/scenarios { anonymous, becomes_true, kill, start, wait }
 import ./main { play }
 import ./parish { Parish }
 import ./people { Duty, invited }
@@ -103,5 +104,80 @@ test "a pledge that's sent again after a crash is saved, and lasts through a res
     kill()
     start([])
     expect parish.report().loaded_on_the_way == 15
+  })
+}
+
+// ## Through the page
+
+test "a coordinator pledges, and the priest's open screen shows it" with test_tabs {
+  play(() => {
+    parish = Parish()
+    (priest, ann) = (parish.open(parish.priest), parish.open(parish.ann))
+    expect not priest.is_visible("Send the pledge")
+    expect ann.is_visible("The boat should have room for 50 L when it reaches you on Tue, Mar 9.")
+    _ = parish.bo.send(parish.pledging(parish.boca, 0))
+    ann.type("Liters", "-5")
+    ann.click("Send the pledge")
+    expect ann.is_visible("Enter whole liters, from 0 to 9,999.")
+
+    ann.type("Liters", "58")
+    ann.type("Note", "At the school")
+    ann.click("Send the pledge")
+    expect ann.has_text(css(".sent"), "The priest has your pledge of 58 L, sent by ann")
+    expect becomes_true(
+      5s,
+      () => priest.is_visible("The boat would run short between Cruz and Mission."),
+    )
+    expect priest.texts(css(".stats dd")) == ["100 L", "30 L", "50 L", "20 L"]
+    expect priest.texts(css(".village .badge"))
+      == ["Pledged 58 L", "None this time", "No answer yet"]
+    expect priest.texts(css(".remark")) == ["“At the school”", "8 L of it won't fit in the boat."]
+  })
+}
+
+test "a pledge gets through a poor connection, with no false alarm" with test_tabs {
+  play(() => {
+    parish = Parish()
+    tab = parish.open(parish.ann)
+    tab.type("Liters", "15")
+    tab.set_network(each(:lost_request(1), :lost_reply(1), :repeat(5s)))
+    tab.click("Send the pledge")
+    wait(45s)
+    expect tab.is_visible("Pledged 15 L") and tab.count(css(".form-error")) == 0
+  })
+}
+
+test "a pledge that's typed with no connection is there to send the next day" with test_tabs {
+  play(() => {
+    parish = Parish()
+    tab = parish.open(parish.ann)
+    tab.set_network(:offline)
+    tab.type("Liters", "15")
+    tab.click("Send the pledge")
+    wait(1m)
+    expect tab.count(css(".sent")) == 0 and parish.report().loaded_on_the_way == 0
+    tab.hide()
+    wait(24h)
+    tab.set_network(:ok)
+    tab.show()
+    wait(1m)
+    tab.reload()
+    expect tab.value("Liters") == "15"
+    tab.click("Send the pledge")
+    expect tab.is_visible("Pledged 15 L")
+  })
+}
+
+test "a coordinator is asked before she overwrites her colleague's pledge" with test_tabs {
+  play(() => {
+    parish = Parish()
+    amy = parish.open(invited("amy", :coordinator(parish.alto)).0)
+    amy.type("Liters", "20")
+    _ = parish.ann.send(parish.pledging(parish.alto, 10))
+    amy.click("Send the pledge")
+    expect parish.report().loaded_on_the_way == 10
+    amy.click("Keep mine")
+    amy.click("Send the pledge")
+    expect parish.report().loaded_on_the_way == 20
   })
 }

@@ -9,9 +9,9 @@ import ./pledges { Offer }
 import ./round { Round }
 import ./state { State }
 import ./supply
-import ./supply { Liters, Passage }
+import ./supply { Liters, Passage, Stretch }
 
-pub data StretchReport { from: Text, to: Text, waiting: Liters, needed: Liters, passage: Passage }
+pub data StretchReport { from: Text, to: Text, needed: Liters, passage: Passage }
 
 pub data ShownPledge { offer: Offer, author: Text, at: Moment }
 
@@ -19,6 +19,8 @@ pub data StopReport {
   key village_id: Text,
   name: Text,
   day: Date?,
+  room: Int,         // How much more the boat could hold when it arrives.
+  left_behind: Int,  // How much of what's waiting won't fit.
   pledge: ShownPledge?,
   may_pledge: Bool,
 }
@@ -56,18 +58,24 @@ export query last_plan(user: User, db: State) -> Plan? {
   access.all_rounds(db, user).last().map(((_, round)) => copy round.plan)
 }
 
-fn report(db: State, user: User, id: Str, round: Round) -> Report {
+data Forecast { id: Text, round: Round, stretches: List<Stretch>, passages: List<Passage> }
+
+fn Forecast.new(db: State, id: Str, round: Round) -> Forecast {
   stretches = round.stretches(db.pledged(id))
-  passages = supply.follow(round.plan.capacity, stretches)
+  Forecast { id, round, stretches, passages: supply.follow(round.plan.capacity, stretches) }
+}
+
+fn report(db: State, user: User, id: Str, round: Round) -> Report {
+  forecast = Forecast(db, id, round)
+  Forecast { stretches, passages, .. } = forecast
   places = place_names(db, round.plan)
   Report {
     id,
     plan: round.plan,
-    stops: round.plan.stops.map(stop => stop_report(db, user, id, stop)),
+    stops: List.filled_by(round.plan.stops.size, at => stop_report(db, user, forecast, at)),
     stretches: List.filled_by(stretches.size, at => StretchReport {
       from: places[at],
       to: places[at + 1],
-      waiting: stretches[at].waiting,
       needed: stretches[at].needed,
       passage: passages[at],
     }),
@@ -78,18 +86,21 @@ fn report(db: State, user: User, id: Str, round: Round) -> Report {
   }
 }
 
-fn stop_report(db: State, user: User, round_id: Str, stop: Stop) -> StopReport {
-  village_id = stop.village_id
+fn stop_report(db: State, user: User, forecast: Forecast, at: Int) -> StopReport {
+  Forecast { id, round, stretches, passages } = forecast
+  Stop { village_id, day, .. } = round.plan.stops[at]
   StopReport {
     village_id,
     name: db.village_name(village_id),
-    day: stop.day,
-    pledge: db.pledges.get((round_id, village_id)).map(it => ShownPledge {
+    day,
+    room: round.plan.capacity - passages[at].left,
+    left_behind: stretches[at + 1].waiting - passages[at + 1].loaded,
+    pledge: db.pledges.get((id, village_id)).map(it => ShownPledge {
       offer: Offer(it),
       author: account.name_of(db, it.author_id),
       at: it.at,
     }),
-    may_pledge: access.pledge_refusal(db, user.id, round_id, village_id) is none,
+    may_pledge: access.pledge_refusal(db, user.id, id, village_id) is none,
   }
 }
 

@@ -11,10 +11,10 @@ test "a round's screen marks the first short stretch, and only that one as the f
     with test_tabs {
   play(() => {
     parish = Parish()
-    tab = parish.ann.open_tab("/rounds/{parish.lent}")
+    tab = parish.open(parish.ann)
     expect tab.is_visible("The boat would run short between Alto and Boca.")
     expect tab.is_visible("It would leave Alto with 10 L, and that stretch needs 25 L.")
-    expect tab.texts(css(".stats dd")) == ["100 L", "30 L", "70 L"]
+    expect tab.texts(css(".stats dd")) == ["100 L", "30 L", "0 L", "70 L"]
     expect tab.texts(css(".route .name"))
       == ["Mission Mon, Mar 8", "Alto Tue, Mar 9", "Boca", "Cruz", "Mission Home again"]
     expect tab.texts(css(".stretch > p")) == [
@@ -31,7 +31,7 @@ test "a round's screen marks the first short stretch, and only that one as the f
 test "an open screen follows the priest's changes to the route" with test_tabs {
   play(() => {
     parish = Parish()
-    tab = parish.ann.open_tab("/rounds/{parish.lent}")
+    tab = parish.open(parish.ann)
     parish.replan(it => it.stops[0].needed = 61)
     expect becomes_true(
       5s,

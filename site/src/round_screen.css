@@ -14,3 +14,10 @@
 
 .round { display: grid; grid-template-columns: minmax(0, 1fr); align-items: start; gap: 2rem }
 .journey { --gap: 2rem }
+aside { --gap: 1.25rem }
+
+/* On a phone, what there is to do comes first. On a wide screen, it's beside the route. */
+@media (min-width: 60rem) {
+  .round:has(aside) { grid-template-columns: minmax(0, 1fr) 22rem }
+  aside { order: 1 }
+}

@@ -4,6 +4,7 @@ import locale
 import ../../src/account { Me }
 import ../../src/reports { Report }
 import ./layout { Shell }
+import ./pledge_card { PledgeCard }
 import ./route { Route }
 import ./wording { liters, verdict }
 
@@ -29,6 +30,9 @@ pub view RoundPage(report: Report, me: Me) {
   </header>
   <VerdictBanner report={report}/>
   <div class="round">
+    if report.stops.first_where(it => it.may_pledge) is some(stop) {
+      <aside class="stack"><PledgeCard round_id={report.id} stop={stop}/></aside>
+    }
     <div class="stack journey">
       <Totals report={report}/>
       <Route report={report}/>
@@ -50,6 +54,7 @@ view Totals(report: Report) {
   <dl class="stats">
     <div><dt>"The round needs"</dt><dd>{liters(report.needed)}</dd></div>
     <div><dt>"Aboard at the start"</dt><dd>{liters(report.plan.starting_fuel)}</dd></div>
+    <div><dt>"From the villages"</dt><dd>{liters(report.loaded_on_the_way)}</dd></div>
     <div>
       <dt>"Still missing"</dt><dd class.danger={report.missing > 0}>{liters(report.missing)}</dd>
     </div>

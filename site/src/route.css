@@ -5,6 +5,8 @@
 .name { display: flex; flex: 1; flex-wrap: wrap; align-items: baseline; gap: 0 0.6rem; min-width: 0 }
 .name h3 { font-size: 1.1rem; overflow-wrap: anywhere }
 .name small { color: var(--muted-foreground) }
+.name .remark { flex-basis: 100%; overflow-wrap: anywhere }
+.name .spill { color: var(--warning) }
 
 .marker {
   display: grid;

@@ -1,6 +1,6 @@
 // The route, drawn as a river that runs down the page, with each place and the stretch after it.
 import icons { Icon }
-import ../../src/reports { Report, StretchReport }
+import ../../src/reports { Report, StopReport, StretchReport }
 import ./wording { liters, short_day }
 
 pub view Route(report: Report) {
@@ -12,7 +12,7 @@ pub view Route(report: Report) {
           if at == 0 {
             <Start report={report}/>
           } else {
-            <VillageStop report={report} at={at - 1}/>
+            <VillageStop stop={report.stops[at - 1]} number={at}/>
           }
           <StretchRow stretch={stretch} is_first_short={report.first_short == at}/>
         </li>
@@ -37,14 +37,31 @@ view Start(report: Report) {
   </div>
 }
 
-view VillageStop(report: Report, at: Int) {
-  <div class="place">
-    <span class="marker">"{at + 1}"</span>
+view VillageStop(stop: StopReport, number: Int) {
+  <div class="place village">
+    <span class="marker">"{number}"</span>
     <div class="name">
-      <h3>{report.stretches[at].to}</h3>
-      if report.plan.stops[at].day is some(day) { <small>{short_day(day)}</small> }
+      <h3>{stop.name}</h3>
+      if stop.day is some(day) { <small>{short_day(day)}</small> }
+      if stop.pledge?.offer.note is some(note) and not note.is_blank() {
+        <small class="remark">"“{note}”"</small>
+      }
+      if stop.left_behind > 0 {
+        <small class="remark spill">
+          "{liters(stop.left_behind)} of it won't fit in the boat."
+        </small>
+      }
     </div>
+    <FuelBadge stop={stop}/>
   </div>
+}
+
+view FuelBadge(stop: StopReport) {
+  match stop.pledge?.offer.liters {
+    none => <span class="badge warning">"No answer yet"</span>
+    some(0) => <span class="badge">"None this time"</span>
+    some(pledged) => <span class="badge primary">"Pledged {liters(pledged)}"</span>
+  }
 }
 
 view StretchRow(stretch: StretchReport, is_first_short: Bool) {

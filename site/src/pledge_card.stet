@@ -1,0 +1,45 @@
+// Where a coordinator enters their village's pledge.
+import drafts
+import editing { Draft }
+import widgets/relative_time { RelativeTime }
+import ../../src/pledges
+import ../../src/reports { StopReport }
+import ./layout { Field }
+import ./wording { liters, short_day }
+
+pub view PledgeCard(round_id: Str, stop: StopReport) {
+  var draft = Draft.of(stop.pledge?.offer)
+
+  <form
+    class="card"
+    edits={edit @draft}
+    key={"{round_id} {stop.village_id}"}
+    on.submit={await Server.pledges.set(round_id, stop.village_id, form)}
+  >
+    <hgroup>
+      <h2>"What can {stop.name} give?"</h2>
+      <p>
+        "The boat should have room for {liters(stop.room)} when it reaches you"
+        if stop.day is some(day) { " on {short_day(day)}." } else { "." }
+      </p>
+    </hgroup>
+    <Field
+      label="Liters"
+      hint="If there's none to give this time, enter 0."
+      inputmode="numeric"
+      value={edit @draft.liters}
+      required
+    />
+    <Field label="Note" placeholder="Where to find it, or whom to ask" value={edit @draft.note}/>
+
+    // What's typed stays on the device until there's a connection to send it by.
+    <drafts.Autosave name="pledge {round_id} {stop.village_id}"/>
+    <button class="primary">"Send the pledge"</button>
+    if stop.pledge is some(pledge) {
+      <small class="muted sent" role="status">
+        "The priest has your pledge of {liters(pledge.offer.liters)}, sent by {pledge.author} "
+        <RelativeTime at={pledge.at} is_past={true}/>"."
+      </small>
+    }
+  </form>
+}
