@@ -39,3 +39,5 @@ The brief is silent on these. Each has the answer that the app uses today.
 - A pledge may be more than the boat has room for. The rest is shown as not fitting, and isn't counted.
 - If a village is taken off a route, its pledge is set aside, and counts again if the stop is put back.
 - A pledge that's typed with no connection stays on the device, but has to be sent again by hand.
+- Once fuel is marked as received at a stop, even 0 L, the boat is taken to have passed every stop up to it. Only what was received counts there, so a pledge that was never marked stops counting.
+- The boat's room is worked out from the plan. If it burned more than planned and so took on more, the priest corrects that stretch first. A change to the plan is refused if fuel that's been received would no longer fit.

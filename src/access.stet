@@ -48,7 +48,7 @@ pub fn pledge_refusal(db: State, user_id: Str, round_id: Str, village_id: Str) -
   claim (result is none)
     == (db.coordinators.get(user_id) == village_id
       and db.rounds.get(round_id) is some(it)
-      and it.plan.stops_at(village_id))
+      and it.is_coming_to(village_id))
 
   if db.coordinators.get(user_id) != village_id {
     return "Only a village's own coordinator can change its pledge."
@@ -56,6 +56,10 @@ pub fn pledge_refusal(db: State, user_id: Str, round_id: Str, village_id: Str) -
 
   round = db.rounds.get(round_id) else return "There's no such round."
   if not round.plan.stops_at(village_id) { return "This round doesn't stop at your village." }
+  if not round.is_coming_to(village_id) {
+    return "The boat has already been to your village, so its pledge can't change."
+  }
+
   none
 }
 

@@ -11,8 +11,10 @@ import ./account { signed_in }
 import ./people { invited }
 import ./plan { Plan, Stop }
 import ./pledges { Offer }
+import ./receipts
 import ./reports { Report }
 import ./rounds
+import ./supply { Liters }
 import ./villages { Details }
 
 // Ann coordinates Alto, and Bo coordinates Boca. The texts are ids.
@@ -70,3 +72,12 @@ pub fn Parish.pledging(self, village_id: Str, liters: Int) -> ExportCall<Offer?>
 }
 
 pub fn Parish.open(self, person: TestClient) -> BrowserTab { person.open_tab("/rounds/{@lent}") }
+
+pub fn Parish.marking(self, village_id: Str, liters: Liters) -> ExportCall<Liters?> {
+  was = @report().stops.first_where(it => it.village_id == village_id)?.received
+  Server.receipts.mark(@lent, village_id, Edit.of(was, some(liters)))
+}
+
+pub fn Parish.receive(self, village_id: Str, liters: Liters) {
+  _ = @priest.send(@marking(village_id, liters))
+}

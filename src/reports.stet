@@ -22,6 +22,8 @@ pub data StopReport {
   room: Int,         // How much more the boat could hold when it arrives.
   left_behind: Int,  // How much of what's waiting won't fit.
   pledge: ShownPledge?,
+  received: Liters?,
+  is_passed: Bool,
   may_pledge: Bool,
 }
 
@@ -100,6 +102,8 @@ fn stop_report(db: State, user: User, forecast: Forecast, at: Int) -> StopReport
       author: account.name_of(db, it.author_id),
       at: it.at,
     }),
+    received: round.received.get(village_id),
+    is_passed: at < round.stops_passed(),
     may_pledge: access.pledge_refusal(db, user.id, id, village_id) is none,
   }
 }

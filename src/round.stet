@@ -1,8 +1,36 @@
-// A round as it's saved, and the stretches that the boat has to make on it.
+// A round as it's saved, and which fuel the boat can count on along it.
 import ./plan { Plan }
+import ./supply
 import ./supply { Liters, Stretch }
 
-pub data Round { plan: Plan }
+pub data Round {
+  plan: Plan,
+  received: Map<Text, Liters> = Map(),  // What the priest has marked as received, by village.
+}
+
+// The boat has been to every stop up to the last one where fuel was marked as received.
+pub fn Round.stops_passed(self) -> Size {
+  claim result <= @plan.stops.size
+  claim result == 0 or @received.has(@plan.stops[result - 1].village_id)
+  claim every i in result..@plan.stops.size { not @received.has(@plan.stops[i].village_id) }
+
+  last = @plan.stops.find_last_where(it => @received.has(it.village_id)) else return 0
+  last + 1
+}
+
+// Whether the boat is still to come to this village.
+pub fn Round.is_coming_to(self, village_id: Str) -> Bool {
+  @plan.stops[@stops_passed()..].any(it => it.village_id == village_id)
+}
+
+// What was received takes the place of what was pledged, and a pledge that the boat has gone past
+// is no use to it.
+fn Round.fuel_at(self, at: Size, pledged: Map<Text, Liters>) -> Liters {
+  require at < @plan.stops.size
+
+  source = if at < @stops_passed() { @received } else { pledged }
+  source.get(@plan.stops[at].village_id) else 0
+}
 
 // There's one more stretch than there are stops. Stretch `i` ends at stop `i`, and the last at
 // home.
@@ -13,20 +41,34 @@ pub fn Round.stretches(self, pledged: Map<Text, Liters>) -> List<Stretch> {
 
   // A village's fuel is waiting for the stretch that leaves it, and not the one that reaches it.
   claim every i in 0..@plan.stops.size {
-    result[i].needed == @plan.stops[i].needed
-      and result[i + 1].waiting == @fuel_at(@plan.stops[i].village_id, pledged)
+    result[i].needed == @plan.stops[i].needed and result[i + 1].waiting == @fuel_at(i, pledged)
   }
 
   var stretches = List<Stretch>(), waiting = @plan.starting_fuel
-  for stop in @plan.stops {
+  for at, stop in @plan.stops {
     stretches.push(Stretch { waiting, needed: stop.needed })
-    waiting = @fuel_at(stop.village_id, pledged)
+    waiting = @fuel_at(at, pledged)
   }
 
   stretches.push(Stretch { waiting, needed: @plan.needed_home })
   stretches
 }
 
-fn Round.fuel_at(self, village_id: Str, pledged: Map<Text, Liters>) -> Liters {
-  pledged.get(village_id) else 0
+// A village whose fuel is marked as received, though the boat had only `room` liters free there.
+pub data Overflow { village_id: Text, room: Liters }
+
+pub fn Round.first_overflow(self) -> Overflow? {
+  passages = supply.follow(@plan.capacity, @stretches(Map()))
+  for at, stop in @plan.stops {
+    room = @plan.capacity - passages[at].left
+    if (@received.get(stop.village_id) else 0) > room {
+      return Overflow { village_id: stop.village_id, room }
+    }
+  }
+
+  none
+}
+
+pub fn Round.has_receipt_off_route(self) -> Bool {
+  @received.any((village_id, _) => not @plan.stops_at(village_id))
 }

@@ -3,6 +3,7 @@ import calls { Edit }
 import server/backend { Tx }
 import ./access
 import ./plan { Plan }
+import ./receipts { save_round }
 import ./round { Round }
 import ./state { State }
 
@@ -10,7 +11,7 @@ export mutation add(edit db: State, edit tx: Tx, plan: Plan) -> Text {
   access.check_priest(tx, "plan a round")
   check_plan(db, plan)
   id = tx.new_id()
-  db.rounds.insert(id, Round { plan })
+  save_round(edit db, id, Round { plan })
   id
 }
 
@@ -18,7 +19,7 @@ export mutation replan(edit db: State, edit tx: Tx, id: Text, change: Edit<Plan>
   var round = access.round_to_change(db, tx, id, "change a round's route")
   round.plan = change.over(round.plan)
   check_plan(db, round.plan)
-  db.rounds.put(id, round)
+  save_round(edit db, id, round)
   round.plan
 }
 

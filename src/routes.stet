@@ -5,6 +5,7 @@ import ./account
 import ./account_mail
 import ./people
 import ./pledges
+import ./receipts
 import ./reports
 import ./reset
 import ./rounds
@@ -23,6 +24,7 @@ pub fn add(edit router: backend.Router) {
   account.add_routes(edit router)
   people.add_routes(edit router)
   pledges.add_routes(edit router)
+  receipts.add_routes(edit router)
   reports.add_routes(edit router)
   reset.add_routes(edit router)
   rounds.add_routes(edit router)

@@ -89,6 +89,13 @@ pub State is saved_state.Stored {
     kept_own_pledges =
       tx.keeps_rule("only a village's own coordinator changes its pledge", own_pledges)
     proved require kept_own_pledges
+
+    in_time = pledges.all_changes(
+      before.pledges,
+      (key, _, _) => before.rounds.get(key.0) is some(round) and round.is_coming_to(key.1),
+    )
+    kept_in_time = tx.keeps_rule("a pledge changes only while the boat is still to come", in_time)
+    proved require kept_in_time
   }
 
   // These are true of all the rows, and a new release tests them on the rows that it starts with.
@@ -106,6 +113,14 @@ pub State is saved_state.Stored {
     )
     kept_routes = checks.keeps_rule("a route has only villages that exist, each once", sound_routes)
     proved require kept_routes
+
+    on_route = rounds.all_new_values(before.rounds, it => it, it => not it.has_receipt_off_route())
+    kept_on_route = checks.keeps_rule("fuel is received only along the route", on_route)
+    proved require kept_on_route
+
+    all_fits = rounds.all_new_values(before.rounds, it => it, it => it.first_overflow() is none)
+    kept_all_fits = checks.keeps_rule("the boat never receives more than it can hold", all_fits)
+    proved require kept_all_fits
 
     only_unused = villages.all_changes(
       before.villages,

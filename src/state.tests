@@ -12,6 +12,7 @@ fn sample() -> State {
   db.coordinators.put("ann", "alto")
   db.coordinators.put("bo", "boca")
   db.rounds.put("lent", Round { plan: lent_plan() })
+  db.rounds.put("under way", having_received("alto", 20))
   db.pledges.put(("lent", "alto"), pledge_of(20))
   db
 }
@@ -69,4 +70,24 @@ test "only a village's own coordinator changes its pledge" {
   other = each("bo", "priest", "onlooker")
   expect not is_allowed(other, db => db.pledges.put(("lent", "alto"), pledge_of(5)))
   expect not is_allowed(other, db => db.pledges.remove(("lent", "alto")))
+}
+
+fn having_received(village_id: Str, liters: Liters) -> Round {
+  var round = Round { plan: lent_plan() }
+  round.received[village_id] = liters
+  round
+}
+
+test "a pledge changes only while the boat is still to come" {
+  expect is_allowed("bo", db => db.pledges.put(("under way", "boca"), pledge_of(5)))
+  expect not is_allowed(
+    "ann",
+    db => db.pledges.put((each("under way", "no round"), "alto"), pledge_of(5)),
+  )
+}
+
+test "fuel is received only along the route, and only as much as fits" {
+  expect is_allowed("priest", db => db.rounds.put("lent", having_received("alto", 50)))
+  expect not is_allowed("priest", db => db.rounds.put("lent", having_received("alto", 51)))
+  expect not is_allowed("priest", db => db.rounds.put("lent", having_received("spare", 1)))
 }

@@ -1,0 +1,53 @@
+// The priest marks the fuel that a village has really handed over, with or without a pledge.
+import calls { Edit, Seen }
+import server/backend { Tx }
+import ./access
+import ./round { Round }
+import ./state { State }
+import ./supply { Liters }
+
+// The liters are none until the fuel has first been marked. Marking it again corrects them.
+export mutation mark(
+  edit db: State,
+  edit tx: Tx,
+  round_id: Text,
+  village_id: Text,
+  change: Edit<Liters?>,
+) -> Liters? {
+  var round = access.round_to_change(db, tx, round_id, "mark fuel as received")
+  if not round.plan.stops_at(village_id) { fail calls.invalid("This round doesn't stop there.") }
+  liters = change.over(round.received.get(village_id))
+    else fail calls.invalid("Enter the liters, or 0 if there were none.")
+  round.received[village_id] = liters
+  save_round(edit db, round_id, round)
+  liters
+}
+
+// This is for fuel that was marked by mistake. The village's pledge then counts again.
+export mutation unmark(
+  edit db: State,
+  edit tx: Tx,
+  round_id: Text,
+  village_id: Text,
+  seen: Seen<Liters?>,
+) {
+  var round = access.round_to_change(db, tx, round_id, "mark fuel as received")
+  seen.check_unchanged(round.received.swap_remove(village_id))
+  save_round(edit db, round_id, round)
+}
+
+// Saves a round, unless its plan and what's been received disagree.
+pub fn save_round(edit db: State, id: Str, round: Round) {
+  if round.has_receipt_off_route() {
+    fail calls.invalid("A village has to stay on the route once its fuel is marked as received.")
+  }
+
+  if round.first_overflow() is some(overflow) {
+    name = db.village_name(overflow.village_id)
+    fail calls.invalid(
+      "That would overfill the boat at {name}, where it has room for {overflow.room} L. Check the liters received, and those in the plan."
+    )
+  }
+
+  db.rounds.put(id, round)
+}
