@@ -1,5 +1,6 @@
 import tasks
-import server/scenarios
+import test_tabs { css }
+import server/scenarios { becomes_true }
 import ./main { play }
 import ./parish { Parish }
 
@@ -77,5 +78,61 @@ test "if a pledge and a receipt cross, the receipt is what counts" {
     report = parish.report()
     expect report.loaded_on_the_way == 12
     expect (replies[0].status() == 200) == (report.stops[0].pledge is not none)
+  })
+}
+
+// ## Through the page
+
+test "the priest is offered as much of a pledge as fits, and can correct it" with test_tabs {
+  play(() => {
+    parish = Parish()
+    _ = parish.ann.send(parish.pledging(parish.alto, 58))
+    tab = parish.open(parish.priest)
+    tab.click("Receive Alto's fuel")
+    expect tab.is_visible("They pledged 58 L. The boat has room for 50 L here.")
+    tab.click("Mark as received")
+    expect tab.is_visible("Received 50 L")
+
+    tab.click("Correct Alto's fuel")
+    tab.type("Liters taken aboard", "58")
+    tab.click("Mark as received")
+    expect tab.has_text(css("dialog"), "That would overfill the boat at Alto")
+    tab.type("Liters taken aboard", "0")
+    tab.click("Mark as received")
+    expect tab.is_visible("Nothing received")
+
+    tab.click("Correct Alto's fuel")
+    tab.click("Unmark")
+    expect tab.is_visible("Pledged 58 L")
+    expect not parish.open(parish.ann).is_visible("Receive Alto's fuel")
+  })
+}
+
+test "the priest is warned before he goes past a pledge" with test_tabs {
+  play(() => {
+    parish = Parish()
+    _ = parish.ann.send(parish.pledging(parish.alto, 20))
+    tab = parish.open(parish.priest)
+    tab.click("Receive Cruz's fuel")
+    expect tab.is_visible("The fuel pledged at Alto will stop counting until you mark it too.")
+    tab.type("Liters taken aboard", "40")
+    tab.click("Mark as received")
+    expect tab.texts(css(".village .badge")) == ["20 L not received", "No pledge", "Received 40 L"]
+  })
+}
+
+test "a coordinator whose pledge arrives after the boat is told so" with test_tabs {
+  play(() => {
+    parish = Parish()
+    tab = parish.open(parish.ann)
+    tab.type("Liters", "20")
+    tab.set_network(:late_request(1s))
+    tab.click("Send the pledge")
+    parish.receive(parish.alto, 10)
+    expect becomes_true(
+      10s,
+      () => tab.has_text(css("body"), "The boat has already been to your village"),
+    )
+    expect not tab.is_visible("Send the pledge")
   })
 }

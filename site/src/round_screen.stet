@@ -35,7 +35,7 @@ pub view RoundPage(report: Report, me: Me) {
     }
     <div class="stack journey">
       <Totals report={report}/>
-      <Route report={report}/>
+      <Route report={report} may_mark={me.is_priest}/>
     </div>
   </div>
 }

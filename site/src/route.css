@@ -7,6 +7,8 @@
 .name small { color: var(--muted-foreground) }
 .name .remark { flex-basis: 100%; overflow-wrap: anywhere }
 .name .spill { color: var(--warning) }
+.fuel { display: flex; align-items: center; gap: 0.4rem 0.6rem }
+.fuel button { min-width: 4.75rem }
 
 .marker {
   display: grid;
@@ -45,3 +47,7 @@
 .water { justify-self: center; border-inline-start: 5px solid var(--chart-1) }
 .short .water { border-inline-start: 5px dotted var(--input) }
 .first .water { border-color: var(--destructive) }
+
+@media (max-width: 30rem) {
+  .fuel { flex-direction: column; align-items: end }
+}

@@ -1,9 +1,12 @@
 // The route, drawn as a river that runs down the page, with each place and the stretch after it.
 import icons { Icon }
 import ../../src/reports { Report, StopReport, StretchReport }
+import ./receipt_dialog { ReceiptDialog }
 import ./wording { liters, short_day }
 
-pub view Route(report: Report) {
+pub view Route(report: Report, may_mark: Bool) {
+  var marking_id: Text? = none
+
   <div class="stack">
     <h2>"Stop by stop"</h2>
     <ol class="route">
@@ -12,7 +15,13 @@ pub view Route(report: Report) {
           if at == 0 {
             <Start report={report}/>
           } else {
-            <VillageStop stop={report.stops[at - 1]} number={at}/>
+            stop = report.stops[at - 1]
+            <VillageStop
+              stop={stop}
+              number={at}
+              may_mark={may_mark}
+              on.mark={@marking_id = stop.village_id}
+            />
           }
           <StretchRow stretch={stretch} is_first_short={report.first_short == at}/>
         </li>
@@ -25,6 +34,9 @@ pub view Route(report: Report) {
       </li>
     </ol>
   </div>
+  if report.stops.first_where(it => it.village_id == @marking_id) is some(stop) {
+    <ReceiptDialog report={report} stop={stop} on.close={@marking_id = none}/>
+  }
 }
 
 view Start(report: Report) {
@@ -37,7 +49,7 @@ view Start(report: Report) {
   </div>
 }
 
-view VillageStop(stop: StopReport, number: Int) {
+view VillageStop(stop: StopReport, number: Int, may_mark: Bool, on.mark) {
   <div class="place village">
     <span class="marker">"{number}"</span>
     <div class="name">
@@ -52,15 +64,36 @@ view VillageStop(stop: StopReport, number: Int) {
         </small>
       }
     </div>
-    <FuelBadge stop={stop}/>
+    <div class="fuel">
+      <FuelBadge stop={stop}/>
+      if may_mark {
+        verb = if stop.received is none { "Receive" } else { "Correct" }
+        <button
+          class="small"
+          class.ghost={stop.received is not none}
+          aria-label="{verb} {stop.name}'s fuel"
+          on.click={on.mark()}
+        >
+          {verb}
+        </button>
+      }
+    </div>
   </div>
 }
 
 view FuelBadge(stop: StopReport) {
-  match stop.pledge?.offer.liters {
-    none => <span class="badge warning">"No answer yet"</span>
-    some(0) => <span class="badge">"None this time"</span>
-    some(pledged) => <span class="badge primary">"Pledged {liters(pledged)}"</span>
+  match (stop.received, stop.pledge?.offer.liters) {
+    (some(0), _) => <span class="badge">"Nothing received"</span>
+    (some(received), _) => <span class="badge success">
+      <Icon name={icons.check}/>"Received {liters(received)}"
+    </span>
+    (none, some(0)) => <span class="badge">"None this time"</span>
+    (none, some(pledged)) if stop.is_passed => <span class="badge warning">
+      "{liters(pledged)} not received"
+    </span>
+    (none, some(pledged)) => <span class="badge hue-1">"Pledged {liters(pledged)}"</span>
+    (none, none) if stop.is_passed => <span class="badge">"No pledge"</span>
+    (none, none) => <span class="badge warning">"No answer yet"</span>
   }
 }
 

@@ -1,0 +1,84 @@
+// Where the priest marks a village's fuel as received.
+import calls
+import editing { Draft }
+import locale
+import widgets/dialog
+import ../../src/receipts
+import ../../src/reports { Report, StopReport }
+import ../../src/supply { Liters }
+import ./layout { Field }
+import ./wording { liters }
+
+pub view ReceiptDialog(report: Report, stop: StopReport, on.close) {
+  var draft = Draft.of(stop.received).preset((edit new) => suggest_pledge(edit new, stop))
+  live decision = calls.deciding_on(stop.received)
+  live unmarked = unmarked_before(report, stop)
+
+  <dialog.Dialog aria-label="Fuel from {stop.name}" on.close={on.close()}>
+    <form
+      edits={edit @draft}
+      key={stop.village_id}
+      on.submit={
+        await Server.receipts.mark(report.id, stop.village_id, form)
+        await on.close()
+      }
+    >
+      <hgroup>
+        <h2>"Fuel from {stop.name}"</h2>
+        <p>
+          if stop.pledge is some(pledge) { "They pledged {liters(pledge.offer.liters)}. " }
+          "The boat has room for {liters(stop.room)} here."
+        </p>
+      </hgroup>
+      <Field
+        label="Liters taken aboard"
+        hint="This is what the village gets credit for."
+        inputmode="numeric"
+        value={edit @draft}
+        required
+        autofocus
+      />
+      if not @unmarked.is_empty() {
+        <p class="alert warning">
+          "The fuel pledged at {locale.list(@unmarked)} will stop counting until you mark it too."
+        </p>
+      }
+      <footer>
+        if stop.received is not none {
+          <button
+            type="button"
+            class="ghost danger"
+            on.click={
+              await Server.receipts.unmark(report.id, stop.village_id, @decision.seen)
+              await on.close()
+            }
+          >
+            "Unmark"
+          </button>
+        }
+        <button type="button" class="end" on.click={on.close()}>"Cancel"</button>
+        <button class="primary">"Mark as received"</button>
+      </footer>
+    </form>
+  </dialog.Dialog>
+}
+
+// Usually a village hands over what it pledged, or as much of that as fits.
+fn suggest_pledge(edit draft: Draft<Liters?>, stop: StopReport) {
+  if stop.received is none and stop.pledge is some(pledge) {
+    draft.set(min(pledge.offer.liters, stop.room))
+  }
+}
+
+// The earlier villages whose pledges the forecast is still counting on.
+fn unmarked_before(report: Report, stop: StopReport) -> List<Text> {
+  var names = List<Text>()
+  for earlier in report.stops {
+    if earlier.village_id == stop.village_id { break }
+    if not earlier.is_passed and (earlier.pledge?.offer.liters else 0) > 0 {
+      names.push(earlier.name)
+    }
+  }
+
+  names
+}
