@@ -32,6 +32,16 @@ pub fn one_round(db: State, _user: User, id: Str) -> Round { find_round(db, id) 
 
 pub fn round_to_change(db: State, tx: Tx, id: Str, task: Str) -> Round {
   check_priest(tx, task)
+  round = find_round(db, id)
+  if round.status is not :open {
+    fail calls.invalid("This round is {round.status.name}. Reopen it to change it.")
+  }
+
+  round
+}
+
+pub fn round_to_open_or_close(db: State, tx: Tx, id: Str) -> Round {
+  check_priest(tx, "finish, cancel or reopen a round")
   find_round(db, id)
 }
 
@@ -55,6 +65,8 @@ pub fn pledge_refusal(db: State, user_id: Str, round_id: Str, village_id: Str) -
   }
 
   round = db.rounds.get(round_id) else return "There's no such round."
+  if round.status is :canceled { return "This round has been canceled." }
+  if round.status is :finished { return "This round is over." }
   if not round.plan.stops_at(village_id) { return "This round doesn't stop at your village." }
   if not round.is_coming_to(village_id) {
     return "The boat has already been to your village, so its pledge can't change."

@@ -3,7 +3,7 @@
 //     Mission ──20 L── Alto ──25 L── Boca ──15 L── Cruz ──40 L── Mission
 //
 // The boat holds 60 L and sets out with 30. Alto has 10 households, Boca 20 and Cruz 30.
-import calls { Edit, ExportCall }
+import calls { Edit, ExportCall, Seen }
 import test_tabs { BrowserTab }
 import time { Date }
 import server/scenarios { TestClient }
@@ -13,7 +13,8 @@ import ./plan { Plan, Stop }
 import ./pledges { Offer }
 import ./receipts
 import ./reports { Report }
-import ./rounds
+import ./round { Status }
+import ./rounds { Progress }
 import ./supply { Liters }
 import ./villages { Details }
 
@@ -80,4 +81,12 @@ pub fn Parish.marking(self, village_id: Str, liters: Liters) -> ExportCall<Liter
 
 pub fn Parish.receive(self, village_id: Str, liters: Liters) {
   _ = @priest.send(@marking(village_id, liters))
+}
+
+pub fn Parish.making_it(self, status: Status) -> ExportCall<()> {
+  shown = @report()
+  Server.rounds.set_status(
+    Seen.of(Progress { id: @lent, status: shown.status, received: shown.received }),
+    status,
+  )
 }

@@ -2,7 +2,7 @@
 import calls { Edit, Seen }
 import server/backend { Tx }
 import ./access
-import ./round { Round }
+import ./rounds { save_round }
 import ./state { State }
 import ./supply { Liters }
 
@@ -34,20 +34,4 @@ export mutation unmark(
   var round = access.round_to_change(db, tx, round_id, "mark fuel as received")
   seen.check_unchanged(round.received.swap_remove(village_id))
   save_round(edit db, round_id, round)
-}
-
-// Saves a round, unless its plan and what's been received disagree.
-pub fn save_round(edit db: State, id: Str, round: Round) {
-  if round.has_receipt_off_route() {
-    fail calls.invalid("A village has to stay on the route once its fuel is marked as received.")
-  }
-
-  if round.first_overflow() is some(overflow) {
-    name = db.village_name(overflow.village_id)
-    fail calls.invalid(
-      "That would overfill the boat at {name}, where it has room for {overflow.room} L. Check the liters received, and those in the plan."
-    )
-  }
-
-  db.rounds.put(id, round)
 }

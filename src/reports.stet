@@ -6,7 +6,7 @@ import ./access
 import ./account
 import ./plan { Plan, Stop }
 import ./pledges { Offer }
-import ./round { Round }
+import ./round { Round, Status }
 import ./state { State }
 import ./supply
 import ./supply { Liters, Passage, Stretch }
@@ -30,15 +30,26 @@ pub data StopReport {
 pub data Report {
   id: Text,
   plan: Plan,
+  status: Status,
   stops: List<StopReport>,
   stretches: List<StretchReport>,  // Stretch `i` ends at stop `i`, and the last at home.
   first_short: Int?,               // A position in `stretches`.
   needed: Int,
   loaded_on_the_way: Int,
+  received: Int,
   missing: Int,
 }
 
-pub data Summary { key id: Text, name: Text, leaves: Date, needed: Int, missing: Int }
+pub data Summary {
+  key id: Text,
+  name: Text,
+  leaves: Date,
+  status: Status,
+  needed: Int,
+  received: Int,
+  missing: Int,
+}
+
 pub Summary is fields.Fields
 
 export query one(user: User, db: State, id: Text) -> Report {
@@ -48,8 +59,8 @@ export query one(user: User, db: State, id: Text) -> Report {
 // The latest to leave comes first.
 export query list(user: User, db: State) -> List<Summary> {
   summaries = access.all_rounds(db, user).map(((id, round)) => {
-    Report { plan, needed, missing, .. } = report(db, user, id, round)
-    Summary { id, name: plan.name, leaves: plan.leaves, needed, missing }
+    Report { plan, status, needed, received, missing, .. } = report(db, user, id, round)
+    Summary { id, name: plan.name, leaves: plan.leaves, status, needed, received, missing }
   })
 
   summaries.sorted_by(it => it.leaves).reversed()
@@ -74,6 +85,7 @@ fn report(db: State, user: User, id: Str, round: Round) -> Report {
   Report {
     id,
     plan: round.plan,
+    status: round.status,
     stops: List.filled_by(round.plan.stops.size, at => stop_report(db, user, forecast, at)),
     stretches: List.filled_by(stretches.size, at => StretchReport {
       from: places[at],
@@ -84,6 +96,7 @@ fn report(db: State, user: User, id: Str, round: Round) -> Report {
     first_short: supply.first_short(passages),
     needed: stretches.sum(it => Int(it.needed)),
     loaded_on_the_way: passages[1..].sum(it => Int(it.loaded)),
+    received: round.total_received(),
     missing: passages.sum(it => Int(it.missing)),
   }
 }

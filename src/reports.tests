@@ -56,7 +56,9 @@ test "the rounds are listed by the day that they leave, with the latest first" w
     }
 
     _ = parish.priest.send(Server.rounds.add(earlier))
-    expect parish.ann.open_tab("/rounds").texts(css("tbody tr"))
-      == ["Lent round Mar 8, 2027 70 L short 100 L", "Epiphany Jan 6, 2027 Enough fuel 30 L"]
+    expect parish.ann.open_tab("/rounds").texts(css("tbody tr")) == [
+      "Lent round Mar 8, 2027 70 L short 100 L 0 L",
+      "Epiphany Jan 6, 2027 Enough fuel 30 L 0 L",
+    ]
   })
 }

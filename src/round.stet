@@ -1,19 +1,33 @@
 // A round as it's saved, and which fuel the boat can count on along it.
+import fields
 import ./plan { Plan }
 import ./supply
 import ./supply { Liters, Stretch }
 
+pub type Status = open | finished | canceled
+pub Status is fields.Fields
+
 pub data Round {
   plan: Plan,
+  status: Status = :open,
   received: Map<Text, Liters> = Map(),  // What the priest has marked as received, by village.
 }
 
-// The boat has been to every stop up to the last one where fuel was marked as received.
+pub fn Round.total_received(self) -> Int { @received.values().sum(it => Int(it)) }
+
+// The boat has been to every stop up to the last one where fuel was marked as received. Once a
+// round is closed, no stop is still to come.
 pub fn Round.stops_passed(self) -> Size {
   claim result <= @plan.stops.size
-  claim result == 0 or @received.has(@plan.stops[result - 1].village_id)
+  claim if @status is :open {
+    result == 0 or @received.has(@plan.stops[result - 1].village_id)
+  } else {
+    result == @plan.stops.size
+  }
+
   claim every i in result..@plan.stops.size { not @received.has(@plan.stops[i].village_id) }
 
+  if @status is not :open { return @plan.stops.size }
   last = @plan.stops.find_last_where(it => @received.has(it.village_id)) else return 0
   last + 1
 }

@@ -1,10 +1,9 @@
 // What the priest does to a round.
-import calls { Edit }
+import calls { Edit, Seen }
 import server/backend { Tx }
 import ./access
 import ./plan { Plan }
-import ./receipts { save_round }
-import ./round { Round }
+import ./round { Round, Status }
 import ./state { State }
 
 export mutation add(edit db: State, edit tx: Tx, plan: Plan) -> Text {
@@ -23,10 +22,40 @@ export mutation replan(edit db: State, edit tx: Tx, id: Text, change: Edit<Plan>
   round.plan
 }
 
+// What the priest saw of a round when he chose to close or reopen it.
+pub data Progress { id: Text, status: Status, received: Int }
+
+export mutation set_status(edit db: State, edit tx: Tx, seen: Seen<Progress>, status: Status) {
+  id = seen.value.id
+  round = access.round_to_open_or_close(db, tx, id)
+  seen.check_unchanged(Progress { id, status: round.status, received: round.total_received() })
+  save_round(edit db, id, Round { ..round, status })
+}
+
 fn check_plan(db: State, plan: Plan) {
   if not db.has_villages_of(plan) {
     fail calls.invalid("A village on this route has been removed. Take it off the route.")
   }
 
   plan.check()
+}
+
+// Saves a round, unless it disagrees with the fuel that's been received on it.
+pub fn save_round(edit db: State, id: Str, round: Round) {
+  if round.status is :canceled and round.total_received() > 0 {
+    fail calls.invalid("Fuel has been received on this round, so finish it instead.")
+  }
+
+  if round.has_receipt_off_route() {
+    fail calls.invalid("A village has to stay on the route once its fuel is marked as received.")
+  }
+
+  if round.first_overflow() is some(overflow) {
+    name = db.village_name(overflow.village_id)
+    fail calls.invalid(
+      "That would overfill the boat at {name}, where it has room for {overflow.room} L. Check the liters received, and those in the plan."
+    )
+  }
+
+  db.rounds.put(id, round)
 }

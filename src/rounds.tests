@@ -1,3 +1,4 @@
+import test_tabs { css }
 import server/scenarios { anonymous }
 import ./main { play }
 import ./parish { Parish, day }
@@ -69,5 +70,53 @@ test "a village on a route can't be removed" {
     cruz = parish.priest.send(Server.villages.list())[2]
     expect parish.priest.send(Server.villages.remove(calls.Seen.of(cruz))) fails e
       and e.message.contains("is on a round's route")
+  })
+}
+
+test "a finished round takes no changes until the priest reopens it" with test_tabs {
+  play(() => {
+    parish = Parish()
+    _ = parish.bo.send(parish.pledging(parish.boca, 30))
+    parish.receive(parish.alto, 25)
+    tab = parish.open(parish.priest)
+    tab.click("More")
+    expect not tab.is_visible("Cancel the round")
+    tab.click("Finish the round")
+    expect tab.has_text(css("dialog"), "The fuel pledged at Boca isn't marked as received")
+    tab.click("Finish")
+    expect tab.is_visible("The villages gave 25 L toward the 100 L that it needed.")
+    expect tab.texts(css(".fuel")) == ["Received 25 L", "30 L not received", "No pledge"]
+
+    closed = "This round is finished. Reopen it to change it."
+    expect parish.receive(parish.boca, 30) fails e and e.message == closed
+    expect refusal(parish, it => it.capacity = 80) == closed
+    expect parish.bo.send(parish.pledging(parish.boca, 5)) fails e
+      and e.message == "This round is over."
+
+    tab.click("Reopen")
+    parish.receive(parish.boca, 30)
+  })
+}
+
+test "a canceled round takes no pledges" with test_tabs {
+  play(() => {
+    parish = Parish()
+    tab = parish.open(parish.priest)
+    for button in ["More", "Cancel the round", "Cancel it"] { tab.click(button) }
+    expect tab.is_visible("This round was canceled.")
+    expect parish.bo.send(parish.pledging(parish.boca, 5)) fails e
+      and e.message == "This round has been canceled."
+  })
+}
+
+test "a round isn't closed by a coordinator or from an old screen, or canceled once it has fuel" {
+  play(() => {
+    parish = Parish()
+    finishing = parish.making_it(:finished)
+    expect parish.ann.send(finishing) fails e and e.kind is :forbidden
+    parish.receive(parish.alto, 25)
+    expect parish.priest.send(finishing) fails e and e.code == "changed_elsewhere"
+    expect parish.priest.send(parish.making_it(:canceled)) fails e
+      and e.message == "Fuel has been received on this round, so finish it instead."
   })
 }

@@ -82,6 +82,16 @@ pub State is saved_state.Stored {
     kept_rounds = tx.keeps_rule("only a priest changes a round", is_priest or same_rounds)
     proved require kept_rounds
 
+    closed_is_fixed = rounds.all_changes(before.rounds, (_, old_round, new_round) => {
+      was = old_round else return true
+      was.status is :open
+        or (new_round is some(now) and now.plan == was.plan and now.received == was.received)
+    })
+
+    kept_closed =
+      tx.keeps_rule("a closed round stays as it is until it's reopened", closed_is_fixed)
+    proved require kept_closed
+
     own_pledges = pledges.all_changes(
       before.pledges,
       (key, _, _) => before.coordinators.get(tx.user_id) == key.1,
@@ -114,8 +124,13 @@ pub State is saved_state.Stored {
     kept_routes = checks.keeps_rule("a route has only villages that exist, each once", sound_routes)
     proved require kept_routes
 
-    on_route = rounds.all_new_values(before.rounds, it => it, it => not it.has_receipt_off_route())
-    kept_on_route = checks.keeps_rule("fuel is received only along the route", on_route)
+    on_route = rounds.all_new_values(
+      before.rounds,
+      it => it,
+      it => not it.has_receipt_off_route()
+        and (it.status is not :canceled or it.total_received() <= 0),
+    )
+    kept_on_route = checks.keeps_rule("fuel is received only where the boat goes", on_route)
     proved require kept_on_route
 
     all_fits = rounds.all_new_values(before.rounds, it => it, it => it.first_overflow() is none)

@@ -13,6 +13,7 @@ fn sample() -> State {
   db.coordinators.put("bo", "boca")
   db.rounds.put("lent", Round { plan: lent_plan() })
   db.rounds.put("under way", having_received("alto", 20))
+  db.rounds.put("over", Round { ..having_received("alto", 20), status: :finished })
   db.pledges.put(("lent", "alto"), pledge_of(20))
   db
 }
@@ -90,4 +91,16 @@ test "fuel is received only along the route, and only as much as fits" {
   expect is_allowed("priest", db => db.rounds.put("lent", having_received("alto", 50)))
   expect not is_allowed("priest", db => db.rounds.put("lent", having_received("alto", 51)))
   expect not is_allowed("priest", db => db.rounds.put("lent", having_received("spare", 1)))
+}
+
+test "a closed round stays as it is until it's reopened" {
+  expect is_allowed("priest", db => db.rounds.put("over", having_received("alto", 20)))
+  expect not is_allowed("priest", db => db.rounds.remove("over"))
+  corrected = Round { ..having_received("alto", 30), status: :finished }
+  expect not is_allowed("priest", db => db.rounds.put("over", corrected))
+}
+
+test "a round that has received fuel isn't canceled" {
+  canceled = Round { ..having_received("alto", 20), status: :canceled }
+  expect not is_allowed("priest", db => db.rounds.put("under way", canceled))
 }

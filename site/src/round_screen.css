@@ -21,3 +21,7 @@ aside { --gap: 1.25rem }
   .round:has(aside) { grid-template-columns: minmax(0, 1fr) 22rem }
   aside { order: 1 }
 }
+
+@media print {
+  .tools { display: none }
+}

@@ -5,6 +5,7 @@ import ../../src/account { Me }
 import ../../src/reports { Report }
 import ./layout { Shell }
 import ./pledge_card { PledgeCard }
+import ./round_menu { RoundMenu }
 import ./route { Route }
 import ./wording { liters, verdict }
 
@@ -22,11 +23,7 @@ pub view RoundPage(report: Report, me: Me) {
       <h1>{report.plan.name}</h1>
       <p>"From {report.plan.home} on {locale.date(report.plan.leaves, :full)}"</p>
     </hgroup>
-    if me.is_priest {
-      <a class="button" href="/rounds/{report.id}/edit">
-        <Icon name={icons.pencil}/>"Edit the plan"
-      </a>
-    }
+    if me.is_priest { <div class="row tools"><RoundMenu report={report}/></div> }
   </header>
   <VerdictBanner report={report}/>
   <div class="round">
@@ -34,18 +31,22 @@ pub view RoundPage(report: Report, me: Me) {
       <aside class="stack"><PledgeCard round_id={report.id} stop={stop}/></aside>
     }
     <div class="stack journey">
-      <Totals report={report}/>
-      <Route report={report} may_mark={me.is_priest}/>
+      if report.status is :open { <Totals report={report}/> }
+      <Route report={report} may_mark={me.is_priest and report.status is :open}/>
     </div>
   </div>
 }
 
 view VerdictBanner(report: Report) {
   live words = verdict(report)
-  live is_short = report.first_short is not none
+  live icon = match @words.tone {
+    :enough => icons.circle_check
+    :short => icons.triangle_alert
+    :closed => icons.anchor
+  }
 
-  <div class="verdict" class.short={@is_short} class.enough={not @is_short} role="status">
-    <Icon name={if @is_short { icons.triangle_alert } else { icons.circle_check }} class="sign"/>
+  <div class="verdict {@words.tone.name}" role="status">
+    <Icon name={@icon} class="sign"/>
     <div><h2>{@words.headline}</h2><p>{@words.detail}</p></div>
   </div>
 }

@@ -26,7 +26,8 @@ view RoundTable(summaries: List<Summary>) {
     data_table.column("name", "Round"),
     data_table.column("leaves", "Leaves"),
     data_table.column("outlook", "Status", has_data: false),
-    data_table.column("needed", "Needs"),
+    data_table.column("needed", "Fuel needed"),
+    data_table.column("received", "Received"),
   ]
   live table = data_table.table(summaries, it => it.id, @columns)
 
@@ -36,6 +37,7 @@ view RoundTable(summaries: List<Summary>) {
         "name" => <a class="row-link" href="/rounds/{summary.id}">{summary.name}</a>
         "leaves" => "{locale.date(summary.leaves)}"
         "needed" => "{liters(summary.needed)}"
+        "received" => "{liters(summary.received)}"
         else => <Outlook summary={summary}/>
       }
     }
@@ -44,9 +46,12 @@ view RoundTable(summaries: List<Summary>) {
 }
 
 view Outlook(summary: Summary) {
-  if summary.missing > 0 {
-    <span class="status danger">"{liters(summary.missing)} short"</span>
-  } else {
-    <span class="status success">"Enough fuel"</span>
+  match summary.status {
+    :open if summary.missing > 0 => <span class="status danger">
+      "{liters(summary.missing)} short"
+    </span>
+    :open => <span class="status success">"Enough fuel"</span>
+    :finished => <span class="status">"Finished"</span>
+    :canceled => <span class="status muted">"Canceled"</span>
   }
 }

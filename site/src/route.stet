@@ -23,7 +23,13 @@ pub view Route(report: Report, may_mark: Bool) {
               on.mark={@marking_id = stop.village_id}
             />
           }
-          <StretchRow stretch={stretch} is_first_short={report.first_short == at}/>
+          if report.status is :open {
+            <StretchRow stretch={stretch} is_first_short={report.first_short == at}/>
+          } else {
+            <div class="stretch">
+              <span class="water"></span><p>"Needed {liters(stretch.needed)}"</p>
+            </div>
+          }
         </li>
       }
       <li>

@@ -1,7 +1,7 @@
 // How figures and the forecast are put into words.
 import locale
 import time { Date }
-import ../../src/reports { Report }
+import ../../src/reports { Report, StretchReport }
 
 pub fn liters(count: Int) -> Text { "{count.with_commas()} L" }
 
@@ -10,24 +10,37 @@ pub fn short_day(day: Date) -> Text {
   "{locale.date(day, :short_weekday)}, {locale.date(day, :month_and_day)}"
 }
 
-pub data Verdict { headline: Text, detail: Text }
+pub type Tone = enough | short | closed
+pub data Verdict { tone: Tone, headline: Text, detail: Text }
 
 pub fn verdict(report: Report) -> Verdict {
-  at = report.first_short else {
-    spare = report.stretches.last()?.passage.left else 0
-    return Verdict {
+  match (report.status, report.first_short) {
+    (:open, some(at)) => shortage(report.stretches[at], report.plan.capacity)
+    (:open, none) => Verdict {
+      tone: :enough,
       headline: "There's enough fuel for the whole round.",
-      detail: "If every pledge is kept, the boat gets home with {liters(spare)} to spare.",
+      detail: "If every pledge is kept, the boat gets home with {liters(report.stretches.last()?.passage.left else 0)} to spare.",
+    }
+    (:finished, _) => Verdict {
+      tone: :closed,
+      headline: "This round is finished.",
+      detail: "The villages gave {liters(report.received)} toward the {liters(report.needed)} that it needed.",
+    }
+    (:canceled, _) => Verdict {
+      tone: :closed,
+      headline: "This round was canceled.",
+      detail: "Nobody needs to keep fuel for it.",
     }
   }
+}
 
-  short = report.stretches[at]
-  Verdict {
-    headline: "The boat would run short between {short.from} and {short.to}.",
-    detail: if short.needed > report.plan.capacity {
-      "That stretch needs {liters(short.needed)}, and the boat holds only {liters(report.plan.capacity)}."
-    } else {
-      "It would leave {short.from} with {liters(short.passage.aboard)}, and that stretch needs {liters(short.needed)}."
-    },
+fn shortage(stretch: StretchReport, capacity: Int) -> Verdict {
+  StretchReport { from, to, needed, passage } = stretch
+  detail = if needed > capacity {
+    "That stretch needs {liters(needed)}, and the boat holds only {liters(capacity)}."
+  } else {
+    "It would leave {from} with {liters(passage.aboard)}, and that stretch needs {liters(needed)}."
   }
+
+  Verdict { tone: :short, headline: "The boat would run short between {from} and {to}.", detail }
 }
