@@ -12,7 +12,8 @@
 .doorway { padding-block-start: 10vh }
 
 .sign-in { width: 100%; max-width: 26rem; margin-inline: auto }
-.sign-in .emblem { width: 2.5rem; height: 2.5rem; color: var(--primary-text) }
+.welcome { width: 100%; max-width: 32rem; margin: 8vh auto 0 }
+.emblem { width: 2.5rem; height: 2.5rem; color: var(--primary-text) }
 .signed-out { visibility: hidden }
 .sign-in-again { width: 28rem; border: 0; background: none; box-shadow: none }
 .sign-in-again[open] { display: grid; gap: 1rem }

@@ -56,6 +56,12 @@ export query one(user: User, db: State, id: Text) -> Report {
   report(db, user, id, access.one_round(db, user, id))
 }
 
+// The open rounds, with the first to leave first.
+export query upcoming(user: User, db: State) -> List<Report> {
+  open = access.all_rounds(db, user).filter(((_, round)) => round.status is :open)
+  open.map(((id, round)) => report(db, user, id, round)).sorted_by(it => it.plan.leaves)
+}
+
 // The latest to leave comes first.
 export query list(user: User, db: State) -> List<Summary> {
   summaries = access.all_rounds(db, user).map(((id, round)) => {

@@ -1,6 +1,7 @@
 // These read back what the screens say about a round. parish.tests has the route.
 import test_tabs { css }
-import server/scenarios { becomes_true }
+import server/scenarios { becomes_true, wait }
+import ./account { signed_in }
 import ./main { play }
 import ./parish { Parish, day }
 import ./rounds
@@ -60,5 +61,31 @@ test "the rounds are listed by the day that they leave, with the latest first" w
       "Lent round Mar 8, 2027 70 L short 100 L 0 L",
       "Epiphany Jan 6, 2027 Enough fuel 30 L 0 L",
     ]
+  })
+}
+
+test "the first screen has the open round that leaves soonest" with test_tabs {
+  play(() => {
+    expect signed_in("priest").open_tab("/").is_visible("Add the villages")
+    parish = Parish()
+    sooner = Plan { ..parish.report().plan, name: "Sick call", leaves: day("2027-03-02") }
+    sooner_id = parish.priest.send(Server.rounds.add(sooner))
+    tab = parish.ann.open_tab("/")
+    expect tab.texts(css("h1")) == ["Sick call"] and tab.is_visible("Lent round, Mon, Mar 8")
+
+    parish.priest.send(Parish { ..parish, lent: sooner_id }.making_it(:finished))
+    expect becomes_true(5s, () => tab.texts(css("h1")) == ["Lent round"])
+    parish.priest.send(parish.making_it(:canceled))
+    expect becomes_true(5s, () => tab.is_visible("No round is planned"))
+  })
+}
+
+test "a round whose dates have passed stays open, and the priest is reminded of it" with test_tabs {
+  play(() => {
+    parish = Parish()
+    (leaves, is_reminded) = each(("2027-02-22", false), ("2027-02-21", true))
+    parish.replan(it => (it.leaves, it.stops[0].day) = (day(leaves), none))
+    expect parish.open(parish.priest).has_text(css("main"), "dates have passed") == is_reminded
+    _ = parish.ann.send(parish.pledging(parish.alto, 5))
   })
 }

@@ -2,8 +2,9 @@
 // import that file here.
 import calls { CallError }
 import site
-import ./layout { Layout, Shell }
+import ./layout { Layout }
 import ./account_screen
+import ./home_screen
 import ./people_screen
 import ./plan_screens
 import ./reset_screens
@@ -28,5 +29,3 @@ view ErrorPage(error: CallError) at else in Layout {
     }
   </main>
 }
-
-view Home() at "/" in Shell { <h1>"No round is planned"</h1> }

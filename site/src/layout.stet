@@ -36,6 +36,7 @@ pub view Shell(children: view()) in Layout {
     <header>
       <a class="brand" href="/"><Icon name={icons.ship}/>"River Round"</a>
       <nav>
+        <NavLink section=""><Icon name={icons.fuel}/>"Next round"</NavLink>
         <NavLink section="rounds"><Icon name={icons.calendar_days}/>"All rounds"</NavLink>
         <NavLink section="villages"><Icon name={icons.house}/>"Villages"</NavLink>
         if @me.is_priest {

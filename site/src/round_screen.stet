@@ -1,7 +1,9 @@
 // One round: whether the fuel will last, and where it's waiting.
 import icons { Icon }
 import locale
+import time
 import ../../src/account { Me }
+import ../../src/plan { Plan }
 import ../../src/reports { Report }
 import ./layout { Shell }
 import ./pledge_card { PledgeCard }
@@ -25,6 +27,7 @@ pub view RoundPage(report: Report, me: Me) {
     </hgroup>
     if me.is_priest { <div class="row tools"><RoundMenu report={report}/></div> }
   </header>
+  if me.is_priest and report.status is :open { <Reminder plan={report.plan}/> }
   <VerdictBanner report={report}/>
   <div class="round">
     if report.stops.first_where(it => it.may_pledge) is some(stop) {
@@ -35,6 +38,19 @@ pub view RoundPage(report: Report, me: Me) {
       <Route report={report} may_mark={me.is_priest and report.status is :open}/>
     </div>
   </div>
+}
+
+// Boats run late, so no date closes a round. But one that's forgotten would keep the next off the
+// first screen.
+view Reminder(plan: Plan) {
+  var today = locale.local_date(Clock.now())
+  live last_day = plan.stops.filter_map(it => it.day).last() else plan.leaves
+
+  if @today is some(day) and time.days_between(@last_day, day) > 7 {
+    <p class="alert warning">
+      "This round's dates have passed. If the boat is home, mark what was received, and finish the round."
+    </p>
+  }
 }
 
 view VerdictBanner(report: Report) {
