@@ -43,3 +43,4 @@ The brief is silent on these. Each has the answer that the app uses today.
 - The boat's room is worked out from the plan. If it burned more than planned and so took on more, the priest corrects that stretch first. A change to the plan is refused if fuel that's been received would no longer fit.
 - No date closes a round or its pledges. The priest is reminded to finish one once its last listed day is over a week ago.
 - The first screen shows the open round that leaves soonest.
+- Fuel counts toward the year in which its round left. Shares use today's villages and households, even for an earlier year, and each is rounded to the nearest liter.

@@ -38,7 +38,7 @@ fn ann_at(email: Str) -> Invitation { Invitation { name: "Ann", email, duty: :on
 
 const closed_to_members = """
   /_calls/* except /_calls/account/* /_calls/reset/* /_calls/session /_calls/sign_out
-  /_calls/villages/list /_calls/reports/* /_calls/pledges/set
+  /_calls/villages/list /_calls/reports/* /_calls/giving/* /_calls/pledges/set
   """
 
 const closed_to_leavers = """

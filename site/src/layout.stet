@@ -38,6 +38,7 @@ pub view Shell(children: view()) in Layout {
       <nav>
         <NavLink section=""><Icon name={icons.fuel}/>"Next round"</NavLink>
         <NavLink section="rounds"><Icon name={icons.calendar_days}/>"All rounds"</NavLink>
+        <NavLink section="giving"><Icon name={icons.scale}/>"Giving"</NavLink>
         <NavLink section="villages"><Icon name={icons.house}/>"Villages"</NavLink>
         if @me.is_priest {
           <NavLink section="people"><Icon name={icons.users}/>"People"</NavLink>

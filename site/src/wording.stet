@@ -5,6 +5,12 @@ import ../../src/reports { Report, StretchReport }
 
 pub fn liters(count: Int) -> Text { "{count.with_commas()} L" }
 
+// `balance` is what a village has given, less its share.
+pub fn standing(balance: Int) -> Text {
+  if balance == 0 { return "Even" }
+  "{liters(balance.abs())} {if balance < 0 { "behind" } else { "ahead" }}"
+}
+
 // This gives "Tue, Mar 9".
 pub fn short_day(day: Date) -> Text {
   "{locale.date(day, :short_weekday)}, {locale.date(day, :month_and_day)}"

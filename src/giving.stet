@@ -1,0 +1,85 @@
+// What each village has given in a year, beside its share.
+import fields
+import time { Date }
+import server/backend { Now, User }
+import ./access
+import ./round { Round }
+import ./shares
+import ./shares { Standing }
+import ./state { State }
+
+pub data VillageGiving {
+  key id: Text,
+  name: Text,
+  households: Int,
+  given: Int,
+  share: Int,
+  balance: Int,
+}
+
+pub VillageGiving is fields.Fields
+
+// The fuel that was received from one village on one round.
+pub data Gift { round_id: Text, round: Text, leaves: Date, village: Text, liters: Int }
+pub Gift is fields.Fields
+
+pub data YearOfGiving {
+  year: Int,
+  years: List<Int>,  // Those that there are to choose from.
+  total: Int,
+  villages: List<VillageGiving>,
+  gifts: List<Gift>,
+}
+
+// With no `chosen` year, it's the present one in UTC.
+export query of_year(user: User, now: Now, db: State, chosen: Int?) -> YearOfGiving {
+  this_year: Int = time.date(now).year
+  year = chosen else this_year
+  rounds = access.all_rounds(db, user)
+  standings = standings_in(db, user, year)
+  YearOfGiving {
+    year,
+    years: years_with(rounds, this_year),
+    total: standings.sum(it => it.given),
+    villages: standings.map(it => describe(db, it)),
+    gifts: rounds
+      .filter(((_, it)) => it.plan.leaves.year == year)
+      .flat_map(((id, it)) => gifts_on(db, id, it)),
+  }
+}
+
+pub fn standings_in(db: State, user: User, year: Int) -> List<Standing> {
+  rounds = access.all_rounds(db, user).map(((_, round)) => round)
+  shares.standings(access.all_villages(db, user), rounds, year)
+}
+
+fn years_with(rounds: [(Text, Round)], this_year: Int) -> List<Int> {
+  var years: List<Int> = [this_year]
+  for (_, round) in rounds {
+    if not years.has(round.plan.leaves.year) { years.push(round.plan.leaves.year) }
+  }
+
+  years.sorted()
+}
+
+fn describe(db: State, standing: Standing) -> VillageGiving {
+  Standing { village_id, given, share } = standing
+  village = db.villages.get(village_id) else panic("only a village has a standing")
+  VillageGiving {
+    id: village_id,
+    name: village.name,
+    households: village.households,
+    given,
+    share,
+    balance: standing.balance(),
+  }
+}
+
+fn gifts_on(db: State, round_id: Str, round: Round) -> List<Gift> {
+  round.plan.stops.filter_map(stop => {
+    liters = round.received.get(stop.village_id) else 0
+    if liters == 0 { return none }
+    village = db.village_name(stop.village_id)
+    some(Gift { round_id, round: round.plan.name, leaves: round.plan.leaves, village, liters })
+  })
+}

@@ -1,0 +1,47 @@
+import test_tabs { css }
+import server/scenarios
+import ./main { play }
+import ./parish { Parish, day }
+
+with scenarios
+
+test "only what's received earns credit, and the screen sets it beside each share" with test_tabs {
+  play(() => {
+    parish = Parish()
+    _ = parish.ann.send(parish.pledging(parish.alto, 45))
+    _ = parish.bo.send(parish.pledging(parish.boca, 25))
+    expect parish.ann.send(Server.giving.of_year(none)).total == 0
+
+    parish.receive(parish.alto, 40)
+    parish.receive(parish.cruz, 20)
+    tab = parish.ann.open_tab("/giving")
+    expect tab.has_text(css("main hgroup"), "The villages have given 60 L.")
+    expect tab.texts(css(".shares tbody tr")) == [
+      "Boca 20 0 L 20 L 20 L behind",
+      "Cruz 30 20 L 30 L 10 L behind",
+      "Alto 10 40 L 10 L 30 L ahead",
+    ]
+    expect tab.texts(css(".gifts tbody tr"))
+      == ["Alto Lent round Mar 8, 2027 40 L", "Cruz Lent round Mar 8, 2027 20 L"]
+
+    // The longest bar is Alto's 40 L, and the rest are drawn to its scale.
+    per_liter = tab.bounding_boxes(css(".bar"))[0].width / 40.0
+    expect tab.bounding_boxes(css(".share")).map(it => (it.width / per_liter).round())
+      == [20.0, 30.0, 10.0]
+    expect tab.bounding_boxes(css(".given")).map(it => (it.width / per_liter).round())
+      == [0.0, 20.0, 40.0]
+  })
+}
+
+test "last year's fuel counts for last year" with test_tabs {
+  play(() => {
+    parish = Parish()
+    parish.replan(it => it.leaves = day("2026-12-30"))
+    parish.receive(parish.alto, 30)
+    tab = parish.bo.open_tab("/giving")
+    expect tab.texts(css(".shares .badge")) == ["Even", "Even", "Even"]
+    expect tab.is_visible("Nothing has been marked as received in this year.")
+    tab.click("2026")
+    expect tab.texts(css(".shares .badge")) == ["15 L behind", "10 L behind", "25 L ahead"]
+  })
+}

@@ -1,0 +1,52 @@
+// Each village's credit for a year, and its share by households.
+import ./round { Round }
+import ./village { Village }
+
+pub data Standing { village_id: Text, given: Int, share: Int }
+
+// This is negative for a village that's behind.
+pub fn Standing.balance(self) -> Int { @given - @share }
+
+// Returns a standing for each village, in the same order. `villages` has their ids.
+pub fn standings(villages: [(Text, Village)], rounds: [Round], year: Int) -> List<Standing> {
+  claim result.size == villages.size
+  claim every i in 0..result.size {
+    result[i].village_id == villages[i].0 and result[i].given == credit(rounds, year, villages[i].0)
+  }
+
+  all_given = villages.sum(((id, _)) => credit(rounds, year, id))
+  all_households = villages.sum(((_, village)) => Int(village.households))
+  villages.map(((id, village)) => Standing {
+    village_id: id,
+    given: credit(rounds, year, id),
+    share: share_of(all_given, village.households, all_households),
+  })
+}
+
+// A Round has no pledges in it, so they can't earn credit. It belongs to the year that it leaves
+// in.
+fn credit(rounds: [Round], year: Int, village_id: Str) -> Int {
+  claim result == rounds.sum(it => if it.plan.leaves.year == year {
+    Int(it.received.get(village_id) else 0)
+  } else {
+    0
+  })
+
+  // A village from which nothing was received has no credit.
+  claim if rounds.all(it => not it.received.has(village_id)) { result == 0 }
+
+  var liters = 0
+  for round in rounds {
+    if round.plan.leaves.year == year { liters += round.received.get(village_id) else 0 }
+  }
+
+  liters
+}
+
+// This is to the nearest liter, so villages of the same size always have the same share.
+fn share_of(liters: Int, households: Int, all_households: Int) -> Int {
+  require liters >= 0 and 0 < households <= all_households
+  claim 2 * (result * all_households - liters * households).abs() <= all_households
+
+  (2 * liters * households + all_households) / (2 * all_households)
+}
