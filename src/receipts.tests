@@ -118,6 +118,7 @@ test "the priest is warned before he goes past a pledge" with test_tabs {
     tab.type("Liters taken aboard", "40")
     tab.click("Mark as received")
     expect tab.texts(css(".village .badge")) == ["20 L not received", "No pledge", "Received 40 L"]
+    expect tab.has_text(css(".verdict"), "The boat is already past there")
   })
 }
 

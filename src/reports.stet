@@ -4,12 +4,15 @@ import time { Date }
 import server/backend { User }
 import ./access
 import ./account
+import ./forecast { Forecast }
+import ./giving
 import ./plan { Plan, Stop }
 import ./pledges { Offer }
 import ./round { Round, Status }
+import ./shares
 import ./state { State }
 import ./supply
-import ./supply { Liters, Passage, Stretch }
+import ./supply { Liters, Passage }
 
 pub data StretchReport { from: Text, to: Text, needed: Liters, passage: Passage }
 
@@ -23,6 +26,8 @@ pub data StopReport {
   left_behind: Int,  // How much of what's waiting won't fit.
   pledge: ShownPledge?,
   received: Liters?,
+  balance: Int,  // How far ahead of its share the village is, in the round's year.
+  asked: Int,    // How many more liters it might be asked for.
   is_passed: Bool,
   may_pledge: Bool,
 }
@@ -38,6 +43,7 @@ pub data Report {
   loaded_on_the_way: Int,
   received: Int,
   missing: Int,
+  beyond_help: Int,  // How much of that no village could make up.
 }
 
 pub data Summary {
@@ -64,11 +70,7 @@ export query upcoming(user: User, db: State) -> List<Report> {
 
 // The latest to leave comes first.
 export query list(user: User, db: State) -> List<Summary> {
-  summaries = access.all_rounds(db, user).map(((id, round)) => {
-    Report { plan, status, needed, received, missing, .. } = report(db, user, id, round)
-    Summary { id, name: plan.name, leaves: plan.leaves, status, needed, received, missing }
-  })
-
+  summaries = access.all_rounds(db, user).map(((id, round)) => summary(db, id, round))
   summaries.sorted_by(it => it.leaves).reversed()
 }
 
@@ -77,60 +79,70 @@ export query last_plan(user: User, db: State) -> Plan? {
   access.all_rounds(db, user).last().map(((_, round)) => copy round.plan)
 }
 
-data Forecast { id: Text, round: Round, stretches: List<Stretch>, passages: List<Passage> }
-
-fn Forecast.new(db: State, id: Str, round: Round) -> Forecast {
-  stretches = round.stretches(db.pledged(id))
-  Forecast { id, round, stretches, passages: supply.follow(round.plan.capacity, stretches) }
+fn summary(db: State, id: Str, round: Round) -> Summary {
+  forecast = Forecast(round, db.pledged(id))
+  Summary {
+    id,
+    name: round.plan.name,
+    leaves: round.plan.leaves,
+    status: round.status,
+    needed: forecast.needed(),
+    received: round.total_received(),
+    missing: forecast.missing(),
+  }
 }
 
 fn report(db: State, user: User, id: Str, round: Round) -> Report {
-  forecast = Forecast(db, id, round)
-  Forecast { stretches, passages, .. } = forecast
-  places = place_names(db, round.plan)
+  forecast = Forecast(round, db.pledged(id))
+  stops = stop_reports(db, user, id, forecast)
   Report {
     id,
     plan: round.plan,
     status: round.status,
-    stops: List.filled_by(round.plan.stops.size, at => stop_report(db, user, forecast, at)),
-    stretches: List.filled_by(stretches.size, at => StretchReport {
-      from: places[at],
-      to: places[at + 1],
-      needed: stretches[at].needed,
-      passage: passages[at],
-    }),
-    first_short: supply.first_short(passages),
-    needed: stretches.sum(it => Int(it.needed)),
-    loaded_on_the_way: passages[1..].sum(it => Int(it.loaded)),
+    stops,
+    stretches: stretch_reports(forecast, stops),
+    first_short: supply.first_short(forecast.passages),
+    needed: forecast.needed(),
+    loaded_on_the_way: forecast.loaded_on_the_way(),
     received: round.total_received(),
-    missing: passages.sum(it => Int(it.missing)),
+    missing: forecast.missing(),
+    beyond_help: forecast.missing() - stops.sum(it => it.asked),
   }
 }
 
-fn stop_report(db: State, user: User, forecast: Forecast, at: Int) -> StopReport {
-  Forecast { id, round, stretches, passages } = forecast
-  Stop { village_id, day, .. } = round.plan.stops[at]
-  StopReport {
-    village_id,
-    name: db.village_name(village_id),
-    day,
-    room: round.plan.capacity - passages[at].left,
-    left_behind: stretches[at + 1].waiting - passages[at + 1].loaded,
-    pledge: db.pledges.get((id, village_id)).map(it => ShownPledge {
-      offer: Offer(it),
-      author: account.name_of(db, it.author_id),
-      at: it.at,
-    }),
-    received: round.received.get(village_id),
-    is_passed: at < round.stops_passed(),
-    may_pledge: access.pledge_refusal(db, user.id, id, village_id) is none,
-  }
+fn stop_reports(db: State, user: User, id: Str, forecast: Forecast) -> List<StopReport> {
+  round = forecast.round
+  standings = giving.standings_in(db, user, round.plan.leaves.year)
+  asks = forecast.asks(standings)
+  List.filled_by(round.plan.stops.size, at => {
+    Stop { village_id, day, .. } = round.plan.stops[at]
+    StopReport {
+      village_id,
+      name: db.village_name(village_id),
+      day,
+      room: forecast.room_at(at),
+      left_behind: forecast.left_behind_at(at),
+      pledge: shown_pledge(db, id, village_id),
+      received: round.received.get(village_id),
+      balance: shares.balance_of(standings, village_id),
+      asked: asks[at],
+      is_passed: at < round.stops_passed(),
+      may_pledge: access.pledge_refusal(db, user.id, id, village_id) is none,
+    }
+  })
 }
 
-// Home, each stop, and home again.
-fn place_names(db: State, plan: Plan) -> List<Text> {
-  var names: List<Text> = [plan.home]
-  for stop in plan.stops { names.push(db.village_name(stop.village_id)) }
-  names.push(plan.home)
-  names
+fn shown_pledge(db: State, round_id: Str, village_id: Str) -> ShownPledge? {
+  pledge = try db.pledges.get((round_id, village_id))
+  ShownPledge { offer: Offer(pledge), author: account.name_of(db, pledge.author_id), at: pledge.at }
+}
+
+fn stretch_reports(forecast: Forecast, stops: [StopReport]) -> List<StretchReport> {
+  home = forecast.round.plan.home
+  List.filled_by(forecast.stretches.size, at => StretchReport {
+    from: if at == 0 { home } else { stops[at - 1].name },
+    to: if at == stops.size { home } else { stops[at].name },
+    needed: forecast.stretches[at].needed,
+    passage: forecast.passages[at],
+  })
 }

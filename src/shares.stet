@@ -7,6 +7,11 @@ pub data Standing { village_id: Text, given: Int, share: Int }
 // This is negative for a village that's behind.
 pub fn Standing.balance(self) -> Int { @given - @share }
 
+pub fn balance_of(all: [Standing], village_id: Str) -> Int {
+  all.first_where(it => it.village_id == village_id)?.balance()
+    else panic("every village has a standing")
+}
+
 // Returns a standing for each village, in the same order. `villages` has their ids.
 pub fn standings(villages: [(Text, Village)], rounds: [Round], year: Int) -> List<Standing> {
   claim result.size == villages.size

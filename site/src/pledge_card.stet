@@ -23,6 +23,11 @@ pub view PledgeCard(round_id: Str, stop: StopReport) {
         if stop.day is some(day) { " on {short_day(day)}." } else { "." }
       </p>
     </hgroup>
+    if stop.asked > 0 {
+      <p class="alert warning">
+        "Fuel is short. Could you give {liters(stop.asked + (stop.pledge?.offer.liters else 0))} in all?"
+      </p>
+    }
     <Field
       label="Liters"
       hint="If there's none to give this time, enter 0."

@@ -5,6 +5,7 @@ import time
 import ../../src/account { Me }
 import ../../src/plan { Plan }
 import ../../src/reports { Report }
+import ./asks_card { AsksCard }
 import ./layout { Shell }
 import ./pledge_card { PledgeCard }
 import ./round_menu { RoundMenu }
@@ -19,6 +20,9 @@ view RoundScreen(id: Text) at "/rounds/{id}" in Shell {
 }
 
 pub view RoundPage(report: Report, me: Me) {
+  live own_stop = report.stops.first_where(it => it.may_pledge)
+  live needs_fuel = report.status is :open and report.missing > 0
+
   <title>{report.plan.name}</title>
   <header>
     <hgroup>
@@ -30,8 +34,11 @@ pub view RoundPage(report: Report, me: Me) {
   if me.is_priest and report.status is :open { <Reminder plan={report.plan}/> }
   <VerdictBanner report={report}/>
   <div class="round">
-    if report.stops.first_where(it => it.may_pledge) is some(stop) {
-      <aside class="stack"><PledgeCard round_id={report.id} stop={stop}/></aside>
+    if @own_stop is not none or @needs_fuel {
+      <aside class="stack">
+        if @own_stop is some(stop) { <PledgeCard round_id={report.id} stop={stop}/> }
+        if @needs_fuel { <AsksCard report={report}/> }
+      </aside>
     }
     <div class="stack journey">
       if report.status is :open { <Totals report={report}/> }

@@ -21,7 +21,7 @@ pub data Verdict { tone: Tone, headline: Text, detail: Text }
 
 pub fn verdict(report: Report) -> Verdict {
   match (report.status, report.first_short) {
-    (:open, some(at)) => shortage(report.stretches[at], report.plan.capacity)
+    (:open, some(at)) => shortage(report, at)
     (:open, none) => Verdict {
       tone: :enough,
       headline: "There's enough fuel for the whole round.",
@@ -40,12 +40,17 @@ pub fn verdict(report: Report) -> Verdict {
   }
 }
 
-fn shortage(stretch: StretchReport, capacity: Int) -> Verdict {
-  StretchReport { from, to, needed, passage } = stretch
-  detail = if needed > capacity {
+fn shortage(report: Report, at: Int) -> Verdict {
+  StretchReport { from, to, needed, passage } = report.stretches[at]
+  capacity = report.plan.capacity
+  var detail = if needed > capacity {
     "That stretch needs {liters(needed)}, and the boat holds only {liters(capacity)}."
   } else {
     "It would leave {from} with {liters(passage.aboard)}, and that stretch needs {liters(needed)}."
+  }
+
+  if report.stops.get(at)?.is_passed == true {
+    detail += " The boat is already past there, so check that all the fuel it took on is marked."
   }
 
   Verdict { tone: :short, headline: "The boat would run short between {from} and {to}.", detail }

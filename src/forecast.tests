@@ -1,0 +1,69 @@
+// These read back whom the round's screen suggests asking. parish.tests has the route.
+import test_tabs { css }
+import server/scenarios { becomes_true }
+import ./main { play }
+import ./parish { Parish, day }
+import ./plan { Plan }
+import ./rounds
+
+with scenarios
+
+// On an earlier round Alto gave 40 L and Cruz 20. So for that round's year, Alto is 30 L ahead,
+// Boca is 20 behind and Cruz is 10 behind.
+fn add_earlier_round(parish: Parish, leaves: Str) {
+  plan = Plan { ..parish.report().plan, leaves: day(leaves) }
+  earlier = Parish { ..parish, lent: parish.priest.send(Server.rounds.add(plan)) }
+  earlier.receive(parish.alto, 40)
+  earlier.receive(parish.cruz, 20)
+}
+
+test "a village that's ahead is asked only for what nobody else could bring in time"
+    with test_tabs {
+  play(() => {
+    parish = Parish()
+    add_earlier_round(parish, "2027-01-06")
+    tab = parish.open(parish.bo)
+    expect tab.texts(css(".asks li")) == [
+      "Boca 20 L behind for the year +35 L",
+      "Cruz 10 L behind for the year +20 L",
+      "Alto 30 L ahead for the year +15 L",
+    ]
+    expect tab.is_visible("That would get the boat home.")
+
+    // Agreeing to part of it changes nobody's total.
+    tab.type("Liters", "25")
+    tab.click("Send the pledge")
+    expect tab.is_visible("Fuel is short. Could you give 35 L in all?")
+    expect parish.report().stops.map(it => it.asked) == [15, 10, 20]
+
+    _ = parish.ann.send(parish.pledging(parish.alto, 45))
+    expect becomes_true(5s, () => not tab.is_visible("Who might be asked"))
+  })
+}
+
+test "what was given in another year doesn't change who is asked" {
+  play(() => {
+    parish = Parish()
+    add_earlier_round(parish, "2026-12-20")
+    expect parish.report().stops.map(it => it.asked) == [25, 25, 20]
+  })
+}
+
+test "a village that the boat has passed isn't asked" {
+  play(() => {
+    parish = Parish()
+    parish.receive(parish.alto, 0)
+    expect parish.report().stops.map(it => it.asked) == [0, 30, 25]
+      and parish.report().beyond_help == 15
+  })
+}
+
+test "the screen says when no village can help" with test_tabs {
+  play(() => {
+    parish = Parish()
+    parish.replan(it => it.starting_fuel = 12)
+    tab = parish.open(parish.priest)
+    expect tab.has_text(css(".asks"), "No village can make up 8 L")
+    expect not tab.is_visible("That would get the boat home.")
+  })
+}
