@@ -40,10 +40,13 @@ fn useful_liters(capacity: Liters, passages: [Passage]) -> List<Int> {
 
 // A tie goes to the earlier stop, since fuel is safer aboard than on a bank farther on.
 fn farthest_behind(balances: [Int?], asked: [Int], useful: [Int]) -> Int? {
-  var candidates = List<(Int, Int)>()
+  claim if result is some(at) { 0 <= at < balances.size and balances[at] is not none }
+
+  var chosen: Int? = none, lowest = 0
   for at, balance in balances {
-    if balance is some(ahead) and useful[at] > 0 { candidates.push((ahead + asked[at], at)) }
+    ahead = (balance else continue) + asked[at]
+    if useful[at] > 0 and (chosen is none or ahead < lowest) { (chosen, lowest) = (at, ahead) }
   }
 
-  candidates.min().map(((_, at)) => at)
+  chosen
 }

@@ -29,6 +29,9 @@ pub fn Forecast.left_behind_at(self, stop: Int) -> Int {
 // Returns how many more liters to ask for at each stop. What a village has already pledged for this
 // round is weighed too, or the one that had just agreed would be asked again.
 pub fn Forecast.asks(self, standings: [Standing]) -> List<Int> {
+  claim result.size == @round.plan.stops.size
+  claim every i in 0..@round.stops_passed() { result[i] == 0 }
+
   var balances: List<Int?> = [none]  // There's nobody to ask at home.
   for at, stop in @round.plan.stops {
     balance = shares.balance_of(standings, stop.village_id) + @passages[at + 1].loaded

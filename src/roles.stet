@@ -10,3 +10,5 @@ pub table Role.rank(self) -> Int {
 }
 
 pub fn is_priest(rank: Int) -> Bool { rank >= Role.priest.rank() }
+
+claim every role: Role { is_priest(role.rank()) == (role is :priest) }

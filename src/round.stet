@@ -41,6 +41,10 @@ pub fn Round.is_coming_to(self, village_id: Str) -> Bool {
 // is no use to it.
 fn Round.fuel_at(self, at: Size, pledged: Map<Text, Liters>) -> Liters {
   require at < @plan.stops.size
+  spec id = @plan.stops[at].village_id
+  claim if @received.get(id) is some(liters) { result == liters }
+  claim if at < @stops_passed() and not @received.has(id) { result == 0 }
+  claim if at >= @stops_passed() { result == (pledged.get(id) else 0) }
 
   source = if at < @stops_passed() { @received } else { pledged }
   source.get(@plan.stops[at].village_id) else 0
@@ -72,6 +76,12 @@ pub fn Round.stretches(self, pledged: Map<Text, Liters>) -> List<Stretch> {
 pub data Overflow { village_id: Text, room: Liters }
 
 pub fn Round.first_overflow(self) -> Overflow? {
+  // If there's none, then every liter that earns credit went aboard.
+  claim (result is none) == every i in 0..@plan.stops.size {
+    supply.follow(@plan.capacity, @stretches(Map()))[i + 1].loaded
+      == (@received.get(@plan.stops[i].village_id) else 0)
+  }
+
   passages = supply.follow(@plan.capacity, @stretches(Map()))
   for at, stop in @plan.stops {
     room = @plan.capacity - passages[at].left

@@ -9,8 +9,9 @@ import ./state { State }
 export mutation add(edit db: State, edit tx: Tx, plan: Plan) -> Text {
   access.check_priest(tx, "plan a round")
   check_plan(db, plan)
-  id = tx.new_id()
-  save_round(edit db, id, Round { plan })
+  (id, round) = (tx.new_id(), Round { plan })
+  check_receipts(db, round)
+  db.rounds.insert(id, round)
   id
 }
 
@@ -40,8 +41,13 @@ fn check_plan(db: State, plan: Plan) {
   plan.check()
 }
 
-// Saves a round, unless it disagrees with the fuel that's been received on it.
 pub fn save_round(edit db: State, id: Str, round: Round) {
+  check_receipts(db, round)
+  db.rounds.put(id, round)
+}
+
+// Refuses a round that disagrees with the fuel that's been received on it.
+fn check_receipts(db: State, round: Round) {
   if round.status is :canceled and round.total_received() > 0 {
     fail calls.invalid("Fuel has been received on this round, so finish it instead.")
   }
@@ -56,6 +62,4 @@ pub fn save_round(edit db: State, id: Str, round: Round) {
       "That would overfill the boat at {name}, where it has room for {overflow.room} L. Check the liters received, and those in the plan."
     )
   }
-
-  db.rounds.put(id, round)
 }

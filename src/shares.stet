@@ -19,6 +19,13 @@ pub fn standings(villages: [(Text, Village)], rounds: [Round], year: Int) -> Lis
     result[i].village_id == villages[i].0 and result[i].given == credit(rounds, year, villages[i].0)
   }
 
+  // Each share is within half a liter of the village's part of all that was given, by households.
+  spec liters = villages.sum(it => credit(rounds, year, it.0))
+  spec households = villages.sum(it => Int(it.1.households))
+  claim every i in 0..result.size {
+    2 * (result[i].share * households - liters * villages[i].1.households).abs() <= households
+  }
+
   all_given = villages.sum(((id, _)) => credit(rounds, year, id))
   all_households = villages.sum(((_, village)) => Int(village.households))
   villages.map(((id, village)) => Standing {
