@@ -89,3 +89,17 @@ test "a round whose dates have passed stays open, and the priest is reminded of 
     _ = parish.ann.send(parish.pledging(parish.alto, 5))
   })
 }
+
+test "the chart draws the fuel aboard, and where it gives out" with test_tabs {
+  play(() => {
+    parish = Parish()
+    _ = parish.ann.send(parish.pledging(parish.alto, 58))
+    tab = parish.open(parish.bo)
+    expect tab.texts(css(".gain")) == ["+30", "+50"] and tab.texts(css(".loss")) == ["−20"]
+
+    // It leaves Alto full and arrives 25 L down. It leaves Cruz 40 L down, and gets halfway home.
+    expect tab.attribute(css(".column:nth-child(4) .fuel"), "points") == "0,60 0,0 100,25 100,60"
+    expect tab.attribute(css(".column.first .fuel"), "points") == "0,60 0,40 50,60 50,60"
+    expect tab.attribute(css(".column .missing"), "points") == "50,60 100,80 100,60"
+  })
+}

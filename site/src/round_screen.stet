@@ -6,6 +6,7 @@ import ../../src/account { Me }
 import ../../src/plan { Plan }
 import ../../src/reports { Report }
 import ./asks_card { AsksCard }
+import ./fuel_chart { FuelChart }
 import ./layout { Shell }
 import ./pledge_card { PledgeCard }
 import ./round_menu { RoundMenu }
@@ -41,7 +42,10 @@ pub view RoundPage(report: Report, me: Me) {
       </aside>
     }
     <div class="stack journey">
-      if report.status is :open { <Totals report={report}/> }
+      if report.status is :open {
+        <Totals report={report}/>
+        <FuelChart report={report}/>
+      }
       <Route report={report} may_mark={me.is_priest and report.status is :open}/>
     </div>
   </div>
