@@ -8,6 +8,7 @@
   --font-size: 15px;
 }
 
+main > form { max-width: none }
 .columns { align-items: start }
 .doorway { padding-block-start: 10vh }
 

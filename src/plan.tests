@@ -36,7 +36,7 @@ test "the priest plans the first round, and a mistake keeps what he typed" with 
 
     tab.type("Day, if known, at Boca", "2027-03-10")
     tab.click("Save the round")
-    expect tab.is_visible("It would leave Boca with 5 L, and that stretch needs 35 L.")
+    expect tab.is_visible("It would leave Boca with 5 liters, and that stretch needs 35 liters.")
   })
 }
 

@@ -14,11 +14,11 @@ test "a round's screen marks the first short stretch, and only that one as the f
     parish = Parish()
     tab = parish.open(parish.ann)
     expect tab.is_visible("The boat would run short between Alto and Boca.")
-    expect tab.is_visible("It would leave Alto with 10 L, and that stretch needs 25 L.")
+    expect tab.is_visible("It would leave Alto with 10 liters, and that stretch needs 25 liters.")
     expect tab.texts(css(".stats dd")) == ["100 L", "30 L", "0 L", "70 L"]
     expect tab.texts(css(".route .name"))
       == ["Mission Mon, Mar 8", "Alto Tue, Mar 9", "Boca", "Cruz", "Mission Home again"]
-    expect tab.texts(css(".stretch > p")) == [
+    expect tab.texts(css(".stretch")) == [
       "Needs 20 L, with 30 L aboard. 10 L left",
       "Needs 25 L, with 10 L aboard. Runs short here first, by 15 L",
       "Needs 15 L, with 0 L aboard. Another 15 L short",
@@ -36,7 +36,7 @@ test "an open screen follows the priest's changes to the route" with test_tabs {
     parish.replan(it => it.stops[0].needed = 61)
     expect becomes_true(
       5s,
-      () => tab.is_visible("That stretch needs 61 L, and the boat holds only 60 L."),
+      () => tab.is_visible("That stretch needs 61 liters, and the boat holds only 60 liters."),
     )
     parish.replan(it => { (it.capacity, it.starting_fuel) = (200, 150) })
     expect becomes_true(5s, () => tab.is_visible("There's enough fuel for the whole round."))

@@ -15,7 +15,7 @@ view GivingScreen(year: Int? = none) at "/giving" in Shell {
       <p>
         "The villages have given "
         <strong>{liters(@shown.total)}</strong>
-        ". A share is that total divided by households, and only fuel that was received counts."
+        ". Only fuel that was received counts. The line on each bar is that village's share of the total, by households."
       </p>
     </hgroup>
     if @shown.years != [@shown.year] {
@@ -44,12 +44,7 @@ view ShareTable(rows: List<VillageGiving>) {
   live columns = [
     data_table.column("name", "Village"),
     data_table.column("households", "Households"),
-    data_table.column(
-      "bar",
-      "Given, with a line at its share",
-      cell_class: "share-cell",
-      has_data: false,
-    ),
+    data_table.column("bar", "Against its share", width: 380, has_data: false),
     data_table.column("given", "Given"),
     data_table.column("share", "Share"),
     data_table.column("balance", "Standing", cell_class: "card-top"),

@@ -6,9 +6,10 @@
   grid-template-columns: minmax(0, 1fr) 13rem 10rem 2.25rem;
   align-items: end;
   gap: 0.5rem 0.75rem;
+  padding-block: 0.35rem;
 }
 .stop > strong { align-self: center; overflow-wrap: anywhere }
-.stop.last { padding-inline: 2.75rem 0.75rem }
+.stop.last { padding-inline: 2.5rem 0.8rem }
 .total { padding-block: 0.4rem; color: var(--muted-foreground) }
 .total output { color: var(--foreground); font-weight: 600 }
 

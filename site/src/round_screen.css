@@ -6,13 +6,13 @@
   border-radius: calc(var(--radius) * 1.5);
   background: var(--secondary);
 }
-.verdict h2 { color: inherit; font-size: 1.25rem }
+.verdict h2 { margin: 0; color: inherit; font-size: clamp(1.05rem, 3vw, 1.25rem) }
 .verdict p { margin-top: 0.15rem; color: var(--foreground) }
 .verdict.short { background: var(--destructive-soft); color: var(--destructive) }
 .verdict.enough { background: var(--success-soft); color: var(--success) }
 .sign { flex: none; width: 2rem; height: 2rem }
 
-.round { display: grid; grid-template-columns: minmax(0, 1fr); align-items: start; gap: 2rem }
+.round { display: grid; grid-template-columns: minmax(0, 1fr); align-items: start; gap: 2rem 2.5rem; margin-top: 1.75rem }
 .journey { --gap: 2rem }
 aside { --gap: 1.25rem }
 

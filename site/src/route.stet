@@ -26,9 +26,7 @@ pub view Route(report: Report, may_mark: Bool) {
           if report.status is :open {
             <StretchRow stretch={stretch} is_first_short={report.first_short == at}/>
           } else {
-            <div class="stretch">
-              <span class="water"></span><p>"Needed {liters(stretch.needed)}"</p>
-            </div>
+            <p class="stretch">"Needed {liters(stretch.needed)}"</p>
           }
         </li>
       }
@@ -106,17 +104,14 @@ view FuelBadge(stop: StopReport) {
 view StretchRow(stretch: StretchReport, is_first_short: Bool) {
   live passage = stretch.passage
 
-  <div class="stretch" class.short={@passage.missing > 0} class.first={is_first_short}>
-    <span class="water"></span>
-    <p>
-      <span>"Needs {liters(stretch.needed)}, with {liters(@passage.aboard)} aboard. "</span>
-      if is_first_short {
-        <strong>"Runs short here first, by {liters(@passage.missing)}"</strong>
-      } else if @passage.missing > 0 {
-        <strong>"Another {liters(@passage.missing)} short"</strong>
-      } else {
-        <span>"{liters(@passage.left)} left"</span>
-      }
-    </p>
-  </div>
+  <p class="stretch" class.short={@passage.missing > 0} class.first={is_first_short}>
+    <span>"Needs {liters(stretch.needed)}, with {liters(@passage.aboard)} aboard. "</span>
+    if is_first_short {
+      <strong>"Runs short here first, by {liters(@passage.missing)}"</strong>
+    } else if @passage.missing > 0 {
+      <strong>"Another {liters(@passage.missing)} short"</strong>
+    } else {
+      <span>"{liters(@passage.left)} left"</span>
+    }
+  </p>
 }

@@ -5,6 +5,9 @@ import ../../src/reports { Report, StretchReport }
 
 pub fn liters(count: Int) -> Text { "{count.with_commas()} L" }
 
+// This suits a long sentence, where a lone "L" could end up on the next line.
+fn in_full(count: Int) -> Text { count.with_noun("liter", "liters") }
+
 // `balance` is what a village has given, less its share.
 pub fn standing(balance: Int) -> Text {
   if balance == 0 { return "Even" }
@@ -44,9 +47,9 @@ fn shortage(report: Report, at: Int) -> Verdict {
   StretchReport { from, to, needed, passage } = report.stretches[at]
   capacity = report.plan.capacity
   var detail = if needed > capacity {
-    "That stretch needs {liters(needed)}, and the boat holds only {liters(capacity)}."
+    "That stretch needs {in_full(needed)}, and the boat holds only {in_full(capacity)}."
   } else {
-    "It would leave {from} with {liters(passage.aboard)}, and that stretch needs {liters(needed)}."
+    "It would leave {from} with {in_full(passage.aboard)}, and that stretch needs {in_full(needed)}."
   }
 
   if report.stops.get(at)?.is_passed == true {
