@@ -44,5 +44,5 @@ The brief is silent on these. Each has the answer that the app uses today.
 - No date closes a round or its pledges. The priest is reminded to finish one once its last listed day is over a week ago.
 - The first screen shows the open round that leaves soonest.
 - Fuel counts toward the year in which its round left. Shares use today's villages and households, even for an earlier year, and each is rounded to the nearest liter.
-- What's missing is dealt out 5 L at a time, each to the village that's then farthest behind its share. A tie goes to the earlier stop, and a village that the boat has passed isn't asked.
+- What's missing is dealt out 5 L at a time, each to the village that's then farthest behind its share. A tie goes to the earlier stop, and a village isn't asked if it has pledged 0 or the boat has passed it.
 - A short stretch stays marked after the boat has passed it, until the fuel received or the plan accounts for it. The stretches after it are worked out as if just the missing liters had been found.

@@ -7,11 +7,16 @@ import ./supply
 import ./supply { Liters, Passage, Stretch }
 
 // Stretch and passage `i` end at stop `i`, so the ones that leave that stop are `i + 1`.
-pub data Forecast { round: Round, stretches: List<Stretch>, passages: List<Passage> }
+pub data Forecast {
+  round: Round,
+  pledged: Map<Text, Liters>,
+  stretches: List<Stretch>,
+  passages: List<Passage>,
+}
 
 pub fn Forecast.new(round: Round, pledged: Map<Text, Liters>) -> Forecast {
   stretches = round.stretches(pledged)
-  Forecast { round, stretches, passages: supply.follow(round.plan.capacity, stretches) }
+  Forecast { round, pledged, stretches, passages: supply.follow(round.plan.capacity, stretches) }
 }
 
 pub fn Forecast.needed(self) -> Int { @stretches.sum(it => Int(it.needed)) }
@@ -30,12 +35,19 @@ pub fn Forecast.left_behind_at(self, stop: Int) -> Int {
 // round is weighed too, or the one that had just agreed would be asked again.
 pub fn Forecast.asks(self, standings: [Standing]) -> List<Int> {
   claim result.size == @round.plan.stops.size
-  claim every i in 0..@round.stops_passed() { result[i] == 0 }
+
+  // A village isn't asked once the boat has been there, or if it has said that it can't give.
+  claim every i in 0..result.size {
+    if i < @round.stops_passed() or @pledged.get(@round.plan.stops[i].village_id) == 0 {
+      result[i] == 0
+    }
+  }
 
   var balances: List<Int?> = [none]  // There's nobody to ask at home.
   for at, stop in @round.plan.stops {
     balance = shares.balance_of(standings, stop.village_id) + @passages[at + 1].loaded
-    balances.push(if at < @round.stops_passed() { none } else { balance })
+    may_ask = at >= @round.stops_passed() and @pledged.get(stop.village_id) != 0
+    balances.push(if may_ask { balance } else { none })
   }
 
   asks.suggest(@round.plan.capacity, @stretches, balances)[1..]

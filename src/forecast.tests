@@ -58,6 +58,15 @@ test "a village that the boat has passed isn't asked" {
   })
 }
 
+test "a village that can't give this time isn't asked, however far behind it is" {
+  play(() => {
+    parish = Parish()
+    add_earlier_round(parish, "2027-01-06")
+    _ = parish.bo.send(parish.pledging(parish.boca, 0))
+    expect parish.report().stops.map(it => it.asked) == [30, 0, 40]
+  })
+}
+
 test "the screen says when no village can help" with test_tabs {
   play(() => {
     parish = Parish()

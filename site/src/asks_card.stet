@@ -21,7 +21,7 @@ pub view AsksCard(report: Report) {
       <p class="status success">"That would get the boat home."</p>
     } else {
       <p class="alert warning">
-        "No village can make up {liters(report.beyond_help)} of what's missing. That needs more fuel at the start, more room in the boat, or another route."
+        "No village can make up {liters(report.beyond_help)} of what's missing. It may take more fuel at the start, more room in the boat, or another route."
       </p>
     }
   </div>
