@@ -2,14 +2,28 @@
 // test the user themselves.
 import calls
 import server/backend { Tx, User }
+import server/private_rows
 import ./roles
 import ./round { Round }
-import ./state { State }
+import ./state { Phone, State }
 import ./village { Village }
 
 // `task` finishes the sentence "Only the priest can…".
 pub fn check_priest(tx: Tx, task: Str) {
   if not roles.is_priest(tx.role) { fail calls.forbidden("Only the priest can {task}.") }
+}
+
+// ## People
+
+// Returns none if they have no number, or if the user may not see it.
+pub fn phone_of(db: State, user: User, owner_id: Str) -> Phone? {
+  claim if result is not none {
+    db.phones.get(owner_id)?.owner == user.id or roles.is_priest(user.role)
+  }
+
+  stored = try db.phones.get(owner_id)
+  if stored.owner != user.id and not roles.is_priest(user.role) { return none }
+  copy (try stored.read(private_rows.read_as(stored.owner)))
 }
 
 // ## Villages

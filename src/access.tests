@@ -2,10 +2,10 @@ import calls { Edit }
 import server/access_test { Customer }
 import server/scenarios { anonymous }
 import server/two_worlds
-import ./account { signed_in }
+import ./account { Profile, signed_in }
 import ./main { play }
 import ./people { Invitation, invited }
-import ./parish { lent_plan }
+import ./parish { Parish, lent_plan }
 import ./pledges { Offer }
 import ./villages { Details }
 import ./rounds
@@ -36,9 +36,23 @@ test "only a priest can tell what a member's email address is" with scenarios {
 
 fn ann_at(email: Str) -> Invitation { Invitation { name: "Ann", email, duty: :onlooker } }
 
+test "a coordinator can't tell what another's phone number is" with scenarios {
+  set_time_limit(5m)
+  two_worlds.run(play, worlds => {
+    Parish { ann, bo, .. } = Parish()
+    change =
+      Edit.of(Profile { name: "ann", phone: none }, Profile { name: "ann", phone: "965 555 011" })
+    _ = worlds.secretly(
+      owner: ann,
+      outsiders: [bo, anonymous()],
+      () => ann.post_call(Server.account.update(change)),
+    )
+  })
+}
+
 const closed_to_members = """
   /_calls/* except /_calls/account/* /_calls/reset/* /_calls/session /_calls/sign_out
-  /_calls/villages/list /_calls/reports/* /_calls/giving/* /_calls/pledges/set
+  /_calls/villages/list /_calls/reports/* /_calls/giving/* /_calls/pledges/set /_calls/contacts/list
   """
 
 const closed_to_leavers = """

@@ -1,8 +1,10 @@
 // Signing in, and a user's own account.
 import calls { Edit }
 import server/backend { Password, Session, Tx, User }
+import server/private_rows { Private }
+import ./access
 import ./roles
-import ./state { database, State }
+import ./state { database, Phone, State }
 import ./village { Name }
 
 pub data Me { name: Name, is_priest: Bool }
@@ -13,10 +15,23 @@ export query me(user: User, db: State) -> Me {
   Me { name: name_of(db, user.id), is_priest: roles.is_priest(user.role) }
 }
 
-export mutation rename(edit db: State, edit tx: Tx, change: Edit<Name>) -> Name {
-  name = change.over(name_of(db, tx.user_id))
-  db.names.put(tx.user_id, name)
-  name
+pub data Profile { name: Name, phone: Phone? }
+
+fn own_profile(db: State, user: User) -> Profile {
+  Profile { name: name_of(db, user.id), phone: access.phone_of(db, user, user.id) }
+}
+
+export query profile(user: User, db: State) -> Profile { own_profile(db, user) }
+
+export mutation update(user: User, edit db: State, edit tx: Tx, change: Edit<Profile>) -> Profile {
+  edited = change.over(own_profile(db, user))
+  db.names.put(tx.user_id, edited.name)
+  match edited.phone {
+    some(phone) => db.phones.put(tx.user_id, Private<Phone>(tx.user_id, phone))
+    none => db.phones.remove(tx.user_id)
+  }
+
+  edited
 }
 
 export mutation sign_in(edit session: Session, email: Text, password: Password) by anyone {

@@ -2,6 +2,7 @@
 // synced to a log on disk before the reply is sent.
 import unicode
 import server/members
+import server/private_rows { Private }
 import server/saved_state
 import server/store
 import ./roles
@@ -10,6 +11,12 @@ import ./plan { Plan }
 import ./round { Round }
 import ./supply { Liters }
 import ./village { Name, Village }
+
+pub type Phone = Text
+  where it.size <= 30
+      and it.bytes.count(c => c.is_digit()) >= 5
+      and it.bytes.all(c => c is '0'..='9' | '+' | ' ' | '-' | '(' | ')'),
+    "Enter a phone number, such as +51 965 555 010."
 
 pub type Note = Text where it.char_count() <= 200, "Keep the note to 200 characters."
 
@@ -31,6 +38,7 @@ pub CoordinatorIndexes is store.Indexes<Text, Text> {
 pub type State {
   // By user id. Show these to others, and not email addresses.
   pub names: store.Table<Text, Name> = store.Table(),
+  pub phones: store.Table<Text, Private<Phone>> = store.Table(),  // by user id
   pub villages: store.Table<Text, Village, store.InMemory, VillageIndexes> = store.Table(),
 
   // The id of each coordinator's village, by user id.
@@ -62,12 +70,16 @@ pub State is saved_state.Stored {
   // nothing is saved. To add a rule, copy one of these, and test it in state.tests.
   fn rules(before: State, after: State, edit tx: saved_state.Tx) {
     // A new table won't compile until it's listed here. Give it a rule, or write `name: _`.
-    State { names, villages, coordinators, rounds, pledges } = after
+    State { names, phones, villages, coordinators, rounds, pledges } = after
 
     is_priest = roles.is_priest(tx.role)
     only_own_name = names.all_changes(before.names, (member_id, _, _) => member_id == tx.user_id)
     kept_names = tx.keeps_rule("only a priest sets someone else's name", is_priest or only_own_name)
     proved require kept_names
+
+    only_own_phone = phones.all_changes(before.phones, (user_id, _, _) => user_id == tx.user_id)
+    kept_phones = tx.keeps_rule("only its owner sets a phone number", only_own_phone)
+    proved require kept_phones
 
     same_villages = villages.all_changes(before.villages, (_, _, _) => false)
     kept_villages = tx.keeps_rule("only a priest changes a village", is_priest or same_villages)

@@ -37,6 +37,12 @@ test "only a priest sets someone else's name" {
   expect not is_allowed("bo", db => db.names.put("ann", "Ann"))
 }
 
+test "only its owner sets a phone number" {
+  phone = Private<Phone>("ann", "965 555 011")
+  expect is_allowed("ann", db => db.phones.put("ann", phone))
+  expect not is_allowed(each("bo", "priest"), db => db.phones.put("ann", phone))
+}
+
 test "only a priest changes a village" {
   smaller = Village { name: "Alto", households: 1 }
   expect is_allowed("priest", db => db.villages.put("alto", smaller))

@@ -1,31 +1,38 @@
 // A user's own account.
 import editing { Draft }
 import widgets/toasts
-import ../../src/account { Me }
+import ../../src/account { Profile }
 import ./layout { Field, Shell }
 
 view AccountScreen() at "/account" in Shell {
-  live me = await Server.account.me()
+  live profile = await Server.account.profile()
 
   <title>"Your account"</title>
   <h1>"Your account"</h1>
-  <div class="columns"><ProfileForm me={@me}/><PasswordForm/></div>
+  <div class="columns"><ProfileForm profile={@profile}/><PasswordForm/></div>
 }
 
-view ProfileForm(me: Me) {
-  var draft = Draft.of(me.name)
+view ProfileForm(profile: Profile) {
+  var draft = Draft.of(profile)
 
   <form
     class="card"
     edits={edit @draft}
     key={1}
     on.submit={
-      await Server.account.rename(form)
+      await Server.account.update(form)
       toasts.show("Your details have been saved.", kind: :success)
     }
   >
     <h2>"About you"</h2>
-    <Field label="Name" value={edit @draft} required autocomplete="name"/>
+    <Field label="Name" value={edit @draft.name} required autocomplete="name"/>
+    <Field
+      label="Phone"
+      hint="This is optional. Only the priest sees it, so that he can text you about fuel."
+      type="tel"
+      value={edit @draft.phone}
+      autocomplete="tel"
+    />
     <footer><button class="primary">"Save"</button></footer>
   </form>
 }

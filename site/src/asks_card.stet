@@ -1,8 +1,11 @@
 // Suggests whom to ask for the fuel that's missing.
+import icons { Icon }
+import widgets/toasts
+import ../../src/contacts
 import ../../src/reports { Report, StopReport }
-import ./wording { liters, standing }
+import ./wording { liters, request, standing }
 
-pub view AsksCard(report: Report) {
+pub view AsksCard(report: Report, is_priest: Bool) {
   live asked = report.stops.filter(it => it.asked > 0).sorted_by(it => it.balance)
 
   <div class="card stack asks">
@@ -14,7 +17,13 @@ pub view AsksCard(report: Report) {
     </hgroup>
     if not @asked.is_empty() {
       <ul class="list">
-        for stop in @asked { <AskRow stop={stop}/> }
+        for stop in @asked {
+          <AskRow stop={stop}>
+            if is_priest {
+              <WaysToAsk stop={stop} message={request(report.plan.name, stop)}/>
+            }
+          </AskRow>
+        }
       </ul>
     }
     if report.beyond_help == 0 {
@@ -27,7 +36,7 @@ pub view AsksCard(report: Report) {
   </div>
 }
 
-view AskRow(stop: StopReport) {
+view AskRow(stop: StopReport, children: view()) {
   live pledged = stop.pledge?.offer.liters else 0
 
   <li>
@@ -37,7 +46,35 @@ view AskRow(stop: StopReport) {
         "{standing(stop.balance)} for the year"
         if @pledged > 0 { ", pledged {liters(@pledged)}" }
       </small>
+      children()
     </div>
     <strong class="number">"+{liters(stop.asked)}"</strong>
   </li>
+}
+
+view WaysToAsk(stop: StopReport, message: Str) {
+  live known = Server.contacts.list()
+
+  fn copy_message() {
+    if await Clipboard.write(message) {
+      toasts.show("Copied: “{message}”")
+    } else {
+      toasts.show("This browser wouldn't copy it: “{message}”", kind: :warning, duration: 0s)
+    }
+  }
+
+  <div class="row ways">
+    for contact in @known else [] if contact.village_id == stop.village_id {
+      <a class="button small" href={Href.sms(contact.phone, message)}>
+        <Icon name={icons.message_square}/>"Text {contact.name}"
+      </a>
+    }
+    <button
+      class="small"
+      aria-label="Copy a message to {stop.name}"
+      on.click={await copy_message()}
+    >
+      <Icon name={icons.clipboard}/>"Copy a message"
+    </button>
+  </div>
 }

@@ -5,7 +5,7 @@ import widgets/relative_time { RelativeTime }
 import ../../src/pledges
 import ../../src/reports { StopReport }
 import ./layout { Field }
-import ./wording { liters, short_day }
+import ./wording { hoped_for, liters, short_day }
 
 pub view PledgeCard(round_id: Str, stop: StopReport) {
   var draft = Draft.of(stop.pledge?.offer)
@@ -24,9 +24,7 @@ pub view PledgeCard(round_id: Str, stop: StopReport) {
       </p>
     </hgroup>
     if stop.asked > 0 {
-      <p class="alert warning">
-        "Fuel is short. Could you give {liters(stop.asked + (stop.pledge?.offer.liters else 0))} in all?"
-      </p>
+      <p class="alert warning">"Fuel is short. Could you give {liters(hoped_for(stop))} in all?"</p>
     }
     <Field
       label="Liters"

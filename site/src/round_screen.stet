@@ -38,7 +38,7 @@ pub view RoundPage(report: Report, me: Me) {
     if @own_stop is not none or @needs_fuel {
       <aside class="stack">
         if @own_stop is some(stop) { <PledgeCard round_id={report.id} stop={stop}/> }
-        if @needs_fuel { <AsksCard report={report}/> }
+        if @needs_fuel { <AsksCard report={report} is_priest={me.is_priest}/> }
       </aside>
     }
     <div class="stack journey">

@@ -1,7 +1,7 @@
 // How figures and the forecast are put into words.
 import locale
 import time { Date }
-import ../../src/reports { Report, StretchReport }
+import ../../src/reports { Report, StopReport, StretchReport }
 
 pub fn liters(count: Int) -> Text { "{count.with_commas()} L" }
 
@@ -57,4 +57,13 @@ fn shortage(report: Report, at: Int) -> Verdict {
   }
 
   Verdict { tone: :short, headline: "The boat would run short between {from} and {to}.", detail }
+}
+
+// What a village would give on this round if it agreed to what it's asked.
+pub fn hoped_for(stop: StopReport) -> Int { (stop.pledge?.offer.liters else 0) + stop.asked }
+
+// This is short enough to send as a text, or to read out over the radio.
+pub fn request(round_name: Str, stop: StopReport) -> Text {
+  when = if stop.day is some(day) { " on {short_day(day)}" } else { "" }
+  "{round_name}: the boat is short of fuel. Could {stop.name} have {in_full(hoped_for(stop))} in all waiting{when}? Thank you."
 }

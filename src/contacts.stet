@@ -1,0 +1,15 @@
+// The coordinators' phone numbers, by which the priest asks for fuel.
+import server/backend { User }
+import ./access
+import ./account
+import ./state { State }
+
+pub data Contact { key user_id: Text, name: Text, village_id: Text, phone: Text }
+
+// This has only the numbers that the user may see.
+export query list(user: User, db: State) -> List<Contact> {
+  db.coordinators.all().to_list().filter_map(((user_id, village_id)) => {
+    phone = try access.phone_of(db, user, user_id)
+    some(Contact { user_id, name: account.name_of(db, user_id), village_id, phone })
+  })
+}

@@ -1,0 +1,39 @@
+import test_tabs { css }
+import server/scenarios
+import ./main { play }
+import ./parish { Parish }
+
+with scenarios
+
+test "the priest can text a coordinator who has given her number" with test_tabs {
+  play(() => {
+    parish = Parish()
+    ann = parish.ann.open_tab("/account")
+    ann.type("Phone", "ask at the shop")
+    ann.click("Save")
+    expect ann.is_visible("Enter a phone number, such as +51 965 555 010.")
+    ann.type("Phone", "+51 965 555 011")
+    ann.click("Save")
+
+    tab = parish.open(parish.priest)
+    expect tab.texts(css(".asks a")) == ["Text ann"]
+    link = tab.attribute("Text ann", "href") else ""
+    expect link.starts_with("sms:+51965555011") and link.contains("Alto")
+    expect parish.bo.send(Server.contacts.list()).is_empty()
+
+    ann.type("Phone", "")
+    ann.click("Save")
+    expect parish.priest.send(Server.contacts.list()).is_empty()
+  })
+}
+
+test "the message asks for the whole amount, including what's been pledged" with test_tabs {
+  play(() => {
+    parish = Parish()
+    _ = parish.ann.send(parish.pledging(parish.alto, 10))
+    tab = parish.open(parish.priest)
+    tab.click("Copy a message to Alto")
+    expect tab.copied()
+      == "Lent round: the boat is short of fuel. Could Alto have 25 liters in all waiting on Tue, Mar 9? Thank you."
+  })
+}
