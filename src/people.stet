@@ -112,16 +112,18 @@ fn assign(staff: Staff, edit db: State, edit tx: Tx, id: Str, duty: Duty) {
   }
 }
 
-// For someone who has left. They're signed out and can't sign in, and their rows stay.
+// For someone who has left. They're signed out and can't sign in. They lose their village, so
+// that the priest isn't pointed to them, but its pledges stay.
 export mutation set_disabled(
   staff: Staff,
-  edit _db: State,
+  edit db: State,
   edit tx: Tx,
   id: Text,
   is_disabled: Bool,
 ) {
   if is_disabled {
     members.disable(edit tx, id, members.as_staff(staff), database)
+    db.coordinators.remove(id)
   } else {
     members.enable(edit tx, id, members.as_staff(staff), database)
   }

@@ -2,6 +2,7 @@ import test_tabs { BrowserTab, css }
 import server/scenarios { TestClient, anonymous, checkpoint }
 import ./account { mailed_code, signed_in }
 import ./main { play }
+import ./parish { Parish }
 import ./people
 import ./reset
 import ./villages { Details }
@@ -78,5 +79,22 @@ test "a priest can disable another, even the first, but not themselves" with sce
     ann.send(Server.people.set_disabled(id_of(ann, "priest"), true))
     expect first.send(Server.people.list()) fails e and e.kind is :signed_out
     expect ann.send(Server.people.set_disabled(ann_id, true)) fails e and e.kind is :forbidden
+  })
+}
+
+test "a village no longer lists someone who is disabled, or whose invitation is withdrawn"
+    with scenarios {
+  play(() => {
+    Parish { priest, cruz, .. } = Parish()
+    priest.send(Server.people.invite(Invitation {
+      name: "cy",
+      email: "cy@example.com",
+      duty: :coordinator(cruz),
+    }))
+
+    priest.send(Server.people.withdraw(id_of(priest, "cy")))
+    priest.send(Server.people.set_disabled(id_of(priest, "ann"), true))
+    expect priest.send(Server.villages.list()).map(it => it.coordinators.join(","))
+      == ["", "bo", ""]
   })
 }
