@@ -93,7 +93,7 @@ test "the priest is offered as much of a pledge as fits, and can correct it" wit
     tab.click("Mark as received")
     expect tab.is_visible("Received 50 L")
 
-    tab.click("Correct Alto's fuel")
+    tab.click("Change Alto's fuel")
     tab.type("Liters taken aboard", "58")
     tab.click("Mark as received")
     expect tab.has_text(css("dialog"), "That would overfill the boat at Alto")
@@ -101,7 +101,7 @@ test "the priest is offered as much of a pledge as fits, and can correct it" wit
     tab.click("Mark as received")
     expect tab.is_visible("Nothing received")
 
-    tab.click("Correct Alto's fuel")
+    tab.click("Change Alto's fuel")
     tab.click("Unmark")
     expect tab.is_visible("Pledged 58 L")
     expect not parish.open(parish.ann).is_visible("Receive Alto's fuel")

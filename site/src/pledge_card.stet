@@ -40,8 +40,8 @@ pub view PledgeCard(round_id: Str, stop: StopReport) {
     <button class="primary">"Send the pledge"</button>
     if stop.pledge is some(pledge) {
       <small class="muted sent" role="status">
-        "The priest has your pledge of {liters(pledge.offer.liters)}, sent by {pledge.author} "
-        <RelativeTime at={pledge.at} is_past={true}/>"."
+        "The priest has your pledge of {liters(pledge.offer.liters)}, sent by {pledge.author} · "
+        <RelativeTime at={pledge.at} is_past={true}/>
       </small>
     }
   </form>

@@ -25,7 +25,7 @@ view RoundTable(summaries: List<Summary>) {
   live columns = [
     data_table.column("name", "Round"),
     data_table.column("leaves", "Leaves"),
-    data_table.column("outlook", "Status", has_data: false),
+    data_table.column("outlook", "Status", cell_class: "card-top", has_data: false),
     data_table.column("needed", "Fuel needed"),
     data_table.column("received", "Received"),
   ]

@@ -71,7 +71,7 @@ view VillageStop(stop: StopReport, number: Int, may_mark: Bool, on.mark) {
     <div class="fuel">
       <FuelBadge stop={stop}/>
       if may_mark {
-        verb = if stop.received is none { "Receive" } else { "Correct" }
+        verb = if stop.received is none { "Receive" } else { "Change" }
         <button
           class="small"
           class.ghost={stop.received is not none}
