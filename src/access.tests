@@ -1,14 +1,17 @@
-import calls { Edit }
+import calls { Edit, Seen }
 import server/access_test { Customer }
-import server/scenarios { anonymous }
+import server/request_search
+import server/scenarios { TestClient, anonymous }
 import server/two_worlds
 import ./account { Profile, signed_in }
 import ./main { play }
-import ./people { Invitation, invited }
+import ./people { Duty, Invitation, invited }
 import ./parish { Parish, lent_plan }
+import ./plan { Plan }
 import ./pledges { Offer }
 import ./villages { Details }
-import ./rounds
+import ./rounds { Progress }
+import ./receipts
 
 // This finds each export by itself, so one that's added later is refused to members until it's
 // listed below.
@@ -17,6 +20,12 @@ test "each route refuses those who may not use it" with scenarios {
 
   // The whole parish works on the same villages and rounds.
   access_test.run(play, set_up_users, [:shared("/*")])
+}
+
+test "no generated request breaks a rule or crashes the server" (seed: request_search.Seed)
+    with scenarios {
+  set_time_limit(15m)
+  request_search.run(play, seed, set_up_users, requests: 300)
 }
 
 // This plays a scene twice, changing only a secret, and fails if any route then sends an outsider
@@ -67,12 +76,10 @@ fn set_up_users(name: Str) -> Customer {
   })
 
   (member, _) = invited(name, :coordinator(ids[0]))
-  plan = lent_plan(ids[0], ids[1], ids[2])
-  round_id = priest.send(Server.rounds.add(plan))
-  _ = priest.send(Server.rounds.replan(round_id, Edit.of(plan, plan)))
-  _ = member.send(Server.pledges.set(round_id, ids[0], Edit.of(none, some(Offer { liters: 5 }))))
+  set_up_rounds(priest, member, lent_plan(ids[0], ids[1], ids[2]))
 
-  (leaver, leaver_id) = invited("left-{name}", :priest)
+  (leaver, leaver_id) = invited("left-{name}")
+  _ = priest.send(Server.people.set_duty(leaver_id, Edit.of(Duty.onlooker, Duty.priest)))
   priest.send(Server.people.set_disabled(leaver_id, true))
   Customer {
     people: [copy member],
@@ -80,4 +87,21 @@ fn set_up_users(name: Str) -> Customer {
     staff_only: ["/_calls/people/*"],
     refused: [(member, closed_to_members), (leaver, closed_to_leavers)],
   }
+}
+
+// The tests above learn from these calls what a request that works looks like.
+fn set_up_rounds(priest: TestClient, coordinator: TestClient, plan: Plan) {
+  (first, second) = (plan.stops[0].village_id, plan.stops[1].village_id)
+  open = priest.send(Server.rounds.add(plan))
+  _ = priest.send(Server.rounds.replan(open, Edit.of(plan, plan)))
+  _ = coordinator.send(Server.pledges.set(open, first, Edit.of(none, some(Offer { liters: 5 }))))
+
+  under_way = priest.send(Server.rounds.add(plan))
+  priest.send(Server.receipts.unmark(under_way, first, Seen.of(none)))
+  _ = priest.send(Server.receipts.mark(under_way, second, Edit.of(none, some(60))))
+
+  spare = Progress { id: priest.send(Server.rounds.add(plan)), status: :open, received: 0 }
+  priest.send(Server.rounds.set_status(Seen.of(spare), :canceled))
+  priest.send(Server.rounds.set_status(Seen.of(Progress { ..spare, status: :canceled }), :finished))
+  priest.send(Server.rounds.set_status(Seen.of(Progress { ..spare, status: :finished }), :finished))
 }
