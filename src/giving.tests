@@ -13,6 +13,7 @@ test "only what's received earns credit, and the screen sets it beside each shar
     expect parish.ann.send(Server.giving.of_year(none)).total == 0
 
     parish.receive(parish.alto, 40)
+    parish.receive(parish.boca, 0)
     parish.receive(parish.cruz, 20)
     tab = parish.ann.open_tab("/giving")
     expect tab.has_text(css("main hgroup"), "The villages have given 60 L.")

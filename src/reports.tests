@@ -64,6 +64,19 @@ test "the rounds are listed by the day that they leave, with the latest first" w
   })
 }
 
+test "the list has each round's status, and what was received but not what's pledged"
+    with test_tabs {
+  play(() => {
+    parish = Parish()
+    _ = parish.bo.send(parish.pledging(parish.boca, 30))
+    parish.receive(parish.alto, 25)
+    (status, shown) = each((Status.open, "15 L short"), (Status.finished, "Finished"))
+    parish.priest.send(parish.making_it(status))
+    expect parish.ann.open_tab("/rounds").texts(css("tbody tr"))
+      == ["Lent round Mar 8, 2027 {shown} 100 L 25 L"]
+  })
+}
+
 test "the first screen has the open round that leaves soonest" with test_tabs {
   play(() => {
     expect signed_in("priest").open_tab("/").is_visible("Add the villages")

@@ -2,6 +2,7 @@ import test_tabs { css }
 import server/scenarios
 import ./account { signed_in }
 import ./main { play }
+import ./parish { Parish }
 import ./people { invited }
 
 with scenarios
@@ -67,5 +68,12 @@ test "a village can be removed, but not while it has a coordinator" with test_ta
 
     expect tab.has_text(css("body"), "A village can't be removed while it has a coordinator")
     expect priest.send(Server.villages.list()).map(it => it.id) == [ids[0]]
+  })
+}
+
+test "each village is listed with its part of the households, and its coordinators" with test_tabs {
+  play(() => {
+    expect Parish().bo.open_tab("/villages").texts(css("tbody tr"))
+      == ["Alto 10 17% ann", "Boca 20 33% bo", "Cruz 30 50% Nobody yet"]
   })
 }
