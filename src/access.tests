@@ -78,6 +78,7 @@ fn set_up_users(name: Str) -> Customer {
   (member, _) = invited(name, :coordinator(ids[0]))
   set_up_rounds(priest, member, lent_plan(ids[0], ids[1], ids[2]))
 
+  priest.send(Server.people.invite(ann_at("pending-{name}@example.com")))
   (leaver, leaver_id) = invited("left-{name}")
   _ = priest.send(Server.people.set_duty(leaver_id, Edit.of(Duty.onlooker, Duty.priest)))
   priest.send(Server.people.set_disabled(leaver_id, true))
