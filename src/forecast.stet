@@ -15,6 +15,8 @@ pub data Forecast {
 }
 
 pub fn Forecast.new(round: Round, pledged: Map<Text, Liters>) -> Forecast {
+  claim result.passages == supply.follow(round.plan.capacity, round.stretches(pledged))
+
   stretches = round.stretches(pledged)
   Forecast { round, pledged, stretches, passages: supply.follow(round.plan.capacity, stretches) }
 }

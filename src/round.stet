@@ -34,6 +34,10 @@ pub fn Round.stops_passed(self) -> Size {
 
 // Whether the boat is still to come to this village.
 pub fn Round.is_coming_to(self, village_id: Str) -> Bool {
+  claim result
+    == any i in @stops_passed()..@plan.stops.size { @plan.stops[i].village_id == village_id }
+  claim if result { @status is :open and not @received.has(village_id) }
+
   @plan.stops[@stops_passed()..].any(it => it.village_id == village_id)
 }
 
