@@ -10,7 +10,7 @@ The brief is silent on these. Each has the answer that the app uses today.
 - **Does a pledge affect who is asked next?** Yes, on that round only, or the village that had just agreed would be asked again. It earns no credit.
 
 ## Who may see and do what
-- **A visitor** sees only the sign-in form. Nobody joins without an invitation from a priest.
+- **A visitor** can only sign in, or choose a password by a mailed link. Nobody joins without an invitation from a priest.
 - **Everyone who is signed in** sees the villages, the rounds, the pledges and the year's giving.
 - **A coordinator** also sets the pledge of their one village. A village may have several coordinators.
 - **An onlooker** is someone with no village, and changes nothing but their own account.

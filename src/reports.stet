@@ -1,4 +1,4 @@
-// What everyone is shown about the rounds. All the sums are done here, and none on the page.
+// What everyone is shown about the rounds.
 import fields
 import time { Date }
 import server/backend { User }
