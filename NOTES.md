@@ -31,7 +31,7 @@ The brief is silent on these. Each has the answer that the app uses today.
 12. Only its owner and the priests see a phone number or an email address.
 
 ## Other rules
-- Fuel is counted in whole liters.
+- Fuel is entered in whole liters, up to 9,999. A village has from 1 to 9,999 households.
 - Arriving with an empty tank isn't running short.
 - A round may be dated in the past, so that the year's earlier rounds can be entered. Its stops' days are optional, and can't go backward.
 - A new round begins as a copy of the last one's boat and route. Skipping a stop in the form adds its stretch to the next.
