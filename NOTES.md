@@ -24,7 +24,7 @@ The brief is silent on these. Each has the answer that the app uses today.
 5. A pledge changes only while the boat is still to come to that village.
 6. Only fuel marked as received earns credit, and only a priest marks it.
 7. Fuel is received only from a village on the route, and never on a canceled round.
-8. A finished or canceled round stays as it is until a priest reopens it.
+8. A finished or canceled round stays as it is until a priest reopens it, so it doesn't go straight from one to the other. No round is ever deleted.
 9. Only a priest changes villages, rounds, or who coordinates a village.
 10. Every stop and every coordinator belongs to a village that exists.
 11. A village is asked only for fuel that would fit in the boat and reach a stretch that's short.
@@ -47,4 +47,4 @@ The brief is silent on these. Each has the answer that the app uses today.
 - What's missing is dealt out 5 L at a time, each to the village that's then farthest behind its share. A tie goes to the earlier stop, and a village isn't asked if it has pledged 0 or the boat has passed it.
 - A short stretch stays marked after the boat has passed it, until the fuel received or the plan accounts for it. The stretches after it are worked out as if just the missing liters had been found.
 - A coordinator who is disabled loses their village, and is an onlooker if they're enabled again. The village's pledges stay.
-- There may be any number of villages, each with its own name. One can be removed only if it has no coordinator and is on no round's route. A round is canceled, and never deleted.
+- There may be any number of villages, each with its own name. One can be removed only if it has no coordinator and is on no round's route.

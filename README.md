@@ -25,7 +25,7 @@ For every change that the server can make:
 - Only a village's own coordinator changes its pledge, and only while the boat is still to come.
 - Only a priest changes a village, its coordinators or a round, which includes marking fuel as received.
 - All the fuel that's marked as received fits in the boat, going by the plan's figures.
-- A finished or canceled round keeps its plan and its received fuel until it's reopened.
+- The only change to a finished or canceled round is to reopen it, and no round is ever deleted.
 
 A saved phone number can be read only through one function, which gives it only to its owner or a priest.
 

@@ -47,16 +47,19 @@ pub fn one_round(db: State, _user: User, id: Str) -> Round { find_round(db, id) 
 pub fn round_to_change(db: State, tx: Tx, id: Str, task: Str) -> Round {
   check_priest(tx, task)
   round = find_round(db, id)
-  if round.status is not :open {
-    fail calls.invalid("This round is {round.status.name}. Reopen it to change it.")
-  }
-
+  check_open(round)
   round
 }
 
 pub fn round_to_open_or_close(db: State, tx: Tx, id: Str) -> Round {
   check_priest(tx, "finish, cancel or reopen a round")
   find_round(db, id)
+}
+
+pub fn check_open(round: Round) {
+  if round.status is not :open {
+    fail calls.invalid("This round is {round.status.name}. Reopen it to change it.")
+  }
 }
 
 fn find_round(db: State, id: Str) -> Round {

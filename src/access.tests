@@ -103,6 +103,7 @@ fn set_up_rounds(priest: TestClient, coordinator: TestClient, plan: Plan) {
 
   spare = Progress { id: priest.send(Server.rounds.add(plan)), status: :open, received: 0 }
   priest.send(Server.rounds.set_status(Seen.of(spare), :canceled))
-  priest.send(Server.rounds.set_status(Seen.of(Progress { ..spare, status: :canceled }), :finished))
+  priest.send(Server.rounds.set_status(Seen.of(Progress { ..spare, status: :canceled }), :open))
+  priest.send(Server.rounds.set_status(Seen.of(spare), :finished))
   priest.send(Server.rounds.set_status(Seen.of(Progress { ..spare, status: :finished }), :finished))
 }

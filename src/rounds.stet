@@ -30,6 +30,7 @@ export mutation set_status(edit db: State, edit tx: Tx, seen: Seen<Progress>, st
   id = seen.value.id
   round = access.round_to_open_or_close(db, tx, id)
   seen.check_unchanged(Progress { id, status: round.status, received: round.total_received() })
+  if status is not :open and status != round.status { access.check_open(round) }
   save_round(edit db, id, Round { ..round, status })
 }
 

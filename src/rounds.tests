@@ -109,6 +109,21 @@ test "a canceled round takes no pledges" with test_tabs {
   })
 }
 
+test "a closed round has to be reopened before it's closed the other way" {
+  play(() => {
+    parish = Parish()
+    (first, other) = each((Status.finished, Status.canceled), (Status.canceled, Status.finished))
+    parish.priest.send(parish.making_it(first))
+    expect parish.priest.send(parish.making_it(other)) fails e
+      and e.message == "This round is {first.name}. Reopen it to change it."
+    expect parish.report().status == first
+
+    parish.priest.send(parish.making_it(:open))
+    parish.priest.send(parish.making_it(other))
+    expect parish.report().status == other
+  })
+}
+
 test "a round isn't closed by a coordinator or from an old screen, or canceled once it has fuel" {
   play(() => {
     parish = Parish()

@@ -94,10 +94,14 @@ pub State is saved_state.Stored {
     kept_rounds = tx.keeps_rule("only a priest changes a round", is_priest or same_rounds)
     proved require kept_rounds
 
+    none_deleted = rounds.all_changes(before.rounds, (_, _, new_round) => new_round is not none)
+    kept_none_deleted = tx.keeps_rule("a round is never deleted", none_deleted)
+    proved require kept_none_deleted
+
+    // This compares the whole round, so that it covers a field that's added later.
     closed_is_fixed = rounds.all_changes(before.rounds, (_, old_round, new_round) => {
       was = old_round else return true
-      was.status is :open
-        or (new_round is some(now) and now.plan == was.plan and now.received == was.received)
+      was.status is :open or new_round == was or new_round == Round { ..was, status: :open }
     })
 
     kept_closed =

@@ -1,6 +1,7 @@
 // These tests break each rule in `State.rules` on purpose. The mutations never do, so nothing else
 // would notice if a rule were weakened or removed.
 import ./parish { lent_plan }
+import ./round { Status }
 
 // Ann coordinates Alto, and Bo coordinates Boca. The round stops at both, and at Cruz.
 fn sample() -> State {
@@ -14,6 +15,8 @@ fn sample() -> State {
   db.rounds.put("lent", Round { plan: lent_plan() })
   db.rounds.put("under way", having_received("alto", 20))
   db.rounds.put("over", Round { ..having_received("alto", 20), status: :finished })
+  db.rounds.put("over, with no fuel", Round { plan: lent_plan(), status: :finished })
+  db.rounds.put("called off", Round { plan: lent_plan(), status: :canceled })
   db.pledges.put(("lent", "alto"), pledge_of(20))
   db
 }
@@ -104,6 +107,30 @@ test "a closed round stays as it is until it's reopened" {
   expect not is_allowed("priest", db => db.rounds.remove("over"))
   corrected = Round { ..having_received("alto", 30), status: :finished }
   expect not is_allowed("priest", db => db.rounds.put("over", corrected))
+}
+
+test "a closed round isn't closed the other way" {
+  (id, status) = each(("over, with no fuel", Status.canceled), ("called off", Status.finished))
+  expect is_allowed("priest", db => db.rounds.put(id, Round { plan: lent_plan() }))
+  expect not is_allowed("priest", db => db.rounds.put(id, Round { plan: lent_plan(), status }))
+}
+
+test "a closed round's plan doesn't change, even as it's reopened" {
+  roomier = Round {
+    plan: Plan { ..lent_plan(), capacity: 80 },
+    status: each(Status.canceled, Status.open),
+  }
+
+  expect not is_allowed("priest", db => db.rounds.put("called off", roomier))
+}
+
+test "a closed round's pledges don't change" {
+  id = each("over, with no fuel", "called off")
+  expect not is_allowed("bo", db => db.pledges.put((id, "boca"), pledge_of(5)))
+}
+
+test "a round is never deleted" {
+  expect not is_allowed("priest", db => db.rounds.remove(each("lent", "under way", "called off")))
 }
 
 test "a round that has received fuel isn't canceled" {
