@@ -41,6 +41,7 @@ The brief is silent on these. Each has the answer that the app uses today.
 - A pledge that's typed with no connection stays on the device, but has to be sent again by hand.
 - Once fuel is marked as received at a stop, even 0 L, the boat is taken to have passed every stop up to it. Only what was received counts there, so a pledge that was never marked stops counting.
 - The boat's room is worked out from the plan. If it burned more than planned and so took on more, the priest corrects that stretch first. A change to the plan is refused if fuel that's been received would no longer fit.
+- A round can't be canceled once any fuel has been received on it. A stop that's marked 0 L doesn't prevent it.
 - No date closes a round or its pledges. The priest is reminded to finish one once its last listed day is over a week ago.
 - The first screen shows the open round that leaves soonest.
 - Fuel counts toward the year in which its round left. Shares use today's villages and households, even for an earlier year, and each is rounded to the nearest liter.

@@ -21,11 +21,17 @@ pub data Plan {
 }
 
 pub fn Plan.stops_at(self, village_id: Str) -> Bool {
+  claim result == any stop in @stops { stop.village_id == village_id }
+
   @stops.any(it => it.village_id == village_id)
 }
 
 // If a village were listed twice, its fuel would be counted twice.
 pub fn Plan.repeats_a_stop(self) -> Bool {
+  claim result == any i in 0..@stops.size {
+    any j in 0..@stops.size { i != j and @stops[i].village_id == @stops[j].village_id }
+  }
+
   @stops.any(stop => @stops.count(it => it.village_id == stop.village_id) > 1)
 }
 

@@ -13,7 +13,12 @@ pub data Round {
   received: Map<Text, Liters> = Map(),  // What the priest has marked as received, by village.
 }
 
-pub fn Round.total_received(self) -> Int { @received.values().sum(it => Int(it)) }
+pub fn Round.total_received(self) -> Int {
+  // A round may be canceled only while this is 0, so it mustn't miss any village's fuel.
+  claim (result > 0) == any _, liters in @received { liters > 0 }
+
+  @received.values().sum(it => Int(it))
+}
 
 // The boat has been to every stop up to the last one where fuel was marked as received. Once a
 // round is closed, no stop is still to come.
@@ -98,5 +103,9 @@ pub fn Round.first_overflow(self) -> Overflow? {
 }
 
 pub fn Round.has_receipt_off_route(self) -> Bool {
+  claim result == any village_id, _ in @received {
+    every stop in @plan.stops { stop.village_id != village_id }
+  }
+
   @received.any((village_id, _) => not @plan.stops_at(village_id))
 }

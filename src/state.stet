@@ -163,11 +163,20 @@ pub State is saved_state.Stored {
 }
 
 pub fn State.uses_village(self, id: Str) -> Bool {
+  spec has_coordinator = any user_id: Text { @coordinators.row(user_id) == id }
+  spec is_on_a_route = any round_id: Text {
+    @rounds.row(round_id) is some(round) and any stop in round.plan.stops { stop.village_id == id }
+  }
+
+  claim result == (has_coordinator or is_on_a_route)
+
   @coordinators.count_by(it => it.village, id) > 0
     or @rounds.all().values().any(it => it.plan.stops_at(id))
 }
 
 pub fn State.has_villages_of(self, plan: Plan) -> Bool {
+  claim result == every stop in plan.stops { @villages.row(stop.village_id) is not none }
+
   plan.stops.all(stop => @villages.has(stop.village_id))
 }
 

@@ -3,20 +3,23 @@
 import ./parish { lent_plan }
 import ./round { Status }
 
-// Ann coordinates Alto, and Bo coordinates Boca. The round stops at both, and at Cruz.
+// Ann coordinates Alto, and Bo coordinates Boca. The rounds stop at both, and at Cruz. Delta has a
+// coordinator and no round, Eden has only a canceled round, and Spare has neither.
 fn sample() -> State {
   var db = State {}
-  for id in ["alto", "boca", "cruz", "spare"] {
+  for id in ["alto", "boca", "cruz", "delta", "eden", "spare"] {
     db.villages.put(id, Village { name: id, households: 10 })
   }
 
   db.coordinators.put("ann", "alto")
   db.coordinators.put("bo", "boca")
+  db.coordinators.put("di", "delta")
   db.rounds.put("lent", Round { plan: lent_plan() })
   db.rounds.put("under way", having_received("alto", 20))
   db.rounds.put("over", Round { ..having_received("alto", 20), status: :finished })
   db.rounds.put("over, with no fuel", Round { plan: lent_plan(), status: :finished })
   db.rounds.put("called off", Round { plan: lent_plan(), status: :canceled })
+  db.rounds.put("to eden", Round { plan: lent_plan(cruz: "eden"), status: :canceled })
   db.pledges.put(("lent", "alto"), pledge_of(20))
   db
 }
@@ -63,6 +66,18 @@ test "a village that's in use isn't removed" {
   expect not is_allowed("priest", db => db.villages.remove(each("alto", "cruz")))
 }
 
+test "a village isn't removed while it has a coordinator, though it's on no route" {
+  expect not is_allowed("priest", db => db.villages.remove("delta"))
+  expect is_allowed("priest", db => {
+    db.coordinators.remove("di")
+    db.villages.remove("delta")
+  })
+}
+
+test "a village isn't removed if its only round was canceled, since that may be reopened" {
+  expect not is_allowed("priest", db => db.villages.remove("eden"))
+}
+
 test "only a priest changes a round" {
   roomier = Round { plan: Plan { ..lent_plan(), capacity: 80 } }
   expect is_allowed("priest", db => db.rounds.put("lent", roomier))
@@ -70,7 +85,7 @@ test "only a priest changes a round" {
 }
 
 test "a route has only villages that exist, each once" {
-  unsound = Round { plan: lent_plan(cruz: each("nowhere", "alto")) }
+  unsound = Round { plan: lent_plan(cruz: each("nowhere", "alto", "boca")) }
   expect not is_allowed("priest", db => db.rounds.put("lent", unsound))
 }
 
@@ -99,7 +114,7 @@ test "a pledge changes only while the boat is still to come" {
 test "fuel is received only along the route, and only as much as fits" {
   expect is_allowed("priest", db => db.rounds.put("lent", having_received("alto", 50)))
   expect not is_allowed("priest", db => db.rounds.put("lent", having_received("alto", 51)))
-  expect not is_allowed("priest", db => db.rounds.put("lent", having_received("spare", 1)))
+  expect not is_allowed("priest", db => db.rounds.put("lent", having_received("spare", each(0, 1))))
 }
 
 test "a closed round stays as it is until it's reopened" {
@@ -136,4 +151,10 @@ test "a round is never deleted" {
 test "a round that has received fuel isn't canceled" {
   canceled = Round { ..having_received("alto", 20), status: :canceled }
   expect not is_allowed("priest", db => db.rounds.put("under way", canceled))
+}
+
+test "a round can be canceled if all that was marked is 0 L" {
+  (liters, may_cancel) = each((0, true), (1, false))
+  canceled = Round { ..having_received("alto", liters), status: :canceled }
+  expect is_allowed("priest", db => db.rounds.put("lent", canceled)) == may_cancel
 }
