@@ -159,6 +159,10 @@ pub State is saved_state.Stored {
     )
     kept_only_unused = checks.keeps_rule("a village that's in use isn't removed", only_unused)
     proved require kept_only_unused
+
+    // Those checks look only at what has changed. This proves that they're enough for every row.
+    spec all_held = has_village and sound_routes and on_route and only_unused
+    proved require if before.is_sound() and checks.have_passed() and all_held { after.is_sound() }
   }
 }
 
@@ -187,4 +191,52 @@ pub fn State.village_name(self, id: Str) -> Text {
 // The liters pledged for a round, by village.
 pub fn State.pledged(self, round_id: Str) -> Map<Text, Liters> {
   Map.of(@pledges.all().under(round_id).to_list(), ((key, pledge)) => (key.1, pledge.liters))
+}
+
+// ## What's proved of every row
+// These call none of the code's helpers, so that a mistake in one can't change a rule along with
+// its check.
+
+spec fn State.is_sound(self) -> Bool {
+  @coordinators_have_villages()
+    and @stops_have_villages()
+    and @no_stop_is_repeated()
+    and @receipts_are_on_route()
+}
+
+pub proof fn new_state_is_sound() { claim State {}.is_sound() }
+
+spec fn State.coordinators_have_villages(self) -> Bool {
+  every user_id: Text {
+    if @coordinators.row(user_id) is some(village_id) { @villages.row(village_id) is not none }
+  }
+}
+
+spec fn State.stops_have_villages(self) -> Bool {
+  every round_id: Text {
+    if @rounds.row(round_id) is some(round) {
+      every stop in round.plan.stops { @villages.row(stop.village_id) is not none }
+    }
+  }
+}
+
+spec fn State.no_stop_is_repeated(self) -> Bool {
+  every round_id: Text {
+    if @rounds.row(round_id) is some(round) {
+      every i, stop in round.plan.stops {
+        every earlier in 0..i { round.plan.stops[earlier].village_id != stop.village_id }
+      }
+    }
+  }
+}
+
+spec fn State.receipts_are_on_route(self) -> Bool {
+  every round_id: Text {
+    if @rounds.row(round_id) is some(round) {
+      every village_id, liters in round.received {
+        (round.status is not :canceled or liters == 0)
+          and any stop in round.plan.stops { stop.village_id == village_id }
+      }
+    }
+  }
 }
