@@ -18,6 +18,14 @@ test "the village that's farthest behind is asked until it has caught up, and th
 
 test "a tie goes to the earlier stop" { expect asks_for(60, [(0, 0, 0), (0, 3, 0)]) == [3, 0] }
 
+test "a village isn't asked for more than there's room for, though more is missing" {
+  expect asks_for(60, [(50, 7, none), (0, 100, 0)]) == [0, 17]
+}
+
+test "a village isn't asked for fuel that would crowd out the next one's pledge" {
+  expect asks_for(60, [(0, 0, -500), (52, 30, none), (0, 50, 500)]) == [8, 0, 20]
+}
+
 test "nobody is asked when there's enough" { expect asks_for(60, [(20, 20, -500)]) == [0] }
 
 fn missing(capacity: Liters, stretches: [Stretch], more: [Int]) -> Int {

@@ -17,9 +17,7 @@ pub data Passage {
 // liters had been found, so that a later shortage shows too and no liter is counted twice.
 pub fn follow(capacity: Liters, stretches: [Stretch]) -> List<Passage> {
   claim result.size == stretches.size
-  claim every i in 0..result.size {
-    is_passage(result[i], capacity, carried_to(result, i), stretches[i])
-  }
+  claim are_passages(result, capacity, stretches)
 
   // The boat never takes on more than it can hold, or more than is there.
   claim every i in 0..result.size {
@@ -54,7 +52,13 @@ pub fn first_short(passages: [Passage]) -> Size? {
 
 // ## What's proved
 
-spec fn carried_to(passages: [Passage], at: Int) -> Int {
+pub spec fn are_passages(passages: [Passage], capacity: Int, stretches: [Stretch]) -> Bool {
+  passages.size == stretches.size and every i in 0..passages.size {
+    is_passage(passages[i], capacity, carried_to(passages, i), stretches[i])
+  }
+}
+
+pub spec fn carried_to(passages: [Passage], at: Int) -> Int {
   if 0 < at <= passages.size { passages[at - 1].left } else { 0 }
 }
 

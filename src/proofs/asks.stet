@@ -1,0 +1,98 @@
+// Why `suggest` keeps its claims. Each lemma goes along the river a stretch at a time.
+part of asks
+
+// What `useful_liters` works out.
+spec fn useful_at(trip: WhatIf, at: Int) -> Int {
+  decreases trip.stretches.size - at
+  claim result >= 0
+
+  if at >= trip.stretches.size { return 0 }
+  min(trip.capacity - trip.aboard(at), trip.missing(at) + useful_at(trip, at + 1))
+}
+
+proof fn useful_agrees(trip: WhatIf, passages: [Passage], useful: [Int], at: Int) {
+  require trip.is_shown_by(passages) and 0 <= at < passages.size
+  require are_useful(useful, trip.capacity, passages)
+  decreases passages.size - at
+  claim useful[at] == useful_at(trip, at)
+
+  if at + 1 < passages.size { useful_agrees(trip, passages, useful, at + 1) }
+}
+
+spec fn adds_portion(was: WhatIf, now: WhatIf, at: Int, more: Int) -> Bool {
+  now.capacity == was.capacity
+    and now.stretches == was.stretches
+    and 0 <= at < was.extra.size
+    and now.extra == was.extra.with_item_at(at, was.extra[at] + more)
+    and 0 < more <= useful_at(was, at)
+}
+
+// Each liter of a portion has either made up a missing liter, or is still aboard and still useful.
+proof fn portion_is_not_wasted(was: WhatIf, now: WhatIf, at: Int, more: Int, reached: Int) {
+  require adds_portion(was, now, at, more) and 0 <= reached <= was.stretches.size
+
+  spec unburned = now.carried(reached) - was.carried(reached)
+  spec made_up = was.missing_before(reached) - now.missing_before(reached)
+  claim if reached <= at {
+    unburned == 0 and made_up == 0
+  } else {
+    0 <= unburned <= useful_at(was, reached) and unburned + made_up == more
+  }
+
+  if reached > 0 {
+    portion_is_not_wasted(was, now, at, more, reached - 1)
+    prove now.needed(reached - 1) == was.needed(reached - 1)
+    prove now.waiting(reached - 1)
+      == was.waiting(reached - 1) + if reached - 1 == at { more } else { 0 }
+  }
+}
+
+proof fn portion_helps(was: WhatIf, now: WhatIf, at: Int, more: Int) {
+  require adds_portion(was, now, at, more)
+  claim now.total_missing() == was.total_missing() - more by {
+    portion_is_not_wasted(was, now, at, more, was.stretches.size)
+  }
+
+  claim every i in 0..was.stretches.size {
+    now.loaded(i) == was.loaded(i) + if i == at { more } else { 0 }
+  } by {
+    portion_is_not_wasted(was, now, at, more, i)
+    prove now.waiting(i) == was.waiting(i) + if i == at { more } else { 0 }
+  }
+}
+
+// If `other` has more fuel only where more is of no use, it never gets ahead, even counting the
+// good that its surplus aboard could still do.
+proof fn nothing_does_better(best: WhatIf, other: WhatIf, reached: Int) {
+  require other.capacity == best.capacity and other.stretches == best.stretches
+  require 0 <= reached <= best.stretches.size
+  require every i in 0..reached {
+    useful_at(best, i) == 0 or other.waiting(i) <= best.waiting(i)
+  }
+
+  spec surplus = max(0, other.carried(reached) - best.carried(reached))
+  claim best.missing_before(reached) + min(surplus, useful_at(best, reached))
+    <= other.missing_before(reached)
+
+  if reached > 0 {
+    nothing_does_better(best, other, reached - 1)
+    prove other.needed(reached - 1) == best.needed(reached - 1)
+  }
+}
+
+// Once more fuel would be of no use from any village that may be asked, no other asking does
+// better.
+proof fn is_best(unasked: WhatIf, asked: [Int], balances: [Int?]) {
+  require asked.size == balances.size and unasked.stretches.size == balances.size
+  require every i in 0..balances.size {
+    if balances[i] is none { asked[i] == 0 } else { useful_at(unasked.given(asked), i) == 0 }
+  }
+
+  claim every other: List<Int> {
+    if every i in 0..balances.size { balances[i] is not none or (other.get(i) else 0) == 0 } {
+      unasked.given(asked).total_missing() <= unasked.given(other).total_missing()
+    }
+  } by {
+    nothing_does_better(unasked.given(asked), unasked.given(other), balances.size)
+  }
+}
