@@ -5,16 +5,21 @@ import ./shares
 import ./shares { Standing }
 import ./supply
 import ./supply { Liters, Passage, Stretch }
+import ./what_if
+import ./what_if { WhatIf }
 
 // Stretch and passage `i` end at stop `i`, so the ones that leave that stop are `i + 1`.
-pub data Forecast {
-  round: Round,
-  pledged: Map<Text, Liters>,
-  stretches: List<Stretch>,
-  passages: List<Passage>,
+pub type Forecast {
+  pub readonly round: Round,
+  pub readonly pledged: Map<Text, Liters>,
+  pub readonly stretches: List<Stretch>,
+  pub readonly passages: List<Passage>,
 }
+  claim @stretches == @round.stretches(@pledged)
+  claim @passages == supply.follow(@round.plan.capacity, @stretches)
 
 pub fn Forecast.new(round: Round, pledged: Map<Text, Liters>) -> Forecast {
+  claim identical(result.round, round) and identical(result.pledged, pledged)
   claim result.passages == supply.follow(round.plan.capacity, round.stretches(pledged))
 
   stretches = round.stretches(pledged)
@@ -22,8 +27,18 @@ pub fn Forecast.new(round: Round, pledged: Map<Text, Liters>) -> Forecast {
 }
 
 pub fn Forecast.needed(self) -> Int { @stretches.sum(it => Int(it.needed)) }
-pub fn Forecast.missing(self) -> Int { @passages.sum(it => Int(it.missing)) }
 pub fn Forecast.loaded_on_the_way(self) -> Int { @passages[1..].sum(it => Int(it.loaded)) }
+
+pub fn Forecast.missing(self) -> Int {
+  claim result == @as_pledged().total_missing()
+
+  proof what_if.follow_agrees(@as_pledged(), @stretches, @passages)
+  @passages.sum(it => Int(it.missing))
+}
+
+pub spec fn Forecast.as_pledged(self) -> WhatIf {
+  WhatIf { capacity: @round.plan.capacity, stretches: @stretches, extra: [] }
+}
 
 // How much more the boat could hold when it reaches a stop.
 pub fn Forecast.room_at(self, stop: Int) -> Int { @round.plan.capacity - @passages[stop].left }
@@ -45,6 +60,21 @@ pub fn Forecast.asks(self, standings: [Standing]) -> List<Int> {
     }
   }
 
+  // It would all go aboard without crowding out other fuel, and each liter makes up a missing one.
+  spec as_asked = @as_pledged().given([0] + result)
+  claim every i in 0..result.size {
+    result[i] >= 0 and as_asked.loaded(i + 1) == @as_pledged().loaded(i + 1) + result[i]
+  }
+
+  claim as_asked.total_missing() == @as_pledged().total_missing() - result.sum()
+
+  // Whatever else the villages that may be asked gave, no less would be missing.
+  claim every other: List<Int> {
+    if @could_be_asked(other) {
+      as_asked.total_missing() <= @as_pledged().given(other).total_missing()
+    }
+  }
+
   var balances: List<Int?> = [none]  // There's nobody to ask at home.
   for at, stop in @round.plan.stops {
     balance = shares.balance_of(standings, stop.village_id) + @passages[at + 1].loaded
@@ -52,5 +82,16 @@ pub fn Forecast.asks(self, standings: [Standing]) -> List<Int> {
     balances.push(if may_ask { balance } else { none })
   }
 
-  asks.suggest(@round.plan.capacity, @stretches, balances)[1..]
+  by_stretch = asks.suggest(@round.plan.capacity, @stretches, balances)
+  prove [0] + by_stretch[1..] == by_stretch
+  by_stretch[1..]
+}
+
+// `extra` is by stretch, so its first liters would come from home.
+pub spec fn Forecast.could_be_asked(self, extra: [Int]) -> Bool {
+  extra.size == @round.plan.stops.size + 1
+    and extra[0] == 0
+    and every i, stop in @round.plan.stops {
+      if i < @round.stops_passed() or @pledged.get(stop.village_id) == 0 { extra[i + 1] == 0 }
+    }
 }
