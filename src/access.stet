@@ -40,7 +40,16 @@ pub fn village_to_change(db: State, tx: Tx, id: Str) -> Village {
 // ## Rounds
 // Everyone who is signed in may see them.
 
-pub fn all_rounds(db: State, _user: User) -> List<(Text, Round)> { db.rounds.all().to_list() }
+pub fn all_rounds(db: State, _user: User) -> List<(Text, Round)> {
+  claim every (id, round) in result { identical(db.rounds.row(id), some(round)) }
+  claim every id: Text {
+    if db.rounds.row(id) is not none {
+      any row in result { row.0 == id }
+    }
+  }
+
+  db.rounds.all().to_list()
+}
 
 pub fn one_round(db: State, _user: User, id: Str) -> Round { find_round(db, id) }
 

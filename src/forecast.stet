@@ -15,8 +15,8 @@ pub type Forecast {
   pub readonly stretches: List<Stretch>,
   pub readonly passages: List<Passage>,
 }
-  claim @stretches == @round.stretches(@pledged)
-  claim @passages == supply.follow(@round.plan.capacity, @stretches)
+  claim @round.stretches(@pledged) returns _ and @stretches == @round.stretches(@pledged)
+  claim supply.are_passages(@passages, @round.plan.capacity, @stretches)
 
 pub fn Forecast.new(round: Round, pledged: Map<Text, Liters>) -> Forecast {
   claim identical(result.round, round) and identical(result.pledged, pledged)

@@ -8,11 +8,15 @@ import ./forecast { Forecast }
 import ./giving
 import ./plan { Plan, Stop }
 import ./pledges { Offer }
+import ./report_spec
 import ./round { Round, Status }
 import ./shares
 import ./state { State }
 import ./supply
 import ./supply { Liters, Passage }
+import ./what_if
+
+part proofs/reports
 
 pub data StretchReport { from: Text, to: Text, needed: Liters, passage: Passage }
 
@@ -59,13 +63,35 @@ pub data Summary {
 pub Summary is fields.Fields
 
 export query one(user: User, db: State, id: Text) -> Report {
+  claim succeeds == (db.rounds.row(id) is not none)
+  claim if succeeds { result.id == id and report_spec.is_true(result, db) }
+
   report(db, user, id, access.one_round(db, user, id))
 }
 
 // The open rounds, with the first to leave first.
 export query upcoming(user: User, db: State) -> List<Report> {
+  claim succeeds
+    and every shown in result { shown.status is :open and report_spec.is_true(shown, db) }
+  claim succeeds and every id: Text {
+    if db.rounds.row(id)?.status == Status.open {
+      any shown in result { shown.id == id }
+    }
+  }
+
+  claim succeeds
+    and every i in 1..result.size { result[i - 1].plan.leaves <= result[i].plan.leaves }
+
   open = access.all_rounds(db, user).filter(((_, round)) => round.status is :open)
-  open.map(((id, round)) => report(db, user, id, round)).sorted_by(it => it.plan.leaves)
+  prove every id: Text {
+    if db.rounds.row(id)?.status == Status.open {
+      any row in open { row.0 == id }
+    }
+  }
+
+  reports = open.map(((id, round)) => report(db, user, id, round))
+  prove every i in 0..open.size { reports[i].id == open[i].0 }
+  reports.sorted_by(it => it.plan.leaves)
 }
 
 // The latest to leave comes first.
@@ -93,7 +119,11 @@ fn summary(db: State, id: Str, round: Round) -> Summary {
 }
 
 fn report(db: State, user: User, id: Str, round: Round) -> Report {
+  claim result.id == id and result.status == round.status
+  claim if identical(db.rounds.row(id), some(round)) { report_spec.is_true(result, db) }
+
   forecast = Forecast(round, db.pledged(id))
+  proof follows_saved_rows(forecast, db, id)
   stops = stop_reports(db, user, id, forecast)
   Report {
     id,

@@ -190,6 +190,10 @@ pub fn State.village_name(self, id: Str) -> Text {
 
 // The liters pledged for a round, by village.
 pub fn State.pledged(self, round_id: Str) -> Map<Text, Liters> {
+  claim every village_id: Text {
+    result.get(village_id) == @pledges.row((round_id, village_id))?.liters
+  }
+
   Map.of(@pledges.all().under(round_id).to_list(), ((key, pledge)) => (key.1, pledge.liters))
 }
 

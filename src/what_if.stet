@@ -35,11 +35,14 @@ pub spec fn WhatIf.total_missing(self) -> Int { @missing_before(@stretches.size)
 // ## It agrees with supply.follow
 
 pub spec fn WhatIf.is_shown_by(self, passages: [Passage]) -> Bool {
-  passages.size == @stretches.size and every i in 0..passages.size {
-    passages[i].loaded == @loaded(i)
-      and passages[i].aboard == @aboard(i)
-      and passages[i].missing == @missing(i)
-  }
+  passages.size == @stretches.size and every i, passage in passages { @has_passage(i, passage) }
+}
+
+pub spec fn WhatIf.has_passage(self, at: Int, passage: Passage) -> Bool {
+  passage.loaded == @loaded(at)
+    and passage.aboard == @aboard(at)
+    and passage.missing == @missing(at)
+    and passage.left == @carried(at + 1)
 }
 
 // Whether these stretches are the trip's, with its extra fuel added in.
