@@ -1,6 +1,6 @@
 // What a report has to say, given the saved rows. It's for proofs only, and is written from
 // NOTES.md without the code's helpers, so that a mistake in one of those can't change both.
-import ./reports { Report }
+import ./reports { Report, StopReport }
 import ./round { Round }
 import ./state { State }
 import ./supply { Liters, Stretch }
@@ -13,6 +13,10 @@ pub spec fn is_true(report: Report, db: State) -> Bool {
     and report.status == round.status
     and shows_the_fuel(report, trip)
     and marks_first_short(report, trip)
+    and shows_the_stops(report.stops, db, report.id, round)
+    and names_the_stretches(report)
+    and asks_what_helps(report.stops.map(it => it.asked), db, report.id, round)
+    and report.beyond_help == trip.given([0] + report.stops.map(it => it.asked)).total_missing()
 }
 
 spec fn shows_the_fuel(report: Report, trip: WhatIf) -> Bool {
@@ -30,6 +34,55 @@ spec fn marks_first_short(report: Report, trip: WhatIf) -> Bool {
   }
 
   is_short and every i in 0..(report.first_short else trip.stretches.size) { trip.missing(i) == 0 }
+}
+
+pub spec fn shows_the_stops(stops: [StopReport], db: State, id: Str, round: Round) -> Bool {
+  trip = saved_trip(db, id, round)
+  stops.size == round.plan.stops.size and every i, stop in stops {
+    stop.village_id == round.plan.stops[i].village_id
+      and db.villages.row(stop.village_id)?.name == stop.name
+      and stop.pledge?.offer.liters == db.pledges.row((id, stop.village_id))?.liters
+      and stop.received == round.received.get(stop.village_id)
+      and stop.is_passed == is_passed(round, i)
+      and stop.room == trip.capacity - trip.carried(i + 1)
+      and stop.left_behind == trip.waiting(i + 1) - trip.loaded(i + 1)
+  }
+}
+
+spec fn names_the_stretches(report: Report) -> Bool {
+  report.stretches.size == report.stops.size + 1
+    and report.stretches[0].from == report.plan.home
+    and report.stretches[report.stops.size].to == report.plan.home
+    and every i, stop in report.stops {
+      report.stretches[i].to == stop.name and report.stretches[i + 1].from == stop.name
+    }
+}
+
+// Rule 11. `asked` is by stop.
+pub spec fn asks_what_helps(asked: [Int], db: State, id: Str, round: Round) -> Bool {
+  trip = saved_trip(db, id, round)
+  as_asked = trip.given([0] + asked)
+  all_fits = every i, liters in asked {
+    liters >= 0 and as_asked.loaded(i + 1) == trip.loaded(i + 1) + liters
+  }
+
+  all_is_needed = as_asked.total_missing() == trip.total_missing() - asked.sum()
+  covers_most = every other: List<Int> {
+    if could_be_asked(other, db, id, round) {
+      as_asked.total_missing() <= trip.given(other).total_missing()
+    }
+  }
+
+  could_be_asked([0] + asked, db, id, round) and all_fits and all_is_needed and covers_most
+}
+
+// `extra` is by stretch. None can come from home, a village that's passed, or one that pledged 0.
+spec fn could_be_asked(extra: [Int], db: State, id: Str, round: Round) -> Bool {
+  extra.size == round.plan.stops.size + 1 and extra[0] == 0 and every i, stop in round.plan.stops {
+    if is_passed(round, i) or db.pledges.row((id, stop.village_id))?.liters == 0 {
+      extra[i + 1] == 0
+    }
+  }
 }
 
 // ## The fuel that counts

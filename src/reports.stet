@@ -141,10 +141,16 @@ fn report(db: State, user: User, id: Str, round: Round) -> Report {
 }
 
 fn stop_reports(db: State, user: User, id: Str, forecast: Forecast) -> List<StopReport> {
+  proved require is_forecast_of(forecast, db, id)
+  claim report_spec.shows_the_stops(result, db, id, forecast.round)
+  claim report_spec.asks_what_helps(result.map(it => it.asked), db, id, forecast.round)
+
+  proof follows_saved_rows(forecast, db, id)
   round = forecast.round
   standings = giving.standings_in(db, user, round.plan.leaves.year)
   asks = forecast.asks(standings)
-  List.filled_by(round.plan.stops.size, at => {
+  prove report_spec.asks_what_helps(asks, db, id, round)
+  stops = List.filled_by(round.plan.stops.size, at => {
     Stop { village_id, day, .. } = round.plan.stops[at]
     StopReport {
       village_id,
@@ -160,6 +166,9 @@ fn stop_reports(db: State, user: User, id: Str, forecast: Forecast) -> List<Stop
       may_pledge: access.pledge_refusal(db, user.id, id, village_id) is none,
     }
   })
+
+  prove stops.map(it => it.asked) == asks
+  stops
 }
 
 fn shown_pledge(db: State, round_id: Str, village_id: Str) -> ShownPledge? {
