@@ -33,6 +33,13 @@ pub data YearOfGiving {
 
 // With no `chosen` year, it's the present one in UTC.
 export query of_year(user: User, now: Now, db: State, chosen: Int?) -> YearOfGiving {
+  claim succeeds and (chosen is none or chosen == result.year)
+
+  // Rule 6, from the saved rows to what the page is given.
+  claim succeeds and result.villages.map(it => it.id) == db.villages.entries().map(it => it.0)
+  claim succeeds
+    and every shown in result.villages { shown.given == received_from(db, shown.id, result.year) }
+
   this_year: Int = time.date(now).year
   year = chosen else this_year
   rounds = access.all_rounds(db, user)
@@ -49,8 +56,21 @@ export query of_year(user: User, now: Now, db: State, chosen: Int?) -> YearOfGiv
 }
 
 pub fn standings_in(db: State, user: User, year: Int) -> List<Standing> {
+  claim result.map(it => it.village_id) == db.villages.entries().map(it => it.0)
+  claim every standing in result {
+    standing.given == received_from(db, standing.village_id, year)
+  }
+
   rounds = access.all_rounds(db, user).map(((_, round)) => round)
   shares.standings(access.all_villages(db, user), rounds, year)
+}
+
+spec fn received_from(db: State, village_id: Str, year: Int) -> Int {
+  db.rounds.entries().map(it => it.1).sum(round => if round.plan.leaves.year == year {
+    Int(round.received.get(village_id) else 0)
+  } else {
+    0
+  })
 }
 
 fn years_with(rounds: [(Text, Round)], this_year: Int) -> List<Int> {

@@ -1,6 +1,6 @@
 // What a report has to say, given the saved rows. It's for proofs only, and is written from
 // NOTES.md without the code's helpers, so that a mistake in one of those can't change both.
-import ./reports { Report, StopReport }
+import ./reports { Report, StopReport, Summary }
 import ./round { Round }
 import ./state { State }
 import ./supply { Liters, Stretch }
@@ -17,6 +17,13 @@ pub spec fn is_true(report: Report, db: State) -> Bool {
     and names_the_stretches(report)
     and asks_what_helps(report.stops.map(it => it.asked), db, report.id, round)
     and report.beyond_help == trip.given([0] + report.stops.map(it => it.asked)).total_missing()
+}
+
+pub spec fn is_true_summary(summary: Summary, db: State) -> Bool {
+  round = db.rounds.row(summary.id) else return false
+  summary.name == round.plan.name
+    and summary.status == round.status
+    and summary.missing == saved_trip(db, summary.id, round).total_missing()
 }
 
 spec fn shows_the_fuel(report: Report, trip: WhatIf) -> Bool {

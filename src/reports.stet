@@ -96,6 +96,8 @@ export query upcoming(user: User, db: State) -> List<Report> {
 
 // The latest to leave comes first.
 export query list(user: User, db: State) -> List<Summary> {
+  claim succeeds and every shown in result { report_spec.is_true_summary(shown, db) }
+
   summaries = access.all_rounds(db, user).map(((id, round)) => summary(db, id, round))
   summaries.sorted_by(it => it.leaves).reversed()
 }
@@ -106,7 +108,10 @@ export query last_plan(user: User, db: State) -> Plan? {
 }
 
 fn summary(db: State, id: Str, round: Round) -> Summary {
+  claim if identical(db.rounds.row(id), some(round)) { report_spec.is_true_summary(result, db) }
+
   forecast = Forecast(round, db.pledged(id))
+  proof follows_saved_rows(forecast, db, id)
   Summary {
     id,
     name: round.plan.name,
