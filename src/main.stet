@@ -14,11 +14,17 @@ import server/private_rows
 import server/saved_state
 import ./access
 import ./people
+import ./privacy
 import ./routes
 import ./state { database }
+import ./contacts
+import ./account
 
 // No other code can look at a saved phone number.
 claim never uses private_rows.read_as except [access.phone_of]
+
+// A query that's added to this list belongs in privacy.stet too.
+claim never uses access.phone_of except [contacts.list, account.own_profile]
 
 fn main() {
   system.private_file_modes()  // so that this machine's other users can't read what it saves

@@ -126,7 +126,16 @@ pub State is saved_state.Stored {
 
   // These are true of all the rows, and a new release tests them on the rows that it starts with.
   fn invariants(before: State, after: State, edit checks: saved_state.Checks) {
-    State { villages, coordinators, rounds, .. } = after
+    State { phones, villages, coordinators, rounds, .. } = after
+
+    // A number is found by its key, but shown to its `owner`.
+    right_owners = phones.all_changes(
+      before.phones,
+      (user_id, _, phone) => phone is none or phone?.owner == user_id,
+    )
+    kept_right_owners =
+      checks.keeps_rule("a phone number is saved under its owner's id", right_owners)
+    proved require kept_right_owners
 
     has_village = coordinators.all_new_values(before.coordinators, id => id, id => villages.has(id))
     kept_has_village = checks.keeps_rule("a coordinator's village exists", has_village)

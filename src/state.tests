@@ -49,6 +49,10 @@ test "only its owner sets a phone number" {
   expect not is_allowed(each("bo", "priest"), db => db.phones.put("ann", phone))
 }
 
+test "a phone number isn't saved as someone else's to read" {
+  expect not is_allowed("ann", db => db.phones.put("ann", Private<Phone>("bo", "965 555 011")))
+}
+
 test "only a priest changes a village" {
   smaller = Village { name: "Alto", households: 1 }
   expect is_allowed("priest", db => db.villages.put("alto", smaller))
