@@ -19,6 +19,21 @@ export mutation set(
   village_id: Text,
   change: Edit<Offer?>,
 ) -> Offer? {
+  // The saved rules would hold if every pledge were refused, or saved with the wrong liters.
+  spec saved = (old db).pledges.row((round_id, village_id))
+    .map(it => Offer { liters: it.liters, note: it.note })
+  spec is_allowed = access.pledge_refusal(old db, (old tx).user_id, round_id, village_id) is none
+  claim every offer: Offer {
+    if is_allowed and identical(change, Edit.of(saved, some(offer))) {
+      succeeds
+        and db.pledges.row((round_id, village_id)) is some(it)
+        and it.liters == offer.liters
+        and it.note == offer.note
+    }
+  }
+
+  claim db.pledges.differs_only_at((old db).pledges, (round_id, village_id))
+
   access.check_may_pledge(db, tx.user_id, round_id, village_id)
   key = (round_id, village_id)
   offer = change.over(db.pledges.get(key).map(it => Offer(it)))

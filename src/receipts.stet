@@ -2,6 +2,7 @@
 import calls { Edit, Seen }
 import server/backend { Tx }
 import ./access
+import ./round { Round }
 import ./rounds { save_round }
 import ./state { State }
 import ./supply { Liters }
@@ -14,6 +15,13 @@ export mutation mark(
   village_id: Text,
   change: Edit<Liters?>,
 ) -> Liters? {
+  // The village is credited with just the liters that the priest entered.
+  claim every seen: Liters?, entered: Liters? {
+    if succeeds and identical(change, Edit.of(seen, entered)) {
+      is_marked(old db, db, round_id, village_id, entered)
+    }
+  }
+
   var round = access.round_to_change(db, tx, round_id, "mark fuel as received")
   if not round.plan.stops_at(village_id) { fail calls.invalid("This round doesn't stop there.") }
   liters = change.over(round.received.get(village_id))
@@ -31,7 +39,26 @@ export mutation unmark(
   village_id: Text,
   seen: Seen<Liters?>,
 ) {
+  claim if succeeds { is_marked(old db, db, round_id, village_id, none) }
+
   var round = access.round_to_change(db, tx, round_id, "mark fuel as received")
   seen.check_unchanged(round.received.swap_remove(village_id))
   save_round(edit db, round_id, round)
+}
+
+// This village's fuel on this round is now `liters`, and nothing else about any round has changed.
+spec fn is_marked(
+  before: State,
+  after: State,
+  round_id: Str,
+  village_id: Str,
+  liters: Liters?,
+) -> Bool {
+  was = before.rounds.row(round_id) else return false
+  now = after.rounds.row(round_id) else return false
+  after.rounds.differs_only_at(before.rounds, round_id)
+    and identical(now, Round { ..was, received: now.received })
+    and every id: Text {
+      now.received.get(id) == if id == village_id { liters } else { was.received.get(id) }
+    }
 }
