@@ -75,6 +75,7 @@ fn set_up_users(name: Str) -> Customer {
     priest.send(Server.villages.add(Details { name: "{place} {name}", households: 10 }))
   })
 
+  add_and_remove_village(priest, Details { name: "Mistake {name}", households: 10 })
   (member, _) = invited(name, :coordinator(ids[0]))
   set_up_rounds(priest, member, lent_plan(ids[0], ids[1], ids[2]))
 
@@ -90,7 +91,20 @@ fn set_up_users(name: Str) -> Customer {
   }
 }
 
-// The tests above learn from these calls what a request that works looks like.
+// ## Calls from which the tests above learn what a request that works looks like
+
+fn add_and_remove_village(priest: TestClient, details: Details) {
+  id = priest.send(Server.villages.add(details))
+  _ = priest.send(Server.villages.update(id, Edit.of(details, Details {
+    ..details,
+    households: 12,
+  })))
+
+  listed = priest.send(Server.villages.list())
+  added = listed.first_where(it => it.id == id) else panic("it was just added")
+  priest.send(Server.villages.remove(Seen.of(added)))
+}
+
 fn set_up_rounds(priest: TestClient, coordinator: TestClient, plan: Plan) {
   (first, second) = (plan.stops[0].village_id, plan.stops[1].village_id)
   open = priest.send(Server.rounds.add(plan))

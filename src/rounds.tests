@@ -1,3 +1,4 @@
+import tasks
 import test_tabs { css }
 import server/scenarios { anonymous }
 import ./main { play }
@@ -73,6 +74,31 @@ test "a village on a route can't be removed" {
   })
 }
 
+test "if a village is removed as it's put on a route, just one of the two is saved" {
+  play(() => {
+    parish = Parish()
+    with_cruz = parish.report().plan
+    parish.replan(it => it.stops.truncate(2))
+    cruz = parish.priest.send(Server.villages.list())[2]
+    are_saved = simulate(only: [], () => tasks.map_index(2, i => {
+      reply = if i == 0 {
+        parish.priest.post_call(Server.villages.remove(Seen.of(cruz)))
+      } else {
+        parish.priest.post_call(Server.rounds.add(with_cruz))
+      }
+
+      reply.status() == 200
+    }))
+
+    expect are_saved[0] != are_saved[1]
+    counts = (
+      parish.ann.send(Server.villages.list()).size,
+      parish.ann.send(Server.reports.upcoming()).size,
+    )
+    expect counts == if are_saved[0] { (2, 1) } else { (3, 2) }
+  })
+}
+
 test "a finished round takes no changes until the priest reopens it" with test_tabs {
   play(() => {
     parish = Parish()
@@ -121,6 +147,19 @@ test "a closed round has to be reopened before it's closed the other way" {
     parish.priest.send(parish.making_it(:open))
     parish.priest.send(parish.making_it(other))
     expect parish.report().status == other
+  })
+}
+
+test "if a round is finished and canceled at once, the first to arrive stands" {
+  play(() => {
+    parish = Parish()
+    closings = [parish.making_it(:finished), parish.making_it(:canceled)]
+    are_saved = simulate(
+      only: [],
+      () => tasks.map_index(2, i => parish.priest.post_call(closings[i]).status() == 200),
+    )
+    expect are_saved[0] != are_saved[1]
+    expect parish.report().status == if are_saved[0] { Status.finished } else { Status.canceled }
   })
 }
 
