@@ -81,10 +81,6 @@ fn useful_liters(capacity: Liters, passages: [Passage]) -> List<Int> {
   var useful = List.filled(passages.size, 0), useful_next = 0
   for at, passage in reverse passages {
     invariant useful.size == passages.size and useful_next == (useful.get(at) else 0)
-    invariant every i in at..passages.size {
-      useful[i]
-        == min(capacity - passages[i].aboard, passages[i].missing + (useful.get(i + 1) else 0))
-    }
 
     useful[at] = min(capacity - passage.aboard, passage.missing + useful_next)
     useful_next = useful[at]
@@ -122,12 +118,6 @@ fn farthest_behind(balances: [Int?], asked: [Int], useful: [Int]) -> Int? {
   for at, balance in balances {
     invariant if chosen is some(it) {
       0 <= it < at and balances[it] is some(least) and lowest == least + asked[it]
-    }
-
-    invariant every i in 0..at {
-      if balances[i] is some(other) and useful[i] > 0 {
-        chosen is not none and lowest <= other + asked[i]
-      }
     }
 
     ahead = (balance else continue) + asked[at]

@@ -83,6 +83,8 @@ pub fn Forecast.asks(self, standings: [Standing]) -> List<Int> {
   }
 
   by_stretch = asks.suggest(@round.plan.capacity, @stretches, balances)
+
+  // Nothing is asked for at home, so no liters are dropped here.
   prove [0] + by_stretch[1..] == by_stretch
   by_stretch[1..]
 }

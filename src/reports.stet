@@ -83,6 +83,8 @@ export query upcoming(user: User, db: State) -> List<Report> {
     and every i in 1..result.size { result[i - 1].plan.leaves <= result[i].plan.leaves }
 
   open = access.all_rounds(db, user).filter(((_, round)) => round.status is :open)
+
+  // No open round is lost on the way to `open`.
   prove every id: Text {
     if db.rounds.row(id)?.status == Status.open {
       any row in open { row.0 == id }

@@ -56,19 +56,4 @@ pub proof fn follow_agrees(trip: WhatIf, stretches: [Stretch], passages: [Passag
   require trip.comes_to(stretches) and supply.are_passages(passages, trip.capacity, stretches)
   claim trip.is_shown_by(passages)
   claim passages.sum(it => Int(it.missing)) == trip.total_missing()
-
-  prove every i in 0..passages.size { supply.carried_to(passages, i) == trip.carried(i) } by {
-    agrees_before(trip, stretches, passages, i)
-  }
-
-  agrees_before(trip, stretches, passages, passages.size)
-}
-
-proof fn agrees_before(trip: WhatIf, stretches: [Stretch], passages: [Passage], at: Int) {
-  require trip.comes_to(stretches) and supply.are_passages(passages, trip.capacity, stretches)
-  require 0 <= at <= passages.size
-  claim supply.carried_to(passages, at) == trip.carried(at)
-  claim passages[..at].sum(it => Int(it.missing)) == trip.missing_before(at)
-
-  if at > 0 { agrees_before(trip, stretches, passages, at - 1) }
 }

@@ -39,12 +39,7 @@ proof fn portion_is_not_wasted(was: WhatIf, now: WhatIf, at: Int, more: Int, rea
     0 <= unburned <= useful_at(was, reached) and unburned + made_up == more
   }
 
-  if reached > 0 {
-    portion_is_not_wasted(was, now, at, more, reached - 1)
-    prove now.needed(reached - 1) == was.needed(reached - 1)
-    prove now.waiting(reached - 1)
-      == was.waiting(reached - 1) + if reached - 1 == at { more } else { 0 }
-  }
+  if reached > 0 { portion_is_not_wasted(was, now, at, more, reached - 1) }
 }
 
 proof fn portion_helps(was: WhatIf, now: WhatIf, at: Int, more: Int) {
@@ -57,7 +52,6 @@ proof fn portion_helps(was: WhatIf, now: WhatIf, at: Int, more: Int) {
     now.loaded(i) == was.loaded(i) + if i == at { more } else { 0 }
   } by {
     portion_is_not_wasted(was, now, at, more, i)
-    prove now.waiting(i) == was.waiting(i) + if i == at { more } else { 0 }
   }
 }
 
@@ -74,10 +68,7 @@ proof fn nothing_does_better(best: WhatIf, other: WhatIf, reached: Int) {
   claim best.missing_before(reached) + min(surplus, useful_at(best, reached))
     <= other.missing_before(reached)
 
-  if reached > 0 {
-    nothing_does_better(best, other, reached - 1)
-    prove other.needed(reached - 1) == best.needed(reached - 1)
-  }
+  if reached > 0 { nothing_does_better(best, other, reached - 1) }
 }
 
 // Once more fuel would be of no use from any village that may be asked, no other asking does

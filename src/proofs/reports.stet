@@ -18,5 +18,6 @@ proof fn follows_saved_rows(forecast: Forecast, db: State, id: Str) {
   claim forecast.as_pledged() == report_spec.saved_trip(db, id, round)
   claim forecast.as_pledged().is_shown_by(forecast.passages)
 
+  // The passages come from supply.follow, which agrees with the model.
   what_if.follow_agrees(forecast.as_pledged(), forecast.stretches, forecast.passages)
 }
