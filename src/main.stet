@@ -13,12 +13,12 @@ import server/http
 import server/private_rows
 import server/saved_state
 import ./access
+import ./account
+import ./contacts
 import ./people
 import ./privacy
 import ./routes
 import ./state { database }
-import ./contacts
-import ./account
 
 // No other code can look at a saved phone number.
 claim never uses private_rows.read_as except [access.phone_of]
