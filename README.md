@@ -14,32 +14,55 @@ Open http://127.0.0.1:8080 and sign in with those details, which make you the pr
 `stet prove` and `stet test --scripts` check the code. The tests need Node 22.15 or later, and Chromium.
 
 ## What's proved
-For any route and any pledges:
-- A village's fuel counts only for the stretches after it, and fuel farther on makes no difference to an earlier stretch.
-- The forecast never loads more than the boat holds, and never gets it anywhere on fuel that isn't there by then.
-- The stretch that's picked to be marked is the first short one.
-- A village's credit is just what was received from it on that year's rounds, and its share is right to the nearest liter.
-- No fuel is asked of a village that the boat has passed, or that has said it can't give.
+The numbers are those of the rules in NOTES.md.
 
-For every change that the server can make:
-- Only a village's own coordinator changes its pledge, and only while the boat is still to come.
-- Only a priest changes a village, its coordinators or a round, which includes marking fuel as received.
-- All the fuel that's marked as received fits in the boat, going by the plan's figures.
-- The only change to a finished or canceled round is to reopen it, and no round is ever deleted.
+Of the report that the page is given about a round, going by that round's saved plan, pledges and received fuel:
+- A village's fuel counts only for the stretches after it (1). Once the boat has passed it, only what was received counts.
+- The boat never loads more than it holds (2), and never gets anywhere on fuel that isn't there by then.
+- The stretch that's marked is the first short one, and if none is marked, none is short (3).
+- Each stretch has the right ends and liters. Each stop has its own village's pledged and received liters, the room in the boat, and how much won't fit.
+- Every liter that's asked for would fit without crowding out other fuel, and would make up a liter that's missing (11).
+- No fuel is asked of a village that the boat has passed, or that has said it can't give. No way of asking the others could cover more, so what's said to be beyond their help really is.
+- The first screen is given just the open rounds, soonest first. A round in the list has the same missing liters as in its report.
 
-A saved phone number can be read only through one function, which gives it only to its owner or a priest.
+Of the year's giving:
+- The page is given every village, credited with just what was received from it on that year's saved rounds (6).
+- Each share is worked out to the nearest liter. Carrying it to the page is only tested.
+
+Of every change that the server can make. These are also checked as each change is saved:
+- Only a village's own coordinator changes its pledge (4), and only while the boat is still to come (5).
+- Only a priest changes a village, its coordinators or a round (9), which includes marking fuel as received (6).
+- All the fuel that's marked as received fits in the boat, going by the plan's figures (2).
+- Fuel is received only from a village on the route, and a canceled round has none (7).
+- The only change to a finished or canceled round is to reopen it, and no round is ever deleted (8).
+- Every stop and every coordinator belongs to a village that exists (10), and no route has a village twice.
+
+Of particular changes:
+- A coordinator's pledge is accepted if it's in time and her screen is up to date. It's saved as she entered it, and no other pledge changes.
+- When fuel is marked or unmarked, just that village's liters on that round change, and to what the priest entered.
+
+Of phone numbers (12):
+- Only the list of contacts and a person's own profile can look at one. Neither query's reply depends on someone else's number, unless a priest is asking.
+
+### Where the proofs stop
+- They end at what a query returns. Nothing about the page is proved.
+- They trust Stet's libraries to store the rows, to say who is calling, and to send the reply.
+- They don't rule out a panic, which would end that request and save nothing.
+- Rows that another release saved are checked when the server starts, against rules 2, 7 and 10.
 
 ## What's only tested
-- Fetching the rows for those sums, and carrying the answers to the screens. Nothing about the page is proved. Tests read back its figures, lists and charts.
-- That every liter asked for is needed, that asking in another way couldn't cover more, and that those behind their share are asked first.
-- That a change saves what was entered, and that each refusal gives its reason.
-- That a route has each village once, that fuel is received only where the boat goes, and that a village in use isn't removed. Every change is proved to pass those checks, but the checks themselves are only tested.
-- That visitors and disabled people see nothing, and that coordinators can't learn each other's email addresses or phone numbers.
+- The screens. Tests read back their figures, lists and charts.
+- A round's totals of fuel needed, loaded and received, the balance beside each stop, and whether the page offers to pledge.
+- That the list has every round, in order, and the Giving screen's total, balances and list of gifts.
+- That those behind their share are asked first. Picking the farthest behind is proved, but not the balances that it's given, or how the portions are dealt out.
+- That the priest's fair changes are accepted, that the other changes save what was entered, and that each refusal gives its reason.
+- That visitors and disabled people see nothing, that coordinators can't learn each other's email addresses, and that no other reply tells them who has a phone number.
 - Lost replies, a day with no connection, screens that are out of date, people saving at once, crashes and restarts.
 
 ## Reading the code
 - src/supply.stet follows the fuel, round.stet says which fuel counts, shares.stet works out the credit, and asks.stet chooses whom to ask. They're plain functions.
 - src/state.stet has the saved data and its rules, and access.stet says who may do what. routes.stet lists the files that the page calls.
+- src/report_spec.stet says what a report has to hold, by the model of the boat in what_if.stet. Those two, privacy.stet and the lemmas in src/proofs/ are only for proofs.
 - site/src/ is the page, which starts in app.stet.
 - src/parish.tests has the small parish that most tests use.
 
