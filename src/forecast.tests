@@ -1,10 +1,13 @@
 // These read back whom the round's screen suggests asking. parish.tests has the route.
+import calls { Edit }
 import test_tabs { css }
 import server/scenarios { becomes_true }
+import ./giving
 import ./main { play }
 import ./parish { Parish, day }
 import ./plan { Plan }
 import ./rounds
+import ./villages { Details }
 
 with scenarios
 
@@ -38,6 +41,21 @@ test "a village that's ahead is asked only for what nobody else could bring in t
 
     _ = parish.ann.send(parish.pledging(parish.alto, 45))
     expect becomes_true(5s, () => not tab.is_visible("Who might be asked"))
+  })
+}
+
+test "a small village isn't asked for as much as a large one" {
+  play(() => {
+    parish = Parish()
+    boca = Details { name: "Boca", households: 20 }
+    growth = Edit.of(boca, Details { ..boca, households: 200 })
+    _ = parish.priest.send(Server.villages.update(parish.boca, growth))
+    for stop in parish.report().stops { parish.receive(stop.village_id, stop.asked) }
+
+    // Only Alto can give the 15 L that it takes to reach Boca.
+    year = parish.ann.send(Server.giving.of_year(none))
+    expect year.villages.map(it => it.share) == [3, 58, 9]
+    expect year.villages.map(it => it.given) == [15, 50, 5]
   })
 }
 
