@@ -1,3 +1,10 @@
+import ./forecast { Forecast }
+import ./parish { lent_plan }
+import ./plan { Plan, Stop }
+import ./round { Round }
+import ./shares
+import ./village { Households, Village }
+
 // Each row is a stretch: the liters waiting where it begins, the liters that it needs, and the
 // balance of the village there.
 fn asks_for(capacity: Liters, rows: [(Int, Int, Int?)]) -> List<Int> {
@@ -54,4 +61,69 @@ test "every liter that's asked for is needed, and no other asking would leave le
 
 test "a long round with the largest boat and no fuel at all is dealt out in full" {
   expect asks_for(9_999, List.filled(20, (0, 9_999, some(0)))).all(it => it == 9_999)
+}
+
+// ## The asks, judged by the year's giving once everyone has done as they were asked
+
+// `given` is from an earlier round, and `needed` is none if this round doesn't stop there.
+data DrawnVillage { households: Households, given: Few, needed: Few?, pledge: Few? }
+
+data DrawnYear {
+  villages: List<(Text, Village)> = [],
+  earlier: Round,
+  round: Round,
+  pledged: Map<Text, Liters> = Map(),
+}
+
+fn DrawnYear.new(drawn: [DrawnVillage]) -> DrawnYear {
+  plan = Plan { ..lent_plan(), capacity: 120, stops: [], needed_home: 80 }
+  var year = DrawnYear { earlier: Round { plan }, round: Round { plan } }
+  for i, village in drawn {
+    id: Text = "{i}"
+    year.villages.push((id, Village { name: id, households: village.households }))
+    year.earlier.received[id] = village.given
+    if village.needed is some(needed) {
+      year.round.plan.stops.push(Stop { village_id: id, needed })
+    }
+
+    if village.pledge is some(liters) { year.pledged[id] = liters }
+  }
+
+  year
+}
+
+// The boat comes to the first `count` stops, where it's given what fits of each pledge, and `more`.
+fn after_stops(forecast: Forecast, count: Int, more: [Int]) -> Round {
+  var round = copy forecast.round
+  for at, stop in forecast.round.plan.stops[..count] {
+    round.received[stop.village_id] = forecast.passages[at + 1].loaded + (more.get(at) else 0)
+  }
+
+  round
+}
+
+test "nobody is asked for fuel that could come from a village that ends up much farther behind" (
+  drawn: List<DrawnVillage>,
+  progress: u8,
+) {
+  DrawnYear { villages, earlier, round, pledged } = DrawnYear(drawn)
+  stops = round.plan.stops
+  passed = progress % (stops.size + 1)
+  forecast = Forecast(after_stops(Forecast(round, pledged), passed, []), pledged)
+  asked = forecast.asks(shares.standings(villages, [earlier, forecast.round], 2027))
+
+  at_the_end = shares.standings(villages, [earlier, after_stops(forecast, stops.size, asked)], 2027)
+  balances = stops.map(it => shares.balance_of(at_the_end, it.village_id))
+  for giver in 0..stops.size {
+    for other in passed..stops.size {
+      if asked[giver] == 0 or pledged.get(stops[other].village_id) == 0 { continue }
+      var swapped: List<Int> = [0] + asked
+      swapped[giver + 1] -= 1
+      swapped[other + 1] += 1
+      still_missing = missing(round.plan.capacity, forecast.stretches, swapped)
+      if still_missing == forecast.missing() - asked.sum() {
+        expect balances[giver] <= balances[other] + 5
+      }
+    }
+  }
 }
