@@ -8,6 +8,7 @@ The brief is silent on these. Each has the answer that the app uses today.
 - **Can a round stop at a village twice, going up and coming down?** No. The last stretch is the whole way home.
 - **What is a village's share a share of?** Of all the fuel that was received in that calendar year. There's no yearly target.
 - **Does a pledge affect who is asked next?** Yes, on that round only, or the village that had just agreed would be asked again. It earns no credit.
+- **Should the asks go by today's shares, or by those after the round?** After it, or a small village would be asked for as much as a large one. So a large village that's a little ahead today may be asked before a small one that's a little behind.
 
 ## Who may see and do what
 - **A visitor** can only sign in, or choose a password by a mailed link. Nobody joins without an invitation from a priest.
@@ -45,7 +46,7 @@ The brief is silent on these. Each has the answer that the app uses today.
 - No date closes a round or its pledges. The priest is reminded to finish one once its last listed day is over a week ago.
 - The first screen shows the open round that leaves soonest.
 - Fuel counts toward the year in which its round left. Shares use today's villages and households, even for an earlier year, and each is rounded to the nearest liter.
-- What's missing is dealt out 5 L at a time, each to the village that's then farthest behind its share. A tie goes to the earlier stop, and a village isn't asked if it has pledged 0 or the boat has passed it.
+- What's missing is dealt out 5 L at a time, each to the village that would otherwise end the round farthest behind its share. For that, every pledge and ask on this round is taken to be met, which adds to all the shares. A tie goes to the earlier stop, and a village isn't asked if it has pledged 0 or the boat has passed it.
 - A short stretch stays marked after the boat has passed it, until the fuel received or the plan accounts for it. The stretches after it are worked out as if just the missing liters had been found.
 - A coordinator who is disabled loses their village, and is an onlooker if they're enabled again. The village's pledges stay.
 - There may be any number of villages, each with its own name. One can be removed only if it has no coordinator and is on no round's route.

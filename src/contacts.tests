@@ -34,6 +34,6 @@ test "the message asks for the whole amount, including what's been pledged" with
     tab = parish.open(parish.priest)
     tab.click("Copy a message to Alto")
     expect tab.copied()
-      == "Lent round: the boat is short of fuel. Could Alto have 25 liters in all waiting on Tue, Mar 9? Thank you."
+      == "Lent round: the boat is short of fuel. Could Alto have 15 liters in all waiting on Tue, Mar 9? Thank you."
   })
 }

@@ -48,8 +48,8 @@ pub fn Forecast.left_behind_at(self, stop: Int) -> Int {
   @stretches[stop + 1].waiting - @passages[stop + 1].loaded
 }
 
-// Returns how many more liters to ask for at each stop. What a village has already pledged for this
-// round is weighed too, or the one that had just agreed would be asked again.
+// Returns how many more liters to ask for at each stop. It goes by where the villages will stand
+// after this round, so their pledges are weighed, and the round's fuel adds to every share.
 pub fn Forecast.asks(self, standings: [Standing]) -> List<Int> {
   claim result.size == @round.plan.stops.size
 
@@ -75,18 +75,33 @@ pub fn Forecast.asks(self, standings: [Standing]) -> List<Int> {
     }
   }
 
-  var balances: List<Int?> = [none]  // There's nobody to ask at home.
+  // The liters that are asked for in all don't depend on the balances.
+  to_ask = asks.suggest(@round.plan.capacity, @stretches, @balances(standings)).sum()
+  to_collect = @passages[@round.stops_passed() + 1..].sum(it => Int(it.loaded))
+  balances = @balances(shares.with_shares_after(standings, to_collect + to_ask))
+  by_stretch = asks.suggest(@round.plan.capacity, @stretches, balances)
+
+  // Nothing is asked for at home, so no liters are dropped here.
+  prove [0] + by_stretch[1..] == by_stretch
+  by_stretch[1..]
+}
+
+// For each stretch, how far ahead the village at its start is with its pledge, or none if there's
+// nobody to ask there.
+fn Forecast.balances(self, standings: [Standing]) -> List<Int?> {
+  claim result.size == @round.plan.stops.size + 1 and result[0] is none
+  claim every i, stop in @round.plan.stops {
+    (result[i + 1] is none) == (i < @round.stops_passed() or @pledged.get(stop.village_id) == 0)
+  }
+
+  var balances: List<Int?> = [none]  // The first stretch starts at home.
   for at, stop in @round.plan.stops {
     balance = shares.balance_of(standings, stop.village_id) + @passages[at + 1].loaded
     may_ask = at >= @round.stops_passed() and @pledged.get(stop.village_id) != 0
     balances.push(if may_ask { balance } else { none })
   }
 
-  by_stretch = asks.suggest(@round.plan.capacity, @stretches, balances)
-
-  // Nothing is asked for at home, so no liters are dropped here.
-  prove [0] + by_stretch[1..] == by_stretch
-  by_stretch[1..]
+  balances
 }
 
 // `extra` is by stretch, so its first liters would come from home.

@@ -26,20 +26,22 @@ test "a village that's ahead is asked only for what nobody else could bring in t
     parish = Parish()
     add_earlier_round(parish, "2027-01-06")
     tab = parish.open(parish.bo)
+
+    // With the 70 L that's missing, Boca's share will be 43 L and Cruz's 65.
     expect tab.texts(css(".asks li")) == [
-      "Boca 20 L behind for the year +35 L",
-      "Cruz 10 L behind for the year +20 L",
+      "Boca 20 L behind for the year +25 L",
+      "Cruz 10 L behind for the year +30 L",
       "Alto 30 L ahead for the year +15 L",
     ]
     expect tab.is_visible("That would get the boat home.")
 
     // Agreeing to part of it changes nobody's total.
-    tab.type("Liters", "25")
+    tab.type("Liters", "20")
     tab.click("Send the pledge")
-    expect tab.is_visible("Fuel is short. Could you give 35 L in all?")
-    expect parish.report().stops.map(it => it.asked) == [15, 10, 20]
+    expect tab.is_visible("Fuel is short. Could you give 25 L in all?")
+    expect parish.report().stops.map(it => it.asked) == [15, 5, 30]
 
-    _ = parish.ann.send(parish.pledging(parish.alto, 45))
+    _ = parish.ann.send(parish.pledging(parish.alto, 50))
     expect becomes_true(5s, () => not tab.is_visible("Who might be asked"))
   })
 }
@@ -63,7 +65,7 @@ test "what was given in another year doesn't change who is asked" {
   play(() => {
     parish = Parish()
     add_earlier_round(parish, "2026-12-20")
-    expect parish.report().stops.map(it => it.asked) == [25, 25, 20]
+    expect parish.report().stops.map(it => it.asked) == [15, 20, 35]
   })
 }
 
@@ -71,7 +73,7 @@ test "a village that the boat has passed isn't asked" {
   play(() => {
     parish = Parish()
     parish.receive(parish.alto, 0)
-    expect parish.report().stops.map(it => it.asked) == [0, 30, 25]
+    expect parish.report().stops.map(it => it.asked) == [0, 25, 30]
       and parish.report().beyond_help == 15
   })
 }

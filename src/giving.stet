@@ -83,12 +83,11 @@ fn years_with(rounds: [(Text, Round)], this_year: Int) -> List<Int> {
 }
 
 fn describe(db: State, standing: Standing) -> VillageGiving {
-  Standing { village_id, given, share } = standing
-  village = db.villages.get(village_id) else panic("only a village has a standing")
+  Standing { village_id, households, given, share } = standing
   VillageGiving {
     id: village_id,
-    name: village.name,
-    households: village.households,
+    name: db.village_name(village_id),
+    households,
     given,
     share,
     balance: standing.balance(),

@@ -1,8 +1,8 @@
 // Each village's credit for a year, and its share by households.
 import ./round { Round }
-import ./village { Village }
+import ./village { Households, Village }
 
-pub data Standing { village_id: Text, given: Int, share: Int }
+pub data Standing { village_id: Text, households: Households, given: Int, share: Int }
 
 // This is negative for a village that's behind.
 pub fn Standing.balance(self) -> Int { @given - @share }
@@ -30,9 +30,18 @@ pub fn standings(villages: [(Text, Village)], rounds: [Round], year: Int) -> Lis
   all_households = villages.sum(((_, village)) => Int(village.households))
   villages.map(((id, village)) => Standing {
     village_id: id,
+    households: village.households,
     given: credit(rounds, year, id),
     share: share_of(all_given, village.households, all_households),
   })
+}
+
+// Returns the standings with the shares that they'll have once `more` liters have been given in
+// all.
+pub fn with_shares_after(all: [Standing], more: Int) -> List<Standing> {
+  all_given = all.sum(it => it.given) + more
+  all_households = all.sum(it => Int(it.households))
+  all.map(it => Standing { ..it, share: share_of(all_given, it.households, all_households) })
 }
 
 // A Round has no pledges in it, so they can't earn credit. It belongs to the year that it leaves

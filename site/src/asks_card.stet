@@ -12,7 +12,7 @@ pub view AsksCard(report: Report, is_priest: Bool) {
     <hgroup>
       <h2>"Who might be asked"</h2>
       <p>
-        "Of the villages whose fuel would come in time, those behind their share are asked first."
+        "Of the villages whose fuel would come in time, those that would end this round farthest behind their share are asked first."
       </p>
     </hgroup>
     if not @asked.is_empty() {
