@@ -28,6 +28,7 @@ Of the report that the page is given about a round, going by that round's saved 
 Of the year's giving:
 - The page is given every village, credited with just what was received from it on that year's saved rounds (6).
 - Each share is worked out to the nearest liter. Carrying it to the page is only tested.
+- Given where each village will stand, none is asked for a liter that could come from one that ends up over 5 L farther behind. Working out where they'll stand is only tested.
 
 Of every change that the server can make. These are also checked as each change is saved:
 - Only a village's own coordinator changes its pledge (4), and only while the boat is still to come (5).
@@ -54,7 +55,7 @@ Of phone numbers (12):
 - The screens. Tests read back their figures, lists and charts.
 - A round's totals of fuel needed, loaded and received, the balance beside each stop, and whether the page offers to pledge.
 - That the list has every round, in order, and the Giving screen's total, balances and list of gifts.
-- That those behind their share are asked first. Picking the farthest behind is proved, but not the balances that it's given, or how the portions are dealt out.
+- The balances that the asks go by. A test draws villages and rounds, and checks the year's giving once every ask has been met.
 - That the priest's fair changes are accepted, that the other changes save what was entered, and that each refusal gives its reason.
 - That visitors and disabled people see nothing, that coordinators can't learn each other's email addresses, and that no other reply tells them who has a phone number.
 - Lost replies, a day with no connection, screens that are out of date, people saving at once, crashes and restarts.

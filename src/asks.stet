@@ -37,6 +37,16 @@ pub fn suggest(capacity: Liters, take stretches: List<Stretch>, balances: [Int?]
     }
   }
 
+  // Nobody is asked for a liter that could come from a village that ends up over 5 L behind them.
+  claim every i in 0..result.size {
+    every j in 0..result.size {
+      if result[i] > 0 and is_far_ahead(balances, result, i, j) {
+        unasked.given(result).plus(i, -1).plus(j, 1).total_missing()
+          >= unasked.given(result).plus(i, -1).total_missing()
+      }
+    }
+  }
+
   claim terminates
 
   var asked = List.filled(stretches.size, 0)
@@ -51,6 +61,7 @@ pub fn suggest(capacity: Liters, take stretches: List<Stretch>, balances: [Int?]
     }
 
     invariant unasked.given(asked).total_missing() == unasked.total_missing() - asked.sum()
+    invariant is_fair(unasked.given(asked), balances)
     decreases unasked.given(asked).total_missing()
 
     spec so_far = unasked.given(asked)
@@ -63,6 +74,16 @@ pub fn suggest(capacity: Liters, take stretches: List<Stretch>, balances: [Int?]
 
     at = farthest_behind(balances, asked, useful) else {
       proof is_best(unasked, asked, balances)
+      prove every i in 0..asked.size {
+        every j in 0..asked.size {
+          if asked[i] > 0 and is_far_ahead(balances, asked, i, j) {
+            so_far.plus(i, -1).plus(j, 1).total_missing() >= so_far.plus(i, -1).total_missing()
+          }
+        }
+      } by {
+        nothing_does_better(so_far.plus(i, -1), so_far.plus(i, -1).plus(j, 1), asked.size)
+      }
+
       return asked
     }
 
@@ -70,7 +91,14 @@ pub fn suggest(capacity: Liters, take stretches: List<Stretch>, balances: [Int?]
     asked[at] += more
     stretches[at].waiting += more
     proof portion_helps(so_far, unasked.given(asked), at, more)
+    proof stays_fair(so_far, unasked.given(asked), balances, at, more)
   }
+}
+
+spec fn is_far_ahead(balances: [Int?], asked: [Int], one: Int, other: Int) -> Bool {
+  balances.get(one) is some(some(ahead))
+    and balances.get(other) is some(some(behind))
+    and ahead + (asked.get(one) else 0) > behind + (asked.get(other) else 0) + 5
 }
 
 // Returns how many more liters would do some good at the start of each stretch. They have to fit in

@@ -8,6 +8,10 @@ pub spec data WhatIf { capacity: Int, stretches: [Stretch], extra: [Int] }
 
 pub spec fn WhatIf.given(self, extra: [Int]) -> WhatIf { WhatIf { ..self, extra } }
 
+pub spec fn WhatIf.plus(self, at: Int, liters: Int) -> WhatIf {
+  if 0 <= at < @extra.size { @given(@extra.with_item_at(at, @extra[at] + liters)) } else { self }
+}
+
 pub spec fn WhatIf.waiting(self, at: Int) -> Int {
   Int(@stretches.get(at)?.waiting else 0) + (@extra.get(at) else 0)
 }

@@ -87,3 +87,61 @@ proof fn is_best(unasked: WhatIf, asked: [Int], balances: [Int?]) {
     nothing_does_better(unasked.given(asked), unasked.given(other), balances.size)
   }
 }
+
+// ## Those behind are asked first
+
+spec fn has_no_less(less: WhatIf, more: WhatIf) -> Bool {
+  more.capacity == less.capacity
+    and more.stretches == less.stretches
+    and every i in 0..less.stretches.size { less.waiting(i) <= more.waiting(i) }
+}
+
+proof fn carries_no_less(less: WhatIf, more: WhatIf, at: Int) {
+  require has_no_less(less, more) and 0 <= at <= less.stretches.size
+  claim less.carried(at) <= more.carried(at)
+
+  if at > 0 { carries_no_less(less, more, at - 1) }
+}
+
+// So a village that was passed over because it couldn't help never can later.
+proof fn has_no_more_use(less: WhatIf, more: WhatIf, at: Int) {
+  require has_no_less(less, more) and 0 <= at <= less.stretches.size
+  decreases less.stretches.size - at
+  claim useful_at(more, at) <= useful_at(less, at)
+
+  carries_no_less(less, more, at)
+  if at < less.stretches.size { has_no_more_use(less, more, at + 1) }
+}
+
+// A village that's far behind couldn't help even if one that's been asked gave a liter less.
+spec fn is_fair(trip: WhatIf, balances: [Int?]) -> Bool {
+  every i in 0..trip.extra.size {
+    every j in 0..trip.extra.size {
+      if trip.extra[i] > 0 and is_far_ahead(balances, trip.extra, i, j) {
+        useful_at(trip.plus(i, -1), j) == 0
+      }
+    }
+  }
+}
+
+proof fn stays_fair(was: WhatIf, now: WhatIf, balances: [Int?], at: Int, more: Int) {
+  require was.extra.size == balances.size and was.stretches.size == balances.size
+  require is_fair(was, balances) and adds_portion(was, now, at, more) and more <= portion
+  require balances[at] is some(least) and every j in 0..balances.size {
+    if balances[j] is some(balance) and useful_at(was, j) > 0 {
+      least + was.extra[at] <= balance + was.extra[j]
+    }
+  }
+
+  claim is_fair(now, balances)
+
+  prove every i in 0..now.extra.size {
+    every j in 0..now.extra.size {
+      if now.extra[i] > 0 and is_far_ahead(balances, now.extra, i, j) {
+        useful_at(now.plus(i, -1), j) == 0
+      }
+    }
+  } by {
+    has_no_more_use(if i == at { was } else { was.plus(i, -1) }, now.plus(i, -1), j)
+  }
+}
