@@ -75,6 +75,24 @@ test "a stop can be added, and moved with the keys" with test_tabs {
   })
 }
 
+test "the way home has to be entered again when a stop is added before it" with test_tabs {
+  play(() => {
+    parish = Parish()
+    parish.replan(it => it.stops.truncate(2))
+    tab = parish.priest.open_tab("/rounds/{parish.lent}/edit")
+    tab.click("Stop at Cruz")
+    tab.type("Liters from Boca", "15")
+    tab.click("Save the round")
+    expect parish.report().stretches.map(it => "{it.from} to {it.to}: {it.needed}").last()
+      == "Boca to Mission: 40"
+    expect tab.value("Liters from Cruz") == ""
+
+    tab.type("Liters from Cruz", "55")
+    tab.click("Save the round")
+    expect parish.report().stretches.map(it => Int(it.needed)) == [20, 25, 15, 55]
+  })
+}
+
 test "a coordinator isn't offered the form" with test_tabs {
   play(() => {
     parish = Parish()
