@@ -3,9 +3,9 @@ import editing { Draft }
 import icons { Icon }
 import extra/sortable { Sortable }
 import ../../src/plan { Plan }
-import ../../src/supply { Liters }
 import ../../src/villages { ListedVillage }
 import ./layout { Field }
+import ./reroute { reroute }
 import ./wording { liters }
 
 pub view PlanFields(edit plan: Draft<Plan>, listed: [ListedVillage]) {
@@ -53,14 +53,17 @@ view RouteFields(edit plan: Draft<Plan>, listed: [ListedVillage]) {
       name={id => name_in(listed, id)}
       label="Stops"
       by_handle_only
-      on.move={
-        moved = @plan.stops.remove(value.from.index)
-        @plan.stops.insert(value.to.index, moved)
-      }
+      on.move={reroute(edit @plan, :move(value.from.index, value.to.index))}
     >
       view row(id) {
         if @ids.find(id) is some(at) {
-          <StopFields plan={edit @plan} at={at} from={@places[at]} name={@places[at + 1]}/>
+          <StopFields
+            plan={edit @plan}
+            at={at}
+            from={@places[at]}
+            name={@places[at + 1]}
+            on.skip={reroute(edit @plan, :skip(at))}
+          />
         }
       }
     </Sortable>
@@ -76,7 +79,7 @@ view RouteFields(edit plan: Draft<Plan>, listed: [ListedVillage]) {
     </div>
     <div class="row">
       for village in listed if not @ids.has(village.id) {
-        <button type="button" class="small" on.click={@plan.stops.add().village_id.set(village.id)}>
+        <button type="button" class="small" on.click={reroute(edit @plan, :add(village.id))}>
           <Icon name={icons.plus}/>"Stop at {village.details.name}"
         </button>
       }
@@ -84,7 +87,7 @@ view RouteFields(edit plan: Draft<Plan>, listed: [ListedVillage]) {
   </div>
 }
 
-view StopFields(edit plan: Draft<Plan>, at: Int, from: Str, name: Str) {
+view StopFields(edit plan: Draft<Plan>, at: Int, from: Str, name: Str, on.skip) {
   <div class="stop">
     <strong>{name}</strong>
     <Field
@@ -99,22 +102,10 @@ view StopFields(edit plan: Draft<Plan>, at: Int, from: Str, name: Str) {
       type="date"
       value={edit @plan.stops[at].day}
     />
-    <button
-      type="button"
-      class="ghost icon"
-      aria-label="Skip {name}"
-      on.click={skip_stop(edit @plan, at)}
-    >
+    <button type="button" class="ghost icon" aria-label="Skip {name}" on.click={on.skip()}>
       <Icon name={icons.x}/>
     </button>
   </div>
-}
-
-// The boat still has to go past a village that it skips, so the two stretches become one.
-fn skip_stop(edit plan: Draft<Plan>, at: Int) {
-  skipped = plan.stops.remove(at).needed.value() else return
-  edit next = if at < plan.stops.size { plan.stops[at].needed } else { plan.needed_home }
-  if next.value() is some(needed) and Liters.of(skipped + needed) is some(both) { next.set(both) }
 }
 
 fn name_in(listed: [ListedVillage], id: Str) -> Text {
