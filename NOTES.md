@@ -35,7 +35,7 @@ The brief is silent on these. Each has the answer that the app uses today.
 - Fuel is entered in whole liters, up to 9,999. A village has from 1 to 9,999 households.
 - Arriving with an empty tank isn't running short.
 - A round may be dated in the past, so that the year's earlier rounds can be entered. Its stops' days are optional, and can't go backward.
-- A new round begins as a copy of the last one's boat and route. Skipping a stop in the form adds its stretch to the next.
+- A new round begins as a copy of the last one's boat and route. Skipping a stop in the form adds its stretch to the next. Any other change to a stretch's ends leaves its liters blank, unless the form has had that stretch since it was opened.
 - A village has one pledge for each round. A pledge of 0 says that it can't give, which isn't the same as no answer.
 - A pledge may be more than the boat has room for. The rest is shown as not fitting, and isn't counted.
 - If a village is taken off a route, its pledge is set aside, and counts again if the stop is put back.

@@ -69,9 +69,11 @@ test "a stop can be added, and moved with the keys" with test_tabs {
     tab.focus("Move Cruz")
     for key in ["space", "arrowup", "space"] { tab.press(key) }
     tab.type("Liters from Alto", "7")
+    expect tab.value("Liters from Cruz") == ""
+    tab.type("Liters from Cruz", "18")
     tab.click("Save the round")
     expect parish.report().stretches.map(it => "{it.to} {it.needed}")
-      == ["Alto 20", "Cruz 7", "Boca 25", "Mission 40"]
+      == ["Alto 20", "Cruz 7", "Boca 18", "Mission 40"]
   })
 }
 

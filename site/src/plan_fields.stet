@@ -3,9 +3,10 @@ import editing { Draft }
 import icons { Icon }
 import extra/sortable { Sortable }
 import ../../src/plan { Plan }
+import ../../src/supply { Liters }
 import ../../src/villages { ListedVillage }
 import ./layout { Field }
-import ./reroute { reroute }
+import ./reroute { Ends, RouteChange, reroute }
 import ./wording { liters }
 
 pub view PlanFields(edit plan: Draft<Plan>, listed: [ListedVillage]) {
@@ -34,11 +35,18 @@ pub view PlanFields(edit plan: Draft<Plan>, listed: [ListedVillage]) {
 }
 
 view RouteFields(edit plan: Draft<Plan>, listed: [ListedVillage]) {
+  var known = Map<Ends, Liters?>()
   live ids = @plan.stops.map(stop => Text(stop.village_id.text()))
   live home = Text(@plan.home.value() else "home")
   live places = [@home] + @ids.map(id => name_in(listed, id))
   live needed =
     @plan.stops.sum(it => Int(it.needed.value() else 0)) + (@plan.needed_home.value() else 0)
+
+  fn change_route(change: RouteChange) {
+    var now_known = @known  // A call can't edit this var and the plan at once.
+    reroute(edit @plan, edit now_known, change)
+    @known = now_known
+  }
 
   <div class="card stack">
     <hgroup>
@@ -53,7 +61,7 @@ view RouteFields(edit plan: Draft<Plan>, listed: [ListedVillage]) {
       name={id => name_in(listed, id)}
       label="Stops"
       by_handle_only
-      on.move={reroute(edit @plan, :move(value.from.index, value.to.index))}
+      on.move={change_route(:move(value.from.index, value.to.index))}
     >
       view row(id) {
         if @ids.find(id) is some(at) {
@@ -62,7 +70,7 @@ view RouteFields(edit plan: Draft<Plan>, listed: [ListedVillage]) {
             at={at}
             from={@places[at]}
             name={@places[at + 1]}
-            on.skip={reroute(edit @plan, :skip(at))}
+            on.skip={change_route(:skip(at))}
           />
         }
       }
@@ -79,7 +87,7 @@ view RouteFields(edit plan: Draft<Plan>, listed: [ListedVillage]) {
     </div>
     <div class="row">
       for village in listed if not @ids.has(village.id) {
-        <button type="button" class="small" on.click={reroute(edit @plan, :add(village.id))}>
+        <button type="button" class="small" on.click={change_route(:add(village.id))}>
           <Icon name={icons.plus}/>"Stop at {village.details.name}"
         </button>
       }

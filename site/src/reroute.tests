@@ -16,7 +16,8 @@ fn shown_in(plan: Draft<Plan>) -> List<Shown> {
 test "however the route is changed, each stretch has the liters last given for its own two ends" (
   steps: List<Step>,
 ) {
-  var plan = Draft<Plan>.blank(), given = Map<(Text, Text), Liters>()
+  var plan = Draft<Plan>.blank(), known = Map<Ends, Liters?>()
+  var given = Map<(Text, Text), Liters>()
   opening: List<Step> = [:add(0), :add(1), :enter(0, 20), :enter(1, 25), :enter(2, 40)]
   for step in opening + steps {
     (shown, stops) = (shown_in(plan), plan.stops.size)
@@ -28,7 +29,7 @@ test "however the route is changed, each stretch has the liters last given for i
       }
       :add(pick) => {
         id: Text = "village {pick % 6}"
-        if shown.all(it => it.to != id) { reroute(edit plan, :add(id)) }
+        if shown.all(it => it.to != id) { reroute(edit plan, edit known, :add(id)) }
       }
       :skip(pick) => if stops > 0 {
         (first, second) = (shown[pick % stops], shown[pick % stops + 1])
@@ -36,9 +37,11 @@ test "however the route is changed, each stretch has the liters last given for i
           given[(first.from, second.to)] = both
         }
 
-        reroute(edit plan, :skip(pick % stops))
+        reroute(edit plan, edit known, :skip(pick % stops))
       }
-      :move(from, to) => if stops > 0 { reroute(edit plan, :move(from % stops, to % stops)) }
+      :move(from, to) => if stops > 0 {
+        reroute(edit plan, edit known, :move(from % stops, to % stops))
+      }
     }
 
     for stretch in shown_in(plan) {
