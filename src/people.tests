@@ -98,3 +98,18 @@ test "a village no longer lists someone who is disabled, or whose invitation is 
       == ["", "bo", ""]
   })
 }
+
+test "someone who is disabled can't be given a village until they're enabled" with scenarios {
+  play(() => {
+    Parish { priest, cruz, .. } = Parish()
+    ann = id_of(priest, "ann")
+    to_cruz = Server.people.set_duty(ann, Edit.of(Duty.onlooker, Duty.coordinator(cruz)))
+    priest.send(Server.people.set_disabled(ann, true))
+    expect priest.send(to_cruz) fails e
+      and e.message == "Enable their account before you give them a village."
+
+    priest.send(Server.people.set_disabled(ann, false))
+    _ = priest.send(to_cruz)
+    expect priest.send(Server.villages.list())[2].coordinators == ["ann"]
+  })
+}
