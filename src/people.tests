@@ -113,3 +113,48 @@ test "someone who is disabled can't be given a village until they're enabled" wi
     expect priest.send(Server.villages.list())[2].coordinators == ["ann"]
   })
 }
+
+type Job = coordinating | looking_on | being_priest
+type Step = invite(Job) | set_duty(Job) | set_disabled(Bool) | withdraw
+
+fn Job.duty(self, village_id: Str) -> Duty {
+  match self {
+    :coordinating => :coordinator(village_id)
+    :looking_on => :onlooker
+    :being_priest => :priest
+  }
+}
+
+// The priest does this to Ann's account. It may be refused.
+fn attempt(priest: TestClient, step: Step, village_id: Str) {
+  _ = match (step, priest.send(Server.people.list()).first_where(it => it.name == "ann")) {
+    (:invite(job), _) => priest.post_call(Server.people.invite(Invitation {
+      name: "ann",
+      email: "ann@example.com",
+      duty: job.duty(village_id),
+    }))
+    (:set_duty(job), some(ann)) =>
+      priest.post_call(Server.people.set_duty(ann.id, Edit.of(ann.duty, job.duty(village_id))))
+    (:set_disabled(is_disabled), some(ann)) =>
+      priest.post_call(Server.people.set_disabled(ann.id, is_disabled))
+    (:withdraw, some(ann)) => priest.post_call(Server.people.withdraw(ann.id))
+    (_, none) => return
+  }
+}
+
+test "whatever is done to an account, a village lists only coordinators who aren't disabled" (
+  has_joined: Bool,
+  steps: [Step; 60],
+) with scenarios {
+  play(() => {
+    priest = signed_in("priest")
+    alto = priest.send(Server.villages.add(Details { name: "Alto", households: 10 }))
+    if has_joined { _ = invited("ann") }
+    for step in steps {
+      attempt(priest, step, alto)
+      able = priest.send(Server.people.list())
+        .filter(it => it.duty == Duty.coordinator(alto) and not it.is_disabled)
+      expect priest.send(Server.villages.list())[0].coordinators == able.map(it => it.name)
+    }
+  })
+}
