@@ -106,6 +106,10 @@ fn assign(staff: Staff, edit db: State, edit tx: Tx, id: Str, duty: Duty) {
   members.set_role(edit tx, id, role.rank(), members.as_staff(staff), database)
   if duty is :coordinator(village_id) {
     if not db.villages.has(village_id) { fail calls.invalid("Choose one of the villages.") }
+    if tx.members.get(id)?.disabled == true {
+      fail calls.invalid("Enable their account before you give them a village.")
+    }
+
     db.coordinators.put(id, village_id)
   } else {
     db.coordinators.remove(id)
