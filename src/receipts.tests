@@ -137,3 +137,17 @@ test "a coordinator whose pledge arrives after the boat is told so" with test_ta
     expect not tab.is_visible("Send the pledge")
   })
 }
+
+test "a shortage behind the boat doesn't hide the one ahead of it" with test_tabs {
+  play(() => {
+    parish = Parish()
+    parish.receive(parish.alto, 14)
+    parish.receive(parish.boca, 20)
+    tab = parish.open(parish.priest)
+    expect tab.has_text(css(".stretch.first"), "Runs short here first, by 1 L")
+    expect tab.has_text(
+      css(".verdict"),
+      "Still ahead, it would run 35 L short between Cruz and Mission.",
+    )
+  })
+}
