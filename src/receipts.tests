@@ -151,3 +151,18 @@ test "a shortage behind the boat doesn't hide the one ahead of it" with test_tab
     )
   })
 }
+
+test "all along a round, the warning names the next stretch that's short" (gifts: [u8; 3])
+    with test_tabs {
+  play(() => {
+    parish = Parish()
+    for at, gift in gifts {
+      stop = parish.report().stops[at]
+      parish.receive(stop.village_id, gift % (stop.room + 1))
+      next =
+        parish.report().stretches[at + 1..].first_where(it => it.passage.missing > 0) else continue
+      expect parish.open(parish.priest)
+        .has_text(css(".verdict"), "short between {next.from} and {next.to}.")
+    }
+  })
+}
