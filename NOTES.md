@@ -47,6 +47,6 @@ The brief is silent on these. Each has the answer that the app uses today.
 - The first screen shows the open round that leaves soonest.
 - Fuel counts toward the year in which its round left. Shares use today's villages and households, even for an earlier year, and each is rounded to the nearest liter.
 - What's missing is dealt out 5 L at a time, each to the village that would otherwise end the round farthest behind its share. For that, every pledge and ask on this round is taken to be met, which adds to all the shares. A tie goes to the earlier stop, and a village isn't asked if it has pledged 0 or the boat has passed it.
-- A short stretch stays marked after the boat has passed it, until the fuel received or the plan accounts for it. The stretches after it are worked out as if just the missing liters had been found.
+- A short stretch stays marked after the boat has passed it, until the fuel received or the plan accounts for it. The warning then also names the next short stretch that's still ahead. The stretches after a short one are worked out as if just the missing liters had been found.
 - A coordinator who is disabled loses their village, can't be given another meanwhile, and is an onlooker if they're enabled again. The village's pledges stay.
 - There may be any number of villages, each with its own name. One can be removed only if it has no coordinator and is on no round's route.

@@ -19,7 +19,7 @@ The numbers are those of the rules in NOTES.md.
 Of the report that the page is given about a round, going by that round's saved plan, pledges and received fuel:
 - A village's fuel counts only for the stretches after it (1). Once the boat has passed it, only what was received counts.
 - The boat never loads more than it holds (2), and never gets anywhere on fuel that isn't there by then.
-- The stretch that's marked is the first short one, and if none is marked, none is short (3).
+- The stretch that's marked is the first short one, and if none is marked, none is short (3). The report also has the first short one that's still ahead of the boat.
 - Each stretch has the right ends and liters. Each stop has its own village's pledged and received liters, the room in the boat, and how much won't fit.
 - Every liter that's asked for would fit without crowding out other fuel, and would make up a liter that's missing (11).
 - No fuel is asked of a village that the boat has passed, or that has said it can't give. No way of asking the others could cover more, so what's said to be beyond their help really is.

@@ -13,6 +13,7 @@ pub spec fn is_true(report: Report, db: State) -> Bool {
     and report.status == round.status
     and shows_the_fuel(report, trip)
     and marks_first_short(report, trip)
+    and names_next_short(report, trip)
     and shows_the_stops(report.stops, db, report.id, round)
     and names_the_stretches(report)
     and asks_what_helps(report.stops.map(it => it.asked), db, report.id, round)
@@ -41,6 +42,18 @@ spec fn marks_first_short(report: Report, trip: WhatIf) -> Bool {
   }
 
   is_short and every i in 0..(report.first_short else trip.stretches.size) { trip.missing(i) == 0 }
+}
+
+// A shortage that's behind the boat doesn't hide one that's still to come.
+spec fn names_next_short(report: Report, trip: WhatIf) -> Bool {
+  is_short = if report.next_short is some(at) { is_short_ahead(report, trip, at) }
+  is_short and every i in 0..(report.next_short else trip.stretches.size) {
+    not is_short_ahead(report, trip, i)
+  }
+}
+
+spec fn is_short_ahead(report: Report, trip: WhatIf, at: Int) -> Bool {
+  0 <= at < trip.stretches.size and trip.missing(at) > 0 and report.stops.get(at)?.is_passed != true
 }
 
 pub spec fn shows_the_stops(stops: [StopReport], db: State, id: Str, round: Round) -> Bool {

@@ -43,6 +43,7 @@ pub data Report {
   stops: List<StopReport>,
   stretches: List<StretchReport>,  // Stretch `i` ends at stop `i`, and the last at home.
   first_short: Int?,               // A position in `stretches`.
+  next_short: Int?,                // The first of those that the boat hasn't finished.
   needed: Int,
   loaded_on_the_way: Int,
   received: Int,
@@ -139,6 +140,7 @@ fn report(db: State, user: User, id: Str, round: Round) -> Report {
     stops,
     stretches: stretch_reports(forecast, stops),
     first_short: supply.first_short(forecast.passages),
+    next_short: supply.first_short(forecast.passages, from: round.stops_passed()),
     needed: forecast.needed(),
     loaded_on_the_way: forecast.loaded_on_the_way(),
     received: round.total_received(),

@@ -42,12 +42,12 @@ fn travel(capacity: Liters, carried: Liters, stretch: Stretch) -> Passage {
   Passage { loaded, aboard, missing: stretch.needed - burned, left: aboard - burned }
 }
 
-// Returns the position of the first stretch on which the boat would run short.
-pub fn first_short(passages: [Passage]) -> Size? {
-  claim if result is some(at) { at < passages.size and passages[at].missing > 0 }
-  claim every i in 0..(result else passages.size) { passages[i].missing == 0 }
+// Returns the position of the first stretch on which the boat would run short, starting at `from`.
+pub fn first_short(passages: [Passage], from: Size = 0) -> Size? {
+  claim if result is some(at) { from <= at < passages.size and passages[at].missing > 0 }
+  claim every i in from..(result else passages.size) { passages[i].missing == 0 }
 
-  passages.find_where(passage => passage.missing > 0)
+  from + (try passages[from..].find_where(passage => passage.missing > 0))
 }
 
 // ## What's proved

@@ -54,6 +54,10 @@ fn shortage(report: Report, at: Int) -> Verdict {
 
   if report.stops.get(at)?.is_passed == true {
     detail += " The boat is already past there, so check that all the fuel it took on is marked."
+    if report.next_short is some(next) {
+      ahead = report.stretches[next]
+      detail += " Still ahead, it would run {liters(ahead.passage.missing)} short between {ahead.from} and {ahead.to}."
+    }
   }
 
   Verdict { tone: :short, headline: "The boat would run short between {from} and {to}.", detail }
