@@ -1,6 +1,6 @@
 import tasks
 import test_tabs { css }
-import server/scenarios { becomes_true }
+import server/scenarios { becomes_true, wait }
 import ./main { play }
 import ./parish { Parish }
 
@@ -164,5 +164,29 @@ test "all along a round, the warning names the next stretch that's short" (gifts
       expect parish.open(parish.priest)
         .has_text(css(".verdict"), "short between {next.from} and {next.to}.")
     }
+  })
+}
+
+test "liters that the priest types with no connection are there to send the next day"
+    with test_tabs {
+  play(() => {
+    parish = Parish()
+    _ = parish.ann.send(parish.pledging(parish.alto, 40))
+    tab = parish.open(parish.priest)
+    tab.set_network(:offline)
+    tab.click("Receive Alto's fuel")
+    tab.type("Liters taken aboard", "33")
+    tab.click("Mark as received")
+    wait(1m)
+    tab.hide()
+    wait(24h)
+    tab.set_network(:ok)
+    tab.show()
+    wait(1m)
+    tab.reload()
+    tab.click("Receive Alto's fuel")
+    expect tab.value("Liters taken aboard") == "33"
+    tab.click("Mark as received")
+    expect tab.is_visible("Received 33 L")
   })
 }
