@@ -39,7 +39,7 @@ The brief is silent on these. Each has the answer that the app uses today.
 - A village has one pledge for each round. A pledge of 0 says that it can't give, which isn't the same as no answer.
 - A pledge may be more than the boat has room for. The rest is shown as not fitting, and isn't counted.
 - If a village is taken off a route, its pledge is set aside, and counts again if the stop is put back.
-- A pledge that's typed with no connection stays on the device, but has to be sent again by hand.
+- A pledge or a receipt that's typed with no connection stays on the device, on the screen where it was typed, but has to be sent again by hand. Opening the app takes a connection, and a sign-in lasts 30 days.
 - Once fuel is marked as received at a stop, even 0 L, the boat is taken to have passed every stop up to it. Only what was received counts there, so a pledge that was never marked stops counting.
 - The boat's room is worked out from the plan. If it burned more than planned and so took on more, the priest corrects that stretch first. A change to the plan is refused if fuel that's been received would no longer fit.
 - A round can't be canceled once any fuel has been received on it. A stop that's marked 0 L doesn't prevent it.

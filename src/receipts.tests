@@ -190,3 +190,17 @@ test "liters that the priest types with no connection are there to send the next
     expect tab.is_visible("Received 33 L")
   })
 }
+
+test "liters that the priest types and then cancels don't come back" with test_tabs {
+  play(() => {
+    parish = Parish()
+    parish.receive(parish.alto, 20)
+    tab = parish.open(parish.priest)
+    tab.click("Change Alto's fuel")
+    tab.type("Liters taken aboard", "33")
+    (button, verb, liters) = each(("Cancel", "Change", "20"), ("Unmark", "Receive", ""))
+    tab.click(button)
+    tab.click("{verb} Alto's fuel")
+    expect tab.value("Liters taken aboard") == liters
+  })
+}

@@ -1,5 +1,6 @@
 // Where the priest marks a village's fuel as received.
 import calls
+import drafts
 import editing { Draft }
 import locale
 import widgets/dialog
@@ -43,6 +44,7 @@ pub view ReceiptDialog(report: Report, stop: StopReport, on.close) {
           "The fuel pledged at {locale.list(@unmarked)} will stop counting until you mark it too."
         </p>
       }
+      <drafts.Autosave name="receipt {report.id} {stop.village_id}"/>
       <footer>
         if stop.received is not none {
           <button
@@ -50,13 +52,23 @@ pub view ReceiptDialog(report: Report, stop: StopReport, on.close) {
             class="ghost danger"
             on.click={
               await Server.receipts.unmark(report.id, stop.village_id, @decision.seen)
+              form.reset()
               await on.close()
             }
           >
             "Unmark"
           </button>
         }
-        <button type="button" class="end" on.click={on.close()}>"Cancel"</button>
+        <button
+          type="button"
+          class="end"
+          on.click={
+            form.reset()
+            on.close()
+          }
+        >
+          "Cancel"
+        </button>
         <button class="primary">"Mark as received"</button>
       </footer>
     </form>
