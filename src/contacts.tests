@@ -37,3 +37,14 @@ test "the message asks for the whole amount, including what's been pledged" with
       == "Lent round: the boat is short of fuel. Could Alto have 15 liters in all waiting on Tue, Mar 9? Thank you."
   })
 }
+
+test "a number that can't be texted is refused" with test_tabs {
+  play(() => {
+    parish = Parish()
+    ann = parish.ann.open_tab("/account")
+    ann.type("Phone", each("51+ 965 555 011", "++51 965 555 011"))
+    ann.click("Save")
+    expect parish.priest.send(Server.contacts.list()).is_empty()
+    expect ann.texts(css(".field-error")) == ["Enter a phone number, such as +51 965 555 010."]
+  })
+}
