@@ -25,6 +25,10 @@ export query profile(user: User, db: State) -> Profile { own_profile(db, user) }
 
 export mutation update(user: User, edit db: State, edit tx: Tx, change: Edit<Profile>) -> Profile {
   edited = change.over(own_profile(db, user))
+  if edited.phone is some(number) and Href.tel(number) is none {
+    fail calls.invalid("Enter a phone number, such as +51 965 555 010.", field: "phone")
+  }
+
   db.names.put(tx.user_id, edited.name)
   match edited.phone {
     some(phone) => db.phones.put(tx.user_id, Private<Phone>(tx.user_id, phone))
