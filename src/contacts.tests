@@ -48,3 +48,16 @@ test "a number that can't be texted is refused" with test_tabs {
     expect ann.texts(css(".field-error")) == ["Enter a phone number, such as +51 965 555 010."]
   })
 }
+
+test "the longest name's button fits on a phone" with test_tabs {
+  play(() => {
+    parish = Parish()
+    ann = parish.ann.open_tab("/account")
+    ann.type("Name", "W".repeat(60))
+    ann.type("Phone", "965 555 011")
+    ann.click("Save")
+    tab = parish.open(parish.priest)
+    tab.resize(390, 800)
+    expect tab.bounding_boxes(css(".asks a"))[0].width < 390.0
+  })
+}
