@@ -41,6 +41,7 @@ Of every change that the server can make. These are also checked as each change 
 Of particular changes:
 - A coordinator's pledge is accepted if it's in time and her screen is up to date. It's saved as she entered it, and no other pledge changes.
 - When fuel is marked or unmarked, just that village's liters on that round change, and to what the priest entered.
+- Planning, replanning, closing or reopening a round saves just that round's plan or status, as he entered it. No received fuel is lost or added.
 
 Of phone numbers (12):
 - Only the list of contacts and a person's own profile can look at one. Neither query's reply depends on someone else's number, unless a priest is asking.

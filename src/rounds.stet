@@ -7,6 +7,12 @@ import ./round { Round, Status }
 import ./state { State }
 
 export mutation add(edit db: State, edit tx: Tx, plan: Plan) -> Text {
+  claim if succeeds {
+    identical(db.rounds.row(result), some(Round { plan, status: :open, received: Map() }))
+      and (old db).rounds.row(result) is none
+      and db.rounds.differs_only_at((old db).rounds, result)
+  }
+
   access.check_priest(tx, "plan a round")
   check_plan(db, plan)
   (id, round) = (tx.new_id(), Round { plan })
@@ -16,6 +22,15 @@ export mutation add(edit db: State, edit tx: Tx, plan: Plan) -> Text {
 }
 
 export mutation replan(edit db: State, edit tx: Tx, id: Text, change: Edit<Plan>) -> Plan {
+  // No village gains or loses received fuel by a change of plan.
+  claim every seen: Plan, entered: Plan {
+    if succeeds and identical(change, Edit.of(seen, entered)) {
+      (old db).rounds.row(id) is some(was) and db.rounds.row(id) == Round { ..was, plan: entered }
+    }
+  }
+
+  claim db.rounds.differs_only_at((old db).rounds, id)
+
   var round = access.round_to_change(db, tx, id, "change a round's route")
   round.plan = change.over(round.plan)
   check_plan(db, round.plan)
@@ -27,6 +42,13 @@ export mutation replan(edit db: State, edit tx: Tx, id: Text, change: Edit<Plan>
 pub data Progress { id: Text, status: Status, received: Int }
 
 export mutation set_status(edit db: State, edit tx: Tx, seen: Seen<Progress>, status: Status) {
+  claim if succeeds {
+    (old db).rounds.row(seen.value.id) is some(was)
+      and identical(db.rounds.row(seen.value.id), some(Round { ..was, status }))
+  }
+
+  claim db.rounds.differs_only_at((old db).rounds, seen.value.id)
+
   id = seen.value.id
   round = access.round_to_open_or_close(db, tx, id)
   seen.check_unchanged(Progress { id, status: round.status, received: round.total_received() })
