@@ -9,6 +9,11 @@ The brief is silent on these. Each has the answer that the app uses today.
 - **What is a village's share a share of?** Of all the fuel that was received in that calendar year. There's no yearly target.
 - **Does a pledge affect who is asked next?** Yes, on that round only, or the village that had just agreed would be asked again. It earns no credit.
 - **Should the asks go by today's shares, or by those after the round?** After it, or a small village would be asked for as much as a large one. So a large village that's a little ahead today may be asked before a small one that's a little behind.
+- **Can a village hand over its fuel before the boat gets there?** No. Marking it early makes the boat count as past every stop up to that one, so their pledges stop counting, and they can't pledge or be asked. Otherwise the priest would have to say where the boat is.
+- **Should an earlier year keep its own villages and households?** It uses today's. So a village that's added now is shown as behind for last year, and the others' old shares shrink. Otherwise households would be saved by year.
+- **If the boat burned more than planned, may it take on more than the plan has room for?** Not until the priest corrects the plan. Otherwise rule 2 would be only a warning for received fuel.
+- **May a round be canceled once the boat has been to a stop that gave 0 L?** Yes, since no credit is lost. If it's reopened, the boat is still past that stop.
+- **Should what's typed with no connection be sent by itself later?** No, the person has to come back and send it, so a pledge may be forgotten. Otherwise it would be queued, and might arrive after it had stopped being true.
 
 ## Who may see and do what
 - **A visitor** can only sign in, or choose a password by a mailed link. Nobody joins without an invitation from a priest.
@@ -45,6 +50,7 @@ The brief is silent on these. Each has the answer that the app uses today.
 - A round can't be canceled once any fuel has been received on it. A stop that's marked 0 L doesn't prevent it.
 - No date closes a round or its pledges. The priest is reminded to finish one once its last listed day is over a week ago.
 - The first screen shows the open round that leaves soonest.
+- The Giving screen opens on the present year, going by UTC.
 - Fuel counts toward the year in which its round left. Shares use today's villages and households, even for an earlier year, and each is rounded to the nearest liter.
 - What's missing is dealt out 5 L at a time, each to the village that would otherwise end the round farthest behind its share. For that, every pledge and ask on this round is taken to be met, which adds to all the shares. A tie goes to the earlier stop, and a village isn't asked if it has pledged 0 or the boat has passed it.
 - A short stretch stays marked after the boat has passed it, until the fuel received or the plan accounts for it. The warning then also names the next short stretch that's still ahead. The stretches after a short one are worked out as if just the missing liters had been found.

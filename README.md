@@ -53,12 +53,12 @@ Of phone numbers (12):
 - Rows that another release saved are checked when the server starts, against rules 2, 7 and 10.
 
 ## What's only tested
-- The screens. Tests read back their figures, lists and charts.
+- The screens. Tests read back their figures, lists and charts, and check that the plan's form keeps each stretch's liters with its two ends.
 - A round's totals of fuel needed, loaded and received, the balance beside each stop, and whether the page offers to pledge.
 - That the list has every round, in order, and the Giving screen's total, balances and list of gifts.
 - The balances that the asks go by. A test draws villages and rounds, and checks the year's giving once every ask has been met.
 - That the priest's fair changes are accepted, that the other changes save what was entered, and that each refusal gives its reason.
-- That visitors and disabled people see nothing, that coordinators can't learn each other's email addresses, and that no other reply tells them who has a phone number.
+- That visitors and disabled people see nothing, that a disabled person has no village, that coordinators can't learn each other's email addresses, and that no other reply tells them who has a phone number.
 - Lost replies, a day with no connection, screens that are out of date, people saving at once, crashes and restarts.
 
 ## Reading the code
