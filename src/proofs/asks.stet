@@ -103,12 +103,13 @@ proof fn carries_no_less(less: WhatIf, more: WhatIf, at: Int) {
   if at > 0 { carries_no_less(less, more, at - 1) }
 }
 
-// So a village that was passed over because it couldn't help never can later.
+// Once more fuel from a village would be of no use, asking others for more doesn't change that.
 proof fn has_no_more_use(less: WhatIf, more: WhatIf, at: Int) {
   require has_no_less(less, more) and 0 <= at <= less.stretches.size
   decreases less.stretches.size - at
   claim useful_at(more, at) <= useful_at(less, at)
 
+  // A fuller boat has less room, and is missing less.
   carries_no_less(less, more, at)
   if at < less.stretches.size { has_no_more_use(less, more, at + 1) }
 }
