@@ -3,6 +3,7 @@
 import calls
 import server/backend { Tx, User }
 import server/private_rows
+import ../share/visit { Visit }
 import ./roles
 import ./round { Round }
 import ./state { Phone, State }
@@ -79,30 +80,28 @@ fn find_round(db: State, id: Str) -> Round {
 
 // Returns why the user may not set this pledge, or none if they may. The reports ask this too, so
 // the page offers only what the server would allow.
-pub fn pledge_refusal(db: State, user_id: Str, round_id: Str, village_id: Str) -> Str? {
+pub fn pledge_refusal(db: State, user_id: Str, round_id: Str, visit: Visit) -> Str? {
   // The rules would hold if every pledge were refused, so this says exactly when one is accepted.
   claim (result is none)
-    == (db.coordinators.get(user_id) == village_id
+    == (db.coordinators.get(user_id) == visit.village_id
       and db.rounds.get(round_id) is some(it)
-      and it.is_coming_to(village_id))
+      and it.is_coming_to(visit))
 
-  if db.coordinators.get(user_id) != village_id {
+  if db.coordinators.get(user_id) != visit.village_id {
     return "Only a village's own coordinator can change its pledge."
   }
 
   round = db.rounds.get(round_id) else return "There's no such round."
   if round.status is :canceled { return "This round has been canceled." }
   if round.status is :finished { return "This round is over." }
-  if not round.plan.stops_at(village_id) { return "This round doesn't stop at your village." }
-  if not round.is_coming_to(village_id) {
+  if not round.plan.makes(visit) { return "This round doesn't stop at your village." }
+  if not round.is_coming_to(visit) {
     return "The boat has already been to your village, so its pledge can't change."
   }
 
   none
 }
 
-pub fn check_may_pledge(db: State, user_id: Str, round_id: Str, village_id: Str) {
-  if pledge_refusal(db, user_id, round_id, village_id) is some(reason) {
-    fail calls.forbidden(reason)
-  }
+pub fn check_may_pledge(db: State, user_id: Str, round_id: Str, visit: Visit) {
+  if pledge_refusal(db, user_id, round_id, visit) is some(reason) { fail calls.forbidden(reason) }
 }

@@ -106,7 +106,7 @@ fn add_and_remove_village(priest: TestClient, details: Details) {
 }
 
 fn set_up_rounds(priest: TestClient, coordinator: TestClient, plan: Plan) {
-  (first, second) = (plan.stops[0].village_id, plan.stops[1].village_id)
+  (first, second) = (plan.stops[0].visit(), plan.stops[1].visit())
   open = priest.send(Server.rounds.add(plan))
   _ = priest.send(Server.rounds.replan(open, Edit.of(plan, plan)))
   _ = coordinator.send(Server.pledges.set(open, first, Edit.of(none, some(Offer { liters: 5 }))))

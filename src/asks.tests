@@ -1,5 +1,6 @@
+import ../share/visit { Visit }
 import ./forecast { Forecast }
-import ./parish { lent_plan }
+import ./parish { lent_plan, up }
 import ./plan { Plan, Stop }
 import ./round { Round }
 import ./shares
@@ -72,7 +73,7 @@ data DrawnYear {
   villages: List<(Text, Village)> = [],
   earlier: Round,
   round: Round,
-  pledged: Map<Text, Liters> = Map(),
+  pledged: Map<Visit, Liters> = Map(),
 }
 
 fn DrawnYear.new(drawn: [DrawnVillage]) -> DrawnYear {
@@ -81,12 +82,12 @@ fn DrawnYear.new(drawn: [DrawnVillage]) -> DrawnYear {
   for i, village in drawn {
     id: Text = "{i}"
     year.villages.push((id, Village { name: id, households: village.households }))
-    year.earlier.received[id] = village.given
+    year.earlier.received[up(id)] = village.given
     if village.needed is some(needed) {
       year.round.plan.stops.push(Stop { village_id: id, needed })
     }
 
-    if village.pledge is some(liters) { year.pledged[id] = liters }
+    if village.pledge is some(liters) { year.pledged[up(id)] = liters }
   }
 
   year
@@ -96,7 +97,7 @@ fn DrawnYear.new(drawn: [DrawnVillage]) -> DrawnYear {
 fn after_stops(forecast: Forecast, count: Int, more: [Int]) -> Round {
   var round = copy forecast.round
   for at, stop in forecast.round.plan.stops[..count] {
-    round.received[stop.village_id] = forecast.passages[at + 1].loaded + (more.get(at) else 0)
+    round.received[stop.visit()] = forecast.passages[at + 1].loaded + (more.get(at) else 0)
   }
 
   round
@@ -116,7 +117,7 @@ test "nobody is asked for fuel that could come from a village that ends up much 
   balances = stops.map(it => shares.balance_of(at_the_end, it.village_id))
   for giver in 0..stops.size {
     for other in passed..stops.size {
-      if asked[giver] == 0 or pledged.get(stops[other].village_id) == 0 { continue }
+      if asked[giver] == 0 or pledged.get(stops[other].visit()) == 0 { continue }
       var swapped: List<Int> = [0] + asked
       swapped[giver + 1] -= 1
       swapped[other + 1] += 1

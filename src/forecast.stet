@@ -1,4 +1,5 @@
 // How the boat would fare on a round, given what's been pledged and received so far.
+import ../share/visit { Visit }
 import ./asks
 import ./round { Round }
 import ./shares
@@ -11,14 +12,14 @@ import ./what_if { WhatIf }
 // Stretch and passage `i` end at stop `i`, so the ones that leave that stop are `i + 1`.
 pub type Forecast {
   pub readonly round: Round,
-  pub readonly pledged: Map<Text, Liters>,
+  pub readonly pledged: Map<Visit, Liters>,
   pub readonly stretches: List<Stretch>,
   pub readonly passages: List<Passage>,
 }
   claim @round.stretches(@pledged) returns _ and @stretches == @round.stretches(@pledged)
   claim supply.are_passages(@passages, @round.plan.capacity, @stretches)
 
-pub fn Forecast.new(round: Round, pledged: Map<Text, Liters>) -> Forecast {
+pub fn Forecast.new(round: Round, pledged: Map<Visit, Liters>) -> Forecast {
   claim identical(result.round, round) and identical(result.pledged, pledged)
   claim result.passages == supply.follow(round.plan.capacity, round.stretches(pledged))
 
@@ -55,7 +56,7 @@ pub fn Forecast.asks(self, standings: [Standing]) -> List<Int> {
 
   // A village isn't asked once the boat has been there, or if it has said that it can't give.
   claim every i in 0..result.size {
-    if i < @round.stops_passed() or @pledged.get(@round.plan.stops[i].village_id) == 0 {
+    if i < @round.stops_passed() or @pledged.get(@round.plan.stops[i].visit()) == 0 {
       result[i] == 0
     }
   }
@@ -91,13 +92,13 @@ pub fn Forecast.asks(self, standings: [Standing]) -> List<Int> {
 fn Forecast.balances(self, standings: [Standing]) -> List<Int?> {
   claim result.size == @round.plan.stops.size + 1 and result[0] is none
   claim every i, stop in @round.plan.stops {
-    (result[i + 1] is none) == (i < @round.stops_passed() or @pledged.get(stop.village_id) == 0)
+    (result[i + 1] is none) == (i < @round.stops_passed() or @pledged.get(stop.visit()) == 0)
   }
 
   var balances: List<Int?> = [none]  // The first stretch starts at home.
   for at, stop in @round.plan.stops {
     balance = shares.balance_of(standings, stop.village_id) + @passages[at + 1].loaded
-    may_ask = at >= @round.stops_passed() and @pledged.get(stop.village_id) != 0
+    may_ask = at >= @round.stops_passed() and @pledged.get(stop.visit()) != 0
     balances.push(if may_ask { balance } else { none })
   }
 
@@ -109,6 +110,6 @@ pub spec fn Forecast.could_be_asked(self, extra: [Int]) -> Bool {
   extra.size == @round.plan.stops.size + 1
     and extra[0] == 0
     and every i, stop in @round.plan.stops {
-      if i < @round.stops_passed() or @pledged.get(stop.village_id) == 0 { extra[i + 1] == 0 }
+      if i < @round.stops_passed() or @pledged.get(stop.visit()) == 0 { extra[i + 1] == 0 }
     }
 }

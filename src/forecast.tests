@@ -52,7 +52,7 @@ test "a small village isn't asked for as much as a large one" {
     boca = Details { name: "Boca", households: 20 }
     growth = Edit.of(boca, Details { ..boca, households: 200 })
     _ = parish.priest.send(Server.villages.update(parish.boca, growth))
-    for stop in parish.report().stops { parish.receive(stop.village_id, stop.asked) }
+    for stop in parish.report().stops { parish.receive(stop.visit.village_id, stop.asked) }
 
     // Only Alto can give the 15 L that it takes to reach Boca.
     year = parish.ann.send(Server.giving.of_year(none))

@@ -2,6 +2,7 @@
 import fields
 import time { Date }
 import server/backend { Now, User }
+import ../share/visit { Visit }
 import ./access
 import ./round { Round }
 import ./shares
@@ -67,7 +68,8 @@ pub fn standings_in(db: State, user: User, year: Int) -> List<Standing> {
 
 spec fn received_from(db: State, village_id: Str, year: Int) -> Int {
   db.rounds.entries().map(it => it.1).sum(round => if round.plan.leaves.year == year {
-    Int(round.received.get(village_id) else 0)
+    Int(round.received.get(Visit { village_id, way: :up }) else 0)
+      + (round.received.get(Visit { village_id, way: :down }) else 0)
   } else {
     0
   })
@@ -96,7 +98,7 @@ fn describe(db: State, standing: Standing) -> VillageGiving {
 
 fn gifts_on(db: State, round_id: Str, round: Round) -> List<Gift> {
   round.plan.stops.filter_map(stop => {
-    liters = round.received.get(stop.village_id) else 0
+    liters = round.received.get(stop.visit()) else 0
     if liters == 0 { return none }
     village = db.village_name(stop.village_id)
     some(Gift { round_id, round: round.plan.name, leaves: round.plan.leaves, village, liters })

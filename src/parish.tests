@@ -7,6 +7,7 @@ import calls { Edit, ExportCall, Seen }
 import test_tabs { BrowserTab }
 import time { Date }
 import server/scenarios { TestClient }
+import ../share/visit { Visit, Way }
 import ./account { signed_in }
 import ./people { invited }
 import ./plan { Plan, Stop }
@@ -57,6 +58,8 @@ pub fn lent_plan(alto: Str = "alto", boca: Str = "boca", cruz: Str = "cruz") -> 
 
 pub fn day(text: Str) -> Date { Date.parse(text) else panic("that isn't a date") }
 
+pub fn up(village_id: Str) -> Visit { Visit { village_id, way: :up } }
+
 pub fn Parish.report(self) -> Report { @priest.send(Server.reports.one(@lent)) }
 
 pub fn Parish.replan(self, make_edit: fn(edit Plan)) {
@@ -67,20 +70,27 @@ pub fn Parish.replan(self, make_edit: fn(edit Plan)) {
 }
 
 // Returns the call that an up-to-date page would make to pledge.
-pub fn Parish.pledging(self, village_id: Str, liters: Int) -> ExportCall<Offer?> {
-  was = copy @report().stops.first_where(it => it.village_id == village_id)?.pledge?.offer
-  Server.pledges.set(@lent, village_id, Edit.of(was, some(Offer { liters })))
+pub fn Parish.pledging(self, village_id: Str, liters: Int, way: Way = :up) -> ExportCall<Offer?> {
+  visit = Visit { village_id, way }
+  was = copy @report().stops.first_where(it => it.visit == visit)?.pledge?.offer
+  Server.pledges.set(@lent, visit, Edit.of(was, some(Offer { liters })))
 }
 
 pub fn Parish.open(self, person: TestClient) -> BrowserTab { person.open_tab("/rounds/{@lent}") }
 
-pub fn Parish.marking(self, village_id: Str, liters: Liters) -> ExportCall<Liters?> {
-  was = @report().stops.first_where(it => it.village_id == village_id)?.received
-  Server.receipts.mark(@lent, village_id, Edit.of(was, some(liters)))
+pub fn Parish.marking(
+  self,
+  village_id: Str,
+  liters: Liters,
+  way: Way = :up,
+) -> ExportCall<Liters?> {
+  visit = Visit { village_id, way }
+  was = @report().stops.first_where(it => it.visit == visit)?.received
+  Server.receipts.mark(@lent, visit, Edit.of(was, some(liters)))
 }
 
-pub fn Parish.receive(self, village_id: Str, liters: Liters) {
-  _ = @priest.send(@marking(village_id, liters))
+pub fn Parish.receive(self, village_id: Str, liters: Liters, way: Way = :up) {
+  _ = @priest.send(@marking(village_id, liters, way: way))
 }
 
 pub fn Parish.making_it(self, status: Status) -> ExportCall<()> {

@@ -1,6 +1,7 @@
 // What the priest enters about a round: the boat, the stops, and the fuel that each stretch needs.
 import calls
 import time { Date }
+import ../share/visit { Visit, Way }
 import ./supply { Liters }
 import ./village { Name }
 
@@ -8,7 +9,9 @@ import ./village { Name }
 pub type Day = Date where 2000 <= it.year <= 2099, "Enter a date from 2000 to 2099."
 
 // `needed` is for the stretch that ends at this stop, and `day` is when the boat is expected.
-pub data Stop { key village_id: Text, needed: Liters, day: Day? = none }
+pub data Stop { key village_id: Text, key way: Way = :up, needed: Liters, day: Day? = none }
+
+pub fn Stop.visit(self) -> Visit { Visit { village_id: @village_id, way: @way } }
 
 pub data Plan {
   name: Name,
@@ -24,6 +27,14 @@ pub fn Plan.stops_at(self, village_id: Str) -> Bool {
   claim result == any stop in @stops { stop.village_id == village_id }
 
   @stops.any(it => it.village_id == village_id)
+}
+
+pub fn Plan.makes(self, visit: Visit) -> Bool {
+  claim result == any stop in @stops {
+    stop.village_id == visit.village_id and stop.way == visit.way
+  }
+
+  @stops.any(it => it.visit() == visit)
 }
 
 // If a village were listed twice, its fuel would be counted twice.

@@ -2,7 +2,7 @@ import tasks
 import test_tabs { css }
 import server/scenarios { becomes_true, wait }
 import ./main { play }
-import ./parish { Parish }
+import ./parish { Parish, up }
 
 with scenarios
 
@@ -20,7 +20,7 @@ test "what's received takes the place of the pledge, until it's unmarked" {
 }
 
 fn unmarking(parish: Parish, seen: Liters) -> calls.ExportCall<()> {
-  Server.receipts.unmark(parish.lent, parish.alto, Seen.of(some(seen)))
+  Server.receipts.unmark(parish.lent, up(parish.alto), Seen.of(some(seen)))
 }
 
 test "a pledge that the boat has gone past doesn't count, and can't change" {
@@ -158,7 +158,7 @@ test "all along a round, the warning names the next stretch that's short" (gifts
     parish = Parish()
     for at, gift in gifts {
       stop = parish.report().stops[at]
-      parish.receive(stop.village_id, gift % (stop.room + 1))
+      parish.receive(stop.visit.village_id, gift % (stop.room + 1))
       next =
         parish.report().stretches[at + 1..].first_where(it => it.passage.missing > 0) else continue
       expect parish.open(parish.priest)

@@ -1,5 +1,7 @@
 // What a report has to say, given the saved rows. It's for proofs only, and is written from
 // NOTES.md without the code's helpers, so that a mistake in one of those can't change both.
+import ../share/visit { Visit }
+import ./plan { Stop }
 import ./reports { Report, StopReport, Summary }
 import ./round { Round }
 import ./state { State }
@@ -59,10 +61,11 @@ spec fn is_short_ahead(report: Report, trip: WhatIf, at: Int) -> Bool {
 pub spec fn shows_the_stops(stops: [StopReport], db: State, id: Str, round: Round) -> Bool {
   trip = saved_trip(db, id, round)
   stops.size == round.plan.stops.size and every i, stop in stops {
-    stop.village_id == round.plan.stops[i].village_id
-      and db.villages.row(stop.village_id)?.name == stop.name
-      and stop.pledge?.offer.liters == db.pledges.row((id, stop.village_id))?.liters
-      and stop.received == round.received.get(stop.village_id)
+    stop.visit.village_id == round.plan.stops[i].village_id
+      and stop.visit.way == round.plan.stops[i].way
+      and db.villages.row(stop.visit.village_id)?.name == stop.name
+      and stop.pledge?.offer.liters == pledged_at(db, id, round.plan.stops[i])
+      and stop.received == received_at(round, round.plan.stops[i])
       and stop.is_passed == is_passed(round, i)
       and stop.room == trip.capacity - trip.carried(i + 1)
       and stop.left_behind == trip.waiting(i + 1) - trip.loaded(i + 1)
@@ -96,18 +99,16 @@ pub spec fn asks_what_helps(asked: [Int], db: State, id: Str, round: Round) -> B
   could_be_asked([0] + asked, db, id, round) and all_fits and all_is_needed and covers_most
 }
 
-// `extra` is by stretch. None can come from home, a village that's passed, or one that pledged 0.
+// `extra` is by stretch. None can come from home, a stop that's passed, or one that pledged 0.
 spec fn could_be_asked(extra: [Int], db: State, id: Str, round: Round) -> Bool {
   extra.size == round.plan.stops.size + 1 and extra[0] == 0 and every i, stop in round.plan.stops {
-    if is_passed(round, i) or db.pledges.row((id, stop.village_id))?.liters == 0 {
-      extra[i + 1] == 0
-    }
+    if is_passed(round, i) or pledged_at(db, id, stop) == 0 { extra[i + 1] == 0 }
   }
 }
 
 // ## The fuel that counts
 
-// Rule 1. Stretch `at` leaves stop `at - 1`, with that village's fuel, and ends at stop `at`.
+// Rule 1. Stretch `at` leaves stop `at - 1`, with that stop's fuel, and ends at stop `at`.
 pub spec fn saved_trip(db: State, id: Str, round: Round) -> WhatIf {
   plan = round.plan
   stretches = range_list(0, plan.stops.size + 1).map(at => Stretch {
@@ -121,13 +122,21 @@ pub spec fn saved_trip(db: State, id: Str, round: Round) -> WhatIf {
 spec fn fuel_at(db: State, id: Str, round: Round, at: Int) -> Liters {
   stop = round.plan.stops.get(at) else return 0
   if is_passed(round, at) {
-    round.received.get(stop.village_id) else 0
+    received_at(round, stop) else 0
   } else {
-    db.pledges.row((id, stop.village_id))?.liters else 0
+    pledged_at(db, id, stop) else 0
   }
+}
+
+spec fn pledged_at(db: State, id: Str, stop: Stop) -> Liters? {
+  db.pledges.row((id, stop.village_id, stop.way.name))?.liters
+}
+
+spec fn received_at(round: Round, stop: Stop) -> Liters? {
+  round.received.get(Visit { village_id: stop.village_id, way: stop.way })
 }
 
 pub spec fn is_passed(round: Round, at: Int) -> Bool {
   round.status is not :open
-    or any i, stop in round.plan.stops { i >= at and round.received.has(stop.village_id) }
+    or any i, stop in round.plan.stops { i >= at and received_at(round, stop) is not none }
 }

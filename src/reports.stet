@@ -2,16 +2,17 @@
 import fields
 import time { Date }
 import server/backend { User }
+import ../share/visit { Visit }
 import ./access
 import ./account
 import ./forecast { Forecast }
 import ./giving
-import ./plan { Plan, Stop }
+import ./plan { Plan }
 import ./pledges { Offer }
 import ./report_spec
 import ./round { Round, Status }
 import ./shares
-import ./state { State }
+import ./state { State, pledge_key }
 import ./supply
 import ./supply { Liters, Passage }
 import ./what_if
@@ -23,7 +24,7 @@ pub data StretchReport { from: Text, to: Text, needed: Liters, passage: Passage 
 pub data ShownPledge { offer: Offer, author: Text, at: Moment }
 
 pub data StopReport {
-  key village_id: Text,
+  key visit: Visit,
   name: Text,
   day: Date?,
   room: Int,         // How much more the boat could hold when it arrives.
@@ -160,19 +161,20 @@ fn stop_reports(db: State, user: User, id: Str, forecast: Forecast) -> List<Stop
   asks = forecast.asks(standings)
   prove report_spec.asks_what_helps(asks, db, id, round)
   stops = List.filled_by(round.plan.stops.size, at => {
-    Stop { village_id, day, .. } = round.plan.stops[at]
+    stop = round.plan.stops[at]
+    visit = stop.visit()
     StopReport {
-      village_id,
-      name: db.village_name(village_id),
-      day,
+      visit,
+      name: db.village_name(stop.village_id),
+      day: stop.day,
       room: forecast.room_at(at),
       left_behind: forecast.left_behind_at(at),
-      pledge: shown_pledge(db, id, village_id),
-      received: round.received.get(village_id),
-      balance: shares.balance_of(standings, village_id),
+      pledge: shown_pledge(db, id, visit),
+      received: round.received.get(visit),
+      balance: shares.balance_of(standings, stop.village_id),
       asked: asks[at],
       is_passed: at < round.stops_passed(),
-      may_pledge: access.pledge_refusal(db, user.id, id, village_id) is none,
+      may_pledge: access.pledge_refusal(db, user.id, id, visit) is none,
     }
   })
 
@@ -180,8 +182,8 @@ fn stop_reports(db: State, user: User, id: Str, forecast: Forecast) -> List<Stop
   stops
 }
 
-fn shown_pledge(db: State, round_id: Str, village_id: Str) -> ShownPledge? {
-  pledge = try db.pledges.get((round_id, village_id))
+fn shown_pledge(db: State, round_id: Str, visit: Visit) -> ShownPledge? {
+  pledge = try db.pledges.get(pledge_key(round_id, visit))
   ShownPledge { offer: Offer(pledge), author: account.name_of(db, pledge.author_id), at: pledge.at }
 }
 

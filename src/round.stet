@@ -1,5 +1,7 @@
 // A round as it's saved, and which fuel the boat can count on along it.
 import fields
+import server/store
+import ../share/visit { Visit }
 import ./plan { Plan }
 import ./supply
 import ./supply { Liters, Stretch }
@@ -10,7 +12,26 @@ pub Status is fields.Fields
 pub data Round {
   plan: Plan,
   status: Status = :open,
-  received: Map<Text, Liters> = Map(),  // What the priest has marked as received, by village.
+  received: Map<Visit, Liters> = Map(),  // What the priest has marked as received at each stop.
+}
+
+pub Round is store.Row {
+  version = 2
+
+  fn upgrade(take old: RoundV1) -> Round {
+    var received = Map<Visit, Liters>()
+    for village_id, liters in old.received { received[Visit { village_id, way: :up }] = liters }
+    Round { plan: old.plan, status: old.status, received }
+  }
+}
+
+// A round from before the boat stopped on the way down, whose fuel was saved by village.
+data RoundV1 { plan: Plan, status: Status = :open, received: Map<Text, Liters> = Map() }
+pub RoundV1 is store.Row
+
+pub fn Round.received_from(self, village_id: Str) -> Int {
+  Int(@received.get(Visit { village_id, way: :up }) else 0)
+    + (@received.get(Visit { village_id, way: :down }) else 0)
 }
 
 pub fn Round.total_received(self) -> Int {
@@ -25,48 +46,47 @@ pub fn Round.total_received(self) -> Int {
 pub fn Round.stops_passed(self) -> Size {
   claim result <= @plan.stops.size
   claim if @status is :open {
-    result == 0 or @received.has(@plan.stops[result - 1].village_id)
+    result == 0 or @received.has(@plan.stops[result - 1].visit())
   } else {
     result == @plan.stops.size
   }
 
-  claim every i in result..@plan.stops.size { not @received.has(@plan.stops[i].village_id) }
+  claim every i in result..@plan.stops.size { not @received.has(@plan.stops[i].visit()) }
 
   if @status is not :open { return @plan.stops.size }
-  last = @plan.stops.find_last_where(it => @received.has(it.village_id)) else return 0
+  last = @plan.stops.find_last_where(it => @received.has(it.visit())) else return 0
   last + 1
 }
 
-// Whether the boat is still to come to this village.
-pub fn Round.is_coming_to(self, village_id: Str) -> Bool {
-  claim result
-    == any i in @stops_passed()..@plan.stops.size { @plan.stops[i].village_id == village_id }
-  claim if result { @status is :open and not @received.has(village_id) }
+// Whether the boat is still to come to this stop.
+pub fn Round.is_coming_to(self, visit: Visit) -> Bool {
+  claim result == any i in @stops_passed()..@plan.stops.size { @plan.stops[i].visit() == visit }
+  claim if result { @status is :open and not @received.has(visit) }
 
-  @plan.stops[@stops_passed()..].any(it => it.village_id == village_id)
+  @plan.stops[@stops_passed()..].any(it => it.visit() == visit)
 }
 
 // What was received takes the place of what was pledged, and a pledge that the boat has gone past
 // is no use to it.
-fn Round.fuel_at(self, at: Size, pledged: Map<Text, Liters>) -> Liters {
+fn Round.fuel_at(self, at: Size, pledged: Map<Visit, Liters>) -> Liters {
   require at < @plan.stops.size
-  spec id = @plan.stops[at].village_id
-  claim if @received.get(id) is some(liters) { result == liters }
-  claim if at < @stops_passed() and not @received.has(id) { result == 0 }
-  claim if at >= @stops_passed() { result == (pledged.get(id) else 0) }
+  spec visit = @plan.stops[at].visit()
+  claim if @received.get(visit) is some(liters) { result == liters }
+  claim if at < @stops_passed() and not @received.has(visit) { result == 0 }
+  claim if at >= @stops_passed() { result == (pledged.get(visit) else 0) }
 
   source = if at < @stops_passed() { @received } else { pledged }
-  source.get(@plan.stops[at].village_id) else 0
+  source.get(@plan.stops[at].visit()) else 0
 }
 
 // There's one more stretch than there are stops. Stretch `i` ends at stop `i`, and the last at
 // home.
-pub fn Round.stretches(self, pledged: Map<Text, Liters>) -> List<Stretch> {
+pub fn Round.stretches(self, pledged: Map<Visit, Liters>) -> List<Stretch> {
   claim result.size == @plan.stops.size + 1
   claim result[0].waiting == @plan.starting_fuel
   claim result[@plan.stops.size].needed == @plan.needed_home
 
-  // A village's fuel is waiting for the stretch that leaves it, and not the one that reaches it.
+  // A stop's fuel is waiting for the stretch that leaves it, and not the one that reaches it.
   claim every i in 0..@plan.stops.size {
     result[i].needed == @plan.stops[i].needed and result[i + 1].waiting == @fuel_at(i, pledged)
   }
@@ -81,31 +101,29 @@ pub fn Round.stretches(self, pledged: Map<Text, Liters>) -> List<Stretch> {
   stretches
 }
 
-// A village whose fuel is marked as received, though the boat had only `room` liters free there.
-pub data Overflow { village_id: Text, room: Liters }
+// A stop whose fuel is marked as received, though the boat had only `room` liters free there.
+pub data Overflow { visit: Visit, room: Liters }
 
 pub fn Round.first_overflow(self) -> Overflow? {
   // If there's none, then every liter that earns credit went aboard.
   claim (result is none) == every i in 0..@plan.stops.size {
     supply.follow(@plan.capacity, @stretches(Map()))[i + 1].loaded
-      == (@received.get(@plan.stops[i].village_id) else 0)
+      == (@received.get(@plan.stops[i].visit()) else 0)
   }
 
   passages = supply.follow(@plan.capacity, @stretches(Map()))
   for at, stop in @plan.stops {
     room = @plan.capacity - passages[at].left
-    if (@received.get(stop.village_id) else 0) > room {
-      return Overflow { village_id: stop.village_id, room }
-    }
+    if (@received.get(stop.visit()) else 0) > room { return Overflow { visit: stop.visit(), room } }
   }
 
   none
 }
 
 pub fn Round.has_receipt_off_route(self) -> Bool {
-  claim result == any village_id, _ in @received {
-    every stop in @plan.stops { stop.village_id != village_id }
+  claim result == any visit, _ in @received {
+    every stop in @plan.stops { stop.village_id != visit.village_id or stop.way != visit.way }
   }
 
-  @received.any((village_id, _) => not @plan.stops_at(village_id))
+  @received.any((visit, _) => not @plan.makes(visit))
 }

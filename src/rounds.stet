@@ -80,7 +80,7 @@ fn check_receipts(db: State, round: Round) {
   }
 
   if round.first_overflow() is some(overflow) {
-    name = db.village_name(overflow.village_id)
+    name = db.village_name(overflow.visit.village_id)
     fail calls.invalid(
       "That would overfill the boat at {name}, where it has room for {overflow.room} L. Check the liters received, and those in the plan."
     )

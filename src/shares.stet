@@ -1,4 +1,5 @@
 // Each village's credit for a year, and its share by households.
+import ../share/visit { Visit }
 import ./round { Round }
 import ./village { Households, Village }
 
@@ -48,17 +49,22 @@ pub fn with_shares_after(all: [Standing], more: Int) -> List<Standing> {
 // in.
 fn credit(rounds: [Round], year: Int, village_id: Str) -> Int {
   claim result == rounds.sum(it => if it.plan.leaves.year == year {
-    Int(it.received.get(village_id) else 0)
+    Int(it.received.get(Visit { village_id, way: :up }) else 0)
+      + (it.received.get(Visit { village_id, way: :down }) else 0)
   } else {
     0
   })
 
   // A village from which nothing was received has no credit.
-  claim if rounds.all(it => not it.received.has(village_id)) { result == 0 }
+  spec gave = any round in rounds {
+    any visit, _ in round.received { visit.village_id == village_id }
+  }
+
+  claim gave or result == 0
 
   var liters = 0
   for round in rounds {
-    if round.plan.leaves.year == year { liters += round.received.get(village_id) else 0 }
+    if round.plan.leaves.year == year { liters += round.received_from(village_id) }
   }
 
   liters

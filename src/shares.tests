@@ -1,4 +1,4 @@
-import ./parish { day, lent_plan }
+import ./parish { day, lent_plan, up }
 import ./plan { Plan }
 
 fn villages_of(sizes: [Int]) -> List<(Text, Village)> {
@@ -7,7 +7,7 @@ fn villages_of(sizes: [Int]) -> List<(Text, Village)> {
 
 fn round_on(leaves: Str, gifts: [Int]) -> Round {
   var round = Round { plan: Plan { ..lent_plan(), leaves: day(leaves) } }
-  for i, liters in gifts { round.received["{i}"] = liters }
+  for i, liters in gifts { round.received[up("{i}")] = liters }
   round
 }
 

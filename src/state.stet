@@ -5,6 +5,7 @@ import server/members
 import server/private_rows { Private }
 import server/saved_state
 import server/store
+import ../share/visit { Visit, Way }
 import ./roles
 import ./roles { Role }
 import ./plan { Plan }
@@ -22,6 +23,15 @@ pub type Note = Text where it.char_count() <= 200, "Keep the note to 200 charact
 
 // `author_id` and `at` say who last changed it, and when.
 pub data Pledge { liters: Liters, note: Note, author_id: Text, at: Moment }
+
+// The round's id, the village's id and the way's name.
+pub type PledgeKey = (Text, Text, Text)
+
+pub fn pledge_key(round_id: Str, visit: Visit) -> PledgeKey {
+  (round_id, visit.village_id, visit.way.name)
+}
+
+fn visit_in(key: PledgeKey) -> Visit? { Visit { village_id: key.1, way: try Way.from_name(key.2) } }
 
 pub data VillageIndexes { name: store.Index<Text> }
 
@@ -44,10 +54,13 @@ pub type State {
   // The id of each coordinator's village, by user id.
   pub coordinators: store.Table<Text, Text, store.InMemory, CoordinatorIndexes> = store.Table(),
   pub rounds: store.Table<Text, Round> = store.Table(),
-  pub pledges: store.Table<(Text, Text), Pledge> = store.Table(),  // by round and village
+  pub pledges: store.Table<PledgeKey, Pledge> = store.Table(),
 }
 
-pub State is store.Tables
+pub State is store.Tables { pledges as store.key_version(2, by: going_up) }
+
+// A pledge used to be saved by round and village, when every stop was going up.
+fn going_up(old: (Text, Text)) -> PledgeKey? { (old.0, old.1, Text(Way.up.name)) }
 
 pub const database = saved_state.Database<State>.new()
 
@@ -118,7 +131,9 @@ pub State is saved_state.Stored {
 
     in_time = pledges.all_changes(
       before.pledges,
-      (key, _, _) => before.rounds.get(key.0) is some(round) and round.is_coming_to(key.1),
+      (key, _, _) => before.rounds.get(key.0) is some(round)
+        and visit_in(key) is some(visit)
+        and round.is_coming_to(visit),
     )
     kept_in_time = tx.keeps_rule("a pledge changes only while the boat is still to come", in_time)
     proved require kept_in_time
@@ -197,13 +212,15 @@ pub fn State.village_name(self, id: Str) -> Text {
   @villages.get(id)?.name else panic("a village that's in use isn't removed")
 }
 
-// The liters pledged for a round, by village.
-pub fn State.pledged(self, round_id: Str) -> Map<Text, Liters> {
-  claim every village_id: Text {
-    result.get(village_id) == @pledges.row((round_id, village_id))?.liters
+// The liters pledged at each stop of a round.
+pub fn State.pledged(self, round_id: Str) -> Map<Visit, Liters> {
+  claim every visit: Visit {
+    result.get(visit) == @pledges.row((round_id, visit.village_id, visit.way.name))?.liters
   }
 
-  Map.of(@pledges.all().under(round_id).to_list(), ((key, pledge)) => (key.1, pledge.liters))
+  Map.of(@pledges.all().under(round_id).to_list(), ((key, pledge)) => {
+    (visit_in(key) else panic("a pledge is saved only for a stop"), pledge.liters)
+  })
 }
 
 // ## What's proved of every row
@@ -246,9 +263,10 @@ spec fn State.no_stop_is_repeated(self) -> Bool {
 spec fn State.receipts_are_on_route(self) -> Bool {
   every round_id: Text {
     if @rounds.row(round_id) is some(round) {
-      every village_id, liters in round.received {
-        (round.status is not :canceled or liters == 0)
-          and any stop in round.plan.stops { stop.village_id == village_id }
+      every visit, liters in round.received {
+        (round.status is not :canceled or liters == 0) and any stop in round.plan.stops {
+          stop.village_id == visit.village_id and stop.way == visit.way
+        }
       }
     }
   }

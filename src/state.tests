@@ -1,6 +1,6 @@
 // These tests break each rule in `State.rules` on purpose. The mutations never do, so nothing else
 // would notice if a rule were weakened or removed.
-import ./parish { lent_plan }
+import ./parish { lent_plan, up }
 import ./round { Status }
 
 // Ann coordinates Alto, and Bo coordinates Boca. The rounds stop at both, and at Cruz. Delta has a
@@ -20,7 +20,7 @@ fn sample() -> State {
   db.rounds.put("over, with no fuel", Round { plan: lent_plan(), status: :finished })
   db.rounds.put("called off", Round { plan: lent_plan(), status: :canceled })
   db.rounds.put("to eden", Round { plan: lent_plan(cruz: "eden"), status: :canceled })
-  db.pledges.put(("lent", "alto"), pledge_of(20))
+  db.pledges.put(("lent", "alto", "up"), pledge_of(20))
   db
 }
 
@@ -94,24 +94,24 @@ test "a route has only villages that exist, each once" {
 }
 
 test "only a village's own coordinator changes its pledge" {
-  expect is_allowed("ann", db => db.pledges.put(("lent", "alto"), pledge_of(5)))
-  expect not is_allowed("ann", db => db.pledges.put(("lent", "boca"), pledge_of(5)))
+  expect is_allowed("ann", db => db.pledges.put(("lent", "alto", "up"), pledge_of(5)))
+  expect not is_allowed("ann", db => db.pledges.put(("lent", "boca", "up"), pledge_of(5)))
   other = each("bo", "priest", "onlooker")
-  expect not is_allowed(other, db => db.pledges.put(("lent", "alto"), pledge_of(5)))
-  expect not is_allowed(other, db => db.pledges.remove(("lent", "alto")))
+  expect not is_allowed(other, db => db.pledges.put(("lent", "alto", "up"), pledge_of(5)))
+  expect not is_allowed(other, db => db.pledges.remove(("lent", "alto", "up")))
 }
 
 fn having_received(village_id: Str, liters: Liters) -> Round {
   var round = Round { plan: lent_plan() }
-  round.received[village_id] = liters
+  round.received[up(village_id)] = liters
   round
 }
 
 test "a pledge changes only while the boat is still to come" {
-  expect is_allowed("bo", db => db.pledges.put(("under way", "boca"), pledge_of(5)))
+  expect is_allowed("bo", db => db.pledges.put(("under way", "boca", "up"), pledge_of(5)))
   expect not is_allowed(
     "ann",
-    db => db.pledges.put((each("under way", "no round"), "alto"), pledge_of(5)),
+    db => db.pledges.put((each("under way", "no round"), "alto", "up"), pledge_of(5)),
   )
 }
 
@@ -145,7 +145,7 @@ test "a closed round's plan doesn't change, even as it's reopened" {
 
 test "a closed round's pledges don't change" {
   id = each("over, with no fuel", "called off")
-  expect not is_allowed("bo", db => db.pledges.put((id, "boca"), pledge_of(5)))
+  expect not is_allowed("bo", db => db.pledges.put((id, "boca", "up"), pledge_of(5)))
 }
 
 test "a round is never deleted" {

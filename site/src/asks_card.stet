@@ -64,7 +64,7 @@ view WaysToAsk(stop: StopReport, message: Str) {
   }
 
   <div class="row ways">
-    for contact in @known else [] if contact.village_id == stop.village_id {
+    for contact in @known else [] if contact.village_id == stop.visit.village_id {
       <a class="button small" href={Href.sms(contact.phone, message)}>
         <Icon name={icons.message_square}/>"Text {contact.name}"
       </a>

@@ -5,7 +5,7 @@ import widgets/relative_time { RelativeTime }
 import ../../src/pledges
 import ../../src/reports { StopReport }
 import ./layout { Field }
-import ./wording { hoped_for, liters, short_day }
+import ./wording { hoped_for, liters, short_day, stop_key }
 
 pub view PledgeCard(round_id: Str, stop: StopReport) {
   var draft = Draft.of(stop.pledge?.offer)
@@ -13,8 +13,8 @@ pub view PledgeCard(round_id: Str, stop: StopReport) {
   <form
     class="card"
     edits={edit @draft}
-    key={"{round_id} {stop.village_id}"}
-    on.submit={await Server.pledges.set(round_id, stop.village_id, form)}
+    key={"{round_id} {stop_key(stop.visit)}"}
+    on.submit={await Server.pledges.set(round_id, stop.visit, form)}
   >
     <hgroup>
       <h2>"What can {stop.name} give?"</h2>
@@ -36,7 +36,7 @@ pub view PledgeCard(round_id: Str, stop: StopReport) {
     <Field label="Note" placeholder="Where to find it, or whom to ask" value={edit @draft.note}/>
 
     // What's typed stays on the device until there's a connection to send it by.
-    <drafts.Autosave name="pledge {round_id} {stop.village_id}"/>
+    <drafts.Autosave name="pledge {round_id} {stop_key(stop.visit)}"/>
     <button class="primary">"Send the pledge"</button>
     if stop.pledge is some(pledge) {
       <small class="muted sent" role="status">

@@ -8,7 +8,7 @@ import ../../src/receipts
 import ../../src/reports { Report, StopReport }
 import ../../src/supply { Liters }
 import ./layout { Field }
-import ./wording { liters }
+import ./wording { liters, stop_key }
 
 pub view ReceiptDialog(report: Report, stop: StopReport, on.close) {
   var draft = Draft.of(stop.received).preset((edit new) => suggest_pledge(edit new, stop))
@@ -18,9 +18,9 @@ pub view ReceiptDialog(report: Report, stop: StopReport, on.close) {
   <dialog.Dialog aria-label="Fuel from {stop.name}" on.close={on.close()}>
     <form
       edits={edit @draft}
-      key={stop.village_id}
+      key={stop.visit}
       on.submit={
-        await Server.receipts.mark(report.id, stop.village_id, form)
+        await Server.receipts.mark(report.id, stop.visit, form)
         await on.close()
       }
     >
@@ -44,14 +44,14 @@ pub view ReceiptDialog(report: Report, stop: StopReport, on.close) {
           "The fuel pledged at {locale.list(@unmarked)} will stop counting until you mark it too."
         </p>
       }
-      <drafts.Autosave name="receipt {report.id} {stop.village_id}"/>
+      <drafts.Autosave name="receipt {report.id} {stop_key(stop.visit)}"/>
       <footer>
         if stop.received is not none {
           <button
             type="button"
             class="ghost danger"
             on.click={
-              await Server.receipts.unmark(report.id, stop.village_id, @decision.seen)
+              await Server.receipts.unmark(report.id, stop.visit, @decision.seen)
               form.reset()
               await on.close()
             }
@@ -82,11 +82,11 @@ fn suggest_pledge(edit draft: Draft<Liters?>, stop: StopReport) {
   }
 }
 
-// The earlier villages whose pledges the forecast is still counting on.
+// The earlier stops whose pledges the forecast is still counting on.
 fn unmarked_before(report: Report, stop: StopReport) -> List<Text> {
   var names = List<Text>()
   for earlier in report.stops {
-    if earlier.village_id == stop.village_id { break }
+    if earlier.visit == stop.visit { break }
     if not earlier.is_passed and (earlier.pledge?.offer.liters else 0) > 0 {
       names.push(earlier.name)
     }

@@ -1,11 +1,12 @@
 // The route, drawn as a river that runs down the page, with each place and the stretch after it.
 import icons { Icon }
+import ../../share/visit { Visit }
 import ../../src/reports { Report, StopReport, StretchReport }
 import ./receipt_dialog { ReceiptDialog }
 import ./wording { liters, short_day }
 
 pub view Route(report: Report, may_mark: Bool) {
-  var marking_id: Text? = none
+  var marking: Visit? = none
 
   <div class="stack">
     <h2>"Stop by stop"</h2>
@@ -20,7 +21,7 @@ pub view Route(report: Report, may_mark: Bool) {
               stop={stop}
               number={at}
               may_mark={may_mark}
-              on.mark={@marking_id = stop.village_id}
+              on.mark={@marking = stop.visit}
             />
           }
           if report.status is :open {
@@ -38,8 +39,8 @@ pub view Route(report: Report, may_mark: Bool) {
       </li>
     </ol>
   </div>
-  if report.stops.first_where(it => it.village_id == @marking_id) is some(stop) {
-    <ReceiptDialog report={report} stop={stop} on.close={@marking_id = none}/>
+  if report.stops.first_where(it => it.visit == @marking) is some(stop) {
+    <ReceiptDialog report={report} stop={stop} on.close={@marking = none}/>
   }
 }
 

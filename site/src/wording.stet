@@ -1,6 +1,7 @@
 // How figures and the forecast are put into words.
 import locale
 import time { Date }
+import ../../share/visit { Visit }
 import ../../src/reports { Report, StopReport, StretchReport }
 
 pub fn liters(count: Int) -> Text { "{count.with_commas()} L" }
@@ -17,6 +18,12 @@ pub fn standing(balance: Int) -> Text {
 // This gives "Tue, Mar 9".
 pub fn short_day(day: Date) -> Text {
   "{locale.date(day, :short_weekday)}, {locale.date(day, :month_and_day)}"
+}
+
+// Names a stop's drafts on the device. One going up has just its village's id, so that what was
+// typed before there was a way down still comes back.
+pub fn stop_key(visit: Visit) -> Text {
+  if visit.way is :up { visit.village_id } else { "{visit.village_id} down" }
 }
 
 pub type Tone = enough | short | closed

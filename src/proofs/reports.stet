@@ -2,8 +2,8 @@
 part of reports
 
 spec fn is_forecast_of(forecast: Forecast, db: State, id: Str) -> Bool {
-  every village_id: Text {
-    forecast.pledged.get(village_id) == db.pledges.row((id, village_id))?.liters
+  every visit: Visit {
+    forecast.pledged.get(visit) == db.pledges.row((id, visit.village_id, visit.way.name))?.liters
   }
 }
 

@@ -1,0 +1,58 @@
+// These start the server on a store that was written by the last release before the way down. It
+// has the villages of parish.tests, a 50 L boat, 30 L for each stretch up and 60 L for the way
+// home.
+// - The Advent round of 2026 is finished, with 0 L from Alto and 42 L from Boca.
+// - The Lent round is open, with 30 L from Alto, and pledges of 30 L at Boca and 50 L at Cruz.
+import test_tabs { css }
+import server/scenarios { TestClient, anonymous, checkpoint }
+import ./account { mailed_code, signed_in }
+import ./giving
+import ./main { play }
+import ./parish { Parish }
+import ./reports
+import ./reset
+import ./villages
+
+with scenarios
+
+const old_header: [u8] = embed "../test/one_way_data/state.0"
+const old_journal: [u8] = embed "../test/one_way_data/state.1"
+
+fn play_on_old_data(scene: fn(Parish)) {
+  play(files: [("data/state.0", old_header), ("data/state.1", old_journal)], () => {
+    priest = let_back_in("priest")
+    ids = priest.send(Server.villages.list()).map(it => it.id)
+    lent = priest.send(Server.reports.upcoming())[0].id
+    (ann, bo) = (let_back_in("ann"), let_back_in("bo"))
+    scene(Parish { priest, ann, bo, alto: ids[0], boca: ids[1], cruz: ids[2], lent })
+  })
+}
+
+// A scene can't check the hash of a password that a real server saved, so they choose it again.
+fn let_back_in(name: Str) -> TestClient {
+  since = checkpoint()
+  anonymous().send(Server.reset.send_link("{name}@example.com"))
+  anonymous().send(Server.reset.set_password(mailed_code(name, since), "a-password"))
+  signed_in(name)
+}
+
+test "what was saved before there was a way down opens with the same figures" with test_tabs {
+  play_on_old_data(parish => {
+    report = parish.report()
+    expect report.plan.stops.map(it => it.way.name) == ["up", "up", "up"]
+    expect report.stretches.map(it => Int(it.passage.aboard)) == [30, 30, 30, 50]
+    expect report.stops.map(it => it.asked) == [0, 0, 0] and report.beyond_help == 10
+    for (year, credit) in [(2026, [0, 42, 0]), (2027, [30, 0, 0])] {
+      expect parish.ann.send(Server.giving.of_year(year)).villages.map(it => it.given) == credit
+    }
+
+    tab = parish.open(parish.bo)
+    expect tab.texts(css(".village .badge")) == ["Received 30 L", "Pledged 30 L", "Pledged 50 L"]
+    expect tab.value("Liters") == "30" and tab.value("Note") == "At the school"
+    expect not tab.screen().contains("going up") and not tab.screen().contains("coming down")
+
+    tab.click("All rounds")
+    tab.click("Advent round")
+    expect tab.texts(css(".village .badge")) == ["Nothing received", "Received 42 L", "No pledge"]
+  })
+}
