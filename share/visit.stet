@@ -8,3 +8,8 @@ pub table Way | label: Str {
 }
 
 pub data Visit { village_id: Text, way: Way }
+
+// This gives "Alto (going up)", or just "Alto" if there's no direction to tell.
+pub fn with_way(words: Str, way: Way?) -> Text {
+  if way is some(shown) { "{words} ({shown.label})" } else { words }
+}

@@ -3,7 +3,7 @@
 import calls
 import server/backend { Tx, User }
 import server/private_rows
-import ../share/visit { Visit }
+import ../share/visit { Visit, with_way }
 import ./roles
 import ./round { Round }
 import ./state { Phone, State }
@@ -80,7 +80,7 @@ fn find_round(db: State, id: Str) -> Round {
 
 // Returns why the user may not set this pledge, or none if they may. The reports ask this too, so
 // the page offers only what the server would allow.
-pub fn pledge_refusal(db: State, user_id: Str, round_id: Str, visit: Visit) -> Str? {
+pub fn pledge_refusal(db: State, user_id: Str, round_id: Str, visit: Visit) -> Text? {
   // The rules would hold if every pledge were refused, so this says exactly when one is accepted.
   claim (result is none)
     == (db.coordinators.get(user_id) == visit.village_id
@@ -94,9 +94,10 @@ pub fn pledge_refusal(db: State, user_id: Str, round_id: Str, visit: Visit) -> S
   round = db.rounds.get(round_id) else return "There's no such round."
   if round.status is :canceled { return "This round has been canceled." }
   if round.status is :finished { return "This round is over." }
-  if not round.plan.makes(visit) { return "This round doesn't stop at your village." }
+  village = with_way("your village", round.plan.shown_way(visit.way))
+  if not round.plan.makes(visit) { return "This round doesn't stop at {village}." }
   if not round.is_coming_to(visit) {
-    return "The boat has already been to your village, so its pledge can't change."
+    return "The boat has already been to {village}, so its pledge can't change."
   }
 
   none

@@ -6,7 +6,7 @@ import server/two_worlds
 import ./account { Profile, signed_in }
 import ./main { play }
 import ./people { Duty, Invitation, invited }
-import ./parish { Parish, lent_plan }
+import ./parish { Parish, both_ways_plan }
 import ./plan { Plan }
 import ./pledges { Offer }
 import ./villages { Details }
@@ -77,7 +77,7 @@ fn set_up_users(name: Str) -> Customer {
 
   add_and_remove_village(priest, Details { name: "Mistake {name}", households: 10 })
   (member, _) = invited(name, :coordinator(ids[0]))
-  set_up_rounds(priest, member, lent_plan(ids[0], ids[1], ids[2]))
+  set_up_rounds(priest, member, both_ways_plan(ids[0], ids[1], ids[2]))
 
   priest.send(Server.people.invite(ann_at("pending-{name}@example.com")))
   (leaver, leaver_id) = invited("left-{name}")
@@ -106,14 +106,18 @@ fn add_and_remove_village(priest: TestClient, details: Details) {
 }
 
 fn set_up_rounds(priest: TestClient, coordinator: TestClient, plan: Plan) {
-  (first, second) = (plan.stops[0].visit(), plan.stops[1].visit())
+  (first, second, last) = (plan.stops[0].visit(), plan.stops[1].visit(), plan.stops[4].visit())
   open = priest.send(Server.rounds.add(plan))
   _ = priest.send(Server.rounds.replan(open, Edit.of(plan, plan)))
-  _ = coordinator.send(Server.pledges.set(open, first, Edit.of(none, some(Offer { liters: 5 }))))
+  for visit in [first, last] {
+    _ = coordinator.send(Server.pledges.set(open, visit, Edit.of(none, some(Offer { liters: 5 }))))
+  }
 
   under_way = priest.send(Server.rounds.add(plan))
   priest.send(Server.receipts.unmark(under_way, first, Seen.of(none)))
-  _ = priest.send(Server.receipts.mark(under_way, second, Edit.of(none, some(60))))
+  _ = priest.send(Server.receipts.mark(under_way, second, Edit.of(none, some(50))))
+  priest.send(Server.receipts.unmark(under_way, last, Seen.of(none)))
+  _ = priest.send(Server.receipts.mark(under_way, last, Edit.of(none, some(0))))
 
   spare = Progress { id: priest.send(Server.rounds.add(plan)), status: :open, received: 0 }
   priest.send(Server.rounds.set_status(Seen.of(spare), :canceled))

@@ -60,6 +60,49 @@ pub fn day(text: Str) -> Date { Date.parse(text) else panic("that isn't a date")
 
 pub fn up(village_id: Str) -> Visit { Visit { village_id, way: :up } }
 
+pub fn down(village_id: Str) -> Visit { Visit { village_id, way: :down } }
+
+// The same parish, with a round that comes back. The boat holds 50 L, and sets out with 30.
+//
+//     Mission ──30── Alto ──30── Boca ──30── Cruz ──20── Boca ──20── Alto ──20── Mission
+pub fn Parish.both_ways() -> Parish {
+  parish = Parish()
+  parish.replan(it => it = both_ways_plan(parish.alto, parish.boca, parish.cruz))
+  parish
+}
+
+pub fn both_ways_plan(alto: Str = "alto", boca: Str = "boca", cruz: Str = "cruz") -> Plan {
+  Plan {
+    ..lent_plan(),
+    capacity: 50,
+    stops: [
+      Stop { village_id: alto, needed: 30, day: day("2027-03-09") },
+      Stop { village_id: boca, needed: 30 },
+      Stop { village_id: cruz, needed: 30 },
+      Stop { village_id: boca, way: :down, needed: 20, day: day("2027-03-12") },
+      Stop { village_id: alto, way: :down, needed: 20, day: day("2027-03-13") },
+    ],
+    needed_home: 20,
+  }
+}
+
+// Cy is invited to coordinate Cruz, so this can be called only once.
+pub fn Parish.pledge_going_up(self, alto: Int, boca: Int, cruz: Int) {
+  _ = @ann.send(@pledging(@alto, alto))
+  _ = @bo.send(@pledging(@boca, boca))
+  _ = invited("cy", :coordinator(@cruz)).0.send(@pledging(@cruz, cruz))
+}
+
+// These are just enough for the round that comes back.
+pub fn Parish.make_usual_pledges(self) {
+  @pledge_going_up(30, 30, 50)
+  _ = @ann.send(@pledging(@alto, 10, way: :down))
+}
+
+pub fn Parish.aboard(self) -> List<Int> { @report().stretches.map(it => Int(it.passage.aboard)) }
+
+pub fn Parish.pledges(self) -> List<Liters?> { @report().stops.map(it => it.pledge?.offer.liters) }
+
 pub fn Parish.report(self) -> Report { @priest.send(Server.reports.one(@lent)) }
 
 pub fn Parish.replan(self, make_edit: fn(edit Plan)) {

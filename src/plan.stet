@@ -37,13 +37,44 @@ pub fn Plan.makes(self, visit: Visit) -> Bool {
   @stops.any(it => it.visit() == visit)
 }
 
-// If a village were listed twice, its fuel would be counted twice.
-pub fn Plan.repeats_a_stop(self) -> Bool {
-  claim result == any i in 0..@stops.size {
-    any j in 0..@stops.size { i != j and @stops[i].village_id == @stops[j].village_id }
+// Returns the way if it needs saying, which it doesn't on a round that only stops going up.
+pub fn Plan.shown_way(self, way: Way) -> Way? {
+  if way is :down or @stops.any(it => it.way is :down) { way } else { none }
+}
+
+// Rule 13. Returns why the stops don't make a route, or none if they do.
+pub fn Plan.route_refusal(self) -> Str? {
+  claim (result is none) == is_route(@stops)
+
+  first = @stops.first() else return "Add at least one village to the route."
+  if first.way is :down { return "A route has to begin with a stop going up." }
+
+  // If a stop were listed twice, its fuel would be counted twice.
+  if @stops.any(stop => @stops.count(it => it.visit() == stop.visit()) > 1) {
+    return "A round can stop at each village only once going up, and once coming down."
   }
 
-  @stops.any(stop => @stops.count(it => it.village_id == stop.village_id) > 1)
+  for at in 1..@stops.size {
+    (previous, stop) = (@stops[at - 1], @stops[at])
+    if previous.way is :down and stop.way is :up {
+      return "Every stop going up has to come before those coming down."
+    }
+
+    if previous.village_id == stop.village_id {
+      return "A round can't stop at the same village twice running."
+    }
+  }
+
+  none
+}
+
+pub spec fn is_route(stops: [Stop]) -> Bool {
+  stops.first()?.way == Way.up and every i, stop in stops {
+    every j in 0..i {
+      (stops[j].way is :up or stop.way is :down)
+        and (stops[j].village_id != stop.village_id or (stops[j].way != stop.way and j < i - 1))
+    }
+  }
 }
 
 // Refuses a plan that makes no sense. One that would run short is fine, since pledges may mend it.
@@ -56,11 +87,7 @@ pub fn Plan.check(self) {
     fail calls.invalid("The boat holds only {@capacity} L.", field: "starting_fuel")
   }
 
-  if @stops.is_empty() { fail calls.invalid("Add at least one village to the route.") }
-  if @repeats_a_stop() {
-    fail calls.invalid("A round can stop at each village only once.")
-  }
-
+  if @route_refusal() is some(reason) { fail calls.invalid(reason) }
   @check_days()
 }
 

@@ -1,9 +1,12 @@
 import tasks
 import test_tabs { css }
 import server/scenarios { anonymous, becomes_true, kill, start, wait }
+import ../share/visit { Way }
+import ./account { signed_in }
 import ./main { play }
-import ./parish { Parish }
+import ./parish { Parish, both_ways_plan }
 import ./people { Duty, invited }
+import ./plan { Plan }
 import ./rounds
 import ./reports
 
@@ -104,6 +107,92 @@ test "a pledge that's sent again after a crash is saved, and lasts through a res
     kill()
     start([])
     expect parish.report().loaded_on_the_way == 15
+  })
+}
+
+// ## Both ways
+
+test "fuel that's pledged for the way down gets the boat home, where one tank wouldn't" {
+  play(() => {
+    parish = Parish.both_ways()
+    parish.make_usual_pledges()
+    expect parish.aboard() == [30, 30, 30, 50, 30, 20] and parish.report().first_short is none
+    expect parish.report().stretches[5].passage.left == 0
+
+    parish.replan(it => (it.stops, it.needed_home) = (it.stops[..3], 60))
+    expect parish.report().missing == 10 and parish.report().beyond_help == 10
+  })
+}
+
+test "she can change her pledge for the way down until the boat has passed there too" {
+  play(() => {
+    parish = Parish.both_ways()
+    parish.make_usual_pledges()
+    parish.receive(parish.alto, 30)
+    expect parish.ann.send(parish.pledging(parish.alto, 35)) fails e
+      and e.message
+        == "The boat has already been to your village (going up), so its pledge can't change."
+    _ = parish.ann.send(parish.pledging(parish.alto, 15, way: :down))
+    expect parish.report().stretches[5].passage.left == 5
+    for way in Way.all {
+      expect parish.bo.send(parish.pledging(parish.alto, 5, way: way)) fails e
+        and e.message == "Only a village's own coordinator can change its pledge."
+    }
+
+    parish.receive(parish.boca, 0, way: :down)
+    expect parish.aboard() == [30, 30, 0, 0, 0, 15]
+    for (name, open_stops) in [("ann", [4]), ("bo", []), ("cy", [])] {
+      stops = signed_in(name).send(Server.reports.one(parish.lent)).stops
+      expect stops.filter(it => it.may_pledge).map(it => it.visit)
+        == open_stops.map(at => stops[at].visit)
+    }
+
+    expect parish.bo.send(parish.pledging(parish.boca, 5, way: :down)) fails e
+      and e.message.contains("already been to your village (coming down)")
+    _ = parish.ann.send(parish.pledging(parish.alto, 20, way: :down))
+  })
+}
+
+test "a skipped stop's pledge is set aside, and doesn't move to the village's other stop" {
+  play(() => {
+    parish = Parish.both_ways()
+    parish.make_usual_pledges()
+    whole = parish.report()
+    parish.replan(it => {
+      _ = it.stops.remove(0)
+      it.stops[0].needed = 60
+    })
+
+    expect parish.pledges() == [some(30), some(50), none, some(10)]
+    expect parish.aboard() == [30, 30, 50, 30, 20]
+    expect parish.ann.send(parish.pledging(parish.alto, 5)) fails e
+      and e.message == "This round doesn't stop at your village (going up)."
+
+    parish.replan(it => it.stops = whole.plan.stops)
+    expect parish.report() == whole
+  })
+}
+
+test "a stop that's added going up has no answer, though the village has pledged coming down" {
+  play(() => {
+    parish = Parish()
+    plan = both_ways_plan(parish.alto, parish.boca, parish.cruz)
+    id = parish.priest.send(Server.rounds.add(Plan { ..plan, stops: plan.stops[1..] }))
+    other = Parish { ..parish, lent: id }
+    _ = parish.ann.send(other.pledging(parish.alto, 10, way: :down))
+    other.replan(it => it.stops = plan.stops)
+    expect other.pledges() == [none, none, none, none, some(10)]
+  })
+}
+
+test "when a village's two pledges are saved at once, each stop keeps its own" {
+  play(() => {
+    parish = Parish.both_ways()
+    people = [copy parish.ann, invited("amy", :coordinator(parish.alto)).0]
+    saves = [parish.pledging(parish.alto, 30), parish.pledging(parish.alto, 10, way: :down)]
+    replies = simulate(only: [], () => tasks.map_index(2, i => people[i].post_call(saves[i])))
+    expect replies.all(reply => reply.status() == 200)
+    expect parish.pledges() == [some(30), none, none, none, some(10)]
   })
 }
 

@@ -1,8 +1,9 @@
 import tasks
 import test_tabs { css }
 import server/scenarios { becomes_true, wait }
+import ./giving
 import ./main { play }
-import ./parish { Parish, up }
+import ./parish { Parish, down, up }
 
 with scenarios
 
@@ -78,6 +79,42 @@ test "if a pledge and a receipt cross, the receipt is what counts" {
     report = parish.report()
     expect report.loaded_on_the_way == 12
     expect (replies[0].status() == 200) == (report.stops[0].pledge is not none)
+  })
+}
+
+// ## Both ways
+
+test "a village's credit is what was received at both of its stops" {
+  play(() => {
+    parish = Parish.both_ways()
+    parish.make_usual_pledges()
+    for (id, liters) in [(parish.alto, 30), (parish.boca, 30), (parish.cruz, 50)] {
+      parish.receive(id, liters)
+    }
+
+    expect parish.receive(parish.boca, 21, way: :down) fails e
+      and e.message.contains("at Boca (coming down), where it has room for 20 L")
+    parish.receive(parish.boca, 20, way: :down)
+    year = parish.ann.send(Server.giving.of_year(none))
+    expect year.villages.map(it => (it.given, it.share)) == [(30, 22), (50, 43), (50, 65)]
+    expect year.gifts.filter(it => it.village == "Boca").map(it => it.liters) == [30, 20]
+    expect parish.report().received == 130
+    expect parish.replan(it => { _ = it.stops.remove(3) }) fails e
+      and e.message.starts_with("Boca (coming down) has to stay on the route")
+
+    parish.priest.send(Server.receipts.unmark(parish.lent, down(parish.boca), Seen.of(some(20))))
+    expect parish.ann.send(Server.giving.of_year(none)).villages.map(it => it.given) == [30, 30, 50]
+  })
+}
+
+test "a stop that's marked, even 0 L, can't change direction" {
+  play(() => {
+    parish = Parish()
+    expect parish.receive(parish.cruz, 0, way: :down) fails e
+      and e.message == "This round doesn't stop there."
+    parish.receive(parish.cruz, 0)
+    expect parish.replan(it => it.stops[2].way = :down) fails e
+      and e.message.starts_with("Cruz (going up) has to stay on the route")
   })
 }
 

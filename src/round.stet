@@ -120,10 +120,15 @@ pub fn Round.first_overflow(self) -> Overflow? {
   none
 }
 
-pub fn Round.has_receipt_off_route(self) -> Bool {
-  claim result == any visit, _ in @received {
+// Returns a stop whose fuel is marked as received, though it isn't on the route.
+pub fn Round.receipt_off_route(self) -> Visit? {
+  claim (result is not none) == any visit, _ in @received {
     every stop in @plan.stops { stop.village_id != visit.village_id or stop.way != visit.way }
   }
 
-  @received.any((visit, _) => not @plan.makes(visit))
+  for visit, _ in @received {
+    if not @plan.makes(visit) { return visit }
+  }
+
+  none
 }

@@ -1,6 +1,7 @@
 // What the priest does to a round.
 import calls { Edit, Seen }
 import server/backend { Tx }
+import ../share/visit { with_way }
 import ./access
 import ./plan { Plan }
 import ./round { Round, Status }
@@ -75,12 +76,15 @@ fn check_receipts(db: State, round: Round) {
     fail calls.invalid("Fuel has been received on this round, so finish it instead.")
   }
 
-  if round.has_receipt_off_route() {
-    fail calls.invalid("A village has to stay on the route once its fuel is marked as received.")
+  if round.receipt_off_route() is some(visit) {
+    way = round.plan.shown_way(visit.way)
+    stop = if way is none { "A village" } else { with_way(db.village_name(visit.village_id), way) }
+    fail calls.invalid("{stop} has to stay on the route once its fuel is marked as received.")
   }
 
   if round.first_overflow() is some(overflow) {
-    name = db.village_name(overflow.visit.village_id)
+    visit = overflow.visit
+    name = with_way(db.village_name(visit.village_id), round.plan.shown_way(visit.way))
     fail calls.invalid(
       "That would overfill the boat at {name}, where it has room for {overflow.room} L. Check the liters received, and those in the plan."
     )

@@ -8,7 +8,7 @@ import server/store
 import ../share/visit { Visit, Way }
 import ./roles
 import ./roles { Role }
-import ./plan { Plan }
+import ./plan { Plan, is_route }
 import ./round { Round }
 import ./supply { Liters }
 import ./village { Name, Village }
@@ -159,15 +159,18 @@ pub State is saved_state.Stored {
     sound_routes = rounds.all_new_values(
       before.rounds,
       it => it.plan,
-      it => after.has_villages_of(it) and not it.repeats_a_stop(),
+      it => after.has_villages_of(it) and it.route_refusal() is none,
     )
-    kept_routes = checks.keeps_rule("a route has only villages that exist, each once", sound_routes)
+    kept_routes = checks.keeps_rule(
+      "a route goes up and then down, by villages that exist, each once a way",
+      sound_routes,
+    )
     proved require kept_routes
 
     on_route = rounds.all_new_values(
       before.rounds,
       it => it,
-      it => not it.has_receipt_off_route()
+      it => it.receipt_off_route() is none
         and (it.status is not :canceled or it.total_received() <= 0),
     )
     kept_on_route = checks.keeps_rule("fuel is received only where the boat goes", on_route)
@@ -230,7 +233,7 @@ pub fn State.pledged(self, round_id: Str) -> Map<Visit, Liters> {
 spec fn State.is_sound(self) -> Bool {
   @coordinators_have_villages()
     and @stops_have_villages()
-    and @no_stop_is_repeated()
+    and @routes_are_in_order()
     and @receipts_are_on_route()
 }
 
@@ -250,13 +253,9 @@ spec fn State.stops_have_villages(self) -> Bool {
   }
 }
 
-spec fn State.no_stop_is_repeated(self) -> Bool {
+spec fn State.routes_are_in_order(self) -> Bool {
   every round_id: Text {
-    if @rounds.row(round_id) is some(round) {
-      every i, stop in round.plan.stops {
-        every earlier in 0..i { round.plan.stops[earlier].village_id != stop.village_id }
-      }
-    }
+    if @rounds.row(round_id) is some(round) { is_route(round.plan.stops) }
   }
 }
 

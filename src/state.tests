@@ -1,6 +1,6 @@
 // These tests break each rule in `State.rules` on purpose. The mutations never do, so nothing else
 // would notice if a rule were weakened or removed.
-import ./parish { lent_plan, up }
+import ./parish { both_ways_plan, down, lent_plan, up }
 import ./round { Status }
 
 // Ann coordinates Alto, and Bo coordinates Boca. The rounds stop at both, and at Cruz. Delta has a
@@ -20,6 +20,7 @@ fn sample() -> State {
   db.rounds.put("over, with no fuel", Round { plan: lent_plan(), status: :finished })
   db.rounds.put("called off", Round { plan: lent_plan(), status: :canceled })
   db.rounds.put("to eden", Round { plan: lent_plan(cruz: "eden"), status: :canceled })
+  db.rounds.put("both ways", coming_back(up("alto"), 20))
   db.pledges.put(("lent", "alto", "up"), pledge_of(20))
   db
 }
@@ -161,4 +162,40 @@ test "a round can be canceled if all that was marked is 0 L" {
   (liters, may_cancel) = each((0, true), (1, false))
   canceled = Round { ..having_received("alto", liters), status: :canceled }
   expect is_allowed("priest", db => db.rounds.put("lent", canceled)) == may_cancel
+}
+
+// ## Both ways
+
+fn coming_back(marked: Visit, liters: Liters) -> Round {
+  var round = Round { plan: both_ways_plan() }
+  round.received[marked] = liters
+  round
+}
+
+test "a route goes up before it comes down, and has no village twice running" {
+  (order, is_sound) = each(
+    ("01234", true),
+    ("023", true),
+    ("", false),
+    ("3", false),
+    ("032", false),
+    ("013", false),
+    ("02343", false),
+  )
+  whole = both_ways_plan()
+  plan = Plan { ..whole, stops: order.bytes.map(digit => whole.stops[digit - '0']) }
+  expect is_allowed("priest", db => db.rounds.put("lent", Round { plan })) == is_sound
+}
+
+test "a pledge for the way down is its own coordinator's, and needs that stop to be ahead" {
+  expect is_allowed("ann", db => db.pledges.put(("both ways", "alto", "down"), pledge_of(5)))
+  expect not is_allowed("bo", db => db.pledges.put(("both ways", "alto", "down"), pledge_of(5)))
+  (id, way) = each(("both ways", "up"), ("both ways", "sideways"), ("lent", "down"))
+  expect not is_allowed("ann", db => db.pledges.put((id, "alto", way), pledge_of(5)))
+}
+
+test "fuel is received coming down only at a stop that goes that way, and only as much as fits" {
+  expect is_allowed("priest", db => db.rounds.put("lent", coming_back(down("boca"), 50)))
+  expect not is_allowed("priest", db => db.rounds.put("lent", coming_back(down("boca"), 51)))
+  expect not is_allowed("priest", db => db.rounds.put("lent", coming_back(down("cruz"), 0)))
 }
