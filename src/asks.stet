@@ -10,17 +10,29 @@ part proofs/asks
 const portion = 5
 
 // Returns the liters to ask for at the start of each stretch. `balances` says how far ahead of its
-// share the village there is, and has none where there's nobody to ask.
+// share each village is. `givers` has the position in that list of the village at each stretch's
+// start, or none where there's nobody to ask.
 //
-// Each portion goes to whichever village is then farthest behind, of those whose fuel would help.
-pub fn suggest(capacity: Liters, take stretches: List<Stretch>, balances: [Int?]) -> List<Int> {
-  require balances.size == stretches.size
-  claim result.size == balances.size
+// Each portion goes to whichever village is then farthest behind, of those whose fuel would help,
+// and to its earliest stop where it would.
+pub fn suggest(
+  capacity: Liters,
+  take stretches: List<Stretch>,
+  givers: [Size?],
+  take balances: List<Int>,
+) -> List<Int> {
+  require givers.size == stretches.size
+  require every giver in givers {
+    if giver is some(village) { village < balances.size }
+  }
+
+  claim result.size == givers.size
   claim every i in 0..result.size {
-    if balances[i] is none { result[i] == 0 }
+    if givers[i] is none { result[i] == 0 }
   }
 
   spec unasked = WhatIf { capacity, stretches: old stretches, extra: [] }
+  spec villages = Villages { givers, balances: old balances }
 
   // All that's asked for would go aboard, and would crowd out nobody else's fuel.
   claim every i in 0..result.size {
@@ -32,15 +44,16 @@ pub fn suggest(capacity: Liters, take stretches: List<Stretch>, balances: [Int?]
 
   // Whatever else those villages gave, no less would be missing.
   claim every other: List<Int> {
-    if every i in 0..balances.size { balances[i] is not none or (other.get(i) else 0) == 0 } {
+    if every i in 0..givers.size { givers[i] is not none or (other.get(i) else 0) == 0 } {
       unasked.given(result).total_missing() <= unasked.given(other).total_missing()
     }
   }
 
-  // Nobody is asked for a liter that could come from a village that ends up over 5 L behind them.
+  // No liter that's asked for could come from that village's earlier stop, or from a village that
+  // ends up over 5 L behind where this one stands as the boat leaves it.
   claim every i in 0..result.size {
     every j in 0..result.size {
-      if result[i] > 0 and is_far_ahead(balances, result, i, j) {
+      if result[i] > 0 and villages.would_rather_ask(result, i, j) {
         unasked.given(result).plus(i, -1).plus(j, 1).total_missing()
           >= unasked.given(result).plus(i, -1).total_missing()
       }
@@ -51,9 +64,9 @@ pub fn suggest(capacity: Liters, take stretches: List<Stretch>, balances: [Int?]
 
   var asked = List.filled(stretches.size, 0)
   loop {
-    invariant asked.size == balances.size and unasked.given(asked).comes_to(stretches)
+    invariant asked.size == givers.size and unasked.given(asked).comes_to(stretches)
     invariant every i in 0..asked.size {
-      if balances[i] is none { asked[i] == 0 }
+      if givers[i] is none { asked[i] == 0 }
     }
 
     invariant every i in 0..asked.size {
@@ -61,7 +74,11 @@ pub fn suggest(capacity: Liters, take stretches: List<Stretch>, balances: [Int?]
     }
 
     invariant unasked.given(asked).total_missing() == unasked.total_missing() - asked.sum()
-    invariant is_fair(unasked.given(asked), balances)
+    invariant balances.size == villages.balances.size and every village in 0..balances.size {
+      balances[village] == villages.standing(asked, village, asked.size)
+    }
+
+    invariant is_fair(unasked.given(asked), villages)
     decreases unasked.given(asked).total_missing()
 
     spec so_far = unasked.given(asked)
@@ -72,11 +89,11 @@ pub fn suggest(capacity: Liters, take stretches: List<Stretch>, balances: [Int?]
       useful_agrees(so_far, passages, useful, i)
     }
 
-    at = farthest_behind(balances, asked, useful) else {
-      proof is_best(unasked, asked, balances)
+    (at, village) = farthest_behind(givers, balances, useful) else {
+      proof is_best(unasked, asked, givers)
       prove every i in 0..asked.size {
         every j in 0..asked.size {
-          if asked[i] > 0 and is_far_ahead(balances, asked, i, j) {
+          if asked[i] > 0 and villages.would_rather_ask(asked, i, j) {
             so_far.plus(i, -1).plus(j, 1).total_missing() >= so_far.plus(i, -1).total_missing()
           }
         }
@@ -90,15 +107,27 @@ pub fn suggest(capacity: Liters, take stretches: List<Stretch>, balances: [Int?]
     more = min(portion, useful[at])
     asked[at] += more
     stretches[at].waiting += more
+    balances[village] += more
     proof portion_helps(so_far, unasked.given(asked), at, more)
-    proof stays_fair(so_far, unasked.given(asked), balances, at, more)
+    proof stays_fair(so_far, unasked.given(asked), villages, at, more)
   }
 }
 
-spec fn is_far_ahead(balances: [Int?], asked: [Int], one: Int, other: Int) -> Bool {
-  balances.get(one) is some(some(ahead))
-    and balances.get(other) is some(some(behind))
-    and ahead + (asked.get(one) else 0) > behind + (asked.get(other) else 0) + 5
+spec data Villages { givers: [Size?], balances: [Int] }
+
+// A village's balance once it has given what's asked of it before the first `count` stretches.
+spec fn Villages.standing(self, asked: [Int], village: Int, count: Int) -> Int {
+  if count <= 0 { return @balances.get(village) else 0 }
+  is_giver = @givers.get(count - 1) is some(some(giver)) and giver == village
+  @standing(asked, village, count - 1) + if is_giver { asked.get(count - 1) else 0 } else { 0 }
+}
+
+// Whether a liter should come from the start of stretch `other` if it can, in place of `one`.
+spec fn Villages.would_rather_ask(self, asked: [Int], one: Int, other: Int) -> Bool {
+  some(some(giver)) = @givers.get(one) else return false
+  some(some(rival)) = @givers.get(other) else return false
+  if giver == rival { return other < one }
+  @standing(asked, giver, one + 1) > @standing(asked, rival, asked.size) + 5
 }
 
 // Returns how many more liters would do some good at the start of each stretch. They have to fit in
@@ -124,32 +153,37 @@ spec fn are_useful(useful: [Int], capacity: Int, passages: [Passage]) -> Bool {
   }
 }
 
-// A tie goes to the earlier stop, since fuel is safer aboard than on a bank farther on.
-fn farthest_behind(balances: [Int?], asked: [Int], useful: [Int]) -> Int? {
-  require asked.size == balances.size and useful.size == balances.size
-  claim if result is some(at) {
-    0 <= at < balances.size and balances[at] is not none and useful[at] > 0
+// Returns a stretch, and the village at its start. A tie goes to the earlier stop, since fuel is
+// safer aboard than on a bank farther on.
+fn farthest_behind(givers: [Size?], balances: [Int], useful: [Int]) -> (Size, Size)? {
+  require useful.size == givers.size
+  require every giver in givers {
+    if giver is some(village) { village < balances.size }
+  }
+
+  claim if result is some((at, village)) {
+    at < givers.size and givers[at] == village and useful[at] > 0
   }
 
   claim if result is none {
-    every i in 0..balances.size { balances[i] is none or useful[i] <= 0 }
+    every i in 0..givers.size { givers[i] is none or useful[i] <= 0 }
   }
 
-  // No village that could help is farther behind.
-  claim if result is some(at) and balances[at] is some(least) {
-    every i in 0..balances.size {
-      if balances[i] is some(balance) and useful[i] > 0 { least + asked[at] <= balance + asked[i] }
+  // No village that could help is farther behind, or as far behind at an earlier stop.
+  claim if result is some((at, village)) {
+    every i in 0..givers.size {
+      if givers[i] is some(other) and useful[i] > 0 {
+        balances[village] < balances[other] or (balances[village] == balances[other] and at <= i)
+      }
     }
   }
 
-  var chosen: Int? = none, lowest = 0
-  for at, balance in balances {
-    invariant if chosen is some(it) {
-      0 <= it < at and balances[it] is some(least) and lowest == least + asked[it]
-    }
-
-    ahead = (balance else continue) + asked[at]
-    if useful[at] > 0 and (chosen is none or ahead < lowest) { (chosen, lowest) = (at, ahead) }
+  var chosen: (Size, Size)? = none
+  for at, giver in givers {
+    village = giver else continue
+    if useful[at] <= 0 { continue }
+    if chosen is some((_, lowest)) and balances[lowest] <= balances[village] { continue }
+    chosen = (at, village)
   }
 
   chosen

@@ -1,15 +1,17 @@
 import ../share/visit { Visit }
 import ./forecast { Forecast }
-import ./parish { lent_plan, up }
+import ./parish { down, lent_plan, up }
 import ./plan { Plan, Stop }
 import ./round { Round }
 import ./shares
 import ./village { Households, Village }
 
 // Each row is a stretch: the liters waiting where it begins, the liters that it needs, and the
-// balance of the village there.
+// balance of the village there, which has no other stop.
 fn asks_for(capacity: Liters, rows: [(Int, Int, Int?)]) -> List<Int> {
-  suggest(capacity, rows.map(it => Stretch { waiting: it.0, needed: it.1 }), rows.map(it => it.2))
+  stretches = rows.map(it => Stretch { waiting: it.0, needed: it.1 })
+  givers = List.filled_by(rows.size, i => rows[i].2.map(_ => Size(i)))
+  suggest(capacity, stretches, givers, rows.map(it => it.2 else 0))
 }
 
 test "a village after the shortage isn't asked, however far behind it is" {
@@ -53,7 +55,7 @@ test "every liter that's asked for is needed, and no other asking would leave le
 ) {
   stretches = rows.map(it => Stretch { waiting: it.0, needed: it.1 })
   balances = rows.map(it => it.2.map(balance => Int(balance)))
-  asked = suggest(capacity, stretches, balances)
+  asked = asks_for(capacity, List.filled_by(rows.size, i => (rows[i].0, rows[i].1, balances[i])))
   (nothing, the_most) =
     (List.filled(rows.size, 0), balances.map(it => if it is none { 0 } else { 80 }))
   expect missing(capacity, stretches, asked) == missing(capacity, stretches, nothing) - asked.sum()
@@ -127,4 +129,102 @@ test "nobody is asked for fuel that could come from a village that ends up much 
       }
     }
   }
+}
+
+// ## Both ways, beside a slow model
+
+// Either stop may be left out. `hands_over` is marked if the boat has got that far, and it fits.
+data DrawnStop { needed: Few, pledge: Few?, hands_over: Few? }
+data TwoWayVillage { households: Households, given: Few, up: DrawnStop?, down: DrawnStop? }
+
+fn DrawnYear.both_ways(drawn: [TwoWayVillage], progress: u8) -> DrawnYear {
+  var year = DrawnYear(drawn.map(it => DrawnVillage {
+    households: it.households,
+    given: it.given,
+    needed: none,
+    pledge: none,
+  }))
+
+  var calls = List<(Visit, DrawnStop?)>()
+  for i, village in drawn { calls.push((up("{i}"), village.up)) }
+  for i, village in reverse drawn { calls.push((down("{i}"), village.down)) }
+  for at, (visit, call) in calls {
+    stop = call else continue
+    year.round.plan.stops.push(Stop {
+      village_id: visit.village_id,
+      way: visit.way,
+      needed: stop.needed,
+    })
+
+    if stop.pledge is some(liters) { year.pledged[visit] = liters }
+    if at < progress % (calls.size + 1) and stop.hands_over is some(liters) {
+      year.round.received[visit] = liters
+      if year.round.first_overflow() is not none { year.round.received[visit] = 0 }
+    }
+  }
+
+  year
+}
+
+// Deals the asks as NOTES.md says to, and finds what would help by trying it.
+fn slow_asks(year: DrawnYear) -> List<Int> {
+  forecast = Forecast(year.round, year.pledged)
+  stops = year.round.plan.stops
+  open = List.filled_by(stops.size, at => at).filter(at => {
+    stops[at..].all(it => not year.round.received.has(it.visit()))
+      and year.pledged.get(stops[at].visit()) != 0
+  })
+
+  var asked = List.filled(stops.size, 0), the_most = List.filled(stops.size, 0)
+  for at in open { the_most[at] = year.round.plan.capacity }
+  standings = shares.standings(year.villages, [year.earlier], 2027)
+  in_all = forecast.loaded_on_the_way() + forecast.missing() - still_missing(forecast, the_most)
+  after = shares.with_shares_after(standings, in_all)
+  loop {
+    helpful = open.filter(at => made_up(forecast, asked, at, 1) > 0)
+    next = helpful.min_by(at => {
+      var balance = shares.balance_of(after, stops[at].village_id)
+      for i, stop in stops {
+        if stop.village_id == stops[at].village_id {
+          balance += forecast.passages[i + 1].loaded + asked[i]
+        }
+      }
+
+      (balance, at)
+    }) else return asked
+
+    asked[next] += made_up(forecast, asked, next, 5)
+  }
+}
+
+fn still_missing(forecast: Forecast, asked: [Int]) -> Int {
+  missing(forecast.round.plan.capacity, forecast.stretches, [0] + asked)
+}
+
+fn made_up(forecast: Forecast, asked: [Int], at: Int, liters: Int) -> Int {
+  var more: List<Int> = asked
+  more[at] += liters
+  still_missing(forecast, asked) - still_missing(forecast, more)
+}
+
+test "the asks are dealt as the slow model deals them, at any point of a round that comes back" (
+  drawn: [TwoWayVillage; 6],
+  progress: u8,
+) {
+  year = DrawnYear.both_ways(drawn, progress)
+  standings = shares.standings(year.villages, [year.earlier, year.round], 2027)
+  expect Forecast(year.round, year.pledged).asks(standings) == slow_asks(year)
+}
+
+fn stretches_needing(liters: [Liters]) -> List<Stretch> {
+  liters.map(needed => Stretch { waiting: 0, needed })
+}
+
+test "a village that's called at twice is asked for no more than one that's called at once" {
+  expect suggest(60, stretches_needing([0, 0, 40]), [0, 1, 0], [0, 0]) == [20, 20, 0]
+}
+
+// This is the open question in NOTES.md. Only the first village can help with the last stretch.
+test "an ask going up isn't taken back when the village is then asked coming down" {
+  expect suggest(20, stretches_needing([0, 20, 20]), [0, 1, 0], [0, 0]) == [10, 10, 20]
 }

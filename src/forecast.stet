@@ -54,7 +54,7 @@ pub fn Forecast.left_behind_at(self, stop: Int) -> Int {
 pub fn Forecast.asks(self, standings: [Standing]) -> List<Int> {
   claim result.size == @round.plan.stops.size
 
-  // A village isn't asked once the boat has been there, or if it has said that it can't give.
+  // Nothing is asked at a stop once the boat has been there, or if it has pledged 0.
   claim every i in 0..result.size {
     if i < @round.stops_passed() or @pledged.get(@round.plan.stops[i].visit()) == 0 {
       result[i] == 0
@@ -76,30 +76,53 @@ pub fn Forecast.asks(self, standings: [Standing]) -> List<Int> {
     }
   }
 
+  givers = @givers(standings)
+
   // The liters that are asked for in all don't depend on the balances.
-  to_ask = asks.suggest(@round.plan.capacity, @stretches, @balances(standings)).sum()
+  to_ask = asks.suggest(@round.plan.capacity, @stretches, givers, @balances(standings)).sum()
   to_collect = @passages[@round.stops_passed() + 1..].sum(it => Int(it.loaded))
   balances = @balances(shares.with_shares_after(standings, to_collect + to_ask))
-  by_stretch = asks.suggest(@round.plan.capacity, @stretches, balances)
+  by_stretch = asks.suggest(@round.plan.capacity, @stretches, givers, balances)
 
   // Nothing is asked for at home, so no liters are dropped here.
   prove [0] + by_stretch[1..] == by_stretch
   by_stretch[1..]
 }
 
-// For each stretch, how far ahead the village at its start is with its pledge, or none if there's
+// For each stretch, the position in `standings` of the village at its start, or none if there's
 // nobody to ask there.
-fn Forecast.balances(self, standings: [Standing]) -> List<Int?> {
+fn Forecast.givers(self, standings: [Standing]) -> List<Size?> {
   claim result.size == @round.plan.stops.size + 1 and result[0] is none
   claim every i, stop in @round.plan.stops {
     (result[i + 1] is none) == (i < @round.stops_passed() or @pledged.get(stop.visit()) == 0)
   }
 
-  var balances: List<Int?> = [none]  // The first stretch starts at home.
+  // Both of a village's stops go by its one standing.
+  claim every i, stop in @round.plan.stops {
+    if result[i + 1] is some(village) {
+      village < standings.size and standings[village].village_id == stop.village_id
+    }
+  }
+
+  passed = @round.stops_passed()
+  var givers: List<Size?> = [none]  // The first stretch starts at home.
   for at, stop in @round.plan.stops {
-    balance = shares.balance_of(standings, stop.village_id) + @passages[at + 1].loaded
-    may_ask = at >= @round.stops_passed() and @pledged.get(stop.visit()) != 0
-    balances.push(if may_ask { balance } else { none })
+    may_ask = at >= passed and @pledged.get(stop.visit()) != 0
+    givers.push(if may_ask { shares.position_of(standings, stop.village_id) } else { none })
+  }
+
+  givers
+}
+
+// How far ahead each village is with its pledges. What it gave at a stop that the boat has passed
+// is already in its standing.
+fn Forecast.balances(self, standings: [Standing]) -> List<Int> {
+  claim result.size == standings.size
+
+  var balances = standings.map(it => it.balance())
+  for at in @round.stops_passed()..@round.plan.stops.size {
+    village = shares.position_of(standings, @round.plan.stops[at].village_id)
+    balances[village] += @passages[at + 1].loaded
   }
 
   balances

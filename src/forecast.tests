@@ -96,3 +96,33 @@ test "the screen says when no village can help" with test_tabs {
     expect not tab.is_visible("That would get the boat home.")
   })
 }
+
+// ## Both ways
+// The stops are Alto, Boca and Cruz going up, and then Boca and Alto coming down.
+
+fn asked(parish: Parish) -> List<Int> { parish.report().stops.map(it => it.asked) }
+
+test "a village is asked coming down only for what wouldn't help going up" {
+  play(() => {
+    parish = Parish.both_ways()
+    expect parish.report().first_short == 1 and parish.report().missing == 120
+    expect asked(parish) == [30, 30, 50, 10, 0]
+
+    parish.pledge_going_up(30, 30, 0)
+    expect parish.report().first_short == 3 and parish.report().missing == 60
+    expect asked(parish) == [0, 20, 0, 20, 20]
+  })
+}
+
+test "what won't fit going up isn't carried over, and a pledge of 0 is for one stop" {
+  play(() => {
+    parish = Parish.both_ways()
+    parish.pledge_going_up(70, 10, 50)
+    expect parish.report().stops.map(it => it.left_behind) == [20, 0, 0, 0, 0]
+    expect parish.report().first_short == 5 and parish.report().missing == 10
+    expect asked(parish) == [0, 0, 0, 10, 0]
+
+    _ = parish.bo.send(parish.pledging(parish.boca, 0, way: :down))
+    expect asked(parish) == [0, 0, 0, 0, 10] and parish.aboard() == [30, 50, 30, 50, 30, 10]
+  })
+}

@@ -8,7 +8,7 @@ import server/scenarios { TestClient, anonymous, checkpoint }
 import ./account { mailed_code, signed_in }
 import ./giving
 import ./main { play }
-import ./parish { Parish }
+import ./parish { Parish, both_ways_plan }
 import ./reports
 import ./reset
 import ./villages
@@ -54,5 +54,17 @@ test "what was saved before there was a way down opens with the same figures" wi
     tab.click("All rounds")
     tab.click("Advent round")
     expect tab.texts(css(".village .badge")) == ["Nothing received", "Received 42 L", "No pledge"]
+  })
+}
+
+test "stops coming down can be added to a round that was saved before, and have no answer yet" {
+  play_on_old_data(parish => {
+    parish.replan(it => it = both_ways_plan(parish.alto, parish.boca, parish.cruz))
+    report = parish.report()
+    expect parish.pledges() == [none, some(30), some(50), none, none]
+    expect report.stops.map(it => it.received) == [some(30), none, none, none, none]
+    expect parish.ann.send(Server.giving.of_year(2027)).villages.map(it => it.given) == [30, 0, 0]
+    expect report.first_short == 5 and report.missing == 10
+    expect report.stops.map(it => it.asked) == [0, 0, 0, 10, 0]
   })
 }

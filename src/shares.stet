@@ -8,9 +8,12 @@ pub data Standing { village_id: Text, households: Households, given: Int, share:
 // This is negative for a village that's behind.
 pub fn Standing.balance(self) -> Int { @given - @share }
 
+pub fn position_of(all: [Standing], village_id: Str) -> Size {
+  all.find_where(it => it.village_id == village_id) else panic("every village has a standing")
+}
+
 pub fn balance_of(all: [Standing], village_id: Str) -> Int {
-  all.first_where(it => it.village_id == village_id)?.balance()
-    else panic("every village has a standing")
+  all[position_of(all, village_id)].balance()
 }
 
 // Returns a standing for each village, in the same order. `villages` has their ids.

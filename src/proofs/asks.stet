@@ -73,18 +73,18 @@ proof fn nothing_does_better(best: WhatIf, other: WhatIf, reached: Int) {
 
 // Once more fuel would be of no use from any village that may be asked, no other asking does
 // better.
-proof fn is_best(unasked: WhatIf, asked: [Int], balances: [Int?]) {
-  require asked.size == balances.size and unasked.stretches.size == balances.size
-  require every i in 0..balances.size {
-    if balances[i] is none { asked[i] == 0 } else { useful_at(unasked.given(asked), i) == 0 }
+proof fn is_best(unasked: WhatIf, asked: [Int], givers: [Size?]) {
+  require asked.size == givers.size and unasked.stretches.size == givers.size
+  require every i in 0..givers.size {
+    if givers[i] is none { asked[i] == 0 } else { useful_at(unasked.given(asked), i) == 0 }
   }
 
   claim every other: List<Int> {
-    if every i in 0..balances.size { balances[i] is not none or (other.get(i) else 0) == 0 } {
+    if every i in 0..givers.size { givers[i] is not none or (other.get(i) else 0) == 0 } {
       unasked.given(asked).total_missing() <= unasked.given(other).total_missing()
     }
   } by {
-    nothing_does_better(unasked.given(asked), unasked.given(other), balances.size)
+    nothing_does_better(unasked.given(asked), unasked.given(other), givers.size)
   }
 }
 
@@ -114,31 +114,35 @@ proof fn has_no_more_use(less: WhatIf, more: WhatIf, at: Int) {
   if at < less.stretches.size { has_no_more_use(less, more, at + 1) }
 }
 
-// A village that's far behind couldn't help even if one that's been asked gave a liter less.
-spec fn is_fair(trip: WhatIf, balances: [Int?]) -> Bool {
+// A stop that should be asked first couldn't help even if one that's been asked gave a liter less.
+spec fn is_fair(trip: WhatIf, villages: Villages) -> Bool {
   every i in 0..trip.extra.size {
     every j in 0..trip.extra.size {
-      if trip.extra[i] > 0 and is_far_ahead(balances, trip.extra, i, j) {
+      if trip.extra[i] > 0 and villages.would_rather_ask(trip.extra, i, j) {
         useful_at(trip.plus(i, -1), j) == 0
       }
     }
   }
 }
 
-proof fn stays_fair(was: WhatIf, now: WhatIf, balances: [Int?], at: Int, more: Int) {
-  require was.extra.size == balances.size and was.stretches.size == balances.size
-  require is_fair(was, balances) and adds_portion(was, now, at, more) and more <= portion
-  require balances[at] is some(least) and every j in 0..balances.size {
-    if balances[j] is some(balance) and useful_at(was, j) > 0 {
-      least + was.extra[at] <= balance + was.extra[j]
+proof fn stays_fair(was: WhatIf, now: WhatIf, villages: Villages, at: Int, more: Int) {
+  spec (givers, size) = (villages.givers, was.extra.size)
+
+  require givers.size == size and was.stretches.size == size
+  require every liters in was.extra { liters >= 0 }
+  require is_fair(was, villages) and adds_portion(was, now, at, more) and more <= portion
+  require givers[at] is some(chosen) and every j in 0..size {
+    if givers[j] is some(other) and useful_at(was, j) > 0 {
+      villages.standing(was.extra, chosen, size) <= villages.standing(was.extra, other, size)
+        and (other != chosen or at <= j)
     }
   }
 
-  claim is_fair(now, balances)
+  claim is_fair(now, villages)
 
-  prove every i in 0..now.extra.size {
-    every j in 0..now.extra.size {
-      if now.extra[i] > 0 and is_far_ahead(balances, now.extra, i, j) {
+  prove every i in 0..size {
+    every j in 0..size {
+      if now.extra[i] > 0 and villages.would_rather_ask(now.extra, i, j) {
         useful_at(now.plus(i, -1), j) == 0
       }
     }
