@@ -12,4 +12,5 @@ limits src/main.stet
 limits site
   may connect to self
 
+shared share/
 ui site/

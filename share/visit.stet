@@ -1,11 +1,14 @@
 // Which stop is meant. The boat may call at a village once each way, and a pledge or a receipt
 // belongs to just one of those visits, wherever that comes on the route.
+import fields
 
 // A pledge is saved under its way's name, so renaming a case takes a new version of those keys.
 pub table Way | label: Str {
   up          | "going up"
   down        | "coming down"
 }
+
+pub Way is fields.Fields
 
 pub data Visit { village_id: Text, way: Way }
 

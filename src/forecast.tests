@@ -126,3 +126,22 @@ test "what won't fit going up isn't carried over, and a pledge of 0 is for one s
     expect asked(parish) == [0, 0, 0, 0, 10] and parish.aboard() == [30, 50, 30, 50, 30, 10]
   })
 }
+
+test "each ask and its message have that stop's own liters and day" with test_tabs {
+  play(() => {
+    parish = Parish.both_ways()
+    parish.pledge_going_up(30, 30, 0)
+    tab = parish.open(parish.priest)
+    expect tab.texts(css(".asks li")) == [
+      "Boca (going up) Even for the year, pledged 30 L Copy a message +20 L",
+      "Boca (coming down) Even for the year Copy a message +20 L",
+      "Alto (coming down) Even for the year Copy a message +20 L",
+    ]
+    tab.click("Copy a message to Boca (going up)")
+    expect tab.copied()
+      == "Lent round: the boat is short of fuel. Could Boca have 50 liters in all waiting for the boat going up? Thank you."
+    tab.click("Copy a message to Boca (coming down)")
+    expect tab.copied()
+      == "Lent round: the boat is short of fuel. Could Boca have 20 liters in all waiting for the boat coming down on Fri, Mar 12? Thank you."
+  })
+}

@@ -2,7 +2,7 @@
 import fields
 import time { Date }
 import server/backend { Now, User }
-import ../share/visit { Visit }
+import ../share/visit { Visit, Way }
 import ./access
 import ./round { Round }
 import ./shares
@@ -20,8 +20,16 @@ pub data VillageGiving {
 
 pub VillageGiving is fields.Fields
 
-// The fuel that was received from one village on one round.
-pub data Gift { round_id: Text, round: Text, leaves: Date, village: Text, liters: Int }
+// The fuel that was received at one stop. `shown_way` is none if its round only stops going up.
+pub data Gift {
+  round_id: Text,
+  round: Text,
+  leaves: Date,
+  village: Text,
+  shown_way: Way?,
+  liters: Int,
+}
+
 pub Gift is fields.Fields
 
 pub data YearOfGiving {
@@ -101,6 +109,14 @@ fn gifts_on(db: State, round_id: Str, round: Round) -> List<Gift> {
     liters = round.received.get(stop.visit()) else 0
     if liters == 0 { return none }
     village = db.village_name(stop.village_id)
-    some(Gift { round_id, round: round.plan.name, leaves: round.plan.leaves, village, liters })
+    shown_way = round.plan.shown_way(stop.way)
+    some(Gift {
+      round_id,
+      round: round.plan.name,
+      leaves: round.plan.leaves,
+      village,
+      shown_way,
+      liters,
+    })
   })
 }

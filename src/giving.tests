@@ -46,3 +46,18 @@ test "last year's fuel counts for last year" with test_tabs {
     expect tab.texts(css(".shares .badge")) == ["15 L behind", "10 L behind", "25 L ahead"]
   })
 }
+
+test "a village's two gifts on a round are listed separately, and credited together"
+    with test_tabs {
+  play(() => {
+    parish = Parish.both_ways()
+    parish.receive(parish.boca, 30)
+    parish.receive(parish.boca, 18, way: :down)
+    tab = parish.ann.open_tab("/giving")
+    expect tab.texts(css(".gifts tbody tr")) == [
+      "Boca (going up) Lent round Mar 8, 2027 30 L",
+      "Boca (coming down) Lent round Mar 8, 2027 18 L",
+    ]
+    expect tab.texts(css(".shares tbody tr")).last() == "Boca 20 48 L 16 L 32 L ahead"
+  })
+}

@@ -37,9 +37,11 @@ pub fn Plan.makes(self, visit: Visit) -> Bool {
   @stops.any(it => it.visit() == visit)
 }
 
+pub fn Plan.comes_back(self) -> Bool { @stops.any(it => it.way is :down) }
+
 // Returns the way if it needs saying, which it doesn't on a round that only stops going up.
 pub fn Plan.shown_way(self, way: Way) -> Way? {
-  if way is :down or @stops.any(it => it.way is :down) { way } else { none }
+  if way is :down or @comes_back() { way } else { none }
 }
 
 // Rule 13. Returns why the stops don't make a route, or none if they do.

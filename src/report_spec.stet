@@ -1,7 +1,7 @@
 // What a report has to say, given the saved rows. It's for proofs only, and is written from
 // NOTES.md without the code's helpers, so that a mistake in one of those can't change both.
-import ../share/visit { Visit }
-import ./plan { Stop }
+import ../share/visit { Visit, Way }
+import ./plan { Plan, Stop }
 import ./reports { Report, StopReport, Summary }
 import ./round { Round }
 import ./state { State }
@@ -64,6 +64,8 @@ pub spec fn shows_the_stops(stops: [StopReport], db: State, id: Str, round: Roun
     stop.visit.village_id == round.plan.stops[i].village_id
       and stop.visit.way == round.plan.stops[i].way
       and db.villages.row(stop.visit.village_id)?.name == stop.name
+      and stop.shown_way == shown_way(round.plan, round.plan.stops[i].way)
+      and stop.day == round.plan.stops[i].day
       and stop.pledge?.offer.liters == pledged_at(db, id, round.plan.stops[i])
       and stop.received == received_at(round, round.plan.stops[i])
       and stop.is_passed == is_passed(round, i)
@@ -76,9 +78,16 @@ spec fn names_the_stretches(report: Report) -> Bool {
   report.stretches.size == report.stops.size + 1
     and report.stretches[0].from == report.plan.home
     and report.stretches[report.stops.size].to == report.plan.home
+    and report.stretches[report.stops.size].shown_way == shown_way(report.plan, :down)
     and every i, stop in report.stops {
-      report.stretches[i].to == stop.name and report.stretches[i + 1].from == stop.name
+      report.stretches[i].to == stop.name
+        and report.stretches[i + 1].from == stop.name
+        and report.stretches[i].shown_way == stop.shown_way
     }
+}
+
+spec fn shown_way(plan: Plan, way: Way) -> Way? {
+  if every stop in plan.stops { stop.way is :up } { none } else { way }
 }
 
 // Rule 11. `asked` is by stop.

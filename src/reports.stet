@@ -2,7 +2,7 @@
 import fields
 import time { Date }
 import server/backend { User }
-import ../share/visit { Visit }
+import ../share/visit { Visit, Way }
 import ./access
 import ./account
 import ./forecast { Forecast }
@@ -19,13 +19,15 @@ import ./what_if
 
 part proofs/reports
 
-pub data StretchReport { from: Text, to: Text, needed: Liters, passage: Passage }
+// Here and in a stop, `shown_way` is none on a round that only stops going up.
+pub data StretchReport { from: Text, to: Text, shown_way: Way?, needed: Liters, passage: Passage }
 
 pub data ShownPledge { offer: Offer, author: Text, at: Moment }
 
 pub data StopReport {
   key visit: Visit,
   name: Text,
+  shown_way: Way?,
   day: Date?,
   room: Int,         // How much more the boat could hold when it arrives.
   left_behind: Int,  // How much of what's waiting won't fit.
@@ -166,6 +168,7 @@ fn stop_reports(db: State, user: User, id: Str, forecast: Forecast) -> List<Stop
     StopReport {
       visit,
       name: db.village_name(stop.village_id),
+      shown_way: round.plan.shown_way(stop.way),
       day: stop.day,
       room: forecast.room_at(at),
       left_behind: forecast.left_behind_at(at),
@@ -189,9 +192,11 @@ fn shown_pledge(db: State, round_id: Str, visit: Visit) -> ShownPledge? {
 
 fn stretch_reports(forecast: Forecast, stops: [StopReport]) -> List<StretchReport> {
   home = forecast.round.plan.home
+  way_home = if forecast.round.plan.comes_back() { some(Way.down) } else { none }
   List.filled_by(forecast.stretches.size, at => StretchReport {
     from: if at == 0 { home } else { stops[at - 1].name },
     to: if at == stops.size { home } else { stops[at].name },
+    shown_way: if at == stops.size { way_home } else { stops[at].shown_way },
     needed: forecast.stretches[at].needed,
     passage: forecast.passages[at],
   })

@@ -116,3 +116,41 @@ test "the chart draws the fuel aboard, and where it gives out" with test_tabs {
     expect tab.attribute(css(".column .missing"), "points") == "50,60 100,80 100,60"
   })
 }
+
+// ## Both ways
+
+test "on a round that comes back, the warning and the route say which way is meant" with test_tabs {
+  play(() => {
+    parish = Parish.both_ways()
+    tab = parish.open(parish.priest)
+    expect tab.is_visible("The boat would run short between Alto and Boca (going up).")
+    expect tab.texts(css(".village .name")) == [
+      "Alto going up Tue, Mar 9",
+      "Boca going up",
+      "Cruz going up",
+      "Boca coming down Fri, Mar 12",
+      "Alto coming down Sat, Mar 13",
+    ]
+    expect tab.texts(css(".route li:has(.turn) h3")) == ["Cruz"]
+
+    parish.pledge_going_up(30, 30, 0)
+    tab.reload()
+    expect tab.is_visible("The boat would run short between Cruz and Boca (coming down).")
+
+    parish.receive(parish.boca, 40, way: :down)
+    parish.replan(it => it.needed_home = 25)
+    tab.reload()
+    expect tab.is_visible("The boat would run short between Alto and Boca (going up).")
+    expect tab.has_text(
+      css(".verdict"),
+      "Still ahead, it would run 5 L short between Alto and Mission (coming down).",
+    )
+
+    tab.click("More")
+    tab.click("Finish the round")
+    expect tab.has_text(
+      css("dialog"),
+      "pledged at Alto (going up) and Boca (going up) isn't marked",
+    )
+  })
+}

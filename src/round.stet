@@ -19,9 +19,8 @@ pub Round is store.Row {
   version = 2
 
   fn upgrade(take old: RoundV1) -> Round {
-    var received = Map<Visit, Liters>()
-    for village_id, liters in old.received { received[Visit { village_id, way: :up }] = liters }
-    Round { plan: old.plan, status: old.status, received }
+    going_up = old.received.map((village_id, liters) => (Visit { village_id, way: :up }, liters))
+    Round { plan: old.plan, status: old.status, received: Map.of(going_up, it => it) }
   }
 }
 

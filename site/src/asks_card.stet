@@ -3,7 +3,7 @@ import icons { Icon }
 import widgets/toasts
 import ../../src/contacts
 import ../../src/reports { Report, StopReport }
-import ./wording { liters, request, standing }
+import ./wording { liters, request, standing, stop_name }
 
 pub view AsksCard(report: Report, is_priest: Bool) {
   live asked = report.stops.filter(it => it.asked > 0).sorted_by(it => it.balance)
@@ -41,7 +41,7 @@ view AskRow(stop: StopReport, children: view()) {
 
   <li>
     <div>
-      {stop.name}
+      {stop_name(stop)}
       <small>
         "{standing(stop.balance)} for the year"
         if @pledged > 0 { ", pledged {liters(@pledged)}" }
@@ -71,7 +71,7 @@ view WaysToAsk(stop: StopReport, message: Str) {
     }
     <button
       class="small"
-      aria-label="Copy a message to {stop.name}"
+      aria-label="Copy a message to {stop_name(stop)}"
       on.click={await copy_message()}
     >
       <Icon name={icons.clipboard}/>"Copy a message"

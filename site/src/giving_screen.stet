@@ -1,6 +1,7 @@
 // Each village's giving over a year, beside its share by households.
 import locale
 import extra/data_table
+import ../../share/visit { with_way }
 import ../../src/giving { Gift, VillageGiving }
 import ./layout { Shell }
 import ./wording { liters, standing }
@@ -96,8 +97,12 @@ view GiftTable(gifts: List<Gift>) {
     data_table.column("leaves", "Set out on"),
     data_table.column("liters", "Received", cell_class: "card-top"),
   ]
-  live table =
-    data_table.table(gifts, it => "{it.round_id} {it.village}", @columns, default_sort: "-leaves")
+  live table = data_table.table(
+    gifts,
+    it => "{it.round_id} {with_way(it.village, it.shown_way)}",
+    @columns,
+    default_sort: "-leaves",
+  )
 
   <data_table.DataTable
     table={@table}
@@ -110,7 +115,7 @@ view GiftTable(gifts: List<Gift>) {
         "round" => <a href="/rounds/{gift.round_id}">{gift.round}</a>
         "leaves" => "{locale.date(gift.leaves)}"
         "liters" => "{liters(gift.liters)}"
-        else => "{gift.village}"
+        else => "{with_way(gift.village, gift.shown_way)}"
       }
     }
   </data_table.DataTable>

@@ -6,6 +6,7 @@ import widgets/dialog
 import widgets/menus
 import ../../src/reports { Report }
 import ../../src/rounds { Progress }
+import ./wording { stop_name }
 
 pub view RoundMenu(report: Report) {
   live decision =
@@ -47,5 +48,5 @@ pub view RoundMenu(report: Report) {
 fn on_finishing(report: Report) -> Text {
   unmarked = report.stops.filter(it => it.received is none and (it.pledge?.offer.liters else 0) > 0)
   if unmarked.is_empty() { return "You can reopen it to make a correction." }
-  "The fuel pledged at {locale.list(unmarked.map(it => it.name))} isn't marked as received, so it will earn no credit."
+  "The fuel pledged at {locale.list(unmarked.map(stop_name))} isn't marked as received, so it will earn no credit."
 }

@@ -16,6 +16,7 @@
 .name { display: flex; flex: 1; flex-wrap: wrap; align-items: baseline; gap: 0 0.6rem; min-width: 0 }
 .name h3 { margin: 0; padding-top: 0.35rem; font-size: 1.1rem; overflow-wrap: anywhere }
 .name small { color: var(--muted-foreground) }
+.name .way { color: var(--primary-text); font-weight: 600 }
 .name .remark { flex-basis: 100%; overflow-wrap: anywhere }
 .name .spill { color: var(--warning) }
 .fuel { display: flex; align-items: center; gap: 0.4rem 0.6rem }
@@ -34,6 +35,15 @@
   font-weight: 600;
 }
 .marker.home { border: 0; background: var(--primary); color: var(--primary-foreground) }
+
+.turn {
+  display: flex;
+  align-items: center;
+  gap: 0.4rem;
+  margin-block: 0.5rem 0;
+  margin-inline-start: calc(var(--bank) + 0.75rem);
+  font-weight: 600;
+}
 
 .stretch {
   display: flex;

@@ -1,6 +1,6 @@
 // The route, drawn as a river that runs down the page, with each place and the stretch after it.
 import icons { Icon }
-import ../../share/visit { Visit }
+import ../../share/visit { Visit, with_way }
 import ../../src/reports { Report, StopReport, StretchReport }
 import ./receipt_dialog { ReceiptDialog }
 import ./wording { liters, short_day }
@@ -23,6 +23,9 @@ pub view Route(report: Report, may_mark: Bool) {
               may_mark={may_mark}
               on.mark={@marking = stop.visit}
             />
+          }
+          if at > 0 and report.stops[at - 1].shown_way != stretch.shown_way {
+            <p class="turn"><Icon name={icons.undo_2}/>"The boat turns back here"</p>
           }
           if report.status is :open {
             <StretchRow stretch={stretch} is_first_short={report.first_short == at}/>
@@ -59,6 +62,7 @@ view VillageStop(stop: StopReport, number: Int, may_mark: Bool, on.mark) {
     <span class="marker">"{number}"</span>
     <div class="name">
       <h3>{stop.name}</h3>
+      if stop.shown_way is some(way) { <small class="way">{way.label}</small> }
       if stop.day is some(day) { <small>{short_day(day)}</small> }
       if stop.pledge?.offer.note is some(note) and not note.is_blank() {
         <small class="remark">"“{note}”"</small>
@@ -76,7 +80,7 @@ view VillageStop(stop: StopReport, number: Int, may_mark: Bool, on.mark) {
         <button
           class="small"
           class.ghost={stop.received is not none}
-          aria-label="{verb} {stop.name}'s fuel"
+          aria-label={with_way("{verb} {stop.name}'s fuel", stop.shown_way)}
           on.click={on.mark()}
         >
           {verb}

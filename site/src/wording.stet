@@ -1,7 +1,7 @@
 // How figures and the forecast are put into words.
 import locale
 import time { Date }
-import ../../share/visit { Visit }
+import ../../share/visit { Visit, with_way }
 import ../../src/reports { Report, StopReport, StretchReport }
 
 pub fn liters(count: Int) -> Text { "{count.with_commas()} L" }
@@ -18,6 +18,12 @@ pub fn standing(balance: Int) -> Text {
 // This gives "Tue, Mar 9".
 pub fn short_day(day: Date) -> Text {
   "{locale.date(day, :short_weekday)}, {locale.date(day, :month_and_day)}"
+}
+
+pub fn stop_name(stop: StopReport) -> Text { with_way(stop.name, stop.shown_way) }
+
+fn between(stretch: StretchReport) -> Text {
+  with_way("between {stretch.from} and {stretch.to}", stretch.shown_way)
 }
 
 // Names a stop's drafts on the device. One going up has just its village's id, so that what was
@@ -51,7 +57,7 @@ pub fn verdict(report: Report) -> Verdict {
 }
 
 fn shortage(report: Report, at: Int) -> Verdict {
-  StretchReport { from, to, needed, passage } = report.stretches[at]
+  StretchReport { from, needed, passage, .. } = report.stretches[at]
   capacity = report.plan.capacity
   var detail = if needed > capacity {
     "That stretch needs {in_full(needed)}, and the boat holds only {in_full(capacity)}."
@@ -63,18 +69,20 @@ fn shortage(report: Report, at: Int) -> Verdict {
     detail += " The boat is already past there, so check that all the fuel it took on is marked."
     if report.next_short is some(next) {
       ahead = report.stretches[next]
-      detail += " Still ahead, it would run {liters(ahead.passage.missing)} short between {ahead.from} and {ahead.to}."
+      detail += " Still ahead, it would run {liters(ahead.passage.missing)} short {between(ahead)}."
     }
   }
 
-  Verdict { tone: :short, headline: "The boat would run short between {from} and {to}.", detail }
+  headline: Text = "The boat would run short {between(report.stretches[at])}."
+  Verdict { tone: :short, headline, detail }
 }
 
-// What a village would give on this round if it agreed to what it's asked.
+// What a village would give at this stop if it agreed to what it's asked.
 pub fn hoped_for(stop: StopReport) -> Int { (stop.pledge?.offer.liters else 0) + stop.asked }
 
 // This is short enough to send as a text, or to read out over the radio.
 pub fn request(round_name: Str, stop: StopReport) -> Text {
+  way = if stop.shown_way is some(shown) { " for the boat {shown.label}" } else { "" }
   when = if stop.day is some(day) { " on {short_day(day)}" } else { "" }
-  "{round_name}: the boat is short of fuel. Could {stop.name} have {in_full(hoped_for(stop))} in all waiting{when}? Thank you."
+  "{round_name}: the boat is short of fuel. Could {stop.name} have {in_full(hoped_for(stop))} in all waiting{way}{when}? Thank you."
 }
