@@ -270,3 +270,57 @@ test "a coordinator is asked before she overwrites her colleague's pledge" with 
     expect parish.report().loaded_on_the_way == 20
   })
 }
+
+test "a coordinator sees both of her stops, and saves each by itself" with test_tabs {
+  play(() => {
+    parish = Parish.both_ways()
+    tab = parish.open(parish.ann)
+    expect tab.texts(css("form hgroup")) == [
+      "What can Alto (going up) give? The boat should have room for 50 L when it reaches you on Tue, Mar 9.",
+      "What can Alto (coming down) give? The boat should have room for 50 L when it reaches you on Sat, Mar 13.",
+    ]
+    tab.type("Liters (going up)", "30")
+    tab.type("Note (going up)", "At the school")
+    expect tab.value("Liters (coming down)") == "" and tab.value("Note (coming down)") == ""
+
+    tab.type("Liters (coming down)", "10")
+    tab.type("Note (coming down)", "At the dock")
+    tab.click("Send the pledge (coming down)")
+    expect parish.pledges() == [none, none, none, none, some(10)]
+    expect tab.value("Liters (going up)") == "30"
+
+    tab.click("Send the pledge (going up)")
+    expect parish.report().stops.filter_map(it => it.pledge?.offer)
+      == [Offer { liters: 30, note: "At the school" }, Offer { liters: 10, note: "At the dock" }]
+  })
+}
+
+test "what she typed going up doesn't move to the way down when that stop goes" with test_tabs {
+  play(() => {
+    parish = Parish.both_ways()
+    tab = parish.open(parish.ann)
+    tab.type("Liters (going up)", "33")
+    if each(true, false) {
+      parish.receive(parish.alto, 30)
+    } else {
+      parish.replan(it => { _ = it.stops.remove(0) })
+    }
+
+    expect becomes_true(5s, () => not tab.is_visible("Send the pledge (going up)"))
+    expect tab.value("Liters (coming down)") == ""
+    tab.reload()
+    expect tab.value("Liters (coming down)") == ""
+  })
+}
+
+test "each stop's unsent pledge comes back to its own form" with test_tabs {
+  play(() => {
+    parish = Parish.both_ways()
+    tab = parish.open(parish.ann)
+    tab.type("Liters (going up)", "33")
+    tab.type("Liters (coming down)", "7")
+    wait(5s)
+    tab.reload()
+    expect tab.value("Liters (going up)") == "33" and tab.value("Liters (coming down)") == "7"
+  })
+}

@@ -241,3 +241,40 @@ test "liters that the priest types and then cancels don't come back" with test_t
     expect tab.value("Liters taken aboard") == liters
   })
 }
+
+test "the priest marks each of a village's stops by itself" with test_tabs {
+  play(() => {
+    parish = Parish.both_ways()
+    parish.make_usual_pledges()
+    parish.receive(parish.alto, 30)
+    tab = parish.open(parish.priest)
+    tab.click("Receive Alto's fuel (coming down)")
+    expect tab.is_visible("Fuel from Alto (coming down)")
+      and tab.value("Liters taken aboard") == "10"
+    expect tab.is_visible(
+      "The fuel pledged at Boca (going up) and Cruz (going up) will stop counting until you mark it too."
+    )
+    tab.click("Mark as received")
+    expect tab.texts(css(".village .badge"))
+      == ["Received 30 L", "30 L not received", "50 L not received", "No pledge", "Received 10 L"]
+
+    tab.click("Change Alto's fuel (going up)")
+    tab.click("Unmark")
+    expect parish.report().stops.map(it => it.received) == [none, none, none, none, some(10)]
+  })
+}
+
+test "liters that he typed and didn't send for one stop aren't offered at the other"
+    with test_tabs {
+  play(() => {
+    parish = Parish.both_ways()
+    tab = parish.open(parish.priest)
+    tab.click("Receive Boca's fuel (going up)")
+    tab.type("Liters taken aboard", "33")
+    wait(5s)
+    tab.reload()
+    (way, liters) = each(("going up", "33"), ("coming down", ""))
+    tab.click("Receive Boca's fuel ({way})")
+    expect tab.value("Liters taken aboard") == liters
+  })
+}

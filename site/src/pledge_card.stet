@@ -1,11 +1,12 @@
-// Where a coordinator enters their village's pledge.
+// Where a coordinator enters their village's pledge for one stop.
 import drafts
 import editing { Draft }
 import widgets/relative_time { RelativeTime }
+import ../../share/visit { with_way }
 import ../../src/pledges
 import ../../src/reports { StopReport }
 import ./layout { Field }
-import ./wording { hoped_for, liters, short_day, stop_key }
+import ./wording { hoped_for, liters, short_day, stop_key, stop_name }
 
 pub view PledgeCard(round_id: Str, stop: StopReport) {
   var draft = Draft.of(stop.pledge?.offer)
@@ -17,7 +18,7 @@ pub view PledgeCard(round_id: Str, stop: StopReport) {
     on.submit={await Server.pledges.set(round_id, stop.visit, form)}
   >
     <hgroup>
-      <h2>"What can {stop.name} give?"</h2>
+      <h2>"What can {stop_name(stop)} give?"</h2>
       <p>
         "The boat should have room for {liters(stop.room)} when it reaches you"
         if stop.day is some(day) { " on {short_day(day)}." } else { "." }
@@ -27,17 +28,17 @@ pub view PledgeCard(round_id: Str, stop: StopReport) {
       <p class="alert warning">"Fuel is short. Could you give {liters(hoped_for(stop))} in all?"</p>
     }
     <Field
-      label="Liters"
+      label={with_way("Liters", stop.shown_way)}
       hint="If there's none to give this time, enter 0."
       inputmode="numeric"
       value={edit @draft.liters}
       required
     />
-    <Field label="Note" placeholder="Where to find it, or whom to ask" value={edit @draft.note}/>
+    <Field label={with_way("Note", stop.shown_way)} placeholder="Where to find it, or whom to ask" value={edit @draft.note}/>
 
     // What's typed stays on the device until there's a connection to send it by.
     <drafts.Autosave name="pledge {round_id} {stop_key(stop.visit)}"/>
-    <button class="primary">"Send the pledge"</button>
+    <button class="primary">{with_way("Send the pledge", stop.shown_way)}</button>
     if stop.pledge is some(pledge) {
       <small class="muted sent" role="status">
         "The priest has your pledge of {liters(pledge.offer.liters)}, sent by {pledge.author} · "

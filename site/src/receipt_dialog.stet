@@ -1,4 +1,4 @@
-// Where the priest marks a village's fuel as received.
+// Where the priest marks a stop's fuel as received.
 import calls
 import drafts
 import editing { Draft }
@@ -8,14 +8,14 @@ import ../../src/receipts
 import ../../src/reports { Report, StopReport }
 import ../../src/supply { Liters }
 import ./layout { Field }
-import ./wording { liters, stop_key }
+import ./wording { liters, stop_key, stop_name }
 
 pub view ReceiptDialog(report: Report, stop: StopReport, on.close) {
   var draft = Draft.of(stop.received).preset((edit new) => suggest_pledge(edit new, stop))
   live decision = calls.deciding_on(stop.received)
   live unmarked = unmarked_before(report, stop)
 
-  <dialog.Dialog aria-label="Fuel from {stop.name}" on.close={on.close()}>
+  <dialog.Dialog aria-label="Fuel from {stop_name(stop)}" on.close={on.close()}>
     <form
       edits={edit @draft}
       key={stop.visit}
@@ -25,7 +25,7 @@ pub view ReceiptDialog(report: Report, stop: StopReport, on.close) {
       }
     >
       <hgroup>
-        <h2>"Fuel from {stop.name}"</h2>
+        <h2>"Fuel from {stop_name(stop)}"</h2>
         <p>
           if stop.pledge is some(pledge) { "They pledged {liters(pledge.offer.liters)}. " }
           "The boat has room for {liters(stop.room)} here."
@@ -88,7 +88,7 @@ fn unmarked_before(report: Report, stop: StopReport) -> List<Text> {
   for earlier in report.stops {
     if earlier.visit == stop.visit { break }
     if not earlier.is_passed and (earlier.pledge?.offer.liters else 0) > 0 {
-      names.push(earlier.name)
+      names.push(stop_name(earlier))
     }
   }
 

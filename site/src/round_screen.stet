@@ -21,7 +21,7 @@ view RoundScreen(id: Text) at "/rounds/{id}" in Shell {
 }
 
 pub view RoundPage(report: Report, me: Me) {
-  live own_stop = report.stops.first_where(it => it.may_pledge)
+  live own_stops = report.stops.filter(it => it.may_pledge)
   live needs_fuel = report.status is :open and report.missing > 0
 
   <title>{report.plan.name}</title>
@@ -35,9 +35,9 @@ pub view RoundPage(report: Report, me: Me) {
   if me.is_priest and report.status is :open { <Reminder plan={report.plan}/> }
   <VerdictBanner report={report}/>
   <div class="round">
-    if @own_stop is not none or @needs_fuel {
+    if not @own_stops.is_empty() or @needs_fuel {
       <aside class="stack">
-        if @own_stop is some(stop) { <PledgeCard round_id={report.id} stop={stop}/> }
+        for stop in @own_stops { <PledgeCard round_id={report.id} stop={stop}/> }
         if @needs_fuel { <AsksCard report={report} is_priest={me.is_priest}/> }
       </aside>
     }
