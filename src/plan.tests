@@ -1,9 +1,10 @@
 // The priest's form for a round.
-import test_tabs { css }
+import test_tabs { BrowserTab, css }
 import server/scenarios
 import ./account { signed_in }
 import ./main { play }
-import ./parish { Parish }
+import ./parish { Parish, day, down, up }
+import ./reports
 import ./villages { Details }
 
 with scenarios
@@ -102,5 +103,118 @@ test "a coordinator isn't offered the form" with test_tabs {
     expect not tab.is_visible("Edit the plan")
     tab.visit("/plan")
     expect tab.is_visible("Only the priest can plan a round.")
+  })
+}
+
+// ## Both ways
+
+fn edit_plan(parish: Parish) -> BrowserTab { parish.priest.open_tab("/rounds/{parish.lent}/edit") }
+
+test "coming back the same way adds the villages in reverse, and their liters have to be entered"
+    with test_tabs {
+  play(() => {
+    parish = Parish()
+    tab = edit_plan(parish)
+    tab.click("Come back the same way")
+    expect tab.texts(css(".stop > strong")) == [
+      "Alto (going up)",
+      "Boca (going up)",
+      "Cruz (going up)",
+      "Boca (coming down)",
+      "Alto (coming down)",
+      "Back to Mission",
+    ]
+    expect not tab.is_visible("Come back the same way")
+
+    for (from, liters) in [("Cruz", "9"), ("Boca", "14"), ("Alto", "11")] {
+      tab.click("Save the round")
+      expect parish.report().stops.size == 3
+      expect tab.value("Liters from {from} (coming down)") == ""
+      tab.type("Liters from {from} (coming down)", liters)
+    }
+
+    tab.type("Day, if known, at Alto (coming down)", "2027-03-13")
+    tab.click("Save the round")
+    expect parish.report().stretches.map(it => "{it.to} {it.needed}")
+      == ["Alto 20", "Boca 25", "Cruz 15", "Boca 9", "Alto 14", "Mission 11"]
+    expect parish.report().stops.filter_map(it => it.day) == [day("2027-03-09"), day("2027-03-13")]
+  })
+}
+
+test "a plan with one stop isn't offered a way back" with test_tabs {
+  play(() => {
+    tab = edit_plan(Parish())
+    tab.click("Skip Cruz")
+    expect tab.is_visible("Come back the same way")
+    tab.click("Skip Boca")
+    expect not tab.is_visible("Come back the same way")
+  })
+}
+
+test "a village can be called at only coming down" with test_tabs {
+  play(() => {
+    parish = Parish()
+    tab = edit_plan(parish)
+    for button in ["Skip Boca", "Add a stop coming down", "Boca"] { tab.click(button) }
+    tab.type("Liters from Cruz (coming down)", "10")
+    tab.type("Liters from Boca (coming down)", "30")
+    tab.click("Save the round")
+    expect parish.report().stops.map(it => it.visit)
+      == [up(parish.alto), up(parish.cruz), down(parish.boca)]
+    expect parish.report().stretches.map(it => Int(it.needed)) == [20, 40, 10, 30]
+  })
+}
+
+test "a stop going up is skipped and put back, and every pledge stays with its own stop"
+    with test_tabs {
+  play(() => {
+    parish = Parish.both_ways()
+    parish.make_usual_pledges()
+    tab = edit_plan(parish)
+    tab.click("Skip Alto (going up)")
+    tab.click("Save the round")
+    expect parish.report().stretches[0].needed == 60
+    expect tab.texts(css(".village .badge"))
+      == ["Pledged 30 L", "Pledged 50 L", "No answer yet", "Pledged 10 L"]
+
+    tab.click("Edit the plan")
+    tab.click("Stop at Alto (going up)")
+    tab.focus("Move Alto (going up)")
+    for key in ["space", "arrowup", "arrowup", "space"] { tab.press(key) }
+    tab.type("Liters from Mission (going up)", "30")
+    tab.type("Liters from Alto (going up)", "30")
+    tab.click("Save the round")
+    expect parish.pledges() == [some(30), some(30), some(50), none, some(10)]
+    expect parish.aboard() == [30, 30, 30, 50, 30, 20]
+  })
+}
+
+test "a route that's out of order is refused in the form, with the reason" with test_tabs {
+  play(() => {
+    parish = Parish.both_ways()
+    tab = edit_plan(parish)
+    tab.click("Skip Cruz (going up)")
+    tab.click("Save the round")
+    expect tab.is_visible("A round can't stop at the same village twice running.")
+
+    tab.click("Skip Boca (coming down)")
+    tab.click("Save the round")
+    expect parish.report().stretches.map(it => "{it.to} {it.needed}")
+      == ["Alto 30", "Boca 30", "Alto 70", "Mission 20"]
+  })
+}
+
+test "a new round copies both ways, without their days or pledges" with test_tabs {
+  play(() => {
+    parish = Parish.both_ways()
+    parish.make_usual_pledges()
+    tab = parish.priest.open_tab("/plan")
+    tab.type("Name", "Easter round")
+    tab.type("Leaves on", "2027-04-05")
+    tab.type("Liters aboard at the start", "30")
+    tab.click("Save the round")
+    easter = parish.priest.send(Server.reports.upcoming())[1]
+    expect easter.plan.stops == parish.report().plan.stops.map(it => Stop { ..it, day: none })
+    expect easter.plan.needed_home == 20 and easter.stops.all(it => it.pledge is none)
   })
 }

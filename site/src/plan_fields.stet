@@ -1,12 +1,14 @@
 // The fields of a round's plan, with stops that can be dragged into order.
 import editing { Draft }
 import icons { Icon }
+import widgets/menus
 import extra/sortable { Sortable }
+import ../../share/visit { Visit, Way, with_way }
 import ../../src/plan { Plan }
 import ../../src/supply { Liters }
 import ../../src/villages { ListedVillage }
 import ./layout { Field }
-import ./reroute { Ends, RouteChange, reroute }
+import ./reroute { Ends, RouteChange, reroute, visits_in }
 import ./wording { liters }
 
 pub view PlanFields(edit plan: Draft<Plan>, listed: [ListedVillage]) {
@@ -36,9 +38,11 @@ pub view PlanFields(edit plan: Draft<Plan>, listed: [ListedVillage]) {
 
 view RouteFields(edit plan: Draft<Plan>, listed: [ListedVillage]) {
   var known = Map<Ends, Liters?>()
-  live ids = @plan.stops.map(stop => Text(stop.village_id.text()))
+  live visits = visits_in(@plan)
+  live comes_back = @visits.any(it => it.way is :down)
+  live way_home = shown(:down, @comes_back)
   live home = Text(@plan.home.value() else "home")
-  live places = [@home] + @ids.map(id => name_in(listed, id))
+  live places = [@home] + @visits.map(it => name_in(listed, it.village_id))
   live needed =
     @plan.stops.sum(it => Int(it.needed.value() else 0)) + (@plan.needed_home.value() else 0)
 
@@ -56,20 +60,21 @@ view RouteFields(edit plan: Draft<Plan>, listed: [ListedVillage]) {
       </p>
     </hgroup>
     <Sortable
-      items={@ids}
-      id={id => id}
-      name={id => name_in(listed, id)}
+      items={@visits}
+      id={visit => visit}
+      name={visit => with_way(name_in(listed, visit.village_id), shown(visit.way, @comes_back))}
       label="Stops"
       by_handle_only
       on.move={change_route(:move(value.from.index, value.to.index))}
     >
-      view row(id) {
-        if @ids.find(id) is some(at) {
+      view row(visit) {
+        if @visits.find(visit) is some(at) {
           <StopFields
             plan={edit @plan}
             at={at}
             from={@places[at]}
-            name={@places[at + 1]}
+            name={with_way(@places[at + 1], shown(visit.way, @comes_back))}
+            way={shown(visit.way, @comes_back)}
             on.skip={change_route(:skip(at))}
           />
         }
@@ -78,28 +83,52 @@ view RouteFields(edit plan: Draft<Plan>, listed: [ListedVillage]) {
     <div class="stop last">
       <strong>"Back to {@home}"</strong>
       <Field
-        label="Liters from {@places[@ids.size]}"
+        label={with_way("Liters from {@places[@visits.size]}", @way_home)}
         inputmode="numeric"
         value={edit @plan.needed_home}
         required
       />
       <p class="total">"In all: " <output>{liters(@needed)}</output></p>
     </div>
-    <div class="row">
-      for village in listed if not @ids.has(village.id) {
-        <button type="button" class="small" on.click={change_route(:add(village.id))}>
-          <Icon name={icons.plus}/>"Stop at {village.details.name}"
-        </button>
-      }
-    </div>
+    <RouteButtons visits={@visits} listed={listed} on.change={change_route(value)}/>
   </div>
 }
 
-view StopFields(edit plan: Draft<Plan>, at: Int, from: Str, name: Str, on.skip) {
+view RouteButtons(visits: [Visit], listed: [ListedVillage], on.change: RouteChange) {
+  live comes_back = visits.any(it => it.way is :down)
+  live missed_coming_down = listed.filter(it => not visits.has(Visit { village_id: it.id, way: :down }))
+
+  <div class="row">
+    for village in listed {
+      visit = Visit { village_id: village.id, way: :up }
+      if visits.has(visit) { continue }
+      <button type="button" class="small" on.click={on.change(:add(visit))}>
+        <Icon name={icons.plus}/>{with_way("Stop at {village.details.name}", shown(:up, @comes_back))}
+      </button>
+    }
+    if visits.size >= 2 and not @comes_back {
+      <button type="button" class="small" on.click={on.change(:come_back)}>
+        <Icon name={icons.undo_2}/>"Come back the same way"
+      </button>
+    }
+    if not @missed_coming_down.is_empty() {
+      <menus.Menu class="small">
+        view label() { <Icon name={icons.plus}/>"Add a stop coming down" }
+        for village in @missed_coming_down {
+          <menus.MenuItem on.click={on.change(:add(Visit { village_id: village.id, way: :down }))}>
+            {village.details.name}
+          </menus.MenuItem>
+        }
+      </menus.Menu>
+    }
+  </div>
+}
+
+view StopFields(edit plan: Draft<Plan>, at: Int, from: Str, name: Str, way: Way?, on.skip) {
   <div class="stop">
     <strong>{name}</strong>
     <Field
-      label="Liters from {from}"
+      label={with_way("Liters from {from}", way)}
       inputmode="numeric"
       value={edit @plan.stops[at].needed}
       required
@@ -115,6 +144,9 @@ view StopFields(edit plan: Draft<Plan>, at: Int, from: Str, name: Str, on.skip) 
     </button>
   </div>
 }
+
+// No direction is shown until the plan has a stop coming down.
+fn shown(way: Way, comes_back: Bool) -> Way? { if comes_back { way } else { none } }
 
 fn name_in(listed: [ListedVillage], id: Str) -> Text {
   listed.first_where(it => it.id == id)?.details.name else "A removed village"

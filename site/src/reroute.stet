@@ -1,22 +1,23 @@
 // Changes to the route in a plan that's being edited. A stretch's liters are for its two ends, so
 // they mustn't follow a stop to another part of the river.
 import editing { Draft }
-import ../../src/plan { Plan }
+import ../../share/visit { Visit }
+import ../../src/plan { Plan, Stop }
 import ../../src/supply { Liters }
 
-pub type RouteChange = add(village_id: Text) | skip(at: Int) | move(from: Int, to: Int)
+pub type RouteChange = add(Visit) | skip(at: Int) | move(from: Int, to: Int) | come_back
 
-// The ids of the villages at a stretch's ends, with none for home.
-pub data Ends { from: Text?, to: Text? }
+// The stops at a stretch's ends, with none for home.
+pub data Ends { from: Visit?, to: Visit? }
 
 // A new stretch is left blank. `known` keeps the liters of those that have gone, so that undoing a
-// change brings them back.
+// change brings them back. Coming back the same way always asks for its liters afresh.
 pub fn reroute(edit plan: Draft<Plan>, edit known: Map<Ends, Liters?>, change: RouteChange) {
   before = all_ends(plan)
   for at, ends in before { known[ends] = needed_at(plan, at).value() }
 
   match change {
-    :add(village_id) => plan.stops.add().village_id.set(village_id)
+    :add(visit) => add_stop(edit plan, visit)
     :skip(at) => {
       // The boat still has to go past a village that it skips, so the two stretches become one.
       if needed_past(plan, at) is some(both) {
@@ -29,12 +30,18 @@ pub fn reroute(edit plan: Draft<Plan>, edit known: Map<Ends, Liters?>, change: R
       moved = plan.stops.remove(from)
       plan.stops.insert(to, moved)
     }
+    :come_back => {
+      going_up = visits_in(plan)
+      for visit in reverse going_up[..going_up.size - 1] {
+        add_stop(edit plan, Visit { ..visit, way: :down })
+      }
+    }
   }
 
   for at, ends in all_ends(plan) {
     if before.has(ends) { continue }
     edit needed = needed_at(edit plan, at)
-    if known.get(ends) is some(some(liters)) {
+    if change is not :come_back and known.get(ends) is some(some(liters)) {
       needed.set(liters)
     } else {
       editing.enter(edit needed, "")
@@ -42,9 +49,23 @@ pub fn reroute(edit plan: Draft<Plan>, edit known: Map<Ends, Liters?>, change: R
   }
 }
 
+pub fn visits_in(plan: Draft<Plan>) -> List<Visit> {
+  plan.stops.map(it => Visit { village_id: it.village_id.text(), way: it.way.value() else :up })
+}
+
+// It comes after the others that go its way.
+fn add_stop(edit plan: Draft<Plan>, visit: Visit) {
+  visits = visits_in(plan)
+  first_down = visits.find_where(it => it.way is :down) else visits.size
+  var stop = Draft<Stop>.blank()
+  stop.village_id.set(visit.village_id)
+  stop.way.set(visit.way)
+  plan.stops.insert(if visit.way is :up { first_down } else { visits.size }, stop)
+}
+
 fn all_ends(plan: Draft<Plan>) -> List<Ends> {
-  ids = plan.stops.map(it => Text(it.village_id.text()))
-  List.filled_by(ids.size + 1, at => Ends { from: ids.get(at - 1), to: ids.get(at) })
+  visits = visits_in(plan)
+  List.filled_by(visits.size + 1, at => Ends { from: visits.get(at - 1), to: visits.get(at) })
 }
 
 fn needed_at(plan: Draft<Plan>, at: Int) -> edit Draft<Liters> {

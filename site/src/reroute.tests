@@ -1,13 +1,16 @@
+import ../../share/visit { Way }
+
 // What the priest does in the form. Each u8 picks one of the stops or stretches that it has then.
-type Step = enter(u8, Liters) | add(u8) | skip(u8) | move(u8, u8)
+type Step = enter(u8, Liters) | add(u8, Way) | skip(u8) | move(u8, u8) | come_back
 
 data Shown { from: Text, to: Text, liters: Liters? }
 
 fn shown_in(plan: Draft<Plan>) -> List<Shown> {
   var shown = List<Shown>(), from: Text = "home"
   for stop in plan.stops {
-    shown.push(Shown { from, to: stop.village_id.text(), liters: stop.needed.value() })
-    from = stop.village_id.text()
+    to: Text = "{stop.village_id.text()} {stop.way.text()}"
+    shown.push(Shown { from, to, liters: stop.needed.value() })
+    from = to
   }
 
   shown + [Shown { from, to: "home", liters: plan.needed_home.value() }]
@@ -18,7 +21,7 @@ test "however the route is changed, each stretch has the liters last given for i
 ) {
   var plan = Draft<Plan>.blank(), known = Map<Ends, Liters?>()
   var given = Map<(Text, Text), Liters>()
-  opening: List<Step> = [:add(0), :add(1), :enter(0, 20), :enter(1, 25), :enter(2, 40)]
+  opening: List<Step> = [:add(0, :up), :add(1, :up), :enter(0, 20), :enter(1, 25), :enter(2, 40)]
   for step in opening + steps {
     (shown, stops) = (shown_in(plan), plan.stops.size)
     match step {
@@ -27,9 +30,11 @@ test "however the route is changed, each stretch has the liters last given for i
         if at < stops { plan.stops[at].needed.set(liters) } else { plan.needed_home.set(liters) }
         given[(shown[at].from, shown[at].to)] = liters
       }
-      :add(pick) => {
+      :add(pick, way) => {
         id: Text = "village {pick % 6}"
-        if shown.all(it => it.to != id) { reroute(edit plan, edit known, :add(id)) }
+        if shown.all(it => it.to != "{id} {way.name}") {
+          reroute(edit plan, edit known, :add(Visit { village_id: id, way }))
+        }
       }
       :skip(pick) => if stops > 0 {
         (first, second) = (shown[pick % stops], shown[pick % stops + 1])
@@ -41,6 +46,13 @@ test "however the route is changed, each stretch has the liters last given for i
       }
       :move(from, to) => if stops > 0 {
         reroute(edit plan, edit known, :move(from % stops, to % stops))
+      }
+      :come_back => if stops >= 2 and shown.all(it => not it.to.ends_with("down")) {
+        reroute(edit plan, edit known, :come_back)
+        way_back = shown_in(plan)[stops..]
+        expect way_back.map(it => it.to)
+          == shown[..stops].reversed().map(it => it.from.replace(" up", " down"))
+        for stretch in way_back { _ = given.swap_remove((stretch.from, stretch.to)) }
       }
     }
 
