@@ -4,7 +4,9 @@ import server/scenarios { becomes_true, wait }
 import ./account { signed_in }
 import ./main { play }
 import ./parish { Parish, day }
+import ./plan { Stop }
 import ./rounds
+import ./villages { Details }
 
 with scenarios
 
@@ -153,4 +155,53 @@ test "on a round that comes back, the warning and the route say which way is mea
       "pledged at Alto (going up) and Boca (going up) isn't marked",
     )
   })
+}
+
+test "the chart draws each way, and says where the boat turns back" with test_tabs {
+  play(() => {
+    parish = Parish.both_ways()
+    parish.pledge_going_up(30, 30, 45)
+    _ = parish.ann.send(parish.pledging(parish.alto, 10, way: :down))
+    tab = parish.open(parish.bo)
+    expect tab.texts(css(".leg > p > *"))
+      == ["Going up", "Turns back at Cruz", "Coming down from Cruz"]
+    expect tab.texts(css(".up .gain")) == ["+30", "+30", "+30"]
+    expect tab.texts(css(".down .gain")) == ["+45", "+10"]
+      and tab.texts(css(".down .loss")) == ["−5"]
+    expect tab.texts(css(".up .places .wide-only")) == ["Alto", "Boca"]
+    expect tab.texts(css(".down .places .wide-only")) == ["Boca", "Alto"]
+
+    // It leaves Alto 35 L down, and gets three quarters of the way home.
+    expect tab.attribute(css(".down .column.first .fuel"), "points") == "0,50 0,35 75,50 75,50"
+  })
+}
+
+test "eleven stops fit on a phone, and the chart's figures don't run into each other"
+    with test_tabs {
+  play(() => {
+    parish = six_villages()
+    tab = parish.open(parish.priest)
+    tab.resize(360, 800)
+    expect tab.count(css(".village")) == 11
+    expect tab.bounding_boxes(css(".village, .chart, .asks")).all(it => it.x + it.width <= 360.0)
+    narrowest = tab.bounding_boxes(css(".column")).map(it => it.width).min() else 0.0
+    expect tab.bounding_boxes(css(".gain, .loss")).all(it => it.width < narrowest)
+  })
+}
+
+fn six_villages() -> Parish {
+  parish = Parish()
+  farther = ["Santa Rosa", "Nueva Esperanza", "Concepción"].map(name => {
+    parish.priest.send(Server.villages.add(Details { name, households: 15 }))
+  })
+
+  ids = [parish.alto, parish.boca, parish.cruz] + farther
+  going_up = ids.map(village_id => Stop { village_id, needed: 120, day: day("2027-03-09") })
+  coming_down = going_up[..5].reversed().map(it => Stop { ..it, way: :down, needed: 100 })
+  parish.replan(
+    it => (it.capacity, it.starting_fuel, it.stops) = (200, 200, going_up + coming_down)
+  )
+  parish.pledge_going_up(120, 100, 130)
+  _ = parish.bo.send(parish.pledging(parish.boca, 180, way: :down))
+  parish
 }

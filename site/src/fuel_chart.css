@@ -21,3 +21,12 @@
 .places { display: flex; margin-top: 1.4rem; color: var(--muted-foreground); line-height: 1.2; text-align: center }
 .places::before, .places::after { flex: 0.5; content: "" }
 .places > span { flex: 1; min-width: 0; overflow-wrap: anywhere }
+
+/* The dashed line is where the boat turns back: at the end of one plot, and the start of the other. */
+.leg { break-inside: avoid }
+.leg > p { display: flex; justify-content: space-between; gap: 1rem; max-width: none; margin: 0; font-size: 0.875rem; overflow-wrap: anywhere }
+.up > p > strong { flex: none }
+.turning { text-align: end }
+.leg .plot { height: 8rem }
+.up .column:last-child { border-right: 2px dashed var(--foreground) }
+.down .level + .column { border-left: 2px dashed var(--foreground) }

@@ -3,36 +3,56 @@
 import ../../src/reports { Report, StretchReport }
 import ./wording { liters }
 
+// Each way has a plot of its own, to the same scale, since a phone has no room for both in a row.
 pub view FuelChart(report: Report) {
-  live capacity = Int(report.plan.capacity)
-  live height = @capacity + (report.stretches.map(it => Int(it.passage.missing)).max() else 0)
+  live first_down = report.stops.find_where(it => it.visit.way is :down)
 
   <div class="stack">
     <h2>"Fuel aboard"</h2>
-    <div
-      class="chart"
-      role="img"
-      aria-label="A chart of the fuel aboard, whose figures are listed below"
-    >
-      <div class="plot">
-        <div class="level full"><span>"Full" <br/> {liters(@capacity)}</span></div>
-        <div class="level dry" style.top="{percent(@capacity, @height)}%"><span>"Empty"</span></div>
-        for at, stretch in report.stretches key at {
-          <Column
-            stretch={stretch}
-            capacity={@capacity}
-            height={@height}
-            is_first_short={report.first_short == at}
-          />
-        }
+    if @first_down is some(turn) {
+      farthest = report.stops[turn - 1].name
+      <div class="leg up">
+        <p><strong>"Going up"</strong><span class="turning">"Turns back at {farthest}"</span></p>
+        <Plot report={report} from={0} to={turn}/>
       </div>
-      <div class="places">
-        for at, stop in report.stops {
-          <span>
-            <span class="wide-only">{stop.name}</span><span class="narrow-only">"{at + 1}"</span>
-          </span>
-        }
+      <div class="leg down">
+        <p><strong>"Coming down from {farthest}"</strong></p>
+        <Plot report={report} from={turn} to={report.stretches.size}/>
       </div>
+    } else {
+      <Plot report={report} from={0} to={report.stretches.size}/>
+    }
+  </div>
+}
+
+// Draws the stretches `from..to`, and names the stops between them.
+view Plot(report: Report, from: Int, to: Int) {
+  live capacity = Int(report.plan.capacity)
+  live height = @capacity + (report.stretches.map(it => Int(it.passage.missing)).max() else 0)
+
+  <div
+    class="chart"
+    role="img"
+    aria-label="A chart of the fuel aboard, whose figures are listed below"
+  >
+    <div class="plot">
+      <div class="level full"><span>"Full" <br/> {liters(@capacity)}</span></div>
+      <div class="level dry" style.top="{percent(@capacity, @height)}%"><span>"Empty"</span></div>
+      for at in from..to {
+        <Column
+          stretch={report.stretches[at]}
+          capacity={@capacity}
+          height={@height}
+          is_first_short={report.first_short == at}
+        />
+      }
+    </div>
+    <div class="places">
+      for at in from..to - 1 {
+        <span>
+          <span class="wide-only">{report.stops[at].name}</span><span class="narrow-only">"{at + 1}"</span>
+        </span>
+      }
     </div>
   </div>
 }
