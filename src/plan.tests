@@ -122,7 +122,7 @@ test "coming back the same way adds the villages in reverse, and their liters ha
       "Cruz (going up)",
       "Boca (coming down)",
       "Alto (coming down)",
-      "Back to Mission",
+      "Back to Mission (coming down)",
     ]
     expect not tab.is_visible("Come back the same way")
 

@@ -81,9 +81,10 @@ view RouteFields(edit plan: Draft<Plan>, listed: [ListedVillage]) {
       }
     </Sortable>
     <div class="stop last">
-      <strong>"Back to {@home}"</strong>
+      <strong>{with_way("Back to {@home}", @way_home)}</strong>
       <Field
-        label={with_way("Liters from {@places[@visits.size]}", @way_home)}
+        label="Liters from {@places[@visits.size]}"
+        aria-label={with_way("Liters from {@places[@visits.size]}", @way_home)}
         inputmode="numeric"
         value={edit @plan.needed_home}
         required
@@ -128,7 +129,8 @@ view StopFields(edit plan: Draft<Plan>, at: Int, from: Str, name: Str, way: Way?
   <div class="stop">
     <strong>{name}</strong>
     <Field
-      label={with_way("Liters from {from}", way)}
+      label="Liters from {from}"
+      aria-label={with_way("Liters from {from}", way)}
       inputmode="numeric"
       value={edit @plan.stops[at].needed}
       required
