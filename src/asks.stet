@@ -109,6 +109,7 @@ pub fn suggest(
     stretches[at].waiting += more
     balances[village] += more
     proof portion_helps(so_far, unasked.given(asked), at, more)
+    proof portion_counts_once(villages, so_far.extra, at, more, asked.size)
     proof stays_fair(so_far, unasked.given(asked), villages, at, more)
   }
 }

@@ -19,6 +19,12 @@ pub Round is store.Row {
   version = 2
 
   fn upgrade(take old: RoundV1) -> Round {
+    claim result.plan == old.plan and result.status == old.status
+    claim every visit: Visit {
+      result.received.get(visit)
+        == if visit.way is :up { old.received.get(visit.village_id) } else { none }
+    }
+
     going_up = old.received.map((village_id, liters) => (Visit { village_id, way: :up }, liters))
     Round { plan: old.plan, status: old.status, received: Map.of(going_up, it => it) }
   }
@@ -121,13 +127,11 @@ pub fn Round.first_overflow(self) -> Overflow? {
 
 // Returns a stop whose fuel is marked as received, though it isn't on the route.
 pub fn Round.receipt_off_route(self) -> Visit? {
-  claim (result is not none) == any visit, _ in @received {
-    every stop in @plan.stops { stop.village_id != visit.village_id or stop.way != visit.way }
+  claim (result is none) == every visit, _ in @received {
+    any stop in @plan.stops {
+      stop.village_id == visit.village_id and stop.way == visit.way
+    }
   }
 
-  for visit, _ in @received {
-    if not @plan.makes(visit) { return visit }
-  }
-
-  none
+  @received.keys().first_where(visit => not @plan.makes(visit))
 }

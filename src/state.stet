@@ -31,7 +31,13 @@ pub fn pledge_key(round_id: Str, visit: Visit) -> PledgeKey {
   (round_id, visit.village_id, visit.way.name)
 }
 
-fn visit_in(key: PledgeKey) -> Visit? { Visit { village_id: key.1, way: try Way.from_name(key.2) } }
+fn visit_in(key: PledgeKey) -> Visit? {
+  claim every visit: Visit {
+    (result == visit) == (key.1 == visit.village_id and key.2 == visit.way.name)
+  }
+
+  Visit { village_id: key.1, way: try Way.from_name(key.2) }
+}
 
 pub data VillageIndexes { name: store.Index<Text> }
 
@@ -221,9 +227,24 @@ pub fn State.pledged(self, round_id: Str) -> Map<Visit, Liters> {
     result.get(visit) == @pledges.row((round_id, visit.village_id, visit.way.name))?.liters
   }
 
-  Map.of(@pledges.all().under(round_id).to_list(), ((key, pledge)) => {
-    (visit_in(key) else panic("a pledge is saved only for a stop"), pledge.liters)
-  })
+  rows = @pledges.all().under(round_id).to_list()
+  var pledged = Map<Visit, Liters>()
+  for at, (key, pledge) in rows {
+    invariant every visit: Visit {
+      if pledged.get(visit) is some(liters) {
+        @pledges.row((round_id, visit.village_id, visit.way.name))?.liters == liters
+      } else {
+        every i in 0..at {
+          rows[i].0.1 != visit.village_id or rows[i].0.2 != visit.way.name
+        }
+      }
+    }
+
+    visit = visit_in(key) else panic("a pledge is saved only for a stop")
+    pledged[visit] = pledge.liters
+  }
+
+  pledged
 }
 
 // ## What's proved of every row

@@ -50,7 +50,8 @@ view Plot(report: Report, from: Int, to: Int) {
     <div class="places">
       for at in from..to - 1 {
         <span>
-          <span class="wide-only">{report.stops[at].name}</span><span class="narrow-only">"{at + 1}"</span>
+          <span class="wide-only">{report.stops[at].name}</span>
+          <span class="narrow-only">"{at + 1}"</span>
         </span>
       }
     </div>

@@ -1,8 +1,8 @@
 // The fields of a round's plan, with stops that can be dragged into order.
 import editing { Draft }
 import icons { Icon }
-import widgets/menus
 import extra/sortable { Sortable }
+import widgets/menus
 import ../../share/visit { Visit, Way, with_way }
 import ../../src/plan { Plan }
 import ../../src/supply { Liters }
@@ -97,14 +97,16 @@ view RouteFields(edit plan: Draft<Plan>, listed: [ListedVillage]) {
 
 view RouteButtons(visits: [Visit], listed: [ListedVillage], on.change: RouteChange) {
   live comes_back = visits.any(it => it.way is :down)
-  live missed_coming_down = listed.filter(it => not visits.has(Visit { village_id: it.id, way: :down }))
+  live missed_coming_down =
+    listed.filter(it => not visits.has(Visit { village_id: it.id, way: :down }))
 
   <div class="row">
     for village in listed {
       visit = Visit { village_id: village.id, way: :up }
       if visits.has(visit) { continue }
       <button type="button" class="small" on.click={on.change(:add(visit))}>
-        <Icon name={icons.plus}/>{with_way("Stop at {village.details.name}", shown(:up, @comes_back))}
+        <Icon name={icons.plus}/>
+        {with_way("Stop at {village.details.name}", shown(:up, @comes_back))}
       </button>
     }
     if visits.size >= 2 and not @comes_back {
@@ -148,7 +150,9 @@ view StopFields(edit plan: Draft<Plan>, at: Int, from: Str, name: Str, way: Way?
 }
 
 // No direction is shown until the plan has a stop coming down.
-fn shown(way: Way, comes_back: Bool) -> Way? { if comes_back { way } else { none } }
+fn shown(way: Way, comes_back: Bool) -> Way? {
+  if comes_back { way } else { none }
+}
 
 fn name_in(listed: [ListedVillage], id: Str) -> Text {
   listed.first_where(it => it.id == id)?.details.name else "A removed village"

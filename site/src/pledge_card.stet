@@ -34,7 +34,11 @@ pub view PledgeCard(round_id: Str, stop: StopReport) {
       value={edit @draft.liters}
       required
     />
-    <Field label={with_way("Note", stop.shown_way)} placeholder="Where to find it, or whom to ask" value={edit @draft.note}/>
+    <Field
+      label={with_way("Note", stop.shown_way)}
+      placeholder="Where to find it, or whom to ask"
+      value={edit @draft.note}
+    />
 
     // What's typed stays on the device until there's a connection to send it by.
     <drafts.Autosave name="pledge {round_id} {stop_key(stop.visit)}"/>

@@ -125,6 +125,31 @@ spec fn is_fair(trip: WhatIf, villages: Villages) -> Bool {
   }
 }
 
+// A portion counts toward its own village's standing, from its stop onward.
+proof fn portion_counts_once(villages: Villages, was: [Int], at: Int, more: Int, count: Int) {
+  require 0 <= at < was.size and 0 <= count <= was.size and villages.givers.size == was.size
+  claim every village: Int {
+    villages.standing(was.with_item_at(at, was[at] + more), village, count)
+      == villages.standing(was, village, count)
+        + if at < count and villages.givers[at] is some(giver) and giver == village {
+          more
+        } else {
+          0
+        }
+  }
+
+  if count > 0 { portion_counts_once(villages, was, at, more, count - 1) }
+}
+
+proof fn standing_only_grows(villages: Villages, asked: [Int], earlier: Int, later: Int) {
+  require 0 <= earlier <= later and every liters in asked { liters >= 0 }
+  claim every village: Int {
+    villages.standing(asked, village, earlier) <= villages.standing(asked, village, later)
+  }
+
+  if earlier < later { standing_only_grows(villages, asked, earlier, later - 1) }
+}
+
 proof fn stays_fair(was: WhatIf, now: WhatIf, villages: Villages, at: Int, more: Int) {
   spec (givers, size) = (villages.givers, was.extra.size)
 
@@ -147,6 +172,12 @@ proof fn stays_fair(was: WhatIf, now: WhatIf, villages: Villages, at: Int, more:
       }
     }
   } by {
+    portion_counts_once(villages, was.extra, at, more, size)
+    portion_counts_once(villages, was.extra, at, more, i + 1)
+    standing_only_grows(villages, was.extra, i + 1, size)
+
+    // This portion's stop could still help, so its village hasn't been asked at a later one.
+    if was.extra[i] > 0 { has_no_more_use(was.plus(i, -1), was, at) }
     has_no_more_use(if i == at { was } else { was.plus(i, -1) }, now.plus(i, -1), j)
   }
 }
