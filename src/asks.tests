@@ -224,7 +224,7 @@ test "a village that's called at twice is asked for no more than one that's call
   expect suggest(60, stretches_needing([0, 0, 40]), [0, 1, 0], [0, 0]) == [20, 20, 0]
 }
 
-// This is the open question in NOTES.md. Only the first village can help with the last stretch.
+// The owner has settled this (NOTES.md). Only the first village can help with the last stretch.
 test "an ask going up isn't taken back when the village is then asked coming down" {
   expect suggest(20, stretches_needing([0, 20, 20]), [0, 1, 0], [0, 0]) == [10, 10, 20]
 }
