@@ -1,8 +1,4 @@
-// These start the server on a store that was written by the last release before the way down. It
-// has the villages of parish.tests, a 50 L boat, 30 L for each stretch up and 60 L for the way
-// home.
-// - The Advent round of 2026 is finished, with 0 L from Alto and 42 L from Boca.
-// - The Lent round is open, with 30 L from Alto, and pledges of 30 L at Boca and 50 L at Cruz.
+// These start the server on stores that earlier releases wrote, with the villages of parish.tests.
 import test_tabs { css }
 import server/scenarios { TestClient, anonymous, checkpoint }
 import ./account { mailed_code, signed_in }
@@ -15,11 +11,8 @@ import ./villages
 
 with scenarios
 
-const old_header: [u8] = embed "../test/one_way_data/state.0"
-const old_journal: [u8] = embed "../test/one_way_data/state.1"
-
-fn play_on_old_data(scene: fn(Parish)) {
-  play(files: [("data/state.0", old_header), ("data/state.1", old_journal)], () => {
+fn play_on_old_data(header: [u8], journal: [u8], scene: fn(Parish)) {
+  play(files: [("data/state.0", header), ("data/state.1", journal)], () => {
     priest = let_back_in("priest")
     ids = priest.send(Server.villages.list()).map(it => it.id)
     lent = priest.send(Server.reports.upcoming())[0].id
@@ -36,8 +29,16 @@ fn let_back_in(name: Str) -> TestClient {
   signed_in(name)
 }
 
+// ## Before the way down
+// It has a 50 L boat, 30 L for each stretch up and 60 L for the way home.
+// - The Advent round of 2026 is finished, with 0 L from Alto and 42 L from Boca.
+// - The Lent round is open, with 30 L from Alto, and pledges of 30 L at Boca and 50 L at Cruz.
+
+const one_way_header: [u8] = embed "../test/one_way_data/state.0"
+const one_way_journal: [u8] = embed "../test/one_way_data/state.1"
+
 test "what was saved before there was a way down opens with the same figures" with test_tabs {
-  play_on_old_data(parish => {
+  play_on_old_data(one_way_header, one_way_journal, parish => {
     report = parish.report()
     expect report.plan.stops.map(it => it.way.name) == ["up", "up", "up"]
     expect report.stretches.map(it => Int(it.passage.aboard)) == [30, 30, 30, 50]
@@ -58,7 +59,7 @@ test "what was saved before there was a way down opens with the same figures" wi
 }
 
 test "stops coming down can be added to a round that was saved before, and have no answer yet" {
-  play_on_old_data(parish => {
+  play_on_old_data(one_way_header, one_way_journal, parish => {
     parish.replan(it => it = both_ways_plan(parish.alto, parish.boca, parish.cruz))
     report = parish.report()
     expect parish.pledges() == [none, some(30), some(50), none, none]
@@ -66,5 +67,34 @@ test "stops coming down can be added to a round that was saved before, and have 
     expect parish.ann.send(Server.giving.of_year(2027)).villages.map(it => it.given) == [30, 0, 0]
     expect report.first_short == 5 and report.missing == 10
     expect report.stops.map(it => it.asked) == [0, 0, 0, 10, 0]
+  })
+}
+
+// ## Before fuel could be bought
+// Both rounds follow `both_ways_plan`.
+// - The Advent round of 2026 is finished, with 0 L from Alto, and 42 L and then 7 L from Boca.
+// - The Lent round is open, with the usual pledges, and 30 L from Alto going up.
+
+const gifts_only_header: [u8] = embed "../test/gifts_only_data/state.0"
+const gifts_only_journal: [u8] = embed "../test/gifts_only_data/state.1"
+
+test "what was saved before fuel could be bought opens with the same figures, and none bought"
+    with test_tabs {
+  play_on_old_data(gifts_only_header, gifts_only_journal, parish => {
+    expect parish.aboard() == [30, 30, 30, 50, 30, 20] and parish.report().missing == 0
+    for (year, credit) in [(2026, [0, 49, 0]), (2027, [30, 0, 0])] {
+      expect parish.ann.send(Server.giving.of_year(year)).villages.map(it => it.given) == credit
+    }
+
+    tab = parish.open(parish.bo)
+    expect tab.texts(css(".village .badge"))
+      == ["Received 30 L", "Pledged 30 L", "Pledged 50 L", "No answer yet", "Pledged 10 L"]
+    expect tab.texts(css(".stats dd")) == ["150 L", "30 L", "120 L", "0 L"]
+    expect not tab.screen().contains("Bought")
+
+    tab.click("All rounds")
+    tab.click("Advent round")
+    expect tab.texts(css(".village .badge"))
+      == ["Nothing received", "Received 42 L", "No pledge", "Received 7 L", "No pledge"]
   })
 }
