@@ -2,7 +2,7 @@ import ../share/visit { Visit }
 import ./forecast { Forecast }
 import ./parish { down, lent_plan, up }
 import ./plan { Plan, Stop }
-import ./round { Round }
+import ./round { Receipt, Round }
 import ./shares
 import ./village { Households, Village }
 
@@ -84,7 +84,7 @@ fn DrawnYear.new(drawn: [DrawnVillage]) -> DrawnYear {
   for i, village in drawn {
     id: Text = "{i}"
     year.villages.push((id, Village { name: id, households: village.households }))
-    year.earlier.received[up(id)] = village.given
+    year.earlier.received[up(id)] = Receipt { given: village.given }
     if village.needed is some(needed) {
       year.round.plan.stops.push(Stop { village_id: id, needed })
     }
@@ -99,7 +99,8 @@ fn DrawnYear.new(drawn: [DrawnVillage]) -> DrawnYear {
 fn after_stops(forecast: Forecast, count: Int, more: [Int]) -> Round {
   var round = copy forecast.round
   for at, stop in forecast.round.plan.stops[..count] {
-    round.received[stop.visit()] = forecast.passages[at + 1].loaded + (more.get(at) else 0)
+    given = forecast.passages[at + 1].loaded + (more.get(at) else 0)
+    round.received[stop.visit()] = Receipt { given }
   }
 
   round
@@ -133,8 +134,9 @@ test "nobody is asked for fuel that could come from a village that ends up much 
 
 // ## Both ways, beside a slow model
 
-// Either stop may be left out. `hands_over` is marked if the boat has got that far, and it fits.
-data DrawnStop { needed: Few, pledge: Few?, hands_over: Few? }
+// Either stop may be left out. `hands_over` and `bought` are marked if the boat has got that far,
+// and they fit.
+data DrawnStop { needed: Few, pledge: Few?, hands_over: Few?, bought: Few? }
 data TwoWayVillage { households: Households, given: Few, up: DrawnStop?, down: DrawnStop? }
 
 fn DrawnYear.both_ways(drawn: [TwoWayVillage], progress: u8) -> DrawnYear {
@@ -158,15 +160,18 @@ fn DrawnYear.both_ways(drawn: [TwoWayVillage], progress: u8) -> DrawnYear {
 
     if stop.pledge is some(liters) { year.pledged[visit] = liters }
     if at < progress % (calls.size + 1) and stop.hands_over is some(liters) {
-      year.round.received[visit] = liters
-      if year.round.first_overflow() is not none { year.round.received[visit] = 0 }
+      year.round.received[visit] = Receipt { given: liters, bought: stop.bought else 0 }
+      if year.round.first_overflow() is not none {
+        year.round.received[visit] = Receipt { given: 0 }
+      }
     }
   }
 
   year
 }
 
-// Deals the asks as NOTES.md says to, and finds what would help by trying it.
+// Deals the asks as NOTES.md says to, and finds what would help by trying it. What was bought is
+// aboard, but adds to no village's balance and to no share.
 fn slow_asks(year: DrawnYear) -> List<Int> {
   forecast = Forecast(year.round, year.pledged)
   stops = year.round.plan.stops
@@ -178,16 +183,18 @@ fn slow_asks(year: DrawnYear) -> List<Int> {
   var asked = List.filled(stops.size, 0), the_most = List.filled(stops.size, 0)
   for at in open { the_most[at] = year.round.plan.capacity }
   standings = shares.standings(year.villages, [year.earlier], 2027)
-  in_all = forecast.loaded_on_the_way() + forecast.missing() - still_missing(forecast, the_most)
+  gifts = List.filled_by(stops.size, at => {
+    year.round.received.get(stops[at].visit())?.given else forecast.passages[at + 1].loaded
+  })
+
+  in_all = gifts.sum(it => Int(it)) + forecast.missing() - still_missing(forecast, the_most)
   after = shares.with_shares_after(standings, in_all)
   loop {
     helpful = open.filter(at => made_up(forecast, asked, at, 1) > 0)
     next = helpful.min_by(at => {
       var balance = shares.balance_of(after, stops[at].village_id)
       for i, stop in stops {
-        if stop.village_id == stops[at].village_id {
-          balance += forecast.passages[i + 1].loaded + asked[i]
-        }
+        if stop.village_id == stops[at].village_id { balance += gifts[i] + asked[i] }
       }
 
       (balance, at)

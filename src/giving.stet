@@ -20,7 +20,7 @@ pub data VillageGiving {
 
 pub VillageGiving is fields.Fields
 
-// The fuel that was received at one stop. `shown_way` is none if its round only stops going up.
+// The fuel that a village gave at one stop. `shown_way` is none if its round only stops going up.
 pub data Gift {
   round_id: Text,
   round: Text,
@@ -76,8 +76,8 @@ pub fn standings_in(db: State, user: User, year: Int) -> List<Standing> {
 
 spec fn received_from(db: State, village_id: Str, year: Int) -> Int {
   db.rounds.entries().map(it => it.1).sum(round => if round.plan.leaves.year == year {
-    Int(round.received.get(Visit { village_id, way: :up }) else 0)
-      + (round.received.get(Visit { village_id, way: :down }) else 0)
+    Int(round.received.get(Visit { village_id, way: :up })?.given else 0)
+      + (round.received.get(Visit { village_id, way: :down })?.given else 0)
   } else {
     0
   })
@@ -106,7 +106,7 @@ fn describe(db: State, standing: Standing) -> VillageGiving {
 
 fn gifts_on(db: State, round_id: Str, round: Round) -> List<Gift> {
   round.plan.stops.filter_map(stop => {
-    liters = round.received.get(stop.visit()) else 0
+    liters = round.received.get(stop.visit())?.given else 0
     if liters == 0 { return none }
     village = db.village_name(stop.village_id)
     shown_way = round.plan.shown_way(stop.way)

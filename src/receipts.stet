@@ -3,7 +3,7 @@ import calls { Edit, Seen }
 import server/backend { Tx }
 import ../share/visit { Visit }
 import ./access
-import ./round { Round }
+import ./round { Receipt, Round }
 import ./rounds { save_round }
 import ./state { State }
 import ./supply { Liters }
@@ -25,9 +25,9 @@ export mutation mark(
 
   var round = access.round_to_change(db, tx, round_id, "mark fuel as received")
   if not round.plan.makes(visit) { fail calls.invalid("This round doesn't stop there.") }
-  liters = change.over(round.received.get(visit))
+  liters = change.over(round.received.get(visit)?.given)
     else fail calls.invalid("Enter the liters, or 0 if there were none.")
-  round.received[visit] = liters
+  round.received[visit] = Receipt { given: liters }
   save_round(edit db, round_id, round)
   liters
 }
@@ -43,7 +43,7 @@ export mutation unmark(
   claim if succeeds { is_marked(old db, db, round_id, visit, none) }
 
   var round = access.round_to_change(db, tx, round_id, "mark fuel as received")
-  seen.check_unchanged(round.received.swap_remove(visit))
+  seen.check_unchanged(round.received.swap_remove(visit)?.given)
   save_round(edit db, round_id, round)
 }
 
@@ -60,6 +60,11 @@ spec fn is_marked(
   after.rounds.differs_only_at(before.rounds, round_id)
     and identical(now, Round { ..was, received: now.received })
     and every other: Visit {
-      now.received.get(other) == if other == visit { liters } else { was.received.get(other) }
+      now.received.get(other)
+        == if other == visit {
+          liters.map(given => Receipt { given })
+        } else {
+          was.received.get(other)
+        }
     }
 }

@@ -3,7 +3,7 @@
 import ../share/visit { Visit, Way }
 import ./plan { Plan, Stop }
 import ./reports { Report, StopReport, Summary }
-import ./round { Round }
+import ./round { Receipt, Round }
 import ./state { State }
 import ./supply { Liters, Stretch }
 import ./what_if { WhatIf }
@@ -67,7 +67,7 @@ pub spec fn shows_the_stops(stops: [StopReport], db: State, id: Str, round: Roun
       and stop.shown_way == shown_way(round.plan, round.plan.stops[i].way)
       and stop.day == round.plan.stops[i].day
       and stop.pledge?.offer.liters == pledged_at(db, id, round.plan.stops[i])
-      and stop.received == received_at(round, round.plan.stops[i])
+      and stop.received == received_at(round, round.plan.stops[i])?.given
       and stop.is_passed == is_passed(round, i)
       and stop.room == trip.capacity - trip.carried(i + 1)
       and stop.left_behind == trip.waiting(i + 1) - trip.loaded(i + 1)
@@ -128,10 +128,11 @@ pub spec fn saved_trip(db: State, id: Str, round: Round) -> WhatIf {
   WhatIf { capacity: plan.capacity, stretches, extra: [] }
 }
 
-spec fn fuel_at(db: State, id: Str, round: Round, at: Int) -> Liters {
+spec fn fuel_at(db: State, id: Str, round: Round, at: Int) -> Size {
   stop = round.plan.stops.get(at) else return 0
   if is_passed(round, at) {
-    received_at(round, stop) else 0
+    receipt = received_at(round, stop) else return 0
+    Size(receipt.given) + receipt.bought
   } else {
     pledged_at(db, id, stop) else 0
   }
@@ -141,7 +142,7 @@ spec fn pledged_at(db: State, id: Str, stop: Stop) -> Liters? {
   db.pledges.row((id, stop.village_id, stop.way.name))?.liters
 }
 
-spec fn received_at(round: Round, stop: Stop) -> Liters? {
+spec fn received_at(round: Round, stop: Stop) -> Receipt? {
   round.received.get(Visit { village_id: stop.village_id, way: stop.way })
 }
 

@@ -173,7 +173,7 @@ fn stop_reports(db: State, user: User, id: Str, forecast: Forecast) -> List<Stop
       room: forecast.room_at(at),
       left_behind: forecast.left_behind_at(at),
       pledge: shown_pledge(db, id, visit),
-      received: round.received.get(visit),
+      received: round.received.get(visit)?.given,
       balance: shares.balance_of(standings, stop.village_id),
       asked: asks[at],
       is_passed: at < round.stops_passed(),

@@ -9,16 +9,39 @@ import ./supply { Liters, Stretch }
 pub type Status = open | finished | canceled
 pub Status is fields.Fields
 
+// The fuel that went aboard at one stop. `given` is the village's, and `bought` is a trader's.
+pub data Receipt { given: Liters, bought: Liters = 0 }
+
+fn Receipt.in_all(self) -> Size { Size(@given) + @bought }
+
 pub data Round {
   plan: Plan,
   status: Status = :open,
-  received: Map<Visit, Liters> = Map(),  // What the priest has marked as received at each stop.
+  received: Map<Visit, Receipt> = Map(),  // What the priest has marked at each stop.
 }
 
 pub Round is store.Row {
+  version = 3
+
+  fn upgrade(take old: RoundV2) -> Round {
+    claim result.plan == old.plan and result.status == old.status
+    claim every visit: Visit {
+      result.received.get(visit)
+        == old.received.get(visit).map(given => Receipt { given, bought: 0 })
+    }
+
+    receipts = old.received.map((visit, given) => (copy visit, Receipt { given }))
+    Round { plan: old.plan, status: old.status, received: Map.of(receipts, it => it) }
+  }
+}
+
+// A round from before fuel could be bought, which has just the liters from each village.
+data RoundV2 { plan: Plan, status: Status = :open, received: Map<Visit, Liters> = Map() }
+
+pub RoundV2 is store.Row {
   version = 2
 
-  fn upgrade(take old: RoundV1) -> Round {
+  fn upgrade(take old: RoundV1) -> RoundV2 {
     claim result.plan == old.plan and result.status == old.status
     claim every visit: Visit {
       result.received.get(visit)
@@ -26,7 +49,7 @@ pub Round is store.Row {
     }
 
     going_up = old.received.map((village_id, liters) => (Visit { village_id, way: :up }, liters))
-    Round { plan: old.plan, status: old.status, received: Map.of(going_up, it => it) }
+    RoundV2 { plan: old.plan, status: old.status, received: Map.of(going_up, it => it) }
   }
 }
 
@@ -35,15 +58,23 @@ data RoundV1 { plan: Plan, status: Status = :open, received: Map<Text, Liters> =
 pub RoundV1 is store.Row
 
 pub fn Round.received_from(self, village_id: Str) -> Int {
-  Int(@received.get(Visit { village_id, way: :up }) else 0)
-    + (@received.get(Visit { village_id, way: :down }) else 0)
+  Int(@received.get(Visit { village_id, way: :up })?.given else 0)
+    + (@received.get(Visit { village_id, way: :down })?.given else 0)
 }
 
+// What the villages gave, without what was bought.
 pub fn Round.total_received(self) -> Int {
   // A round may be canceled only while this is 0, so it mustn't miss any village's fuel.
-  claim (result > 0) == any _, liters in @received { liters > 0 }
+  claim (result > 0) == any _, receipt in @received { receipt.given > 0 }
 
-  @received.values().sum(it => Int(it))
+  @received.values().sum(it => Int(it.given))
+}
+
+pub fn Round.total_bought(self) -> Int {
+  // This too has to be 0 for a round to be canceled.
+  claim (result > 0) == any _, receipt in @received { receipt.bought > 0 }
+
+  @received.values().sum(it => Int(it.bought))
 }
 
 // The boat has been to every stop up to the last one where fuel was marked as received. Once a
@@ -71,18 +102,20 @@ pub fn Round.is_coming_to(self, visit: Visit) -> Bool {
   @plan.stops[@stops_passed()..].any(it => it.visit() == visit)
 }
 
-// What was received takes the place of what was pledged, and a pledge that the boat has gone past
-// is no use to it.
-fn Round.fuel_at(self, at: Size, pledged: Map<Visit, Liters>) -> Liters {
+// What was received and bought takes the place of what was pledged, and a pledge that the boat has
+// gone past is no use to it.
+fn Round.fuel_at(self, at: Size, pledged: Map<Visit, Liters>) -> Size {
   require at < @plan.stops.size
   spec visit = @plan.stops[at].visit()
-  claim if @received.get(visit) is some(liters) { result == liters }
+  claim if @received.get(visit) is some(receipt) { result == receipt.given + receipt.bought }
   claim if at < @stops_passed() and not @received.has(visit) { result == 0 }
   claim if at >= @stops_passed() { result == (pledged.get(visit) else 0) }
 
-  source = if at < @stops_passed() { @received } else { pledged }
-  source.get(@plan.stops[at].visit()) else 0
+  if at < @stops_passed() { return @marked_at(@plan.stops[at].visit()) }
+  pledged.get(@plan.stops[at].visit()) else 0
 }
+
+fn Round.marked_at(self, visit: Visit) -> Size { @received.get(visit)?.in_all() else 0 }
 
 // There's one more stretch than there are stops. Stretch `i` ends at stop `i`, and the last at
 // home.
@@ -96,7 +129,7 @@ pub fn Round.stretches(self, pledged: Map<Visit, Liters>) -> List<Stretch> {
     result[i].needed == @plan.stops[i].needed and result[i + 1].waiting == @fuel_at(i, pledged)
   }
 
-  var stretches = List<Stretch>(), waiting = @plan.starting_fuel
+  var stretches = List<Stretch>(), waiting = Size(@plan.starting_fuel)
   for at, stop in @plan.stops {
     stretches.push(Stretch { waiting, needed: stop.needed })
     waiting = @fuel_at(at, pledged)
@@ -110,16 +143,16 @@ pub fn Round.stretches(self, pledged: Map<Visit, Liters>) -> List<Stretch> {
 pub data Overflow { visit: Visit, room: Liters }
 
 pub fn Round.first_overflow(self) -> Overflow? {
-  // If there's none, then every liter that earns credit went aboard.
+  // If there's none, then every liter that earns credit or was bought went aboard.
   claim (result is none) == every i in 0..@plan.stops.size {
     supply.follow(@plan.capacity, @stretches(Map()))[i + 1].loaded
-      == (@received.get(@plan.stops[i].visit()) else 0)
+      == (@received.get(@plan.stops[i].visit()).map(it => it.given + it.bought) else 0)
   }
 
   passages = supply.follow(@plan.capacity, @stretches(Map()))
   for at, stop in @plan.stops {
     room = @plan.capacity - passages[at].left
-    if (@received.get(stop.visit()) else 0) > room { return Overflow { visit: stop.visit(), room } }
+    if @marked_at(stop.visit()) > room { return Overflow { visit: stop.visit(), room } }
   }
 
   none

@@ -70,10 +70,14 @@ pub fn save_round(edit db: State, id: Str, round: Round) {
   db.rounds.put(id, round)
 }
 
-// Refuses a round that disagrees with the fuel that's been received on it.
+// Refuses a round that disagrees with the fuel that's been received or bought on it.
 fn check_receipts(db: State, round: Round) {
   if round.status is :canceled and round.total_received() > 0 {
     fail calls.invalid("Fuel has been received on this round, so finish it instead.")
+  }
+
+  if round.status is :canceled and round.total_bought() > 0 {
+    fail calls.invalid("Fuel has been bought on this round, so finish it instead.")
   }
 
   if round.receipt_off_route() is some(visit) {
@@ -85,8 +89,9 @@ fn check_receipts(db: State, round: Round) {
   if round.first_overflow() is some(overflow) {
     visit = overflow.visit
     name = with_way(db.village_name(visit.village_id), round.plan.shown_way(visit.way))
+    marked = if round.total_bought() > 0 { "received and bought" } else { "received" }
     fail calls.invalid(
-      "That would overfill the boat at {name}, where it has room for {overflow.room} L. Check the liters received, and those in the plan."
+      "That would overfill the boat at {name}, where it has room for {overflow.room} L. Check the liters {marked}, and those in the plan."
     )
   }
 }

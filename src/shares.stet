@@ -52,8 +52,8 @@ pub fn with_shares_after(all: [Standing], more: Int) -> List<Standing> {
 // in.
 fn credit(rounds: [Round], year: Int, village_id: Str) -> Int {
   claim result == rounds.sum(it => if it.plan.leaves.year == year {
-    Int(it.received.get(Visit { village_id, way: :up }) else 0)
-      + (it.received.get(Visit { village_id, way: :down }) else 0)
+    Int(it.received.get(Visit { village_id, way: :up })?.given else 0)
+      + (it.received.get(Visit { village_id, way: :down })?.given else 0)
   } else {
     0
   })

@@ -1,5 +1,6 @@
 import ./parish { day, lent_plan, up }
 import ./plan { Plan }
+import ./round { Receipt }
 
 fn villages_of(sizes: [Int]) -> List<(Text, Village)> {
   List.filled_by(sizes.size, i => (Text("{i}"), Village { name: "Village", households: sizes[i] }))
@@ -7,7 +8,7 @@ fn villages_of(sizes: [Int]) -> List<(Text, Village)> {
 
 fn round_on(leaves: Str, gifts: [Int]) -> Round {
   var round = Round { plan: Plan { ..lent_plan(), leaves: day(leaves) } }
-  for i, liters in gifts { round.received[up("{i}")] = liters }
+  for i, liters in gifts { round.received[up("{i}")] = Receipt { given: liters } }
   round
 }
 

@@ -9,7 +9,7 @@ import ../share/visit { Visit, Way }
 import ./roles
 import ./roles { Role }
 import ./plan { Plan, is_route }
-import ./round { Round }
+import ./round { Receipt, Round }
 import ./supply { Liters }
 import ./village { Name, Village }
 
@@ -177,7 +177,7 @@ pub State is saved_state.Stored {
       before.rounds,
       it => it,
       it => it.receipt_off_route() is none
-        and (it.status is not :canceled or it.total_received() <= 0),
+        and (it.status is not :canceled or (it.total_received() <= 0 and it.total_bought() <= 0)),
     )
     kept_on_route = checks.keeps_rule("fuel is received only where the boat goes", on_route)
     proved require kept_on_route
@@ -283,10 +283,11 @@ spec fn State.routes_are_in_order(self) -> Bool {
 spec fn State.receipts_are_on_route(self) -> Bool {
   every round_id: Text {
     if @rounds.row(round_id) is some(round) {
-      every visit, liters in round.received {
-        (round.status is not :canceled or liters == 0) and any stop in round.plan.stops {
-          stop.village_id == visit.village_id and stop.way == visit.way
-        }
+      every visit, receipt in round.received {
+        (round.status is not :canceled or receipt == Receipt { given: 0, bought: 0 })
+          and any stop in round.plan.stops {
+            stop.village_id == visit.village_id and stop.way == visit.way
+          }
       }
     }
   }

@@ -102,9 +102,9 @@ test "only a village's own coordinator changes its pledge" {
   expect not is_allowed(other, db => db.pledges.remove(("lent", "alto", "up")))
 }
 
-fn having_received(village_id: Str, liters: Liters) -> Round {
+fn having_received(village_id: Str, given: Liters, bought: Liters = 0) -> Round {
   var round = Round { plan: lent_plan() }
-  round.received[up(village_id)] = liters
+  round.received[up(village_id)] = Receipt { given, bought }
   round
 }
 
@@ -168,7 +168,7 @@ test "a round can be canceled if all that was marked is 0 L" {
 
 fn coming_back(marked: Visit, liters: Liters) -> Round {
   var round = Round { plan: both_ways_plan() }
-  round.received[marked] = liters
+  round.received[marked] = Receipt { given: liters }
   round
 }
 
@@ -198,4 +198,33 @@ test "fuel is received coming down only at a stop that goes that way, and only a
   expect is_allowed("priest", db => db.rounds.put("lent", coming_back(down("boca"), 50)))
   expect not is_allowed("priest", db => db.rounds.put("lent", coming_back(down("boca"), 51)))
   expect not is_allowed("priest", db => db.rounds.put("lent", coming_back(down("cruz"), 0)))
+}
+
+// ## Bought fuel
+
+test "only a priest enters bought fuel, and only along the route" {
+  buying = having_received("alto", 0, bought: 30)
+  expect is_allowed("priest", db => db.rounds.put("lent", buying))
+  expect not is_allowed("ann", db => db.rounds.put("lent", buying))
+  expect not is_allowed(
+    "priest",
+    db => db.rounds.put("lent", having_received("spare", 0, bought: 1)),
+  )
+}
+
+test "what's given and what's bought have to fit in the boat together" {
+  (given, bought, fits) =
+    each((20, 30, true), (20, 31, false), (0, 51, false), (9_999, 9_999, false))
+  round = having_received("alto", given, bought: bought)
+  expect is_allowed("priest", db => db.rounds.put("lent", round)) == fits
+}
+
+test "a round on which fuel was bought isn't canceled" {
+  canceled = Round { ..having_received("alto", 0, bought: 1), status: :canceled }
+  expect not is_allowed("priest", db => db.rounds.put("lent", canceled))
+}
+
+test "what was bought on a finished round doesn't change" {
+  corrected = Round { ..having_received("alto", 20, bought: 5), status: :finished }
+  expect not is_allowed("priest", db => db.rounds.put("over", corrected))
 }

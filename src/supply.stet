@@ -2,8 +2,9 @@
 
 pub type Liters = Int where 0 <= it <= 9_999, "Enter whole liters, from 0 to 9,999."
 
-// A stretch of river, with the fuel that's waiting at the place where it begins.
-pub data Stretch { waiting: Liters, needed: Liters }
+// A stretch of river, with the fuel that's waiting at the place where it begins. That can be a gift
+// and a purchase together, so it may be more than Liters allows.
+pub data Stretch { waiting: Size, needed: Liters }
 
 // How the boat fares on one stretch.
 pub data Passage {
