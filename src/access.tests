@@ -11,7 +11,7 @@ import ./plan { Plan }
 import ./pledges { Offer }
 import ./villages { Details }
 import ./rounds { Progress }
-import ./receipts
+import ./receipts { Entry }
 
 // This finds each export by itself, so one that's added later is refused to members until it's
 // listed below.
@@ -115,9 +115,13 @@ fn set_up_rounds(priest: TestClient, coordinator: TestClient, plan: Plan) {
 
   under_way = priest.send(Server.rounds.add(plan))
   priest.send(Server.receipts.unmark(under_way, first, Seen.of(none)))
-  _ = priest.send(Server.receipts.mark(under_way, second, Edit.of(none, some(50))))
+  _ = priest.send(Server.receipts.mark(under_way, second, Edit.of(none, some(Entry {
+    given: 30,
+    bought: 20,
+  }))))
+
   priest.send(Server.receipts.unmark(under_way, last, Seen.of(none)))
-  _ = priest.send(Server.receipts.mark(under_way, last, Edit.of(none, some(0))))
+  _ = priest.send(Server.receipts.mark(under_way, last, Edit.of(none, some(Entry { given: 0 }))))
 
   spare = Progress { id: priest.send(Server.rounds.add(plan)), status: :open, received: 0 }
   priest.send(Server.rounds.set_status(Seen.of(spare), :canceled))

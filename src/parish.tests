@@ -12,7 +12,7 @@ import ./account { signed_in }
 import ./people { invited }
 import ./plan { Plan, Stop }
 import ./pledges { Offer }
-import ./receipts
+import ./receipts { Entry }
 import ./reports { Report }
 import ./round { Status }
 import ./rounds { Progress }
@@ -126,14 +126,21 @@ pub fn Parish.marking(
   village_id: Str,
   liters: Liters,
   way: Way = :up,
-) -> ExportCall<Liters?> {
+  bought: Liters? = none,
+) -> ExportCall<Entry?> {
   visit = Visit { village_id, way }
-  was = @report().stops.first_where(it => it.visit == visit)?.received
-  Server.receipts.mark(@lent, visit, Edit.of(was, some(liters)))
+  was = @report().stops.first_where(it => it.visit == visit)?.receipt
+  Server.receipts.mark(@lent, visit, Edit.of(was, some(Entry { given: liters, bought })))
 }
 
-pub fn Parish.receive(self, village_id: Str, liters: Liters, way: Way = :up) {
-  _ = @priest.send(@marking(village_id, liters, way: way))
+pub fn Parish.receive(
+  self,
+  village_id: Str,
+  liters: Liters,
+  way: Way = :up,
+  bought: Liters? = none,
+) {
+  _ = @priest.send(@marking(village_id, liters, way: way, bought: bought))
 }
 
 pub fn Parish.making_it(self, status: Status) -> ExportCall<()> {

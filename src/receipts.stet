@@ -1,4 +1,5 @@
-// The priest marks the fuel that a village has really handed over, with or without a pledge.
+// The priest marks the fuel that a village has really handed over, with or without a pledge, and
+// any that he bought there.
 import calls { Edit, Seen }
 import server/backend { Tx }
 import ../share/visit { Visit }
@@ -8,16 +9,23 @@ import ./rounds { save_round }
 import ./state { State }
 import ./supply { Liters }
 
-// The liters are none until the fuel has first been marked. Marking it again corrects them.
+// What the priest enters. `bought` is none if he leaves it blank, which means 0.
+pub data Entry { given: Liters, bought: Liters? = none }
+
+pub fn Entry.new(receipt: Receipt) -> Entry {
+  Entry { given: receipt.given, bought: if receipt.bought > 0 { receipt.bought } else { none } }
+}
+
+// The entry is none until the fuel has first been marked. Marking it again corrects it.
 export mutation mark(
   edit db: State,
   edit tx: Tx,
   round_id: Text,
   visit: Visit,
-  change: Edit<Liters?>,
-) -> Liters? {
-  // The village is credited with just the liters that the priest entered.
-  claim every seen: Liters?, entered: Liters? {
+  change: Edit<Entry?>,
+) -> Entry? {
+  // The village is credited with just the liters that the priest entered as its own.
+  claim every seen: Entry?, entered: Entry? {
     if succeeds and identical(change, Edit.of(seen, entered)) {
       is_marked(old db, db, round_id, visit, entered)
     }
@@ -25,11 +33,12 @@ export mutation mark(
 
   var round = access.round_to_change(db, tx, round_id, "mark fuel as received")
   if not round.plan.makes(visit) { fail calls.invalid("This round doesn't stop there.") }
-  liters = change.over(round.received.get(visit)?.given)
+  entry = change.over(round.received.get(visit).map(it => Entry(it)))
     else fail calls.invalid("Enter the liters, or 0 if there were none.")
-  round.received[visit] = Receipt { given: liters }
+  receipt = Receipt { given: entry.given, bought: entry.bought else 0 }
+  round.received[visit] = receipt
   save_round(edit db, round_id, round)
-  liters
+  Entry(receipt)
 }
 
 // This is for fuel that was marked by mistake. The stop's pledge then counts again.
@@ -38,33 +47,29 @@ export mutation unmark(
   edit tx: Tx,
   round_id: Text,
   visit: Visit,
-  seen: Seen<Liters?>,
+  seen: Seen<Entry?>,
 ) {
   claim if succeeds { is_marked(old db, db, round_id, visit, none) }
 
   var round = access.round_to_change(db, tx, round_id, "mark fuel as received")
-  seen.check_unchanged(round.received.swap_remove(visit)?.given)
+  seen.check_unchanged(round.received.swap_remove(visit).map(it => Entry(it)))
   save_round(edit db, round_id, round)
 }
 
-// This stop's fuel on this round is now `liters`, and nothing else about any round has changed.
+// This stop's fuel on this round is now as `entered`, and nothing else about any round has changed.
 spec fn is_marked(
   before: State,
   after: State,
   round_id: Str,
   visit: Visit,
-  liters: Liters?,
+  entered: Entry?,
 ) -> Bool {
   was = before.rounds.row(round_id) else return false
   now = after.rounds.row(round_id) else return false
+  receipt = entered.map(it => Receipt { given: it.given, bought: it.bought else 0 })
   after.rounds.differs_only_at(before.rounds, round_id)
     and identical(now, Round { ..was, received: now.received })
     and every other: Visit {
-      now.received.get(other)
-        == if other == visit {
-          liters.map(given => Receipt { given })
-        } else {
-          was.received.get(other)
-        }
+      now.received.get(other) == if other == visit { receipt } else { was.received.get(other) }
     }
 }

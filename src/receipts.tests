@@ -21,7 +21,7 @@ test "what's received takes the place of the pledge, until it's unmarked" {
 }
 
 fn unmarking(parish: Parish, seen: Liters) -> calls.ExportCall<()> {
-  Server.receipts.unmark(parish.lent, up(parish.alto), Seen.of(some(seen)))
+  Server.receipts.unmark(parish.lent, up(parish.alto), Seen.of(some(Entry { given: seen })))
 }
 
 test "a pledge that the boat has gone past doesn't count, and can't change" {
@@ -102,7 +102,8 @@ test "a village's credit is what was received at both of its stops" {
     expect parish.replan(it => { _ = it.stops.remove(3) }) fails e
       and e.message.starts_with("Boca (coming down) has to stay on the route")
 
-    parish.priest.send(Server.receipts.unmark(parish.lent, down(parish.boca), Seen.of(some(20))))
+    seen = Seen.of(some(Entry { given: 20 }))
+    parish.priest.send(Server.receipts.unmark(parish.lent, down(parish.boca), seen))
     expect parish.ann.send(Server.giving.of_year(none)).villages.map(it => it.given) == [30, 30, 50]
   })
 }
@@ -260,7 +261,7 @@ test "the priest marks each of a village's stops by itself" with test_tabs {
 
     tab.click("Change Alto's fuel (going up)")
     tab.click("Unmark")
-    expect parish.report().stops.map(it => it.received) == [none, none, none, none, some(10)]
+    expect parish.report().stops.map(it => it.receipt?.given) == [none, none, none, none, some(10)]
   })
 }
 

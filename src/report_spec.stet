@@ -67,11 +67,18 @@ pub spec fn shows_the_stops(stops: [StopReport], db: State, id: Str, round: Roun
       and stop.shown_way == shown_way(round.plan, round.plan.stops[i].way)
       and stop.day == round.plan.stops[i].day
       and stop.pledge?.offer.liters == pledged_at(db, id, round.plan.stops[i])
-      and stop.received == received_at(round, round.plan.stops[i])?.given
+      and stop.receipt?.given == received_at(round, round.plan.stops[i])?.given
+      and stop.receipt?.bought == shown_as_bought(round, round.plan.stops[i])
       and stop.is_passed == is_passed(round, i)
       and stop.room == trip.capacity - trip.carried(i + 1)
       and stop.left_behind == trip.waiting(i + 1) - trip.loaded(i + 1)
   }
+}
+
+// Nothing is shown where nothing was bought.
+spec fn shown_as_bought(round: Round, stop: Stop) -> Liters? {
+  receipt = try received_at(round, stop)
+  if receipt.bought == 0 { none } else { receipt.bought }
 }
 
 spec fn names_the_stretches(report: Report) -> Bool {

@@ -9,6 +9,7 @@ import ./forecast { Forecast }
 import ./giving
 import ./plan { Plan }
 import ./pledges { Offer }
+import ./receipts { Entry }
 import ./report_spec
 import ./round { Round, Status }
 import ./shares
@@ -32,7 +33,7 @@ pub data StopReport {
   room: Int,         // How much more the boat could hold when it arrives.
   left_behind: Int,  // How much of what's waiting won't fit.
   pledge: ShownPledge?,
-  received: Liters?,
+  receipt: Entry?,
   balance: Int,  // How far ahead of its share the village is, in the round's year.
   asked: Int,    // How many more liters it might be asked for.
   is_passed: Bool,
@@ -173,7 +174,7 @@ fn stop_reports(db: State, user: User, id: Str, forecast: Forecast) -> List<Stop
       room: forecast.room_at(at),
       left_behind: forecast.left_behind_at(at),
       pledge: shown_pledge(db, id, visit),
-      received: round.received.get(visit)?.given,
+      receipt: round.received.get(visit).map(it => Entry(it)),
       balance: shares.balance_of(standings, stop.village_id),
       asked: asks[at],
       is_passed: at < round.stops_passed(),

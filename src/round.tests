@@ -63,7 +63,7 @@ test "stops coming down can be added to a round that was saved before, and have 
     parish.replan(it => it = both_ways_plan(parish.alto, parish.boca, parish.cruz))
     report = parish.report()
     expect parish.pledges() == [none, some(30), some(50), none, none]
-    expect report.stops.map(it => it.received) == [some(30), none, none, none, none]
+    expect report.stops.map(it => it.receipt?.given) == [some(30), none, none, none, none]
     expect parish.ann.send(Server.giving.of_year(2027)).villages.map(it => it.given) == [30, 0, 0]
     expect report.first_short == 5 and report.missing == 10
     expect report.stops.map(it => it.asked) == [0, 0, 0, 10, 0]

@@ -1,18 +1,17 @@
-// Where the priest marks a stop's fuel as received.
+// Where the priest marks a stop's fuel as received, with any that he bought there.
 import calls
 import drafts
 import editing { Draft }
 import locale
 import widgets/dialog
-import ../../src/receipts
+import ../../src/receipts { Entry }
 import ../../src/reports { Report, StopReport }
-import ../../src/supply { Liters }
 import ./layout { Field }
 import ./wording { liters, stop_key, stop_name }
 
 pub view ReceiptDialog(report: Report, stop: StopReport, on.close) {
-  var draft = Draft.of(stop.received).preset((edit new) => suggest_pledge(edit new, stop))
-  live decision = calls.deciding_on(stop.received)
+  var draft = Draft.of(stop.receipt).preset((edit new) => suggest_pledge(edit new, stop))
+  live decision = calls.deciding_on(stop.receipt)
   live unmarked = unmarked_before(report, stop)
 
   <dialog.Dialog aria-label="Fuel from {stop_name(stop)}" on.close={on.close()}>
@@ -33,11 +32,17 @@ pub view ReceiptDialog(report: Report, stop: StopReport, on.close) {
       </hgroup>
       <Field
         label="Liters taken aboard"
-        hint="This is what the village gets credit for."
+        hint="Count just the village's fuel, which it gets credit for."
         inputmode="numeric"
-        value={edit @draft}
+        value={edit @draft.given}
         required
         autofocus
+      />
+      <Field
+        label="Liters bought here"
+        hint="Optional. No village gets credit for it."
+        inputmode="numeric"
+        value={edit @draft.bought}
       />
       if not @unmarked.is_empty() {
         <p class="alert warning">
@@ -46,7 +51,7 @@ pub view ReceiptDialog(report: Report, stop: StopReport, on.close) {
       }
       <drafts.Autosave name="receipt {report.id} {stop_key(stop.visit)}"/>
       <footer>
-        if stop.received is not none {
+        if stop.receipt is not none {
           <button
             type="button"
             class="ghost danger"
@@ -76,9 +81,9 @@ pub view ReceiptDialog(report: Report, stop: StopReport, on.close) {
 }
 
 // Usually a village hands over what it pledged, or as much of that as fits.
-fn suggest_pledge(edit draft: Draft<Liters?>, stop: StopReport) {
-  if stop.received is none and stop.pledge is some(pledge) {
-    draft.set(min(pledge.offer.liters, stop.room))
+fn suggest_pledge(edit draft: Draft<Entry?>, stop: StopReport) {
+  if stop.receipt is none and stop.pledge is some(pledge) {
+    draft.given.set(min(pledge.offer.liters, stop.room))
   }
 }
 

@@ -46,7 +46,7 @@ pub view RoundMenu(report: Report) {
 }
 
 fn on_finishing(report: Report) -> Text {
-  unmarked = report.stops.filter(it => it.received is none and (it.pledge?.offer.liters else 0) > 0)
+  unmarked = report.stops.filter(it => it.receipt is none and (it.pledge?.offer.liters else 0) > 0)
   if unmarked.is_empty() { return "You can reopen it to make a correction." }
   "The fuel pledged at {locale.list(unmarked.map(stop_name))} isn't marked as received, so it will earn no credit."
 }

@@ -75,11 +75,14 @@ view VillageStop(stop: StopReport, number: Int, may_mark: Bool, on.mark) {
     </div>
     <div class="fuel">
       <FuelBadge stop={stop}/>
+      if stop.receipt?.bought is some(bought) {
+        <span class="badge hue-4"><Icon name={icons.shopping_cart}/>"Bought {liters(bought)}"</span>
+      }
       if may_mark {
-        verb = if stop.received is none { "Receive" } else { "Change" }
+        verb = if stop.receipt is none { "Receive" } else { "Change" }
         <button
           class="small"
-          class.ghost={stop.received is not none}
+          class.ghost={stop.receipt is not none}
           aria-label={with_way("{verb} {stop.name}'s fuel", stop.shown_way)}
           on.click={on.mark()}
         >
@@ -91,7 +94,7 @@ view VillageStop(stop: StopReport, number: Int, may_mark: Bool, on.mark) {
 }
 
 view FuelBadge(stop: StopReport) {
-  match (stop.received, stop.pledge?.offer.liters) {
+  match (stop.receipt?.given, stop.pledge?.offer.liters) {
     (some(0), _) => <span class="badge">"Nothing received"</span>
     (some(received), _) => <span class="badge success">
       <Icon name={icons.check}/>"Received {liters(received)}"

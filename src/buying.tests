@@ -1,0 +1,207 @@
+// Fuel that the priest buys, on the round that comes back. parish.tests has the route.
+import calls { Edit, Seen }
+import tasks
+import test_tabs { BrowserTab, css }
+import server/scenarios { wait }
+import ./giving
+import ./main { play }
+import ./parish { Parish, up }
+import ./receipts { Entry }
+
+with scenarios
+
+fn with_usual_pledges() -> Parish {
+  parish = Parish.both_ways()
+  parish.make_usual_pledges()
+  parish
+}
+
+fn mark_by_form(tab: BrowserTab, button: Str, given: Str, bought: Str) {
+  tab.click(button)
+  tab.type("Liters taken aboard", given)
+  tab.type("Liters bought here", bought)
+  tab.click("Mark as received")
+}
+
+fn badges(tab: BrowserTab) -> List<Text> { tab.texts(css(".village .badge")) }
+
+fn credit_and_shares(parish: Parish) -> List<(Int, Int)> {
+  parish.ann.send(Server.giving.of_year(none)).villages.map(it => (it.given, it.share))
+}
+
+test "bought fuel makes up a short stretch, and earns no credit" with test_tabs {
+  play(() => {
+    parish = with_usual_pledges()
+    tab = parish.open(parish.priest)
+    mark_by_form(tab, "Receive Alto's fuel (going up)", "0", "")
+    expect tab.is_visible("The boat would run short between Alto and Boca (going up).")
+    expect tab.is_visible("Runs short here first, by 30 L") and not tab.screen().contains("Bought")
+
+    mark_by_form(tab, "Change Alto's fuel (going up)", "0", "30")
+    expect tab.is_visible("There's enough fuel for the whole round.")
+    expect parish.aboard() == [30, 30, 30, 50, 30, 20]
+    expect tab.texts(css(".up .gain")) == ["+30", "+30", "+30"]
+    expect badges(parish.open(parish.ann))[..3]
+      == ["Nothing received", "Bought 30 L", "Pledged 30 L"]
+    expect credit_and_shares(parish) == [(0, 0), (0, 0), (0, 0)]
+  })
+}
+
+test "the list of rounds and the Giving screen have just what the village gave" with test_tabs {
+  play(() => {
+    parish = with_usual_pledges()
+    parish.receive(parish.alto, 10, bought: 20)
+    expect parish.ann.open_tab("/rounds").texts(css("tbody tr"))
+      == ["Lent round Mar 8, 2027 Enough fuel 150 L 10 L"]
+
+    year = parish.ann.send(Server.giving.of_year(none))
+    expect year.total == 10 and year.gifts.map(it => "{it.village} {it.liters}") == ["Alto 10"]
+    expect credit_and_shares(parish) == [(10, 2), (0, 3), (0, 5)]
+  })
+}
+
+test "the priest can correct either figure, and unmarking the stop removes both" with test_tabs {
+  play(() => {
+    parish = with_usual_pledges()
+    parish.receive(parish.alto, 10, bought: 20)
+    tab = parish.open(parish.priest)
+    tab.click("Change Alto's fuel (going up)")
+    expect tab.value("Liters taken aboard") == "10" and tab.value("Liters bought here") == "20"
+    tab.type("Liters bought here", "15")
+    tab.click("Mark as received")
+    expect tab.is_visible("The boat would run short between Alto and Boca (going up).")
+    expect tab.is_visible("Runs short here first, by 5 L")
+    expect tab.has_text(css(".asks"), "No village can make up 5 L")
+    expect credit_and_shares(parish)[0].0 == 10
+
+    tab.click("Change Alto's fuel (going up)")
+    tab.type("Liters taken aboard", "12")
+    tab.click("Mark as received")
+    expect badges(tab)[..2] == ["Received 12 L", "Bought 15 L"]
+
+    tab.click("Change Alto's fuel (going up)")
+    tab.click("Unmark")
+    expect badges(tab)[0] == "Pledged 30 L" and not tab.screen().contains("Bought")
+    expect credit_and_shares(parish)[0].0 == 0 and parish.aboard() == [30, 30, 30, 50, 30, 20]
+  })
+}
+
+test "a blank or a 0 takes back what was bought, and leaves the village's liters" with test_tabs {
+  play(() => {
+    parish = with_usual_pledges()
+    parish.receive(parish.alto, 10, bought: 20)
+    tab = parish.open(parish.priest)
+    mark_by_form(tab, "Change Alto's fuel (going up)", "10", each("", "0"))
+    expect badges(tab)[0] == "Received 10 L" and not tab.screen().contains("Bought")
+
+    mark_by_form(tab, "Change Alto's fuel (going up)", "10", "5")
+    expect badges(tab)[..2] == ["Received 10 L", "Bought 5 L"]
+  })
+}
+
+test "the villages are asked only for what's still missing" {
+  play(() => {
+    parish = Parish.both_ways()
+    parish.receive(parish.alto, 0, bought: 45)
+    report = parish.report()
+    expect report.first_short == 2 and report.stretches[2].passage.missing == 15
+    expect report.missing == 75 and report.stops.map(it => it.asked) == [0, 25, 40, 0, 10]
+  })
+}
+
+test "each of a village's stops has its own bought fuel" with test_tabs {
+  play(() => {
+    parish = with_usual_pledges()
+    parish.receive(parish.alto, 30)
+    parish.receive(parish.boca, 10, bought: 20)
+    parish.receive(parish.cruz, 50)
+    tab = parish.open(parish.priest)
+    tab.click("Receive Boca's fuel (coming down)")
+    expect tab.value("Liters bought here") == ""
+    tab.type("Liters taken aboard", "0")
+    tab.type("Liters bought here", "10")
+    tab.click("Mark as received")
+    expect parish.open(parish.bo).texts(css(".village .fuel")) == [
+      "Received 30 L",
+      "Received 10 L Bought 20 L",
+      "Received 50 L",
+      "Nothing received Bought 10 L",
+      "Pledged 10 L",
+    ]
+    expect tab.has_text(css(".verdict"), "gets home with 10 L to spare")
+    expect credit_and_shares(parish) == [(30, 15), (10, 30), (50, 45)]
+  })
+}
+
+test "anything but whole liters is refused, and nothing is saved" with test_tabs {
+  play(() => {
+    parish = with_usual_pledges()
+    tab = parish.open(parish.priest)
+    mark_by_form(tab, "Receive Alto's fuel (going up)", "0", each("-1", "2.5", "ten", "10000"))
+    expect tab.count(css("dialog .field-error")) == 1 and tab.is_focused("Liters bought here")
+    expect parish.report().stops[0].receipt is none
+  })
+}
+
+test "a coordinator can't enter bought fuel" {
+  play(() => {
+    parish = with_usual_pledges()
+    expect parish.ann.send(parish.marking(parish.alto, 0, bought: 30)) fails e
+      and e.kind is :forbidden
+    expect parish.report().stops[0].receipt is none
+  })
+}
+
+test "no more is bought than fits beside the village's fuel, here or at a later stop" {
+  play(() => {
+    parish = Parish.both_ways()
+    overfills = "That would overfill the boat at Alto (going up), where it has room for 50 L. Check the liters received and bought, and those in the plan."
+    for (given, bought) in [(30, 21), (9_999, 9_999)] {
+      expect parish.receive(parish.alto, given, bought: bought) fails e and e.message == overfills
+    }
+
+    parish.receive(parish.boca, 40)
+    expect parish.receive(parish.alto, 30, bought: 11) fails e
+      and e.message.contains("at Boca (going up), where it has room for 39 L")
+    parish.receive(parish.alto, 30, bought: 10)
+    expect parish.replan(it => it.stops[1].needed = 29) fails e
+      and e.message.contains("overfill the boat at Boca")
+  })
+}
+
+test "a screen that hasn't seen what was bought doesn't undo it" {
+  play(() => {
+    parish = Parish.both_ways()
+    parish.receive(parish.alto, 10)
+    unmarking =
+      Server.receipts.unmark(parish.lent, up(parish.alto), Seen.of(some(Entry { given: 10 })))
+    corrections = [
+      parish.marking(parish.alto, 10, bought: 20),
+      parish.marking(parish.alto, 10, bought: 5),
+    ]
+    are_saved = simulate(
+      only: [],
+      () => tasks.map_index(2, i => parish.priest.post_call(corrections[i]).status() == 200),
+    )
+    expect are_saved[0] != are_saved[1]
+    expect parish.priest.send(unmarking) fails e and e.code == "changed_elsewhere"
+    expect parish.report().stops[0].receipt?.bought == if are_saved[0] { 20 } else { 5 }
+  })
+}
+
+test "bought fuel that he typed and didn't send is there after a reload" with test_tabs {
+  play(() => {
+    parish = with_usual_pledges()
+    tab = parish.open(parish.priest)
+    tab.set_network(:offline)
+    mark_by_form(tab, "Receive Alto's fuel (going up)", "10", "20")
+    wait(1m)
+    tab.set_network(:ok)
+    wait(1m)
+    tab.reload()
+    tab.click("Receive Alto's fuel (going up)")
+    expect tab.value("Liters taken aboard") == "10" and tab.value("Liters bought here") == "20"
+    tab.click("Mark as received")
+    expect badges(tab)[..2] == ["Received 10 L", "Bought 20 L"]
+  })
+}
