@@ -40,6 +40,13 @@ test "bought fuel makes up a short stretch, and earns no credit" with test_tabs 
     mark_by_form(tab, "Change Alto's fuel (going up)", "0", "30")
     expect tab.is_visible("There's enough fuel for the whole round.")
     expect parish.aboard() == [30, 30, 30, 50, 30, 20]
+    expect tab.texts(css(".stats > div")) == [
+      "The round needs 150 L",
+      "Aboard at the start 30 L",
+      "From the villages 90 L",
+      "Bought on the way 30 L",
+      "Still missing 0 L",
+    ]
     expect tab.texts(css(".up .gain")) == ["+30", "+30", "+30"]
     expect badges(parish.open(parish.ann))[..3]
       == ["Nothing received", "Bought 30 L", "Pledged 30 L"]
@@ -47,10 +54,13 @@ test "bought fuel makes up a short stretch, and earns no credit" with test_tabs 
   })
 }
 
-test "the list of rounds and the Giving screen have just what the village gave" with test_tabs {
+test "the totals, the list of rounds and the Giving screen have just what the village gave"
+    with test_tabs {
   play(() => {
     parish = with_usual_pledges()
     parish.receive(parish.alto, 10, bought: 20)
+    expect parish.open(parish.ann).texts(css(".stats dd"))
+      == ["150 L", "30 L", "100 L", "20 L", "0 L"]
     expect parish.ann.open_tab("/rounds").texts(css("tbody tr"))
       == ["Lent round Mar 8, 2027 Enough fuel 150 L 10 L"]
 
@@ -128,6 +138,7 @@ test "each of a village's stops has its own bought fuel" with test_tabs {
       "Nothing received Bought 10 L",
       "Pledged 10 L",
     ]
+    expect tab.texts(css(".stats dd")) == ["150 L", "30 L", "100 L", "30 L", "0 L"]
     expect tab.has_text(css(".verdict"), "gets home with 10 L to spare")
     expect credit_and_shares(parish) == [(30, 15), (10, 30), (50, 45)]
   })

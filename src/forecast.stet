@@ -28,7 +28,11 @@ pub fn Forecast.new(round: Round, pledged: Map<Visit, Liters>) -> Forecast {
 }
 
 pub fn Forecast.needed(self) -> Int { @stretches.sum(it => Int(it.needed)) }
-pub fn Forecast.loaded_on_the_way(self) -> Int { @passages[1..].sum(it => Int(it.loaded)) }
+
+// What's loaded on the way, less what was bought. All of that went aboard, by rule 2.
+pub fn Forecast.from_villages(self) -> Int {
+  @passages[1..].sum(it => Int(it.loaded)) - @round.total_bought()
+}
 
 pub fn Forecast.missing(self) -> Int {
   claim result == @as_pledged().total_missing()

@@ -27,7 +27,7 @@ test "a pledge counts only as far as it fits" {
     parish = Parish()
     _ = parish.ann.send(parish.pledging(parish.alto, 500))
     report = parish.report()
-    expect report.loaded_on_the_way == 50 and report.first_short == 3 and report.missing == 20
+    expect report.from_villages == 50 and report.first_short == 3 and report.missing == 20
   })
 }
 
@@ -63,7 +63,7 @@ test "a coordinator who is replaced can't change the pledge, and it stands" {
       Server.people.set_duty(cy_id, Edit.of(Duty.coordinator(parish.cruz), Duty.onlooker))
     )
     expect cy.send(parish.pledging(parish.cruz, 0)) fails e and e.kind is :forbidden
-    expect parish.report().loaded_on_the_way == 40
+    expect parish.report().from_villages == 40
   })
 }
 
@@ -73,11 +73,11 @@ test "a skipped village's pledge is set aside until the stop is put back" {
     stops = parish.report().plan.stops
     _ = parish.ann.send(parish.pledging(parish.alto, 15))
     parish.replan(it => it.stops = stops[1..])
-    expect parish.report().loaded_on_the_way == 0
+    expect parish.report().from_villages == 0
     expect parish.ann.send(parish.pledging(parish.alto, 5)) fails e
       and e.message == "This round doesn't stop at your village."
     parish.replan(it => it.stops = stops)
-    expect parish.report().loaded_on_the_way == 15
+    expect parish.report().from_villages == 15
   })
 }
 
@@ -93,7 +93,7 @@ test "when three coordinators save at once, each village keeps one pledge" {
     replies = simulate(only: [], () => tasks.map_index(3, i => people[i].post_call(saves[i])))
     is_saved = replies.map(reply => reply.status() == 200)
     expect is_saved[0] != is_saved[1] and is_saved[2]
-    expect parish.report().loaded_on_the_way == (if is_saved[0] { 15 } else { 25 })
+    expect parish.report().from_villages == (if is_saved[0] { 15 } else { 25 })
   })
 }
 
@@ -106,7 +106,7 @@ test "a pledge that's sent again after a crash is saved, and lasts through a res
     _ = ann.send(save)
     kill()
     start([])
-    expect parish.report().loaded_on_the_way == 15
+    expect parish.report().from_villages == 15
   })
 }
 
@@ -244,7 +244,7 @@ test "a pledge that's typed with no connection is there to send the next day" wi
     tab.type("Liters", "15")
     tab.click("Send the pledge")
     wait(1m)
-    expect tab.count(css(".sent")) == 0 and parish.report().loaded_on_the_way == 0
+    expect tab.count(css(".sent")) == 0 and parish.report().from_villages == 0
     tab.hide()
     wait(24h)
     tab.set_network(:ok)
@@ -264,10 +264,10 @@ test "a coordinator is asked before she overwrites her colleague's pledge" with 
     amy.type("Liters", "20")
     _ = parish.ann.send(parish.pledging(parish.alto, 10))
     amy.click("Send the pledge")
-    expect parish.report().loaded_on_the_way == 10
+    expect parish.report().from_villages == 10
     amy.click("Keep mine")
     amy.click("Send the pledge")
-    expect parish.report().loaded_on_the_way == 20
+    expect parish.report().from_villages == 20
   })
 }
 

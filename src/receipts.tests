@@ -12,11 +12,11 @@ test "what's received takes the place of the pledge, until it's unmarked" {
     parish = Parish()
     _ = parish.ann.send(parish.pledging(parish.alto, 30))
     parish.receive(parish.alto, 12)
-    expect parish.report().loaded_on_the_way == 12 and parish.report().first_short == 1
+    expect parish.report().from_villages == 12 and parish.report().first_short == 1
 
     expect parish.priest.send(unmarking(parish, 11)) fails e and e.code == "changed_elsewhere"
     parish.priest.send(unmarking(parish, 12))
-    expect parish.report().loaded_on_the_way == 30
+    expect parish.report().from_villages == 30
   })
 }
 
@@ -29,7 +29,7 @@ test "a pledge that the boat has gone past doesn't count, and can't change" {
     parish = Parish()
     _ = parish.ann.send(parish.pledging(parish.alto, 30))
     parish.receive(parish.boca, 5)
-    expect parish.report().loaded_on_the_way == 5
+    expect parish.report().from_villages == 5
     expect parish.ann.send(parish.pledging(parish.alto, 40)) fails e
       and e.message == "The boat has already been to your village, so its pledge can't change."
   })
@@ -77,7 +77,7 @@ test "if a pledge and a receipt cross, the receipt is what counts" {
     }))
 
     report = parish.report()
-    expect report.loaded_on_the_way == 12
+    expect report.from_villages == 12
     expect (replies[0].status() == 200) == (report.stops[0].pledge is not none)
   })
 }

@@ -14,6 +14,7 @@ pub spec fn is_true(report: Report, db: State) -> Bool {
   report.plan == round.plan
     and report.status == round.status
     and shows_the_fuel(report, trip)
+    and tells_gifts_from_bought(report, round)
     and marks_first_short(report, trip)
     and names_next_short(report, trip)
     and shows_the_stops(report.stops, db, report.id, round)
@@ -26,6 +27,7 @@ pub spec fn is_true_summary(summary: Summary, db: State) -> Bool {
   round = db.rounds.row(summary.id) else return false
   summary.name == round.plan.name
     and summary.status == round.status
+    and summary.received == round.received.values().sum(it => Int(it.given))
     and summary.missing == saved_trip(db, summary.id, round).total_missing()
 }
 
@@ -35,6 +37,13 @@ spec fn shows_the_fuel(report: Report, trip: WhatIf) -> Bool {
     and every i, stretch in report.stretches {
       stretch.needed == trip.needed(i) and trip.has_passage(i, stretch.passage)
     }
+}
+
+// Rule 14, in a round's totals.
+spec fn tells_gifts_from_bought(report: Report, round: Round) -> Bool {
+  report.received == round.received.values().sum(it => Int(it.given))
+    and report.bought == round.received.values().sum(it => Int(it.bought))
+    and report.from_villages + report.bought == report.stretches[1..].sum(it => Int(it.passage.loaded))
 }
 
 // Rule 3. If no stretch is marked, none is short.

@@ -49,8 +49,9 @@ pub data Report {
   first_short: Int?,               // A position in `stretches`.
   next_short: Int?,                // The first of those that the boat hasn't finished.
   needed: Int,
-  loaded_on_the_way: Int,
-  received: Int,
+  from_villages: Int,  // What they gave, and what fits of the pledges that still count.
+  received: Int,       // Just what they gave.
+  bought: Int,
   missing: Int,
   beyond_help: Int,  // How much of that no village could make up.
 }
@@ -146,8 +147,9 @@ fn report(db: State, user: User, id: Str, round: Round) -> Report {
     first_short: supply.first_short(forecast.passages),
     next_short: supply.first_short(forecast.passages, from: round.stops_passed()),
     needed: forecast.needed(),
-    loaded_on_the_way: forecast.loaded_on_the_way(),
+    from_villages: forecast.from_villages(),
     received: round.total_received(),
+    bought: round.total_bought(),
     missing: forecast.missing(),
     beyond_help: forecast.missing() - stops.sum(it => it.asked),
   }

@@ -82,7 +82,10 @@ view Totals(report: Report) {
   <dl class="stats">
     <div><dt>"The round needs"</dt><dd>{liters(report.needed)}</dd></div>
     <div><dt>"Aboard at the start"</dt><dd>{liters(report.plan.starting_fuel)}</dd></div>
-    <div><dt>"From the villages"</dt><dd>{liters(report.loaded_on_the_way)}</dd></div>
+    <div><dt>"From the villages"</dt><dd>{liters(report.from_villages)}</dd></div>
+    if report.bought > 0 {
+      <div><dt>"Bought on the way"</dt><dd>{liters(report.bought)}</dd></div>
+    }
     <div>
       <dt>"Still missing"</dt><dd class.danger={report.missing > 0}>{liters(report.missing)}</dd>
     </div>
