@@ -58,7 +58,7 @@ None.
 - Bought fuel counts in the forecast, the warning, the chart and the asks. It's left out of the Giving screen, and of a round's figures for what was received and what comes from the villages.
 - Everyone sees what was bought at a stop, even once the round is finished, and an open round's totals have "Bought on the way". Neither is shown where nothing was bought.
 - The boat's room is worked out from the plan. If it burned more than planned and so took on more, the priest corrects that stretch first. A change to the plan is refused if fuel that's been received or bought would no longer fit.
-- A round can't be canceled once any fuel has been received or bought on it. A stop that's marked 0 L, with nothing bought, doesn't prevent it.
+- A round can't be canceled once any fuel has been received or bought on it. A stop that's marked 0 L, with nothing bought, doesn't prevent it. If only bought fuel does, the round's menu says so.
 - No date closes a round or its pledges. The priest is reminded to finish one once its last listed day is over a week ago.
 - The first screen shows the open round that leaves soonest.
 - The Giving screen opens on the present year, going by UTC. It lists a village's two gifts on a round separately.

@@ -123,7 +123,13 @@ fn set_up_rounds(priest: TestClient, coordinator: TestClient, plan: Plan) {
   priest.send(Server.receipts.unmark(under_way, last, Seen.of(none)))
   _ = priest.send(Server.receipts.mark(under_way, last, Edit.of(none, some(Entry { given: 0 }))))
 
-  spare = Progress { id: priest.send(Server.rounds.add(plan)), status: :open, received: 0 }
+  spare = Progress {
+    id: priest.send(Server.rounds.add(plan)),
+    status: :open,
+    received: 0,
+    bought: 0,
+  }
+
   priest.send(Server.rounds.set_status(Seen.of(spare), :canceled))
   priest.send(Server.rounds.set_status(Seen.of(Progress { ..spare, status: :canceled }), :open))
   priest.send(Server.rounds.set_status(Seen.of(spare), :finished))

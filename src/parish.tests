@@ -146,7 +146,12 @@ pub fn Parish.receive(
 pub fn Parish.making_it(self, status: Status) -> ExportCall<()> {
   shown = @report()
   Server.rounds.set_status(
-    Seen.of(Progress { id: @lent, status: shown.status, received: shown.received }),
+    Seen.of(Progress {
+      id: @lent,
+      status: shown.status,
+      received: shown.received,
+      bought: shown.bought,
+    }),
     status,
   )
 }

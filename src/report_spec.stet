@@ -43,7 +43,8 @@ spec fn shows_the_fuel(report: Report, trip: WhatIf) -> Bool {
 spec fn tells_gifts_from_bought(report: Report, round: Round) -> Bool {
   report.received == round.received.values().sum(it => Int(it.given))
     and report.bought == round.received.values().sum(it => Int(it.bought))
-    and report.from_villages + report.bought == report.stretches[1..].sum(it => Int(it.passage.loaded))
+    and report.from_villages + report.bought
+      == report.stretches[1..].sum(it => Int(it.passage.loaded))
 }
 
 // Rule 3. If no stretch is marked, none is short.

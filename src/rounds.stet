@@ -40,7 +40,7 @@ export mutation replan(edit db: State, edit tx: Tx, id: Text, change: Edit<Plan>
 }
 
 // What the priest saw of a round when he chose to close or reopen it.
-pub data Progress { id: Text, status: Status, received: Int }
+pub data Progress { id: Text, status: Status, received: Int, bought: Int }
 
 export mutation set_status(edit db: State, edit tx: Tx, seen: Seen<Progress>, status: Status) {
   claim if succeeds {
@@ -52,7 +52,13 @@ export mutation set_status(edit db: State, edit tx: Tx, seen: Seen<Progress>, st
 
   id = seen.value.id
   round = access.round_to_open_or_close(db, tx, id)
-  seen.check_unchanged(Progress { id, status: round.status, received: round.total_received() })
+  seen.check_unchanged(Progress {
+    id,
+    status: round.status,
+    received: round.total_received(),
+    bought: round.total_bought(),
+  })
+
   if status is not :open and status != round.status { access.check_open(round) }
   save_round(edit db, id, Round { ..round, status })
 }

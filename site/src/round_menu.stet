@@ -9,8 +9,12 @@ import ../../src/rounds { Progress }
 import ./wording { stop_name }
 
 pub view RoundMenu(report: Report) {
-  live decision =
-    calls.deciding_on(Progress { id: report.id, status: report.status, received: report.received })
+  live decision = calls.deciding_on(Progress {
+    id: report.id,
+    status: report.status,
+    received: report.received,
+    bought: report.bought,
+  })
 
   fn finish() {
     if await dialog.confirm("Finish this round?", detail: on_finishing(report), accept: "Finish") {
@@ -37,7 +41,9 @@ pub view RoundMenu(report: Report) {
       <menus.MenuItem on.click={Window.print()}>"Print it for the boat"</menus.MenuItem>
       <menus.MenuItem on.click={await finish()}>"Finish the round"</menus.MenuItem>
       if report.received == 0 {
-        <menus.MenuItem on.click={await cancel()}>"Cancel the round"</menus.MenuItem>
+        <menus.MenuItem disabled={report.bought > 0} on.click={await cancel()}>
+          if report.bought > 0 { "Can't cancel, since fuel was bought" } else { "Cancel the round" }
+        </menus.MenuItem>
       }
     </menus.Menu>
   } else {
