@@ -218,6 +218,23 @@ test "bought fuel that he typed and didn't send is there after a reload" with te
   })
 }
 
+test "bought fuel leaves room for a village's name, and the totals fit in a row on a desktop"
+    with test_tabs {
+  play(() => {
+    parish = Parish.both_ways()
+    parish.receive(parish.alto, 10, bought: 20)
+    tab = parish.open(parish.priest)
+    for width in [360, 500] {
+      tab.resize(width, 800)
+      expect tab.bounding_boxes(css(".village .name")).all(it => it.width >= 120.0)
+    }
+
+    tab.resize(1200, 800)
+    totals = tab.bounding_boxes(css(".stats > div"))
+    expect totals.size == 5 and totals.all(it => it.y == totals[0].y)
+  })
+}
+
 // ## Closing the round
 
 test "a round on which fuel was bought can't be canceled" with test_tabs {

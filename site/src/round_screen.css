@@ -20,6 +20,9 @@ aside { --gap: 1.25rem }
 @media (min-width: 60rem) {
   .round:has(aside) { grid-template-columns: minmax(0, 1fr) 22rem }
   aside { order: 1 }
+
+  /* With what was bought there are five totals, which are narrower so as to stay in one row. */
+  .stats:has(> :nth-child(5)) { grid-template-columns: repeat(auto-fit, minmax(8rem, 1fr)); column-gap: 1rem }
 }
 
 @media print {

@@ -67,6 +67,11 @@
 }
 .stretch.first strong { font-weight: 700 }
 
+/* Two badges in a row would squeeze the village's name. */
+@media (max-width: 45rem) {
+  .fuel:has(.bought) { flex-direction: column; align-items: end }
+}
+
 @media (max-width: 30rem) {
   .name h3 { flex-basis: 100% }
   .fuel { flex-direction: column; align-items: end }

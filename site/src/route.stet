@@ -76,7 +76,9 @@ view VillageStop(stop: StopReport, number: Int, may_mark: Bool, on.mark) {
     <div class="fuel">
       <FuelBadge stop={stop}/>
       if stop.receipt?.bought is some(bought) {
-        <span class="badge hue-4"><Icon name={icons.shopping_cart}/>"Bought {liters(bought)}"</span>
+        <span class="badge hue-4 bought">
+          <Icon name={icons.shopping_cart}/>"Bought {liters(bought)}"
+        </span>
       }
       if may_mark {
         verb = if stop.receipt is none { "Receive" } else { "Change" }
