@@ -183,11 +183,8 @@ fn slow_asks(year: DrawnYear) -> List<Int> {
   var asked = List.filled(stops.size, 0), the_most = List.filled(stops.size, 0)
   for at in open { the_most[at] = year.round.plan.capacity }
   standings = shares.standings(year.villages, [year.earlier], 2027)
-  gifts = List.filled_by(stops.size, at => {
-    year.round.received.get(stops[at].visit())?.given else forecast.passages[at + 1].loaded
-  })
-
-  in_all = gifts.sum(it => Int(it)) + forecast.missing() - still_missing(forecast, the_most)
+  gifts = gifts_by_stop(forecast)
+  in_all = gifts.sum() + forecast.missing() - still_missing(forecast, the_most)
   after = shares.with_shares_after(standings, in_all)
   loop {
     helpful = open.filter(at => made_up(forecast, asked, at, 1) > 0)
@@ -202,6 +199,14 @@ fn slow_asks(year: DrawnYear) -> List<Int> {
 
     asked[next] += made_up(forecast, asked, next, 5)
   }
+}
+
+// What the village gave at each stop, or else what fits of its pledge.
+fn gifts_by_stop(forecast: Forecast) -> List<Int> {
+  stops = forecast.round.plan.stops
+  List.filled_by(stops.size, at => {
+    Int(forecast.round.received.get(stops[at].visit())?.given else forecast.passages[at + 1].loaded)
+  })
 }
 
 fn still_missing(forecast: Forecast, asked: [Int]) -> Int {
@@ -221,6 +226,15 @@ test "the asks are dealt as the slow model deals them, at any point of a round t
   year = DrawnYear.both_ways(drawn, progress)
   standings = shares.standings(year.villages, [year.earlier, year.round], 2027)
   expect Forecast(year.round, year.pledged).asks(standings) == slow_asks(year)
+}
+
+test "what comes from the villages is their gifts and pledges, whatever was bought" (
+  drawn: [TwoWayVillage; 6],
+  progress: u8,
+) {
+  year = DrawnYear.both_ways(drawn, progress)
+  forecast = Forecast(year.round, year.pledged)
+  expect forecast.from_villages() == gifts_by_stop(forecast).sum()
 }
 
 fn stretches_needing(liters: [Liters]) -> List<Stretch> {

@@ -40,6 +40,26 @@ pub fn standings(villages: [(Text, Village)], rounds: [Round], year: Int) -> Lis
   })
 }
 
+// Rule 14. If the villages gave the same, then whatever was bought, and wherever, each has the same
+// credit and the same share.
+pub proof fn buying_changes_no_standing(
+  villages: [(Text, Village)],
+  one: [Round],
+  other: [Round],
+  year: Int,
+) {
+  require one.size == other.size
+  require every i in 0..one.size {
+    one[i].plan == other[i].plan and every visit: Visit {
+      (one[i].received.get(visit)?.given else 0) == (other[i].received.get(visit)?.given else 0)
+    }
+  }
+
+  claim standings(villages, one, year) == standings(villages, other, year)
+
+  prove every id: Text { credit(one, year, id) == credit(other, year, id) }
+}
+
 // Returns the standings with the shares that they'll have once `more` liters have been given in
 // all.
 pub fn with_shares_after(all: [Standing], more: Int) -> List<Standing> {
