@@ -39,7 +39,7 @@ None.
 12. Only its owner and the priests see a phone number or an email address.
 13. Every stop is going up or coming down. A route begins going up, and doesn't go up again once it's coming down. A village has at most one stop each way, and never two running.
 14. Bought fuel is nobody's gift. It earns no village any credit, and changes no village's share.
-15. Buying changes only the round that it's on. A round on which nothing was bought has the figures that its plan, pledges and gifts alone give.
+15. A round on which nothing was bought has the same figures as if fuel couldn't be bought at all.
 
 ## Other rules
 - Fuel is entered in whole liters, up to 9,999. A village has from 1 to 9,999 households.

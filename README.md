@@ -2,7 +2,7 @@
 
 River villages pledge fuel for their priest's boat, and this app checks that it will be waiting early enough along the route.
 
-The priest lists his stops, going up the river and coming down, and the liters for each stretch. Each village's coordinator pledges what it can give at each of its stops. The app follows the fuel from stop to stop, marks the first stretch where the boat would run short, and suggests whom to ask and for how much, by each village's giving over the year and its share by households. As he goes, the priest marks what he really received, and only that earns credit. NOTES.md has the rules, the owner's decisions and any open question.
+The priest lists his stops, going up the river and coming down, and the liters for each stretch. Each village's coordinator pledges what it can give at each of its stops. The app follows the fuel from stop to stop, marks the first stretch where the boat would run short, and suggests whom to ask and for how much, by each village's giving over the year and its share by households. As he goes, the priest marks what he really received, and only that earns credit. Fuel that he buys at a stop is entered beside it, and counts for the boat but for no village. NOTES.md has the rules, the owner's decisions and any open question.
 
 ## Starting it
 
@@ -16,11 +16,12 @@ Open http://127.0.0.1:8080 and sign in with those details, which make you the pr
 ## What's proved
 The numbers are those of the rules in NOTES.md.
 
-Of the report that the page is given about a round, going by that round's saved plan, pledges and received fuel:
-- A stop's fuel counts only for the stretches after it, and never at the village's other stop (1). Once the boat has passed a stop, only what was received counts.
+Of the report that the page is given about a round, going by that round's saved plan, pledges, and fuel received or bought:
+- A stop's fuel counts only for the stretches after it, and never at the village's other stop (1). Once the boat has passed a stop, only what was received or bought there counts.
 - The boat never loads more than it holds (2), and never gets anywhere on fuel that isn't there by then.
 - The stretch that's marked is the first short one, and if none is marked, none is short (3). The report also has the first short one that's still ahead of the boat.
-- Each stretch has the right ends and liters. Each stop has its own day, its own pledged and received liters, the room in the boat, and how much won't fit.
+- Each stretch has the right ends and liters. Each stop has its own day, its own pledged, received and bought liters, the room in the boat, and how much won't fit. It has no bought figure if nothing was bought.
+- The total received is just what the villages gave, in the list too, and the total bought is just what was bought. The total from the villages is what's loaded on the way, less what was bought.
 - Every stop and stretch has its direction if the round has a stop coming down, and otherwise none has.
 - Every liter that's asked for would fit without crowding out other fuel, and would make up a liter that's missing (11).
 - No fuel is asked at a stop that the boat has passed, or that has pledged 0. No way of asking at the others could cover more, so what's said to be beyond their help really is.
@@ -28,24 +29,26 @@ Of the report that the page is given about a round, going by that round's saved 
 
 Of the year's giving:
 - The page is given every village, credited with just what was received from it on that year's saved rounds, both ways together (6).
+- Whatever was bought, and wherever, each village's credit and share are worked out the same (14).
 - Each share is worked out to the nearest liter. Carrying it to the page is only tested.
 - Given where each village will stand, none is asked for a liter that could come from one that ends up over 5 L farther behind. For an ask going up, that leaves out what the same village is asked for coming down. Working out where they'll stand is only tested.
 - No village is asked coming down for a liter that it could be asked for going up.
 
 Of every change that the server can make. These are also checked as each change is saved:
 - Only a village's own coordinator changes its pledges (4), and only while the boat is still to come to that stop (5).
-- Only a priest changes a village, its coordinators or a round (9), which includes marking fuel as received (6).
-- All the fuel that's marked as received fits in the boat, going by the plan's figures (2).
-- Fuel is received only at a stop that's on the route and goes that way, and a canceled round has none (7).
+- Only a priest changes a village, its coordinators or a round (9), which includes marking fuel as received (6) or bought.
+- All the fuel that's marked as received or bought fits in the boat, going by the plan's figures (2).
+- Fuel is received or bought only at a stop that's on the route and goes that way, and a canceled round has none (7).
 - The only change to a finished or canceled round is to reopen it, and no round is ever deleted (8).
 - Every stop and every coordinator belongs to a village that exists (10).
 - Every route goes up and then down, with a village at most once each way and never twice running (13).
 
 Of particular changes:
 - A coordinator's pledge is accepted if it's in time and her screen is up to date. It's saved as she entered it, and no other pledge changes.
-- When fuel is marked or unmarked, just that stop's liters on that round change, and to what the priest entered.
-- Planning, replanning, closing or reopening a round saves just that round's plan or status, as he entered it. No received fuel is lost or added.
+- When fuel is marked or unmarked, just that stop's liters on that round change, and to what the priest entered. A blank for what was bought is saved as 0, and unmarking removes both figures.
+- Planning, replanning, closing or reopening a round saves just that round's plan or status, as he entered it. No received or bought fuel is lost or added, and a new round has none.
 - A round that was saved before there was a way down keeps its plan, its status and its received fuel, which counts as going up.
+- A round that was saved before fuel could be bought keeps those too, and has nothing bought.
 
 Of phone numbers (12):
 - Only the list of contacts and a person's own profile can look at one. Neither query's reply depends on someone else's number, unless a priest is asking.
@@ -58,10 +61,10 @@ Of phone numbers (12):
 
 ## What's only tested
 - The screens. Tests read back their figures, lists and charts, and check that the plan's form keeps each stretch's liters with its two ends.
-- A round's totals of fuel needed, loaded and received, the balance beside each stop, and whether the page offers to pledge.
+- A round's total of fuel needed, the balance beside each stop, and whether the page offers to pledge.
 - That the list has every round, in order, and the Giving screen's total, balances and list of gifts.
-- The balances that the asks go by, and who wins a tie. One test draws rounds that only go up, and checks the year's giving once every ask has been met. Another draws rounds that come back, and compares the asks with a slow model.
-- That a whole store from before the way down opens with the same figures and pledges. test/one_way_data/ is one that the earlier release wrote, with made-up people.
+- The balances that the asks go by, and who wins a tie. One test draws rounds that only go up, and checks the year's giving once every ask has been met. Another draws rounds that come back, with fuel bought on some, and compares the asks and the total from the villages with a slow model.
+- That a whole store from before the way down, or from before fuel could be bought, opens with the same figures and pledges (15). test/one_way_data/ and test/gifts_only_data/ were written by those releases, with made-up people.
 - That the priest's fair changes are accepted, that the other changes save what was entered, and that each refusal gives its reason.
 - That visitors and disabled people see nothing, that a disabled person has no village, that coordinators can't learn each other's email addresses, and that no other reply tells them who has a phone number.
 - Lost replies, a day with no connection, screens that are out of date, people saving at once, crashes and restarts.
@@ -84,4 +87,4 @@ For a hosting service, run `stet release --verify --target x86_64-linux-gnu` and
 - ADMIN_EMAIL and ADMIN_PASSWORD add the first priest. Use an address that's yours, since its mail can reset the password. If no priest can sign in, a new address adds another.
 - SMTP is the mail relay's HOST:PORT, and SMTP_LOGIN is user:password@HOST if it needs a login. MAIL_FROM is the sender's address, and SITE_URL is where a mail's links lead.
 
-Data from before the way down is upgraded when this release starts on it, and an earlier release can't read it after that. So take a backup first.
+Data from before fuel could be bought is upgraded by this release, and an earlier release can't read it after that. So take a backup first. A page that was open has to be reloaded. Liters that a priest had typed and not sent are then shown for him to enter again.
