@@ -14,25 +14,27 @@ Open http://127.0.0.1:8080 and sign in with those details, which make you the pr
 `stet prove` and `stet test --scripts` check the code. The tests need Node 22.15 or later, and Chromium.
 
 ## What's proved
-The numbers are those of the rules in NOTES.md.
+The numbers are those of the rules in NOTES.md. The proofs are about the server, so "entered" means what the page sent it. The boat has "passed" a stop once fuel is marked there or at a later stop, or the round is closed.
 
-Of the report that the page is given about a round, going by that round's saved plan, pledges, and fuel received or bought:
+Of a round's report, which the server works out from the saved plan, pledges, and fuel received or bought:
 - A stop's fuel counts only for the stretches after it, and never at the village's other stop (1). Once the boat has passed a stop, only what was received or bought there counts.
-- The boat never loads more than it holds (2), and never gets anywhere on fuel that isn't there by then.
+- The boat never loads more than it holds (2), or more than is waiting at a stop. After a short stretch, the figures go on as if just the missing liters had been found.
 - The stretch that's marked is the first short one, and if none is marked, none is short (3). The report also has the first short one that's still ahead of the boat.
 - Each stretch has the right ends and liters. Each stop has its own day, its own pledged, received and bought liters, the room in the boat, and how much won't fit. It has no bought figure if nothing was bought.
 - The total received is just what the villages gave, in the list too, and the total bought is just what was bought. The total from the villages is what's loaded on the way, less what was bought.
 - Every stop and stretch has its direction if the round has a stop coming down, and otherwise none has.
 - Every liter that's asked for would fit without crowding out other fuel, and would make up a liter that's missing (11).
-- No fuel is asked at a stop that the boat has passed, or that has pledged 0. No way of asking at the others could cover more, so what's said to be beyond their help really is.
+- No fuel is asked at a stop that the boat has passed, or that has pledged 0. The asks cover as much of what's missing as the other stops could, so no village could make up the rest.
 - The first screen is given just the open rounds, soonest first. A round in the list has the same missing liters as in its report.
 
 Of the year's giving:
 - The page is given every village, credited with just what was received from it on that year's saved rounds, both ways together (6).
-- Whatever was bought, and wherever, each village's credit and share are worked out the same (14).
-- Each share is worked out to the nearest liter. Carrying it to the page is only tested.
-- Given where each village will stand, none is asked for a liter that could come from one that ends up over 5 L farther behind. For an ask going up, that leaves out what the same village is asked for coming down. Working out where they'll stand is only tested.
-- No village is asked coming down for a liter that it could be asked for going up.
+- Bought fuel changes no village's credit (14).
+
+Of how the shares are worked out, and how the asks are divided among the villages:
+- Each share goes by households, to the nearest liter, and bought fuel doesn't change it (14).
+- No village is asked for a liter that could come from another that ends the round over 5 L farther behind its share. When an ask going up is judged, what the same village is asked for coming down isn't counted.
+- No village is asked coming down for a liter that would help just as well going up.
 
 Of every change that the server can make. These are also checked as each change is saved:
 - Only a village's own coordinator changes its pledges (4), and only while the boat is still to come to that stop (5).
@@ -54,16 +56,18 @@ Of phone numbers (12):
 - Only the list of contacts and a person's own profile can look at one. Neither query's reply depends on someone else's number, unless a priest is asking.
 
 ### Where the proofs stop
-- They end at what a query returns. Nothing about the page is proved.
+- Nothing about the page is proved: neither what it shows, nor that a form keeps and sends the right figures. REVIEWS.md has two cases where a form doesn't.
+- The three rules on shares and dividing the asks are proved of those sums alone. It's only tested that the sums are given the right households and standings, and that the page gets their answers unchanged.
+- The proofs take each person's role and village as they're saved. It's only tested that just a priest can invite someone or make them a priest, and that a person gets the role and village that he chose.
 - They trust Stet's libraries to store the rows, to say who is calling, and to send the reply.
 - They don't rule out a panic, which would end that request and save nothing.
 - Rows that another release saved are checked when the server starts, against rules 2, 7, 10 and 13.
 
 ## What's only tested
 - The screens. Tests read back their figures, lists and charts, and check that the plan's form keeps each stretch's liters with its two ends.
-- A round's total of fuel needed, the balance beside each stop, and whether the page offers to pledge.
+- A round's total of fuel needed, the balance beside each stop, the note and author shown with a pledge, and whether the page offers to pledge.
 - That the list has every round, in order, and the Giving screen's total, balances and list of gifts.
-- The balances that the asks go by, and who wins a tie. One test draws rounds that only go up, and checks the year's giving once every ask has been met. Another draws rounds that come back, with fuel bought on some, and compares the asks and the total from the villages with a slow model.
+- Where each village will stand after the round, which the asks go by, and who wins a tie. One test draws rounds that only go up, and checks the year's giving once every ask has been met. Another draws rounds that come back, with fuel bought on some, and compares the asks and the total from the villages with a slow model.
 - That a whole store from before the way down, or from before fuel could be bought, opens with the same figures and pledges (15). test/one_way_data/ and test/gifts_only_data/ were written by those releases, with made-up people.
 - That the priest's fair changes are accepted, that the other changes save what was entered, and that each refusal gives its reason.
 - That visitors and disabled people see nothing, that a disabled person has no village, that coordinators can't learn each other's email addresses, and that no other reply tells them who has a phone number.
