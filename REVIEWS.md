@@ -44,3 +44,40 @@ Marking a stop early, taking on more than the plan has room for, adding a villag
 - Liters such as "2,5", "1e2", "1,000" and "10000", odd village names, a reload in the middle of a plan, and lost, late or repeated saves.
 - A phone's width, the print style, and dates in Lima's time zone.
 - With the largest boat, 11 stops report in 8 ms, and 199 stops in 1.3 s.
+
+## 2027-01-08, second review, of cb7d745
+I looked where the review above didn't, and found two more bugs, both in the page. I saw each in Chromium against the built server. They're numbered on from its two, which are still open.
+
+### Bug 3. "Next round", the first link in the navigation bar, does nothing
+**Input.** Sign in, open Giving, and press "Next round".
+
+**Right answer.** The first screen opens, with the open round that leaves soonest. It's where a coordinator pledges, and the other links in the bar all open their screens.
+
+**What it did.** It stayed on Giving, with no message, and the page threw "this link has data that doesn't fit in its address, such as an empty part of its path". In a scene, `tab.click("Next round")` panics with those words. The link has no address on any screen, and Tab skips it. It's the same for a priest and a coordinator, on a desktop and in a phone's bottom bar. The "River Round" logo does lead to the first screen.
+
+### Bug 4. "Keep mine" credits a village with its pledge, in place of the liters that the priest had in his form
+**Input.** The round is the one in src/parish.tests, and Alto pledges 40 L. It's marked with 10 L from Alto and 20 L bought.
+1. One priest presses Change at Alto, and corrects the 20 to 5. His form holds 10 and 5.
+2. Before he saves, a second priest unmarks that stop.
+3. The first presses "Mark as received", and is stopped with "This changed while you were editing." He presses "Keep mine", and saves again.
+
+**Right answer.** 10 L from Alto and 5 L bought, which is what he had. Nobody entered 40 L as received, and only what was received earns credit (rule 6).
+
+**What it did.** At step 2 his open form changed its 10 to 40 by itself, and "Keep mine" left it there. It saved "Received 40 L" and "Bought 5 L", and the Giving screen said that 40 L had been given. The forecast counted those 30 extra liters too. As in bug 1, the form's suggestion takes the place of a real figure, but here it happens with a connection, to a figure that had been saved.
+
+### For the owner to decide
+These follow NOTES.md or may be deliberate, but could hurt someone. I saw each happen.
+- **An earlier round takes over everyone's first screen until it's finished.** When the priest entered December's round, a coordinator's open screen changed to it and said "Fuel is short. Could you give 15 L in all?" Her 30 L went to December, with "The priest has your pledge", and the coming round got nothing. Only the priest is told that a round's dates have passed.
+- **Two people who share an email address replace each other's invitation, with no warning.** He invited Dina for Alto, and then Eva for Boca at the same address. Dina left the list, and her link stopped working.
+- **An invitation that the mail relay refuses looks like one that was sent.** He's told that it's on its way, and the person is listed as "Invited". Only the server's log says that it gave up.
+- **A late answer for one stop closes the form for another.** In a scene, Alto's reply was lost, and he went on to type Cruz's liters. When the connection came back, Cruz's form closed unsent. What he'd typed was listed at the foot of the screen.
+
+### What else I tried, and found right
+- 425 random steps in the plan's form, of skipping, adding, moving, typing and reloading, against a model of my own, and the 22 plans that they saved. Also a drag with the mouse, double clicks, and a half-typed date.
+- 7,200 random steps in the page, by a priest and a coordinator, in a copy without bug 3's link. Nothing else panicked.
+- Invitations that are withdrawn, disabled or for a taken address. A mail relay that's down through a restart, and none set. ADMIN_EMAIL after a change of password, or with an invited address.
+- A coordinator who is moved or disabled as she types, and another who then signs in on her device. An unsent receipt after the sign-in has expired.
+- A pledge that's sent at 100 kbit/s, before the page's script has come. Finishing a round just as another priest does.
+- Paging, searching and sorting with 61 rounds, and 405 gifts in one year, odd addresses, liters typed in Spanish and Portuguese browsers, the longest note on a phone, and a text message with "&" and "#" in it.
+
+`stet release` passed with its tests. I couldn't try its `--verify`, `stet deploy docker` or out/backup, since this copy of Stet lacks those tools.
