@@ -146,6 +146,18 @@ test "the priest is offered as much of a pledge as fits, and can correct it" wit
   })
 }
 
+test "the form asks for the liters that the village gave, apart from those bought" with test_tabs {
+  play(() => {
+    parish = Parish()
+    tab = parish.open(parish.priest)
+    tab.click("Receive Alto's fuel")
+    tab.type("Liters given by Alto", "10")
+    tab.type("Liters bought here", "20")
+    tab.click("Mark as received")
+    expect parish.aboard()[1] == 40 and parish.report().received == 10
+  })
+}
+
 test "the priest is warned before he goes past a pledge" with test_tabs {
   play(() => {
     parish = Parish()
