@@ -158,6 +158,24 @@ test "the form asks for the liters that the village gave, apart from those bough
   })
 }
 
+test "every stop's form says whose liters it asks for, and credits that village with just those"
+    with test_tabs {
+  play(() => {
+    parish = Parish.both_ways()
+    tab = parish.open(parish.priest)
+    for at, stop in parish.report().stops {
+      way = if stop.visit.way is :up { "(going up)" } else { "(coming down)" }
+      tab.click("Receive {stop.name}'s fuel {way}")
+      tab.type("Liters given by {stop.name} {way}", "{at + 1}")
+      tab.type("Liters bought here", "20")
+      tab.click("Mark as received")
+    }
+
+    expect parish.ann.send(Server.giving.of_year(none)).villages.map(it => it.given) == [6, 6, 3]
+    expect parish.report().bought == 100
+  })
+}
+
 test "the priest is warned before he goes past a pledge" with test_tabs {
   play(() => {
     parish = Parish()
