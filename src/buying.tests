@@ -19,7 +19,7 @@ fn with_usual_pledges() -> Parish {
 
 fn mark_by_form(tab: BrowserTab, button: Str, given: Str, bought: Str) {
   tab.click(button)
-  tab.type("Liters taken aboard", given)
+  tab.type("Liters given by Alto (going up)", given)
   tab.type("Liters bought here", bought)
   tab.click("Mark as received")
 }
@@ -77,7 +77,8 @@ test "the priest can correct either figure, and unmarking the stop removes both"
     parish.receive(parish.alto, 10, bought: 20)
     tab = parish.open(parish.priest)
     tab.click("Change Alto's fuel (going up)")
-    expect tab.value("Liters taken aboard") == "10" and tab.value("Liters bought here") == "20"
+    expect tab.value("Liters given by Alto (going up)") == "10"
+      and tab.value("Liters bought here") == "20"
     tab.type("Liters bought here", "15")
     tab.click("Mark as received")
     expect tab.is_visible("The boat would run short between Alto and Boca (going up).")
@@ -86,7 +87,7 @@ test "the priest can correct either figure, and unmarking the stop removes both"
     expect credit_and_shares(parish)[0].0 == 10
 
     tab.click("Change Alto's fuel (going up)")
-    tab.type("Liters taken aboard", "12")
+    tab.type("Liters given by Alto (going up)", "12")
     tab.click("Mark as received")
     expect badges(tab)[..2] == ["Received 12 L", "Bought 15 L"]
 
@@ -129,7 +130,7 @@ test "each of a village's stops has its own bought fuel" with test_tabs {
     tab = parish.open(parish.priest)
     tab.click("Receive Boca's fuel (coming down)")
     expect tab.value("Liters bought here") == ""
-    tab.type("Liters taken aboard", "0")
+    tab.type("Liters given by Boca (coming down)", "0")
     tab.type("Liters bought here", "10")
     tab.click("Mark as received")
     expect parish.open(parish.bo).texts(css(".village .fuel")) == [
@@ -212,7 +213,8 @@ test "bought fuel that he typed and didn't send is there after a reload" with te
     wait(1m)
     tab.reload()
     tab.click("Receive Alto's fuel (going up)")
-    expect tab.value("Liters taken aboard") == "10" and tab.value("Liters bought here") == "20"
+    expect tab.value("Liters given by Alto (going up)") == "10"
+      and tab.value("Liters bought here") == "20"
     tab.click("Mark as received")
     expect badges(tab)[..2] == ["Received 10 L", "Bought 20 L"]
   })

@@ -132,10 +132,10 @@ test "the priest is offered as much of a pledge as fits, and can correct it" wit
     expect tab.is_visible("Received 50 L")
 
     tab.click("Change Alto's fuel")
-    tab.type("Liters taken aboard", "58")
+    tab.type("Liters given by Alto", "58")
     tab.click("Mark as received")
     expect tab.has_text(css("dialog"), "That would overfill the boat at Alto")
-    tab.type("Liters taken aboard", "0")
+    tab.type("Liters given by Alto", "0")
     tab.click("Mark as received")
     expect tab.is_visible("Nothing received")
 
@@ -183,7 +183,7 @@ test "the priest is warned before he goes past a pledge" with test_tabs {
     tab = parish.open(parish.priest)
     tab.click("Receive Cruz's fuel")
     expect tab.is_visible("The fuel pledged at Alto will stop counting until you mark it too.")
-    tab.type("Liters taken aboard", "40")
+    tab.type("Liters given by Cruz", "40")
     tab.click("Mark as received")
     expect tab.texts(css(".village .badge")) == ["20 L not received", "No pledge", "Received 40 L"]
     expect tab.has_text(css(".verdict"), "The boat is already past there")
@@ -243,7 +243,7 @@ test "liters that the priest types with no connection are there to send the next
     tab = parish.open(parish.priest)
     tab.set_network(:offline)
     tab.click("Receive Alto's fuel")
-    tab.type("Liters taken aboard", "33")
+    tab.type("Liters given by Alto", "33")
     tab.click("Mark as received")
     wait(1m)
     tab.hide()
@@ -253,7 +253,7 @@ test "liters that the priest types with no connection are there to send the next
     wait(1m)
     tab.reload()
     tab.click("Receive Alto's fuel")
-    expect tab.value("Liters taken aboard") == "33"
+    expect tab.value("Liters given by Alto") == "33"
     tab.click("Mark as received")
     expect tab.is_visible("Received 33 L")
   })
@@ -265,11 +265,11 @@ test "liters that the priest types and then cancels don't come back" with test_t
     parish.receive(parish.alto, 20)
     tab = parish.open(parish.priest)
     tab.click("Change Alto's fuel")
-    tab.type("Liters taken aboard", "33")
+    tab.type("Liters given by Alto", "33")
     (button, verb, liters) = each(("Cancel", "Change", "20"), ("Unmark", "Receive", ""))
     tab.click(button)
     tab.click("{verb} Alto's fuel")
-    expect tab.value("Liters taken aboard") == liters
+    expect tab.value("Liters given by Alto") == liters
   })
 }
 
@@ -281,7 +281,7 @@ test "the priest marks each of a village's stops by itself" with test_tabs {
     tab = parish.open(parish.priest)
     tab.click("Receive Alto's fuel (coming down)")
     expect tab.is_visible("Fuel from Alto (coming down)")
-      and tab.value("Liters taken aboard") == "10"
+      and tab.value("Liters given by Alto (coming down)") == "10"
     expect tab.is_visible(
       "The fuel pledged at Boca (going up) and Cruz (going up) will stop counting until you mark it too."
     )
@@ -301,11 +301,11 @@ test "liters that he typed and didn't send for one stop aren't offered at the ot
     parish = Parish.both_ways()
     tab = parish.open(parish.priest)
     tab.click("Receive Boca's fuel (going up)")
-    tab.type("Liters taken aboard", "33")
+    tab.type("Liters given by Boca (going up)", "33")
     wait(5s)
     tab.reload()
     (way, liters) = each(("going up", "33"), ("coming down", ""))
     tab.click("Receive Boca's fuel ({way})")
-    expect tab.value("Liters taken aboard") == liters
+    expect tab.value("Liters given by Boca ({way})") == liters
   })
 }

@@ -31,7 +31,7 @@ pub view ReceiptDialog(report: Report, stop: StopReport, on.close) {
         </p>
       </hgroup>
       <Field
-        label="Liters taken aboard"
+        label="Liters given by {stop_name(stop)}"
         hint="Count just the village's fuel, which it gets credit for."
         inputmode="numeric"
         value={edit @draft.given}
