@@ -36,12 +36,12 @@ pub view Shell(children: view()) in Layout {
     <header>
       <a class="brand" href="/"><Icon name={icons.ship}/>"River Round"</a>
       <nav>
-        <NavLink section=""><Icon name={icons.fuel}/>"Next round"</NavLink>
-        <NavLink section="rounds"><Icon name={icons.calendar_days}/>"All rounds"</NavLink>
-        <NavLink section="giving"><Icon name={icons.scale}/>"Giving"</NavLink>
-        <NavLink section="villages"><Icon name={icons.house}/>"Villages"</NavLink>
+        <NavLink href="/"><Icon name={icons.fuel}/>"Next round"</NavLink>
+        <NavLink href="/rounds"><Icon name={icons.calendar_days}/>"All rounds"</NavLink>
+        <NavLink href="/giving"><Icon name={icons.scale}/>"Giving"</NavLink>
+        <NavLink href="/villages"><Icon name={icons.house}/>"Villages"</NavLink>
         if @me.is_priest {
-          <NavLink section="people"><Icon name={icons.users}/>"People"</NavLink>
+          <NavLink href="/people"><Icon name={icons.users}/>"People"</NavLink>
         }
       </nav>
       <div class="row"><AccountMenu name={@me.name}/></div>
@@ -53,10 +53,10 @@ pub view Shell(children: view()) in Layout {
   </div>
 }
 
-view NavLink(section: Str, children: view()) {
-  live is_current = (router.segments().first() else "") == section
+view NavLink(href: Href, children: view()) {
+  live is_current = "{href}" == "/{router.segments().first() else ""}"
 
-  <a href="/{section}" aria-current={if @is_current { "page" }}>
+  <a href={href} aria-current={if @is_current { "page" }}>
     children()
   </a>
 }
