@@ -1,0 +1,153 @@
+// Receipts that the priest has entered, and that haven't been saved yet.
+import calls { Seen }
+import test_tabs { BrowserTab, css }
+import server/scenarios { wait }
+import ./giving
+import ./main { play }
+import ./parish { Parish }
+import ./receipts
+
+with scenarios
+
+// The three forms then suggest 40, 30 and 20.
+fn with_usual_pledges() -> Parish {
+  parish = Parish()
+  parish.pledge_going_up(40, 30, 30)
+  parish
+}
+
+fn open_form(tab: BrowserTab, village: Str) {
+  tab.click(css("button[aria-label$=\" {village}'s fuel\"]"))
+}
+
+fn figures(tab: BrowserTab, village: Str) -> (Text, Text) {
+  (tab.value("Liters given by {village}"), tab.value("Liters bought here"))
+}
+
+fn fail_to_send(tab: BrowserTab) {
+  tab.set_network(:offline)
+  tab.click("Mark as received")
+  wait(1m)
+  expect tab.has_text(css("dialog"), "The server can't be reached")
+}
+
+fn reconnect(tab: BrowserTab) {
+  tab.set_network(:ok)
+  wait(1m)
+}
+
+fn credits(parish: Parish) -> List<Int> {
+  parish.ann.send(Server.giving.of_year(none)).villages.map(it => it.given)
+}
+
+fn unmark(parish: Parish, at: Int) {
+  stop = parish.report().stops[at]
+  parish.priest.send(Server.receipts.unmark(parish.lent, stop.visit, Seen.of(stop.receipt)))
+}
+
+test "three receipts that couldn't be sent keep their figures, even those that were suggested"
+    with test_tabs {
+  play(() => {
+    parish = with_usual_pledges()
+    (typed, spare) = each(([20, 30, 20], 0), ([45, 22, 11], 8))
+    tab = parish.open(parish.priest)
+    for at, village in ["Alto", "Boca", "Cruz"] {
+      open_form(tab, village)
+      tab.type("Liters given by {village}", "{typed[at]}")
+      fail_to_send(tab)
+      tab.press("escape")
+    }
+
+    reconnect(tab)
+    if each(false, true) { tab.reload() }
+    expect credits(parish) == [0, 0, 0]
+    for at, village in ["Alto", "Boca", "Cruz"] {
+      open_form(tab, village)
+      expect figures(tab, village) == ("{typed[at]}", "")
+      tab.click("Mark as received")
+    }
+
+    expect credits(parish) == typed
+    expect tab.has_text(css(".verdict"), "gets home with {spare} L to spare")
+  })
+}
+
+test "a suggestion that he tried to send is his, and no longer follows the pledge" with test_tabs {
+  play(() => {
+    parish = with_usual_pledges()
+    tab = parish.open(parish.priest)
+    open_form(tab, "Alto")
+    fail_to_send(tab)
+    stays_open = each(true, false)
+    if not stays_open { tab.press("escape") }
+    _ = parish.ann.send(parish.pledging(parish.alto, 20))
+    reconnect(tab)
+    if not stays_open {
+      tab.reload()
+      open_form(tab, "Alto")
+    }
+
+    expect tab.has_text(css("dialog"), "They pledged 20 L") and figures(tab, "Alto") == ("40", "")
+    tab.click("Mark as received")
+    expect credits(parish) == [40, 0, 0]
+  })
+}
+
+test "a form that he only opened suggests the new pledge" with test_tabs {
+  play(() => {
+    parish = with_usual_pledges()
+    tab = parish.open(parish.priest)
+    open_form(tab, "Alto")
+    tab.click("Cancel")
+    _ = parish.ann.send(parish.pledging(parish.alto, 20))
+    wait(5s)
+    open_form(tab, "Alto")
+    expect figures(tab, "Alto") == ("20", "")
+  })
+}
+
+test "figures that no longer fit are refused, and stay in the form" with test_tabs {
+  play(() => {
+    parish = with_usual_pledges()
+    tab = parish.open(parish.priest)
+    open_form(tab, "Alto")
+    tab.type("Liters given by Alto", "50")
+    fail_to_send(tab)
+    tab.press("escape")
+    open_form(tab, "Boca")
+    fail_to_send(tab)
+    tab.press("escape")
+    reconnect(tab)
+    open_form(tab, "Alto")
+    tab.click("Mark as received")
+
+    open_form(tab, "Boca")
+    expect figures(tab, "Boca") == ("30", "")
+    tab.click("Mark as received")
+    expect tab.has_text(css("dialog"), "overfill the boat at Boca, where it has room for 25 L")
+    expect figures(tab, "Boca") == ("30", "")
+    tab.type("Liters given by Boca", "25")
+    tab.click("Mark as received")
+    expect credits(parish) == [50, 25, 0]
+  })
+}
+
+test "a correction keeps both figures when another priest unmarks the stop" with test_tabs {
+  play(() => {
+    parish = with_usual_pledges()
+    parish.receive(parish.alto, 10, bought: 20)
+    tab = parish.open(parish.priest)
+    open_form(tab, "Alto")
+    tab.type("Liters bought here", "5")
+    unmark(parish, 0)
+    wait(5s)
+    expect figures(tab, "Alto") == ("10", "5")
+
+    tab.click("Mark as received")
+    expect credits(parish) == [0, 0, 0]
+    tab.click("Keep mine")
+    tab.click("Mark as received")
+    expect tab.texts(css(".village .badge"))[..2] == ["Received 10 L", "Bought 5 L"]
+    expect credits(parish) == [10, 0, 0]
+  })
+}
