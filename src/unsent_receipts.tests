@@ -6,6 +6,7 @@ import ./giving
 import ./main { play }
 import ./parish { Parish }
 import ./receipts
+import ./supply { Liters }
 
 with scenarios
 
@@ -149,5 +150,123 @@ test "a correction keeps both figures when another priest unmarks the stop" with
     tab.click("Mark as received")
     expect tab.texts(css(".village .badge"))[..2] == ["Received 10 L", "Bought 5 L"]
     expect credits(parish) == [10, 0, 0]
+  })
+}
+
+// A save that gets no answer may have arrived, so the page waits for the line to come back.
+test "his figures are there while a save is still waiting for an answer" with test_tabs {
+  play(() => {
+    parish = with_usual_pledges()
+    parish.receive(parish.alto, 10, bought: 20)
+    tab = parish.open(parish.priest)
+    tab.set_network(:lost_request(1_000), only: "/_calls/")
+    for village in ["Alto", "Boca"] {
+      open_form(tab, village)
+      tab.type("Liters given by {village}", "33")
+      tab.type("Liters bought here", "")
+      tab.click("Mark as received")
+      wait(1m)
+      tab.press("escape")
+      open_form(tab, village)
+      expect figures(tab, village) == ("33", "")
+      tab.press("escape")
+    }
+
+    reconnect(tab)
+    for village in ["Alto", "Boca"] {
+      open_form(tab, village)
+      tab.click("Mark as received")
+    }
+
+    expect credits(parish) == [33, 33, 0] and parish.report().bought == 0
+  })
+}
+
+// ## Whatever happens before he sends it
+
+// There are few of these, so that a figure often matches a suggestion or what's saved.
+table Amount | text: Str | liters: Liters? {
+  blank      | ""        | none
+  ten        | "10"      | 10
+  twenty     | "20"      | 20
+}
+
+type Step =
+  | type_given(Amount)
+  | type_bought(Amount)
+  | send_offline
+  | close
+  | reload
+  | go_to_other_screen
+  | pledge(Amount)
+  | other_priest_marks(given: Amount, bought: Amount)
+  | other_priest_unmarks
+
+fn as_text(liters: Liters?) -> Text { liters.map(it => Text("{it}")) else "" }
+
+// What a form that he hasn't touched has to hold. Each of these pledges fits in the boat.
+fn untouched(parish: Parish) -> (Text, Text) {
+  alto = parish.report().stops[0]
+  match alto.receipt {
+    some(saved) => (as_text(saved.given), as_text(saved.bought))
+    none => (as_text(alto.pledge?.offer.liters), "")
+  }
+}
+
+test "a form that he has touched holds and saves his figures, and any other follows the round" (
+  steps: [Step; 8],
+) with test_tabs {
+  set_time_limit(5m)
+  play(() => {
+    parish = Parish()
+    _ = parish.ann.send(parish.pledging(parish.alto, 20))
+    tab = parish.open(parish.priest)
+    open_form(tab, "Alto")
+    var his: (Text, Text)? = none
+    for step in steps {
+      (given, bought) = figures(tab, "Alto")
+      is_marked = parish.report().stops[0].receipt is not none
+      match step {
+        :type_given(amount) => if amount.text != "" or given != "" {
+          tab.type("Liters given by Alto", amount.text)
+          his = (Text(amount.text), bought)
+        }
+        :type_bought(amount) => if amount.text != "" or bought != "" {
+          tab.type("Liters bought here", amount.text)
+          his = (given, Text(amount.text))
+        }
+        :send_offline => if given != "" {
+          tab.set_network(:offline)
+          tab.click("Mark as received")
+          wait(1m)
+          reconnect(tab)
+          his = (given, bought)
+        }
+        :close => tab.press("escape")
+        :reload => tab.reload()
+        :go_to_other_screen =>
+          tab.visit(if tab.address() == "/" { "/rounds/{parish.lent}" } else { "/" })
+        :pledge(amount) => if not is_marked {
+          _ = parish.ann.send(parish.pledging(parish.alto, amount.liters else 0))
+        }
+        :other_priest_marks(theirs, more) =>
+          parish.receive(parish.alto, theirs.liters else 0, bought: more.liters)
+        :other_priest_unmarks => unmark(parish, 0)
+      }
+
+      wait(5s)
+      if not tab.is_visible(css("dialog")) { open_form(tab, "Alto") }
+      expect figures(tab, "Alto") == (his else untouched(parish))
+    }
+
+    (given, bought) = figures(tab, "Alto")
+    if given == "" { return }
+    tab.click("Mark as received")
+    if tab.is_visible("Keep mine") {
+      tab.click("Keep mine")
+      tab.click("Mark as received")
+    }
+
+    expect not tab.is_visible(css("dialog")) and untouched(parish) == (given, bought)
   })
 }
