@@ -40,6 +40,7 @@ None.
 13. Every stop is going up or coming down. A route begins going up, and doesn't go up again once it's coming down. A village has at most one stop each way, and never two running.
 14. Bought fuel is nobody's gift. It earns no village any credit, and changes no village's share.
 15. A round on which nothing was bought has the same figures as if fuel couldn't be bought at all.
+16. A receipt that the priest has entered keeps his figures until he sends, changes or discards them.
 
 ## Other rules
 - Fuel is entered in whole liters, up to 9,999. A village has from 1 to 9,999 households.
@@ -52,7 +53,8 @@ None.
 - Each stop has its own pledge, note and received liters, and a coordinator saves each of her stops separately. A pledge of 0 says that the village can't give at that stop, which isn't the same as no answer.
 - A pledge may be more than the boat has room for. The rest is shown as not fitting, and isn't counted, there or on the way down.
 - A pledge stays with its village and its direction. If that stop is taken off a route, its pledge is set aside, and counts again if the stop is put back.
-- A pledge or a receipt that's typed with no connection stays on the device, on the screen where it was typed, but has to be sent again by hand. Opening the app takes a connection, and a sign-in lasts 30 days.
+- A pledge or a receipt that's typed with no connection stays on the device, but has to be sent again by hand. A pledge is on the screen where it was typed, and a receipt is in its stop's form on either screen that shows the round. Opening the app takes a connection, and a sign-in lasts 30 days.
+- An unmarked stop's form suggests its pledge, or as much of that as fits, until the priest types in either field or tries to send it. From then on both figures are his, even one that he left as it was. If they no longer fit they're refused, and stay in the form. If another priest has changed that stop, he's stopped, and keeps both of his or takes both of theirs.
 - Once fuel is marked as received at a stop, even 0 L, the boat is taken to have passed every stop up to it. Only what was received or bought counts there, so a pledge that was never marked stops counting.
 - The liters bought at a stop are entered with those from its village, which may be 0, and a blank means that none were bought. The priest can correct either, and unmarking the stop removes both. Each of a village's two stops has its own, and a new round copies none.
 - Bought fuel counts in the forecast, the warning, the chart and the asks. It's left out of the Giving screen, and of a round's figures for what was received and what comes from the villages.

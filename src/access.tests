@@ -11,7 +11,7 @@ import ./plan { Plan }
 import ./pledges { Offer }
 import ./villages { Details }
 import ./rounds { Progress }
-import ./receipts { Entry }
+import ./receipts { Entry, Marking }
 
 // This finds each export by itself, so one that's added later is refused to members until it's
 // listed below.
@@ -115,13 +115,13 @@ fn set_up_rounds(priest: TestClient, coordinator: TestClient, plan: Plan) {
 
   under_way = priest.send(Server.rounds.add(plan))
   priest.send(Server.receipts.unmark(under_way, first, Seen.of(none)))
-  _ = priest.send(Server.receipts.mark(under_way, second, Edit.of(none, some(Entry {
+  _ = priest.send(Server.receipts.mark(under_way, second, Edit.of(Marking.unmarked, :entered(Entry {
     given: 30,
     bought: 20,
   }))))
 
   priest.send(Server.receipts.unmark(under_way, last, Seen.of(none)))
-  _ = priest.send(Server.receipts.mark(under_way, last, Edit.of(none, some(Entry { given: 0 }))))
+  _ = priest.send(Server.receipts.mark(under_way, last, Edit.of(Marking.unmarked, :entered(Entry { given: 0 }))))
 
   spare = Progress {
     id: priest.send(Server.rounds.add(plan)),

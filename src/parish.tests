@@ -12,7 +12,7 @@ import ./account { signed_in }
 import ./people { invited }
 import ./plan { Plan, Stop }
 import ./pledges { Offer }
-import ./receipts { Entry }
+import ./receipts { Entry, Marking }
 import ./reports { Report }
 import ./round { Status }
 import ./rounds { Progress }
@@ -127,10 +127,11 @@ pub fn Parish.marking(
   liters: Liters,
   way: Way = :up,
   bought: Liters? = none,
-) -> ExportCall<Entry?> {
+) -> ExportCall<Marking> {
   visit = Visit { village_id, way }
-  was = @report().stops.first_where(it => it.visit == visit)?.receipt
-  Server.receipts.mark(@lent, visit, Edit.of(was, some(Entry { given: liters, bought })))
+  saved = @report().stops.first_where(it => it.visit == visit)?.receipt
+  was = saved.map(it => Marking.saved(it)) else :unmarked
+  Server.receipts.mark(@lent, visit, Edit.of(was, :entered(Entry { given: liters, bought })))
 }
 
 pub fn Parish.receive(

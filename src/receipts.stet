@@ -16,29 +16,34 @@ pub fn Entry.new(receipt: Receipt) -> Entry {
   Entry { given: receipt.given, bought: if receipt.bought > 0 { receipt.bought } else { none } }
 }
 
-// The entry is none until the fuel has first been marked. Marking it again corrects it.
+// What a stop's form edits. His figures are a case of their own, and not changes to the saved ones,
+// so the form keeps both as they are, whatever they match and whatever is saved meanwhile.
+pub type Marking = unmarked | saved(Entry) | entered(Entry)
+
+// Marking a stop again corrects it.
 export mutation mark(
   edit db: State,
   edit tx: Tx,
   round_id: Text,
   visit: Visit,
-  change: Edit<Entry?>,
-) -> Entry? {
+  change: Edit<Marking>,
+) -> Marking {
   // The village is credited with just the liters that the priest entered as its own.
-  claim every seen: Entry?, entered: Entry? {
-    if succeeds and identical(change, Edit.of(seen, entered)) {
-      is_marked(old db, db, round_id, visit, entered)
+  claim every seen: Marking, sent: Marking {
+    if succeeds and identical(change, Edit.of(seen, sent)) {
+      sent is :entered(entered) and is_marked(old db, db, round_id, visit, entered)
     }
   }
 
   var round = access.round_to_change(db, tx, round_id, "mark fuel as received")
   if not round.plan.makes(visit) { fail calls.invalid("This round doesn't stop there.") }
-  entry = change.over(round.received.get(visit).map(it => Entry(it)))
-    else fail calls.invalid("Enter the liters, or 0 if there were none.")
+  saved = round.received.get(visit).map(it => Marking.saved(Entry(it))) else :unmarked
+  :entered(entry) =
+    change.over(saved) else fail calls.invalid("Enter the liters, or 0 if there were none.")
   receipt = Receipt { given: entry.given, bought: entry.bought else 0 }
   round.received[visit] = receipt
   save_round(edit db, round_id, round)
-  Entry(receipt)
+  :saved(Entry(receipt))
 }
 
 // This is for fuel that was marked by mistake. The stop's pledge then counts again.

@@ -182,6 +182,38 @@ test "his figures are there while a save is still waiting for an answer" with te
   })
 }
 
+// The release before this one stored it, when he typed 33 at Alto on the round's own screen.
+const earlier_draft: [u8] = embed "../test/earlier_receipt_draft.json"
+
+test "a receipt that an earlier release kept on the device is in its form, until it's sent"
+    with test_tabs {
+  play(() => {
+    parish = with_usual_pledges()
+    tab = parish.open(parish.priest)
+    stored = earlier_draft.utf8_lossy().replace("ROUND", parish.lent).replace("ALTO", parish.alto)
+    tab.store(:unsent, "stet-draft/0343ff99-e6f1-48dc-8972-188ed1b8f9cc", stored)
+    tab.visit(each("/", "/rounds/{parish.lent}"))
+    open_form(tab, "Alto")
+    expect figures(tab, "Alto") == ("33", "")
+    tab.click("Mark as received")
+    expect credits(parish) == [33, 0, 0] and tab.stored_keys(:unsent).is_empty()
+  })
+}
+
+test "a second tab has the figures that are open in the first" with test_tabs {
+  play(() => {
+    parish = with_usual_pledges()
+    (first, second) = (parish.open(parish.priest), parish.open(parish.priest))
+    open_form(first, "Alto")
+    first.type("Liters given by Alto", "33")
+    wait(5s)
+    open_form(second, "Alto")
+    expect figures(second, "Alto") == ("33", "")
+    second.click("Mark as received")
+    expect credits(parish) == [33, 0, 0] and figures(first, "Alto") == ("33", "")
+  })
+}
+
 // ## Whatever happens before he sends it
 
 // There are few of these, so that a figure often matches a suggestion or what's saved.

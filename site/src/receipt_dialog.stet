@@ -1,25 +1,48 @@
 // Where the priest marks a stop's fuel as received, with any that he bought there.
 import calls
-import drafts
+import drafts { Summary }
 import editing { Draft }
 import locale
 import widgets/dialog
-import ../../src/receipts { Entry }
+import ../../src/receipts { Entry, Marking }
 import ../../src/reports { Report, StopReport }
 import ./layout { Field }
 import ./wording { liters, stop_key, stop_name }
 
+const bought_label = "Liters bought here"
+
 pub view ReceiptDialog(report: Report, stop: StopReport, on.close) {
-  var draft = Draft.of(stop.receipt).preset((edit new) => suggest_pledge(edit new, stop))
+  live name = Text("receipt {report.id} {stop_key(stop.visit)}")
+
+  // This stop's unsent figures that Autosave hasn't put back in the form. They may be waiting for an
+  // answer, be open in another tab, or have been typed in an earlier release.
+  live held_back = drafts.all.filter(it => it.place.ends_with(@name) and not it.unshown.is_empty())
+
+  // The fields show the case `entered`. What's in that counts for nothing until the case is chosen.
+  var draft = Draft.of(saved_marking(stop))
+    .preset((edit new) => fill_in(edit new.entered, stop, @held_back.last()))
   live decision = calls.deciding_on(stop.receipt)
   live unmarked = unmarked_before(report, stop)
+
+  // Chooses that case, with the fields as they stand. It's only by `set` that a case is chosen.
+  fn make_figures_his() {
+    if @draft.entered.is_on() { return }
+    shown = copy @draft.entered
+    @draft.set(:entered(Entry { given: 0 }))
+    @draft.entered.given = shown.given
+    @draft.entered.bought = shown.bought
+  }
 
   <dialog.Dialog aria-label="Fuel from {stop_name(stop)}" on.close={on.close()}>
     <form
       edits={edit @draft}
       key={stop.visit}
+      on.input={make_figures_his()}
       on.submit={
+        make_figures_his()
+        replaced = @held_back
         await Server.receipts.mark(report.id, stop.visit, form)
+        for kept in replaced { drafts.discard(kept) }
         await on.close()
       }
     >
@@ -34,22 +57,24 @@ pub view ReceiptDialog(report: Report, stop: StopReport, on.close) {
         label="Liters given by {stop_name(stop)}"
         hint="Count just the village's fuel, which it gets credit for."
         inputmode="numeric"
-        value={edit @draft.given}
+        value={edit @draft.entered.given}
         required
         autofocus
       />
       <Field
-        label="Liters bought here"
+        label={bought_label}
         hint="Optional. No village gets credit for it."
         inputmode="numeric"
-        value={edit @draft.bought}
+        value={edit @draft.entered.bought}
       />
       if not @unmarked.is_empty() {
         <p class="alert warning">
           "The fuel pledged at {locale.list(@unmarked)} will stop counting until you mark it too."
         </p>
       }
-      <drafts.Autosave name="receipt {report.id} {stop_key(stop.visit)}"/>
+
+      // With the slash, it's the same draft on the first screen and on the round's own.
+      <drafts.Autosave name="/{@name}"/>
       <footer>
         if stop.receipt is not none {
           <button
@@ -80,10 +105,27 @@ pub view ReceiptDialog(report: Report, stop: StopReport, on.close) {
   </dialog.Dialog>
 }
 
-// Usually a village hands over what it pledged, or as much of that as fits.
-fn suggest_pledge(edit draft: Draft<Entry?>, stop: StopReport) {
-  if stop.receipt is none and stop.pledge is some(pledge) {
-    draft.given.set(min(pledge.offer.liters, stop.room))
+fn saved_marking(stop: StopReport) -> Marking {
+  if stop.receipt is some(saved) { :saved(saved) } else { :unmarked }
+}
+
+// What the fields hold until he touches the form.
+fn fill_in(edit fields: Draft<Entry>, stop: StopReport, held_back: Summary?) {
+  if held_back is some(kept) {
+    // A draft that belongs to one screen is an earlier release's, and has only what he changed.
+    if kept.place.has('#') and stop.receipt is some(saved) { fields.set(saved) }
+    for field in kept.unshown {
+      if field.label == bought_label {
+        editing.enter(edit fields.bought, field.text)
+      } else {
+        editing.enter(edit fields.given, field.text)
+      }
+    }
+  } else if stop.receipt is some(saved) {
+    fields.set(saved)
+  } else if stop.pledge is some(pledge) {
+    // Usually a village hands over what it pledged, or as much of that as fits.
+    fields.given.set(min(pledge.offer.liters, stop.room))
   }
 }
 
