@@ -302,3 +302,38 @@ test "a form that he has touched holds and saves his figures, and any other foll
     expect not tab.is_visible(css("dialog")) and untouched(parish) == (given, bought)
   })
 }
+
+// ## Closing the form
+
+test "figures that couldn't be sent are kept for later, until he discards them" with test_tabs {
+  play(() => {
+    parish = with_usual_pledges()
+    tab = parish.open(parish.priest)
+    tab.resize(320, 640)
+    open_form(tab, "Alto")
+    tab.type("Liters given by Alto", "33")
+    tab.type("Liters bought here", "5")
+    fail_to_send(tab)
+    expect buttons(tab) == ["Discard", "Keep for later", "Mark as received"]
+    tab.click("Keep for later")
+
+    open_form(tab, "Alto")
+    expect figures(tab, "Alto") == ("33", "5")
+    expect buttons(tab) == ["Discard", "Keep for later", "Mark as received"]
+    tab.click("Discard")
+
+    open_form(tab, "Alto")
+    expect figures(tab, "Alto") == ("40", "") and buttons(tab) == ["Cancel", "Mark as received"]
+    tab.type("Liters given by Alto", "33")
+    tab.click("Cancel")
+    open_form(tab, "Alto")
+    expect figures(tab, "Alto") == ("40", "")
+    reconnect(tab)
+    expect credits(parish) == [0, 0, 0]
+  })
+}
+
+// All of the form's, apart from those that dismiss a notice.
+fn buttons(tab: BrowserTab) -> List<Text> {
+  tab.texts(css("dialog button")).filter(it => it != "Dismiss")
+}
