@@ -1,7 +1,7 @@
 // Receipts that the priest has entered, and that haven't been saved yet.
 import calls { Seen }
 import test_tabs { BrowserTab, css }
-import server/scenarios { wait }
+import server/scenarios { kill, start, wait }
 import ./giving
 import ./main { play }
 import ./parish { Parish }
@@ -56,7 +56,7 @@ test "three receipts that couldn't be sent keep their figures, even those that w
       open_form(tab, village)
       tab.type("Liters given by {village}", "{typed[at]}")
       fail_to_send(tab)
-      tab.press("escape")
+      tab.click("Keep for later")
     }
 
     reconnect(tab)
@@ -80,7 +80,7 @@ test "a suggestion that he tried to send is his, and no longer follows the pledg
     open_form(tab, "Alto")
     fail_to_send(tab)
     stays_open = each(true, false)
-    if not stays_open { tab.press("escape") }
+    if not stays_open { tab.click("Keep for later") }
     _ = parish.ann.send(parish.pledging(parish.alto, 20))
     reconnect(tab)
     if not stays_open {
@@ -114,10 +114,10 @@ test "figures that no longer fit are refused, and stay in the form" with test_ta
     open_form(tab, "Alto")
     tab.type("Liters given by Alto", "50")
     fail_to_send(tab)
-    tab.press("escape")
+    tab.click("Keep for later")
     open_form(tab, "Boca")
     fail_to_send(tab)
-    tab.press("escape")
+    tab.click("Keep for later")
     reconnect(tab)
     open_form(tab, "Alto")
     tab.click("Mark as received")
@@ -227,7 +227,9 @@ type Step =
   | type_given(Amount)
   | type_bought(Amount)
   | send_offline
-  | close
+  | escape
+  | cancel_or_keep
+  | cancel_or_discard
   | reload
   | go_to_other_screen
   | pledge(Amount)
@@ -254,7 +256,7 @@ test "a form that he has touched holds and saves his figures, and any other foll
     _ = parish.ann.send(parish.pledging(parish.alto, 20))
     tab = parish.open(parish.priest)
     open_form(tab, "Alto")
-    var his: (Text, Text)? = none
+    var his: (Text, Text)? = none, is_unsent = false
     for step in steps {
       (given, bought) = figures(tab, "Alto")
       is_marked = parish.report().stops[0].receipt is not none
@@ -273,8 +275,14 @@ test "a form that he has touched holds and saves his figures, and any other foll
           wait(1m)
           reconnect(tab)
           his = (given, bought)
+          is_unsent = true
         }
-        :close => tab.press("escape")
+        :escape => tab.press("escape")
+        :cancel_or_keep if is_unsent => tab.click("Keep for later")
+        :cancel_or_keep | :cancel_or_discard => {
+          tab.click(if is_unsent { "Discard" } else { "Cancel" })
+          his = none
+        }
         :reload => tab.reload()
         :go_to_other_screen =>
           tab.visit(if tab.address() == "/" { "/rounds/{parish.lent}" } else { "/" })
@@ -287,8 +295,13 @@ test "a form that he has touched holds and saves his figures, and any other foll
       }
 
       wait(5s)
-      if not tab.is_visible(css("dialog")) { open_form(tab, "Alto") }
+      if not tab.is_visible(css("dialog")) {
+        open_form(tab, "Alto")
+        is_unsent = his is not none
+      }
+
       expect figures(tab, "Alto") == (his else untouched(parish))
+      expect tab.is_visible("Cancel") != is_unsent and tab.is_visible("Keep for later") == is_unsent
     }
 
     (given, bought) = figures(tab, "Alto")
@@ -309,7 +322,7 @@ test "figures that couldn't be sent are kept for later, until he discards them" 
   play(() => {
     parish = with_usual_pledges()
     tab = parish.open(parish.priest)
-    tab.resize(320, 640)
+    tab.resize(360, 640)
     open_form(tab, "Alto")
     tab.type("Liters given by Alto", "33")
     tab.type("Liters bought here", "5")
@@ -336,4 +349,66 @@ test "figures that couldn't be sent are kept for later, until he discards them" 
 // All of the form's, apart from those that dismiss a notice.
 fn buttons(tab: BrowserTab) -> List<Text> {
   tab.texts(css("dialog button")).filter(it => it != "Dismiss")
+}
+
+test "however the connection fails, he can keep his figures, and nothing is sent by itself"
+    with test_tabs {
+  play(() => {
+    parish = with_usual_pledges()
+    tab = parish.open(parish.priest)
+    open_form(tab, "Alto")
+    tab.type("Liters given by Alto", "33")
+    outage = each("offline", "dead line", "server down")
+    match outage {
+      "offline" => tab.set_network(:offline)
+      "dead line" => tab.set_network(:lost_request(1_000), only: "/_calls/")
+      else => kill()
+    }
+
+    tab.click("Mark as received")
+    wait(1m)
+    for _ in 0..2 {
+      expect buttons(tab) == ["Discard", "Keep for later", "Mark as received"]
+
+      // Only with no network at all is it known that the save didn't arrive.
+      expect tab.is_enabled("Discard") == (outage == "offline")
+      tab.click("Keep for later")
+      open_form(tab, "Alto")
+    }
+
+    if outage == "server down" { start([]) }
+    reconnect(tab)
+    expect figures(tab, "Alto") == ("33", "") and credits(parish) == [0, 0, 0]
+    tab.click("Discard")
+    open_form(tab, "Alto")
+    expect figures(tab, "Alto") == ("40", "")
+  })
+}
+
+test "a save that the server refuses still has Cancel" with test_tabs {
+  play(() => {
+    parish = with_usual_pledges()
+    tab = parish.open(parish.priest)
+    open_form(tab, "Alto")
+    tab.type("Liters given by Alto", "51")
+    tab.click("Mark as received")
+    expect buttons(tab) == ["Cancel", "Mark as received"]
+  })
+}
+
+test "all of the form's buttons fit on a phone, even with Unmark" with test_tabs {
+  play(() => {
+    parish = with_usual_pledges()
+    if each(false, true) { parish.receive(parish.alto, 10) }
+    tab = parish.open(parish.priest)
+    tab.resize(320, 640)
+    open_form(tab, "Alto")
+    fail_to_send(tab)
+    tab.click("Keep for later")
+    open_form(tab, "Alto")
+    expect not tab.overflows_horizontally(css("dialog"))
+    for box in tab.bounding_boxes(css("dialog footer button")) {
+      expect box.x >= 0.0 and box.x + box.width <= 320.0 and box.y + box.height <= 640.0
+    }
+  })
 }
