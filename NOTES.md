@@ -55,6 +55,7 @@ None.
 - A pledge stays with its village and its direction. If that stop is taken off a route, its pledge is set aside, and counts again if the stop is put back.
 - A pledge or a receipt that's typed with no connection stays on the device, but has to be sent again by hand. A pledge is on the screen where it was typed, and a receipt is in its stop's form on either screen that shows the round. Opening the app takes a connection, and a sign-in lasts 30 days.
 - An unmarked stop's form suggests its pledge, or as much of that as fits, until the priest types in either field or tries to send it. From then on both figures are his, even one that he left as it was. If they no longer fit they're refused, and stay in the form. If another priest has changed that stop, he's stopped, and keeps both of his or takes both of theirs.
+- Once a receipt's save has failed for lack of a connection, or has had no answer for 30 seconds, and whenever its form is reopened with unsent figures, "Keep for later" and "Discard" take Cancel's place. "Discard" can't be pressed while the page is still finding out whether a save arrived. Cancel erases what he typed, and Escape keeps it.
 - Once fuel is marked as received at a stop, even 0 L, the boat is taken to have passed every stop up to it. Only what was received or bought counts there, so a pledge that was never marked stops counting.
 - The liters bought at a stop are entered with those from its village, which may be 0, and a blank means that none were bought. The priest can correct either, and unmarking the stop removes both. Each of a village's two stops has its own, and a new round copies none.
 - Bought fuel counts in the forecast, the warning, the chart and the asks. It's left out of the Giving screen, and of a round's figures for what was received and what comes from the villages.

@@ -410,5 +410,8 @@ test "all of the form's buttons fit on a phone, even with Unmark" with test_tabs
     for box in tab.bounding_boxes(css("dialog footer button")) {
       expect box.x >= 0.0 and box.x + box.width <= 320.0 and box.y + box.height <= 640.0
     }
+
+    // A click fails if a notice covers its button.
+    tab.click("Discard")
   })
 }

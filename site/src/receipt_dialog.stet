@@ -3,6 +3,7 @@ import calls
 import drafts { Summary }
 import editing { Draft }
 import locale
+import notices { Notices }
 import widgets/dialog
 import ../../src/receipts { Entry, Marking }
 import ../../src/reports { Report, StopReport }
@@ -14,15 +15,28 @@ const bought_label = "Liters bought here"
 pub view ReceiptDialog(report: Report, stop: StopReport, on.close) {
   live name = Text("receipt {report.id} {stop_key(stop.visit)}")
 
+  live kept = drafts.all.filter(it => it.place.ends_with(@name))
+
   // This stop's unsent figures that Autosave hasn't put back in the form. They may be waiting for an
   // answer, be open in another tab, or have been typed in an earlier release.
-  live held_back = drafts.all.filter(it => it.place.ends_with(@name) and not it.unshown.is_empty())
+  live held_back = @kept.filter(it => not it.unshown.is_empty())
 
   // The fields show the case `entered`. What's in that counts for nothing until the case is chosen.
   var draft = Draft.of(saved_marking(stop))
     .preset((edit new) => fill_in(edit new.entered, stop, @held_back.last()))
   live decision = calls.deciding_on(stop.receipt)
   live unmarked = unmarked_before(report, stop)
+
+  // Whether it was opened with unsent figures, or a save has since failed for lack of a connection.
+  var was_unsent = not @kept.is_empty()
+  live is_sending = Server.receipts.mark.pending.any(it => it.args.round_id == report.id and it.args.visit == stop.visit)
+
+  // A save that may have arrived doesn't fail until the outage is over. There's only this notice.
+  task notice_outage {
+    run while @is_sending and notices.all.any(it => it.kind is :uncertain)
+
+    @was_unsent = true
+  }
 
   // Chooses that case, with the fields as they stand. It's only by `set` that a case is chosen.
   fn make_figures_his() {
@@ -35,14 +49,19 @@ pub view ReceiptDialog(report: Report, stop: StopReport, on.close) {
 
   <dialog.Dialog aria-label="Fuel from {stop_name(stop)}" on.close={on.close()}>
     <form
+      class="receipt"
       edits={edit @draft}
       key={stop.visit}
       on.input={make_figures_his()}
       on.submit={
         make_figures_his()
         replaced = @held_back
-        await Server.receipts.mark(report.id, stop.visit, form)
-        for kept in replaced { drafts.discard(kept) }
+        await Server.receipts.mark(report.id, stop.visit, form) catch e {
+          if e.kind is :unreachable | :uncertain { @was_unsent = true }
+          fail e
+        }
+
+        discard(replaced)
         await on.close()
       }
     >
@@ -83,26 +102,54 @@ pub view ReceiptDialog(report: Report, stop: StopReport, on.close) {
             on.click={
               await Server.receipts.unmark(report.id, stop.visit, @decision.seen)
               form.reset()
+              discard(@held_back)
               await on.close()
             }
           >
             "Unmark"
           </button>
         }
-        <button
-          type="button"
-          class="end"
-          on.click={
-            form.reset()
-            on.close()
-          }
-        >
-          "Cancel"
-        </button>
+        if @was_unsent and not @kept.is_empty() {
+          // What may be on its way to the server can't be taken back.
+          <button
+            type="button"
+            class="end"
+            disabled={@is_sending}
+            on.click={
+              form.reset()
+              discard(@held_back)
+              on.close()
+            }
+          >
+            "Discard"
+          </button>
+          <button type="button" on.click={on.close()}>"Keep for later"</button>
+        } else {
+          <button
+            type="button"
+            class="end"
+            on.click={
+              form.reset()
+              on.close()
+            }
+          >
+            "Cancel"
+          </button>
+        }
         <button class="primary">"Mark as received"</button>
       </footer>
     </form>
+
+    // At the foot of a phone's window, news of an outage would cover the buttons.
+    <Notices status class="outage"/>
+    <Notices class="outage">
+      view show(notice) { if notice.kind is :uncertain { <p>{notice.text}</p> } }
+    </Notices>
   </dialog.Dialog>
+}
+
+fn discard(all: [Summary]) {
+  for kept in all { drafts.discard(kept) }
 }
 
 fn saved_marking(stop: StopReport) -> Marking {
