@@ -121,7 +121,9 @@ fn set_up_rounds(priest: TestClient, coordinator: TestClient, plan: Plan) {
   }))))
 
   priest.send(Server.receipts.unmark(under_way, last, Seen.of(none)))
-  _ = priest.send(Server.receipts.mark(under_way, last, Edit.of(Marking.unmarked, :entered(Entry { given: 0 }))))
+  _ = priest.send(Server.receipts.mark(under_way, last, Edit.of(Marking.unmarked, :entered(Entry {
+    given: 0,
+  }))))
 
   spare = Progress {
     id: priest.send(Server.rounds.add(plan)),

@@ -247,6 +247,15 @@ fn untouched(parish: Parish) -> (Text, Text) {
   }
 }
 
+// He's asked first if another priest has changed the stop since he touched the form.
+fn send_his_own(tab: BrowserTab, is_touched: Bool) {
+  tab.click("Mark as received")
+  if is_touched and tab.is_visible("Keep mine") {
+    tab.click("Keep mine")
+    tab.click("Mark as received")
+  }
+}
+
 test "a form that he has touched holds and saves his figures, and any other follows the round" (
   steps: [Step; 8],
 ) with test_tabs {
@@ -271,8 +280,9 @@ test "a form that he has touched holds and saves his figures, and any other foll
         }
         :send_offline => if given != "" {
           tab.set_network(:offline)
-          tab.click("Mark as received")
+          send_his_own(tab, is_touched: his is not none)
           wait(1m)
+          expect tab.has_text(css("dialog"), "The server can't be reached")
           reconnect(tab)
           his = (given, bought)
           is_unsent = true
@@ -306,12 +316,7 @@ test "a form that he has touched holds and saves his figures, and any other foll
 
     (given, bought) = figures(tab, "Alto")
     if given == "" { return }
-    tab.click("Mark as received")
-    if tab.is_visible("Keep mine") {
-      tab.click("Keep mine")
-      tab.click("Mark as received")
-    }
-
+    send_his_own(tab, is_touched: his is not none)
     expect not tab.is_visible(css("dialog")) and untouched(parish) == (given, bought)
   })
 }
@@ -393,6 +398,35 @@ test "a save that the server refuses still has Cancel" with test_tabs {
     tab.type("Liters given by Alto", "51")
     tab.click("Mark as received")
     expect buttons(tab) == ["Cancel", "Mark as received"]
+  })
+}
+
+test "once he takes another priest's figures, the form is as if he hadn't touched it"
+    with test_tabs {
+  play(() => {
+    parish = with_usual_pledges()
+    parish.receive(parish.alto, 10, bought: 20)
+    tab = parish.open(parish.priest)
+    open_form(tab, "Alto")
+    tab.type("Liters bought here", "5")
+    fail_to_send(tab)
+    if each(false, true) {
+      tab.click("Keep for later")
+      open_form(tab, "Alto")
+    }
+
+    if each(false, true) { unmark(parish, 0) } else { parish.receive(parish.alto, 12) }
+    reconnect(tab)
+    tab.click("Mark as received")
+    tab.click("Use theirs")
+    expect figures(tab, "Alto") == untouched(parish) and tab.is_visible("Cancel")
+
+    parish.receive(parish.alto, 14, bought: 3)
+    wait(5s)
+    expect figures(tab, "Alto") == ("14", "3") and tab.stored_keys(:unsent).is_empty()
+    tab.type("Liters given by Alto", "15")
+    tab.click("Mark as received")
+    expect untouched(parish) == ("15", "3")
   })
 }
 

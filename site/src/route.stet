@@ -43,7 +43,7 @@ pub view Route(report: Report, may_mark: Bool) {
     </ol>
   </div>
   if report.stops.first_where(it => it.visit == @marking) is some(stop) {
-    <ReceiptDialog key={stop.visit} report={report} stop={stop} on.close={@marking = none}/>
+    <ReceiptDialog report={report} stop={stop} on.close={@marking = none}/>
   }
 }
 
