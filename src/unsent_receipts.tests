@@ -390,6 +390,23 @@ test "however the connection fails, he can keep his figures, and nothing is sent
   })
 }
 
+test "a late answer for a receipt that he kept doesn't disturb the next stop's form"
+    with test_tabs {
+  play(() => {
+    parish = with_usual_pledges()
+    tab = parish.open(parish.priest)
+    open_form(tab, "Alto")
+    tab.set_network(:lost_reply(1_000), only: "/_calls/")
+    tab.click("Mark as received")
+    wait(1m)
+    tab.click("Keep for later")
+    open_form(tab, "Boca")
+    tab.type("Liters given by Boca", "7")
+    reconnect(tab)
+    expect credits(parish) == [40, 0, 0] and figures(tab, "Boca") == ("7", "")
+  })
+}
+
 test "a save that the server refuses still has Cancel" with test_tabs {
   play(() => {
     parish = with_usual_pledges()
