@@ -43,7 +43,12 @@ pub view Route(report: Report, may_mark: Bool) {
     </ol>
   </div>
   if report.stops.first_where(it => it.visit == @marking) is some(stop) {
-    <ReceiptDialog report={report} stop={stop} on.close={@marking = none}/>
+    // A save may be answered once he has gone on to another stop, whose form has to stay open.
+    <ReceiptDialog
+      report={report}
+      stop={stop}
+      on.close={if @marking == stop.visit { @marking = none }}
+    />
   }
 }
 
