@@ -73,3 +73,84 @@ test "one's name for the round is saved with the other's route" with test_tabs {
     expect stretches(parish) == ["Mission to Alto 20", "Alto to Boca 25", "Boca to Mission 55"]
   })
 }
+
+// ## Whatever each of them changes
+
+// Each u8 picks one of the stops or stretches that the form has then.
+type Change = skip(u8) | add_cruz | enter(u8, is_more: Bool) | toggle_day(u8)
+
+fn stops_in(tab: BrowserTab) -> List<Text> {
+  tab.texts(css(".stop > strong")).filter(it => it != "Back to Mission")
+}
+
+fn places_in(tab: BrowserTab) -> List<Text> { [Text("Mission")] + stops_in(tab) }
+
+fn route_in(tab: BrowserTab) -> List<Text> {
+  days = stops_in(tab).map(it => Text("{it} on {tab.value("Day, if known, at {it}")}"))
+  days + places_in(tab).map(it => Text("{tab.value("Liters from {it}")} L from {it}"))
+}
+
+fn make(tab: BrowserTab, change: Change) {
+  stops = stops_in(tab)
+  match change {
+    :skip(pick) => if stops.size > 1 { tab.click("Skip {stops[pick % stops.size]}") }
+    :add_cruz => if not stops.has("Cruz") { tab.click("Stop at Cruz") }
+    :enter(pick, is_more) => {
+      from = places_in(tab)[pick % (stops.size + 1)]
+      tab.type("Liters from {from}", if is_more { "31" } else { "9" })
+    }
+    :toggle_day(pick) => {
+      field: Text = "Day, if known, at {stops[pick % stops.size]}"
+      tab.type(field, if tab.value(field) == "" { "2027-03-09" } else { "" })
+    }
+  }
+
+  for from in places_in(tab) {
+    if tab.value("Liters from {from}") == "" { tab.type("Liters from {from}", "12") }
+  }
+}
+
+type Reload = not_at_all | before_the_other_saves | after_the_other_saves
+
+test "the saved route is one priest's whole route, and the rest of their changes combine" (
+  first_changes: [Change?; 2],
+  second_changes: [Change?; 2],
+  reload: Reload,
+  keeps_his: Bool,
+) with test_tabs {
+  set_time_limit(5m)
+  play(() => {
+    parish = Parish()
+    (first, second) = open_twice(parish)
+    at_first = route_in(first)
+    first.type("Name", "March round")
+    second.type("Liters that the boat holds", "80")
+    for change in first_changes {
+      if change is some(it) { make(first, it) }
+    }
+
+    for change in second_changes {
+      if change is some(it) { make(second, it) }
+    }
+
+    (his, theirs) = (route_in(first), route_in(second))
+
+    if reload is :before_the_other_saves { first.reload() }
+    second.click("Save the round")
+    wait(5s)
+    if reload is :after_the_other_saves { first.reload() }
+    first.click("Save the round")
+    is_clash = his != at_first and theirs != at_first and his != theirs
+    expect first.count(css("button", text: "Keep mine")) == if is_clash { 1 } else { 0 }
+    if is_clash {
+      first.click(if keeps_his { "Keep mine" } else { "Use theirs" })
+    }
+
+    if first.is_visible("Save the round") { first.click("Save the round") }
+
+    second.visit("/rounds/{parish.lent}/edit")
+    expect route_in(second)
+      == if his == at_first or (is_clash and not keeps_his) { theirs } else { his }
+    expect parish.report().plan.name == "March round" and parish.report().plan.capacity == 80
+  })
+}
