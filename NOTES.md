@@ -41,6 +41,7 @@ None.
 14. Bought fuel is nobody's gift. It earns no village any credit, and changes no village's share.
 15. A round on which nothing was bought has the same figures as if fuel couldn't be bought at all.
 16. A receipt that the priest has entered keeps his figures until he sends, changes or discards them.
+17. A saved route is one priest's whole route, never a mix of two. The route is its stops, their days and all its stretches' liters.
 
 ## Other rules
 - Fuel is entered in whole liters, up to 9,999. A village has from 1 to 9,999 households.
@@ -49,6 +50,7 @@ None.
 - A new round begins as a copy of the last one's boat and route, both ways. Skipping a stop in the form adds its stretch to the next. Any other change to a stretch's ends leaves its liters blank, unless the form has had that stretch since it was opened, between the same stops going the same ways.
 - A stop that's added in the form comes after the others that go its way. Dragging a stop doesn't change its direction, and a route that's out of order is refused when it's saved.
 - While a plan has two or more stops and none coming down, its form offers "Come back the same way". That adds the villages in reverse, without the farthest, and always leaves the new stretches and the one home blank.
+- If two priests have changed a route, and differently, the later is stopped, and keeps his whole route or takes the other's. Their changes to the rest of the plan combine, field by field.
 - On a round with stops coming down, the screens say which way is meant wherever they name a stop or a stretch. A stretch goes the way of the stop that it ends at, and the one home is coming down. The boat turns back at its last stop going up. On any other round, no direction is shown.
 - Each stop has its own pledge, note and received liters, and a coordinator saves each of her stops separately. A pledge of 0 says that the village can't give at that stop, which isn't the same as no answer.
 - A pledge may be more than the boat has room for. The rest is shown as not fitting, and isn't counted, there or on the way down.

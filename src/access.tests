@@ -4,6 +4,7 @@ import server/request_search
 import server/scenarios { TestClient, anonymous }
 import server/two_worlds
 import ./account { Profile, signed_in }
+import ./entered_plan { EnteredPlan }
 import ./main { play }
 import ./people { Duty, Invitation, invited }
 import ./parish { Parish, both_ways_plan }
@@ -107,13 +108,13 @@ fn add_and_remove_village(priest: TestClient, details: Details) {
 
 fn set_up_rounds(priest: TestClient, coordinator: TestClient, plan: Plan) {
   (first, second, last) = (plan.stops[0].visit(), plan.stops[1].visit(), plan.stops[4].visit())
-  open = priest.send(Server.rounds.add(plan))
-  _ = priest.send(Server.rounds.replan(open, Edit.of(plan, plan)))
+  open = priest.send(Server.rounds.add(EnteredPlan(plan)))
+  _ = priest.send(Server.rounds.replan(open, Edit.of(EnteredPlan(plan), EnteredPlan(plan))))
   for visit in [first, last] {
     _ = coordinator.send(Server.pledges.set(open, visit, Edit.of(none, some(Offer { liters: 5 }))))
   }
 
-  under_way = priest.send(Server.rounds.add(plan))
+  under_way = priest.send(Server.rounds.add(EnteredPlan(plan)))
   priest.send(Server.receipts.unmark(under_way, first, Seen.of(none)))
   _ = priest.send(Server.receipts.mark(under_way, second, Edit.of(Marking.unmarked, :entered(Entry {
     given: 30,
@@ -126,7 +127,7 @@ fn set_up_rounds(priest: TestClient, coordinator: TestClient, plan: Plan) {
   }))))
 
   spare = Progress {
-    id: priest.send(Server.rounds.add(plan)),
+    id: priest.send(Server.rounds.add(EnteredPlan(plan))),
     status: :open,
     received: 0,
     bought: 0,

@@ -2,6 +2,7 @@
 import calls { Edit }
 import test_tabs { css }
 import server/scenarios { becomes_true }
+import ./entered_plan { EnteredPlan }
 import ./giving
 import ./main { play }
 import ./parish { Parish, day }
@@ -15,7 +16,7 @@ with scenarios
 // Boca is 20 behind and Cruz is 10 behind.
 fn add_earlier_round(parish: Parish, leaves: Str) {
   plan = Plan { ..parish.report().plan, leaves: day(leaves) }
-  earlier = Parish { ..parish, lent: parish.priest.send(Server.rounds.add(plan)) }
+  earlier = Parish { ..parish, lent: parish.priest.send(Server.rounds.add(EnteredPlan(plan))) }
   earlier.receive(parish.alto, 40)
   earlier.receive(parish.cruz, 20)
 }

@@ -9,6 +9,7 @@ import time { Date }
 import server/scenarios { TestClient }
 import ../share/visit { Visit, Way }
 import ./account { signed_in }
+import ./entered_plan { EnteredPlan }
 import ./people { invited }
 import ./plan { Plan, Stop }
 import ./pledges { Offer }
@@ -36,7 +37,7 @@ pub fn Parish.new() -> Parish {
   boca = priest.send(Server.villages.add(Details { name: "Boca", households: 20 }))
   cruz = priest.send(Server.villages.add(Details { name: "Cruz", households: 30 }))
   (ann, bo) = (invited("ann", :coordinator(alto)).0, invited("bo", :coordinator(boca)).0)
-  lent = priest.send(Server.rounds.add(lent_plan(alto, boca, cruz)))
+  lent = priest.send(Server.rounds.add(EnteredPlan(lent_plan(alto, boca, cruz))))
   Parish { priest, ann, bo, alto, boca, cruz, lent }
 }
 
@@ -109,7 +110,7 @@ pub fn Parish.replan(self, make_edit: fn(edit Plan)) {
   was = @report().plan
   var now = copy was
   make_edit(edit now)
-  _ = @priest.send(Server.rounds.replan(@lent, Edit.of(was, now)))
+  _ = @priest.send(Server.rounds.replan(@lent, Edit.of(EnteredPlan(was), EnteredPlan(now))))
 }
 
 // Returns the call that an up-to-date page would make to pledge.

@@ -98,7 +98,7 @@ fn Plan.check_days(self) {
   for at, stop in @stops {
     day = stop.day else continue
     if day < earliest {
-      fail calls.invalid("That's before the boat sets out for here.", field: "stops[{at}].day")
+      fail calls.invalid("That's before the boat sets out for here.", field: "route[{at}].to.day")
     }
 
     earliest = day

@@ -3,6 +3,7 @@ import test_tabs { css }
 import server/scenarios { anonymous, becomes_true, kill, start, wait }
 import ../share/visit { Way }
 import ./account { signed_in }
+import ./entered_plan { EnteredPlan }
 import ./main { play }
 import ./parish { Parish, both_ways_plan }
 import ./people { Duty, invited }
@@ -34,7 +35,7 @@ test "a pledge counts only as far as it fits" {
 test "a pledge counts only for its own round" {
   play(() => {
     parish = Parish()
-    other = parish.priest.send(Server.rounds.add(parish.report().plan))
+    other = parish.priest.send(Server.rounds.add(EnteredPlan(parish.report().plan)))
     _ = parish.ann.send(parish.pledging(parish.alto, 15))
     report = parish.ann.send(Server.reports.one(other))
     expect report.missing == 70 and report.stops[0].pledge is none
@@ -177,7 +178,7 @@ test "a stop that's added going up has no answer, though the village has pledged
   play(() => {
     parish = Parish()
     plan = both_ways_plan(parish.alto, parish.boca, parish.cruz)
-    id = parish.priest.send(Server.rounds.add(Plan { ..plan, stops: plan.stops[1..] }))
+    id = parish.priest.send(Server.rounds.add(EnteredPlan(Plan { ..plan, stops: plan.stops[1..] })))
     other = Parish { ..parish, lent: id }
     _ = parish.ann.send(other.pledging(parish.alto, 10, way: :down))
     other.replan(it => it.stops = plan.stops)

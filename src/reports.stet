@@ -5,6 +5,7 @@ import server/backend { User }
 import ../share/visit { Visit, Way }
 import ./access
 import ./account
+import ./entered_plan { EnteredPlan }
 import ./forecast { Forecast }
 import ./giving
 import ./plan { Plan }
@@ -110,9 +111,13 @@ export query list(user: User, db: State) -> List<Summary> {
   summaries.sorted_by(it => it.leaves).reversed()
 }
 
+export query plan_to_edit(user: User, db: State, id: Text) -> EnteredPlan {
+  EnteredPlan(access.one_round(db, user, id).plan)
+}
+
 // The plan that was made most recently, for the next one to begin from.
-export query last_plan(user: User, db: State) -> Plan? {
-  access.all_rounds(db, user).last().map(((_, round)) => copy round.plan)
+export query last_plan(user: User, db: State) -> EnteredPlan? {
+  access.all_rounds(db, user).last().map(((_, round)) => EnteredPlan(round.plan))
 }
 
 fn summary(db: State, id: Str, round: Round) -> Summary {

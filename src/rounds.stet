@@ -3,18 +3,22 @@ import calls { Edit, Seen }
 import server/backend { Tx }
 import ../share/visit { with_way }
 import ./access
+import ./entered_plan { EnteredPlan, is_same_plan }
 import ./plan { Plan }
 import ./round { Round, Status }
 import ./state { State }
 
-export mutation add(edit db: State, edit tx: Tx, plan: Plan) -> Text {
+export mutation add(edit db: State, edit tx: Tx, entered: EnteredPlan) -> Text {
   claim if succeeds {
-    identical(db.rounds.row(result), some(Round { plan, status: :open, received: Map() }))
+    db.rounds.row(result) is some(now)
+      and is_same_plan(now.plan, entered)
+      and identical(now, Round { plan: now.plan, status: :open, received: Map() })
       and (old db).rounds.row(result) is none
       and db.rounds.differs_only_at((old db).rounds, result)
   }
 
   access.check_priest(tx, "plan a round")
+  plan = entered.to_plan()
   check_plan(db, plan)
   (id, round) = (tx.new_id(), Round { plan })
   check_receipts(db, round)
@@ -22,21 +26,29 @@ export mutation add(edit db: State, edit tx: Tx, plan: Plan) -> Text {
   id
 }
 
-export mutation replan(edit db: State, edit tx: Tx, id: Text, change: Edit<Plan>) -> Plan {
+export mutation replan(
+  edit db: State,
+  edit tx: Tx,
+  id: Text,
+  change: Edit<EnteredPlan>,
+) -> EnteredPlan {
   // No village gains or loses received fuel by a change of plan.
-  claim every seen: Plan, entered: Plan {
+  claim every seen: EnteredPlan, entered: EnteredPlan {
     if succeeds and identical(change, Edit.of(seen, entered)) {
-      (old db).rounds.row(id) is some(was) and db.rounds.row(id) == Round { ..was, plan: entered }
+      (old db).rounds.row(id) is some(was)
+        and db.rounds.row(id) is some(now)
+        and is_same_plan(now.plan, entered)
+        and now == Round { ..was, plan: now.plan }
     }
   }
 
   claim db.rounds.differs_only_at((old db).rounds, id)
 
   var round = access.round_to_change(db, tx, id, "change a round's route")
-  round.plan = change.over(round.plan)
+  round.plan = change.over(EnteredPlan(round.plan)).to_plan()
   check_plan(db, round.plan)
   save_round(edit db, id, round)
-  round.plan
+  EnteredPlan(round.plan)
 }
 
 // What the priest saw of a round when he chose to close or reopen it.

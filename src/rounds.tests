@@ -2,6 +2,7 @@ import tasks
 import test_tabs { css }
 import server/scenarios { anonymous }
 import ../share/visit { Visit }
+import ./entered_plan { Leg }
 import ./main { play }
 import ./parish { Parish, day, down, up }
 import ./plan { Stop }
@@ -64,6 +65,17 @@ test "a route goes up and then comes down, with a village once each way and neve
   })
 }
 
+test "a route that doesn't come home just once, at its end, is refused" {
+  play(() => {
+    parish = Parish()
+    var entered = EnteredPlan(parish.report().plan)
+    legs = copy entered.route
+    entered.route = each(List<Leg>(), legs[..3].list(), [Leg { needed: 5 }] + legs)
+    expect parish.priest.send(Server.rounds.add(entered)) fails e
+      and e.message == "A route has to come home once, at its end."
+  })
+}
+
 test "the days can't go backward on the way down" {
   play(() => {
     parish = Parish.both_ways()
@@ -77,10 +89,11 @@ test "only the priest plans a round, and a visitor can't see one" {
   play(() => {
     parish = Parish()
     plan = parish.ann.send(Server.reports.one(parish.lent)).plan
-    expect parish.ann.send(Server.rounds.add(plan)) fails e
+    expect parish.ann.send(Server.rounds.add(EnteredPlan(plan))) fails e
       and e.message == "Only the priest can plan a round."
-    expect parish.ann.send(Server.rounds.replan(parish.lent, Edit.of(plan, plan))) fails e
-      and e.message == "Only the priest can change a round's route."
+    expect parish.ann.send(
+      Server.rounds.replan(parish.lent, Edit.of(EnteredPlan(plan), EnteredPlan(plan)))
+    ) fails e and e.message == "Only the priest can change a round's route."
     expect anonymous().send(Server.reports.one(parish.lent)) fails e and e.kind is :signed_out
   })
 }
@@ -90,7 +103,7 @@ test "an edit from a screen that's out of date doesn't undo a newer one" {
     parish = Parish()
     seen = parish.report().plan
     parish.replan(it => it.capacity = 80)
-    renaming = Edit.of(seen, Plan { ..seen, name: "March round" })
+    renaming = Edit.of(EnteredPlan(seen), EnteredPlan(Plan { ..seen, name: "March round" }))
     expect parish.priest.send(Server.rounds.replan(parish.lent, renaming)) fails e
       and e.code == "changed_elsewhere"
     expect parish.report().plan.capacity == 80
@@ -116,7 +129,7 @@ test "if a village is removed as it's put on a route, just one of the two is sav
       reply = if i == 0 {
         parish.priest.post_call(Server.villages.remove(Seen.of(cruz)))
       } else {
-        parish.priest.post_call(Server.rounds.add(with_cruz))
+        parish.priest.post_call(Server.rounds.add(EnteredPlan(with_cruz)))
       }
 
       reply.status() == 200

@@ -74,6 +74,23 @@ test "one's name for the round is saved with the other's route" with test_tabs {
   })
 }
 
+test "if both save at once, the later to arrive is stopped" with test_tabs {
+  play(() => {
+    parish = Parish()
+    (first, second) = open_twice(parish)
+    first.click("Skip Alto")
+    second.click("Skip Boca")
+    first.set_network(:late_request(1s))
+    first.click("Save the round")
+    second.click("Save the round")
+    wait(5s)
+    expect stretches(parish) == ["Mission to Alto 20", "Alto to Cruz 40", "Cruz to Mission 40"]
+    first.click("Keep mine")
+    first.click("Save the round")
+    expect stretches(parish) == ["Mission to Boca 45", "Boca to Cruz 15", "Cruz to Mission 40"]
+  })
+}
+
 // ## Whatever each of them changes
 
 // Each u8 picks one of the stops or stretches that the form has then.

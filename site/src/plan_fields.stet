@@ -4,14 +4,14 @@ import icons { Icon }
 import extra/sortable { Sortable }
 import widgets/menus
 import ../../share/visit { Visit, Way, with_way }
-import ../../src/plan { Plan }
+import ../../src/entered_plan { EnteredPlan }
 import ../../src/supply { Liters }
 import ../../src/villages { ListedVillage }
 import ./layout { Field }
 import ./reroute { Ends, RouteChange, reroute, visits_in }
 import ./wording { liters }
 
-pub view PlanFields(edit plan: Draft<Plan>, listed: [ListedVillage]) {
+pub view PlanFields(edit plan: Draft<EnteredPlan>, listed: [ListedVillage]) {
   <div class="plan">
     <div class="card stack">
       <h2>"The round and the boat"</h2>
@@ -36,15 +36,14 @@ pub view PlanFields(edit plan: Draft<Plan>, listed: [ListedVillage]) {
   </div>
 }
 
-view RouteFields(edit plan: Draft<Plan>, listed: [ListedVillage]) {
+view RouteFields(edit plan: Draft<EnteredPlan>, listed: [ListedVillage]) {
   var known = Map<Ends, Liters?>()
   live visits = visits_in(@plan)
   live comes_back = @visits.any(it => it.way is :down)
   live way_home = shown(:down, @comes_back)
   live home = Text(@plan.home.value() else "home")
   live places = [@home] + @visits.map(it => name_in(listed, it.village_id))
-  live needed =
-    @plan.stops.sum(it => Int(it.needed.value() else 0)) + (@plan.needed_home.value() else 0)
+  live needed = @plan.route.sum(it => Int(it.needed.value() else 0))
 
   fn change_route(change: RouteChange) {
     var now_known = @known  // A call can't edit this var and the plan at once.
@@ -86,7 +85,7 @@ view RouteFields(edit plan: Draft<Plan>, listed: [ListedVillage]) {
         label="Liters from {@places[@visits.size]}"
         aria-label={with_way("Liters from {@places[@visits.size]}", @way_home)}
         inputmode="numeric"
-        value={edit @plan.needed_home}
+        value={edit @plan.route[@visits.size].needed}
         required
       />
       <p class="total">"In all: " <output>{liters(@needed)}</output></p>
@@ -127,21 +126,21 @@ view RouteButtons(visits: [Visit], listed: [ListedVillage], on.change: RouteChan
   </div>
 }
 
-view StopFields(edit plan: Draft<Plan>, at: Int, from: Str, name: Str, way: Way?, on.skip) {
+view StopFields(edit plan: Draft<EnteredPlan>, at: Int, from: Str, name: Str, way: Way?, on.skip) {
   <div class="stop">
     <strong>{name}</strong>
     <Field
       label="Liters from {from}"
       aria-label={with_way("Liters from {from}", way)}
       inputmode="numeric"
-      value={edit @plan.stops[at].needed}
+      value={edit @plan.route[at].needed}
       required
     />
     <Field
       label="Day, if known"
       aria-label="Day, if known, at {name}"
       type="date"
-      value={edit @plan.stops[at].day}
+      value={edit @plan.route[at].to.day}
     />
     <button type="button" class="ghost icon" aria-label="Skip {name}" on.click={on.skip()}>
       <Icon name={icons.x}/>

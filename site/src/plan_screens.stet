@@ -3,7 +3,7 @@ import drafts
 import editing { Draft }
 import router
 import ../../src/account
-import ../../src/plan { Plan, Stop }
+import ../../src/entered_plan { Arrival, EnteredPlan, Leg }
 import ../../src/reports
 import ../../src/rounds
 import ../../src/villages { ListedVillage }
@@ -14,7 +14,8 @@ view NewRoundScreen() at "/plan" in Shell {
   live me = await Server.account.me()
   live listed = await Server.villages.list()
   live last_plan = await Server.reports.last_plan()
-  var draft = Draft<Plan>.blank().preset((edit new) => fill_in(edit new, @last_plan, @listed))
+  var draft =
+    Draft<EnteredPlan>.blank().preset((edit new) => fill_in(edit new, @last_plan, @listed))
 
   <title>"Plan a round"</title>
   <h1>"Plan a round"</h1>
@@ -53,23 +54,26 @@ view NewRoundScreen() at "/plan" in Shell {
 }
 
 // The boat and the river seldom change, so a new round begins as the last one, without its dates.
-fn fill_in(edit draft: Draft<Plan>, last_plan: Plan?, listed: [ListedVillage]) {
+fn fill_in(edit draft: Draft<EnteredPlan>, last_plan: EnteredPlan?, listed: [ListedVillage]) {
   last = last_plan else {
-    for village in listed { draft.stops.add().village_id.set(village.id) }
+    for village in listed { draft.route.add().to.set(Arrival { village_id: village.id }) }
+    _ = draft.route.add()
     return
   }
 
   draft.home.set(last.home)
   draft.capacity.set(last.capacity)
-  draft.stops.set(last.stops.map(stop => Stop { ..stop, day: none }))
-  draft.needed_home.set(last.needed_home)
+  draft.route.set(last.route.map(leg => Leg {
+    ..leg,
+    to: leg.to.map(to => Arrival { ..to, day: none }),
+  }))
 }
 
 view EditRoundScreen(id: Text) at "/rounds/{id}/edit" in Shell {
   live me = await Server.account.me()
   live listed = await Server.villages.list()
-  live report = await Server.reports.one(id)
-  var draft = Draft.of(@report.plan)
+  live plan = await Server.reports.plan_to_edit(id)
+  var draft = Draft.of(@plan)
 
   <title>"Edit the plan"</title>
   <h1>"Edit the plan"</h1>

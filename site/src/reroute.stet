@@ -2,7 +2,7 @@
 // they mustn't follow a stop to another part of the river.
 import editing { Draft }
 import ../../share/visit { Visit }
-import ../../src/plan { Plan, Stop }
+import ../../src/entered_plan { Arrival, EnteredPlan, Leg }
 import ../../src/supply { Liters }
 
 pub type RouteChange = add(Visit) | skip(at: Int) | move(from: Int, to: Int) | come_back
@@ -12,9 +12,9 @@ pub data Ends { from: Visit?, to: Visit? }
 
 // A new stretch is left blank. `known` keeps the liters of those that have gone, so that undoing a
 // change brings them back. Coming back the same way always asks for its liters afresh.
-pub fn reroute(edit plan: Draft<Plan>, edit known: Map<Ends, Liters?>, change: RouteChange) {
+pub fn reroute(edit plan: Draft<EnteredPlan>, edit known: Map<Ends, Liters?>, change: RouteChange) {
   before = all_ends(plan)
-  for at, ends in before { known[ends] = needed_at(plan, at).value() }
+  for at, ends in before { known[ends] = plan.route[at].needed.value() }
 
   match change {
     :add(visit) => add_stop(edit plan, visit)
@@ -24,11 +24,11 @@ pub fn reroute(edit plan: Draft<Plan>, edit known: Map<Ends, Liters?>, change: R
         known[Ends { from: before[at].from, to: before[at + 1].to }] = both
       }
 
-      _ = plan.stops.remove(at)
+      _ = plan.route.remove(at)
     }
     :move(from, to) => {
-      moved = plan.stops.remove(from)
-      plan.stops.insert(to, moved)
+      moved = plan.route.remove(from)
+      plan.route.insert(to, moved)
     }
     :come_back => {
       going_up = visits_in(plan)
@@ -40,7 +40,7 @@ pub fn reroute(edit plan: Draft<Plan>, edit known: Map<Ends, Liters?>, change: R
 
   for at, ends in all_ends(plan) {
     if before.has(ends) { continue }
-    edit needed = needed_at(edit plan, at)
+    edit needed = plan.route[at].needed
     if change is not :come_back and known.get(ends) is some(some(liters)) {
       needed.set(liters)
     } else {
@@ -49,29 +49,25 @@ pub fn reroute(edit plan: Draft<Plan>, edit known: Map<Ends, Liters?>, change: R
   }
 }
 
-pub fn visits_in(plan: Draft<Plan>) -> List<Visit> {
-  plan.stops.map(it => Visit { village_id: it.village_id.text(), way: it.way.value() else :up })
+pub fn visits_in(plan: Draft<EnteredPlan>) -> List<Visit> {
+  to_stops = plan.route.filter(it => it.to.is_on())
+  to_stops.map(it => Visit { village_id: it.to.village_id.text(), way: it.to.way.value() else :up })
 }
 
 // It comes after the others that go its way.
-fn add_stop(edit plan: Draft<Plan>, visit: Visit) {
+fn add_stop(edit plan: Draft<EnteredPlan>, visit: Visit) {
   visits = visits_in(plan)
   first_down = visits.find_where(it => it.way is :down) else visits.size
-  var stop = Draft<Stop>.blank()
-  stop.village_id.set(visit.village_id)
-  stop.way.set(visit.way)
-  plan.stops.insert(if visit.way is :up { first_down } else { visits.size }, stop)
+  var leg = Draft<Leg>.blank()
+  leg.to.set(Arrival { village_id: visit.village_id, way: visit.way })
+  plan.route.insert(if visit.way is :up { first_down } else { visits.size }, leg)
 }
 
-fn all_ends(plan: Draft<Plan>) -> List<Ends> {
+fn all_ends(plan: Draft<EnteredPlan>) -> List<Ends> {
   visits = visits_in(plan)
   List.filled_by(visits.size + 1, at => Ends { from: visits.get(at - 1), to: visits.get(at) })
 }
 
-fn needed_at(plan: Draft<Plan>, at: Int) -> edit Draft<Liters> {
-  if at < plan.stops.size { plan.stops[at].needed } else { plan.needed_home }
-}
-
-fn needed_past(plan: Draft<Plan>, stop: Int) -> Liters? {
-  Liters.of((try needed_at(plan, stop).value()) + (try needed_at(plan, stop + 1).value()))
+fn needed_past(plan: Draft<EnteredPlan>, stop: Int) -> Liters? {
+  Liters.of((try plan.route[stop].needed.value()) + (try plan.route[stop + 1].needed.value()))
 }

@@ -5,29 +5,35 @@ type Step = enter(u8, Liters) | add(u8, Way) | skip(u8) | move(u8, u8) | come_ba
 
 data Shown { from: Text, to: Text, liters: Liters? }
 
-fn shown_in(plan: Draft<Plan>) -> List<Shown> {
+fn shown_in(plan: Draft<EnteredPlan>) -> List<Shown> {
   var shown = List<Shown>(), from: Text = "home"
-  for stop in plan.stops {
-    to: Text = "{stop.village_id.text()} {stop.way.text()}"
-    shown.push(Shown { from, to, liters: stop.needed.value() })
+  for leg in plan.route {
+    to: Text = if leg.to.is_on() {
+      "{leg.to.village_id.text()} {leg.to.way.text()}"
+    } else {
+      "home"
+    }
+
+    shown.push(Shown { from, to, liters: leg.needed.value() })
     from = to
   }
 
-  shown + [Shown { from, to: "home", liters: plan.needed_home.value() }]
+  shown
 }
 
 test "however the route is changed, each stretch has the liters last given for its own two ends" (
   steps: List<Step>,
 ) {
-  var plan = Draft<Plan>.blank(), known = Map<Ends, Liters?>()
+  var plan = Draft<EnteredPlan>.blank(), known = Map<Ends, Liters?>()
+  _ = plan.route.add()  // The way home.
   var given = Map<(Text, Text), Liters>()
   opening: List<Step> = [:add(0, :up), :add(1, :up), :enter(0, 20), :enter(1, 25), :enter(2, 40)]
   for step in opening + steps {
-    (shown, stops) = (shown_in(plan), plan.stops.size)
+    (shown, stops) = (shown_in(plan), plan.route.size - 1)
     match step {
       :enter(pick, liters) => {
         at = pick % shown.size
-        if at < stops { plan.stops[at].needed.set(liters) } else { plan.needed_home.set(liters) }
+        plan.route[at].needed.set(liters)
         given[(shown[at].from, shown[at].to)] = liters
       }
       :add(pick, way) => {
