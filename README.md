@@ -56,7 +56,7 @@ Of phone numbers (12):
 - Only the list of contacts and a person's own profile can look at one. Neither query's reply depends on someone else's number, unless a priest is asking.
 
 ### Where the proofs stop
-- Nothing about the page is proved: neither what it shows, nor that a form keeps and sends the right figures. REVIEWS.md has two cases where a form doesn't.
+- Nothing about the page is proved: neither what it shows, nor that a form keeps and sends the right figures. So rules 16 and 17 are only tested.
 - The three rules on shares and dividing the asks are proved of those sums alone. It's only tested that the sums are given the right households and standings, and that the page gets their answers unchanged.
 - The proofs take each person's role and village as they're saved. It's only tested that just a priest can invite someone or make them a priest, and that a person gets the role and village that he chose.
 - They trust Stet's libraries to store the rows, to say who is calling, and to send the reply.
@@ -64,7 +64,9 @@ Of phone numbers (12):
 - Rows that another release saved are checked when the server starts, against rules 2, 7, 10 and 13.
 
 ## What's only tested
-- The screens. Tests read back their figures, lists and charts, and check that the plan's form keeps each stretch's liters with its two ends.
+- The screens. Tests read back their figures, lists and charts, and check that the plan's form keeps each stretch's liters with its two ends. Each link in the navigation bar is pressed from every screen that has it.
+- That a receipt keeps the priest's figures (16). One test draws his typing, failed saves and reloads, among new pledges and another priest's marks.
+- That two priests' routes aren't mixed (17). One test draws their changes to a round that only goes up.
 - A round's total of fuel needed, the balance beside each stop, the note and author shown with a pledge, and whether the page offers to pledge.
 - That the list has every round, in order, and the Giving screen's total, balances and list of gifts.
 - Where each village will stand after the round, which the asks go by, and who wins a tie. One test draws rounds that only go up, and checks the year's giving once every ask has been met. Another draws rounds that come back, with fuel bought on some, and compares the asks and the total from the villages with a slow model.
@@ -74,7 +76,7 @@ Of phone numbers (12):
 - Lost replies, a day with no connection, screens that are out of date, people saving at once, crashes and restarts.
 
 ## Reading the code
-- share/visit.stet says which stop is meant: a village and a direction. src/plan.stet says which routes are allowed.
+- share/visit.stet says which stop is meant: a village and a direction. src/plan.stet says which routes are allowed, and entered_plan.stet is a plan as its form has it.
 - src/supply.stet follows the fuel, round.stet says which fuel counts, shares.stet works out the credit, and asks.stet chooses whom to ask. They're plain functions.
 - src/state.stet has the saved data and its rules, and access.stet says who may do what. routes.stet lists the files that the page calls.
 - src/report_spec.stet says what a report has to hold, by the model of the boat in what_if.stet. Those two, privacy.stet and the lemmas in src/proofs/ are only for proofs.
@@ -91,4 +93,4 @@ For a hosting service, run `stet release --verify --target x86_64-linux-gnu` and
 - ADMIN_EMAIL and ADMIN_PASSWORD add the first priest. Use an address that's yours, since its mail can reset the password. If no priest can sign in, a new address adds another.
 - SMTP is the mail relay's HOST:PORT, and SMTP_LOGIN is user:password@HOST if it needs a login. MAIL_FROM is the sender's address, and SITE_URL is where a mail's links lead.
 
-Data from before fuel could be bought is upgraded by this release, and an earlier release can't read it after that. So take a backup first. A page that was open has to be reloaded. Liters that a priest had typed and not sent are then shown for him to enter again.
+Data from before fuel could be bought is upgraded by this release, and an earlier release can't read it after that. So take a backup first. A page that was open has to be reloaded. Changes to a route that a priest had typed and not saved are then shown for him to enter again. A receipt that he hadn't sent is in its form, with just the figures that the earlier release had kept.

@@ -1,5 +1,7 @@
 # Reviews
 
+Bugs 1 to 4 below have since been fixed. So have two of the points for the owner: Cancel erasing a receipt that couldn't be sent, and a late answer closing another stop's form.
+
 ## 2027-01-08, of cbe20fe
 I found two bugs, both in the page's forms, and saw each in Chromium against the built server. I found none in the server's sums or its access rules.
 
