@@ -41,6 +41,9 @@ test "only a priest can tell what a member's email address is" with scenarios {
       () => priest.post_call(Server.people.invite(ann_at("ann@example.com"))),
       () => priest.post_call(Server.people.invite(ann_at("amy@example.com"))),
     )
+
+    // A route has to end at home, so the test can't make one up.
+    _ = bo.post_call(Server.rounds.add(EnteredPlan(both_ways_plan())))
   })
 }
 
