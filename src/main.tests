@@ -1,9 +1,12 @@
 // Scenes run the real main on a simulated network, disk and clock.
 import server/scenarios
 import ./account { signed_in }  // so that stet eval has it
+import ./parish { Parish }      // so that stet eval has it
 
-// Starts the server, with `files` on its disk, and runs a scene.
-pub fn play(files: [(Str, [u8])] = [], scene: fn()) {
+// Starts the server and runs a scene. `stet eval` uses this too, so long as it takes nothing else.
+pub fn play(scene: fn()) { play_with_files([], scene) }
+
+pub fn play_with_files(files: [(Str, [u8])], scene: fn()) {
   settings: [Str] = [
     "ADMIN_EMAIL=priest@example.com",
     "ADMIN_PASSWORD=a-password",

@@ -3,7 +3,7 @@ import test_tabs { css }
 import server/scenarios { TestClient, anonymous, checkpoint }
 import ./account { mailed_code, signed_in }
 import ./giving
-import ./main { play }
+import ./main { play_with_files }
 import ./parish { Parish, both_ways_plan }
 import ./reports
 import ./reset
@@ -12,7 +12,7 @@ import ./villages
 with scenarios
 
 fn play_on_old_data(header: [u8], journal: [u8], scene: fn(Parish)) {
-  play(files: [("data/state.0", header), ("data/state.1", journal)], () => {
+  play_with_files([("data/state.0", header), ("data/state.1", journal)], () => {
     priest = let_back_in("priest")
     ids = priest.send(Server.villages.list()).map(it => it.id)
     lent = priest.send(Server.reports.upcoming())[0].id
