@@ -1,21 +1,12 @@
 // Fuel that the priest buys, on the round that comes back. parish.tests has the route.
-import calls { Edit, Seen }
 import tasks
 import test_tabs { BrowserTab, css }
 import server/scenarios { wait }
-import ./giving
 import ./main { play }
 import ./parish { Parish, up }
-import ./receipts { Entry }
 import ./round { Status }
 
 with scenarios
-
-fn with_usual_pledges() -> Parish {
-  parish = Parish.both_ways()
-  parish.make_usual_pledges()
-  parish
-}
 
 fn mark_by_form(tab: BrowserTab, button: Str, given: Str, bought: Str) {
   tab.click(button)
@@ -26,13 +17,9 @@ fn mark_by_form(tab: BrowserTab, button: Str, given: Str, bought: Str) {
 
 fn badges(tab: BrowserTab) -> List<Text> { tab.texts(css(".village .badge")) }
 
-fn credit_and_shares(parish: Parish) -> List<(Int, Int)> {
-  parish.ann.send(Server.giving.of_year(none)).villages.map(it => (it.given, it.share))
-}
-
 test "bought fuel makes up a short stretch, and earns no credit" with test_tabs {
   play(() => {
-    parish = with_usual_pledges()
+    parish = Parish.both_ways_with_enough()
     tab = parish.open(parish.priest)
     mark_by_form(tab, "Receive Alto's fuel (going up)", "0", "")
     expect tab.is_visible("The boat would run short between Alto and Boca (going up).")
@@ -51,29 +38,29 @@ test "bought fuel makes up a short stretch, and earns no credit" with test_tabs 
     expect tab.texts(css(".up .gain")) == ["+30", "+30", "+30"]
     expect badges(parish.open(parish.ann))[..3]
       == ["Nothing received", "Bought 30 L", "Pledged 30 L"]
-    expect credit_and_shares(parish) == [(0, 0), (0, 0), (0, 0)]
+    expect parish.credits() == [0, 0, 0] and parish.shares() == [0, 0, 0]
   })
 }
 
 test "the totals, the list of rounds and the Giving screen have just what the village gave"
     with test_tabs {
   play(() => {
-    parish = with_usual_pledges()
+    parish = Parish.both_ways_with_enough()
     parish.receive(parish.alto, 10, bought: 20)
     expect parish.open(parish.ann).texts(css(".stats dd"))
       == ["150 L", "30 L", "100 L", "20 L", "0 L"]
     expect parish.ann.open_tab("/rounds").texts(css("tbody tr"))
       == ["Lent round Mar 8, 2027 Enough fuel 150 L 10 L"]
 
-    year = parish.ann.send(Server.giving.of_year(none))
+    year = parish.giving()
     expect year.total == 10 and year.gifts.map(it => "{it.village} {it.liters}") == ["Alto 10"]
-    expect credit_and_shares(parish) == [(10, 2), (0, 3), (0, 5)]
+    expect parish.credits() == [10, 0, 0] and parish.shares() == [2, 3, 5]
   })
 }
 
 test "the priest can correct either figure, and unmarking the stop removes both" with test_tabs {
   play(() => {
-    parish = with_usual_pledges()
+    parish = Parish.both_ways_with_enough()
     parish.receive(parish.alto, 10, bought: 20)
     tab = parish.open(parish.priest)
     tab.click("Change Alto's fuel (going up)")
@@ -84,7 +71,7 @@ test "the priest can correct either figure, and unmarking the stop removes both"
     expect tab.is_visible("The boat would run short between Alto and Boca (going up).")
     expect tab.is_visible("Runs short here first, by 5 L")
     expect tab.has_text(css(".asks"), "No village can make up 5 L")
-    expect credit_and_shares(parish)[0].0 == 10
+    expect parish.credits()[0] == 10
 
     tab.click("Change Alto's fuel (going up)")
     tab.type("Liters given by Alto (going up)", "12")
@@ -94,13 +81,13 @@ test "the priest can correct either figure, and unmarking the stop removes both"
     tab.click("Change Alto's fuel (going up)")
     tab.click("Unmark")
     expect badges(tab)[0] == "Pledged 30 L" and not tab.screen().contains("Bought")
-    expect credit_and_shares(parish)[0].0 == 0 and parish.aboard() == [30, 30, 30, 50, 30, 20]
+    expect parish.credits()[0] == 0 and parish.aboard() == [30, 30, 30, 50, 30, 20]
   })
 }
 
 test "a blank or a 0 takes back what was bought, and leaves the village's liters" with test_tabs {
   play(() => {
-    parish = with_usual_pledges()
+    parish = Parish.both_ways_with_enough()
     parish.receive(parish.alto, 10, bought: 20)
     tab = parish.open(parish.priest)
     mark_by_form(tab, "Change Alto's fuel (going up)", "10", each("", "0"))
@@ -123,7 +110,7 @@ test "the villages are asked only for what's still missing" {
 
 test "each of a village's stops has its own bought fuel" with test_tabs {
   play(() => {
-    parish = with_usual_pledges()
+    parish = Parish.both_ways_with_enough()
     parish.receive(parish.alto, 30)
     parish.receive(parish.boca, 10, bought: 20)
     parish.receive(parish.cruz, 50)
@@ -142,13 +129,13 @@ test "each of a village's stops has its own bought fuel" with test_tabs {
     ]
     expect tab.texts(css(".stats dd")) == ["150 L", "30 L", "100 L", "30 L", "0 L"]
     expect tab.has_text(css(".verdict"), "gets home with 10 L to spare")
-    expect credit_and_shares(parish) == [(30, 15), (10, 30), (50, 45)]
+    expect parish.credits() == [30, 10, 50] and parish.shares() == [15, 30, 45]
   })
 }
 
 test "anything but whole liters is refused, and nothing is saved" with test_tabs {
   play(() => {
-    parish = with_usual_pledges()
+    parish = Parish.both_ways_with_enough()
     tab = parish.open(parish.priest)
     mark_by_form(tab, "Receive Alto's fuel (going up)", "0", each("-1", "2.5", "ten", "10000"))
     expect tab.count(css("dialog .field-error")) == 1 and tab.is_focused("Liters bought here")
@@ -158,7 +145,7 @@ test "anything but whole liters is refused, and nothing is saved" with test_tabs
 
 test "a coordinator can't enter bought fuel" {
   play(() => {
-    parish = with_usual_pledges()
+    parish = Parish.both_ways_with_enough()
     expect parish.ann.send(parish.marking(parish.alto, 0, bought: 30)) fails e
       and e.kind is :forbidden
     expect parish.report().stops[0].receipt is none
@@ -186,8 +173,7 @@ test "a screen that hasn't seen what was bought doesn't undo it" {
   play(() => {
     parish = Parish.both_ways()
     parish.receive(parish.alto, 10)
-    unmarking =
-      Server.receipts.unmark(parish.lent, up(parish.alto), Seen.of(some(Entry { given: 10 })))
+    unmarking = parish.unmarking(parish.alto)
     corrections = [
       parish.marking(parish.alto, 10, bought: 20),
       parish.marking(parish.alto, 10, bought: 5),
@@ -204,7 +190,7 @@ test "a screen that hasn't seen what was bought doesn't undo it" {
 
 test "bought fuel that he typed and didn't send is there after a reload" with test_tabs {
   play(() => {
-    parish = with_usual_pledges()
+    parish = Parish.both_ways_with_enough()
     tab = parish.open(parish.priest)
     tab.set_network(:offline)
     mark_by_form(tab, "Receive Alto's fuel (going up)", "10", "20")
@@ -241,7 +227,7 @@ test "bought fuel leaves room for a village's name, and the totals fit in a row 
 
 test "a round on which fuel was bought can't be canceled" with test_tabs {
   play(() => {
-    parish = with_usual_pledges()
+    parish = Parish.both_ways_with_enough()
     parish.receive(parish.alto, 0, bought: 30)
     expect parish.priest.send(parish.making_it(:canceled)) fails e
       and e.message == "Fuel has been bought on this round, so finish it instead."
@@ -273,7 +259,7 @@ test "if a round is closed as fuel is bought on it, just one of the two is saved
 
 test "a finished round shows what was bought, and has to be reopened to change it" with test_tabs {
   play(() => {
-    parish = with_usual_pledges()
+    parish = Parish.both_ways_with_enough()
     parish.receive(parish.alto, 0, bought: 30)
     tab = parish.open(parish.priest)
     for button in ["More", "Finish the round", "Finish"] { tab.click(button) }
@@ -291,7 +277,7 @@ test "a finished round shows what was bought, and has to be reopened to change i
 
 test "the next round that he plans has nothing bought" with test_tabs {
   play(() => {
-    parish = with_usual_pledges()
+    parish = Parish.both_ways_with_enough()
     parish.receive(parish.alto, 0, bought: 30)
     parish.priest.send(parish.making_it(:finished))
     tab = parish.priest.open_tab("/plan")

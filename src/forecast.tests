@@ -2,12 +2,9 @@
 import calls { Edit }
 import test_tabs { css }
 import server/scenarios { becomes_true }
-import ./entered_plan { EnteredPlan }
-import ./giving
 import ./main { play }
 import ./parish { Parish, day }
 import ./plan { Plan }
-import ./rounds
 import ./villages { Details }
 
 with scenarios
@@ -15,8 +12,7 @@ with scenarios
 // On an earlier round Alto gave 40 L and Cruz 20. So for that round's year, Alto is 30 L ahead,
 // Boca is 20 behind and Cruz is 10 behind.
 fn add_earlier_round(parish: Parish, leaves: Str) {
-  plan = Plan { ..parish.report().plan, leaves: day(leaves) }
-  earlier = Parish { ..parish, lent: parish.priest.send(Server.rounds.add(EnteredPlan(plan))) }
+  earlier = parish.with_new_round(Plan { ..parish.report().plan, leaves: day(leaves) })
   earlier.receive(parish.alto, 40)
   earlier.receive(parish.cruz, 20)
 }
@@ -40,7 +36,7 @@ test "a village that's ahead is asked only for what nobody else could bring in t
     tab.type("Liters", "20")
     tab.click("Send the pledge")
     expect tab.is_visible("Fuel is short. Could you give 25 L in all?")
-    expect parish.report().stops.map(it => it.asked) == [15, 5, 30]
+    expect parish.asked() == [15, 5, 30]
 
     _ = parish.ann.send(parish.pledging(parish.alto, 50))
     expect becomes_true(5s, () => not tab.is_visible("Who might be asked"))
@@ -56,9 +52,7 @@ test "a small village isn't asked for as much as a large one" {
     for stop in parish.report().stops { parish.receive(stop.visit.village_id, stop.asked) }
 
     // Only Alto can give the 15 L that it takes to reach Boca.
-    year = parish.ann.send(Server.giving.of_year(none))
-    expect year.villages.map(it => it.share) == [3, 58, 9]
-    expect year.villages.map(it => it.given) == [15, 50, 5]
+    expect parish.shares() == [3, 58, 9] and parish.credits() == [15, 50, 5]
   })
 }
 
@@ -66,7 +60,7 @@ test "what was given in another year doesn't change who is asked" {
   play(() => {
     parish = Parish()
     add_earlier_round(parish, "2026-12-20")
-    expect parish.report().stops.map(it => it.asked) == [15, 20, 35]
+    expect parish.asked() == [15, 20, 35]
   })
 }
 
@@ -74,8 +68,7 @@ test "a village that the boat has passed isn't asked" {
   play(() => {
     parish = Parish()
     parish.receive(parish.alto, 0)
-    expect parish.report().stops.map(it => it.asked) == [0, 25, 30]
-      and parish.report().beyond_help == 15
+    expect parish.asked() == [0, 25, 30] and parish.report().beyond_help == 15
   })
 }
 
@@ -84,7 +77,7 @@ test "a village that can't give this time isn't asked, however far behind it is"
     parish = Parish()
     add_earlier_round(parish, "2027-01-06")
     _ = parish.bo.send(parish.pledging(parish.boca, 0))
-    expect parish.report().stops.map(it => it.asked) == [30, 0, 40]
+    expect parish.asked() == [30, 0, 40]
   })
 }
 
@@ -101,17 +94,15 @@ test "the screen says when no village can help" with test_tabs {
 // ## Both ways
 // The stops are Alto, Boca and Cruz going up, and then Boca and Alto coming down.
 
-fn asked(parish: Parish) -> List<Int> { parish.report().stops.map(it => it.asked) }
-
 test "a village is asked coming down only for what wouldn't help going up" {
   play(() => {
     parish = Parish.both_ways()
     expect parish.report().first_short == 1 and parish.report().missing == 120
-    expect asked(parish) == [30, 30, 50, 10, 0]
+    expect parish.asked() == [30, 30, 50, 10, 0]
 
     parish.pledge_going_up(30, 30, 0)
     expect parish.report().first_short == 3 and parish.report().missing == 60
-    expect asked(parish) == [0, 20, 0, 20, 20]
+    expect parish.asked() == [0, 20, 0, 20, 20]
   })
 }
 
@@ -121,10 +112,10 @@ test "what won't fit going up isn't carried over, and a pledge of 0 is for one s
     parish.pledge_going_up(70, 10, 50)
     expect parish.report().stops.map(it => it.left_behind) == [20, 0, 0, 0, 0]
     expect parish.report().first_short == 5 and parish.report().missing == 10
-    expect asked(parish) == [0, 0, 0, 10, 0]
+    expect parish.asked() == [0, 0, 0, 10, 0]
 
     _ = parish.bo.send(parish.pledging(parish.boca, 0, way: :down))
-    expect asked(parish) == [0, 0, 0, 0, 10] and parish.aboard() == [30, 50, 30, 50, 30, 10]
+    expect parish.asked() == [0, 0, 0, 0, 10] and parish.aboard() == [30, 50, 30, 50, 30, 10]
   })
 }
 

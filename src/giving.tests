@@ -10,7 +10,7 @@ test "only what's received earns credit, and the screen sets it beside each shar
     parish = Parish()
     _ = parish.ann.send(parish.pledging(parish.alto, 45))
     _ = parish.bo.send(parish.pledging(parish.boca, 25))
-    expect parish.ann.send(Server.giving.of_year(none)).total == 0
+    expect parish.giving().total == 0
 
     parish.receive(parish.alto, 40)
     parish.receive(parish.boca, 0)

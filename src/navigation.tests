@@ -39,8 +39,8 @@ test "on every screen, each link has an address, and each in the bar opens its o
 
     offered = in_bar.filter(it => who == "priest" or it.link != "People")
     others: List<Text> = [
-      "/rounds/{parish.lent}",
-      "/rounds/{parish.lent}/edit",
+      "/rounds/{parish.round_id}",
+      "/rounds/{parish.round_id}/edit",
       "/plan",
       "/account",
     ]

@@ -10,6 +10,7 @@ import server/scenarios { TestClient }
 import ../share/visit { Visit, Way }
 import ./account { signed_in }
 import ./entered_plan { EnteredPlan }
+import ./giving { YearOfGiving }
 import ./people { invited }
 import ./plan { Plan, Stop }
 import ./pledges { Offer }
@@ -20,7 +21,8 @@ import ./rounds { Progress }
 import ./supply { Liters }
 import ./villages { Details }
 
-// Ann coordinates Alto, and Bo coordinates Boca. The texts are ids.
+// Ann coordinates Alto, and Bo coordinates Boca. The texts are ids. The methods below are about the
+// round that `round_id` names, which at first is the Lent round.
 pub data Parish {
   priest: TestClient,
   ann: TestClient,
@@ -28,7 +30,7 @@ pub data Parish {
   alto: Text,
   boca: Text,
   cruz: Text,
-  lent: Text,
+  round_id: Text,
 }
 
 pub fn Parish.new() -> Parish {
@@ -37,8 +39,8 @@ pub fn Parish.new() -> Parish {
   boca = priest.send(Server.villages.add(Details { name: "Boca", households: 20 }))
   cruz = priest.send(Server.villages.add(Details { name: "Cruz", households: 30 }))
   (ann, bo) = (invited("ann", :coordinator(alto)).0, invited("bo", :coordinator(boca)).0)
-  lent = priest.send(Server.rounds.add(EnteredPlan(lent_plan(alto, boca, cruz))))
-  Parish { priest, ann, bo, alto, boca, cruz, lent }
+  round_id = priest.send(Server.rounds.add(EnteredPlan(lent_plan(alto, boca, cruz))))
+  Parish { priest, ann, bo, alto, boca, cruz, round_id }
 }
 
 pub fn lent_plan(alto: Str = "alto", boca: Str = "boca", cruz: Str = "cruz") -> Plan {
@@ -94,33 +96,61 @@ pub fn Parish.pledge_going_up(self, alto: Int, boca: Int, cruz: Int) {
   _ = invited("cy", :coordinator(@cruz)).0.send(@pledging(@cruz, cruz))
 }
 
-// These are just enough for the round that comes back.
-pub fn Parish.make_usual_pledges(self) {
-  @pledge_going_up(30, 30, 50)
-  _ = @ann.send(@pledging(@alto, 10, way: :down))
+// Of these, 40, 30 and 20 L fit in the boat.
+pub fn Parish.with_pledges() -> Parish {
+  parish = Parish()
+  parish.pledge_going_up(40, 30, 30)
+  parish
 }
+
+// The round that comes back, with pledges that are just enough for it.
+pub fn Parish.both_ways_with_enough() -> Parish {
+  parish = Parish.both_ways()
+  parish.pledge_going_up(30, 30, 50)
+  _ = parish.ann.send(parish.pledging(parish.alto, 10, way: :down))
+  parish
+}
+
+// Plans another round, and returns the same people and villages with that one.
+pub fn Parish.with_new_round(self, plan: Plan) -> Parish {
+  Parish { ..self, round_id: @priest.send(Server.rounds.add(EnteredPlan(plan))) }
+}
+
+pub fn Parish.giving(self, year: Int? = none) -> YearOfGiving {
+  @ann.send(Server.giving.of_year(year))
+}
+
+pub fn Parish.credits(self, year: Int? = none) -> List<Int> {
+  @giving(year: year).villages.map(it => it.given)
+}
+
+pub fn Parish.shares(self) -> List<Int> { @giving().villages.map(it => it.share) }
+
+pub fn Parish.asked(self) -> List<Int> { @report().stops.map(it => it.asked) }
 
 pub fn Parish.aboard(self) -> List<Int> { @report().stretches.map(it => Int(it.passage.aboard)) }
 
 pub fn Parish.pledges(self) -> List<Liters?> { @report().stops.map(it => it.pledge?.offer.liters) }
 
-pub fn Parish.report(self) -> Report { @priest.send(Server.reports.one(@lent)) }
+pub fn Parish.report(self) -> Report { @priest.send(Server.reports.one(@round_id)) }
 
 pub fn Parish.replan(self, make_edit: fn(edit Plan)) {
   was = @report().plan
   var now = copy was
   make_edit(edit now)
-  _ = @priest.send(Server.rounds.replan(@lent, Edit.of(EnteredPlan(was), EnteredPlan(now))))
+  _ = @priest.send(Server.rounds.replan(@round_id, Edit.of(EnteredPlan(was), EnteredPlan(now))))
 }
 
 // Returns the call that an up-to-date page would make to pledge.
 pub fn Parish.pledging(self, village_id: Str, liters: Int, way: Way = :up) -> ExportCall<Offer?> {
   visit = Visit { village_id, way }
   was = copy @report().stops.first_where(it => it.visit == visit)?.pledge?.offer
-  Server.pledges.set(@lent, visit, Edit.of(was, some(Offer { liters })))
+  Server.pledges.set(@round_id, visit, Edit.of(was, some(Offer { liters })))
 }
 
-pub fn Parish.open(self, person: TestClient) -> BrowserTab { person.open_tab("/rounds/{@lent}") }
+pub fn Parish.open(self, person: TestClient) -> BrowserTab {
+  person.open_tab("/rounds/{@round_id}")
+}
 
 pub fn Parish.marking(
   self,
@@ -130,9 +160,8 @@ pub fn Parish.marking(
   bought: Liters? = none,
 ) -> ExportCall<Marking> {
   visit = Visit { village_id, way }
-  saved = @report().stops.first_where(it => it.visit == visit)?.receipt
-  was = saved.map(it => Marking.saved(it)) else :unmarked
-  Server.receipts.mark(@lent, visit, Edit.of(was, :entered(Entry { given: liters, bought })))
+  was = @receipt_at(visit).map(it => Marking.saved(it)) else :unmarked
+  Server.receipts.mark(@round_id, visit, Edit.of(was, :entered(Entry { given: liters, bought })))
 }
 
 pub fn Parish.receive(
@@ -145,11 +174,24 @@ pub fn Parish.receive(
   _ = @priest.send(@marking(village_id, liters, way: way, bought: bought))
 }
 
+pub fn Parish.unmarking(self, village_id: Str, way: Way = :up) -> ExportCall<()> {
+  visit = Visit { village_id, way }
+  Server.receipts.unmark(@round_id, visit, Seen.of(@receipt_at(visit)))
+}
+
+pub fn Parish.unmark(self, village_id: Str, way: Way = :up) {
+  @priest.send(@unmarking(village_id, way: way))
+}
+
+fn Parish.receipt_at(self, visit: Visit) -> Entry? {
+  @report().stops.first_where(it => it.visit == visit)?.receipt
+}
+
 pub fn Parish.making_it(self, status: Status) -> ExportCall<()> {
   shown = @report()
   Server.rounds.set_status(
     Seen.of(Progress {
-      id: @lent,
+      id: @round_id,
       status: shown.status,
       received: shown.received,
       bought: shown.bought,

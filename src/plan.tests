@@ -65,7 +65,7 @@ test "a stop can be added, and moved with the keys" with test_tabs {
   play(() => {
     parish = Parish()
     parish.replan(it => it.stops.truncate(2))
-    tab = parish.priest.open_tab("/rounds/{parish.lent}/edit")
+    tab = parish.priest.open_tab("/rounds/{parish.round_id}/edit")
     tab.click("Stop at Cruz")
     tab.focus("Move Cruz")
     for key in ["space", "arrowup", "space"] { tab.press(key) }
@@ -82,7 +82,7 @@ test "the way home has to be entered again when a stop is added before it" with 
   play(() => {
     parish = Parish()
     parish.replan(it => it.stops.truncate(2))
-    tab = parish.priest.open_tab("/rounds/{parish.lent}/edit")
+    tab = parish.priest.open_tab("/rounds/{parish.round_id}/edit")
     tab.click("Stop at Cruz")
     tab.type("Liters from Boca", "15")
     tab.click("Save the round")
@@ -108,7 +108,9 @@ test "a coordinator isn't offered the form" with test_tabs {
 
 // ## Both ways
 
-fn edit_plan(parish: Parish) -> BrowserTab { parish.priest.open_tab("/rounds/{parish.lent}/edit") }
+fn edit_plan(parish: Parish) -> BrowserTab {
+  parish.priest.open_tab("/rounds/{parish.round_id}/edit")
+}
 
 test "coming back the same way adds the villages in reverse, and their liters have to be entered"
     with test_tabs {
@@ -168,8 +170,7 @@ test "a village can be called at only coming down" with test_tabs {
 test "a stop going up is skipped and put back, and every pledge stays with its own stop"
     with test_tabs {
   play(() => {
-    parish = Parish.both_ways()
-    parish.make_usual_pledges()
+    parish = Parish.both_ways_with_enough()
     tab = edit_plan(parish)
     tab.click("Skip Alto (going up)")
     tab.click("Save the round")
@@ -206,8 +207,7 @@ test "a route that's out of order is refused in the form, with the reason" with 
 
 test "a new round copies both ways, without their days or pledges" with test_tabs {
   play(() => {
-    parish = Parish.both_ways()
-    parish.make_usual_pledges()
+    parish = Parish.both_ways_with_enough()
     tab = parish.priest.open_tab("/plan")
     tab.type("Name", "Easter round")
     tab.type("Leaves on", "2027-04-05")

@@ -3,12 +3,10 @@ import test_tabs { css }
 import server/scenarios { anonymous, becomes_true, kill, start, wait }
 import ../share/visit { Way }
 import ./account { signed_in }
-import ./entered_plan { EnteredPlan }
 import ./main { play }
 import ./parish { Parish, both_ways_plan }
 import ./people { Duty, invited }
 import ./plan { Plan }
-import ./rounds
 import ./reports
 
 with scenarios
@@ -35,9 +33,9 @@ test "a pledge counts only as far as it fits" {
 test "a pledge counts only for its own round" {
   play(() => {
     parish = Parish()
-    other = parish.priest.send(Server.rounds.add(EnteredPlan(parish.report().plan)))
+    other = parish.with_new_round(parish.report().plan)
     _ = parish.ann.send(parish.pledging(parish.alto, 15))
-    report = parish.ann.send(Server.reports.one(other))
+    report = parish.ann.send(Server.reports.one(other.round_id))
     expect report.missing == 70 and report.stops[0].pledge is none
   })
 }
@@ -48,7 +46,7 @@ test "nobody but a village's coordinator can pledge for it, not even the priest"
     for other in [copy parish.bo, copy parish.priest, invited("cy").0] {
       expect other.send(parish.pledging(parish.alto, 5)) fails e
         and e.message == "Only a village's own coordinator can change its pledge."
-      expect not other.send(Server.reports.one(parish.lent)).stops[0].may_pledge
+      expect not other.send(Server.reports.one(parish.round_id)).stops[0].may_pledge
     }
 
     expect anonymous().send(parish.pledging(parish.alto, 5)) fails e and e.kind is :signed_out
@@ -115,8 +113,7 @@ test "a pledge that's sent again after a crash is saved, and lasts through a res
 
 test "fuel that's pledged for the way down gets the boat home, where one tank wouldn't" {
   play(() => {
-    parish = Parish.both_ways()
-    parish.make_usual_pledges()
+    parish = Parish.both_ways_with_enough()
     expect parish.aboard() == [30, 30, 30, 50, 30, 20] and parish.report().first_short is none
     expect parish.report().stretches[5].passage.left == 0
 
@@ -127,8 +124,7 @@ test "fuel that's pledged for the way down gets the boat home, where one tank wo
 
 test "she can change her pledge for the way down until the boat has passed there too" {
   play(() => {
-    parish = Parish.both_ways()
-    parish.make_usual_pledges()
+    parish = Parish.both_ways_with_enough()
     parish.receive(parish.alto, 30)
     expect parish.ann.send(parish.pledging(parish.alto, 35)) fails e
       and e.message
@@ -143,7 +139,7 @@ test "she can change her pledge for the way down until the boat has passed there
     parish.receive(parish.boca, 0, way: :down)
     expect parish.aboard() == [30, 30, 0, 0, 0, 15]
     for (name, open_stops) in [("ann", [4]), ("bo", []), ("cy", [])] {
-      stops = signed_in(name).send(Server.reports.one(parish.lent)).stops
+      stops = signed_in(name).send(Server.reports.one(parish.round_id)).stops
       expect stops.filter(it => it.may_pledge).map(it => it.visit)
         == open_stops.map(at => stops[at].visit)
     }
@@ -156,8 +152,7 @@ test "she can change her pledge for the way down until the boat has passed there
 
 test "a skipped stop's pledge is set aside, and doesn't move to the village's other stop" {
   play(() => {
-    parish = Parish.both_ways()
-    parish.make_usual_pledges()
+    parish = Parish.both_ways_with_enough()
     whole = parish.report()
     parish.replan(it => {
       _ = it.stops.remove(0)
@@ -178,8 +173,7 @@ test "a stop that's added going up has no answer, though the village has pledged
   play(() => {
     parish = Parish()
     plan = both_ways_plan(parish.alto, parish.boca, parish.cruz)
-    id = parish.priest.send(Server.rounds.add(EnteredPlan(Plan { ..plan, stops: plan.stops[1..] })))
-    other = Parish { ..parish, lent: id }
+    other = parish.with_new_round(Plan { ..plan, stops: plan.stops[1..] })
     _ = parish.ann.send(other.pledging(parish.alto, 10, way: :down))
     other.replan(it => it.stops = plan.stops)
     expect other.pledges() == [none, none, none, none, some(10)]

@@ -1,7 +1,6 @@
 import tasks
 import test_tabs { css }
 import server/scenarios { becomes_true, wait }
-import ./giving
 import ./main { play }
 import ./parish { Parish, down, up }
 
@@ -11,17 +10,15 @@ test "what's received takes the place of the pledge, until it's unmarked" {
   play(() => {
     parish = Parish()
     _ = parish.ann.send(parish.pledging(parish.alto, 30))
+    parish.receive(parish.alto, 11)
+    out_of_date = parish.unmarking(parish.alto)
     parish.receive(parish.alto, 12)
     expect parish.report().from_villages == 12 and parish.report().first_short == 1
 
-    expect parish.priest.send(unmarking(parish, 11)) fails e and e.code == "changed_elsewhere"
-    parish.priest.send(unmarking(parish, 12))
+    expect parish.priest.send(out_of_date) fails e and e.code == "changed_elsewhere"
+    parish.unmark(parish.alto)
     expect parish.report().from_villages == 30
   })
-}
-
-fn unmarking(parish: Parish, seen: Liters) -> calls.ExportCall<()> {
-  Server.receipts.unmark(parish.lent, up(parish.alto), Seen.of(some(Entry { given: seen })))
 }
 
 test "a pledge that the boat has gone past doesn't count, and can't change" {
@@ -41,7 +38,7 @@ test "a coordinator can't mark fuel as received, even from her own village" {
     expect parish.ann.send(parish.marking(parish.alto, 10)) fails e
       and e.message == "Only the priest can mark fuel as received."
     parish.receive(parish.alto, 10)
-    expect parish.ann.send(unmarking(parish, 10)) fails e and e.kind is :forbidden
+    expect parish.ann.send(parish.unmarking(parish.alto)) fails e and e.kind is :forbidden
   })
 }
 
@@ -86,8 +83,7 @@ test "if a pledge and a receipt cross, the receipt is what counts" {
 
 test "a village's credit is what was received at both of its stops" {
   play(() => {
-    parish = Parish.both_ways()
-    parish.make_usual_pledges()
+    parish = Parish.both_ways_with_enough()
     for (id, liters) in [(parish.alto, 30), (parish.boca, 30), (parish.cruz, 50)] {
       parish.receive(id, liters)
     }
@@ -95,16 +91,14 @@ test "a village's credit is what was received at both of its stops" {
     expect parish.receive(parish.boca, 21, way: :down) fails e
       and e.message.contains("at Boca (coming down), where it has room for 20 L")
     parish.receive(parish.boca, 20, way: :down)
-    year = parish.ann.send(Server.giving.of_year(none))
-    expect year.villages.map(it => (it.given, it.share)) == [(30, 22), (50, 43), (50, 65)]
-    expect year.gifts.filter(it => it.village == "Boca").map(it => it.liters) == [30, 20]
+    expect parish.credits() == [30, 50, 50] and parish.shares() == [22, 43, 65]
+    expect parish.giving().gifts.filter(it => it.village == "Boca").map(it => it.liters) == [30, 20]
     expect parish.report().received == 130
     expect parish.replan(it => { _ = it.stops.remove(3) }) fails e
       and e.message.starts_with("Boca (coming down) has to stay on the route")
 
-    seen = Seen.of(some(Entry { given: 20 }))
-    parish.priest.send(Server.receipts.unmark(parish.lent, down(parish.boca), seen))
-    expect parish.ann.send(Server.giving.of_year(none)).villages.map(it => it.given) == [30, 30, 50]
+    parish.unmark(parish.boca, way: :down)
+    expect parish.credits() == [30, 30, 50]
   })
 }
 
@@ -171,7 +165,7 @@ test "every stop's form says whose liters it asks for, and credits that village 
       tab.click("Mark as received")
     }
 
-    expect parish.ann.send(Server.giving.of_year(none)).villages.map(it => it.given) == [6, 6, 3]
+    expect parish.credits() == [6, 6, 3]
     expect parish.report().bought == 100
   })
 }
@@ -275,8 +269,7 @@ test "liters that the priest types and then cancels don't come back" with test_t
 
 test "the priest marks each of a village's stops by itself" with test_tabs {
   play(() => {
-    parish = Parish.both_ways()
-    parish.make_usual_pledges()
+    parish = Parish.both_ways_with_enough()
     parish.receive(parish.alto, 30)
     tab = parish.open(parish.priest)
     tab.click("Receive Alto's fuel (coming down)")

@@ -2,11 +2,9 @@
 import test_tabs { css }
 import server/scenarios { becomes_true, wait }
 import ./account { signed_in }
-import ./entered_plan { EnteredPlan }
 import ./main { play }
 import ./parish { Parish, day }
 import ./plan { Stop }
-import ./rounds
 import ./villages { Details }
 
 with scenarios
@@ -59,7 +57,7 @@ test "the rounds are listed by the day that they leave, with the latest first" w
       needed_home: 10,
     }
 
-    _ = parish.priest.send(Server.rounds.add(EnteredPlan(earlier)))
+    _ = parish.with_new_round(earlier)
     expect parish.ann.open_tab("/rounds").texts(css("tbody tr")) == [
       "Lent round Mar 8, 2027 70 L short 100 L 0 L",
       "Epiphany Jan 6, 2027 Enough fuel 30 L 0 L",
@@ -84,12 +82,12 @@ test "the first screen has the open round that leaves soonest" with test_tabs {
   play(() => {
     expect signed_in("priest").open_tab("/").is_visible("Add the villages")
     parish = Parish()
-    sooner = Plan { ..parish.report().plan, name: "Sick call", leaves: day("2027-03-02") }
-    sooner_id = parish.priest.send(Server.rounds.add(EnteredPlan(sooner)))
+    sick_call = Plan { ..parish.report().plan, name: "Sick call", leaves: day("2027-03-02") }
+    sooner = parish.with_new_round(sick_call)
     tab = parish.ann.open_tab("/")
     expect tab.texts(css("h1")) == ["Sick call"] and tab.is_visible("Lent round, Mon, Mar 8")
 
-    parish.priest.send(Parish { ..parish, lent: sooner_id }.making_it(:finished))
+    parish.priest.send(sooner.making_it(:finished))
     expect becomes_true(5s, () => tab.texts(css("h1")) == ["Lent round"])
     parish.priest.send(parish.making_it(:canceled))
     expect becomes_true(5s, () => tab.is_visible("No round is planned"))

@@ -2,7 +2,6 @@
 import test_tabs { css }
 import server/scenarios { TestClient, anonymous, checkpoint }
 import ./account { mailed_code, signed_in }
-import ./giving
 import ./main { play_with_files }
 import ./parish { Parish, both_ways_plan }
 import ./reports
@@ -15,9 +14,9 @@ fn play_on_old_data(header: [u8], journal: [u8], scene: fn(Parish)) {
   play_with_files([("data/state.0", header), ("data/state.1", journal)], () => {
     priest = let_back_in("priest")
     ids = priest.send(Server.villages.list()).map(it => it.id)
-    lent = priest.send(Server.reports.upcoming())[0].id
+    round_id = priest.send(Server.reports.upcoming())[0].id
     (ann, bo) = (let_back_in("ann"), let_back_in("bo"))
-    scene(Parish { priest, ann, bo, alto: ids[0], boca: ids[1], cruz: ids[2], lent })
+    scene(Parish { priest, ann, bo, alto: ids[0], boca: ids[1], cruz: ids[2], round_id })
   })
 }
 
@@ -44,7 +43,7 @@ test "what was saved before there was a way down opens with the same figures" wi
     expect report.stretches.map(it => Int(it.passage.aboard)) == [30, 30, 30, 50]
     expect report.stops.map(it => it.asked) == [0, 0, 0] and report.beyond_help == 10
     for (year, credit) in [(2026, [0, 42, 0]), (2027, [30, 0, 0])] {
-      expect parish.ann.send(Server.giving.of_year(year)).villages.map(it => it.given) == credit
+      expect parish.credits(year: year) == credit
     }
 
     tab = parish.open(parish.bo)
@@ -64,7 +63,7 @@ test "stops coming down can be added to a round that was saved before, and have 
     report = parish.report()
     expect parish.pledges() == [none, some(30), some(50), none, none]
     expect report.stops.map(it => it.receipt?.given) == [some(30), none, none, none, none]
-    expect parish.ann.send(Server.giving.of_year(2027)).villages.map(it => it.given) == [30, 0, 0]
+    expect parish.credits(year: 2027) == [30, 0, 0]
     expect report.first_short == 5 and report.missing == 10
     expect report.stops.map(it => it.asked) == [0, 0, 0, 10, 0]
   })
@@ -73,7 +72,8 @@ test "stops coming down can be added to a round that was saved before, and have 
 // ## Before fuel could be bought
 // Both rounds follow `both_ways_plan`.
 // - The Advent round of 2026 is finished, with 0 L from Alto, and 42 L and then 7 L from Boca.
-// - The Lent round is open, with the usual pledges, and 30 L from Alto going up.
+// - The Lent round is open, with the pledges of `Parish.both_ways_with_enough`,
+//   and 30 L from Alto going up.
 
 const gifts_only_header: [u8] = embed "../test/gifts_only_data/state.0"
 const gifts_only_journal: [u8] = embed "../test/gifts_only_data/state.1"
@@ -83,7 +83,7 @@ test "what was saved before fuel could be bought opens with the same figures, an
   play_on_old_data(gifts_only_header, gifts_only_journal, parish => {
     expect parish.aboard() == [30, 30, 30, 50, 30, 20] and parish.report().missing == 0
     for (year, credit) in [(2026, [0, 49, 0]), (2027, [30, 0, 0])] {
-      expect parish.ann.send(Server.giving.of_year(year)).villages.map(it => it.given) == credit
+      expect parish.credits(year: year) == credit
     }
 
     tab = parish.open(parish.bo)

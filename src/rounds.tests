@@ -88,13 +88,13 @@ test "the days can't go backward on the way down" {
 test "only the priest plans a round, and a visitor can't see one" {
   play(() => {
     parish = Parish()
-    plan = parish.ann.send(Server.reports.one(parish.lent)).plan
+    plan = parish.ann.send(Server.reports.one(parish.round_id)).plan
     expect parish.ann.send(Server.rounds.add(EnteredPlan(plan))) fails e
       and e.message == "Only the priest can plan a round."
     expect parish.ann.send(
-      Server.rounds.replan(parish.lent, Edit.of(EnteredPlan(plan), EnteredPlan(plan)))
+      Server.rounds.replan(parish.round_id, Edit.of(EnteredPlan(plan), EnteredPlan(plan)))
     ) fails e and e.message == "Only the priest can change a round's route."
-    expect anonymous().send(Server.reports.one(parish.lent)) fails e and e.kind is :signed_out
+    expect anonymous().send(Server.reports.one(parish.round_id)) fails e and e.kind is :signed_out
   })
 }
 
@@ -104,7 +104,7 @@ test "an edit from a screen that's out of date doesn't undo a newer one" {
     seen = parish.report().plan
     parish.replan(it => it.capacity = 80)
     renaming = Edit.of(EnteredPlan(seen), EnteredPlan(Plan { ..seen, name: "March round" }))
-    expect parish.priest.send(Server.rounds.replan(parish.lent, renaming)) fails e
+    expect parish.priest.send(Server.rounds.replan(parish.round_id, renaming)) fails e
       and e.code == "changed_elsewhere"
     expect parish.report().plan.capacity == 80
   })

@@ -9,7 +9,10 @@ with scenarios
 
 fn open_twice(parish: Parish) -> (BrowserTab, BrowserTab) {
   (pat, _) = invited("pat", :priest)
-  (parish.priest.open_tab("/rounds/{parish.lent}/edit"), pat.open_tab("/rounds/{parish.lent}/edit"))
+  (
+    parish.priest.open_tab("/rounds/{parish.round_id}/edit"),
+    pat.open_tab("/rounds/{parish.round_id}/edit"),
+  )
 }
 
 fn stretches(parish: Parish) -> List<Text> {
@@ -165,7 +168,7 @@ test "the saved route is one priest's whole route, and the rest of their changes
 
     if first.is_visible("Save the round") { first.click("Save the round") }
 
-    second.visit("/rounds/{parish.lent}/edit")
+    second.visit("/rounds/{parish.round_id}/edit")
     expect route_in(second)
       == if his == at_first or (is_clash and not keeps_his) { theirs } else { his }
     expect parish.report().plan.name == "March round" and parish.report().plan.capacity == 80

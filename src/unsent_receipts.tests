@@ -1,21 +1,11 @@
 // Receipts that the priest has entered, and that haven't been saved yet.
-import calls { Seen }
 import test_tabs { BrowserTab, css }
 import server/scenarios { kill, start, wait }
-import ./giving
 import ./main { play }
 import ./parish { Parish }
-import ./receipts
 import ./supply { Liters }
 
 with scenarios
-
-// The three forms then suggest 40, 30 and 20.
-fn with_usual_pledges() -> Parish {
-  parish = Parish()
-  parish.pledge_going_up(40, 30, 30)
-  parish
-}
 
 fn open_form(tab: BrowserTab, village: Str) {
   tab.click(css("button[aria-label$=\" {village}'s fuel\"]"))
@@ -37,19 +27,10 @@ fn reconnect(tab: BrowserTab) {
   wait(1m)
 }
 
-fn credits(parish: Parish) -> List<Int> {
-  parish.ann.send(Server.giving.of_year(none)).villages.map(it => it.given)
-}
-
-fn unmark(parish: Parish, at: Int) {
-  stop = parish.report().stops[at]
-  parish.priest.send(Server.receipts.unmark(parish.lent, stop.visit, Seen.of(stop.receipt)))
-}
-
 test "three receipts that couldn't be sent keep their figures, even those that were suggested"
     with test_tabs {
   play(() => {
-    parish = with_usual_pledges()
+    parish = Parish.with_pledges()
     (typed, spare) = each(([20, 30, 20], 0), ([45, 22, 11], 8))
     tab = parish.open(parish.priest)
     for at, village in ["Alto", "Boca", "Cruz"] {
@@ -61,21 +42,21 @@ test "three receipts that couldn't be sent keep their figures, even those that w
 
     reconnect(tab)
     if each(false, true) { tab.reload() }
-    expect credits(parish) == [0, 0, 0]
+    expect parish.credits() == [0, 0, 0]
     for at, village in ["Alto", "Boca", "Cruz"] {
       open_form(tab, village)
       expect figures(tab, village) == ("{typed[at]}", "")
       tab.click("Mark as received")
     }
 
-    expect credits(parish) == typed
+    expect parish.credits() == typed
     expect tab.has_text(css(".verdict"), "gets home with {spare} L to spare")
   })
 }
 
 test "a suggestion that he tried to send is his, and no longer follows the pledge" with test_tabs {
   play(() => {
-    parish = with_usual_pledges()
+    parish = Parish.with_pledges()
     tab = parish.open(parish.priest)
     open_form(tab, "Alto")
     fail_to_send(tab)
@@ -90,13 +71,13 @@ test "a suggestion that he tried to send is his, and no longer follows the pledg
 
     expect tab.has_text(css("dialog"), "They pledged 20 L") and figures(tab, "Alto") == ("40", "")
     tab.click("Mark as received")
-    expect credits(parish) == [40, 0, 0]
+    expect parish.credits() == [40, 0, 0]
   })
 }
 
 test "a form that he only opened suggests the new pledge" with test_tabs {
   play(() => {
-    parish = with_usual_pledges()
+    parish = Parish.with_pledges()
     tab = parish.open(parish.priest)
     open_form(tab, "Alto")
     tab.click("Cancel")
@@ -109,7 +90,7 @@ test "a form that he only opened suggests the new pledge" with test_tabs {
 
 test "figures that no longer fit are refused, and stay in the form" with test_tabs {
   play(() => {
-    parish = with_usual_pledges()
+    parish = Parish.with_pledges()
     tab = parish.open(parish.priest)
     open_form(tab, "Alto")
     tab.type("Liters given by Alto", "50")
@@ -129,34 +110,34 @@ test "figures that no longer fit are refused, and stay in the form" with test_ta
     expect figures(tab, "Boca") == ("30", "")
     tab.type("Liters given by Boca", "25")
     tab.click("Mark as received")
-    expect credits(parish) == [50, 25, 0]
+    expect parish.credits() == [50, 25, 0]
   })
 }
 
 test "a correction keeps both figures when another priest unmarks the stop" with test_tabs {
   play(() => {
-    parish = with_usual_pledges()
+    parish = Parish.with_pledges()
     parish.receive(parish.alto, 10, bought: 20)
     tab = parish.open(parish.priest)
     open_form(tab, "Alto")
     tab.type("Liters bought here", "5")
-    unmark(parish, 0)
+    parish.unmark(parish.alto)
     wait(5s)
     expect figures(tab, "Alto") == ("10", "5")
 
     tab.click("Mark as received")
-    expect credits(parish) == [0, 0, 0]
+    expect parish.credits() == [0, 0, 0]
     tab.click("Keep mine")
     tab.click("Mark as received")
     expect tab.texts(css(".village .badge"))[..2] == ["Received 10 L", "Bought 5 L"]
-    expect credits(parish) == [10, 0, 0]
+    expect parish.credits() == [10, 0, 0]
   })
 }
 
 // A save that gets no answer may have arrived, so the page waits for the line to come back.
 test "his figures are there while a save is still waiting for an answer" with test_tabs {
   play(() => {
-    parish = with_usual_pledges()
+    parish = Parish.with_pledges()
     parish.receive(parish.alto, 10, bought: 20)
     tab = parish.open(parish.priest)
     tab.set_network(:lost_request(1_000), only: "/_calls/")
@@ -178,7 +159,7 @@ test "his figures are there while a save is still waiting for an answer" with te
       tab.click("Mark as received")
     }
 
-    expect credits(parish) == [33, 33, 0] and parish.report().bought == 0
+    expect parish.credits() == [33, 33, 0] and parish.report().bought == 0
   })
 }
 
@@ -188,21 +169,22 @@ const earlier_draft: [u8] = embed "../test/earlier_receipt_draft.json"
 test "a receipt that an earlier release kept on the device is in its form, until it's sent"
     with test_tabs {
   play(() => {
-    parish = with_usual_pledges()
+    parish = Parish.with_pledges()
     tab = parish.open(parish.priest)
-    stored = earlier_draft.utf8_lossy().replace("ROUND", parish.lent).replace("ALTO", parish.alto)
+    stored =
+      earlier_draft.utf8_lossy().replace("ROUND", parish.round_id).replace("ALTO", parish.alto)
     tab.store(:unsent, "stet-draft/0343ff99-e6f1-48dc-8972-188ed1b8f9cc", stored)
-    tab.visit(each("/", "/rounds/{parish.lent}"))
+    tab.visit(each("/", "/rounds/{parish.round_id}"))
     open_form(tab, "Alto")
     expect figures(tab, "Alto") == ("33", "")
     tab.click("Mark as received")
-    expect credits(parish) == [33, 0, 0] and tab.stored_keys(:unsent).is_empty()
+    expect parish.credits() == [33, 0, 0] and tab.stored_keys(:unsent).is_empty()
   })
 }
 
 test "a second tab has the figures that are open in the first" with test_tabs {
   play(() => {
-    parish = with_usual_pledges()
+    parish = Parish.with_pledges()
     (first, second) = (parish.open(parish.priest), parish.open(parish.priest))
     open_form(first, "Alto")
     first.type("Liters given by Alto", "33")
@@ -210,7 +192,7 @@ test "a second tab has the figures that are open in the first" with test_tabs {
     open_form(second, "Alto")
     expect figures(second, "Alto") == ("33", "")
     second.click("Mark as received")
-    expect credits(parish) == [33, 0, 0] and figures(first, "Alto") == ("33", "")
+    expect parish.credits() == [33, 0, 0] and figures(first, "Alto") == ("33", "")
   })
 }
 
@@ -295,13 +277,13 @@ test "a form that he has touched holds and saves his figures, and any other foll
         }
         :reload => tab.reload()
         :go_to_other_screen =>
-          tab.visit(if tab.address() == "/" { "/rounds/{parish.lent}" } else { "/" })
+          tab.visit(if tab.address() == "/" { "/rounds/{parish.round_id}" } else { "/" })
         :pledge(amount) => if not is_marked {
           _ = parish.ann.send(parish.pledging(parish.alto, amount.liters else 0))
         }
         :other_priest_marks(theirs, more) =>
           parish.receive(parish.alto, theirs.liters else 0, bought: more.liters)
-        :other_priest_unmarks => unmark(parish, 0)
+        :other_priest_unmarks => parish.unmark(parish.alto)
       }
 
       wait(5s)
@@ -325,7 +307,7 @@ test "a form that he has touched holds and saves his figures, and any other foll
 
 test "figures that couldn't be sent are kept for later, until he discards them" with test_tabs {
   play(() => {
-    parish = with_usual_pledges()
+    parish = Parish.with_pledges()
     tab = parish.open(parish.priest)
     tab.resize(360, 640)
     open_form(tab, "Alto")
@@ -347,7 +329,7 @@ test "figures that couldn't be sent are kept for later, until he discards them" 
     open_form(tab, "Alto")
     expect figures(tab, "Alto") == ("40", "")
     reconnect(tab)
-    expect credits(parish) == [0, 0, 0]
+    expect parish.credits() == [0, 0, 0]
   })
 }
 
@@ -359,7 +341,7 @@ fn buttons(tab: BrowserTab) -> List<Text> {
 test "however the connection fails, he can keep his figures, and nothing is sent by itself"
     with test_tabs {
   play(() => {
-    parish = with_usual_pledges()
+    parish = Parish.with_pledges()
     tab = parish.open(parish.priest)
     open_form(tab, "Alto")
     tab.type("Liters given by Alto", "33")
@@ -383,7 +365,7 @@ test "however the connection fails, he can keep his figures, and nothing is sent
 
     if outage == "server down" { start([]) }
     reconnect(tab)
-    expect figures(tab, "Alto") == ("33", "") and credits(parish) == [0, 0, 0]
+    expect figures(tab, "Alto") == ("33", "") and parish.credits() == [0, 0, 0]
     tab.click("Discard")
     open_form(tab, "Alto")
     expect figures(tab, "Alto") == ("40", "")
@@ -393,7 +375,7 @@ test "however the connection fails, he can keep his figures, and nothing is sent
 test "a late answer for a receipt that he kept doesn't disturb the next stop's form"
     with test_tabs {
   play(() => {
-    parish = with_usual_pledges()
+    parish = Parish.with_pledges()
     tab = parish.open(parish.priest)
     open_form(tab, "Alto")
     tab.set_network(:lost_reply(1_000), only: "/_calls/")
@@ -403,13 +385,13 @@ test "a late answer for a receipt that he kept doesn't disturb the next stop's f
     open_form(tab, "Boca")
     tab.type("Liters given by Boca", "7")
     reconnect(tab)
-    expect credits(parish) == [40, 0, 0] and figures(tab, "Boca") == ("7", "")
+    expect parish.credits() == [40, 0, 0] and figures(tab, "Boca") == ("7", "")
   })
 }
 
 test "a save that the server refuses still has Cancel" with test_tabs {
   play(() => {
-    parish = with_usual_pledges()
+    parish = Parish.with_pledges()
     tab = parish.open(parish.priest)
     open_form(tab, "Alto")
     tab.type("Liters given by Alto", "51")
@@ -421,7 +403,7 @@ test "a save that the server refuses still has Cancel" with test_tabs {
 test "once he takes another priest's figures, the form is as if he hadn't touched it"
     with test_tabs {
   play(() => {
-    parish = with_usual_pledges()
+    parish = Parish.with_pledges()
     parish.receive(parish.alto, 10, bought: 20)
     tab = parish.open(parish.priest)
     open_form(tab, "Alto")
@@ -432,7 +414,7 @@ test "once he takes another priest's figures, the form is as if he hadn't touche
       open_form(tab, "Alto")
     }
 
-    if each(false, true) { unmark(parish, 0) } else { parish.receive(parish.alto, 12) }
+    if each(false, true) { parish.unmark(parish.alto) } else { parish.receive(parish.alto, 12) }
     reconnect(tab)
     tab.click("Mark as received")
     tab.click("Use theirs")
@@ -449,7 +431,7 @@ test "once he takes another priest's figures, the form is as if he hadn't touche
 
 test "all of the form's buttons fit on a phone, even with Unmark" with test_tabs {
   play(() => {
-    parish = with_usual_pledges()
+    parish = Parish.with_pledges()
     if each(false, true) { parish.receive(parish.alto, 10) }
     tab = parish.open(parish.priest)
     tab.resize(320, 640)
