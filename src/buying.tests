@@ -5,27 +5,19 @@ import server/scenarios { wait }
 import ./main { play }
 import ./parish { Parish, up }
 import ./round { Status }
+import ./screens { badges, figures, mark_by_form, open_form, reconnect }
 
 with scenarios
-
-fn mark_by_form(tab: BrowserTab, button: Str, given: Str, bought: Str) {
-  tab.click(button)
-  tab.type("Liters given by Alto (going up)", given)
-  tab.type("Liters bought here", bought)
-  tab.click("Mark as received")
-}
-
-fn badges(tab: BrowserTab) -> List<Text> { tab.texts(css(".village .badge")) }
 
 test "bought fuel makes up a short stretch, and earns no credit" with test_tabs {
   play(() => {
     parish = Parish.both_ways_with_enough()
     tab = parish.open(parish.priest)
-    mark_by_form(tab, "Receive Alto's fuel (going up)", "0", "")
+    mark_by_form(tab, "Alto (going up)", given: "0", bought: "")
     expect tab.is_visible("The boat would run short between Alto and Boca (going up).")
     expect tab.is_visible("Runs short here first, by 30 L") and not tab.screen().contains("Bought")
 
-    mark_by_form(tab, "Change Alto's fuel (going up)", "0", "30")
+    mark_by_form(tab, "Alto (going up)", given: "0", bought: "30")
     expect tab.is_visible("There's enough fuel for the whole round.")
     expect parish.aboard() == [30, 30, 30, 50, 30, 20]
     expect tab.texts(css(".stats > div")) == [
@@ -63,9 +55,8 @@ test "the priest can correct either figure, and unmarking the stop removes both"
     parish = Parish.both_ways_with_enough()
     parish.receive(parish.alto, 10, bought: 20)
     tab = parish.open(parish.priest)
-    tab.click("Change Alto's fuel (going up)")
-    expect tab.value("Liters given by Alto (going up)") == "10"
-      and tab.value("Liters bought here") == "20"
+    open_form(tab, "Alto (going up)")
+    expect figures(tab, "Alto (going up)") == ("10", "20")
     tab.type("Liters bought here", "15")
     tab.click("Mark as received")
     expect tab.is_visible("The boat would run short between Alto and Boca (going up).")
@@ -73,12 +64,10 @@ test "the priest can correct either figure, and unmarking the stop removes both"
     expect tab.has_text(css(".asks"), "No village can make up 5 L")
     expect parish.credits()[0] == 10
 
-    tab.click("Change Alto's fuel (going up)")
-    tab.type("Liters given by Alto (going up)", "12")
-    tab.click("Mark as received")
+    mark_by_form(tab, "Alto (going up)", given: "12")
     expect badges(tab)[..2] == ["Received 12 L", "Bought 15 L"]
 
-    tab.click("Change Alto's fuel (going up)")
+    open_form(tab, "Alto (going up)")
     tab.click("Unmark")
     expect badges(tab)[0] == "Pledged 30 L" and not tab.screen().contains("Bought")
     expect parish.credits()[0] == 0 and parish.aboard() == [30, 30, 30, 50, 30, 20]
@@ -90,10 +79,10 @@ test "a blank or a 0 takes back what was bought, and leaves the village's liters
     parish = Parish.both_ways_with_enough()
     parish.receive(parish.alto, 10, bought: 20)
     tab = parish.open(parish.priest)
-    mark_by_form(tab, "Change Alto's fuel (going up)", "10", each("", "0"))
+    mark_by_form(tab, "Alto (going up)", given: "10", bought: each("", "0"))
     expect badges(tab)[0] == "Received 10 L" and not tab.screen().contains("Bought")
 
-    mark_by_form(tab, "Change Alto's fuel (going up)", "10", "5")
+    mark_by_form(tab, "Alto (going up)", given: "10", bought: "5")
     expect badges(tab)[..2] == ["Received 10 L", "Bought 5 L"]
   })
 }
@@ -115,7 +104,7 @@ test "each of a village's stops has its own bought fuel" with test_tabs {
     parish.receive(parish.boca, 10, bought: 20)
     parish.receive(parish.cruz, 50)
     tab = parish.open(parish.priest)
-    tab.click("Receive Boca's fuel (coming down)")
+    open_form(tab, "Boca (coming down)")
     expect tab.value("Liters bought here") == ""
     tab.type("Liters given by Boca (coming down)", "0")
     tab.type("Liters bought here", "10")
@@ -137,7 +126,7 @@ test "anything but whole liters is refused, and nothing is saved" with test_tabs
   play(() => {
     parish = Parish.both_ways_with_enough()
     tab = parish.open(parish.priest)
-    mark_by_form(tab, "Receive Alto's fuel (going up)", "0", each("-1", "2.5", "ten", "10000"))
+    mark_by_form(tab, "Alto (going up)", given: "0", bought: each("-1", "2.5", "ten", "10000"))
     expect tab.count(css("dialog .field-error")) == 1 and tab.is_focused("Liters bought here")
     expect parish.report().stops[0].receipt is none
   })
@@ -193,14 +182,12 @@ test "bought fuel that he typed and didn't send is there after a reload" with te
     parish = Parish.both_ways_with_enough()
     tab = parish.open(parish.priest)
     tab.set_network(:offline)
-    mark_by_form(tab, "Receive Alto's fuel (going up)", "10", "20")
+    mark_by_form(tab, "Alto (going up)", given: "10", bought: "20")
     wait(1m)
-    tab.set_network(:ok)
-    wait(1m)
+    reconnect(tab)
     tab.reload()
-    tab.click("Receive Alto's fuel (going up)")
-    expect tab.value("Liters given by Alto (going up)") == "10"
-      and tab.value("Liters bought here") == "20"
+    open_form(tab, "Alto (going up)")
+    expect figures(tab, "Alto (going up)") == ("10", "20")
     tab.click("Mark as received")
     expect badges(tab)[..2] == ["Received 10 L", "Bought 20 L"]
   })
@@ -270,7 +257,7 @@ test "a finished round shows what was bought, and has to be reopened to change i
       and e.message == "This round is finished. Reopen it to change it."
 
     tab.click("Reopen")
-    mark_by_form(tab, "Change Alto's fuel (going up)", "0", "20")
+    mark_by_form(tab, "Alto (going up)", given: "0", bought: "20")
     expect tab.is_visible("Bought 20 L")
   })
 }

@@ -152,6 +152,10 @@ pub fn Parish.open(self, person: TestClient) -> BrowserTab {
   person.open_tab("/rounds/{@round_id}")
 }
 
+pub fn Parish.edit_plan(self, person: TestClient) -> BrowserTab {
+  person.open_tab("/rounds/{@round_id}/edit")
+}
+
 pub fn Parish.marking(
   self,
   village_id: Str,

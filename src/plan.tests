@@ -5,6 +5,7 @@ import ./account { signed_in }
 import ./main { play }
 import ./parish { Parish, day, down, up }
 import ./reports
+import ./screens { badges }
 import ./villages { Details }
 
 with scenarios
@@ -65,7 +66,7 @@ test "a stop can be added, and moved with the keys" with test_tabs {
   play(() => {
     parish = Parish()
     parish.replan(it => it.stops.truncate(2))
-    tab = parish.priest.open_tab("/rounds/{parish.round_id}/edit")
+    tab = parish.edit_plan(parish.priest)
     tab.click("Stop at Cruz")
     tab.focus("Move Cruz")
     for key in ["space", "arrowup", "space"] { tab.press(key) }
@@ -82,7 +83,7 @@ test "the way home has to be entered again when a stop is added before it" with 
   play(() => {
     parish = Parish()
     parish.replan(it => it.stops.truncate(2))
-    tab = parish.priest.open_tab("/rounds/{parish.round_id}/edit")
+    tab = parish.edit_plan(parish.priest)
     tab.click("Stop at Cruz")
     tab.type("Liters from Boca", "15")
     tab.click("Save the round")
@@ -108,15 +109,11 @@ test "a coordinator isn't offered the form" with test_tabs {
 
 // ## Both ways
 
-fn edit_plan(parish: Parish) -> BrowserTab {
-  parish.priest.open_tab("/rounds/{parish.round_id}/edit")
-}
-
 test "coming back the same way adds the villages in reverse, and their liters have to be entered"
     with test_tabs {
   play(() => {
     parish = Parish()
-    tab = edit_plan(parish)
+    tab = parish.edit_plan(parish.priest)
     tab.click("Come back the same way")
     expect tab.texts(css(".stop > strong")) == [
       "Alto (going up)",
@@ -145,7 +142,8 @@ test "coming back the same way adds the villages in reverse, and their liters ha
 
 test "a plan with one stop isn't offered a way back" with test_tabs {
   play(() => {
-    tab = edit_plan(Parish())
+    parish = Parish()
+    tab = parish.edit_plan(parish.priest)
     tab.click("Skip Cruz")
     expect tab.is_visible("Come back the same way")
     tab.click("Skip Boca")
@@ -156,7 +154,7 @@ test "a plan with one stop isn't offered a way back" with test_tabs {
 test "a village can be called at only coming down" with test_tabs {
   play(() => {
     parish = Parish()
-    tab = edit_plan(parish)
+    tab = parish.edit_plan(parish.priest)
     for button in ["Skip Boca", "Add a stop coming down", "Boca"] { tab.click(button) }
     tab.type("Liters from Cruz (coming down)", "10")
     tab.type("Liters from Boca (coming down)", "30")
@@ -171,12 +169,11 @@ test "a stop going up is skipped and put back, and every pledge stays with its o
     with test_tabs {
   play(() => {
     parish = Parish.both_ways_with_enough()
-    tab = edit_plan(parish)
+    tab = parish.edit_plan(parish.priest)
     tab.click("Skip Alto (going up)")
     tab.click("Save the round")
     expect parish.report().stretches[0].needed == 60
-    expect tab.texts(css(".village .badge"))
-      == ["Pledged 30 L", "Pledged 50 L", "No answer yet", "Pledged 10 L"]
+    expect badges(tab) == ["Pledged 30 L", "Pledged 50 L", "No answer yet", "Pledged 10 L"]
 
     tab.click("Edit the plan")
     tab.click("Stop at Alto (going up)")
@@ -193,7 +190,7 @@ test "a stop going up is skipped and put back, and every pledge stays with its o
 test "a route that's out of order is refused in the form, with the reason" with test_tabs {
   play(() => {
     parish = Parish.both_ways()
-    tab = edit_plan(parish)
+    tab = parish.edit_plan(parish.priest)
     tab.click("Skip Cruz (going up)")
     tab.click("Save the round")
     expect tab.is_visible("A round can't stop at the same village twice running.")

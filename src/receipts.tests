@@ -3,6 +3,7 @@ import test_tabs { css }
 import server/scenarios { becomes_true, wait }
 import ./main { play }
 import ./parish { Parish, down, up }
+import ./screens { badges, fill_form, mark_by_form, open_form }
 
 with scenarios
 
@@ -120,20 +121,18 @@ test "the priest is offered as much of a pledge as fits, and can correct it" wit
     parish = Parish()
     _ = parish.ann.send(parish.pledging(parish.alto, 58))
     tab = parish.open(parish.priest)
-    tab.click("Receive Alto's fuel")
+    open_form(tab, "Alto")
     expect tab.is_visible("They pledged 58 L. The boat has room for 50 L here.")
     tab.click("Mark as received")
     expect tab.is_visible("Received 50 L")
 
-    tab.click("Change Alto's fuel")
-    tab.type("Liters given by Alto", "58")
-    tab.click("Mark as received")
+    mark_by_form(tab, "Alto", given: "58")
     expect tab.has_text(css("dialog"), "That would overfill the boat at Alto")
     tab.type("Liters given by Alto", "0")
     tab.click("Mark as received")
     expect tab.is_visible("Nothing received")
 
-    tab.click("Change Alto's fuel")
+    open_form(tab, "Alto")
     tab.click("Unmark")
     expect tab.is_visible("Pledged 58 L")
     expect not parish.open(parish.ann).is_visible("Receive Alto's fuel")
@@ -144,10 +143,7 @@ test "the form asks for the liters that the village gave, apart from those bough
   play(() => {
     parish = Parish()
     tab = parish.open(parish.priest)
-    tab.click("Receive Alto's fuel")
-    tab.type("Liters given by Alto", "10")
-    tab.type("Liters bought here", "20")
-    tab.click("Mark as received")
+    mark_by_form(tab, "Alto", given: "10", bought: "20")
     expect parish.aboard()[1] == 40 and parish.report().received == 10
   })
 }
@@ -159,10 +155,7 @@ test "every stop's form says whose liters it asks for, and credits that village 
     tab = parish.open(parish.priest)
     for at, stop in parish.report().stops {
       way = if stop.visit.way is :up { "(going up)" } else { "(coming down)" }
-      tab.click("Receive {stop.name}'s fuel {way}")
-      tab.type("Liters given by {stop.name} {way}", "{at + 1}")
-      tab.type("Liters bought here", "20")
-      tab.click("Mark as received")
+      mark_by_form(tab, "{stop.name} {way}", given: "{at + 1}", bought: "20")
     }
 
     expect parish.credits() == [6, 6, 3]
@@ -175,11 +168,11 @@ test "the priest is warned before he goes past a pledge" with test_tabs {
     parish = Parish()
     _ = parish.ann.send(parish.pledging(parish.alto, 20))
     tab = parish.open(parish.priest)
-    tab.click("Receive Cruz's fuel")
+    open_form(tab, "Cruz")
     expect tab.is_visible("The fuel pledged at Alto will stop counting until you mark it too.")
     tab.type("Liters given by Cruz", "40")
     tab.click("Mark as received")
-    expect tab.texts(css(".village .badge")) == ["20 L not received", "No pledge", "Received 40 L"]
+    expect badges(tab) == ["20 L not received", "No pledge", "Received 40 L"]
     expect tab.has_text(css(".verdict"), "The boat is already past there")
   })
 }
@@ -236,9 +229,7 @@ test "liters that the priest types with no connection are there to send the next
     _ = parish.ann.send(parish.pledging(parish.alto, 40))
     tab = parish.open(parish.priest)
     tab.set_network(:offline)
-    tab.click("Receive Alto's fuel")
-    tab.type("Liters given by Alto", "33")
-    tab.click("Mark as received")
+    mark_by_form(tab, "Alto", given: "33")
     wait(1m)
     tab.hide()
     wait(24h)
@@ -246,7 +237,7 @@ test "liters that the priest types with no connection are there to send the next
     tab.show()
     wait(1m)
     tab.reload()
-    tab.click("Receive Alto's fuel")
+    open_form(tab, "Alto")
     expect tab.value("Liters given by Alto") == "33"
     tab.click("Mark as received")
     expect tab.is_visible("Received 33 L")
@@ -258,11 +249,10 @@ test "liters that the priest types and then cancels don't come back" with test_t
     parish = Parish()
     parish.receive(parish.alto, 20)
     tab = parish.open(parish.priest)
-    tab.click("Change Alto's fuel")
-    tab.type("Liters given by Alto", "33")
-    (button, verb, liters) = each(("Cancel", "Change", "20"), ("Unmark", "Receive", ""))
+    fill_form(tab, "Alto", given: "33")
+    (button, liters) = each(("Cancel", "20"), ("Unmark", ""))
     tab.click(button)
-    tab.click("{verb} Alto's fuel")
+    open_form(tab, "Alto")
     expect tab.value("Liters given by Alto") == liters
   })
 }
@@ -272,17 +262,17 @@ test "the priest marks each of a village's stops by itself" with test_tabs {
     parish = Parish.both_ways_with_enough()
     parish.receive(parish.alto, 30)
     tab = parish.open(parish.priest)
-    tab.click("Receive Alto's fuel (coming down)")
+    open_form(tab, "Alto (coming down)")
     expect tab.is_visible("Fuel from Alto (coming down)")
       and tab.value("Liters given by Alto (coming down)") == "10"
     expect tab.is_visible(
       "The fuel pledged at Boca (going up) and Cruz (going up) will stop counting until you mark it too."
     )
     tab.click("Mark as received")
-    expect tab.texts(css(".village .badge"))
+    expect badges(tab)
       == ["Received 30 L", "30 L not received", "50 L not received", "No pledge", "Received 10 L"]
 
-    tab.click("Change Alto's fuel (going up)")
+    open_form(tab, "Alto (going up)")
     tab.click("Unmark")
     expect parish.report().stops.map(it => it.receipt?.given) == [none, none, none, none, some(10)]
   })
@@ -293,12 +283,11 @@ test "liters that he typed and didn't send for one stop aren't offered at the ot
   play(() => {
     parish = Parish.both_ways()
     tab = parish.open(parish.priest)
-    tab.click("Receive Boca's fuel (going up)")
-    tab.type("Liters given by Boca (going up)", "33")
+    fill_form(tab, "Boca (going up)", given: "33")
     wait(5s)
     tab.reload()
     (way, liters) = each(("going up", "33"), ("coming down", ""))
-    tab.click("Receive Boca's fuel ({way})")
+    open_form(tab, "Boca ({way})")
     expect tab.value("Liters given by Boca ({way})") == liters
   })
 }

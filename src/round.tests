@@ -6,6 +6,7 @@ import ./main { play_with_files }
 import ./parish { Parish, both_ways_plan }
 import ./reports
 import ./reset
+import ./screens { badges }
 import ./villages
 
 with scenarios
@@ -47,13 +48,13 @@ test "what was saved before there was a way down opens with the same figures" wi
     }
 
     tab = parish.open(parish.bo)
-    expect tab.texts(css(".village .badge")) == ["Received 30 L", "Pledged 30 L", "Pledged 50 L"]
+    expect badges(tab) == ["Received 30 L", "Pledged 30 L", "Pledged 50 L"]
     expect tab.value("Liters") == "30" and tab.value("Note") == "At the school"
     expect not tab.screen().contains("going up") and not tab.screen().contains("coming down")
 
     tab.click("All rounds")
     tab.click("Advent round")
-    expect tab.texts(css(".village .badge")) == ["Nothing received", "Received 42 L", "No pledge"]
+    expect badges(tab) == ["Nothing received", "Received 42 L", "No pledge"]
   })
 }
 
@@ -87,14 +88,14 @@ test "what was saved before fuel could be bought opens with the same figures, an
     }
 
     tab = parish.open(parish.bo)
-    expect tab.texts(css(".village .badge"))
+    expect badges(tab)
       == ["Received 30 L", "Pledged 30 L", "Pledged 50 L", "No answer yet", "Pledged 10 L"]
     expect tab.texts(css(".stats dd")) == ["150 L", "30 L", "120 L", "0 L"]
     expect not tab.screen().contains("Bought")
 
     tab.click("All rounds")
     tab.click("Advent round")
-    expect tab.texts(css(".village .badge"))
+    expect badges(tab)
       == ["Nothing received", "Received 42 L", "No pledge", "Received 7 L", "No pledge"]
   })
 }

@@ -9,10 +9,7 @@ with scenarios
 
 fn open_twice(parish: Parish) -> (BrowserTab, BrowserTab) {
   (pat, _) = invited("pat", :priest)
-  (
-    parish.priest.open_tab("/rounds/{parish.round_id}/edit"),
-    pat.open_tab("/rounds/{parish.round_id}/edit"),
-  )
+  (parish.edit_plan(parish.priest), parish.edit_plan(pat))
 }
 
 fn stretches(parish: Parish) -> List<Text> {

@@ -3,28 +3,16 @@ import test_tabs { BrowserTab, css }
 import server/scenarios { kill, start, wait }
 import ./main { play }
 import ./parish { Parish }
+import ./screens { badges, buttons, figures, fill_form, mark_by_form, open_form, reconnect }
 import ./supply { Liters }
 
 with scenarios
-
-fn open_form(tab: BrowserTab, village: Str) {
-  tab.click(css("button[aria-label$=\" {village}'s fuel\"]"))
-}
-
-fn figures(tab: BrowserTab, village: Str) -> (Text, Text) {
-  (tab.value("Liters given by {village}"), tab.value("Liters bought here"))
-}
 
 fn fail_to_send(tab: BrowserTab) {
   tab.set_network(:offline)
   tab.click("Mark as received")
   wait(1m)
   expect tab.has_text(css("dialog"), "The server can't be reached")
-}
-
-fn reconnect(tab: BrowserTab) {
-  tab.set_network(:ok)
-  wait(1m)
 }
 
 test "three receipts that couldn't be sent keep their figures, even those that were suggested"
@@ -34,8 +22,7 @@ test "three receipts that couldn't be sent keep their figures, even those that w
     (typed, spare) = each(([20, 30, 20], 0), ([45, 22, 11], 8))
     tab = parish.open(parish.priest)
     for at, village in ["Alto", "Boca", "Cruz"] {
-      open_form(tab, village)
-      tab.type("Liters given by {village}", "{typed[at]}")
+      fill_form(tab, village, given: "{typed[at]}")
       fail_to_send(tab)
       tab.click("Keep for later")
     }
@@ -92,8 +79,7 @@ test "figures that no longer fit are refused, and stay in the form" with test_ta
   play(() => {
     parish = Parish.with_pledges()
     tab = parish.open(parish.priest)
-    open_form(tab, "Alto")
-    tab.type("Liters given by Alto", "50")
+    fill_form(tab, "Alto", given: "50")
     fail_to_send(tab)
     tab.click("Keep for later")
     open_form(tab, "Boca")
@@ -119,8 +105,7 @@ test "a correction keeps both figures when another priest unmarks the stop" with
     parish = Parish.with_pledges()
     parish.receive(parish.alto, 10, bought: 20)
     tab = parish.open(parish.priest)
-    open_form(tab, "Alto")
-    tab.type("Liters bought here", "5")
+    fill_form(tab, "Alto", bought: "5")
     parish.unmark(parish.alto)
     wait(5s)
     expect figures(tab, "Alto") == ("10", "5")
@@ -129,7 +114,7 @@ test "a correction keeps both figures when another priest unmarks the stop" with
     expect parish.credits() == [0, 0, 0]
     tab.click("Keep mine")
     tab.click("Mark as received")
-    expect tab.texts(css(".village .badge"))[..2] == ["Received 10 L", "Bought 5 L"]
+    expect badges(tab)[..2] == ["Received 10 L", "Bought 5 L"]
     expect parish.credits() == [10, 0, 0]
   })
 }
@@ -142,10 +127,7 @@ test "his figures are there while a save is still waiting for an answer" with te
     tab = parish.open(parish.priest)
     tab.set_network(:lost_request(1_000), only: "/_calls/")
     for village in ["Alto", "Boca"] {
-      open_form(tab, village)
-      tab.type("Liters given by {village}", "33")
-      tab.type("Liters bought here", "")
-      tab.click("Mark as received")
+      mark_by_form(tab, village, given: "33", bought: "")
       wait(1m)
       tab.press("escape")
       open_form(tab, village)
@@ -186,8 +168,7 @@ test "a second tab has the figures that are open in the first" with test_tabs {
   play(() => {
     parish = Parish.with_pledges()
     (first, second) = (parish.open(parish.priest), parish.open(parish.priest))
-    open_form(first, "Alto")
-    first.type("Liters given by Alto", "33")
+    fill_form(first, "Alto", given: "33")
     wait(5s)
     open_form(second, "Alto")
     expect figures(second, "Alto") == ("33", "")
@@ -310,9 +291,7 @@ test "figures that couldn't be sent are kept for later, until he discards them" 
     parish = Parish.with_pledges()
     tab = parish.open(parish.priest)
     tab.resize(360, 640)
-    open_form(tab, "Alto")
-    tab.type("Liters given by Alto", "33")
-    tab.type("Liters bought here", "5")
+    fill_form(tab, "Alto", given: "33", bought: "5")
     fail_to_send(tab)
     expect buttons(tab) == ["Discard", "Keep for later", "Mark as received"]
     tab.click("Keep for later")
@@ -333,18 +312,12 @@ test "figures that couldn't be sent are kept for later, until he discards them" 
   })
 }
 
-// All of the form's, apart from those that dismiss a notice.
-fn buttons(tab: BrowserTab) -> List<Text> {
-  tab.texts(css("dialog button")).filter(it => it != "Dismiss")
-}
-
 test "however the connection fails, he can keep his figures, and nothing is sent by itself"
     with test_tabs {
   play(() => {
     parish = Parish.with_pledges()
     tab = parish.open(parish.priest)
-    open_form(tab, "Alto")
-    tab.type("Liters given by Alto", "33")
+    fill_form(tab, "Alto", given: "33")
     outage = each("offline", "dead line", "server down")
     match outage {
       "offline" => tab.set_network(:offline)
@@ -382,8 +355,7 @@ test "a late answer for a receipt that he kept doesn't disturb the next stop's f
     tab.click("Mark as received")
     wait(1m)
     tab.click("Keep for later")
-    open_form(tab, "Boca")
-    tab.type("Liters given by Boca", "7")
+    fill_form(tab, "Boca", given: "7")
     reconnect(tab)
     expect parish.credits() == [40, 0, 0] and figures(tab, "Boca") == ("7", "")
   })
@@ -393,9 +365,7 @@ test "a save that the server refuses still has Cancel" with test_tabs {
   play(() => {
     parish = Parish.with_pledges()
     tab = parish.open(parish.priest)
-    open_form(tab, "Alto")
-    tab.type("Liters given by Alto", "51")
-    tab.click("Mark as received")
+    mark_by_form(tab, "Alto", given: "51")
     expect buttons(tab) == ["Cancel", "Mark as received"]
   })
 }
@@ -406,8 +376,7 @@ test "once he takes another priest's figures, the form is as if he hadn't touche
     parish = Parish.with_pledges()
     parish.receive(parish.alto, 10, bought: 20)
     tab = parish.open(parish.priest)
-    open_form(tab, "Alto")
-    tab.type("Liters bought here", "5")
+    fill_form(tab, "Alto", bought: "5")
     fail_to_send(tab)
     if each(false, true) {
       tab.click("Keep for later")
