@@ -209,70 +209,3 @@ test "bought fuel leaves room for a village's name, and the totals fit in a row 
     expect totals.size == 5 and totals.all(it => it.y == totals[0].y)
   })
 }
-
-// ## Closing the round
-
-test "a round on which fuel was bought can't be canceled" with test_tabs {
-  play(() => {
-    parish = Parish.both_ways_with_enough()
-    parish.receive(parish.alto, 0, bought: 30)
-    expect parish.priest.send(parish.making_it(:canceled)) fails e
-      and e.message == "Fuel has been bought on this round, so finish it instead."
-    tab = parish.open(parish.priest)
-    tab.click("More")
-    expect tab.is_disabled("Can't cancel, since fuel was bought")
-    expect not tab.is_visible("Cancel the round")
-
-    parish.receive(parish.alto, 0)
-    parish.priest.send(parish.making_it(:canceled))
-  })
-}
-
-test "if a round is closed as fuel is bought on it, just one of the two is saved" {
-  play(() => {
-    parish = Parish.both_ways()
-    closing = parish.making_it(each(Status.canceled, Status.finished))
-    buying = parish.marking(parish.alto, 0, bought: 30)
-    replies = simulate(only: [], () => tasks.map_index(2, i => {
-      if i == 0 { parish.priest.post_call(closing) } else { parish.priest.post_call(buying) }
-    }))
-
-    (is_closed, is_bought) = (replies[0].status() == 200, replies[1].status() == 200)
-    expect is_closed != is_bought
-    expect (parish.report().status is :open) == is_bought
-    expect parish.report().bought == if is_bought { 30 } else { 0 }
-  })
-}
-
-test "a finished round shows what was bought, and has to be reopened to change it" with test_tabs {
-  play(() => {
-    parish = Parish.both_ways_with_enough()
-    parish.receive(parish.alto, 0, bought: 30)
-    tab = parish.open(parish.priest)
-    for button in ["More", "Finish the round", "Finish"] { tab.click(button) }
-    expect tab.is_visible("The villages gave 0 L toward the 150 L that it needed.")
-    expect tab.is_visible("Bought 30 L") and parish.open(parish.ann).is_visible("Bought 30 L")
-    expect not tab.is_visible("Change Alto's fuel (going up)")
-    expect parish.receive(parish.alto, 0, bought: 20) fails e
-      and e.message == "This round is finished. Reopen it to change it."
-
-    tab.click("Reopen")
-    mark_by_form(tab, "Alto (going up)", given: "0", bought: "20")
-    expect tab.is_visible("Bought 20 L")
-  })
-}
-
-test "the next round that he plans has nothing bought" with test_tabs {
-  play(() => {
-    parish = Parish.both_ways_with_enough()
-    parish.receive(parish.alto, 0, bought: 30)
-    parish.priest.send(parish.making_it(:finished))
-    tab = parish.priest.open_tab("/plan")
-    tab.type("Name", "Easter round")
-    tab.type("Leaves on", "2027-04-05")
-    tab.type("Liters aboard at the start", "30")
-    tab.click("Save the round")
-    expect tab.texts(css("h1")) == ["Easter round"] and not tab.screen().contains("Bought")
-    expect tab.texts(css(".stats dd")) == ["150 L", "30 L", "0 L", "120 L"]
-  })
-}

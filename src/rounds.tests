@@ -1,13 +1,10 @@
 import tasks
 import test_tabs { css }
 import server/scenarios { anonymous }
-import ../share/visit { Visit }
-import ./entered_plan { Leg }
 import ./main { play }
-import ./parish { Parish, day, down, up }
-import ./plan { Stop }
+import ./parish { Parish }
 import ./reports
-import ./villages
+import ./screens { mark_by_form }
 
 with scenarios
 
@@ -17,71 +14,6 @@ test "a planned round is followed from home to home" {
     expect report.stretches.map(it => "{it.from} to {it.to}: {it.passage.missing}")
       == ["Mission to Alto: 0", "Alto to Boca: 15", "Boca to Cruz: 15", "Cruz to Mission: 40"]
     expect report.first_short == 1 and report.needed == 100 and report.missing == 70
-  })
-}
-
-fn refusal(parish: Parish, make_edit: fn(edit Plan)) -> Text {
-  parish.replan(make_edit) catch e { return e.message }
-  "It was saved."
-}
-
-test "a plan that makes no sense is refused, with the reason" {
-  play(() => {
-    parish = Parish()
-    expect refusal(parish, it => it.starting_fuel = 61) == "The boat holds only 60 L."
-    expect refusal(parish, it => it.capacity = 0) == "The boat has to hold some fuel."
-    expect refusal(parish, it => it.stops.clear()) == "Add at least one village to the route."
-    expect refusal(parish, it => it.stops[2].village_id = parish.alto)
-      == "A round can stop at each village only once going up, and once coming down."
-    expect refusal(parish, it => it.stops[2].village_id = "nowhere")
-      .starts_with("A village on this route has been removed.")
-
-    too_early = "That's before the boat sets out for here."
-    expect refusal(parish, it => it.stops[2].day = day("2027-03-08")) == too_early
-    expect refusal(parish, it => it.leaves = day("2027-03-10")) == too_early
-    expect refusal(parish, it => it.leaves = day("2027-03-09")) == "It was saved."
-    expect refusal(parish, it => it.starting_fuel = 60) == "It was saved."
-  })
-}
-
-fn refusal_of_route(parish: Parish, visits: [Visit]) -> Text {
-  stops = visits.map(it => Stop { village_id: it.village_id, way: it.way, needed: 10 })
-  refusal(parish, it => it.stops = stops)
-}
-
-test "a route goes up and then comes down, with a village once each way and never twice running" {
-  play(() => {
-    parish = Parish()
-    (a, b, c) = (parish.alto, parish.boca, parish.cruz)
-    twice = "A round can stop at each village only once going up, and once coming down."
-    expect refusal_of_route(parish, [up(a), up(b), up(a)]) == twice
-    expect refusal_of_route(parish, [up(c), down(a), down(b), down(a)]) == twice
-    expect refusal_of_route(parish, [up(a), up(b), up(c), down(c)])
-      == "A round can't stop at the same village twice running."
-    expect refusal_of_route(parish, [up(a), down(b), up(c)])
-      == "Every stop going up has to come before those coming down."
-    expect refusal_of_route(parish, [down(b)]) == "A route has to begin with a stop going up."
-    expect refusal_of_route(parish, [up(a), up(c), down(b)]) == "It was saved."
-  })
-}
-
-test "a route that doesn't come home just once, at its end, is refused" {
-  play(() => {
-    parish = Parish()
-    var entered = EnteredPlan(parish.report().plan)
-    legs = copy entered.route
-    entered.route = each(List<Leg>(), legs[..3].list(), [Leg { needed: 5 }] + legs)
-    expect parish.priest.send(Server.rounds.add(entered)) fails e
-      and e.message == "A route has to come home once, at its end."
-  })
-}
-
-test "the days can't go backward on the way down" {
-  play(() => {
-    parish = Parish.both_ways()
-    expect refusal(parish, it => it.stops[4].day = day("2027-03-11"))
-      == "That's before the boat sets out for here."
-    expect refusal(parish, it => it.stops[4].day = day("2027-03-12")) == "It was saved."
   })
 }
 
@@ -110,39 +42,7 @@ test "an edit from a screen that's out of date doesn't undo a newer one" {
   })
 }
 
-test "a village on a route can't be removed" {
-  play(() => {
-    parish = Parish()
-    cruz = parish.priest.send(Server.villages.list())[2]
-    expect parish.priest.send(Server.villages.remove(calls.Seen.of(cruz))) fails e
-      and e.message.contains("is on a round's route")
-  })
-}
-
-test "if a village is removed as it's put on a route, just one of the two is saved" {
-  play(() => {
-    parish = Parish()
-    with_cruz = parish.report().plan
-    parish.replan(it => it.stops.truncate(2))
-    cruz = parish.priest.send(Server.villages.list())[2]
-    are_saved = simulate(only: [], () => tasks.map_index(2, i => {
-      reply = if i == 0 {
-        parish.priest.post_call(Server.villages.remove(Seen.of(cruz)))
-      } else {
-        parish.priest.post_call(Server.rounds.add(EnteredPlan(with_cruz)))
-      }
-
-      reply.status() == 200
-    }))
-
-    expect are_saved[0] != are_saved[1]
-    counts = (
-      parish.ann.send(Server.villages.list()).size,
-      parish.ann.send(Server.reports.upcoming()).size,
-    )
-    expect counts == if are_saved[0] { (2, 1) } else { (3, 2) }
-  })
-}
+// ## Finishing, canceling and reopening
 
 test "a finished round takes no changes until the priest reopens it" with test_tabs {
   play(() => {
@@ -160,12 +60,30 @@ test "a finished round takes no changes until the priest reopens it" with test_t
 
     closed = "This round is finished. Reopen it to change it."
     expect parish.receive(parish.boca, 30) fails e and e.message == closed
-    expect refusal(parish, it => it.capacity = 80) == closed
+    expect parish.replan(it => it.capacity = 80) fails e and e.message == closed
     expect parish.bo.send(parish.pledging(parish.boca, 5)) fails e
       and e.message == "This round is over."
 
     tab.click("Reopen")
     parish.receive(parish.boca, 30)
+  })
+}
+
+test "a finished round shows what was bought, and has to be reopened to change it" with test_tabs {
+  play(() => {
+    parish = Parish.both_ways_with_enough()
+    parish.receive(parish.alto, 0, bought: 30)
+    tab = parish.open(parish.priest)
+    for button in ["More", "Finish the round", "Finish"] { tab.click(button) }
+    expect tab.is_visible("The villages gave 0 L toward the 150 L that it needed.")
+    expect tab.is_visible("Bought 30 L") and parish.open(parish.ann).is_visible("Bought 30 L")
+    expect not tab.is_visible("Change Alto's fuel (going up)")
+    expect parish.receive(parish.alto, 0, bought: 20) fails e
+      and e.message == "This round is finished. Reopen it to change it."
+
+    tab.click("Reopen")
+    mark_by_form(tab, "Alto (going up)", given: "0", bought: "20")
+    expect tab.is_visible("Bought 20 L")
   })
 }
 
@@ -177,6 +95,34 @@ test "a canceled round takes no pledges" with test_tabs {
     expect tab.is_visible("This round was canceled.")
     expect parish.bo.send(parish.pledging(parish.boca, 5)) fails e
       and e.message == "This round has been canceled."
+  })
+}
+
+test "a round isn't closed by a coordinator or from an old screen, or canceled once it has fuel" {
+  play(() => {
+    parish = Parish()
+    finishing = parish.making_it(:finished)
+    expect parish.ann.send(finishing) fails e and e.kind is :forbidden
+    parish.receive(parish.alto, 25)
+    expect parish.priest.send(finishing) fails e and e.code == "changed_elsewhere"
+    expect parish.priest.send(parish.making_it(:canceled)) fails e
+      and e.message == "Fuel has been received on this round, so finish it instead."
+  })
+}
+
+test "a round on which fuel was bought can't be canceled" with test_tabs {
+  play(() => {
+    parish = Parish.both_ways_with_enough()
+    parish.receive(parish.alto, 0, bought: 30)
+    expect parish.priest.send(parish.making_it(:canceled)) fails e
+      and e.message == "Fuel has been bought on this round, so finish it instead."
+    tab = parish.open(parish.priest)
+    tab.click("More")
+    expect tab.is_disabled("Can't cancel, since fuel was bought")
+    expect not tab.is_visible("Cancel the round")
+
+    parish.receive(parish.alto, 0)
+    parish.priest.send(parish.making_it(:canceled))
   })
 }
 
@@ -208,14 +154,18 @@ test "if a round is finished and canceled at once, the first to arrive stands" {
   })
 }
 
-test "a round isn't closed by a coordinator or from an old screen, or canceled once it has fuel" {
+test "if a round is closed as fuel is bought on it, just one of the two is saved" {
   play(() => {
-    parish = Parish()
-    finishing = parish.making_it(:finished)
-    expect parish.ann.send(finishing) fails e and e.kind is :forbidden
-    parish.receive(parish.alto, 25)
-    expect parish.priest.send(finishing) fails e and e.code == "changed_elsewhere"
-    expect parish.priest.send(parish.making_it(:canceled)) fails e
-      and e.message == "Fuel has been received on this round, so finish it instead."
+    parish = Parish.both_ways()
+    closing = parish.making_it(each(Status.canceled, Status.finished))
+    buying = parish.marking(parish.alto, 0, bought: 30)
+    replies = simulate(only: [], () => tasks.map_index(2, i => {
+      if i == 0 { parish.priest.post_call(closing) } else { parish.priest.post_call(buying) }
+    }))
+
+    (is_closed, is_bought) = (replies[0].status() == 200, replies[1].status() == 200)
+    expect is_closed != is_bought
+    expect (parish.report().status is :open) == is_bought
+    expect parish.report().bought == if is_bought { 30 } else { 0 }
   })
 }

@@ -1,9 +1,14 @@
+import calls { Seen }
+import tasks
 import test_tabs { css }
 import server/scenarios
 import ./account { signed_in }
+import ./entered_plan { EnteredPlan }
 import ./main { play }
 import ./parish { Parish }
 import ./people { invited }
+import ./reports
+import ./rounds
 
 with scenarios
 
@@ -35,6 +40,13 @@ test "two villages can't share a name, however it's typed" {
   })
 }
 
+test "each village is listed with its part of the households, and its coordinators" with test_tabs {
+  play(() => {
+    expect Parish().bo.open_tab("/villages").texts(css("tbody tr"))
+      == ["Alto 10 17% ann", "Boca 20 33% bo", "Cruz 30 50% Nobody yet"]
+  })
+}
+
 test "anyone else sees the villages, and can't change them" with test_tabs {
   play(() => {
     (alto, ann) = (Details { name: "Alto", households: 10 }, invited("ann").0)
@@ -50,6 +62,8 @@ test "anyone else sees the villages, and can't change them" with test_tabs {
       and e.message == "Only the priest can change a village."
   })
 }
+
+// ## Removing a village
 
 test "a village can be removed, but not while it has a coordinator" with test_tabs {
   play(() => {
@@ -71,9 +85,36 @@ test "a village can be removed, but not while it has a coordinator" with test_ta
   })
 }
 
-test "each village is listed with its part of the households, and its coordinators" with test_tabs {
+test "a village on a route can't be removed" {
   play(() => {
-    expect Parish().bo.open_tab("/villages").texts(css("tbody tr"))
-      == ["Alto 10 17% ann", "Boca 20 33% bo", "Cruz 30 50% Nobody yet"]
+    parish = Parish()
+    cruz = parish.priest.send(Server.villages.list())[2]
+    expect parish.priest.send(Server.villages.remove(Seen.of(cruz))) fails e
+      and e.message.contains("is on a round's route")
+  })
+}
+
+test "if a village is removed as it's put on a route, just one of the two is saved" {
+  play(() => {
+    parish = Parish()
+    with_cruz = parish.report().plan
+    parish.replan(it => it.stops.truncate(2))
+    cruz = parish.priest.send(Server.villages.list())[2]
+    are_saved = simulate(only: [], () => tasks.map_index(2, i => {
+      reply = if i == 0 {
+        parish.priest.post_call(Server.villages.remove(Seen.of(cruz)))
+      } else {
+        parish.priest.post_call(Server.rounds.add(EnteredPlan(with_cruz)))
+      }
+
+      reply.status() == 200
+    }))
+
+    expect are_saved[0] != are_saved[1]
+    counts = (
+      parish.ann.send(Server.villages.list()).size,
+      parish.ann.send(Server.reports.upcoming()).size,
+    )
+    expect counts == if are_saved[0] { (2, 1) } else { (3, 2) }
   })
 }
