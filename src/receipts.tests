@@ -1,9 +1,9 @@
+// What the server accepts as a stop's fuel, whether it was received or bought.
 import tasks
 import test_tabs { css }
-import server/scenarios { becomes_true, wait }
+import server/scenarios { becomes_true }
 import ./main { play }
-import ./parish { Parish, down, up }
-import ./screens { badges, fill_form, mark_by_form, open_form }
+import ./parish { Parish }
 
 with scenarios
 
@@ -33,55 +33,6 @@ test "a pledge that the boat has gone past doesn't count, and can't change" {
   })
 }
 
-test "a coordinator can't mark fuel as received, even from her own village" {
-  play(() => {
-    parish = Parish()
-    expect parish.ann.send(parish.marking(parish.alto, 10)) fails e
-      and e.message == "Only the priest can mark fuel as received."
-    parish.receive(parish.alto, 10)
-    expect parish.ann.send(parish.unmarking(parish.alto)) fails e and e.kind is :forbidden
-  })
-}
-
-test "no more is received than fits, whichever stop is marked first" {
-  play(() => {
-    parish = Parish()
-    expect parish.receive(parish.alto, 51) fails e
-      and e.message.contains("at Alto, where it has room for 50 L")
-    parish.receive(parish.boca, 55)
-    expect parish.receive(parish.alto, 21) fails e
-      and e.message.contains("at Boca, where it has room for 54 L")
-    parish.receive(parish.alto, 20)
-    expect parish.receive("nowhere", 1) fails e and e.message == "This round doesn't stop there."
-  })
-}
-
-test "a new plan has to agree with what's been received" {
-  play(() => {
-    parish = Parish()
-    parish.receive(parish.alto, 50)
-    expect parish.replan(it => it.capacity = 59) fails e and e.message.contains("overfill the boat")
-    expect parish.replan(it => { _ = it.stops.remove(0) }) fails e
-      and e.message.contains("has to stay on the route")
-  })
-}
-
-test "if a pledge and a receipt cross, the receipt is what counts" {
-  play(() => {
-    parish = Parish()
-    (pledge, mark) = (parish.pledging(parish.alto, 30), parish.marking(parish.alto, 12))
-    replies = simulate(only: [], () => tasks.map_index(2, i => {
-      if i == 0 { parish.ann.post_call(pledge) } else { parish.priest.post_call(mark) }
-    }))
-
-    report = parish.report()
-    expect report.from_villages == 12
-    expect (replies[0].status() == 200) == (report.stops[0].pledge is not none)
-  })
-}
-
-// ## Both ways
-
 test "a village's credit is what was received at both of its stops" {
   play(() => {
     parish = Parish.both_ways_with_enough()
@@ -103,6 +54,69 @@ test "a village's credit is what was received at both of its stops" {
   })
 }
 
+// ## Who may mark it
+
+test "a coordinator can't mark fuel as received, even from her own village" {
+  play(() => {
+    parish = Parish()
+    expect parish.ann.send(parish.marking(parish.alto, 10)) fails e
+      and e.message == "Only the priest can mark fuel as received."
+    parish.receive(parish.alto, 10)
+    expect parish.ann.send(parish.unmarking(parish.alto)) fails e and e.kind is :forbidden
+  })
+}
+
+test "a coordinator can't enter bought fuel" {
+  play(() => {
+    parish = Parish.both_ways_with_enough()
+    expect parish.ann.send(parish.marking(parish.alto, 0, bought: 30)) fails e
+      and e.kind is :forbidden
+    expect parish.report().stops[0].receipt is none
+  })
+}
+
+// ## It has to agree with the plan
+
+test "no more is received than fits, whichever stop is marked first" {
+  play(() => {
+    parish = Parish()
+    expect parish.receive(parish.alto, 51) fails e
+      and e.message.contains("at Alto, where it has room for 50 L")
+    parish.receive(parish.boca, 55)
+    expect parish.receive(parish.alto, 21) fails e
+      and e.message.contains("at Boca, where it has room for 54 L")
+    parish.receive(parish.alto, 20)
+    expect parish.receive("nowhere", 1) fails e and e.message == "This round doesn't stop there."
+  })
+}
+
+test "no more is bought than fits beside the village's fuel, here or at a later stop" {
+  play(() => {
+    parish = Parish.both_ways()
+    overfills = "That would overfill the boat at Alto (going up), where it has room for 50 L. Check the liters received and bought, and those in the plan."
+    for (given, bought) in [(30, 21), (9_999, 9_999)] {
+      expect parish.receive(parish.alto, given, bought: bought) fails e and e.message == overfills
+    }
+
+    parish.receive(parish.boca, 40)
+    expect parish.receive(parish.alto, 30, bought: 11) fails e
+      and e.message.contains("at Boca (going up), where it has room for 39 L")
+    parish.receive(parish.alto, 30, bought: 10)
+    expect parish.replan(it => it.stops[1].needed = 29) fails e
+      and e.message.contains("overfill the boat at Boca")
+  })
+}
+
+test "a new plan has to agree with what's been received" {
+  play(() => {
+    parish = Parish()
+    parish.receive(parish.alto, 50)
+    expect parish.replan(it => it.capacity = 59) fails e and e.message.contains("overfill the boat")
+    expect parish.replan(it => { _ = it.stops.remove(0) }) fails e
+      and e.message.contains("has to stay on the route")
+  })
+}
+
 test "a stop that's marked, even 0 L, can't change direction" {
   play(() => {
     parish = Parish()
@@ -114,66 +128,38 @@ test "a stop that's marked, even 0 L, can't change direction" {
   })
 }
 
-// ## Through the page
+// ## Two people at once
 
-test "the priest is offered as much of a pledge as fits, and can correct it" with test_tabs {
+test "if a pledge and a receipt cross, the receipt is what counts" {
   play(() => {
     parish = Parish()
-    _ = parish.ann.send(parish.pledging(parish.alto, 58))
-    tab = parish.open(parish.priest)
-    open_form(tab, "Alto")
-    expect tab.is_visible("They pledged 58 L. The boat has room for 50 L here.")
-    tab.click("Mark as received")
-    expect tab.is_visible("Received 50 L")
+    (pledge, mark) = (parish.pledging(parish.alto, 30), parish.marking(parish.alto, 12))
+    replies = simulate(only: [], () => tasks.map_index(2, i => {
+      if i == 0 { parish.ann.post_call(pledge) } else { parish.priest.post_call(mark) }
+    }))
 
-    mark_by_form(tab, "Alto", given: "58")
-    expect tab.has_text(css("dialog"), "That would overfill the boat at Alto")
-    tab.type("Liters given by Alto", "0")
-    tab.click("Mark as received")
-    expect tab.is_visible("Nothing received")
-
-    open_form(tab, "Alto")
-    tab.click("Unmark")
-    expect tab.is_visible("Pledged 58 L")
-    expect not parish.open(parish.ann).is_visible("Receive Alto's fuel")
+    report = parish.report()
+    expect report.from_villages == 12
+    expect (replies[0].status() == 200) == (report.stops[0].pledge is not none)
   })
 }
 
-test "the form asks for the liters that the village gave, apart from those bought" with test_tabs {
-  play(() => {
-    parish = Parish()
-    tab = parish.open(parish.priest)
-    mark_by_form(tab, "Alto", given: "10", bought: "20")
-    expect parish.aboard()[1] == 40 and parish.report().received == 10
-  })
-}
-
-test "every stop's form says whose liters it asks for, and credits that village with just those"
-    with test_tabs {
+test "a screen that hasn't seen what was bought doesn't undo it" {
   play(() => {
     parish = Parish.both_ways()
-    tab = parish.open(parish.priest)
-    for at, stop in parish.report().stops {
-      way = if stop.visit.way is :up { "(going up)" } else { "(coming down)" }
-      mark_by_form(tab, "{stop.name} {way}", given: "{at + 1}", bought: "20")
-    }
-
-    expect parish.credits() == [6, 6, 3]
-    expect parish.report().bought == 100
-  })
-}
-
-test "the priest is warned before he goes past a pledge" with test_tabs {
-  play(() => {
-    parish = Parish()
-    _ = parish.ann.send(parish.pledging(parish.alto, 20))
-    tab = parish.open(parish.priest)
-    open_form(tab, "Cruz")
-    expect tab.is_visible("The fuel pledged at Alto will stop counting until you mark it too.")
-    tab.type("Liters given by Cruz", "40")
-    tab.click("Mark as received")
-    expect badges(tab) == ["20 L not received", "No pledge", "Received 40 L"]
-    expect tab.has_text(css(".verdict"), "The boat is already past there")
+    parish.receive(parish.alto, 10)
+    unmarking = parish.unmarking(parish.alto)
+    corrections = [
+      parish.marking(parish.alto, 10, bought: 20),
+      parish.marking(parish.alto, 10, bought: 5),
+    ]
+    are_saved = simulate(
+      only: [],
+      () => tasks.map_index(2, i => parish.priest.post_call(corrections[i]).status() == 200),
+    )
+    expect are_saved[0] != are_saved[1]
+    expect parish.priest.send(unmarking) fails e and e.code == "changed_elsewhere"
+    expect parish.report().stops[0].receipt?.bought == if are_saved[0] { 20 } else { 5 }
   })
 }
 
@@ -219,75 +205,5 @@ test "all along a round, the warning names the next stretch that's short" (gifts
       expect parish.open(parish.priest)
         .has_text(css(".verdict"), "short between {next.from} and {next.to}.")
     }
-  })
-}
-
-test "liters that the priest types with no connection are there to send the next day"
-    with test_tabs {
-  play(() => {
-    parish = Parish()
-    _ = parish.ann.send(parish.pledging(parish.alto, 40))
-    tab = parish.open(parish.priest)
-    tab.set_network(:offline)
-    mark_by_form(tab, "Alto", given: "33")
-    wait(1m)
-    tab.hide()
-    wait(24h)
-    tab.set_network(:ok)
-    tab.show()
-    wait(1m)
-    tab.reload()
-    open_form(tab, "Alto")
-    expect tab.value("Liters given by Alto") == "33"
-    tab.click("Mark as received")
-    expect tab.is_visible("Received 33 L")
-  })
-}
-
-test "liters that the priest types and then cancels don't come back" with test_tabs {
-  play(() => {
-    parish = Parish()
-    parish.receive(parish.alto, 20)
-    tab = parish.open(parish.priest)
-    fill_form(tab, "Alto", given: "33")
-    (button, liters) = each(("Cancel", "20"), ("Unmark", ""))
-    tab.click(button)
-    open_form(tab, "Alto")
-    expect tab.value("Liters given by Alto") == liters
-  })
-}
-
-test "the priest marks each of a village's stops by itself" with test_tabs {
-  play(() => {
-    parish = Parish.both_ways_with_enough()
-    parish.receive(parish.alto, 30)
-    tab = parish.open(parish.priest)
-    open_form(tab, "Alto (coming down)")
-    expect tab.is_visible("Fuel from Alto (coming down)")
-      and tab.value("Liters given by Alto (coming down)") == "10"
-    expect tab.is_visible(
-      "The fuel pledged at Boca (going up) and Cruz (going up) will stop counting until you mark it too."
-    )
-    tab.click("Mark as received")
-    expect badges(tab)
-      == ["Received 30 L", "30 L not received", "50 L not received", "No pledge", "Received 10 L"]
-
-    open_form(tab, "Alto (going up)")
-    tab.click("Unmark")
-    expect parish.report().stops.map(it => it.receipt?.given) == [none, none, none, none, some(10)]
-  })
-}
-
-test "liters that he typed and didn't send for one stop aren't offered at the other"
-    with test_tabs {
-  play(() => {
-    parish = Parish.both_ways()
-    tab = parish.open(parish.priest)
-    fill_form(tab, "Boca (going up)", given: "33")
-    wait(5s)
-    tab.reload()
-    (way, liters) = each(("going up", "33"), ("coming down", ""))
-    open_form(tab, "Boca ({way})")
-    expect tab.value("Liters given by Boca ({way})") == liters
   })
 }

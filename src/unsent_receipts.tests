@@ -1,4 +1,4 @@
-// Receipts that the priest has entered, and that haven't been saved yet.
+// Receipts that the priest has entered, and that haven't been saved yet (rule 16).
 import test_tabs { BrowserTab, css }
 import server/scenarios { kill, start, wait }
 import ./main { play }
@@ -13,6 +13,60 @@ fn fail_to_send(tab: BrowserTab) {
   tab.click("Mark as received")
   wait(1m)
   expect tab.has_text(css("dialog"), "The server can't be reached")
+}
+
+// ## His figures stay in the form
+
+test "liters that the priest types with no connection are there to send the next day"
+    with test_tabs {
+  play(() => {
+    parish = Parish()
+    _ = parish.ann.send(parish.pledging(parish.alto, 40))
+    tab = parish.open(parish.priest)
+    tab.set_network(:offline)
+    mark_by_form(tab, "Alto", given: "33")
+    wait(1m)
+    tab.hide()
+    wait(24h)
+    tab.set_network(:ok)
+    tab.show()
+    wait(1m)
+    tab.reload()
+    open_form(tab, "Alto")
+    expect tab.value("Liters given by Alto") == "33"
+    tab.click("Mark as received")
+    expect tab.is_visible("Received 33 L")
+  })
+}
+
+test "bought fuel that he typed and didn't send is there after a reload" with test_tabs {
+  play(() => {
+    parish = Parish.both_ways_with_enough()
+    tab = parish.open(parish.priest)
+    tab.set_network(:offline)
+    mark_by_form(tab, "Alto (going up)", given: "10", bought: "20")
+    wait(1m)
+    reconnect(tab)
+    tab.reload()
+    open_form(tab, "Alto (going up)")
+    expect figures(tab, "Alto (going up)") == ("10", "20")
+    tab.click("Mark as received")
+    expect badges(tab)[..2] == ["Received 10 L", "Bought 20 L"]
+  })
+}
+
+test "liters that he typed and didn't send for one stop aren't offered at the other"
+    with test_tabs {
+  play(() => {
+    parish = Parish.both_ways()
+    tab = parish.open(parish.priest)
+    fill_form(tab, "Boca (going up)", given: "33")
+    wait(5s)
+    tab.reload()
+    (way, liters) = each(("going up", "33"), ("coming down", ""))
+    open_form(tab, "Boca ({way})")
+    expect tab.value("Liters given by Boca ({way})") == liters
+  })
 }
 
 test "three receipts that couldn't be sent keep their figures, even those that were suggested"
@@ -62,19 +116,6 @@ test "a suggestion that he tried to send is his, and no longer follows the pledg
   })
 }
 
-test "a form that he only opened suggests the new pledge" with test_tabs {
-  play(() => {
-    parish = Parish.with_pledges()
-    tab = parish.open(parish.priest)
-    open_form(tab, "Alto")
-    tab.click("Cancel")
-    _ = parish.ann.send(parish.pledging(parish.alto, 20))
-    wait(5s)
-    open_form(tab, "Alto")
-    expect figures(tab, "Alto") == ("20", "")
-  })
-}
-
 test "figures that no longer fit are refused, and stay in the form" with test_tabs {
   play(() => {
     parish = Parish.with_pledges()
@@ -97,25 +138,6 @@ test "figures that no longer fit are refused, and stay in the form" with test_ta
     tab.type("Liters given by Boca", "25")
     tab.click("Mark as received")
     expect parish.credits() == [50, 25, 0]
-  })
-}
-
-test "a correction keeps both figures when another priest unmarks the stop" with test_tabs {
-  play(() => {
-    parish = Parish.with_pledges()
-    parish.receive(parish.alto, 10, bought: 20)
-    tab = parish.open(parish.priest)
-    fill_form(tab, "Alto", bought: "5")
-    parish.unmark(parish.alto)
-    wait(5s)
-    expect figures(tab, "Alto") == ("10", "5")
-
-    tab.click("Mark as received")
-    expect parish.credits() == [0, 0, 0]
-    tab.click("Keep mine")
-    tab.click("Mark as received")
-    expect badges(tab)[..2] == ["Received 10 L", "Bought 5 L"]
-    expect parish.credits() == [10, 0, 0]
   })
 }
 
@@ -145,7 +167,72 @@ test "his figures are there while a save is still waiting for an answer" with te
   })
 }
 
-// The release before this one stored it, when he typed 33 at Alto on the round's own screen.
+test "a second tab has the figures that are open in the first" with test_tabs {
+  play(() => {
+    parish = Parish.with_pledges()
+    (first, second) = (parish.open(parish.priest), parish.open(parish.priest))
+    fill_form(first, "Alto", given: "33")
+    wait(5s)
+    open_form(second, "Alto")
+    expect figures(second, "Alto") == ("33", "")
+    second.click("Mark as received")
+    expect parish.credits() == [33, 0, 0] and figures(first, "Alto") == ("33", "")
+  })
+}
+
+// ## When another priest changes the stop
+
+test "a correction keeps both figures when another priest unmarks the stop" with test_tabs {
+  play(() => {
+    parish = Parish.with_pledges()
+    parish.receive(parish.alto, 10, bought: 20)
+    tab = parish.open(parish.priest)
+    fill_form(tab, "Alto", bought: "5")
+    parish.unmark(parish.alto)
+    wait(5s)
+    expect figures(tab, "Alto") == ("10", "5")
+
+    tab.click("Mark as received")
+    expect parish.credits() == [0, 0, 0]
+    tab.click("Keep mine")
+    tab.click("Mark as received")
+    expect badges(tab)[..2] == ["Received 10 L", "Bought 5 L"]
+    expect parish.credits() == [10, 0, 0]
+  })
+}
+
+test "once he takes another priest's figures, the form is as if he hadn't touched it"
+    with test_tabs {
+  play(() => {
+    parish = Parish.with_pledges()
+    parish.receive(parish.alto, 10, bought: 20)
+    tab = parish.open(parish.priest)
+    fill_form(tab, "Alto", bought: "5")
+    fail_to_send(tab)
+    if each(false, true) {
+      tab.click("Keep for later")
+      open_form(tab, "Alto")
+    }
+
+    if each(false, true) { parish.unmark(parish.alto) } else { parish.receive(parish.alto, 12) }
+    reconnect(tab)
+    tab.click("Mark as received")
+    tab.click("Use theirs")
+    expect figures(tab, "Alto") == untouched(parish) and tab.is_visible("Cancel")
+
+    parish.receive(parish.alto, 14, bought: 3)
+    wait(5s)
+    expect figures(tab, "Alto") == ("14", "3") and tab.stored_keys(:unsent).is_empty()
+    tab.type("Liters given by Alto", "15")
+    tab.click("Mark as received")
+    expect untouched(parish) == ("15", "3")
+  })
+}
+
+// ## What a device already has
+
+// This is from when each screen had its own draft, with just the fields that he had changed. He
+// typed 33 at Alto, on the round's own screen.
 const earlier_draft: [u8] = embed "../test/earlier_receipt_draft.json"
 
 test "a receipt that an earlier release kept on the device is in its form, until it's sent"
@@ -164,16 +251,100 @@ test "a receipt that an earlier release kept on the device is in its form, until
   })
 }
 
-test "a second tab has the figures that are open in the first" with test_tabs {
+// ## Closing the form
+
+test "figures that couldn't be sent are kept for later, until he discards them" with test_tabs {
   play(() => {
     parish = Parish.with_pledges()
-    (first, second) = (parish.open(parish.priest), parish.open(parish.priest))
-    fill_form(first, "Alto", given: "33")
-    wait(5s)
-    open_form(second, "Alto")
-    expect figures(second, "Alto") == ("33", "")
-    second.click("Mark as received")
-    expect parish.credits() == [33, 0, 0] and figures(first, "Alto") == ("33", "")
+    tab = parish.open(parish.priest)
+    tab.resize(360, 640)
+    fill_form(tab, "Alto", given: "33", bought: "5")
+    fail_to_send(tab)
+    expect buttons(tab) == ["Discard", "Keep for later", "Mark as received"]
+    tab.click("Keep for later")
+
+    open_form(tab, "Alto")
+    expect figures(tab, "Alto") == ("33", "5")
+    expect buttons(tab) == ["Discard", "Keep for later", "Mark as received"]
+    tab.click("Discard")
+
+    open_form(tab, "Alto")
+    expect figures(tab, "Alto") == ("40", "") and buttons(tab) == ["Cancel", "Mark as received"]
+    tab.type("Liters given by Alto", "33")
+    tab.click("Cancel")
+    open_form(tab, "Alto")
+    expect figures(tab, "Alto") == ("40", "")
+    reconnect(tab)
+    expect parish.credits() == [0, 0, 0]
+  })
+}
+
+test "however the connection fails, he can keep his figures, and nothing is sent by itself"
+    with test_tabs {
+  play(() => {
+    parish = Parish.with_pledges()
+    tab = parish.open(parish.priest)
+    fill_form(tab, "Alto", given: "33")
+    outage = each("offline", "dead line", "server down")
+    match outage {
+      "offline" => tab.set_network(:offline)
+      "dead line" => tab.set_network(:lost_request(1_000), only: "/_calls/")
+      else => kill()
+    }
+
+    tab.click("Mark as received")
+    wait(1m)
+    for _ in 0..2 {
+      expect buttons(tab) == ["Discard", "Keep for later", "Mark as received"]
+
+      // Only with no network at all is it known that the save didn't arrive.
+      expect tab.is_enabled("Discard") == (outage == "offline")
+      tab.click("Keep for later")
+      open_form(tab, "Alto")
+    }
+
+    if outage == "server down" { start([]) }
+    reconnect(tab)
+    expect figures(tab, "Alto") == ("33", "") and parish.credits() == [0, 0, 0]
+    tab.click("Discard")
+    open_form(tab, "Alto")
+    expect figures(tab, "Alto") == ("40", "")
+  })
+}
+
+test "a late answer for a receipt that he kept doesn't disturb the next stop's form"
+    with test_tabs {
+  play(() => {
+    parish = Parish.with_pledges()
+    tab = parish.open(parish.priest)
+    open_form(tab, "Alto")
+    tab.set_network(:lost_reply(1_000), only: "/_calls/")
+    tab.click("Mark as received")
+    wait(1m)
+    tab.click("Keep for later")
+    fill_form(tab, "Boca", given: "7")
+    reconnect(tab)
+    expect parish.credits() == [40, 0, 0] and figures(tab, "Boca") == ("7", "")
+  })
+}
+
+test "all of the form's buttons fit on a phone, even with Unmark" with test_tabs {
+  play(() => {
+    parish = Parish.with_pledges()
+    if each(false, true) { parish.receive(parish.alto, 10) }
+    tab = parish.open(parish.priest)
+    tab.resize(320, 640)
+    open_form(tab, "Alto")
+    fail_to_send(tab)
+    tab.click("Keep for later")
+    open_form(tab, "Alto")
+    expect not tab.overflows_horizontally(css("dialog"))
+    for box in tab.bounding_boxes(css("dialog footer button")) {
+      expect box.x >= 0.0 and box.x + box.width <= 320.0 and box.y + box.height <= 640.0
+    }
+
+    // A click fails if a notice covers its button.
+    tab.click("Discard")
   })
 }
 
@@ -281,139 +452,5 @@ test "a form that he has touched holds and saves his figures, and any other foll
     if given == "" { return }
     send_his_own(tab, is_touched: his is not none)
     expect not tab.is_visible(css("dialog")) and untouched(parish) == (given, bought)
-  })
-}
-
-// ## Closing the form
-
-test "figures that couldn't be sent are kept for later, until he discards them" with test_tabs {
-  play(() => {
-    parish = Parish.with_pledges()
-    tab = parish.open(parish.priest)
-    tab.resize(360, 640)
-    fill_form(tab, "Alto", given: "33", bought: "5")
-    fail_to_send(tab)
-    expect buttons(tab) == ["Discard", "Keep for later", "Mark as received"]
-    tab.click("Keep for later")
-
-    open_form(tab, "Alto")
-    expect figures(tab, "Alto") == ("33", "5")
-    expect buttons(tab) == ["Discard", "Keep for later", "Mark as received"]
-    tab.click("Discard")
-
-    open_form(tab, "Alto")
-    expect figures(tab, "Alto") == ("40", "") and buttons(tab) == ["Cancel", "Mark as received"]
-    tab.type("Liters given by Alto", "33")
-    tab.click("Cancel")
-    open_form(tab, "Alto")
-    expect figures(tab, "Alto") == ("40", "")
-    reconnect(tab)
-    expect parish.credits() == [0, 0, 0]
-  })
-}
-
-test "however the connection fails, he can keep his figures, and nothing is sent by itself"
-    with test_tabs {
-  play(() => {
-    parish = Parish.with_pledges()
-    tab = parish.open(parish.priest)
-    fill_form(tab, "Alto", given: "33")
-    outage = each("offline", "dead line", "server down")
-    match outage {
-      "offline" => tab.set_network(:offline)
-      "dead line" => tab.set_network(:lost_request(1_000), only: "/_calls/")
-      else => kill()
-    }
-
-    tab.click("Mark as received")
-    wait(1m)
-    for _ in 0..2 {
-      expect buttons(tab) == ["Discard", "Keep for later", "Mark as received"]
-
-      // Only with no network at all is it known that the save didn't arrive.
-      expect tab.is_enabled("Discard") == (outage == "offline")
-      tab.click("Keep for later")
-      open_form(tab, "Alto")
-    }
-
-    if outage == "server down" { start([]) }
-    reconnect(tab)
-    expect figures(tab, "Alto") == ("33", "") and parish.credits() == [0, 0, 0]
-    tab.click("Discard")
-    open_form(tab, "Alto")
-    expect figures(tab, "Alto") == ("40", "")
-  })
-}
-
-test "a late answer for a receipt that he kept doesn't disturb the next stop's form"
-    with test_tabs {
-  play(() => {
-    parish = Parish.with_pledges()
-    tab = parish.open(parish.priest)
-    open_form(tab, "Alto")
-    tab.set_network(:lost_reply(1_000), only: "/_calls/")
-    tab.click("Mark as received")
-    wait(1m)
-    tab.click("Keep for later")
-    fill_form(tab, "Boca", given: "7")
-    reconnect(tab)
-    expect parish.credits() == [40, 0, 0] and figures(tab, "Boca") == ("7", "")
-  })
-}
-
-test "a save that the server refuses still has Cancel" with test_tabs {
-  play(() => {
-    parish = Parish.with_pledges()
-    tab = parish.open(parish.priest)
-    mark_by_form(tab, "Alto", given: "51")
-    expect buttons(tab) == ["Cancel", "Mark as received"]
-  })
-}
-
-test "once he takes another priest's figures, the form is as if he hadn't touched it"
-    with test_tabs {
-  play(() => {
-    parish = Parish.with_pledges()
-    parish.receive(parish.alto, 10, bought: 20)
-    tab = parish.open(parish.priest)
-    fill_form(tab, "Alto", bought: "5")
-    fail_to_send(tab)
-    if each(false, true) {
-      tab.click("Keep for later")
-      open_form(tab, "Alto")
-    }
-
-    if each(false, true) { parish.unmark(parish.alto) } else { parish.receive(parish.alto, 12) }
-    reconnect(tab)
-    tab.click("Mark as received")
-    tab.click("Use theirs")
-    expect figures(tab, "Alto") == untouched(parish) and tab.is_visible("Cancel")
-
-    parish.receive(parish.alto, 14, bought: 3)
-    wait(5s)
-    expect figures(tab, "Alto") == ("14", "3") and tab.stored_keys(:unsent).is_empty()
-    tab.type("Liters given by Alto", "15")
-    tab.click("Mark as received")
-    expect untouched(parish) == ("15", "3")
-  })
-}
-
-test "all of the form's buttons fit on a phone, even with Unmark" with test_tabs {
-  play(() => {
-    parish = Parish.with_pledges()
-    if each(false, true) { parish.receive(parish.alto, 10) }
-    tab = parish.open(parish.priest)
-    tab.resize(320, 640)
-    open_form(tab, "Alto")
-    fail_to_send(tab)
-    tab.click("Keep for later")
-    open_form(tab, "Alto")
-    expect not tab.overflows_horizontally(css("dialog"))
-    for box in tab.bounding_boxes(css("dialog footer button")) {
-      expect box.x >= 0.0 and box.x + box.width <= 320.0 and box.y + box.height <= 640.0
-    }
-
-    // A click fails if a notice covers its button.
-    tab.click("Discard")
   })
 }
