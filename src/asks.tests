@@ -1,3 +1,4 @@
+// How what's missing is dealt out among the villages.
 import ../share/visit { Visit }
 import ./forecast { Forecast }
 import ./parish { down, lent_plan, up }
@@ -38,6 +39,10 @@ test "a village isn't asked for fuel that would crowd out the next one's pledge"
 
 test "nobody is asked when there's enough" { expect asks_for(60, [(20, 20, -500)]) == [0] }
 
+test "a long round with the largest boat and no fuel at all is dealt out in full" {
+  expect asks_for(9_999, List.filled(20, (0, 9_999, some(0)))).all(it => it == 9_999)
+}
+
 fn missing(capacity: Liters, stretches: [Stretch], more: [Int]) -> Int {
   topped_up = List.filled_by(more.size, i => Stretch {
     ..stretches[i],
@@ -62,11 +67,22 @@ test "every liter that's asked for is needed, and no other asking would leave le
   expect missing(capacity, stretches, asked) == missing(capacity, stretches, the_most)
 }
 
-test "a long round with the largest boat and no fuel at all is dealt out in full" {
-  expect asks_for(9_999, List.filled(20, (0, 9_999, some(0)))).all(it => it == 9_999)
+// ## A village with two stops
+
+fn stretches_needing(liters: [Liters]) -> List<Stretch> {
+  liters.map(needed => Stretch { waiting: 0, needed })
 }
 
-// ## The asks, judged by the year's giving once everyone has done as they were asked
+test "a village that's called at twice is asked for no more than one that's called at once" {
+  expect suggest(60, stretches_needing([0, 0, 40]), [0, 1, 0], [0, 0]) == [20, 20, 0]
+}
+
+// The owner has settled this (NOTES.md). Only the first village can help with the last stretch.
+test "an ask going up isn't taken back when the village is then asked coming down" {
+  expect suggest(20, stretches_needing([0, 20, 20]), [0, 1, 0], [0, 0]) == [10, 10, 20]
+}
+
+// ## Judged by the year's giving, once everyone has done as they were asked
 
 // `given` is from an earlier round, and `needed` is none if this round doesn't stop there.
 data DrawnVillage { households: Households, given: Few, needed: Few?, pledge: Few? }
@@ -132,7 +148,7 @@ test "nobody is asked for fuel that could come from a village that ends up much 
   }
 }
 
-// ## Both ways, beside a slow model
+// ## Beside a slow model
 
 // Either stop may be left out. `hands_over` and `bought` are marked if the boat has got that far,
 // and they fit.
@@ -235,17 +251,4 @@ test "what comes from the villages is their gifts and pledges, whatever was boug
   year = DrawnYear.both_ways(drawn, progress)
   forecast = Forecast(year.round, year.pledged)
   expect forecast.from_villages() == gifts_by_stop(forecast).sum()
-}
-
-fn stretches_needing(liters: [Liters]) -> List<Stretch> {
-  liters.map(needed => Stretch { waiting: 0, needed })
-}
-
-test "a village that's called at twice is asked for no more than one that's called at once" {
-  expect suggest(60, stretches_needing([0, 0, 40]), [0, 1, 0], [0, 0]) == [20, 20, 0]
-}
-
-// The owner has settled this (NOTES.md). Only the first village can help with the last stretch.
-test "an ask going up isn't taken back when the village is then asked coming down" {
-  expect suggest(20, stretches_needing([0, 20, 20]), [0, 1, 0], [0, 0]) == [10, 10, 20]
 }

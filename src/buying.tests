@@ -48,16 +48,6 @@ test "the totals, the list of rounds and the Giving screen have just what the vi
   })
 }
 
-test "the villages are asked only for what's still missing" {
-  play(() => {
-    parish = Parish.both_ways()
-    parish.receive(parish.alto, 0, bought: 45)
-    report = parish.report()
-    expect report.first_short == 2 and report.stretches[2].passage.missing == 15
-    expect report.missing == 75 and report.stops.map(it => it.asked) == [0, 25, 40, 0, 10]
-  })
-}
-
 test "each of a village's stops has its own bought fuel" with test_tabs {
   play(() => {
     parish = Parish.both_ways_with_enough()
@@ -80,22 +70,5 @@ test "each of a village's stops has its own bought fuel" with test_tabs {
     expect tab.texts(css(".stats dd")) == ["150 L", "30 L", "100 L", "30 L", "0 L"]
     expect tab.has_text(css(".verdict"), "gets home with 10 L to spare")
     expect parish.credits() == [30, 10, 50] and parish.shares() == [15, 30, 45]
-  })
-}
-
-test "bought fuel leaves room for a village's name, and the totals fit in a row on a desktop"
-    with test_tabs {
-  play(() => {
-    parish = Parish.both_ways()
-    parish.receive(parish.alto, 10, bought: 20)
-    tab = parish.open(parish.priest)
-    for width in [360, 500] {
-      tab.resize(width, 800)
-      expect tab.bounding_boxes(css(".village .name")).all(it => it.width >= 120.0)
-    }
-
-    tab.resize(1200, 800)
-    totals = tab.bounding_boxes(css(".stats > div"))
-    expect totals.size == 5 and totals.all(it => it.y == totals[0].y)
   })
 }

@@ -27,17 +27,6 @@ test "the priest can text a coordinator who has given her number" with test_tabs
   })
 }
 
-test "the message asks for the whole amount, including what's been pledged" with test_tabs {
-  play(() => {
-    parish = Parish()
-    _ = parish.ann.send(parish.pledging(parish.alto, 10))
-    tab = parish.open(parish.priest)
-    tab.click("Copy a message to Alto")
-    expect tab.copied()
-      == "Lent round: the boat is short of fuel. Could Alto have 15 liters in all waiting on Tue, Mar 9? Thank you."
-  })
-}
-
 test "a number that can't be texted is refused" with test_tabs {
   play(() => {
     parish = Parish()

@@ -1,108 +1,57 @@
-// These read back whom the round's screen suggests asking. parish.tests has the route.
-import calls { Edit }
-import test_tabs { css }
-import server/scenarios { becomes_true }
+// Which fuel the boat can count on, and where it would run short. parish.tests has the routes.
+import server/scenarios
 import ./main { play }
-import ./parish { Parish, day }
-import ./plan { Plan }
-import ./villages { Details }
+import ./parish { Parish }
+import ./reports
 
 with scenarios
 
-// On an earlier round Alto gave 40 L and Cruz 20. So for that round's year, Alto is 30 L ahead,
-// Boca is 20 behind and Cruz is 10 behind.
-fn add_earlier_round(parish: Parish, leaves: Str) {
-  earlier = parish.with_new_round(Plan { ..parish.report().plan, leaves: day(leaves) })
-  earlier.receive(parish.alto, 40)
-  earlier.receive(parish.cruz, 20)
-}
-
-test "a village that's ahead is asked only for what nobody else could bring in time"
-    with test_tabs {
+test "a planned round is followed from home to home" {
   play(() => {
-    parish = Parish()
-    add_earlier_round(parish, "2027-01-06")
-    tab = parish.open(parish.bo)
-
-    // With the 70 L that's missing, Boca's share will be 43 L and Cruz's 65.
-    expect tab.texts(css(".asks li")) == [
-      "Boca 20 L behind for the year +25 L",
-      "Cruz 10 L behind for the year +30 L",
-      "Alto 30 L ahead for the year +15 L",
-    ]
-    expect tab.is_visible("That would get the boat home.")
-
-    // Agreeing to part of it changes nobody's total.
-    tab.type("Liters", "20")
-    tab.click("Send the pledge")
-    expect tab.is_visible("Fuel is short. Could you give 25 L in all?")
-    expect parish.asked() == [15, 5, 30]
-
-    _ = parish.ann.send(parish.pledging(parish.alto, 50))
-    expect becomes_true(5s, () => not tab.is_visible("Who might be asked"))
+    report = Parish().report()
+    expect report.stretches.map(it => "{it.from} to {it.to}: {it.passage.missing}")
+      == ["Mission to Alto: 0", "Alto to Boca: 15", "Boca to Cruz: 15", "Cruz to Mission: 40"]
+    expect report.first_short == 1 and report.needed == 100 and report.missing == 70
   })
 }
 
-test "a small village isn't asked for as much as a large one" {
+test "a pledge counts only for the stretches after its village" {
   play(() => {
     parish = Parish()
-    boca = Details { name: "Boca", households: 20 }
-    growth = Edit.of(boca, Details { ..boca, households: 200 })
-    _ = parish.priest.send(Server.villages.update(parish.boca, growth))
-    for stop in parish.report().stops { parish.receive(stop.visit.village_id, stop.asked) }
-
-    // Only Alto can give the 15 L that it takes to reach Boca.
-    expect parish.shares() == [3, 58, 9] and parish.credits() == [15, 50, 5]
+    _ = parish.bo.send(parish.pledging(parish.boca, 60))
+    expect parish.report().first_short == 1 and parish.report().missing == 15
+    _ = parish.ann.send(parish.pledging(parish.alto, 15))
+    expect parish.report().first_short is none
   })
 }
 
-test "what was given in another year doesn't change who is asked" {
+test "a pledge counts only as far as it fits" {
   play(() => {
     parish = Parish()
-    add_earlier_round(parish, "2026-12-20")
-    expect parish.asked() == [15, 20, 35]
+    _ = parish.ann.send(parish.pledging(parish.alto, 500))
+    report = parish.report()
+    expect report.from_villages == 50 and report.first_short == 3 and report.missing == 20
   })
 }
 
-test "a village that the boat has passed isn't asked" {
+test "a pledge counts only for its own round" {
   play(() => {
     parish = Parish()
-    parish.receive(parish.alto, 0)
-    expect parish.asked() == [0, 25, 30] and parish.report().beyond_help == 15
+    other = parish.with_new_round(parish.report().plan)
+    _ = parish.ann.send(parish.pledging(parish.alto, 15))
+    report = parish.ann.send(Server.reports.one(other.round_id))
+    expect report.missing == 70 and report.stops[0].pledge is none
   })
 }
 
-test "a village that can't give this time isn't asked, however far behind it is" {
+test "fuel that's pledged for the way down gets the boat home, where one tank wouldn't" {
   play(() => {
-    parish = Parish()
-    add_earlier_round(parish, "2027-01-06")
-    _ = parish.bo.send(parish.pledging(parish.boca, 0))
-    expect parish.asked() == [30, 0, 40]
-  })
-}
+    parish = Parish.both_ways_with_enough()
+    expect parish.aboard() == [30, 30, 30, 50, 30, 20] and parish.report().first_short is none
+    expect parish.report().stretches[5].passage.left == 0
 
-test "the screen says when no village can help" with test_tabs {
-  play(() => {
-    parish = Parish()
-    parish.replan(it => it.starting_fuel = 12)
-    tab = parish.open(parish.priest)
-    expect tab.has_text(css(".asks"), "No village can make up 8 L")
-    expect not tab.is_visible("That would get the boat home.")
-  })
-}
-
-// ## Both ways
-// The stops are Alto, Boca and Cruz going up, and then Boca and Alto coming down.
-
-test "a village is asked coming down only for what wouldn't help going up" {
-  play(() => {
-    parish = Parish.both_ways()
-    expect parish.report().first_short == 1 and parish.report().missing == 120
-    expect parish.asked() == [30, 30, 50, 10, 0]
-
-    parish.pledge_going_up(30, 30, 0)
-    expect parish.report().first_short == 3 and parish.report().missing == 60
-    expect parish.asked() == [0, 20, 0, 20, 20]
+    parish.replan(it => (it.stops, it.needed_home) = (it.stops[..3], 60))
+    expect parish.report().missing == 10 and parish.report().beyond_help == 10
   })
 }
 
@@ -119,21 +68,28 @@ test "what won't fit going up isn't carried over, and a pledge of 0 is for one s
   })
 }
 
-test "each ask and its message have that stop's own liters and day" with test_tabs {
+test "what's received takes the place of the pledge, until it's unmarked" {
   play(() => {
-    parish = Parish.both_ways()
-    parish.pledge_going_up(30, 30, 0)
-    tab = parish.open(parish.priest)
-    expect tab.texts(css(".asks li")) == [
-      "Boca (going up) Even for the year, pledged 30 L Copy a message +20 L",
-      "Boca (coming down) Even for the year Copy a message +20 L",
-      "Alto (coming down) Even for the year Copy a message +20 L",
-    ]
-    tab.click("Copy a message to Boca (going up)")
-    expect tab.copied()
-      == "Lent round: the boat is short of fuel. Could Boca have 50 liters in all waiting for the boat going up? Thank you."
-    tab.click("Copy a message to Boca (coming down)")
-    expect tab.copied()
-      == "Lent round: the boat is short of fuel. Could Boca have 20 liters in all waiting for the boat coming down on Fri, Mar 12? Thank you."
+    parish = Parish()
+    _ = parish.ann.send(parish.pledging(parish.alto, 30))
+    parish.receive(parish.alto, 11)
+    out_of_date = parish.unmarking(parish.alto)
+    parish.receive(parish.alto, 12)
+    expect parish.report().from_villages == 12 and parish.report().first_short == 1
+
+    expect parish.priest.send(out_of_date) fails e and e.code == "changed_elsewhere"
+    parish.unmark(parish.alto)
+    expect parish.report().from_villages == 30
+  })
+}
+
+test "a pledge that the boat has gone past doesn't count, and can't change" {
+  play(() => {
+    parish = Parish()
+    _ = parish.ann.send(parish.pledging(parish.alto, 30))
+    parish.receive(parish.boca, 5)
+    expect parish.report().from_villages == 5
+    expect parish.ann.send(parish.pledging(parish.alto, 40)) fails e
+      and e.message == "The boat has already been to your village, so its pledge can't change."
   })
 }

@@ -61,3 +61,24 @@ test "a village's two gifts on a round are listed separately, and credited toget
     expect tab.texts(css(".shares tbody tr")).last() == "Boca 20 48 L 16 L 32 L ahead"
   })
 }
+
+test "a village's credit is what was received at both of its stops" {
+  play(() => {
+    parish = Parish.both_ways_with_enough()
+    for (id, liters) in [(parish.alto, 30), (parish.boca, 30), (parish.cruz, 50)] {
+      parish.receive(id, liters)
+    }
+
+    expect parish.receive(parish.boca, 21, way: :down) fails e
+      and e.message.contains("at Boca (coming down), where it has room for 20 L")
+    parish.receive(parish.boca, 20, way: :down)
+    expect parish.credits() == [30, 50, 50] and parish.shares() == [22, 43, 65]
+    expect parish.giving().gifts.filter(it => it.village == "Boca").map(it => it.liters) == [30, 20]
+    expect parish.report().received == 130
+    expect parish.replan(it => { _ = it.stops.remove(3) }) fails e
+      and e.message.starts_with("Boca (coming down) has to stay on the route")
+
+    parish.unmark(parish.boca, way: :down)
+    expect parish.credits() == [30, 30, 50]
+  })
+}

@@ -1,58 +1,10 @@
 // What the server accepts as a stop's fuel, whether it was received or bought.
 import tasks
-import test_tabs { css }
-import server/scenarios { becomes_true }
+import server/scenarios
 import ./main { play }
 import ./parish { Parish }
 
 with scenarios
-
-test "what's received takes the place of the pledge, until it's unmarked" {
-  play(() => {
-    parish = Parish()
-    _ = parish.ann.send(parish.pledging(parish.alto, 30))
-    parish.receive(parish.alto, 11)
-    out_of_date = parish.unmarking(parish.alto)
-    parish.receive(parish.alto, 12)
-    expect parish.report().from_villages == 12 and parish.report().first_short == 1
-
-    expect parish.priest.send(out_of_date) fails e and e.code == "changed_elsewhere"
-    parish.unmark(parish.alto)
-    expect parish.report().from_villages == 30
-  })
-}
-
-test "a pledge that the boat has gone past doesn't count, and can't change" {
-  play(() => {
-    parish = Parish()
-    _ = parish.ann.send(parish.pledging(parish.alto, 30))
-    parish.receive(parish.boca, 5)
-    expect parish.report().from_villages == 5
-    expect parish.ann.send(parish.pledging(parish.alto, 40)) fails e
-      and e.message == "The boat has already been to your village, so its pledge can't change."
-  })
-}
-
-test "a village's credit is what was received at both of its stops" {
-  play(() => {
-    parish = Parish.both_ways_with_enough()
-    for (id, liters) in [(parish.alto, 30), (parish.boca, 30), (parish.cruz, 50)] {
-      parish.receive(id, liters)
-    }
-
-    expect parish.receive(parish.boca, 21, way: :down) fails e
-      and e.message.contains("at Boca (coming down), where it has room for 20 L")
-    parish.receive(parish.boca, 20, way: :down)
-    expect parish.credits() == [30, 50, 50] and parish.shares() == [22, 43, 65]
-    expect parish.giving().gifts.filter(it => it.village == "Boca").map(it => it.liters) == [30, 20]
-    expect parish.report().received == 130
-    expect parish.replan(it => { _ = it.stops.remove(3) }) fails e
-      and e.message.starts_with("Boca (coming down) has to stay on the route")
-
-    parish.unmark(parish.boca, way: :down)
-    expect parish.credits() == [30, 30, 50]
-  })
-}
 
 // ## Who may mark it
 
@@ -160,50 +112,5 @@ test "a screen that hasn't seen what was bought doesn't undo it" {
     expect are_saved[0] != are_saved[1]
     expect parish.priest.send(unmarking) fails e and e.code == "changed_elsewhere"
     expect parish.report().stops[0].receipt?.bought == if are_saved[0] { 20 } else { 5 }
-  })
-}
-
-test "a coordinator whose pledge arrives after the boat is told so" with test_tabs {
-  play(() => {
-    parish = Parish()
-    tab = parish.open(parish.ann)
-    tab.type("Liters", "20")
-    tab.set_network(:late_request(1s))
-    tab.click("Send the pledge")
-    parish.receive(parish.alto, 10)
-    expect becomes_true(
-      10s,
-      () => tab.has_text(css("body"), "The boat has already been to your village"),
-    )
-    expect not tab.is_visible("Send the pledge")
-  })
-}
-
-test "a shortage behind the boat doesn't hide the one ahead of it" with test_tabs {
-  play(() => {
-    parish = Parish()
-    parish.receive(parish.alto, 14)
-    parish.receive(parish.boca, 20)
-    tab = parish.open(parish.priest)
-    expect tab.has_text(css(".stretch.first"), "Runs short here first, by 1 L")
-    expect tab.has_text(
-      css(".verdict"),
-      "Still ahead, it would run 35 L short between Cruz and Mission.",
-    )
-  })
-}
-
-test "all along a round, the warning names the next stretch that's short" (gifts: [u8; 3])
-    with test_tabs {
-  play(() => {
-    parish = Parish()
-    for at, gift in gifts {
-      stop = parish.report().stops[at]
-      parish.receive(stop.visit.village_id, gift % (stop.room + 1))
-      next =
-        parish.report().stretches[at + 1..].first_where(it => it.passage.missing > 0) else continue
-      expect parish.open(parish.priest)
-        .has_text(css(".verdict"), "short between {next.from} and {next.to}.")
-    }
   })
 }

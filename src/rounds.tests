@@ -8,15 +8,6 @@ import ./screens { mark_by_form }
 
 with scenarios
 
-test "a planned round is followed from home to home" {
-  play(() => {
-    report = Parish().report()
-    expect report.stretches.map(it => "{it.from} to {it.to}: {it.passage.missing}")
-      == ["Mission to Alto: 0", "Alto to Boca: 15", "Boca to Cruz: 15", "Cruz to Mission: 40"]
-    expect report.first_short == 1 and report.needed == 100 and report.missing == 70
-  })
-}
-
 test "only the priest plans a round, and a visitor can't see one" {
   play(() => {
     parish = Parish()

@@ -1,5 +1,5 @@
-// These tests break each rule in `State.rules` on purpose. The mutations never do, so nothing else
-// would notice if a rule were weakened or removed.
+// These tests break each rule in `State.rules` and `State.invariants` on purpose. The mutations
+// never do, so nothing else would notice if a rule were weakened or removed.
 import ./parish { both_ways_plan, down, lent_plan, up }
 import ./round { Status }
 
@@ -29,6 +29,18 @@ fn pledge_of(liters: Liters) -> Pledge {
   Pledge { liters, note: "", author_id: "ann", at: Moment.epoch() }
 }
 
+fn having_received(village_id: Str, given: Liters, bought: Liters = 0) -> Round {
+  var round = Round { plan: lent_plan() }
+  round.received[up(village_id)] = Receipt { given, bought }
+  round
+}
+
+fn coming_back(marked: Visit, liters: Liters) -> Round {
+  var round = Round { plan: both_ways_plan() }
+  round.received[marked] = Receipt { given: liters }
+  round
+}
+
 // Returns whether the rules let `user_id` make this edit to the sample.
 fn is_allowed(user_id: Str, make_edit: fn(edit State)) -> Bool {
   before = sample()
@@ -38,6 +50,8 @@ fn is_allowed(user_id: Str, make_edit: fn(edit State)) -> Bool {
   saved_state.run_rules(before, after, edit tx)
   tx.broken_rule is none  // It's an Error, whose text() is the rule's message, or else its name.
 }
+
+// ## People
 
 test "only a priest sets someone else's name" {
   expect is_allowed(each("ann", "priest"), db => db.names.put("ann", "Ann"))
@@ -53,6 +67,8 @@ test "only its owner sets a phone number" {
 test "a phone number isn't saved as someone else's to read" {
   expect not is_allowed("ann", db => db.phones.put("ann", Private<Phone>("bo", "965 555 011")))
 }
+
+// ## Villages
 
 test "only a priest changes a village" {
   smaller = Village { name: "Alto", households: 1 }
@@ -83,10 +99,16 @@ test "a village isn't removed if its only round was canceled, since that may be 
   expect not is_allowed("priest", db => db.villages.remove("eden"))
 }
 
+// ## Rounds and their routes
+
 test "only a priest changes a round" {
   roomier = Round { plan: Plan { ..lent_plan(), capacity: 80 } }
   expect is_allowed("priest", db => db.rounds.put("lent", roomier))
   expect not is_allowed("ann", db => db.rounds.put(each("lent", "easter"), roomier))
+}
+
+test "a round is never deleted" {
+  expect not is_allowed("priest", db => db.rounds.remove(each("lent", "under way", "called off")))
 }
 
 test "a route has only villages that exist, each once" {
@@ -94,18 +116,29 @@ test "a route has only villages that exist, each once" {
   expect not is_allowed("priest", db => db.rounds.put("lent", unsound))
 }
 
+test "a route goes up before it comes down, and has no village twice running" {
+  (order, is_sound) = each(
+    ("01234", true),
+    ("023", true),
+    ("", false),
+    ("3", false),
+    ("032", false),
+    ("013", false),
+    ("02343", false),
+  )
+  whole = both_ways_plan()
+  plan = Plan { ..whole, stops: order.bytes.map(digit => whole.stops[digit - '0']) }
+  expect is_allowed("priest", db => db.rounds.put("lent", Round { plan })) == is_sound
+}
+
+// ## Pledges
+
 test "only a village's own coordinator changes its pledge" {
   expect is_allowed("ann", db => db.pledges.put(("lent", "alto", "up"), pledge_of(5)))
   expect not is_allowed("ann", db => db.pledges.put(("lent", "boca", "up"), pledge_of(5)))
   other = each("bo", "priest", "onlooker")
   expect not is_allowed(other, db => db.pledges.put(("lent", "alto", "up"), pledge_of(5)))
   expect not is_allowed(other, db => db.pledges.remove(("lent", "alto", "up")))
-}
-
-fn having_received(village_id: Str, given: Liters, bought: Liters = 0) -> Round {
-  var round = Round { plan: lent_plan() }
-  round.received[up(village_id)] = Receipt { given, bought }
-  round
 }
 
 test "a pledge changes only while the boat is still to come" {
@@ -116,11 +149,45 @@ test "a pledge changes only while the boat is still to come" {
   )
 }
 
+test "a pledge for the way down is its own coordinator's, and needs that stop to be ahead" {
+  expect is_allowed("ann", db => db.pledges.put(("both ways", "alto", "down"), pledge_of(5)))
+  expect not is_allowed("bo", db => db.pledges.put(("both ways", "alto", "down"), pledge_of(5)))
+  (id, way) = each(("both ways", "up"), ("both ways", "sideways"), ("lent", "down"))
+  expect not is_allowed("ann", db => db.pledges.put((id, "alto", way), pledge_of(5)))
+}
+
+// ## Fuel that was received or bought
+
 test "fuel is received only along the route, and only as much as fits" {
   expect is_allowed("priest", db => db.rounds.put("lent", having_received("alto", 50)))
   expect not is_allowed("priest", db => db.rounds.put("lent", having_received("alto", 51)))
   expect not is_allowed("priest", db => db.rounds.put("lent", having_received("spare", each(0, 1))))
 }
+
+test "fuel is received coming down only at a stop that goes that way, and only as much as fits" {
+  expect is_allowed("priest", db => db.rounds.put("lent", coming_back(down("boca"), 50)))
+  expect not is_allowed("priest", db => db.rounds.put("lent", coming_back(down("boca"), 51)))
+  expect not is_allowed("priest", db => db.rounds.put("lent", coming_back(down("cruz"), 0)))
+}
+
+test "only a priest enters bought fuel, and only along the route" {
+  buying = having_received("alto", 0, bought: 30)
+  expect is_allowed("priest", db => db.rounds.put("lent", buying))
+  expect not is_allowed("ann", db => db.rounds.put("lent", buying))
+  expect not is_allowed(
+    "priest",
+    db => db.rounds.put("lent", having_received("spare", 0, bought: 1)),
+  )
+}
+
+test "what's given and what's bought have to fit in the boat together" {
+  (given, bought, fits) =
+    each((20, 30, true), (20, 31, false), (0, 51, false), (9_999, 9_999, false))
+  round = having_received("alto", given, bought: bought)
+  expect is_allowed("priest", db => db.rounds.put("lent", round)) == fits
+}
+
+// ## Closed rounds
 
 test "a closed round stays as it is until it's reopened" {
   expect is_allowed("priest", db => db.rounds.put("over", having_received("alto", 20)))
@@ -149,8 +216,9 @@ test "a closed round's pledges don't change" {
   expect not is_allowed("bo", db => db.pledges.put((id, "boca", "up"), pledge_of(5)))
 }
 
-test "a round is never deleted" {
-  expect not is_allowed("priest", db => db.rounds.remove(each("lent", "under way", "called off")))
+test "what was bought on a finished round doesn't change" {
+  corrected = Round { ..having_received("alto", 20, bought: 5), status: :finished }
+  expect not is_allowed("priest", db => db.rounds.put("over", corrected))
 }
 
 test "a round that has received fuel isn't canceled" {
@@ -158,73 +226,13 @@ test "a round that has received fuel isn't canceled" {
   expect not is_allowed("priest", db => db.rounds.put("under way", canceled))
 }
 
-test "a round can be canceled if all that was marked is 0 L" {
-  (liters, may_cancel) = each((0, true), (1, false))
-  canceled = Round { ..having_received("alto", liters), status: :canceled }
-  expect is_allowed("priest", db => db.rounds.put("lent", canceled)) == may_cancel
-}
-
-// ## Both ways
-
-fn coming_back(marked: Visit, liters: Liters) -> Round {
-  var round = Round { plan: both_ways_plan() }
-  round.received[marked] = Receipt { given: liters }
-  round
-}
-
-test "a route goes up before it comes down, and has no village twice running" {
-  (order, is_sound) = each(
-    ("01234", true),
-    ("023", true),
-    ("", false),
-    ("3", false),
-    ("032", false),
-    ("013", false),
-    ("02343", false),
-  )
-  whole = both_ways_plan()
-  plan = Plan { ..whole, stops: order.bytes.map(digit => whole.stops[digit - '0']) }
-  expect is_allowed("priest", db => db.rounds.put("lent", Round { plan })) == is_sound
-}
-
-test "a pledge for the way down is its own coordinator's, and needs that stop to be ahead" {
-  expect is_allowed("ann", db => db.pledges.put(("both ways", "alto", "down"), pledge_of(5)))
-  expect not is_allowed("bo", db => db.pledges.put(("both ways", "alto", "down"), pledge_of(5)))
-  (id, way) = each(("both ways", "up"), ("both ways", "sideways"), ("lent", "down"))
-  expect not is_allowed("ann", db => db.pledges.put((id, "alto", way), pledge_of(5)))
-}
-
-test "fuel is received coming down only at a stop that goes that way, and only as much as fits" {
-  expect is_allowed("priest", db => db.rounds.put("lent", coming_back(down("boca"), 50)))
-  expect not is_allowed("priest", db => db.rounds.put("lent", coming_back(down("boca"), 51)))
-  expect not is_allowed("priest", db => db.rounds.put("lent", coming_back(down("cruz"), 0)))
-}
-
-// ## Bought fuel
-
-test "only a priest enters bought fuel, and only along the route" {
-  buying = having_received("alto", 0, bought: 30)
-  expect is_allowed("priest", db => db.rounds.put("lent", buying))
-  expect not is_allowed("ann", db => db.rounds.put("lent", buying))
-  expect not is_allowed(
-    "priest",
-    db => db.rounds.put("lent", having_received("spare", 0, bought: 1)),
-  )
-}
-
-test "what's given and what's bought have to fit in the boat together" {
-  (given, bought, fits) =
-    each((20, 30, true), (20, 31, false), (0, 51, false), (9_999, 9_999, false))
-  round = having_received("alto", given, bought: bought)
-  expect is_allowed("priest", db => db.rounds.put("lent", round)) == fits
-}
-
 test "a round on which fuel was bought isn't canceled" {
   canceled = Round { ..having_received("alto", 0, bought: 1), status: :canceled }
   expect not is_allowed("priest", db => db.rounds.put("lent", canceled))
 }
 
-test "what was bought on a finished round doesn't change" {
-  corrected = Round { ..having_received("alto", 20, bought: 5), status: :finished }
-  expect not is_allowed("priest", db => db.rounds.put("over", corrected))
+test "a round can be canceled if all that was marked is 0 L" {
+  (liters, may_cancel) = each((0, true), (1, false))
+  canceled = Round { ..having_received("alto", liters), status: :canceled }
+  expect is_allowed("priest", db => db.rounds.put("lent", canceled)) == may_cancel
 }
