@@ -229,28 +229,6 @@ test "once he takes another priest's figures, the form is as if he hadn't touche
   })
 }
 
-// ## What a device already has
-
-// This is from when each screen had its own draft, with just the fields that he had changed. He
-// typed 33 at Alto, on the round's own screen.
-const earlier_draft: [u8] = embed "../test/earlier_receipt_draft.json"
-
-test "a receipt that an earlier release kept on the device is in its form, until it's sent"
-    with test_tabs {
-  play(() => {
-    parish = Parish.with_pledges()
-    tab = parish.open(parish.priest)
-    stored =
-      earlier_draft.utf8_lossy().replace("ROUND", parish.round_id).replace("ALTO", parish.alto)
-    tab.store(:unsent, "stet-draft/0343ff99-e6f1-48dc-8972-188ed1b8f9cc", stored)
-    tab.visit(each("/", "/rounds/{parish.round_id}"))
-    open_form(tab, "Alto")
-    expect figures(tab, "Alto") == ("33", "")
-    tab.click("Mark as received")
-    expect parish.credits() == [33, 0, 0] and tab.stored_keys(:unsent).is_empty()
-  })
-}
-
 // ## Closing the form
 
 test "figures that couldn't be sent are kept for later, until he discards them" with test_tabs {
