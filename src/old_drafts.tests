@@ -4,7 +4,7 @@ import test_tabs { BrowserTab, css }
 import server/scenarios
 import ./main { play }
 import ./parish { Parish }
-import ./screens { figures, open_form }
+import ./screens { figures, open_form, stops_in }
 
 with scenarios
 
@@ -85,6 +85,6 @@ test "a plan that's on the device is put back in its form" with test_tabs {
     tab = tab_with(parish, draft)
     tab.visit(address)
     expect tab.value("Name") == name and tab.value("Liters from Alto") == "40"
-    expect tab.texts(css(".stop > strong")) == ["Alto", "Cruz", "Back to Mission"]
+    expect stops_in(tab) == ["Alto", "Cruz"]
   })
 }

@@ -1,12 +1,12 @@
 // The priest's form for a round's plan.
 import test_tabs { css }
-import server/scenarios
+import server/scenarios { wait }
 import ./account { signed_in }
 import ./main { play }
 import ./parish { Parish, day, down, up }
 import ./plan { Stop }
 import ./reports
-import ./screens { badges }
+import ./screens { badges, stops_in }
 import ./villages { Details }
 
 with scenarios
@@ -18,6 +18,64 @@ test "a coordinator isn't offered the form" with test_tabs {
     expect not tab.is_visible("Edit the plan")
     tab.visit("/plan")
     expect tab.is_visible("Only the priest can plan a round.")
+    tab.visit("/rounds/{parish.round_id}/edit")
+    expect tab.is_visible("Only the priest can change a round's route.")
+    expect tab.count(css("main form")) == 0
+  })
+}
+
+test "there's no form until there are villages" with test_tabs {
+  play(() => {
+    tab = signed_in("priest").open_tab("/plan")
+    expect tab.is_visible("A round needs somewhere to go. Add the villages first.")
+    expect tab.count(css("main form")) == 0
+  })
+}
+
+test "a new round and a change of plan each keep their own draft, until that's canceled"
+    with test_tabs {
+  play(() => {
+    parish = Parish.with_pledges()
+    tab = parish.priest.open_tab("/plan")
+    tab.type("Name", "Easter round")
+    tab.click("Skip Boca")
+    wait(5s)
+    tab.reload()
+    expect tab.value("Name") == "Easter round" and tab.value("Liters from Alto") == "40"
+    expect stops_in(tab) == ["Alto", "Cruz"]
+
+    for link in ["Next round", "Edit the plan"] { tab.click(link) }
+    expect tab.value("Name") == "Lent round" and stops_in(tab) == ["Alto", "Boca", "Cruz"]
+    tab.type("Name", "March round")
+    tab.click("Cancel")
+    expect tab.address() == "/rounds/{parish.round_id}"
+    tab.click("Edit the plan")
+    expect tab.value("Name") == "Lent round"
+
+    for link in ["All rounds", "Plan a round"] { tab.click(link) }
+    expect tab.value("Name") == "Easter round"
+    tab.click("Cancel")
+    expect tab.texts(css("h1")) == ["All rounds"]
+    tab.click("Plan a round")
+    expect tab.value("Name") == "" and stops_in(tab) == ["Alto", "Boca", "Cruz"]
+  })
+}
+
+test "a plan that has been saved leaves no draft" with test_tabs {
+  play(() => {
+    parish = Parish()
+    tab = if each(true, false) {
+      parish.priest.open_tab("/plan")
+    } else {
+      parish.edit_plan(parish.priest)
+    }
+
+    tab.type("Name", "Easter round")
+    tab.type("Leaves on", "2027-03-09")
+    tab.type("Liters aboard at the start", "30")
+    tab.click("Save the round")
+    wait(5s)
+    expect tab.texts(css("h1")) == ["Easter round"] and tab.stored_keys(:unsent).is_empty()
   })
 }
 

@@ -1,4 +1,4 @@
-// What the tests do and read on a round's screen. A `stop` is named as the screen names it, as in
+// What the tests do and read on a round's screens. A `stop` is named as the screen names it, as in
 // "Alto" or "Alto (going up)".
 import test_tabs { BrowserTab, css }
 import server/scenarios { wait }
@@ -34,6 +34,11 @@ pub fn mark_by_form(tab: BrowserTab, stop: Str, given: Str? = none, bought: Str?
 // All of the open form's buttons, apart from those that dismiss a notice.
 pub fn buttons(tab: BrowserTab) -> List<Text> {
   tab.texts(css("dialog button")).filter(it => it != "Dismiss")
+}
+
+// The stops in the plan's form.
+pub fn stops_in(tab: BrowserTab) -> List<Text> {
+  tab.texts(css(".stop > strong")).filter(it => it != "Back to Mission")
 }
 
 pub fn reconnect(tab: BrowserTab) {

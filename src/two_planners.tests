@@ -2,8 +2,9 @@
 import test_tabs { BrowserTab, css }
 import server/scenarios { wait }
 import ./main { play }
-import ./parish { Parish }
+import ./parish { Parish, day, down, up }
 import ./people { invited }
+import ./screens { stops_in }
 
 with scenarios
 
@@ -39,6 +40,29 @@ test "if each skips a different stop, the round has one's route, and is still sh
     expect stretches(parish).join(", ") == route
     expect first.is_visible("The boat would run short between {kept} and Cruz.")
     expect first.is_visible("Runs short here first, by 15 L")
+  })
+}
+
+test "if each skips a different stop coming down, its stretches and days are one priest's too"
+    with test_tabs {
+  play(() => {
+    parish = Parish.both_ways()
+    (first, second) = open_twice(parish)
+    first.click("Skip Boca (coming down)")
+    second.click("Skip Alto (coming down)")
+    second.type("Liters that the boat holds", "60")
+    second.click("Save the round")
+
+    (choice, last, needed, last_day) = each(
+      ("Keep mine", down(parish.alto), [30, 30, 30, 40, 20], "2027-03-13"),
+      ("Use theirs", down(parish.boca), [30, 30, 30, 20, 40], "2027-03-12"),
+    )
+    save_and_choose(first, choice)
+    report = parish.report()
+    expect report.stops.map(it => it.visit)
+      == [up(parish.alto), up(parish.boca), up(parish.cruz), last]
+    expect report.stretches.map(it => Int(it.needed)) == needed
+    expect report.stops[3].day == day(last_day) and report.plan.capacity == 60
   })
 }
 
@@ -95,10 +119,6 @@ test "if both save at once, the later to arrive is stopped" with test_tabs {
 
 // Each u8 picks one of the stops or stretches that the form has then.
 type Change = skip(u8) | add_cruz | enter(u8, is_more: Bool) | toggle_day(u8)
-
-fn stops_in(tab: BrowserTab) -> List<Text> {
-  tab.texts(css(".stop > strong")).filter(it => it != "Back to Mission")
-}
 
 fn places_in(tab: BrowserTab) -> List<Text> { [Text("Mission")] + stops_in(tab) }
 

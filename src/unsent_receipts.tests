@@ -1,10 +1,13 @@
 // Receipts that the priest has entered, and that haven't been saved yet (rule 16).
+import calls { Edit }
 import test_tabs { BrowserTab, css }
 import server/scenarios { kill, start, wait }
 import ./main { play }
 import ./parish { Parish }
+import ./people { invited }
 import ./screens { badges, buttons, figures, fill_form, mark_by_form, open_form, reconnect }
 import ./supply { Liters }
+import ./villages { Details }
 
 with scenarios
 
@@ -13,6 +16,12 @@ fn fail_to_send(tab: BrowserTab) {
   tab.click("Mark as received")
   wait(1m)
   expect tab.has_text(css("dialog"), "The server can't be reached")
+}
+
+fn keep_for_later(tab: BrowserTab, stop: Str, given: Str? = none, bought: Str? = none) {
+  fill_form(tab, stop, given: given, bought: bought)
+  fail_to_send(tab)
+  tab.click("Keep for later")
 }
 
 // ## His figures stay in the form
@@ -76,9 +85,7 @@ test "three receipts that couldn't be sent keep their figures, even those that w
     (typed, spare) = each(([20, 30, 20], 0), ([45, 22, 11], 8))
     tab = parish.open(parish.priest)
     for at, village in ["Alto", "Boca", "Cruz"] {
-      fill_form(tab, village, given: "{typed[at]}")
-      fail_to_send(tab)
-      tab.click("Keep for later")
+      keep_for_later(tab, village, given: "{typed[at]}")
     }
 
     reconnect(tab)
@@ -120,12 +127,8 @@ test "figures that no longer fit are refused, and stay in the form" with test_ta
   play(() => {
     parish = Parish.with_pledges()
     tab = parish.open(parish.priest)
-    fill_form(tab, "Alto", given: "50")
-    fail_to_send(tab)
-    tab.click("Keep for later")
-    open_form(tab, "Boca")
-    fail_to_send(tab)
-    tab.click("Keep for later")
+    keep_for_later(tab, "Alto", given: "50")
+    keep_for_later(tab, "Boca")
     reconnect(tab)
     open_form(tab, "Alto")
     tab.click("Mark as received")
@@ -180,7 +183,82 @@ test "a second tab has the figures that are open in the first" with test_tabs {
   })
 }
 
-// ## When another priest changes the stop
+test "a second tab has both figures of a correction that's open in the first" with test_tabs {
+  play(() => {
+    parish = Parish.with_pledges()
+    parish.receive(parish.alto, 10, bought: 20)
+    fill_form(parish.open(parish.priest), "Alto", bought: "5")
+    wait(5s)
+    second = parish.open(parish.priest)
+    open_form(second, "Alto")
+    expect figures(second, "Alto") == ("10", "5")
+    second.click("Mark as received")
+    expect parish.credits() == [10, 0, 0] and parish.report().bought == 5
+  })
+}
+
+test "a correction stays if unmarking fails too, and goes once the stop is unmarked"
+    with test_tabs {
+  play(() => {
+    parish = Parish.with_pledges()
+    parish.receive(parish.alto, 10, bought: 20)
+    tab = parish.open(parish.priest)
+    fill_form(tab, "Alto", bought: "5")
+    fail_to_send(tab)
+    tab.click("Unmark")
+    wait(1m)
+    expect figures(tab, "Alto") == ("10", "5")
+    tab.click("Keep for later")
+
+    reconnect(tab)
+    tab.reload()
+    open_form(tab, "Alto")
+    expect figures(tab, "Alto") == ("10", "5")
+    tab.click("Unmark")
+    expect parish.report().stops[0].receipt is none
+    open_form(tab, "Alto")
+    expect figures(tab, "Alto") == ("40", "") and tab.is_visible("Cancel")
+  })
+}
+
+// ## When someone else changes the round
+
+test "his figures are listed while the round is finished, and in their form once it's reopened"
+    with test_tabs {
+  play(() => {
+    parish = Parish.with_pledges()
+    tab = parish.open(parish.priest)
+    keep_for_later(tab, "Alto", given: "33", bought: "5")
+    parish.priest.send(parish.making_it(:finished))
+    reconnect(tab)
+    tab.reload()
+    expect tab.texts(css("main .draft dl :is(dt, dd)"))
+      == ["Liters given by Alto", "33", "Liters bought here", "5"]
+
+    tab.click("Reopen")
+    open_form(tab, "Alto")
+    expect figures(tab, "Alto") == ("33", "5")
+    tab.click("Mark as received")
+    expect parish.credits() == [33, 0, 0] and parish.report().bought == 5
+  })
+}
+
+test "his figures stay in their form when the village is renamed" with test_tabs {
+  play(() => {
+    parish = Parish.with_pledges()
+    tab = parish.open(parish.priest)
+    keep_for_later(tab, "Alto", given: "33", bought: "5")
+    alto = Details { name: "Alto", households: 10 }
+    renaming = Edit.of(alto, Details { ..alto, name: "Alto Verde" })
+    _ = invited("pat", :priest).0.send(Server.villages.update(parish.alto, renaming))
+    reconnect(tab)
+    tab.reload()
+    open_form(tab, "Alto Verde")
+    expect figures(tab, "Alto Verde") == ("33", "5")
+    tab.click("Mark as received")
+    expect parish.credits() == [33, 0, 0] and parish.report().bought == 5
+  })
+}
 
 test "a correction keeps both figures when another priest unmarks the stop" with test_tabs {
   play(() => {
@@ -254,6 +332,45 @@ test "figures that couldn't be sent are kept for later, until he discards them" 
     expect figures(tab, "Alto") == ("40", "")
     reconnect(tab)
     expect parish.credits() == [0, 0, 0]
+  })
+}
+
+test "discarding one of a village's receipts leaves the one for its other stop" with test_tabs {
+  play(() => {
+    parish = Parish.both_ways()
+    _ = parish.ann.send(parish.pledging(parish.alto, 30))
+    _ = parish.ann.send(parish.pledging(parish.alto, 10, way: :down))
+    tab = parish.open(parish.priest)
+    keep_for_later(tab, "Alto (going up)", given: "12", bought: "5")
+    keep_for_later(tab, "Alto (coming down)", given: "7")
+    open_form(tab, "Alto (going up)")
+    tab.click("Discard")
+
+    reconnect(tab)
+    tab.click("Next round")
+    open_form(tab, "Alto (going up)")
+    expect figures(tab, "Alto (going up)") == ("30", "")
+    expect buttons(tab) == ["Cancel", "Mark as received"]
+    tab.click("Cancel")
+    open_form(tab, "Alto (coming down)")
+    expect figures(tab, "Alto (coming down)") == ("7", "")
+    expect buttons(tab) == ["Discard", "Keep for later", "Mark as received"]
+    expect parish.report().stops.all(it => it.receipt is none)
+  })
+}
+
+test "Cancel in one tab doesn't erase what he has typed in another" with test_tabs {
+  play(() => {
+    parish = Parish.with_pledges()
+    (first, second) = (parish.open(parish.priest), parish.open(parish.priest))
+    open_form(second, "Alto")
+    fill_form(first, "Alto", given: "33")
+    wait(5s)
+    first.press("escape")
+    second.click("Cancel")
+    wait(5s)
+    open_form(first, "Alto")
+    expect figures(first, "Alto") == ("33", "")
   })
 }
 
