@@ -3,9 +3,9 @@ import calls { Edit }
 import server/backend { Password, Session, Tx, User }
 import server/private_rows { Private }
 import ./access
+import ./name { Name }
 import ./roles
 import ./state { database, Phone, State }
-import ./village { Name }
 
 pub data Me { name: Name, is_priest: Bool }
 

@@ -10,10 +10,10 @@ import server/members
 import server/password_reset
 import ./account
 import ./account_mail
+import ./name { Name }
 import ./roles
 import ./roles { Role }
 import ./state { database, State }
-import ./village { Name }
 
 // If no priest can sign in, a new ADMIN_EMAIL adds another, who can then disable the old ones.
 pub fn add_first_priest() {

@@ -2,8 +2,8 @@
 import calls
 import time { Date }
 import ../share/visit { Visit, Way }
+import ./name { Name }
 import ./supply { Liters }
-import ./village { Name }
 
 // A day in the past is allowed, so that the year's earlier rounds can be entered.
 pub type Day = Date where 2000 <= it.year <= 2099, "Enter a date from 2000 to 2099."

@@ -6,6 +6,8 @@ import ./plan { Plan }
 import ./supply
 import ./supply { Liters, Stretch }
 
+part round_versions
+
 pub type Status = open | finished | canceled
 pub Status is fields.Fields
 
@@ -19,43 +21,6 @@ pub data Round {
   status: Status = :open,
   received: Map<Visit, Receipt> = Map(),  // What the priest has marked at each stop.
 }
-
-pub Round is store.Row {
-  version = 3
-
-  fn upgrade(take old: RoundV2) -> Round {
-    claim result.plan == old.plan and result.status == old.status
-    claim every visit: Visit {
-      result.received.get(visit)
-        == old.received.get(visit).map(given => Receipt { given, bought: 0 })
-    }
-
-    receipts = old.received.map((visit, given) => (copy visit, Receipt { given }))
-    Round { plan: old.plan, status: old.status, received: Map.of(receipts, it => it) }
-  }
-}
-
-// A round from before fuel could be bought, which has just the liters from each village.
-data RoundV2 { plan: Plan, status: Status = :open, received: Map<Visit, Liters> = Map() }
-
-pub RoundV2 is store.Row {
-  version = 2
-
-  fn upgrade(take old: RoundV1) -> RoundV2 {
-    claim result.plan == old.plan and result.status == old.status
-    claim every visit: Visit {
-      result.received.get(visit)
-        == if visit.way is :up { old.received.get(visit.village_id) } else { none }
-    }
-
-    going_up = old.received.map((village_id, liters) => (Visit { village_id, way: :up }, liters))
-    RoundV2 { plan: old.plan, status: old.status, received: Map.of(going_up, it => it) }
-  }
-}
-
-// A round from before the boat stopped on the way down, whose fuel was saved by village.
-data RoundV1 { plan: Plan, status: Status = :open, received: Map<Text, Liters> = Map() }
-pub RoundV1 is store.Row
 
 pub fn Round.received_from(self, village_id: Str) -> Int {
   Int(@received.get(Visit { village_id, way: :up })?.given else 0)

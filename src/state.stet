@@ -6,12 +6,13 @@ import server/private_rows { Private }
 import server/saved_state
 import server/store
 import ../share/visit { Visit, Way }
+import ./name { Name }
 import ./roles
 import ./roles { Role }
 import ./plan { Plan, is_route }
 import ./round { Receipt, Round }
 import ./supply { Liters }
-import ./village { Name, Village }
+import ./village { Village }
 
 pub type Phone = Text
   where it.size <= 30

@@ -5,8 +5,9 @@ import unicode
 import server/backend { Tx, User }
 import ./access
 import ./account
+import ./name { Name }
 import ./state { State }
-import ./village { Households, Name, Village }
+import ./village { Households, Village }
 
 // What the priest enters about a village.
 pub data Details { name: Name, households: Households }
