@@ -100,7 +100,7 @@ fn DrawnYear.new(drawn: [DrawnVillage]) -> DrawnYear {
   for i, village in drawn {
     id: Text = "{i}"
     year.villages.push((id, Village { name: id, households: village.households }))
-    year.earlier.received[up(id)] = Receipt { given: village.given }
+    year.earlier.receipts[up(id)] = Receipt { given: village.given }
     if village.needed is some(needed) {
       year.round.plan.stops.push(Stop { village_id: id, needed })
     }
@@ -116,7 +116,7 @@ fn after_stops(forecast: Forecast, count: Int, more: [Int]) -> Round {
   var round = copy forecast.round
   for at, stop in forecast.round.plan.stops[..count] {
     given = forecast.passages[at + 1].loaded + (more.get(at) else 0)
-    round.received[stop.visit()] = Receipt { given }
+    round.receipts[stop.visit()] = Receipt { given }
   }
 
   round
@@ -176,9 +176,9 @@ fn DrawnYear.both_ways(drawn: [TwoWayVillage], progress: u8) -> DrawnYear {
 
     if stop.pledge is some(liters) { year.pledged[visit] = liters }
     if at < progress % (calls.size + 1) and stop.hands_over is some(liters) {
-      year.round.received[visit] = Receipt { given: liters, bought: stop.bought else 0 }
+      year.round.receipts[visit] = Receipt { given: liters, bought: stop.bought else 0 }
       if year.round.first_overflow() is not none {
-        year.round.received[visit] = Receipt { given: 0 }
+        year.round.receipts[visit] = Receipt { given: 0 }
       }
     }
   }
@@ -192,7 +192,7 @@ fn slow_asks(year: DrawnYear) -> List<Int> {
   forecast = Forecast(year.round, year.pledged)
   stops = year.round.plan.stops
   open = List.filled_by(stops.size, at => at).filter(at => {
-    stops[at..].all(it => not year.round.received.has(it.visit()))
+    stops[at..].all(it => not year.round.receipts.has(it.visit()))
       and year.pledged.get(stops[at].visit()) != 0
   })
 
@@ -221,7 +221,7 @@ fn slow_asks(year: DrawnYear) -> List<Int> {
 fn gifts_by_stop(forecast: Forecast) -> List<Int> {
   stops = forecast.round.plan.stops
   List.filled_by(stops.size, at => {
-    Int(forecast.round.received.get(stops[at].visit())?.given else forecast.passages[at + 1].loaded)
+    Int(forecast.round.receipts.get(stops[at].visit())?.given else forecast.passages[at + 1].loaded)
   })
 }
 

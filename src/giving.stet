@@ -76,8 +76,8 @@ pub fn standings_in(db: State, user: User, year: Int) -> List<Standing> {
 
 spec fn received_from(db: State, village_id: Str, year: Int) -> Int {
   db.rounds.entries().map(it => it.1).sum(round => if round.plan.leaves.year == year {
-    Int(round.received.get(Visit { village_id, way: :up })?.given else 0)
-      + (round.received.get(Visit { village_id, way: :down })?.given else 0)
+    Int(round.receipts.get(Visit { village_id, way: :up })?.given else 0)
+      + (round.receipts.get(Visit { village_id, way: :down })?.given else 0)
   } else {
     0
   })
@@ -106,7 +106,7 @@ fn describe(db: State, standing: Standing) -> VillageGiving {
 
 fn gifts_on(db: State, round_id: Str, round: Round) -> List<Gift> {
   round.plan.stops.filter_map(stop => {
-    liters = round.received.get(stop.visit())?.given else 0
+    liters = round.receipts.get(stop.visit())?.given else 0
     if liters == 0 { return none }
     village = db.village_name(stop.village_id)
     shown_way = round.plan.shown_way(stop.way)

@@ -37,11 +37,11 @@ export mutation mark(
 
   var round = access.round_to_change(db, tx, round_id, "mark fuel as received")
   if not round.plan.makes(visit) { fail calls.invalid("This round doesn't stop there.") }
-  saved = round.received.get(visit).map(it => Marking.saved(Entry(it))) else :unmarked
+  saved = round.receipts.get(visit).map(it => Marking.saved(Entry(it))) else :unmarked
   :entered(entry) =
     change.over(saved) else fail calls.invalid("Enter the liters, or 0 if there were none.")
   receipt = Receipt { given: entry.given, bought: entry.bought else 0 }
-  round.received[visit] = receipt
+  round.receipts[visit] = receipt
   save_round(edit db, round_id, round)
   :saved(Entry(receipt))
 }
@@ -57,7 +57,7 @@ export mutation unmark(
   claim if succeeds { is_marked(old db, db, round_id, visit, none) }
 
   var round = access.round_to_change(db, tx, round_id, "mark fuel as received")
-  seen.check_unchanged(round.received.swap_remove(visit).map(it => Entry(it)))
+  seen.check_unchanged(round.receipts.swap_remove(visit).map(it => Entry(it)))
   save_round(edit db, round_id, round)
 }
 
@@ -73,8 +73,8 @@ spec fn is_marked(
   now = after.rounds.row(round_id) else return false
   receipt = entered.map(it => Receipt { given: it.given, bought: it.bought else 0 })
   after.rounds.differs_only_at(before.rounds, round_id)
-    and identical(now, Round { ..was, received: now.received })
+    and identical(now, Round { ..was, receipts: now.receipts })
     and every other: Visit {
-      now.received.get(other) == if other == visit { receipt } else { was.received.get(other) }
+      now.receipts.get(other) == if other == visit { receipt } else { was.receipts.get(other) }
     }
 }

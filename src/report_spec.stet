@@ -27,7 +27,7 @@ pub spec fn is_true_summary(summary: Summary, db: State) -> Bool {
   round = db.rounds.row(summary.id) else return false
   summary.name == round.plan.name
     and summary.status == round.status
-    and summary.received == round.received.values().sum(it => Int(it.given))
+    and summary.received == round.receipts.values().sum(it => Int(it.given))
     and summary.missing == saved_trip(db, summary.id, round).total_missing()
 }
 
@@ -41,8 +41,8 @@ spec fn shows_the_fuel(report: Report, trip: WhatIf) -> Bool {
 
 // Rule 14, in a round's totals.
 spec fn tells_gifts_from_bought(report: Report, round: Round) -> Bool {
-  report.received == round.received.values().sum(it => Int(it.given))
-    and report.bought == round.received.values().sum(it => Int(it.bought))
+  report.received == round.receipts.values().sum(it => Int(it.given))
+    and report.bought == round.receipts.values().sum(it => Int(it.bought))
     and report.from_villages + report.bought
       == report.stretches[1..].sum(it => Int(it.passage.loaded))
 }
@@ -160,7 +160,7 @@ spec fn pledged_at(db: State, id: Str, stop: Stop) -> Liters? {
 }
 
 spec fn received_at(round: Round, stop: Stop) -> Receipt? {
-  round.received.get(Visit { village_id: stop.village_id, way: stop.way })
+  round.receipts.get(Visit { village_id: stop.village_id, way: stop.way })
 }
 
 pub spec fn is_passed(round: Round, at: Int) -> Bool {

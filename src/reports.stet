@@ -181,7 +181,7 @@ fn stop_reports(db: State, user: User, id: Str, forecast: Forecast) -> List<Stop
       room: forecast.room_at(at),
       left_behind: forecast.left_behind_at(at),
       pledge: shown_pledge(db, id, visit),
-      receipt: round.received.get(visit).map(it => Entry(it)),
+      receipt: round.receipts.get(visit).map(it => Entry(it)),
       balance: shares.balance_of(standings, stop.village_id),
       asked: asks[at],
       is_passed: at < round.stops_passed(),

@@ -19,27 +19,27 @@ fn Receipt.in_all(self) -> Size { Size(@given) + @bought }
 pub data Round {
   plan: Plan,
   status: Status = :open,
-  received: Map<Visit, Receipt> = Map(),  // What the priest has marked at each stop.
+  receipts: Map<Visit, Receipt> = Map(),  // What the priest has marked at each stop.
 }
 
 pub fn Round.received_from(self, village_id: Str) -> Int {
-  Int(@received.get(Visit { village_id, way: :up })?.given else 0)
-    + (@received.get(Visit { village_id, way: :down })?.given else 0)
+  Int(@receipts.get(Visit { village_id, way: :up })?.given else 0)
+    + (@receipts.get(Visit { village_id, way: :down })?.given else 0)
 }
 
-// What the villages gave, without what was bought.
+// What the villages gave. Here and everywhere, "received" leaves out what was bought.
 pub fn Round.total_received(self) -> Int {
   // A round may be canceled only while this is 0, so it mustn't miss any village's fuel.
-  claim (result > 0) == any _, receipt in @received { receipt.given > 0 }
+  claim (result > 0) == any _, receipt in @receipts { receipt.given > 0 }
 
-  @received.values().sum(it => Int(it.given))
+  @receipts.values().sum(it => Int(it.given))
 }
 
 pub fn Round.total_bought(self) -> Int {
   // This too has to be 0 for a round to be canceled.
-  claim (result > 0) == any _, receipt in @received { receipt.bought > 0 }
+  claim (result > 0) == any _, receipt in @receipts { receipt.bought > 0 }
 
-  @received.values().sum(it => Int(it.bought))
+  @receipts.values().sum(it => Int(it.bought))
 }
 
 // The boat has been to every stop up to the last one where fuel was marked as received. Once a
@@ -47,22 +47,22 @@ pub fn Round.total_bought(self) -> Int {
 pub fn Round.stops_passed(self) -> Size {
   claim result <= @plan.stops.size
   claim if @status is :open {
-    result == 0 or @received.has(@plan.stops[result - 1].visit())
+    result == 0 or @receipts.has(@plan.stops[result - 1].visit())
   } else {
     result == @plan.stops.size
   }
 
-  claim every i in result..@plan.stops.size { not @received.has(@plan.stops[i].visit()) }
+  claim every i in result..@plan.stops.size { not @receipts.has(@plan.stops[i].visit()) }
 
   if @status is not :open { return @plan.stops.size }
-  last = @plan.stops.find_last_where(it => @received.has(it.visit())) else return 0
+  last = @plan.stops.find_last_where(it => @receipts.has(it.visit())) else return 0
   last + 1
 }
 
 // Whether the boat is still to come to this stop.
 pub fn Round.is_coming_to(self, visit: Visit) -> Bool {
   claim result == any i in @stops_passed()..@plan.stops.size { @plan.stops[i].visit() == visit }
-  claim if result { @status is :open and not @received.has(visit) }
+  claim if result { @status is :open and not @receipts.has(visit) }
 
   @plan.stops[@stops_passed()..].any(it => it.visit() == visit)
 }
@@ -72,15 +72,15 @@ pub fn Round.is_coming_to(self, visit: Visit) -> Bool {
 fn Round.fuel_at(self, at: Size, pledged: Map<Visit, Liters>) -> Size {
   require at < @plan.stops.size
   spec visit = @plan.stops[at].visit()
-  claim if @received.get(visit) is some(receipt) { result == receipt.given + receipt.bought }
-  claim if at < @stops_passed() and not @received.has(visit) { result == 0 }
+  claim if @receipts.get(visit) is some(receipt) { result == receipt.given + receipt.bought }
+  claim if at < @stops_passed() and not @receipts.has(visit) { result == 0 }
   claim if at >= @stops_passed() { result == (pledged.get(visit) else 0) }
 
   if at < @stops_passed() { return @marked_at(@plan.stops[at].visit()) }
   pledged.get(@plan.stops[at].visit()) else 0
 }
 
-fn Round.marked_at(self, visit: Visit) -> Size { @received.get(visit)?.in_all() else 0 }
+fn Round.marked_at(self, visit: Visit) -> Size { @receipts.get(visit)?.in_all() else 0 }
 
 // There's one more stretch than there are stops. Stretch `i` ends at stop `i`, and the last at
 // home.
@@ -111,7 +111,7 @@ pub fn Round.first_overflow(self) -> Overflow? {
   // If there's none, then every liter that earns credit or was bought went aboard.
   claim (result is none) == every i in 0..@plan.stops.size {
     supply.follow(@plan.capacity, @stretches(Map()))[i + 1].loaded
-      == (@received.get(@plan.stops[i].visit()).map(it => it.given + it.bought) else 0)
+      == (@receipts.get(@plan.stops[i].visit()).map(it => it.given + it.bought) else 0)
   }
 
   passages = supply.follow(@plan.capacity, @stretches(Map()))
@@ -125,11 +125,11 @@ pub fn Round.first_overflow(self) -> Overflow? {
 
 // Returns a stop whose fuel is marked as received, though it isn't on the route.
 pub fn Round.receipt_off_route(self) -> Visit? {
-  claim (result is none) == every visit, _ in @received {
+  claim (result is none) == every visit, _ in @receipts {
     any stop in @plan.stops {
       stop.village_id == visit.village_id and stop.way == visit.way
     }
   }
 
-  @received.keys().first_where(visit => not @plan.makes(visit))
+  @receipts.keys().first_where(visit => not @plan.makes(visit))
 }

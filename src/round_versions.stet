@@ -3,16 +3,17 @@ part of round
 
 pub Round is store.Row {
   version = 3
+  receipts as "received"
 
   fn upgrade(take old: RoundV2) -> Round {
     claim result.plan == old.plan and result.status == old.status
     claim every visit: Visit {
-      result.received.get(visit)
+      result.receipts.get(visit)
         == old.received.get(visit).map(given => Receipt { given, bought: 0 })
     }
 
     receipts = old.received.map((visit, given) => (copy visit, Receipt { given }))
-    Round { plan: old.plan, status: old.status, received: Map.of(receipts, it => it) }
+    Round { plan: old.plan, status: old.status, receipts: Map.of(receipts, it => it) }
   }
 }
 

@@ -12,7 +12,7 @@ export mutation add(edit db: State, edit tx: Tx, entered: EnteredPlan) -> Text {
   claim if succeeds {
     db.rounds.row(result) is some(now)
       and is_same_plan(now.plan, entered)
-      and identical(now, Round { plan: now.plan, status: :open, received: Map() })
+      and identical(now, Round { plan: now.plan, status: :open, receipts: Map() })
       and (old db).rounds.row(result) is none
       and db.rounds.differs_only_at((old db).rounds, result)
   }

@@ -51,7 +51,7 @@ pub proof fn buying_changes_no_standing(
   require one.size == other.size
   require every i in 0..one.size {
     one[i].plan == other[i].plan and every visit: Visit {
-      (one[i].received.get(visit)?.given else 0) == (other[i].received.get(visit)?.given else 0)
+      (one[i].receipts.get(visit)?.given else 0) == (other[i].receipts.get(visit)?.given else 0)
     }
   }
 
@@ -72,15 +72,15 @@ pub fn with_shares_after(all: [Standing], more: Int) -> List<Standing> {
 // in.
 fn credit(rounds: [Round], year: Int, village_id: Str) -> Int {
   claim result == rounds.sum(it => if it.plan.leaves.year == year {
-    Int(it.received.get(Visit { village_id, way: :up })?.given else 0)
-      + (it.received.get(Visit { village_id, way: :down })?.given else 0)
+    Int(it.receipts.get(Visit { village_id, way: :up })?.given else 0)
+      + (it.receipts.get(Visit { village_id, way: :down })?.given else 0)
   } else {
     0
   })
 
   // A village from which nothing was received has no credit.
   spec gave = any round in rounds {
-    any visit, _ in round.received { visit.village_id == village_id }
+    any visit, _ in round.receipts { visit.village_id == village_id }
   }
 
   claim gave or result == 0

@@ -8,7 +8,7 @@ fn villages_of(sizes: [Int]) -> List<(Text, Village)> {
 
 fn round_on(leaves: Str, gifts: [Int]) -> Round {
   var round = Round { plan: Plan { ..lent_plan(), leaves: day(leaves) } }
-  for i, liters in gifts { round.received[up("{i}")] = Receipt { given: liters } }
+  for i, liters in gifts { round.receipts[up("{i}")] = Receipt { given: liters } }
   round
 }
 

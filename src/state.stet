@@ -284,7 +284,7 @@ spec fn State.routes_are_in_order(self) -> Bool {
 spec fn State.receipts_are_on_route(self) -> Bool {
   every round_id: Text {
     if @rounds.row(round_id) is some(round) {
-      every visit, receipt in round.received {
+      every visit, receipt in round.receipts {
         (round.status is not :canceled or receipt == Receipt { given: 0, bought: 0 })
           and any stop in round.plan.stops {
             stop.village_id == visit.village_id and stop.way == visit.way
