@@ -3,6 +3,7 @@ import server/access_test { Customer }
 import server/request_search
 import server/scenarios { TestClient, anonymous }
 import server/two_worlds
+import ../share/receipt { Marking, Receipt }
 import ./account { Profile, signed_in }
 import ./entered_plan { EnteredPlan }
 import ./main { play }
@@ -12,7 +13,7 @@ import ./plan { Plan }
 import ./pledges { Offer }
 import ./villages { Details }
 import ./rounds { Progress }
-import ./receipts { Entry, Marking }
+import ./receipts
 
 // This finds each export by itself, so one that's added later is refused to members until it's
 // listed below.
@@ -119,15 +120,11 @@ fn set_up_rounds(priest: TestClient, coordinator: TestClient, plan: Plan) {
 
   under_way = priest.send(Server.rounds.add(EnteredPlan(plan)))
   priest.send(Server.receipts.unmark(under_way, first, Seen.of(none)))
-  _ = priest.send(Server.receipts.mark(under_way, second, Edit.of(Marking.unmarked, :entered(Entry {
-    given: 30,
-    bought: 20,
-  }))))
-
+  buying = Edit.of(Marking.unmarked, :entered(Receipt { given: 30, bought: 20 }))
+  _ = priest.send(Server.receipts.mark(under_way, second, buying))
   priest.send(Server.receipts.unmark(under_way, last, Seen.of(none)))
-  _ = priest.send(Server.receipts.mark(under_way, last, Edit.of(Marking.unmarked, :entered(Entry {
-    given: 0,
-  }))))
+  nothing = Edit.of(Marking.unmarked, :entered(Receipt { given: 0 }))
+  _ = priest.send(Server.receipts.mark(under_way, last, nothing))
 
   spare = Progress {
     id: priest.send(Server.rounds.add(EnteredPlan(plan))),

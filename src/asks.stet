@@ -1,6 +1,7 @@
 // Suggests which villages to ask for the fuel that's missing, and for how much.
+import ../share/units { Liters }
 import ./supply
-import ./supply { Liters, Passage, Stretch }
+import ./supply { Passage, Stretch }
 import ./what_if
 import ./what_if { WhatIf }
 

@@ -3,7 +3,7 @@ import ../share/visit { Visit }
 import ./forecast { Forecast }
 import ./parish { down, lent_plan, up }
 import ./plan { Plan, Stop }
-import ./round { Receipt, Round }
+import ./round { Round, SavedReceipt }
 import ./shares
 import ./village { Households, Village }
 
@@ -100,7 +100,7 @@ fn DrawnYear.new(drawn: [DrawnVillage]) -> DrawnYear {
   for i, village in drawn {
     id: Text = "{i}"
     year.villages.push((id, Village { name: id, households: village.households }))
-    year.earlier.receipts[up(id)] = Receipt { given: village.given }
+    year.earlier.receipts[up(id)] = SavedReceipt { given: village.given }
     if village.needed is some(needed) {
       year.round.plan.stops.push(Stop { village_id: id, needed })
     }
@@ -116,7 +116,7 @@ fn after_stops(forecast: Forecast, count: Int, more: [Int]) -> Round {
   var round = copy forecast.round
   for at, stop in forecast.round.plan.stops[..count] {
     given = forecast.passages[at + 1].loaded + (more.get(at) else 0)
-    round.receipts[stop.visit()] = Receipt { given }
+    round.receipts[stop.visit()] = SavedReceipt { given }
   }
 
   round
@@ -176,9 +176,9 @@ fn DrawnYear.both_ways(drawn: [TwoWayVillage], progress: u8) -> DrawnYear {
 
     if stop.pledge is some(liters) { year.pledged[visit] = liters }
     if at < progress % (calls.size + 1) and stop.hands_over is some(liters) {
-      year.round.receipts[visit] = Receipt { given: liters, bought: stop.bought else 0 }
+      year.round.receipts[visit] = SavedReceipt { given: liters, bought: stop.bought else 0 }
       if year.round.first_overflow() is not none {
-        year.round.receipts[visit] = Receipt { given: 0 }
+        year.round.receipts[visit] = SavedReceipt { given: 0 }
       }
     }
   }

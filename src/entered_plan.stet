@@ -1,9 +1,9 @@
 // A plan as its form has it, in which the route is one thing.
 import calls
+import ../share/units { Liters }
 import ../share/visit { Way }
 import ./name { Name }
 import ./plan { Day, Plan, Stop }
-import ./supply { Liters }
 
 pub data EnteredPlan {
   name: Name,

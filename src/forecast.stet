@@ -1,11 +1,12 @@
 // How the boat would fare on a round, given what's been pledged and received so far.
+import ../share/units { Liters }
 import ../share/visit { Visit }
 import ./asks
 import ./round { Round }
 import ./shares
 import ./shares { Standing }
 import ./supply
-import ./supply { Liters, Passage, Stretch }
+import ./supply { Passage, Stretch }
 import ./what_if
 import ./what_if { WhatIf }
 

@@ -7,6 +7,8 @@ import calls { Edit, ExportCall, Seen }
 import test_tabs { BrowserTab }
 import time { Date }
 import server/scenarios { TestClient }
+import ../share/receipt { Marking, Receipt }
+import ../share/units { Liters }
 import ../share/visit { Visit, Way }
 import ./account { signed_in }
 import ./entered_plan { EnteredPlan }
@@ -14,11 +16,10 @@ import ./giving { YearOfGiving }
 import ./people { invited }
 import ./plan { Plan, Stop }
 import ./pledges { Offer }
-import ./receipts { Entry, Marking }
+import ./receipts
 import ./reports { Report }
 import ./round { Status }
 import ./rounds { Progress }
-import ./supply { Liters }
 import ./villages { Details }
 
 // Ann coordinates Alto, and Bo coordinates Boca. The texts are ids. The methods below are about the
@@ -164,8 +165,8 @@ pub fn Parish.marking(
   bought: Liters? = none,
 ) -> ExportCall<Marking> {
   visit = Visit { village_id, way }
-  was = @receipt_at(visit).map(it => Marking.saved(it)) else :unmarked
-  Server.receipts.mark(@round_id, visit, Edit.of(was, :entered(Entry { given: liters, bought })))
+  was = Marking(@receipt_at(visit))
+  Server.receipts.mark(@round_id, visit, Edit.of(was, :entered(Receipt { given: liters, bought })))
 }
 
 pub fn Parish.receive(
@@ -187,7 +188,7 @@ pub fn Parish.unmark(self, village_id: Str, way: Way = :up) {
   @priest.send(@unmarking(village_id, way: way))
 }
 
-fn Parish.receipt_at(self, visit: Visit) -> Entry? {
+fn Parish.receipt_at(self, visit: Visit) -> Receipt? {
   @report().stops.first_where(it => it.visit == visit)?.receipt
 }
 

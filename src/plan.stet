@@ -1,9 +1,9 @@
 // What the priest enters about a round: the boat, the stops, and the fuel that each stretch needs.
 import calls
 import time { Date }
+import ../share/units { Liters }
 import ../share/visit { Visit, Way }
 import ./name { Name }
-import ./supply { Liters }
 
 // A day in the past is allowed, so that the year's earlier rounds can be entered.
 pub type Day = Date where 2000 <= it.year <= 2099, "Enter a date from 2000 to 2099."

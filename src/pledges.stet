@@ -1,10 +1,10 @@
 // A village's pledge for one stop of a round, which only its coordinator sets.
 import calls { Edit }
 import server/backend { Tx }
+import ../share/units { Liters }
 import ../share/visit { Visit }
 import ./access
 import ./state { Note, Pledge, State, pledge_key }
-import ./supply { Liters }
 
 // What a coordinator enters. An offer of 0 liters says that the village can't give at this stop.
 pub data Offer { liters: Liters, note: Note = "" }

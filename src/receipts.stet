@@ -2,23 +2,12 @@
 // any that he bought there.
 import calls { Edit, Seen }
 import server/backend { Tx }
+import ../share/receipt { Marking, Receipt }
 import ../share/visit { Visit }
 import ./access
-import ./round { Receipt, Round }
+import ./round { Round, SavedReceipt }
 import ./rounds { save_round }
 import ./state { State }
-import ./supply { Liters }
-
-// What the priest enters. `bought` is none if he leaves it blank, which means 0.
-pub data Entry { given: Liters, bought: Liters? = none }
-
-pub fn Entry.new(receipt: Receipt) -> Entry {
-  Entry { given: receipt.given, bought: if receipt.bought > 0 { receipt.bought } else { none } }
-}
-
-// What a stop's form edits. His figures are a case of their own, and not changes to the saved ones,
-// so the form keeps both as they are, whatever they match and whatever is saved meanwhile.
-pub type Marking = unmarked | saved(Entry) | entered(Entry)
 
 // Marking a stop again corrects it.
 export mutation mark(
@@ -37,13 +26,11 @@ export mutation mark(
 
   var round = access.round_to_change(db, tx, round_id, "mark fuel as received")
   if not round.plan.makes(visit) { fail calls.invalid("This round doesn't stop there.") }
-  saved = round.receipts.get(visit).map(it => Marking.saved(Entry(it))) else :unmarked
-  :entered(entry) =
-    change.over(saved) else fail calls.invalid("Enter the liters, or 0 if there were none.")
-  receipt = Receipt { given: entry.given, bought: entry.bought else 0 }
-  round.receipts[visit] = receipt
+  :entered(receipt) = change.over(Marking(round.receipt_at(visit)))
+    else fail calls.invalid("Enter the liters, or 0 if there were none.")
+  round.receipts[visit] = SavedReceipt(receipt)
   save_round(edit db, round_id, round)
-  :saved(Entry(receipt))
+  Marking(round.receipt_at(visit))
 }
 
 // This is for fuel that was marked by mistake. The stop's pledge then counts again.
@@ -52,12 +39,13 @@ export mutation unmark(
   edit tx: Tx,
   round_id: Text,
   visit: Visit,
-  seen: Seen<Entry?>,
+  seen: Seen<Receipt?>,
 ) {
   claim if succeeds { is_marked(old db, db, round_id, visit, none) }
 
   var round = access.round_to_change(db, tx, round_id, "mark fuel as received")
-  seen.check_unchanged(round.receipts.swap_remove(visit).map(it => Entry(it)))
+  seen.check_unchanged(round.receipt_at(visit))
+  _ = round.receipts.swap_remove(visit)
   save_round(edit db, round_id, round)
 }
 
@@ -67,14 +55,14 @@ spec fn is_marked(
   after: State,
   round_id: Str,
   visit: Visit,
-  entered: Entry?,
+  entered: Receipt?,
 ) -> Bool {
   was = before.rounds.row(round_id) else return false
   now = after.rounds.row(round_id) else return false
-  receipt = entered.map(it => Receipt { given: it.given, bought: it.bought else 0 })
+  saved = entered.map(it => SavedReceipt { given: it.given, bought: it.bought else 0 })
   after.rounds.differs_only_at(before.rounds, round_id)
     and identical(now, Round { ..was, receipts: now.receipts })
     and every other: Visit {
-      now.receipts.get(other) == if other == visit { receipt } else { was.receipts.get(other) }
+      now.receipts.get(other) == if other == visit { saved } else { was.receipts.get(other) }
     }
 }

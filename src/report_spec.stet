@@ -1,11 +1,12 @@
 // What a report has to say, given the saved rows. It's for proofs only, and is written from
 // NOTES.md without the code's helpers, so that a mistake in one of those can't change both.
+import ../share/units { Liters }
 import ../share/visit { Visit, Way }
 import ./plan { Plan, Stop }
 import ./reports { Report, StopReport, Summary }
-import ./round { Receipt, Round }
+import ./round { Round, SavedReceipt }
 import ./state { State }
-import ./supply { Liters, Stretch }
+import ./supply { Stretch }
 import ./what_if { WhatIf }
 
 pub spec fn is_true(report: Report, db: State) -> Bool {
@@ -77,7 +78,7 @@ pub spec fn shows_the_stops(stops: [StopReport], db: State, id: Str, round: Roun
       and stop.shown_way == shown_way(round.plan, round.plan.stops[i].way)
       and stop.day == round.plan.stops[i].day
       and stop.pledge?.offer.liters == pledged_at(db, id, round.plan.stops[i])
-      and stop.receipt?.given == received_at(round, round.plan.stops[i])?.given
+      and stop.receipt?.given == saved_at(round, round.plan.stops[i])?.given
       and stop.receipt?.bought == shown_as_bought(round, round.plan.stops[i])
       and stop.is_passed == is_passed(round, i)
       and stop.room == trip.capacity - trip.carried(i + 1)
@@ -87,7 +88,7 @@ pub spec fn shows_the_stops(stops: [StopReport], db: State, id: Str, round: Roun
 
 // Nothing is shown where nothing was bought.
 spec fn shown_as_bought(round: Round, stop: Stop) -> Liters? {
-  receipt = try received_at(round, stop)
+  receipt = try saved_at(round, stop)
   if receipt.bought == 0 { none } else { receipt.bought }
 }
 
@@ -148,7 +149,7 @@ pub spec fn saved_trip(db: State, id: Str, round: Round) -> WhatIf {
 spec fn fuel_at(db: State, id: Str, round: Round, at: Int) -> Size {
   stop = round.plan.stops.get(at) else return 0
   if is_passed(round, at) {
-    receipt = received_at(round, stop) else return 0
+    receipt = saved_at(round, stop) else return 0
     Size(receipt.given) + receipt.bought
   } else {
     pledged_at(db, id, stop) else 0
@@ -159,11 +160,11 @@ spec fn pledged_at(db: State, id: Str, stop: Stop) -> Liters? {
   db.pledges.row((id, stop.village_id, stop.way.name))?.liters
 }
 
-spec fn received_at(round: Round, stop: Stop) -> Receipt? {
+spec fn saved_at(round: Round, stop: Stop) -> SavedReceipt? {
   round.receipts.get(Visit { village_id: stop.village_id, way: stop.way })
 }
 
 pub spec fn is_passed(round: Round, at: Int) -> Bool {
   round.status is not :open
-    or any i, stop in round.plan.stops { i >= at and received_at(round, stop) is not none }
+    or any i, stop in round.plan.stops { i >= at and saved_at(round, stop) is not none }
 }

@@ -2,6 +2,8 @@
 import fields
 import time { Date }
 import server/backend { User }
+import ../share/receipt { Receipt }
+import ../share/units { Liters }
 import ../share/visit { Visit, Way }
 import ./access
 import ./account
@@ -10,13 +12,12 @@ import ./forecast { Forecast }
 import ./giving
 import ./plan { Plan }
 import ./pledges { Offer }
-import ./receipts { Entry }
 import ./report_spec
 import ./round { Round, Status }
 import ./shares
 import ./state { State, pledge_key }
 import ./supply
-import ./supply { Liters, Passage }
+import ./supply { Passage }
 import ./what_if
 
 part proofs/reports
@@ -34,7 +35,7 @@ pub data StopReport {
   room: Int,         // How much more the boat could hold when it arrives.
   left_behind: Int,  // How much of what's waiting won't fit.
   pledge: ShownPledge?,
-  receipt: Entry?,
+  receipt: Receipt?,
   balance: Int,  // How far ahead of its share the village is, in the round's year.
   asked: Int,    // How many more liters it might be asked for.
   is_passed: Bool,
@@ -181,7 +182,7 @@ fn stop_reports(db: State, user: User, id: Str, forecast: Forecast) -> List<Stop
       room: forecast.room_at(at),
       left_behind: forecast.left_behind_at(at),
       pledge: shown_pledge(db, id, visit),
-      receipt: round.receipts.get(visit).map(it => Entry(it)),
+      receipt: round.receipt_at(visit),
       balance: shares.balance_of(standings, stop.village_id),
       asked: asks[at],
       is_passed: at < round.stops_passed(),

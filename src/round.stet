@@ -1,25 +1,37 @@
 // A round as it's saved, and which fuel the boat can count on along it.
 import fields
 import server/store
+import ../share/receipt { Receipt }
+import ../share/units { Liters }
 import ../share/visit { Visit }
 import ./plan { Plan }
 import ./supply
-import ./supply { Liters, Stretch }
+import ./supply { Stretch }
 
 part round_versions
 
 pub type Status = open | finished | canceled
 pub Status is fields.Fields
 
-// The fuel that went aboard at one stop. `given` is the village's, and `bought` is a trader's.
-pub data Receipt { given: Liters, bought: Liters = 0 }
+// A Receipt as it's saved, in which a blank is 0.
+pub data SavedReceipt { given: Liters, bought: Liters = 0 }
 
-fn Receipt.in_all(self) -> Size { Size(@given) + @bought }
+pub fn SavedReceipt.new(receipt: Receipt) -> SavedReceipt {
+  SavedReceipt { given: receipt.given, bought: receipt.bought else 0 }
+}
+
+fn SavedReceipt.in_all(self) -> Size { Size(@given) + @bought }
 
 pub data Round {
   plan: Plan,
   status: Status = :open,
-  receipts: Map<Visit, Receipt> = Map(),  // What the priest has marked at each stop.
+  receipts: Map<Visit, SavedReceipt> = Map(),  // What the priest has marked at each stop.
+}
+
+// Returns none if the stop isn't marked. It has no bought figure if nothing was bought.
+pub fn Round.receipt_at(self, visit: Visit) -> Receipt? {
+  saved = try @receipts.get(visit)
+  Receipt { given: saved.given, bought: if saved.bought > 0 { saved.bought } else { none } }
 }
 
 pub fn Round.received_from(self, village_id: Str) -> Int {

@@ -9,10 +9,10 @@ pub Round is store.Row {
     claim result.plan == old.plan and result.status == old.status
     claim every visit: Visit {
       result.receipts.get(visit)
-        == old.received.get(visit).map(given => Receipt { given, bought: 0 })
+        == old.received.get(visit).map(given => SavedReceipt { given, bought: 0 })
     }
 
-    receipts = old.received.map((visit, given) => (copy visit, Receipt { given }))
+    receipts = old.received.map((visit, given) => (copy visit, SavedReceipt { given }))
     Round { plan: old.plan, status: old.status, receipts: Map.of(receipts, it => it) }
   }
 }

@@ -1,6 +1,6 @@
 import ./parish { day, lent_plan, up }
 import ./plan { Plan }
-import ./round { Receipt }
+import ./round { SavedReceipt }
 
 fn villages_of(sizes: [Int]) -> List<(Text, Village)> {
   List.filled_by(sizes.size, i => (Text("{i}"), Village { name: "Village", households: sizes[i] }))
@@ -8,7 +8,7 @@ fn villages_of(sizes: [Int]) -> List<(Text, Village)> {
 
 fn round_on(leaves: Str, gifts: [Int]) -> Round {
   var round = Round { plan: Plan { ..lent_plan(), leaves: day(leaves) } }
-  for i, liters in gifts { round.receipts[up("{i}")] = Receipt { given: liters } }
+  for i, liters in gifts { round.receipts[up("{i}")] = SavedReceipt { given: liters } }
   round
 }
 

@@ -5,13 +5,13 @@ import server/members
 import server/private_rows { Private }
 import server/saved_state
 import server/store
+import ../share/units { Liters }
 import ../share/visit { Visit, Way }
 import ./name { Name }
 import ./roles
 import ./roles { Role }
 import ./plan { Plan, is_route }
-import ./round { Receipt, Round }
-import ./supply { Liters }
+import ./round { Round, SavedReceipt }
 import ./village { Village }
 
 pub type Phone = Text
@@ -285,7 +285,7 @@ spec fn State.receipts_are_on_route(self) -> Bool {
   every round_id: Text {
     if @rounds.row(round_id) is some(round) {
       every visit, receipt in round.receipts {
-        (round.status is not :canceled or receipt == Receipt { given: 0, bought: 0 })
+        (round.status is not :canceled or receipt == SavedReceipt { given: 0, bought: 0 })
           and any stop in round.plan.stops {
             stop.village_id == visit.village_id and stop.way == visit.way
           }

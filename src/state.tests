@@ -31,13 +31,13 @@ fn pledge_of(liters: Liters) -> Pledge {
 
 fn having_received(village_id: Str, given: Liters, bought: Liters = 0) -> Round {
   var round = Round { plan: lent_plan() }
-  round.receipts[up(village_id)] = Receipt { given, bought }
+  round.receipts[up(village_id)] = SavedReceipt { given, bought }
   round
 }
 
 fn coming_back(marked: Visit, liters: Liters) -> Round {
   var round = Round { plan: both_ways_plan() }
-  round.receipts[marked] = Receipt { given: liters }
+  round.receipts[marked] = SavedReceipt { given: liters }
   round
 }
 

@@ -1,6 +1,5 @@
 // Follows the boat's fuel from stop to stop. This knows only liters, and nothing of villages.
-
-pub type Liters = Int where 0 <= it <= 9_999, "Enter whole liters, from 0 to 9,999."
+import ../share/units { Liters }
 
 // A stretch of river, with the fuel that's waiting at the place where it begins. That can be a gift
 // and a purchase together, so it may be more than Liters allows.

@@ -2,11 +2,11 @@
 import calls { Edit }
 import test_tabs { BrowserTab, css }
 import server/scenarios { kill, start, wait }
+import ../share/units { Liters }
 import ./main { play }
 import ./parish { Parish }
 import ./people { invited }
 import ./screens { badges, buttons, figures, fill_form, mark_by_form, open_form, reconnect }
-import ./supply { Liters }
 import ./villages { Details }
 
 with scenarios

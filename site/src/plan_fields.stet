@@ -3,9 +3,9 @@ import editing { Draft }
 import icons { Icon }
 import extra/sortable { Sortable }
 import widgets/menus
+import ../../share/units { Liters }
 import ../../share/visit { Visit, Way, with_way }
 import ../../src/entered_plan { EnteredPlan }
-import ../../src/supply { Liters }
 import ../../src/villages { ListedVillage }
 import ./layout { Field }
 import ./reroute { Ends, RouteChange, reroute, visits_in }

@@ -5,7 +5,8 @@ import editing { Draft }
 import locale
 import notices { Notices }
 import widgets/dialog
-import ../../src/receipts { Entry, Marking }
+import ../../share/receipt { Marking, Receipt }
+import ../../src/receipts
 import ../../src/reports { Report, StopReport }
 import ./layout { Field }
 import ./wording { liters, stop_key, stop_name }
@@ -43,7 +44,7 @@ view ReceiptForm(report: Report, stop: StopReport, on.close, on.start_over) {
   live held_back = @kept.filter(it => not it.unshown.is_empty())
 
   // The fields show the case `entered`. What's in that counts for nothing until the case is chosen.
-  var draft = Draft.of(saved_marking(stop))
+  var draft = Draft.of(Marking(stop.receipt))
     .preset((edit new) => fill_in(edit new.entered, stop, @held_back.last()))
   live decision = calls.deciding_on(stop.receipt)
   live unmarked = unmarked_before(report, stop)
@@ -72,7 +73,7 @@ view ReceiptForm(report: Report, stop: StopReport, on.close, on.start_over) {
   fn make_figures_his() {
     if @draft.entered.is_on() { return }
     shown = copy @draft.entered
-    @draft.set(:entered(Entry { given: 0 }))
+    @draft.set(:entered(Receipt { given: 0 }))
     @draft.entered.given = shown.given
     @draft.entered.bought = shown.bought
   }
@@ -174,12 +175,8 @@ fn discard(all: [Summary]) {
   for kept in all { drafts.discard(kept) }
 }
 
-fn saved_marking(stop: StopReport) -> Marking {
-  if stop.receipt is some(saved) { :saved(saved) } else { :unmarked }
-}
-
 // What the fields hold until he touches the form.
-fn fill_in(edit fields: Draft<Entry>, stop: StopReport, held_back: Summary?) {
+fn fill_in(edit fields: Draft<Receipt>, stop: StopReport, held_back: Summary?) {
   if held_back is some(kept) {
     // A draft that belongs to one screen is an earlier release's, and has only what he changed.
     if kept.place.has('#') and stop.receipt is some(saved) { fields.set(saved) }

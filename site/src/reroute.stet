@@ -1,9 +1,9 @@
 // Changes to the route in a plan that's being edited. A stretch's liters are for its two ends, so
 // they mustn't follow a stop to another part of the river.
 import editing { Draft }
+import ../../share/units { Liters }
 import ../../share/visit { Visit }
 import ../../src/entered_plan { Arrival, EnteredPlan, Leg }
-import ../../src/supply { Liters }
 
 pub type RouteChange = add(Visit) | skip(at: Int) | move(from: Int, to: Int) | come_back
 
