@@ -11,25 +11,25 @@ pub data EnteredPlan {
   home: Name,
   capacity: Liters,
   starting_fuel: Liters,
-  route: List<Leg>,
+  route: List<EnteredStretch>,
 }
 
 // One stretch, and the stop that it ends at. The last ends at home, so its `to` is none.
 //
 // Rule 17 rests on there being no `key` here, and no part of the route outside the list. A form
 // merges two people's changes by field and by key, but takes a list with no keys as a whole.
-pub data Leg { needed: Liters, to: Arrival? = none }
+pub data EnteredStretch { needed: Liters, to: Arrival? = none }
 pub data Arrival { village_id: Text, way: Way = :up, day: Day? = none }
 
 pub fn EnteredPlan.new(plan: Plan) -> EnteredPlan {
   claim is_same_plan(plan, result)
 
-  var route = plan.stops.map(stop => Leg {
+  var route = plan.stops.map(stop => EnteredStretch {
     needed: stop.needed,
     to: Arrival { village_id: stop.village_id, way: stop.way, day: stop.day },
   })
 
-  route.push(Leg { needed: plan.needed_home })
+  route.push(EnteredStretch { needed: plan.needed_home })
   Plan { name, leaves, home, capacity, starting_fuel, .. } = plan
   EnteredPlan { name, leaves, home, capacity, starting_fuel, route }
 }
@@ -59,7 +59,7 @@ pub spec fn is_same_plan(plan: Plan, entered: EnteredPlan) -> Bool {
     and plan.capacity == entered.capacity
     and plan.starting_fuel == entered.starting_fuel
     and entered.route.size == plan.stops.size + 1
-    and entered.route[plan.stops.size] == Leg { needed: plan.needed_home, to: none }
+    and entered.route[plan.stops.size] == EnteredStretch { needed: plan.needed_home, to: none }
     and every i, stop in plan.stops {
       entered.route[i].needed == stop.needed
         and entered.route[i].to

@@ -1,7 +1,7 @@
 // Which plans are refused, and why.
 import server/scenarios
 import ../share/visit { Visit }
-import ./entered_plan { EnteredPlan, Leg }
+import ./entered_plan { EnteredPlan, EnteredStretch }
 import ./main { play }
 import ./parish { Parish, day, down, up }
 import ./rounds
@@ -66,8 +66,12 @@ test "a route that doesn't come home just once, at its end, is refused" {
   play(() => {
     parish = Parish()
     var entered = EnteredPlan(parish.report().plan)
-    legs = copy entered.route
-    entered.route = each(List<Leg>(), legs[..3].list(), [Leg { needed: 5 }] + legs)
+    stretches = copy entered.route
+    entered.route = each(
+      List<EnteredStretch>(),
+      stretches[..3].list(),
+      [EnteredStretch { needed: 5 }] + stretches,
+    )
     expect parish.priest.send(Server.rounds.add(entered)) fails e
       and e.message == "A route has to come home once, at its end."
   })

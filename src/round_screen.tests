@@ -143,7 +143,7 @@ test "the chart draws each way, and says where the boat turns back" with test_ta
     parish.pledge_going_up(30, 30, 45)
     _ = parish.ann.send(parish.pledging(parish.alto, 10, way: :down))
     tab = parish.open(parish.bo)
-    expect tab.texts(css(".leg > p > *"))
+    expect tab.texts(css(".way > p > *"))
       == ["Going up", "Turns back at Cruz", "Coming down from Cruz"]
     expect tab.texts(css(".up .gain")) == ["+30", "+30", "+30"]
     expect tab.texts(css(".down .gain")) == ["+45", "+10"]

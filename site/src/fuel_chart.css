@@ -23,10 +23,10 @@
 .places > span { flex: 1; min-width: 0; overflow-wrap: anywhere }
 
 /* The dashed line is where the boat turns back: at the end of one plot, and the start of the other. */
-.leg { break-inside: avoid }
-.leg > p { display: flex; justify-content: space-between; gap: 1rem; max-width: none; margin: 0; font-size: 0.875rem; overflow-wrap: anywhere }
+.way { break-inside: avoid }
+.way > p { display: flex; justify-content: space-between; gap: 1rem; max-width: none; margin: 0; font-size: 0.875rem; overflow-wrap: anywhere }
 .up > p > strong { flex: none }
 .turning { text-align: end }
-.leg .plot { height: 8rem }
+.way .plot { height: 8rem }
 .up .column:last-child { border-right: 2px dashed var(--foreground) }
 .down .level + .column { border-left: 2px dashed var(--foreground) }

@@ -11,11 +11,11 @@ pub view FuelChart(report: Report) {
     <h2>"Fuel aboard"</h2>
     if @first_down is some(turn) {
       farthest = report.stops[turn - 1].name
-      <div class="leg up">
+      <div class="way up">
         <p><strong>"Going up"</strong><span class="turning">"Turns back at {farthest}"</span></p>
         <Plot report={report} from={0} to={turn}/>
       </div>
-      <div class="leg down">
+      <div class="way down">
         <p><strong>"Coming down from {farthest}"</strong></p>
         <Plot report={report} from={turn} to={report.stretches.size}/>
       </div>

@@ -3,7 +3,7 @@ import drafts
 import editing { Draft }
 import router
 import ../../src/account
-import ../../src/entered_plan { Arrival, EnteredPlan, Leg }
+import ../../src/entered_plan { Arrival, EnteredPlan, EnteredStretch }
 import ../../src/reports
 import ../../src/rounds
 import ../../src/villages { ListedVillage }
@@ -63,9 +63,9 @@ fn fill_in(edit draft: Draft<EnteredPlan>, last_plan: EnteredPlan?, listed: [Lis
 
   draft.home.set(last.home)
   draft.capacity.set(last.capacity)
-  draft.route.set(last.route.map(leg => Leg {
-    ..leg,
-    to: leg.to.map(to => Arrival { ..to, day: none }),
+  draft.route.set(last.route.map(stretch => EnteredStretch {
+    ..stretch,
+    to: stretch.to.map(to => Arrival { ..to, day: none }),
   }))
 }
 

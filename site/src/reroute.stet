@@ -3,7 +3,7 @@
 import editing { Draft }
 import ../../share/units { Liters }
 import ../../share/visit { Visit }
-import ../../src/entered_plan { Arrival, EnteredPlan, Leg }
+import ../../src/entered_plan { Arrival, EnteredPlan, EnteredStretch }
 
 pub type RouteChange = add(Visit) | skip(at: Int) | move(from: Int, to: Int) | come_back
 
@@ -58,9 +58,9 @@ pub fn visits_in(plan: Draft<EnteredPlan>) -> List<Visit> {
 fn add_stop(edit plan: Draft<EnteredPlan>, visit: Visit) {
   visits = visits_in(plan)
   first_down = visits.find_where(it => it.way is :down) else visits.size
-  var leg = Draft<Leg>.blank()
-  leg.to.set(Arrival { village_id: visit.village_id, way: visit.way })
-  plan.route.insert(if visit.way is :up { first_down } else { visits.size }, leg)
+  var stretch = Draft<EnteredStretch>.blank()
+  stretch.to.set(Arrival { village_id: visit.village_id, way: visit.way })
+  plan.route.insert(if visit.way is :up { first_down } else { visits.size }, stretch)
 }
 
 fn all_ends(plan: Draft<EnteredPlan>) -> List<Ends> {

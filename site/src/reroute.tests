@@ -7,14 +7,14 @@ data Shown { from: Text, to: Text, liters: Liters? }
 
 fn shown_in(plan: Draft<EnteredPlan>) -> List<Shown> {
   var shown = List<Shown>(), from: Text = "home"
-  for leg in plan.route {
-    to: Text = if leg.to.is_on() {
-      "{leg.to.village_id.text()} {leg.to.way.text()}"
+  for stretch in plan.route {
+    to: Text = if stretch.to.is_on() {
+      "{stretch.to.village_id.text()} {stretch.to.way.text()}"
     } else {
       "home"
     }
 
-    shown.push(Shown { from, to, liters: leg.needed.value() })
+    shown.push(Shown { from, to, liters: stretch.needed.value() })
     from = to
   }
 
