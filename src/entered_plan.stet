@@ -51,6 +51,19 @@ pub fn EnteredPlan.to_plan(self) -> Plan {
 
 fn not_a_round() -> calls.CallError { calls.invalid("A route has to come home once, at its end.") }
 
+// Refuses a day that's before an earlier stop's, or before the round leaves.
+pub fn EnteredPlan.check_days(self) {
+  var earliest = @leaves
+  for at, stretch in @route {
+    day = stretch.to?.day else continue
+    if day < earliest {
+      fail calls.invalid("That's before the boat sets out for here.", field: "route[{at}].to.day")
+    }
+
+    earliest = day
+  }
+}
+
 // The two agree in everything.
 pub spec fn is_same_plan(plan: Plan, entered: EnteredPlan) -> Bool {
   plan.name == entered.name

@@ -90,17 +90,4 @@ pub fn Plan.check(self) {
   }
 
   if @route_refusal() is some(reason) { fail calls.invalid(reason) }
-  @check_days()
-}
-
-fn Plan.check_days(self) {
-  var earliest = @leaves
-  for at, stop in @stops {
-    day = stop.day else continue
-    if day < earliest {
-      fail calls.invalid("That's before the boat sets out for here.", field: "route[{at}].to.day")
-    }
-
-    earliest = day
-  }
 }

@@ -18,8 +18,7 @@ export mutation add(edit db: State, edit tx: Tx, entered: EnteredPlan) -> Text {
   }
 
   access.check_priest(tx, "plan a round")
-  plan = entered.to_plan()
-  check_plan(db, plan)
+  plan = checked_plan(db, entered)
   (id, round) = (tx.new_id(), Round { plan })
   check_receipts(db, round)
   db.rounds.insert(id, round)
@@ -45,8 +44,7 @@ export mutation replan(
   claim db.rounds.differs_only_at((old db).rounds, id)
 
   var round = access.round_to_change(db, tx, id, "change a round's route")
-  round.plan = change.over(EnteredPlan(round.plan)).to_plan()
-  check_plan(db, round.plan)
+  round.plan = checked_plan(db, change.over(EnteredPlan(round.plan)))
   save_round(edit db, id, round)
   EnteredPlan(round.plan)
 }
@@ -75,12 +73,15 @@ export mutation set_status(edit db: State, edit tx: Tx, seen: Seen<Progress>, st
   save_round(edit db, id, Round { ..round, status })
 }
 
-fn check_plan(db: State, plan: Plan) {
+fn checked_plan(db: State, entered: EnteredPlan) -> Plan {
+  plan = entered.to_plan()
   if not db.has_villages_of(plan) {
     fail calls.invalid("A village on this route has been removed. Take it off the route.")
   }
 
   plan.check()
+  entered.check_days()
+  plan
 }
 
 pub fn save_round(edit db: State, id: Str, round: Round) {
