@@ -2,7 +2,7 @@
 import calls
 import time { Date }
 import ../share/units { Liters }
-import ../share/visit { Visit, Way }
+import ../share/visit { Visit, Way, shown_way }
 import ./name { Name }
 
 // A day in the past is allowed, so that the year's earlier rounds can be entered.
@@ -39,10 +39,7 @@ pub fn Plan.makes(self, visit: Visit) -> Bool {
 
 pub fn Plan.comes_back(self) -> Bool { @stops.any(it => it.way is :down) }
 
-// Returns the way if it needs saying, which it doesn't on a round that only stops going up.
-pub fn Plan.shown_way(self, way: Way) -> Way? {
-  if way is :down or @comes_back() { way } else { none }
-}
+pub fn Plan.shown_way(self, way: Way) -> Way? { shown_way(way, @comes_back()) }
 
 // Rule 13. Returns why the stops don't make a route, or none if they do.
 pub fn Plan.route_refusal(self) -> Str? {

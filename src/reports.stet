@@ -4,7 +4,7 @@ import time { Date }
 import server/backend { User }
 import ../share/receipt { Receipt }
 import ../share/units { Liters }
-import ../share/visit { Visit, Way }
+import ../share/visit { Visit, Way, shown_way_home }
 import ./access
 import ./account
 import ./entered_plan { EnteredPlan }
@@ -201,7 +201,7 @@ fn shown_pledge(db: State, round_id: Str, visit: Visit) -> ShownPledge? {
 
 fn stretch_reports(forecast: Forecast, stops: [StopReport]) -> List<StretchReport> {
   home = forecast.round.plan.home
-  way_home = if forecast.round.plan.comes_back() { some(Way.down) } else { none }
+  way_home = shown_way_home(forecast.round.plan.comes_back())
   List.filled_by(forecast.stretches.size, at => StretchReport {
     from: if at == 0 { home } else { stops[at - 1].name },
     to: if at == stops.size { home } else { stops[at].name },

@@ -4,7 +4,7 @@ import icons { Icon }
 import extra/sortable { Sortable }
 import widgets/menus
 import ../../share/units { Liters }
-import ../../share/visit { Visit, Way, with_way }
+import ../../share/visit { Visit, Way, shown_way, shown_way_home, with_way }
 import ../../src/entered_plan { EnteredPlan }
 import ../../src/villages { ListedVillage }
 import ./layout { Field }
@@ -40,7 +40,7 @@ view RouteFields(edit plan: Draft<EnteredPlan>, listed: [ListedVillage]) {
   var known = Map<Ends, Liters?>()
   live visits = visits_in(@plan)
   live comes_back = @visits.any(it => it.way is :down)
-  live way_home = shown(:down, @comes_back)
+  live way_home = shown_way_home(@comes_back)
   live home = Text(@plan.home.value() else "home")
   live places = [@home] + @visits.map(it => name_in(listed, it.village_id))
   live needed = @plan.route.sum(it => Int(it.needed.value() else 0))
@@ -61,7 +61,7 @@ view RouteFields(edit plan: Draft<EnteredPlan>, listed: [ListedVillage]) {
     <Sortable
       items={@visits}
       id={visit => visit}
-      name={visit => with_way(name_in(listed, visit.village_id), shown(visit.way, @comes_back))}
+      name={visit => with_way(name_in(listed, visit.village_id), shown_way(visit.way, @comes_back))}
       label="Stops"
       by_handle_only
       on.move={change_route(:move(value.from.index, value.to.index))}
@@ -72,8 +72,8 @@ view RouteFields(edit plan: Draft<EnteredPlan>, listed: [ListedVillage]) {
             plan={edit @plan}
             at={at}
             from={@places[at]}
-            name={with_way(@places[at + 1], shown(visit.way, @comes_back))}
-            way={shown(visit.way, @comes_back)}
+            name={with_way(@places[at + 1], shown_way(visit.way, @comes_back))}
+            way={shown_way(visit.way, @comes_back)}
             on.skip={change_route(:skip(at))}
           />
         }
@@ -105,7 +105,7 @@ view RouteButtons(visits: [Visit], listed: [ListedVillage], on.change: RouteChan
       if visits.has(visit) { continue }
       <button type="button" class="small" on.click={on.change(:add(visit))}>
         <Icon name={icons.plus}/>
-        {with_way("Stop at {village.details.name}", shown(:up, @comes_back))}
+        {with_way("Stop at {village.details.name}", shown_way(:up, @comes_back))}
       </button>
     }
     if visits.size >= 2 and not @comes_back {
@@ -146,11 +146,6 @@ view StopFields(edit plan: Draft<EnteredPlan>, at: Int, from: Str, name: Str, wa
       <Icon name={icons.x}/>
     </button>
   </div>
-}
-
-// No direction is shown until the plan has a stop coming down.
-fn shown(way: Way, comes_back: Bool) -> Way? {
-  if comes_back { way } else { none }
 }
 
 fn name_in(listed: [ListedVillage], id: Str) -> Text {
