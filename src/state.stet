@@ -180,11 +180,15 @@ pub State is saved_state.Stored {
       it => it.receipt_off_route() is none
         and (it.status is not :canceled or (it.total_received() <= 0 and it.total_bought() <= 0)),
     )
-    kept_on_route = checks.keeps_rule("fuel is received only where the boat goes", on_route)
+    kept_on_route = checks.keeps_rule(
+      "fuel is received or bought only at a stop on the route, and never on a canceled round",
+      on_route,
+    )
     proved require kept_on_route
 
     all_fits = rounds.all_new_values(before.rounds, it => it, it => it.first_overflow() is none)
-    kept_all_fits = checks.keeps_rule("the boat never receives more than it can hold", all_fits)
+    kept_all_fits =
+      checks.keeps_rule("all the fuel that's received or bought fits in the boat", all_fits)
     proved require kept_all_fits
 
     only_unused = villages.all_changes(
