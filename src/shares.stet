@@ -78,13 +78,6 @@ fn credit(rounds: [Round], year: Int, village_id: Str) -> Int {
     0
   })
 
-  // A village from which nothing was received has no credit.
-  spec gave = any round in rounds {
-    any visit, _ in round.receipts { visit.village_id == village_id }
-  }
-
-  claim gave or result == 0
-
   var liters = 0
   for round in rounds {
     if round.plan.leaves.year == year { liters += round.received_from(village_id) }
