@@ -36,19 +36,7 @@ view NewRoundScreen() at "/plan" in Shell {
       }
     >
       <drafts.Autosave name="plan"/>
-      <PlanFields plan={edit @draft} listed={@listed}/>
-      <footer>
-        <button
-          type="button"
-          on.click={
-            form.reset()
-            router.push("/rounds")
-          }
-        >
-          "Cancel"
-        </button>
-        <button class="primary">"Save the round"</button>
-      </footer>
+      <PlanFormBody plan={edit @draft} listed={@listed} on.cancel={router.push("/rounds")}/>
     </form>
   }
 }
@@ -89,19 +77,25 @@ view EditRoundScreen(id: Text) at "/rounds/{id}/edit" in Shell {
       }
     >
       <drafts.Autosave name="plan"/>
-      <PlanFields plan={edit @draft} listed={@listed}/>
-      <footer>
-        <button
-          type="button"
-          on.click={
-            form.reset()
-            router.push("/rounds/{id}")
-          }
-        >
-          "Cancel"
-        </button>
-        <button class="primary">"Save the round"</button>
-      </footer>
+      <PlanFormBody plan={edit @draft} listed={@listed} on.cancel={router.push("/rounds/{id}")}/>
     </form>
   }
+}
+
+// Stet wants a draft and its Autosave in the form's own view, so those stay with each screen. One
+// form for both would edit an optional plan, and couldn't put back the drafts that devices have.
+view PlanFormBody(edit plan: Draft<EnteredPlan>, listed: [ListedVillage], on.cancel) {
+  <PlanFields plan={edit @plan} listed={listed}/>
+  <footer>
+    <button
+      type="button"
+      on.click={
+        form.reset()
+        on.cancel()
+      }
+    >
+      "Cancel"
+    </button>
+    <button class="primary">"Save the round"</button>
+  </footer>
 }
