@@ -197,6 +197,20 @@ test "a second tab has both figures of a correction that's open in the first" wi
   })
 }
 
+test "a figure that he has cleared is blank in a second tab too, and the other keeps its field"
+    with test_tabs {
+  play(() => {
+    parish = Parish.with_pledges()
+    parish.receive(parish.alto, 10, bought: 20)
+    (given, bought) = each(("", "5"), ("5", ""))
+    fill_form(parish.open(parish.priest), "Alto", given: given, bought: bought)
+    wait(5s)
+    second = parish.open(parish.priest)
+    open_form(second, "Alto")
+    expect figures(second, "Alto") == (given, bought)
+  })
+}
+
 test "a correction stays if unmarking fails too, and goes once the stop is unmarked"
     with test_tabs {
   play(() => {
