@@ -73,8 +73,8 @@ test "stops coming down can be added to a round that was saved before, and have 
 // ## Before fuel could be bought
 // Both rounds follow `both_ways_plan`.
 // - The Advent round of 2026 is finished, with 0 L from Alto, and 42 L and then 7 L from Boca.
-// - The Lent round is open, with the pledges of `Parish.both_ways_with_enough`,
-//   and 30 L from Alto going up.
+// - The Lent round is open, with 30 L from Alto going up. Its pledges are those of
+//   `Parish.both_ways_with_enough`.
 
 const gifts_only_header: [u8] = embed "../test/gifts_only_data/state.0"
 const gifts_only_journal: [u8] = embed "../test/gifts_only_data/state.1"

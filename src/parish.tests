@@ -34,6 +34,14 @@ pub data Parish {
   round_id: Text,
 }
 
+pub fn day(text: Str) -> Date { Date.parse(text) else panic("that isn't a date") }
+
+pub fn up(village_id: Str) -> Visit { Visit { village_id, way: :up } }
+
+pub fn down(village_id: Str) -> Visit { Visit { village_id, way: :down } }
+
+// ## Where a scene begins
+
 pub fn Parish.new() -> Parish {
   priest = signed_in("priest")
   alto = priest.send(Server.villages.add(Details { name: "Alto", households: 10 }))
@@ -60,11 +68,12 @@ pub fn lent_plan(alto: Str = "alto", boca: Str = "boca", cruz: Str = "cruz") -> 
   }
 }
 
-pub fn day(text: Str) -> Date { Date.parse(text) else panic("that isn't a date") }
-
-pub fn up(village_id: Str) -> Visit { Visit { village_id, way: :up } }
-
-pub fn down(village_id: Str) -> Visit { Visit { village_id, way: :down } }
+// Of these, 40, 30 and 20 L fit in the boat.
+pub fn Parish.with_pledges() -> Parish {
+  parish = Parish()
+  parish.pledge_going_up(40, 30, 30)
+  parish
+}
 
 // The same parish, with a round that comes back. The boat holds 50 L, and sets out with 30.
 //
@@ -90,20 +99,6 @@ pub fn both_ways_plan(alto: Str = "alto", boca: Str = "boca", cruz: Str = "cruz"
   }
 }
 
-// Cy is invited to coordinate Cruz, so this can be called only once.
-pub fn Parish.pledge_going_up(self, alto: Int, boca: Int, cruz: Int) {
-  _ = @ann.send(@pledging(@alto, alto))
-  _ = @bo.send(@pledging(@boca, boca))
-  _ = invited("cy", :coordinator(@cruz)).0.send(@pledging(@cruz, cruz))
-}
-
-// Of these, 40, 30 and 20 L fit in the boat.
-pub fn Parish.with_pledges() -> Parish {
-  parish = Parish()
-  parish.pledge_going_up(40, 30, 30)
-  parish
-}
-
 // The round that comes back, with pledges that are just enough for it.
 pub fn Parish.both_ways_with_enough() -> Parish {
   parish = Parish.both_ways()
@@ -117,6 +112,20 @@ pub fn Parish.with_new_round(self, plan: Plan) -> Parish {
   Parish { ..self, round_id: @priest.send(Server.rounds.add(EnteredPlan(plan))) }
 }
 
+// ## What the server says
+
+pub fn Parish.report(self) -> Report { @priest.send(Server.reports.one(@round_id)) }
+
+pub fn Parish.aboard(self) -> List<Int> { @report().stretches.map(it => Int(it.passage.aboard)) }
+
+pub fn Parish.pledges(self) -> List<Liters?> { @report().stops.map(it => it.pledge?.offer.liters) }
+
+pub fn Parish.asked(self) -> List<Int> { @report().stops.map(it => it.asked) }
+
+fn Parish.receipt_at(self, visit: Visit) -> Receipt? {
+  @report().stops.first_where(it => it.visit == visit)?.receipt
+}
+
 pub fn Parish.giving(self, year: Int? = none) -> YearOfGiving {
   @ann.send(Server.giving.of_year(year))
 }
@@ -127,34 +136,12 @@ pub fn Parish.credits(self, year: Int? = none) -> List<Int> {
 
 pub fn Parish.shares(self) -> List<Int> { @giving().villages.map(it => it.share) }
 
-pub fn Parish.asked(self) -> List<Int> { @report().stops.map(it => it.asked) }
+// ## Calls that an up-to-date page would make, for a test to send
 
-pub fn Parish.aboard(self) -> List<Int> { @report().stretches.map(it => Int(it.passage.aboard)) }
-
-pub fn Parish.pledges(self) -> List<Liters?> { @report().stops.map(it => it.pledge?.offer.liters) }
-
-pub fn Parish.report(self) -> Report { @priest.send(Server.reports.one(@round_id)) }
-
-pub fn Parish.replan(self, make_edit: fn(edit Plan)) {
-  was = @report().plan
-  var now = copy was
-  make_edit(edit now)
-  _ = @priest.send(Server.rounds.replan(@round_id, Edit.of(EnteredPlan(was), EnteredPlan(now))))
-}
-
-// Returns the call that an up-to-date page would make to pledge.
 pub fn Parish.pledging(self, village_id: Str, liters: Int, way: Way = :up) -> ExportCall<Offer?> {
   visit = Visit { village_id, way }
   was = copy @report().stops.first_where(it => it.visit == visit)?.pledge?.offer
   Server.pledges.set(@round_id, visit, Edit.of(was, some(Offer { liters })))
-}
-
-pub fn Parish.open(self, person: TestClient) -> BrowserTab {
-  person.open_tab("/rounds/{@round_id}")
-}
-
-pub fn Parish.edit_plan(self, person: TestClient) -> BrowserTab {
-  person.open_tab("/rounds/{@round_id}/edit")
 }
 
 pub fn Parish.marking(
@@ -169,27 +156,9 @@ pub fn Parish.marking(
   Server.receipts.mark(@round_id, visit, Edit.of(was, :entered(Receipt { given: liters, bought })))
 }
 
-pub fn Parish.receive(
-  self,
-  village_id: Str,
-  liters: Liters,
-  way: Way = :up,
-  bought: Liters? = none,
-) {
-  _ = @priest.send(@marking(village_id, liters, way: way, bought: bought))
-}
-
 pub fn Parish.unmarking(self, village_id: Str, way: Way = :up) -> ExportCall<()> {
   visit = Visit { village_id, way }
   Server.receipts.unmark(@round_id, visit, Seen.of(@receipt_at(visit)))
-}
-
-pub fn Parish.unmark(self, village_id: Str, way: Way = :up) {
-  @priest.send(@unmarking(village_id, way: way))
-}
-
-fn Parish.receipt_at(self, visit: Visit) -> Receipt? {
-  @report().stops.first_where(it => it.visit == visit)?.receipt
 }
 
 pub fn Parish.making_it(self, status: Status) -> ExportCall<()> {
@@ -203,4 +172,42 @@ pub fn Parish.making_it(self, status: Status) -> ExportCall<()> {
     }),
     status,
   )
+}
+
+// ## Steps
+
+pub fn Parish.replan(self, make_edit: fn(edit Plan)) {
+  was = @report().plan
+  var now = copy was
+  make_edit(edit now)
+  _ = @priest.send(Server.rounds.replan(@round_id, Edit.of(EnteredPlan(was), EnteredPlan(now))))
+}
+
+// Cy is invited to coordinate Cruz, so this can be called only once.
+pub fn Parish.pledge_going_up(self, alto: Int, boca: Int, cruz: Int) {
+  _ = @ann.send(@pledging(@alto, alto))
+  _ = @bo.send(@pledging(@boca, boca))
+  _ = invited("cy", :coordinator(@cruz)).0.send(@pledging(@cruz, cruz))
+}
+
+pub fn Parish.receive(
+  self,
+  village_id: Str,
+  liters: Liters,
+  way: Way = :up,
+  bought: Liters? = none,
+) {
+  _ = @priest.send(@marking(village_id, liters, way: way, bought: bought))
+}
+
+pub fn Parish.unmark(self, village_id: Str, way: Way = :up) {
+  @priest.send(@unmarking(village_id, way: way))
+}
+
+pub fn Parish.open(self, person: TestClient) -> BrowserTab {
+  person.open_tab("/rounds/{@round_id}")
+}
+
+pub fn Parish.edit_plan(self, person: TestClient) -> BrowserTab {
+  person.open_tab("/rounds/{@round_id}/edit")
 }
